@@ -1,0 +1,56 @@
+// The square grid of cells that the round tray is cut from.
+
+pub const side = 896
+pub const cell_count = side * side
+
+// The tray is a circle of this radius around `middle`.
+pub const tray_radius = side / 2 - 2
+
+// Places are numbered in rows from the top left. They're i32s so that a list of them is compact.
+pub type Place = i32 where 0 <= it < cell_count
+pub type Coordinate = Int where 0 <= it < side
+
+pub const middle: Place = place_at(side / 2, side / 2)
+
+pub fn place_at(x: Coordinate, y: Coordinate) -> Place { Place(y * side + x) }
+
+pub fn column(place: Place) -> Coordinate { place % side }
+
+pub fn row(place: Place) -> Coordinate { place / side }
+
+// The place that's so far to the right of another and so far below it, unless that's off the grid.
+pub fn beside(place: Place, right: Int, down: Int) -> Place? {
+  place_at(try Coordinate.of(column(place) + right), try Coordinate.of(row(place) + down))
+}
+
+pub fn squared_distance(a: Place, b: Place) -> Int {
+  (across, down) = (column(a) - column(b), row(a) - row(b))
+  across * across + down * down
+}
+
+pub fn distance(a: Place, b: Place) -> F64 { F64(squared_distance(a, b)).sqrt() }
+
+// The angle from one place to another, in radians clockwise from the right, from -pi to pi.
+pub fn bearing(from: Place, to: Place) -> F64 {
+  F64(row(to) - row(from)).atan2(F64(column(to) - column(from)))
+}
+
+// Where a place goes if the whole grid slides so that `from` lands on `to`. What slides off one
+// edge comes back at the other, so no two places ever land together.
+pub fn slid(place: Place, from: Place, to: Place) -> Place {
+  moved = Int(place) - from + to
+  Place(
+    if moved < 0 {
+      moved + cell_count
+    } else if moved >= cell_count {
+      moved - cell_count
+    } else {
+      moved
+    }
+  )
+}
+
+expect squared_distance(place_at(10, 20), place_at(13, 16)) == 25
+expect slid(place_at(12, 21), place_at(10, 20), place_at(100, 50)) == place_at(102, 51)
+expect beside(place_at(0, 5), 2, -1) == place_at(2, 4)
+expect beside(place_at(0, 5), -1, 0) is none

@@ -1,0 +1,138 @@
+// The rings of cells around a turntable's center, and how a stir carries a cell along its ring.
+// Every turntable uses the same rings, which are laid out once around the middle of the grid.
+import ./grid { Coordinate, Place, cell_count, middle }
+import ./stirs { Stir }
+
+// No place is as many cells from the middle as the grid is wide.
+const ring_count = grid.side
+
+// `places[ring]` lists a ring's places in order. `ring_of` and `seat_of` look a place up in it.
+pub type Rings { pub readonly places: List<List<Place>>, ring_of: List<i32>, seat_of: List<i32> }
+  where places.size == ring_count and ring_of.size == cell_count and seat_of.size == cell_count
+  // Each place has exactly one seat in one ring.
+  claim every place in 0..cell_count {
+    0 <= @ring_of[place] < ring_count
+      and 0 <= @seat_of[place] < @places[@ring_of[place]].size
+      and @places[@ring_of[place]][@seat_of[place]] == place
+  }
+  claim every seats in @places { seats.size <= cell_count }
+  claim every ring, seats in @places {
+    every seat, place in seats { @ring_of[place] == ring and @seat_of[place] == seat }
+  }
+
+// Puts each place in the ring that's nearest to it, in no useful order.
+pub fn Rings.unsorted() -> Rings {
+  var places = List.filled(ring_count, List<Place>()), ring_of = List<i32>(), seat_of = List<i32>()
+  for place in 0..cell_count {
+    invariant places.size == ring_count and ring_of.size == place and seat_of.size == place
+    invariant every done in 0..place {
+      0 <= ring_of[done] < ring_count
+        and 0 <= seat_of[done] < places[ring_of[done]].size
+        and places[ring_of[done]][seat_of[done]] == done
+    }
+
+    invariant every seats in places { seats.size <= place }
+    invariant every ring, seats in places {
+      every seat, done in seats {
+        done < place and ring_of[done] == ring and seat_of[done] == seat
+      }
+    }
+
+    ring = grid.distance(Place(place), middle).round().to_int_clamped(0, ring_count - 1)
+    ring_of.push(i32(ring))
+    seat_of.push(i32(places[ring].size))
+    places[ring].push(Place(place))
+  }
+
+  Rings { places, ring_of, seat_of }
+}
+
+// Has two places exchange seats. It's the only way to change the rings, so no layout can lose a
+// place or seat it twice.
+pub fn Rings.swap(edit self, a: Place, b: Place) {
+  @places[@ring_of[a]][@seat_of[a]] = b
+  @places[@ring_of[b]][@seat_of[b]] = a
+  @ring_of.swap(a, b)
+  @seat_of.swap(a, b)
+}
+
+// Where a stir takes the cell that's at this place.
+pub fn Rings.carry(self, stir: Stir, place: Place) -> Place {
+  claim never panics
+
+  spot = grid.slid(place, stir.center, middle)
+  ring = @ring_of[spot]
+  if ring >= stir.radius { return place }
+
+  seat = along(@seat_of[spot], @shift(stir, ring), @places[ring].size)
+  grid.slid(@places[ring][seat], middle, stir.center)
+}
+
+// Moves the item at each place to where the stir carries it. It goes a ring at a time, which is
+// many times quicker than calling `carry` for every place.
+pub fn Rings.rearranged(self, stir: Stir, items: [Place]) -> List<Place> {
+  require items.size == cell_count
+  claim result.size == cell_count
+  claim every place in 0..cell_count {
+    result[place] == items[@carry(stir.opposite(), Place(place))]
+  }
+
+  var moved: List<Place> = items
+  for ring in 0..stir.radius {
+    invariant moved.size == cell_count
+    invariant every place in 0..cell_count {
+      moved[place]
+        == items[
+          if @ring_of[grid.slid(Place(place), stir.center, middle)] < ring {
+            @carry(stir.opposite(), Place(place))
+          } else {
+            Place(place)
+          }
+        ]
+    }
+
+    spots = @places[ring]
+    shift = @shift(stir.opposite(), ring)
+    for seat, spot in spots {
+      invariant moved.size == cell_count
+      invariant every place in 0..cell_count {
+        moved[place]
+          == items[
+            if @comes_before(grid.slid(Place(place), stir.center, middle), ring, seat) {
+              @carry(stir.opposite(), Place(place))
+            } else {
+              Place(place)
+            }
+          ]
+      }
+
+      source = spots[along(seat, shift, spots.size)]
+      moved[grid.slid(spot, middle, stir.center)] = items[grid.slid(source, middle, stir.center)]
+    }
+  }
+
+  moved
+}
+
+spec fn Rings.comes_before(self, spot: Place, ring: Int, seat: Int) -> Bool {
+  @ring_of[spot] < ring or (@ring_of[spot] == ring and @seat_of[spot] < seat)
+}
+
+// How many seats a stir moves the cells of a ring clockwise, leaving out any whole laps.
+fn Rings.shift(self, stir: Stir, ring: Coordinate) -> Int {
+  size = @places[ring].size
+  steps = stirs.steps(stir.radius, stir.degrees, ring, size) % max(size, 1)
+  if stir.is_clockwise { steps } else { -steps }
+}
+
+// The seat that's less than one lap on from another, in either direction.
+fn along(seat: Int, steps: Int, size: Size) -> Int {
+  moved = seat + steps
+  if moved < 0 { moved + size } else if moved >= size { moved - size } else { moved }
+}
+
+// The opposite stir brings every cell back, and so no two cells are ever carried to one place.
+pub proof fn carries_back(rings: Rings, stir: Stir, place: Place) {
+  claim rings.carry(stir.opposite(), rings.carry(stir, place)) == place
+  claim rings.carry(stir, rings.carry(stir.opposite(), place)) == place
+}

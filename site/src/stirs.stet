@@ -1,0 +1,31 @@
+// One twist of one turntable.
+import ./grid { Coordinate, Place }
+
+pub const least_radius = 60
+pub const least_degrees = 15
+pub const most_degrees = 540
+
+pub type Radius = Int where least_radius <= it <= grid.tray_radius
+pub type RingSize = Int where 0 <= it <= grid.cell_count
+pub type Degrees = Int where least_degrees <= it <= most_degrees
+
+// The paint at the center turns by `degrees`. The paint further out lags behind, and from `radius`
+// outward it stays still.
+pub data Stir { center: Place, radius: Radius, degrees: Degrees, is_clockwise: Bool = true }
+
+pub fn Stir.opposite(self) -> Stir { Stir { ..self, is_clockwise: not @is_clockwise } }
+
+// Fractions are counted in this many parts, so that every machine finds the same steps.
+const parts = 16_384
+
+// How many whole steps the twist moves a ring of `size` cells that's `ring` cells from the center.
+pub fn steps(radius: Radius, degrees: Degrees, ring: Coordinate, size: RingSize) -> Size {
+  if ring >= radius { return 0 }
+  grip = parts - parts * ring * ring / (radius * radius)
+  full_turn = 360 * parts * parts
+  (size * degrees * grip * grip + full_turn / 2) / full_turn
+}
+
+expect steps(200, 90, 2, 12) == 3
+expect steps(200, 360, 100, 640) == 360  // Halfway out, paint turns 9/16 as far.
+expect steps(200, 540, 200, 1256) == 0
