@@ -1,0 +1,58 @@
+// Routines that are known to leave good islands.
+import ./grid { side }
+import ./pours { Pour }
+import ./routines { Routine, routine_of }
+import ./stirs { Degrees, Radius, Stir }
+
+pub data Piece { name: Text, pour: Pour, routine: Routine }
+
+// A turntable that's so far right of the tray's middle and so far below it. Negative degrees are
+// counterclockwise.
+fn at(right: Int, down: Int, radius: Radius, degrees: Int) -> Stir {
+  center = grid.place_at(side / 2 + right, side / 2 + down)
+  Stir { center, radius, degrees: Degrees(degrees.abs()), is_clockwise: degrees > 0 }
+}
+
+pub const pieces: List<Piece> = [
+  Piece {
+    name: "Trefoil",
+    pour: Pour { pattern: :pebbles, palette: :lagoon },
+    routine: routine_of([at(0, -170, 274, 75), at(147, 85, 274, 75), at(-147, 85, 274, 75)]),
+  },
+  Piece {
+    name: "Carousel",
+    pour: Pour { pattern: :ribbons, palette: :ember },
+    routine: routine_of([at(0, 0, 446, 75), at(0, -250, 195, 105), at(0, 250, 195, 105)]),
+  },
+  Piece {
+    name: "Pentagram",
+    pour: Pour { pattern: :ripples, palette: :orchid },
+    routine: routine_of([
+      at(0, -180, 264, 75),
+      at(-106, 146, 264, 75),
+      at(171, -56, 264, 75),
+      at(-171, -56, 264, 75),
+      at(106, 146, 264, 75),
+    ]),
+  },
+  Piece {
+    name: "Two spoons",
+    pour: Pour { pattern: :pebbles, palette: :fern, seed: 1 },
+    routine: routine_of([at(-60, 0, 385, 195), at(60, 0, 385, 105)]),
+  },
+  Piece {
+    name: "Compass",
+    pour: Pour { pattern: :pebbles, palette: :ember, seed: 2 },
+    routine: routine_of([
+      at(0, -90, 354, 75),
+      at(-90, 0, 354, -75),
+      at(0, 90, 354, 75),
+      at(90, 0, 354, -75),
+    ]),
+  },
+  Piece {
+    name: "Moon and tide",
+    pour: Pour { pattern: :ribbons, palette: :lagoon, seed: 1 },
+    routine: routine_of([at(0, 0, 446, 105), at(0, -240, 205, 90)]),
+  },
+]
