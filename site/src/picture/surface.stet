@@ -1,0 +1,62 @@
+// The paint's surface: its cells as textures, and how it looks in the light.
+import gpu
+import graphics { Fragment, Sampler, Texture }
+import shading { Rgb, Rgba, Vec2, vec2 }
+import ../grid { Place, side }
+import ../twists { Twist }
+import ../world { World }
+import ./lamp
+
+// The cells from before and after the latest stir. A texture's alpha is the paint's thickness.
+pub type Surface { paint: gpu.Buffer<u32>, before: Layer, after: Layer, arrangement: Int }
+
+type Layer { cells: gpu.Buffer<Place>, texture: Texture }
+
+fn Layer.new(take cells: gpu.Buffer<Place>, paint: gpu.Buffer<u32>) -> Layer {
+  pixels = gpu.Buffer.filled_by(grid.cell_count, place => paint.items()[cells.items()[place]])
+  sampler = Sampler { repeats: false, mipmaps: false }
+  Layer { cells, texture: graphics.create_texture_from_buffer(pixels, side, sampler: sampler) }
+}
+
+pub fn Surface.new(world: World) -> Surface {
+  paint = gpu.Buffer.of(world.paint)
+  before = Layer(gpu.Buffer.of(world.cells_before_motion()), paint)
+  after = Layer(gpu.Buffer.of(world.run.tray.cells), paint)
+  Surface { paint, before, after, arrangement: world.arrangement }
+}
+
+// Catches up with the world. Usually that's one stir ahead at most, and the last result is where
+// the new stir begins.
+pub fn Surface.follow(edit self, world: World) {
+  if world.arrangement == @arrangement + 1 {
+    @before = replace(edit @after, Layer(gpu.Buffer.of(world.run.tray.cells), @paint))
+    @arrangement = world.arrangement
+  } else if world.arrangement != @arrangement {
+    self = Surface(world)
+  }
+}
+
+// Draws the paint partway through a stir, with no light on it. The old cells are turned forward and
+// the new ones back, and one fades into the other, so that nothing jumps at either end.
+pub fn Surface.draw_flat(self, edit pass: graphics.RenderPass, twist: Twist) {
+  (before, after) = (@before.texture, @after.texture)
+  pass.fill_with_alpha(:replace, pixel => {
+    at = pixel.uv * F32(side)
+    before.sample(twist.before(at) / F32(side))
+      .mix(after.sample(twist.after(at) / F32(side)), twist.done)
+  })
+}
+
+// The lit paint at a point of the tray, from a texture that `draw_flat` drew.
+pub fn color_at(flat: Texture, at: Vec2) -> Rgb {
+  (right, down) = (vec2(1.6, 0.0), vec2(0.0, 1.6))
+  slope = vec2(
+    thickness(flat, at + right) - thickness(flat, at - right),
+    thickness(flat, at + down) - thickness(flat, at - down),
+  )
+
+  lamp.gloss(flat.sample(at / F32(side), mip_level: 0.55).rgb(), slope * 2.2)
+}
+
+// It's read from a smaller mipmap, since wet paint levels out over a few cells.
+fn thickness(flat: Texture, at: Vec2) -> F32 { flat.sample(at / F32(side), mip_level: 1.4).a }
