@@ -35,6 +35,48 @@ pub fn bearing(from: Place, to: Place) -> F64 {
   F64(row(to) - row(from)).atan2(F64(column(to) - column(from)))
 }
 
+// All the places that are no further than `radius` from a center.
+pub fn disc(center: Place, radius: Coordinate) -> List<Place> {
+  claim every place: Place {
+    result.has(place) == (squared_distance(place, center) <= radius * radius)
+  }
+
+  prove every place: Place {
+    squared_distance(place, center) > radius * radius
+      or (-radius <= column(place) - column(center) <= radius
+        and -radius <= row(place) - row(center) <= radius)
+  } by {
+    disc_fits_square(place, center, radius)
+  }
+
+  (left, right) = (max(column(center) - radius, 0), min(column(center) + radius + 1, side))
+  (top, bottom) = (max(row(center) - radius, 0), min(row(center) + radius + 1, side))
+  var inside = List<Place>()
+  for y in top..bottom {
+    invariant every place: Place {
+      inside.has(place) == (row(place) < y and squared_distance(place, center) <= radius * radius)
+    }
+
+    for x in left..right {
+      invariant every place: Place {
+        inside.has(place)
+          == (place < y * side + x and squared_distance(place, center) <= radius * radius)
+      }
+
+      if squared_distance(place_at(x, y), center) <= radius * radius { inside.push(place_at(x, y)) }
+    }
+  }
+
+  inside
+}
+
+proof fn disc_fits_square(place: Place, center: Place, radius: Coordinate) {
+  claim if squared_distance(place, center) <= radius * radius {
+    -radius <= column(place) - column(center) <= radius
+      and -radius <= row(place) - row(center) <= radius
+  }
+}
+
 // Where a place goes if the whole grid slides so that `from` lands on `to`. What slides off one
 // edge comes back at the other, so no two places ever land together.
 pub fn slid(place: Place, from: Place, to: Place) -> Place {
@@ -54,3 +96,4 @@ expect squared_distance(place_at(10, 20), place_at(13, 16)) == 25
 expect slid(place_at(12, 21), place_at(10, 20), place_at(100, 50)) == place_at(102, 51)
 expect beside(place_at(0, 5), 2, -1) == place_at(2, 4)
 expect beside(place_at(0, 5), -1, 0) is none
+expect disc(middle, 2).size == 13 and disc(place_at(0, 0), 1) == [0, 1, side]

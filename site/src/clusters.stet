@@ -1,0 +1,69 @@
+// A cluster is the cells that have stayed close to one cell, its heart, ever since the pour.
+import ./grid { Place }
+import ./rings { Rings, carries_back }
+import ./stirs { Stir }
+import ./tray { Tray, place_of }
+
+// How far a cell may be from the heart and still be close, which is a ninth of the tray's width.
+pub const reach = 99
+
+pub fn are_close(a: Place, b: Place) -> Bool { grid.squared_distance(a, b) <= reach * reach }
+
+// Whether the cells that are now at these two places were close when they were poured, and after
+// each of these stirs.
+pub spec fn stayed_close(rings: Rings, history: [Stir], a: Place, b: Place) -> Bool {
+  last = history.last() else return are_close(a, b)
+  back = last.opposite()
+  are_close(a, b)
+    and stayed_close(rings, history[..history.size - 1], rings.carry(back, a), rings.carry(back, b))
+}
+
+// These are the places where the cells are now.
+pub data Cluster { heart: Place, members: List<Place> }
+
+pub spec fn Cluster.is_intact(self, rings: Rings, history: [Stir]) -> Bool {
+  every member in @members { stayed_close(rings, history, member, @heart) }
+}
+
+// Finds the cluster around the cell that's now at this place, by following it from the pour.
+pub fn Cluster.around(tray: Tray, place: Place) -> Cluster {
+  claim result.is_intact(tray.rings, tray.history)
+
+  home = tray.cells[place]
+  var cluster = Cluster { heart: home, members: grid.disc(home, reach) }
+  for made, stir in tray.history {
+    invariant cluster.is_intact(tray.rings, tray.history[..made])
+
+    proof stays_intact(cluster, tray.rings, tray.history[..made], stir)
+    cluster = cluster.carried(tray.rings, stir)
+  }
+
+  cluster
+}
+
+// The cluster after a stir, without the cells that have strayed.
+pub fn Cluster.carried(self, rings: Rings, stir: Stir) -> Cluster {
+  claim result.heart == rings.carry(stir, @heart)
+  claim every place: Place {
+    result.members.has(place)
+      == (@members.has(rings.carry(stir.opposite(), place)) and are_close(place, result.heart))
+  }
+
+  heart = rings.carry(stir, @heart)
+  var members = @members.map(member => rings.carry(stir, member))
+  members.retain(member => are_close(member, heart))
+  Cluster { heart, members }
+}
+
+pub proof fn stays_intact(cluster: Cluster, rings: Rings, history: [Stir], stir: Stir) {
+  require cluster.is_intact(rings, history)
+  claim if cluster.carried(rings, stir) returns after { after.is_intact(rings, history + [stir]) }
+}
+
+// Taking back the latest stir leaves a cluster intact too.
+pub proof fn stays_intact_backward(cluster: Cluster, rings: Rings, history: [Stir], stir: Stir) {
+  require cluster.is_intact(rings, history + [stir])
+  claim if cluster.carried(rings, stir.opposite()) returns before {
+    before.is_intact(rings, history)
+  }
+}

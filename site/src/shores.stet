@@ -1,0 +1,94 @@
+// A shore is a smooth outline around a cluster's heart, with none but the cluster's cells inside.
+import math { pi, tau }
+import ./clusters { Cluster, reach }
+import ./grid { Place }
+
+// The directions from the center are divided into sectors, clockwise from the left.
+pub const sector_count = 64
+
+type Sector = Int where 0 <= it < sector_count
+
+pub data Shore { center: Place, squared_radii: [Int; sector_count] }
+
+fn sector_of(center: Place, place: Place) -> Sector {
+  ((grid.bearing(center, place) + pi) / tau * F64(sector_count)).to_int_clamped(0, sector_count - 1)
+}
+
+pub fn Shore.encloses(self, place: Place) -> Bool {
+  grid.squared_distance(place, @center) < @squared_radii[sector_of(@center, place)]
+}
+
+// About how many cells are inside.
+pub fn Shore.area(self) -> Int {
+  (F64(@squared_radii.sum()) * pi / F64(sector_count)).to_int_clamped()
+}
+
+pub fn Shore.of(cluster: Cluster) -> Shore {
+  claim result.center == cluster.heart
+  claim every place: Place { not result.encloses(place) or cluster.members.has(place) }
+
+  widest = widest_shore(cluster)
+  var shore = widest
+  for sector, radius in smoothed(widest.squared_radii.map(squared => F64(squared).sqrt())) {
+    invariant shore.center == widest.center
+    invariant every k in 0..sector_count { shore.squared_radii[k] <= widest.squared_radii[k] }
+
+    shore.squared_radii[sector] =
+      min((radius * radius).to_int_clamped(), widest.squared_radii[sector])
+  }
+
+  shore
+}
+
+// In each sector, this goes out as far as the nearest cell that isn't a member.
+fn widest_shore(cluster: Cluster) -> Shore {
+  claim result.center == cluster.heart
+  claim every place: Place { not result.encloses(place) or cluster.members.has(place) }
+
+  marks = marks_for(cluster.members)
+  nearby = grid.disc(cluster.heart, reach)
+  var shore = Shore { center: cluster.heart, squared_radii: [reach * reach; sector_count] }
+  for done, place in nearby {
+    invariant shore.center == cluster.heart
+    invariant every k in 0..sector_count { shore.squared_radii[k] <= reach * reach }
+    invariant every seen in nearby[..done] { marks[seen] == 1 or not shore.encloses(seen) }
+
+    if marks[place] == 1 { continue }
+    sector = sector_of(cluster.heart, place)
+    shore.squared_radii[sector] =
+      min(shore.squared_radii[sector], grid.squared_distance(place, cluster.heart))
+  }
+
+  shore
+}
+
+// A 1 for each of these places, and a 0 for the rest of the grid.
+fn marks_for(places: [Place]) -> List<u8> {
+  claim result.size == grid.cell_count
+  claim every place: Place { (result[place] == 1) == places.has(place) }
+
+  var marks = List.filled(grid.cell_count, u8(0))
+  for done, place in places {
+    invariant marks.size == grid.cell_count
+    invariant every other: Place { (marks[other] == 1) == places[..done].has(other) }
+
+    marks[place] = 1
+  }
+
+  marks
+}
+
+// Rounds off a ragged outline from the inside. Each radius is first cut to the least of those near
+// it, so that averaging can't take it past its own limit, or past the next sector's.
+fn smoothed(radii: [F64]) -> List<F64> {
+  claim result.size == sector_count
+
+  least = List.filled_by(sector_count, sector => within(radii, sector, 3).min() else 0.0)
+  softer = List.filled_by(sector_count, sector => within(least, sector, 1).sum() / 3.0)
+  List.filled_by(sector_count, sector => within(softer, sector, 1).sum() / 3.0)
+}
+
+// The radii that are no more than `spread` sectors to either side of one.
+fn within(radii: [F64], sector: Int, spread: Size) -> List<F64> {
+  List.filled_by(2 * spread + 1, k => radii[(sector + k - spread).floor_mod(sector_count)])
+}
