@@ -2,7 +2,7 @@
 import ./grid { Place }
 import ./rings { Rings, carries_back }
 import ./stirs { Stir }
-import ./tray { Tray, place_of }
+import ./tray { Tray, finds_home, home_of, place_of }
 
 // How far a cell may be from the heart and still be close, which is a ninth of the tray's width.
 pub const reach = 99
@@ -66,4 +66,26 @@ pub proof fn stays_intact_backward(cluster: Cluster, rings: Rings, history: [Sti
   claim if cluster.carried(rings, stir.opposite()) returns before {
     before.is_intact(rings, history)
   }
+}
+
+// This reads `stayed_close` forward: the two cells were close after the first so many stirs.
+pub proof fn was_close(rings: Rings, history: [Stir], a: Place, b: Place, stirs: Size) {
+  require stirs <= history.size and stayed_close(rings, history, a, b)
+  claim are_close(
+    place_of(rings, history[..stirs], home_of(rings, history, a)),
+    place_of(rings, history[..stirs], home_of(rings, history, b)),
+  )
+
+  if stirs == history.size {
+    finds_home(rings, history, home_of(rings, history, a), a)
+    finds_home(rings, history, home_of(rings, history, b), b)
+  } else {
+    back = history[history.size - 1].opposite()
+    was_close(rings, history[..history.size - 1], rings.carry(back, a), rings.carry(back, b), stirs)
+  }
+}
+
+pub proof fn close_to_one_cell(a: Place, b: Place, heart: Place) {
+  require are_close(a, heart) and are_close(b, heart)
+  claim grid.squared_distance(a, b) <= 4 * reach * reach
 }

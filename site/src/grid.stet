@@ -77,6 +77,20 @@ proof fn disc_fits_square(place: Place, center: Place, radius: Coordinate) {
   }
 }
 
+// The places in a disc whose column and row are both multiples of `spacing`.
+pub fn lattice(center: Place, radius: Coordinate, spacing: Coordinate) -> List<Place> {
+  require spacing > 0
+
+  left = max(column(center) - radius, 0).ceil_div(spacing) * spacing
+  top = max(row(center) - radius, 0).ceil_div(spacing) * spacing
+  var points = List<Place>()
+  for y in top..min(row(center) + radius + 1, side) by spacing {
+    for x in left..min(column(center) + radius + 1, side) by spacing { points.push(place_at(x, y)) }
+  }
+
+  points.filter(point => squared_distance(point, center) <= radius * radius)
+}
+
 // Where a place goes if the whole grid slides so that `from` lands on `to`. What slides off one
 // edge comes back at the other, so no two places ever land together.
 pub fn slid(place: Place, from: Place, to: Place) -> Place {
@@ -97,3 +111,4 @@ expect slid(place_at(12, 21), place_at(10, 20), place_at(100, 50)) == place_at(1
 expect beside(place_at(0, 5), 2, -1) == place_at(2, 4)
 expect beside(place_at(0, 5), -1, 0) is none
 expect disc(middle, 2).size == 13 and disc(place_at(0, 0), 1) == [0, 1, side]
+expect lattice(place_at(12, 10), 9, 10) == [place_at(10, 10), place_at(20, 10)]

@@ -30,3 +30,5 @@ pub fn routine_of(stirs: [Stir]) -> Routine {
   for k, stir in stirs { routine.push(Turntable { label: Label.all[k], stir }) }
   routine
 }
+
+pub fn stirs_of(routine: Routine) -> List<Stir> { routine.map(turntable => turntable.stir) }

@@ -1,15 +1,30 @@
-// One run of a routine, from the pouring of the paint onward.
+// One run of a routine, from the pouring of the paint onward, and the islands that it has left.
+import ./clusters { Cluster, stays_intact, stays_intact_backward }
+import ./grid { Place }
+import ./islands { Island }
 import ./rings { Rings }
 import ./routines { Routine, Turntable }
+import ./scout
 import ./tray { Tray }
 
+// Any paint stays together for a little while, so islands aren't looked for before this.
+pub const repeats_before_survey = 2
+
+const most_islands = 12
+
 // `repeat_ends` has the size of the tray's history at the end of each repeat. The repeats needn't
-// be equally long, since a stir can be added to the routine along the way.
+// be equally long, since a stir can be added to the routine along the way. Islands are next looked
+// for once `survey_after` repeats are over, and `found` counts them to give each an id.
 pub type Run {
   pub readonly tray: Tray,
   pub readonly routine: Routine,
+  pub readonly islands: List<Island> = [],
   repeat_ends: List<Size> = [],
+  survey_after: Size = repeats_before_survey,
+  found: Size = 0,
 }
+  // Every cell of an island has been close to its heart from the pour until now.
+  claim every island in @islands { island.cluster.is_intact(@tray.rings, @tray.history) }
 
 pub fn Run.new(take rings: Rings, take routine: Routine) -> Run {
   Run { tray: Tray(rings), routine }
@@ -23,20 +38,83 @@ fn Run.turn(self) -> Int { @tray.history.size - (@repeat_ends.last() else 0) }
 // Starts again with every cell at its home.
 pub fn Run.restart(edit self, take routine: Routine) {
   @tray.reset()
-  (@routine, @repeat_ends) = (routine, [])
+  (@routine, @islands, @repeat_ends) = (routine, [], [])
+  (@survey_after, @found) = (repeats_before_survey, 0)
 }
 
 // Makes the routine's next stir, unless the routine is empty.
 pub fn Run.advance(edit self) -> Turntable? {
   next: Turntable = try @routine.get(@turn())
+  prove every island in @islands {
+    island.cluster.carried(@tray.rings, next.stir)
+      .is_intact(@tray.rings, @tray.history + [next.stir])
+  } by {
+    stays_intact(island.cluster, @tray.rings, @tray.history, next.stir)
+  }
+
+  @islands = @islands.map(island => island.carried(@tray.rings, next.stir))
   @tray.stir(next.stir)
-  if @turn() == @routine.size { @repeat_ends.push(@tray.history.size) }
+  if @turn() == @routine.size { @finish_repeat() }
   next
 }
 
 // Takes back the latest stir, unless the paint is fresh. The result has the opposite stir.
 pub fn Run.retreat(edit self) -> Turntable? {
+  spec history = @tray.history
   opposite = try @tray.unstir()
+  prove history == @tray.history + [opposite.opposite()]
+  prove every island in @islands {
+    island.cluster.carried(@tray.rings, opposite).is_intact(@tray.rings, @tray.history)
+  } by {
+    stays_intact_backward(island.cluster, @tray.rings, @tray.history, opposite.opposite())
+  }
+
+  @islands = @islands.map(island => island.carried(@tray.rings, opposite))
   if @turn() < 0 { _ = @repeat_ends.pop() }
+
+  // An island that was worn away may be whole again now.
+  @survey_after = max(@repeats() + 1, repeats_before_survey)
   Turntable { label: @routine[@turn()].label, stir: opposite }
+}
+
+fn Run.finish_repeat(edit self) {
+  @repeat_ends.push(@tray.history.size)
+  @islands.retain(island => island.shore.area() >= islands.area_to_last)
+  if @repeats() != @survey_after { return }
+
+  for heart in scout.hearts(@tray.rings, routines.stirs_of(@routine)) { @look_for_island(heart) }
+}
+
+fn Run.look_for_island(edit self, heart: Place) {
+  if @islands.size >= most_islands { return }
+  if @islands.any(island => island.cluster.members.has(heart)) { return }
+
+  island = Island(@found, Cluster.around(@tray, heart))
+  if island.shore.area() < islands.area_to_be_found { return }
+  @islands.push(island)
+  @found += 1
+}
+
+// Take any two cells inside one outline. At the pour, and after each stir since, they were no more
+// than twice the reach apart.
+pub proof fn outlined_cells_stayed_together(
+  run: Run,
+  which: Size,
+  a: Place,
+  b: Place,
+  stirs: Size,
+) {
+  require which < run.islands.size and stirs <= run.tray.history.size
+  require run.islands[which].shore.encloses(a) and run.islands[which].shore.encloses(b)
+  claim grid.squared_distance(run.tray.earlier_place(a, stirs), run.tray.earlier_place(b, stirs))
+    <= 4 * clusters.reach * clusters.reach
+
+  heart = run.islands[which].cluster.heart
+  clusters.was_close(run.tray.rings, run.tray.history, a, heart, stirs)
+  clusters.was_close(run.tray.rings, run.tray.history, b, heart, stirs)
+  clusters.close_to_one_cell(
+    run.tray.earlier_place(a, stirs),
+    run.tray.earlier_place(b, stirs),
+    run.tray.earlier_place(heart, stirs),
+  )
 }

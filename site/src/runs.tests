@@ -21,3 +21,46 @@ test "an empty routine stirs nothing" {
   run.restart([])
   expect run.advance() is none and run.repeats() == 0
 }
+
+fn repeat_until(edit run: Run, repeats: Size) {
+  while run.repeats() < repeats { _ = run.advance() }
+}
+
+test "every routine in the gallery leaves lasting islands, though none at first" {
+  var run = Run(ring_layout.even_rings(), each(gallery.pieces).routine)
+  repeat_until(edit run, 1)
+  expect run.islands.is_empty()
+
+  repeat_until(edit run, 14)
+  expect run.islands.size >= 2
+}
+
+// This goes by the tray's own cells, and shares no code with the clusters.
+test "the cells inside an outline were together in the tray after every stir" {
+  var run = trefoil()
+  repeat_until(edit run, 8)
+  outlined = run.islands.map(
+    island => Set.of(
+      grid.disc(island.shore.center, 150)
+        .filter(place => island.shore.encloses(place))
+        .map(place => run.tray.cells[place])
+    )
+  )
+
+  expect outlined.size >= 2 and outlined.all(cells => cells.size > 1000)
+  while run.retreat() is not none {
+    for cells in outlined { expect width_of(run, cells) <= 198 }
+  }
+}
+
+// The longer side of the box around these cells.
+fn width_of(run: Run, cells: Set<Place>) -> Int {
+  var left = grid.side, right = 0, top = grid.side, bottom = 0
+  for place, cell in run.tray.cells {
+    if not cells.has(cell) { continue }
+    (x, y) = (place % grid.side, place / grid.side)
+    (left, right, top, bottom) = (min(left, x), max(right, x), min(top, y), max(bottom, y))
+  }
+
+  max(right - left, bottom - top)
+}

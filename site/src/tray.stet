@@ -25,6 +25,13 @@ pub spec fn place_of(rings: Rings, history: [Stir], home: Place) -> Place {
   rings.carry(last, place_of(rings, history[..history.size - 1], home))
 }
 
+// Where the cell that's now at this place was after the first so many stirs.
+pub spec fn Tray.earlier_place(self, place: Place, stirs: Size) -> Place {
+  require stirs <= @history.size
+
+  place_of(@rings, @history[..stirs], @cells[place])
+}
+
 pub fn Tray.new(take rings: Rings) -> Tray {
   claim result.history.is_empty()
 
@@ -67,7 +74,7 @@ pub proof fn holds_each_cell_once(tray: Tray, cell: Place, place: Place) {
   finds_home(tray.rings, tray.history, cell, place)
 }
 
-proof fn finds_home(rings: Rings, history: [Stir], cell: Place, place: Place) {
+pub proof fn finds_home(rings: Rings, history: [Stir], cell: Place, place: Place) {
   claim (home_of(rings, history, place) == cell) == (place == place_of(rings, history, cell))
 
   last = history.last() else return

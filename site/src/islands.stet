@@ -1,0 +1,41 @@
+// An island is a cluster that's large enough to have a name and an outline.
+import ./clusters { Cluster }
+import ./grid
+import ./rings { Rings }
+import ./shores { Shore }
+import ./stirs { Stir }
+
+// It takes more cells to become an island than to stay one, so that none flickers in and out.
+pub const area_to_be_found = 1500
+pub const area_to_last = 600
+
+const names: [Str; _] = [
+  "Skerry", "Holm", "Eyot", "Cay", "Atoll", "Inch", "Calf", "Stack", "Motu", "Tombolo", "Reef",
+  "Key", "Bank", "Shoal", "Crannog", "Hallig", "Ait", "Ness", "Spit", "Tor",
+]
+
+// `last_shore` is from before the latest stir, so that a picture can go smoothly from one to the
+// other.
+pub type Island {
+  pub readonly id: Size,
+  pub readonly cluster: Cluster,
+  pub readonly shore: Shore,
+  pub readonly last_shore: Shore? = none,
+}
+  // The outline has nothing in it but the island's own cells.
+  claim every place: grid.Place { not @shore.encloses(place) or @cluster.members.has(place) }
+
+pub fn Island.new(id: Size, take cluster: Cluster) -> Island {
+  claim result.cluster == cluster
+
+  Island { id, shore: Shore.of(cluster), cluster }
+}
+
+pub fn Island.name(self) -> Str { names[@id % names.size] }
+
+pub fn Island.carried(self, rings: Rings, stir: Stir) -> Island {
+  claim result.cluster == @cluster.carried(rings, stir)
+
+  cluster = @cluster.carried(rings, stir)
+  Island { id: @id, shore: Shore.of(cluster), last_shore: @shore, cluster }
+}
