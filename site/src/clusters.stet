@@ -41,6 +41,19 @@ pub fn Cluster.around(tray: Tray, place: Place) -> Cluster {
   cluster
 }
 
+// Gives up the cells that are nearer to another of these hearts, so that neighbors don't overlap.
+pub fn Cluster.cede(edit self, hearts: [Place]) {
+  claim @heart == old @heart
+  claim every member in @members { (old @members).has(member) }
+
+  heart = @heart
+  @members.retain(
+    member => hearts.all(
+      other => grid.squared_distance(member, heart) <= grid.squared_distance(member, other)
+    )
+  )
+}
+
 // The cluster after a stir, without the cells that have strayed.
 pub fn Cluster.carried(self, rings: Rings, stir: Stir) -> Cluster {
   claim result.heart == rings.carry(stir, @heart)

@@ -15,44 +15,45 @@ fn at(right: Int, down: Int, radius: Radius, degrees: Int) -> Stir {
 
 pub const pieces: List<Piece> = [
   Piece {
-    name: "Trefoil",
+    name: "Archipelago",
     pour: Pour { pattern: :pebbles, palette: :lagoon },
-    routine: routine_of([at(0, -170, 274, 75), at(147, 85, 274, 75), at(-147, 85, 274, 75)]),
-  },
-  Piece {
-    name: "Carousel",
-    pour: Pour { pattern: :ribbons, palette: :ember },
     routine: routine_of([at(0, 0, 446, 75), at(0, -250, 195, 105), at(0, 250, 195, 105)]),
   },
   Piece {
-    name: "Pentagram",
-    pour: Pour { pattern: :ripples, palette: :orchid },
+    name: "Four winds",
+    pour: Pour { pattern: :ripples, palette: :ember },
     routine: routine_of([
-      at(0, -180, 264, 75),
-      at(-106, 146, 264, 75),
-      at(171, -56, 264, 75),
-      at(-171, -56, 264, 75),
-      at(106, 146, 264, 75),
+      at(0, -210, 234, 185), at(210, 0, 234, -185), at(0, 210, 234, 185), at(-210, 0, 234, -185),
     ]),
   },
   Piece {
     name: "Two spoons",
-    pour: Pour { pattern: :pebbles, palette: :fern, seed: 1 },
-    routine: routine_of([at(-60, 0, 385, 195), at(60, 0, 385, 105)]),
+    pour: Pour { pattern: :pebbles, palette: :orchid },
+    routine: routine_of([at(-90, 0, 355, 240), at(90, 0, 355, 120)]),
   },
   Piece {
-    name: "Compass",
-    pour: Pour { pattern: :pebbles, palette: :ember, seed: 2 },
+    name: "Trefoil",
+    pour: Pour { pattern: :ribbons, palette: :fern },
+    routine: routine_of([at(0, -170, 274, 75), at(147, 85, 274, 75), at(-147, 85, 274, 75)]),
+  },
+  Piece {
+    name: "Pentagram",
+    pour: Pour { pattern: :pebbles, palette: :ember },
     routine: routine_of([
-      at(0, -90, 354, 75),
-      at(-90, 0, 354, -75),
-      at(0, 90, 354, 75),
-      at(90, 0, 354, -75),
+      at(0, -140, 304, 90), at(-82, 113, 304, 90), at(133, -43, 304, 90), at(-133, -43, 304, 90),
+      at(82, 113, 304, 90),
     ]),
   },
   Piece {
     name: "Moon and tide",
-    pour: Pour { pattern: :ribbons, palette: :lagoon, seed: 1 },
-    routine: routine_of([at(0, 0, 446, 105), at(0, -240, 205, 90)]),
+    pour: Pour { pattern: :ribbons, palette: :lagoon },
+    routine: routine_of([at(0, 0, 446, 135), at(0, -160, 285, 90)]),
+  },
+  Piece {
+    name: "Compass",
+    pour: Pour { pattern: :ripples, palette: :orchid },
+    routine: routine_of([
+      at(0, -90, 354, 75), at(-90, 0, 354, -75), at(0, 90, 354, 75), at(90, 0, 354, -75),
+    ]),
   },
 ]

@@ -1,5 +1,12 @@
 // Helpers for the tests that open the page.
-import test_tabs { BrowserTab, TestColor, css, open_blank_tab, wait }
+import shading
+import test_tabs { BrowserTab, TestColor, becomes_true, css, open_blank_tab, wait }
+import ./grid { Place }
+import ./palettes { Palette }
+import ./islands { Island }
+import ./twists
+import ./gallery
+import ./world { World }
 
 pub const canvas = css("canvas")
 
@@ -7,11 +14,43 @@ pub const canvas = css("canvas")
 pub fn open_with_gpu() -> BrowserTab {
   tab = open_blank_tab()
   tab.add_gpu()
-  tab.resize(1000, 660)
+  tab.resize(1260, 660)
   tab.set_frame_rate(4)
   tab.set_gpu_drawing(false)
   tab.visit("/")
   tab
+}
+
+// Opens the page with no GPU, for its controls alone.
+pub fn open_plain() -> BrowserTab {
+  tab = open_blank_tab()
+  tab.set_frame_rate(4)
+  tab.visit("/")
+  wait(500ms)
+  tab
+}
+
+// Clicks a control, and gives the world a frame to hear of it.
+pub fn press(tab: BrowserTab, target: Str) {
+  tab.click(target)
+  wait(250ms)
+}
+
+pub fn tally(tab: BrowserTab) -> Text { tab.texts(css(".tally > *")).join(", ") }
+
+// Pauses the first routine one stir after this many repeats.
+pub fn pause_after(tab: BrowserTab, repeats: Int) {
+  tab.click("Brisk")
+  expect becomes_true(2m, () => tally(tab) == "{repeats} repeats, Stirring")
+  tab.click("Pause")
+  wait(1s)
+}
+
+// A world of the test's own that has made so many stirs of the first routine.
+pub fn world_after(stirs: Int) -> World {
+  var world = World(gallery.pieces[0].routine, gallery.pieces[0].pour)
+  while world.run.tray.history.size < stirs { world.step(2.0) }
+  world
 }
 
 // Lets the page draw one frame.
@@ -33,8 +72,60 @@ pub fn color_at(tab: BrowserTab, right: F64, down: F64) -> TestColor {
   tab.color_at(canvas, x, y)
 }
 
-// Whether a color on the screen is this packed paint, give or take the lamp's shading.
-pub fn shows_paint(color: TestColor, paint: u32) -> Bool {
+// How far a color on the screen is from a packed paint's, squared.
+pub fn difference(color: TestColor, paint: u32) -> Int {
   (red, green, blue) = (Int(paint & 0xff), Int((paint >> 8) & 0xff), Int((paint >> 16) & 0xff))
-  max((color.r - red).abs(), max((color.g - green).abs(), (color.b - blue).abs())) < 45
+  (color.r - red).pow(2) + (color.g - green).pow(2) + (color.b - blue).pow(2)
+}
+
+// Whether a color on the screen is this paint under the lamp. It has to be near the paint's own
+// color, and nearer to that than to any other in the palette.
+pub fn shows_paint(color: TestColor, paint: u32, palette: Palette) -> Bool {
+  pigments = List.filled_by(palettes.pigment_count, pigment => palette.packed(pigment, 0.0))
+  off_by = difference(color, paint)
+  off_by < 70 * 70 and pigments.all(other => off_by <= difference(color, other))
+}
+
+// Checks 25 points across the tray. Each is on level paint of one color, and away from any island,
+// so that no edge, glint or outline is in the way.
+pub fn expect_paint_of(tab: BrowserTab, world: World) {
+  clear = grid.lattice(grid.middle, 410, 8).filter(
+    place => is_level(world, place)
+      and world.run.islands.all(island => grid.distance(place, island.shore.center) > 110.0)
+  )
+  expect clear.size >= 25
+  for k in 0..25 {
+    place = clear[k * clear.size / 25]
+    expect shows_paint(color_of_place(tab, place), color_of(world, place), world.pour.palette)
+  }
+}
+
+fn is_level(world: World, place: Place) -> Bool {
+  nearby = grid.disc(place, 5)
+  thickness = nearby.map(other => Int(world.paint[world.run.tray.cells[other]] >> 24)).sorted()
+  nearby.all(other => color_of(world, other) == color_of(world, place))
+    and thickness[thickness.size - 1] - thickness[0] < 50
+}
+
+pub fn color_of(world: World, place: Place) -> u32 {
+  world.paint[world.run.tray.cells[place]] & 0xffffff
+}
+
+pub fn color_of_place(tab: BrowserTab, place: Place) -> TestColor {
+  color_at(tab, F64(grid.column(place) - grid.side / 2), F64(grid.row(place) - grid.side / 2))
+}
+
+pub fn is_white(color: TestColor) -> Bool { min(color.r, min(color.g, color.b)) > 215 }
+
+// Whether a line of some color crosses an island's shore to the right of its heart, and below it.
+pub fn shows_outline(tab: BrowserTab, island: Island, is_line: fn(TestColor) -> Bool) -> Bool {
+  [32, 48].all(sector => {
+    radius = F32(island.shore.squared_radii[sector]).sqrt()
+    outward = shading.direction((F32(sector - 32) * 5.625).to_radians())
+    List.filled_by(9, k => F32(k) - 5.5).any(offset => {
+      on_shore = twists.point_of(island.shore.center) + outward * (radius + offset)
+      at = on_shore - twists.point_of(grid.middle)
+      is_line(color_at(tab, F64(at.x), F64(at.y)))
+    })
+  })
 }

@@ -8,7 +8,7 @@ import ./scout
 import ./tray { Tray }
 
 // Any paint stays together for a little while, so islands aren't looked for before this.
-pub const repeats_before_survey = 2
+pub const repeats_before_survey = 3
 
 const most_islands = 12
 
@@ -35,6 +35,8 @@ pub fn Run.repeats(self) -> Size { @repeat_ends.size }
 // How many stirs of the current repeat have been made.
 fn Run.turn(self) -> Int { @tray.history.size - (@repeat_ends.last() else 0) }
 
+pub fn Run.is_between_repeats(self) -> Bool { @turn() == 0 }
+
 // Starts again with every cell at its home.
 pub fn Run.restart(edit self, take routine: Routine) {
   @tray.reset()
@@ -45,6 +47,10 @@ pub fn Run.restart(edit self, take routine: Routine) {
 // Makes the routine's next stir, unless the routine is empty.
 pub fn Run.advance(edit self) -> Turntable? {
   next: Turntable = try @routine.get(@turn())
+
+  // Paint that has been unstirred all the way is as good as fresh.
+  if @tray.history.is_empty() { (@islands, @found) = ([], 0) }
+
   prove every island in @islands {
     island.cluster.carried(@tray.rings, next.stir)
       .is_intact(@tray.rings, @tray.history + [next.stir])
@@ -82,14 +88,18 @@ fn Run.finish_repeat(edit self) {
   @islands.retain(island => island.shore.area() >= islands.area_to_last)
   if @repeats() != @survey_after { return }
 
-  for heart in scout.hearts(@tray.rings, routines.stirs_of(@routine)) { @look_for_island(heart) }
+  guesses = scout.hearts(@tray.rings, routines.stirs_of(@routine))
+    .filter(heart => not @islands.any(island => island.cluster.members.has(heart)))
+  hearts = guesses + @islands.map(island => island.cluster.heart)
+  for heart in guesses { @look_for_island(heart, hearts) }
 }
 
-fn Run.look_for_island(edit self, heart: Place) {
+fn Run.look_for_island(edit self, heart: Place, all_hearts: [Place]) {
   if @islands.size >= most_islands { return }
-  if @islands.any(island => island.cluster.members.has(heart)) { return }
 
-  island = Island(@found, Cluster.around(@tray, heart))
+  var cluster = Cluster.around(@tray, heart)
+  cluster.cede(all_hearts)
+  island = Island(@found, cluster)
   if island.shore.area() < islands.area_to_be_found { return }
   @islands.push(island)
   @found += 1

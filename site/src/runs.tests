@@ -1,10 +1,10 @@
 import ./gallery
 import ./ring_layout
 
-fn trefoil() -> Run { Run(ring_layout.even_rings(), gallery.pieces[0].routine) }
+fn archipelago() -> Run { Run(ring_layout.even_rings(), gallery.pieces[0].routine) }
 
 test "the turntables twist in order, and untwist in the opposite order" {
-  var run = trefoil(), letters = ""
+  var run = archipelago(), letters = ""
   for _ in 0..7 { letters.add(run.advance()?.label.letter else "-") }
   expect letters == "ABCABCA" and run.repeats() == 2
 
@@ -17,7 +17,7 @@ test "the turntables twist in order, and untwist in the opposite order" {
 }
 
 test "an empty routine stirs nothing" {
-  var run = trefoil()
+  var run = archipelago()
   run.restart([])
   expect run.advance() is none and run.repeats() == 0
 }
@@ -28,7 +28,7 @@ fn repeat_until(edit run: Run, repeats: Size) {
 
 test "every routine in the gallery leaves lasting islands, though none at first" {
   var run = Run(ring_layout.even_rings(), each(gallery.pieces).routine)
-  repeat_until(edit run, 1)
+  repeat_until(edit run, 2)
   expect run.islands.is_empty()
 
   repeat_until(edit run, 14)
@@ -37,7 +37,7 @@ test "every routine in the gallery leaves lasting islands, though none at first"
 
 // This goes by the tray's own cells, and shares no code with the clusters.
 test "the cells inside an outline were together in the tray after every stir" {
-  var run = trefoil()
+  var run = archipelago()
   repeat_until(edit run, 8)
   outlined = run.islands.map(
     island => Set.of(

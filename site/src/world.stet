@@ -1,29 +1,54 @@
 // The world: a run of a routine, the paint that it stirs, and the pace at which that's shown.
-import ./gallery
 import ./grid { Place }
+import ./pours { Pour }
 import ./ring_layout
-import ./routines { Turntable }
+import ./routines { Routine, Turntable }
 import ./runs { Run }
 import ./twists { Twist }
 
-const pause_on_fresh_paint = 1.5
+const seconds_on_fresh_paint = 1.5
+const seconds_before_ebb = 3.0
 
-// The tray already has this stir's result. `progress` runs from 0.0 to 1.0 while it's shown.
-pub data Motion { turntable: Turntable, progress: F64 = 0.0 }
+// By this many stirs the threads are as fine as they can get, so a world that loops turns back.
+const stirs_before_ebb = 42
 
-// `paint` has each cell's packed paint, listed by the cell's home. `arrangement` counts the changes
-// to the tray's cells, so that a picture can tell when it's out of date.
-pub type World {
-  pub readonly run: Run,
-  pub readonly paint: List<u32>,
-  pub readonly motion: Motion? = none,
-  pub readonly arrangement: Int = 0,
-  rest_seconds: F64 = pause_on_fresh_paint,
+// Unstirring and ebbing both go back to the pour. An ebb is the world's own idea, and it starts
+// stirring again when it gets there.
+pub type Flow = stirring | paused | unstirring | ebbing
+
+pub table Pace | label: Str | rate: F64 {
+  slow         | "Slow"     | 0.4
+  steady       | "Steady"   | 1.0
+  brisk        | "Brisk"    | 3.0
 }
 
-pub fn World.new() -> World {
-  piece = gallery.pieces[0]
-  World { run: Run(ring_layout.even_rings(), piece.routine), paint: piece.pour.paint() }
+// The tray already has this stir's result. `progress` runs from 0.0 to 1.0 while it's shown.
+pub data Motion { turntable: Turntable, seconds: F64, progress: F64 = 0.0 }
+
+pub type World {
+  pub readonly run: Run,
+  pub readonly pour: Pour,
+
+  // Each cell's packed paint, listed by the cell's home.
+  pub readonly paint: List<u32>,
+  pub readonly flow: Flow = :stirring,
+  pub readonly motion: Motion? = none,
+
+  // The repeats that have been shown to their end, which the run can be one ahead of.
+  pub readonly repeats: Size = 0,
+
+  // These count the changes to the tray's cells and to their paint, so that a picture can tell when
+  // it's out of date.
+  pub readonly arrangement: Int = 0,
+  pub readonly painting: Int = 0,
+  pub pace: Pace = :steady,
+  pub loops: Bool = true,
+  rest_seconds: F64 = seconds_on_fresh_paint,
+  stirs_untouched: Size = 0,
+}
+
+pub fn World.new(take routine: Routine, pour: Pour) -> World {
+  World { run: Run(ring_layout.even_rings(), routine), pour, paint: pour.paint() }
 }
 
 pub fn World.twist(self) -> Twist {
@@ -37,16 +62,69 @@ pub fn World.cells_before_motion(self) -> List<Place> {
   @run.tray.rings.rearranged(motion.turntable.stir.opposite(), @run.tray.cells)
 }
 
-pub fn World.step(edit self, seconds: F64) {
+// ## What a person can do
+
+// A stir that's under way always finishes first.
+pub fn World.set_flow(edit self, flow: Flow) {
+  (@flow, @rest_seconds, @stirs_untouched) = (flow, 0.0, 0)
+}
+
+pub fn World.pour_afresh(edit self, take routine: Routine, pour: Pour) {
+  (@pour, @paint) = (pour, pour.paint())
+  @painting += 1
+  @restart(routine)
+}
+
+fn World.restart(edit self, take routine: Routine) {
+  @run.restart(routine)
+  @arrangement += 1
+  (@motion, @repeats, @rest_seconds, @stirs_untouched) = (none, 0, seconds_on_fresh_paint, 0)
+  if @flow != :paused { @flow = :stirring }
+}
+
+// ## Time
+
+// Returns true if an ebb has just brought the paint back to how it was poured.
+pub fn World.step(edit self, seconds: F64) -> ignorable Bool {
   if edit @motion is some(motion) {
-    motion.progress += seconds / seconds_for(motion.turntable)
-    if motion.progress < 1.0 { return }
+    motion.progress += seconds * @pace.rate / motion.seconds
+    if motion.progress < 1.0 { return false }
+    (@motion, @repeats) = (none, @run.repeats())
   }
 
   @rest_seconds = max(@rest_seconds - seconds, 0.0)
-  if @rest_seconds > 0.0 { return }
-  @motion = @run.advance().map(turntable => Motion { turntable })
-  @arrangement += 1
+  if @rest_seconds > 0.0 or @flow == :paused { return false }
+  if @flow == :stirring {
+    @go_forward()
+    return false
+  }
+
+  @go_back()
 }
 
-fn seconds_for(turntable: Turntable) -> F64 { 0.6 + F64(turntable.stir.degrees) / 200.0 }
+fn World.go_forward(edit self) {
+  if @loops and @stirs_untouched >= stirs_before_ebb and @run.is_between_repeats() {
+    (@flow, @rest_seconds) = (:ebbing, seconds_before_ebb)
+  } else if @run.advance() is some(turntable) {
+    @stirs_untouched += 1
+    @show(turntable, 1.0)
+  }
+}
+
+fn World.go_back(edit self) -> Bool {
+  if @run.retreat() is some(turntable) {
+    // It hurries through the fine threads, and slows down as the pattern comes back.
+    @show(turntable, min(1.2 + F64(@run.tray.history.size) * 0.15, 4.0))
+    return false
+  }
+
+  was_ebbing = @flow == :ebbing
+  @set_flow(if was_ebbing { :stirring } else { :paused })
+  @rest_seconds = seconds_before_ebb
+  was_ebbing
+}
+
+fn World.show(edit self, turntable: Turntable, haste: F64) {
+  @motion = Motion { turntable, seconds: (0.6 + F64(turntable.stir.degrees) / 200.0) / haste }
+  @arrangement += 1
+}

@@ -1,11 +1,13 @@
 // Draws the whole world on a canvas.
 import browser
+import gpu
 import graphics { Frame, Sampler }
 import shading { black, transparent }
 import ../framing
 import ../grid
 import ../world { World }
 import ./bench
+import ./outlines { Outline }
 import ./surface { Surface }
 
 // What the GPU keeps between frames. All of it can be made again from the world.
@@ -19,13 +21,14 @@ pub fn Scene.draw(edit self, world: World, canvas: HTMLCanvasElement) {
   var frame = Frame.new(canvas)
   camera = framing.camera(F32(frame.width), F32(frame.height))
   blur = camera.size.y / F32(frame.height)
+  twist = world.twist()
   sampler = Sampler { repeats: false, most_mipmaps: 3 }
   flat = frame.render_to_texture(
     grid.side,
     grid.side,
     transparent,
     sampler: sampler,
-    (edit pass) => { @surface.draw_flat(edit pass, world.twist()) },
+    (edit pass) => { @surface.draw_flat(edit pass, twist) },
   )
 
   frame.render_to_screen(black, (edit pass) => {
@@ -34,5 +37,12 @@ pub fn Scene.draw(edit self, world: World, canvas: HTMLCanvasElement) {
       at = pixel.position_2d()
       bench.around(surface.color_at(flat, at), at, blur)
     })
+
+    pass.draw_quads(
+      gpu.Buffer.of(world.run.islands.map(Outline.of)),
+      :premultiplied,
+      outline => outline.quad(twist),
+      (pixel, outline) => outline.color_at(pixel, twist, blur),
+    )
   })
 }

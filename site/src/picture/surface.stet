@@ -8,7 +8,13 @@ import ../world { World }
 import ./lamp
 
 // The cells from before and after the latest stir. A texture's alpha is the paint's thickness.
-pub type Surface { paint: gpu.Buffer<u32>, before: Layer, after: Layer, arrangement: Int }
+pub type Surface {
+  paint: gpu.Buffer<u32>,
+  before: Layer,
+  after: Layer,
+  arrangement: Int,
+  painting: Int,
+}
 
 type Layer { cells: gpu.Buffer<Place>, texture: Texture }
 
@@ -22,13 +28,15 @@ pub fn Surface.new(world: World) -> Surface {
   paint = gpu.Buffer.of(world.paint)
   before = Layer(gpu.Buffer.of(world.cells_before_motion()), paint)
   after = Layer(gpu.Buffer.of(world.run.tray.cells), paint)
-  Surface { paint, before, after, arrangement: world.arrangement }
+  Surface { paint, before, after, arrangement: world.arrangement, painting: world.painting }
 }
 
 // Catches up with the world. Usually that's one stir ahead at most, and the last result is where
 // the new stir begins.
 pub fn Surface.follow(edit self, world: World) {
-  if world.arrangement == @arrangement + 1 {
+  if world.painting != @painting {
+    self = Surface(world)
+  } else if world.arrangement == @arrangement + 1 {
     @before = replace(edit @after, Layer(gpu.Buffer.of(world.run.tray.cells), @paint))
     @arrangement = world.arrangement
   } else if world.arrangement != @arrangement {

@@ -1,0 +1,86 @@
+// Runs the world a frame at a time. The world is too large to be a var, so the views send it
+// requests, and read a small report of it.
+import browser
+import gpu
+import graphics
+import ../picture/scene { Scene }
+import ../routines { Label }
+import ../world { Flow, World }
+import ./studio
+
+pub type Request = flow(Flow)
+
+// `twisting` is the turntable that's moving.
+pub data Report {
+  flow: Flow = :stirring,
+  repeats: Size = 0,
+  is_fresh: Bool = true,
+  twisting: Label? = none,
+}
+
+pub var report = Report {}
+pub var has_gpu: Bool? = none
+var screen: HTMLCanvasElement? = none
+var requests = List<Request>()
+
+pub fn show_on(canvas: HTMLCanvasElement) { @screen = canvas }
+
+pub fn send(request: Request) { @requests.push(request) }
+
+// A browser may take its GPU away, as after a long sleep, and then have none for a while.
+task find_gpu {
+  loop {
+    @has_gpu = await gpu.start()
+    if @has_gpu == true {
+      await gpu.lost()
+      @has_gpu = none
+    }
+
+    await sleep(2s)
+  }
+}
+
+// The world outlasts the GPU, and only its scene has to be made again.
+task play {
+  var last_frame = await Window.next_frame()
+  var world = World(studio.routine, studio.pour), scene: Scene? = none
+  loop {
+    now = await Window.next_frame()
+
+    // A hidden tab gets no frames, so the gap is limited.
+    update(edit world, min((now - last_frame) / 1000.0, 0.25))
+    last_frame = now
+    if @has_gpu == true and @screen is some(canvas) {
+      graphics.resize_to_display(canvas)
+      if scene is none { scene = Scene(world) }
+      if edit scene is some(shown) { shown.draw(world, canvas) }
+    } else {
+      scene = none
+    }
+  }
+}
+
+fn update(edit world: World, seconds: F64) {
+  for request in replace(edit @requests, []) { obey(edit world, request) }
+  (world.pace, world.loops) = (studio.pace, studio.loops)
+  if studio.pour != world.pour { world.pour_afresh(studio.routine, studio.pour) }
+  if world.step(seconds) { studio.continue_tour() }
+
+  latest = report_of(world)
+  if latest != @report { @report = latest }
+}
+
+fn obey(edit world: World, request: Request) {
+  match request {
+    :flow(flow) => world.set_flow(flow)
+  }
+}
+
+fn report_of(world: World) -> Report {
+  Report {
+    flow: world.flow,
+    repeats: world.repeats,
+    is_fresh: world.run.tray.history.is_empty(),
+    twisting: world.motion?.turntable.label,
+  }
+}

@@ -1,0 +1,62 @@
+// The islands' outlines, which ride on the paint as it turns.
+import graphics { Fragment }
+import math { pi, tau }
+import shading { Quad, Rgba, Vec2, black, fract, mix, rgb, smoothstep }
+import ../clusters
+import ../islands { Island }
+import ../shores { Shore, sector_count }
+import ../twists { Twist }
+import ./lamp
+
+// A shore as a shader reads it.
+pub data Curve { center: Vec2, radii: [F32; sector_count] }
+
+pub fn Curve.of(shore: Shore) -> Curve {
+  var radii = [F32(0); sector_count]
+  for sector, squared in shore.squared_radii { radii[sector] = F32(squared).sqrt() }
+  Curve { center: twists.point_of(shore.center), radii }
+}
+
+// This is -1.0 at the center and 0.0 on the curve, and goes on growing outside it.
+pub fn Curve.beyond(self, at: Vec2) -> F32 {
+  arm = at - @center
+  sectors = (arm.y.atan2(arm.x) + pi) / tau * F32(sector_count) + F32(sector_count) - 0.5
+  first = sectors.to_int_clamped(0, 2 * sector_count)
+  radius = mix(@radii[first % sector_count], @radii[(first + 1) % sector_count], fract(sectors))
+  arm.length() / max(radius, 1.0) - 1.0
+}
+
+// The shore before the current stir and after it. An island that's new has only the second.
+pub data Outline { before: Curve, after: Curve, is_new: Bool }
+
+pub fn Outline.of(island: Island) -> Outline {
+  Outline {
+    before: Curve.of(island.last_shore else island.shore),
+    after: Curve.of(island.shore),
+    is_new: island.last_shore is none,
+  }
+}
+
+pub fn Outline.quad(self, twist: Twist) -> Quad {
+  Quad.square(twist.turned(@after.center, twist.done - 1.0), F32(clusters.reach) * 1.5)
+}
+
+fn Outline.beyond(self, at: Vec2, twist: Twist) -> F32 {
+  after = @after.beyond(twist.after(at))
+  if @is_new { after } else { mix(@before.beyond(twist.before(at)), after, twist.done) }
+}
+
+// A pale line just inside the shore, and a shadow outside it that lifts the island from the rest.
+// The color is premultiplied. `blur` is the width of one pixel.
+pub fn Outline.color_at(self, pixel: Fragment, twist: Twist, blur: F32) -> Rgba {
+  at = pixel.position_2d()
+  change = pixel.derivative(here => @beyond(here.position_2d(), twist)) / blur
+
+  // Dividing by how fast it changes turns `beyond` into a distance in cells.
+  beyond = @beyond(at, twist) / max(change.length(), 0.001)
+  away_from_lamp = -change.normalize_or_zero().dot(lamp.toward)
+  shadow = smoothstep(13.0 + away_from_lamp * 7.0, -4.0, beyond) * smoothstep(-5.0, -1.0, beyond)
+  line = smoothstep(blur * 0.7, -blur * 0.7, (beyond + 1.5).abs() - max(1.3, blur * 0.8))
+  color = black.with_alpha(shadow * 0.85).mix(rgb(1.0, 0.98, 0.94).opaque(), line)
+  color * (if @is_new { twist.done } else { 1.0 })
+}
