@@ -28,6 +28,29 @@ main {
 .tally { display: flex; align-items: baseline; justify-content: space-between }
 .tally strong { font: 500 1.45rem var(--font-heading); font-variant-numeric: lining-nums tabular-nums }
 
+.turntable { display: flex; flex: 1; align-items: center; gap: 0.5rem; min-width: 0 }
+.turntable .stack { --gap: 0 }
+.sliders { display: grid; flex: 1; grid-template-columns: auto minmax(0, 1fr) 2.1rem; align-items: center; gap: 0.3rem 0.4rem }
+.sliders span { font-size: 0.75rem; color: var(--muted-foreground) }
+.sliders input { width: 100%; min-height: 0; height: 1.25rem; margin: 0 }
+.sliders .number { text-align: end }
+
+/* A turntable's letter has its color, both in the list and on the tray. */
+.letter {
+  display: grid;
+  flex: none;
+  place-items: center;
+  width: 1.6rem;
+  height: 1.6rem;
+  border: 1.5px solid;
+  border-radius: 50%;
+  background: #10131cd0;
+  font-size: 0.8rem;
+  font-weight: 600;
+  transition: box-shadow 0.25s;
+}
+.letter.twisting { box-shadow: 0 0 0 1.5px, 0 0 10px 1px }
+
 .swatch { display: flex; gap: 0; height: 1.75rem; padding: 0; overflow: hidden; border-radius: var(--radius) }
 .swatch span { flex: 1; height: 100% }
 .swatch[aria-pressed="true"] { outline: 2px solid var(--foreground); outline-offset: 2px }

@@ -3,6 +3,7 @@ import browser
 import widgets/tooltips
 import ./gallery
 import ./page/paint_box { PaintBox }
+import ./page/routine_list { RoutineList }
 import ./page/session
 import ./page/studio
 import ./page/transport { Transport }
@@ -22,12 +23,24 @@ view Page() {
         <h1>"Islands in the Stirring"</h1>
         <p>"Repeat a few stirs, and some of the paint never blends."</p>
       </hgroup>
-      <select aria-label="Gallery" value={studio.piece} on.change={studio.open_piece(value)}>
-        for index, piece in gallery.pieces key index { <option value={index}>{piece.name}</option> }
-      </select>
+      <GalleryPicker/>
+      <RoutineList/>
       <PaintBox/>
     </div>
     <div class="panel watching"><Transport/></div>
     <tooltips.Tooltips/>
   </main>
+}
+
+view GalleryPicker() {
+  <select
+    aria-label="Gallery"
+    value={studio.piece}
+    on.change={if value is some(index) { studio.open_piece(index) }}
+  >
+    if studio.piece is none { <option value="">"Your own routine"</option> }
+    for index, piece in gallery.pieces key index {
+      <option value={index}>{piece.name}</option>
+    }
+  </select>
 }

@@ -1,7 +1,7 @@
-import test_tabs { BrowserTab, becomes_true, open_tab, wait }
+import test_tabs { BrowserTab, becomes_true, css, open_tab, wait }
 import ./pages {
-  color_at, is_white, look, open_plain, open_with_gpu, pause_after, shows_outline, expect_paint_of,
-  tally, world_after,
+  color_at, is_white, look, open_plain, open_with_gpu, pause_after, press, shows_outline,
+  expect_paint_of, tally, world_after,
 }
 import ./pours { Pour }
 import ./world { World }
@@ -33,7 +33,11 @@ test "stirred paint is drawn with its islands outlined, and fresh paint replaces
   tab.click("Ribbons")
   tab.click("Ember")
   look(tab)
-  expect_paint_of(tab, World([], Pour { pattern: :ribbons, palette: :ember, seed: 3 }))
+  expect_paint_of(tab, World(world.run.routine, Pour {
+    pattern: :ribbons,
+    palette: :ember,
+    seed: 3,
+  }))
 }
 
 test "the repeats are counted up while stirring, and down while unstirring" {
@@ -55,6 +59,50 @@ test "left alone, the page goes on to the gallery's next piece" {
   tab.click("Brisk")
   expect becomes_true(2m, () => tab.value("Gallery") == "1")
   expect tab.attribute("Ember", "aria-pressed") == "true"
+}
+
+test "turntables are adjusted, reordered and removed, and each change can be undone" {
+  set_time_limit(2m)
+  tab = open_plain()
+  expect tab.texts(css(".sliders .number")) == ["75°", "100%", "105°", "43%", "105°", "43%"]
+  tab.type("Twist of B", "200")
+  tab.press("enter")
+  tab.type("Size of C", "223")
+  press(tab, "Remove A")
+  expect tab.texts(css(".sliders .number")) == ["200°", "43%", "105°", "50%"]
+  expect tally(tab) == "1 repeat, Stirring" and tab.value("Gallery") == ""
+
+  tab.press_in("Move Turntable B", "space")
+  tab.press("down")
+  tab.press("space")
+  expect tab.texts(css(".turntables .letter")) == ["C", "B"]
+
+  for _ in 0..4 { tab.click("Undo") }
+  expect tab.is_disabled("Undo") and tab.value("Gallery") == "0"
+  tab.click("Redo")
+  expect tab.texts(css(".sliders .number"))[2] == "200°"
+}
+
+// How many of 40 points along the bottom of B's ring have its pale blue.
+fn darts_on_ring_b(tab: BrowserTab) -> Int {
+  List.filled_by(40, k => F64(k - 20) * 0.01).count(angle => {
+    pages.difference(color_at(tab, angle.sin() * 190.0, angle.cos() * 190.0 - 250.0), 0xffe39f)
+      < 400
+  })
+}
+
+test "a turntable's ring lights up under the pointer, and the rings can be hidden" {
+  set_time_limit(2m)
+  tab = open_with_gpu()
+  tab.click("Ember")
+  tab.click("Pause")
+  tab.hover("Twist of B")
+  look(tab)
+  expect darts_on_ring_b(tab) >= 10
+
+  tab.click("Show the turntables")
+  look(tab)
+  expect darts_on_ring_b(tab) == 0
 }
 
 test "a browser with no GPU is told so" {

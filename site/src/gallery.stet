@@ -1,5 +1,6 @@
 // Routines that are known to leave good islands.
 import ./grid { side }
+import ./placing
 import ./pours { Pour }
 import ./routines { Routine, routine_of }
 import ./stirs { Degrees, Radius, Stir }
@@ -57,3 +58,5 @@ pub const pieces: List<Piece> = [
     ]),
   },
 ]
+
+expect pieces.all(piece => piece.routine.all(turntable => placing.fits(turntable.stir)))

@@ -86,12 +86,17 @@ pub fn shows_paint(color: TestColor, paint: u32, palette: Palette) -> Bool {
   off_by < 70 * 70 and pigments.all(other => off_by <= difference(color, other))
 }
 
-// Checks 25 points across the tray. Each is on level paint of one color, and away from any island,
-// so that no edge, glint or outline is in the way.
+// Checks 25 points across the tray. Each is on level paint of one color, and away from any island
+// or turntable's ring, so that no edge, glint or line is in the way.
 pub fn expect_paint_of(tab: BrowserTab, world: World) {
   clear = grid.lattice(grid.middle, 410, 8).filter(
     place => is_level(world, place)
       and world.run.islands.all(island => grid.distance(place, island.shore.center) > 110.0)
+      and world.run.routine.all(
+        turntable => (
+          grid.distance(place, turntable.stir.center) - F64(turntable.stir.radius)
+        ).abs() > 16.0
+      )
   )
   expect clear.size >= 25
   for k in 0..25 {

@@ -4,15 +4,15 @@ import ./stirs { Radius, Stir, least_radius }
 pub const most_turntables = 8
 
 // A turntable keeps its label however the routine is reordered.
-pub table Label | letter: Str | color: u32 {
-  a             | "A"         | 0xffd98a
-  b             | "B"         | 0x9fe3ff
-  c             | "C"         | 0xffa8c0
-  d             | "D"         | 0xb6f0a0
-  e             | "E"         | 0xd2b8ff
-  f             | "F"         | 0xffb98a
-  g             | "G"         | 0x8ff0dc
-  h             | "H"         | 0xe8e8e8
+pub table Label | letter: Str | color: u32 | css: Literal {
+  a             | "A"         | 0xffd98a   | "#ffd98a"
+  b             | "B"         | 0x9fe3ff   | "#9fe3ff"
+  c             | "C"         | 0xffa8c0   | "#ffa8c0"
+  d             | "D"         | 0xb6f0a0   | "#b6f0a0"
+  e             | "E"         | 0xd2b8ff   | "#d2b8ff"
+  f             | "F"         | 0xffb98a   | "#ffb98a"
+  g             | "G"         | 0x8ff0dc   | "#8ff0dc"
+  h             | "H"         | 0xe8e8e8   | "#e8e8e8"
 }
 
 pub data Turntable { key label: Label, stir: Stir }

@@ -44,6 +44,12 @@ pub fn Run.restart(edit self, take routine: Routine) {
   (@survey_after, @found) = (repeats_before_survey, 0)
 }
 
+// Adds a stir to the end of the routine, and carries on with the paint and the islands as they are.
+pub fn Run.extend(edit self, turntable: Turntable) {
+  @routine.push(turntable)
+  @survey_after = @repeats() + repeats_before_survey
+}
+
 // Makes the routine's next stir, unless the routine is empty.
 pub fn Run.advance(edit self) -> Turntable? {
   next: Turntable = try @routine.get(@turn())

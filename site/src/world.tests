@@ -1,4 +1,6 @@
 import ./gallery
+import ./routines
+import ./stirs { Stir }
 import ./grid
 
 fn first_world() -> World { World(gallery.pieces[0].routine, gallery.pieces[0].pour) }
@@ -45,4 +47,24 @@ test "with looping off, the stirring goes on" {
   world.loops = false
   for _ in 0..61 { world.step(2.0) }
   expect world.repeats == 20
+}
+
+test "one more stir leaves the paint as it is, and joins the repeat that's under way" {
+  var world = first_world()
+  while world.run.tray.history.size < 4 { world.step(0.25) }
+  extra = Stir { center: grid.middle, radius: 100, degrees: 45 }
+  world.compose(routines.with_stir(world.run.routine, extra) else panic("the routine is full"))
+  expect world.run.tray.history.size == 4
+
+  while world.repeats < 2 { world.step(0.25) }
+  expect world.run.tray.history[6] == extra
+}
+
+test "any other change starts again, one repeat in" {
+  var world = first_world()
+  run_for(edit world, 15)
+  reversed = world.run.routine.reversed()
+  world.compose(reversed)
+  expect world.run.tray.history == routines.stirs_of(reversed)
+  expect world.repeats == 1 and world.run.islands.is_empty()
 }

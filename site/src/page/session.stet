@@ -3,7 +3,7 @@
 import browser
 import gpu
 import graphics
-import ../picture/scene { Scene }
+import ../picture/scene { Attention, Scene }
 import ../routines { Label }
 import ../world { Flow, World }
 import ./studio
@@ -53,17 +53,22 @@ task play {
     if @has_gpu == true and @screen is some(canvas) {
       graphics.resize_to_display(canvas)
       if scene is none { scene = Scene(world) }
-      if edit scene is some(shown) { shown.draw(world, canvas) }
+      if edit scene is some(shown) { shown.draw(world, attention(), canvas) }
     } else {
       scene = none
     }
   }
 }
 
+fn attention() -> Attention {
+  Attention { shows_turntables: studio.shows_turntables, pointed: studio.pointed }
+}
+
 fn update(edit world: World, seconds: F64) {
   for request in replace(edit @requests, []) { obey(edit world, request) }
   (world.pace, world.loops) = (studio.pace, studio.loops)
   if studio.pour != world.pour { world.pour_afresh(studio.routine, studio.pour) }
+  world.compose(studio.routine)
   if world.step(seconds) { studio.continue_tour() }
 
   latest = report_of(world)

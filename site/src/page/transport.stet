@@ -60,5 +60,14 @@ pub view Transport() {
       />
       "Unstir when left alone"
     </label>
+    <label>
+      <input
+        type="checkbox"
+        role="switch"
+        checked={studio.shows_turntables}
+        on.change={studio.set_shows_turntables(checked)}
+      />
+      "Show the turntables"
+    </label>
   </section>
 }

@@ -2,20 +2,25 @@
 import browser
 import gpu
 import graphics { Frame, Sampler }
-import shading { black, transparent }
+import shading { black, smoothstep, transparent }
 import ../framing
 import ../grid
+import ../routines { Label }
 import ../world { World }
 import ./bench
 import ./outlines { Outline }
 import ./surface { Surface }
+import ./turntables { Ring }
+
+// What the person is looking at, or working on.
+pub data Attention { shows_turntables: Bool, pointed: Label? }
 
 // What the GPU keeps between frames. All of it can be made again from the world.
 pub type Scene { surface: Surface }
 
 pub fn Scene.new(world: World) -> Scene { Scene { surface: Surface(world) } }
 
-pub fn Scene.draw(edit self, world: World, canvas: HTMLCanvasElement) {
+pub fn Scene.draw(edit self, world: World, attention: Attention, canvas: HTMLCanvasElement) {
   @surface.follow(world)
 
   var frame = Frame.new(canvas)
@@ -39,10 +44,36 @@ pub fn Scene.draw(edit self, world: World, canvas: HTMLCanvasElement) {
     })
 
     pass.draw_quads(
+      gpu.Buffer.of(rings(world, attention)),
+      :premultiplied,
+      ring => ring.quad(),
+      (pixel, ring) => ring.color_at(pixel.position_2d(), blur),
+    )
+    pass.draw_quads(
       gpu.Buffer.of(world.run.islands.map(Outline.of)),
       :premultiplied,
       outline => outline.quad(twist),
       (pixel, outline) => outline.color_at(pixel, twist, blur),
     )
   })
+}
+
+// A ring glows while it twists, and while the pointer is on its controls.
+fn rings(world: World, attention: Attention) -> List<Ring> {
+  var shown = List<Ring>()
+  for turntable in world.run.routine {
+    is_pointed = attention.pointed == turntable.label
+    if not (attention.shows_turntables or is_pointed) { continue }
+
+    var spin: F32 = 0.0, glow: F32 = if is_pointed { 1.0 } else { 0.0 }
+    if world.motion is some(motion) and motion.turntable.label == turntable.label {
+      done = world.twist().done
+      spin = if motion.turntable == turntable { done } else { -done }
+      glow = max(glow, smoothstep(0.5, 0.3, (F32(motion.progress) - 0.5).abs()))
+    }
+
+    shown.push(Ring.of(turntable.stir, turntable.label.color, spin, glow))
+  }
+
+  shown
 }

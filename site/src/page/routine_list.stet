@@ -1,0 +1,113 @@
+// The routine as a list, in which turntables are reordered, adjusted and removed.
+import icons { Icon }
+import extra/sortable { Sortable }
+import ../grid
+import ../placing
+import ../routines { Label, Turntable }
+import ../stirs { Degrees, Radius, Stir }
+import ./session
+import ./studio
+
+pub view RoutineList() {
+  <section aria-label="Routine">
+    <header>
+      <h2>"Routine"</h2>
+      <button
+        class="ghost small icon"
+        aria-label="Undo"
+        data-tip="Undo"
+        disabled={not studio.can_undo}
+        on.click={studio.undo()}
+      >
+        <Icon name={icons.undo_2}/>
+      </button>
+      <button
+        class="ghost small icon"
+        aria-label="Redo"
+        data-tip="Redo"
+        disabled={not studio.can_redo}
+        on.click={studio.redo()}
+      >
+        <Icon name={icons.redo_2}/>
+      </button>
+    </header>
+    if studio.routine.is_empty() {
+      <p class="muted">"Nothing stirs the paint yet. Add two turntables that overlap."</p>
+    }
+    <Sortable
+      items={studio.routine}
+      id={turntable => turntable.label}
+      name={turntable => "Turntable {turntable.label.letter}"}
+      label="Turntables, in the order that they twist"
+      by_handle_only
+      class="turntables"
+      on.move={studio.reorder(value)}
+    >
+      view row(turntable) { <Row label={turntable.label} stir={turntable.stir}/> }
+    </Sortable>
+  </section>
+}
+
+view Row(label: Label, stir: Stir) {
+  fn reverse() {
+    studio.adjust(label, stir.opposite())
+    studio.settle()
+  }
+
+  <div
+    class="turntable"
+    on.pointerenter={studio.point_to(label)}
+    on.pointerleave={studio.point_to(none)}
+  >
+    <span class="letter" class.twisting={session.report.twisting == label} style.color={label.css}>
+      {label.letter}
+    </span>
+    <Sliders label={label} stir={stir}/>
+    <div class="stack">
+      <button
+        class="ghost small icon"
+        aria-label="Reverse {label.letter}"
+        data-tip={if stir.is_clockwise { "Clockwise" } else { "Counterclockwise" }}
+        on.click={reverse()}
+      >
+        <Icon name={if stir.is_clockwise { icons.rotate_cw } else { icons.rotate_ccw }}/>
+      </button>
+      <button
+        class="ghost small icon"
+        aria-label="Remove {label.letter}"
+        data-tip="Remove"
+        on.click={studio.remove(label)}
+      >
+        <Icon name={icons.x}/>
+      </button>
+    </div>
+  </div>
+}
+
+view Sliders(label: Label, stir: Stir) {
+  <div class="sliders">
+    <span>"Twist"</span>
+    <input
+      type="range"
+      aria-label="Twist of {label.letter}"
+      min={stirs.least_degrees}
+      max={stirs.most_degrees}
+      step="5"
+      value={stir.degrees}
+      on.input={studio.adjust(label, Stir { ..stir, degrees: value })}
+      on.change={studio.settle()}
+    />
+    <span class="number">"{stir.degrees}°"</span>
+    <span>"Size"</span>
+    <input
+      type="range"
+      aria-label="Size of {label.letter}"
+      min={stirs.least_radius}
+      max={grid.tray_radius}
+      value={stir.radius}
+      on.input={studio.adjust(label, placing.resized(stir, value))}
+      on.change={studio.settle()}
+    />
+    <span class="number">"{stir.radius * 100 / grid.tray_radius}%"</span>
+  </div>
+}
