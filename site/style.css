@@ -6,12 +6,33 @@
 /* The tray takes whatever room the two panels leave. */
 main {
   display: grid;
-  grid-template: "making stage watching" 100dvh / 20rem minmax(0, 1fr) 17.5rem;
+  grid-template: "making stage watching" 100dvh / 21rem minmax(0, 1fr) 17.5rem;
   background: var(--sidebar);
 }
 
 .stage { grid-area: stage; position: relative; container-type: size; overflow: hidden; background: #1b1d24 }
-.stage canvas { position: absolute; inset: 0; width: 100%; height: 100% }
+.touchable, .stage canvas { position: absolute; inset: 0; width: 100%; height: 100% }
+.touchable { touch-action: none; user-select: none }
+.touchable.placing { cursor: crosshair }
+
+/* This is the square that framing.stet fits the tray in. */
+.square { position: absolute; inset: 0; width: 100cqmin; height: 100cqmin; margin: auto; pointer-events: none }
+.hub, .knob { position: absolute; translate: -50% -50%; pointer-events: auto; color: inherit; cursor: grab }
+.hub { z-index: 1; min-height: 0; padding: 0 }
+.knob { width: 1.75rem; height: 1.75rem; background: radial-gradient(circle, currentColor 4px, #10131c 5px 6.5px, transparent 7.5px) }
+
+.hint {
+  position: absolute;
+  inset: auto 0.5rem 0.75rem;
+  display: flex;
+  align-items: center;
+  gap: 0.75rem;
+  width: fit-content;
+  margin: auto;
+  padding: 0.35rem 0.9rem;
+  border-radius: var(--radius);
+  background: #10131ce6;
+}
 .notice { position: absolute; inset: 45% auto auto 50%; translate: -50% }
 
 .panel { display: flex; flex-direction: column; gap: 1.25rem; padding: 1.1rem; overflow-y: auto }

@@ -5,19 +5,13 @@ import ./gallery
 import ./page/paint_box { PaintBox }
 import ./page/routine_list { RoutineList }
 import ./page/session
+import ./page/stage { Stage }
 import ./page/studio
 import ./page/transport { Transport }
 
 view Page() {
   <main class="dark">
-    <div class="stage">
-      <canvas
-        role="img"
-        aria-label="A round tray of marbled paint"
-        on.mount={session.show_on(element)}
-      ></canvas>
-      if session.has_gpu == false { <p class="alert notice">"This page needs WebGPU."</p> }
-    </div>
+    <Stage/>
     <div class="panel making">
       <hgroup>
         <h1>"Islands in the Stirring"</h1>

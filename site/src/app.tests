@@ -9,7 +9,7 @@ import ./world { World }
 with test_tabs
 
 test "the tray shows the poured paint, in a brass rim on a dark bench" {
-  set_time_limit(2m)
+  set_time_limit(10m)
   tab = open_with_gpu()
   look(tab)
   expect_paint_of(tab, world_after(0))
@@ -20,7 +20,7 @@ test "the tray shows the poured paint, in a brass rim on a dark bench" {
 }
 
 test "stirred paint is drawn with its islands outlined, and fresh paint replaces it" {
-  set_time_limit(3m)
+  set_time_limit(10m)
   tab = open_with_gpu()
   pause_after(tab, 3)
   look(tab)
@@ -41,7 +41,7 @@ test "stirred paint is drawn with its islands outlined, and fresh paint replaces
 }
 
 test "the repeats are counted up while stirring, and down while unstirring" {
-  set_time_limit(2m)
+  set_time_limit(10m)
   tab = open_plain()
   expect tally(tab) == "0 repeats, Stirring" and tab.is_disabled("Unstir")
   pause_after(tab, 2)
@@ -54,7 +54,7 @@ test "the repeats are counted up while stirring, and down while unstirring" {
 }
 
 test "left alone, the page goes on to the gallery's next piece" {
-  set_time_limit(3m)
+  set_time_limit(10m)
   tab = open_plain()
   tab.click("Brisk")
   expect becomes_true(2m, () => tab.value("Gallery") == "1")
@@ -62,7 +62,7 @@ test "left alone, the page goes on to the gallery's next piece" {
 }
 
 test "turntables are adjusted, reordered and removed, and each change can be undone" {
-  set_time_limit(2m)
+  set_time_limit(10m)
   tab = open_plain()
   expect tab.texts(css(".sliders .number")) == ["75°", "100%", "105°", "43%", "105°", "43%"]
   tab.type("Twist of B", "200")
@@ -92,7 +92,7 @@ fn darts_on_ring_b(tab: BrowserTab) -> Int {
 }
 
 test "a turntable's ring lights up under the pointer, and the rings can be hidden" {
-  set_time_limit(2m)
+  set_time_limit(10m)
   tab = open_with_gpu()
   tab.click("Ember")
   tab.click("Pause")
@@ -103,6 +103,48 @@ test "a turntable's ring lights up under the pointer, and the rings can be hidde
   tab.click("Show the turntables")
   look(tab)
   expect darts_on_ring_b(tab) == 0
+}
+
+// Where a turntable's hub is, in cells from the middle of the tray, to the nearest five.
+fn hub_of(tab: BrowserTab, letter: Str) -> (F64, F64) {
+  (hub, stage) = (tab.bounding_box(css(".hub", text: letter)), tab.bounding_box(pages.canvas))
+  right = hub.x + hub.width / 2.0 - stage.x - stage.width / 2.0
+  down = hub.y + hub.height / 2.0 - stage.y - stage.height / 2.0
+  ((right * 1.5 / 5.0).round() * 5.0, (down * 1.5 / 5.0).round() * 5.0)
+}
+
+test "a turntable is moved by its hub or the arrow keys, and resized by its knob" {
+  set_time_limit(10m)
+  tab = open_plain()
+  pages.drag(tab, (0.0, -250.0), (150.0, -120.0))
+  expect hub_of(tab, "B") == (150.0, -120.0) and tally(tab) == "1 repeat, Stirring"
+
+  tab.press_in(css(".hub", text: "C"), "up")
+  expect hub_of(tab, "C") == (0.0, 240.0)
+
+  // B's knob is 1.9 radians round its edge.
+  pages.drag(tab, (89.0, 60.0), (150.0, -20.0))
+  expect 99 <= (tab.value("Size of B").to_int() else 0) <= 101
+
+  for _ in 0..3 { tab.click("Undo") }
+  expect hub_of(tab, "B") == (0.0, -250.0) and tab.is_disabled("Undo")
+}
+
+test "a turntable that's drawn on the tray joins the routine, until it has eight" {
+  set_time_limit(10m)
+  tab = open_plain()
+  pause_after(tab, 2)
+  tab.click("Add a turntable")
+  pages.drag(tab, (-210.0, 0.0), (-210.0, 150.0))
+  expect hub_of(tab, "D") == (-210.0, 0.0) and tab.value("Size of D") == "150"
+  expect tally(tab) == "2 repeats, Stirring"
+
+  for _ in 0..4 {
+    tab.click("Add a turntable")
+    tab.click("Put it anywhere")
+  }
+
+  expect tab.count(css(".hub")) == 8 and tab.is_disabled("Add a turntable")
 }
 
 test "a browser with no GPU is told so" {

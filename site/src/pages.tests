@@ -14,7 +14,7 @@ pub const canvas = css("canvas")
 pub fn open_with_gpu() -> BrowserTab {
   tab = open_blank_tab()
   tab.add_gpu()
-  tab.resize(1260, 660)
+  tab.resize(1276, 660)
   tab.set_frame_rate(4)
   tab.set_gpu_drawing(false)
   tab.visit("/")
@@ -24,6 +24,7 @@ pub fn open_with_gpu() -> BrowserTab {
 // Opens the page with no GPU, for its controls alone.
 pub fn open_plain() -> BrowserTab {
   tab = open_blank_tab()
+  tab.resize(1276, 660)
   tab.set_frame_rate(4)
   tab.visit("/")
   wait(500ms)
@@ -65,6 +66,20 @@ pub fn pixel_at(tab: BrowserTab, right: F64, down: F64) -> (F64, F64) {
   box = tab.bounding_box(canvas)
   scale = min(box.width, box.height) / 990.0
   (box.width / 2.0 + right * scale, box.height / 2.0 + down * scale)
+}
+
+pub fn point_to(tab: BrowserTab, right: F64, down: F64) {
+  (x, y) = pixel_at(tab, right, down)
+  tab.point_at(css(".touchable"), x, y)
+}
+
+// Drags between two points that are given as for `pixel_at`.
+pub fn drag(tab: BrowserTab, from: (F64, F64), to: (F64, F64)) {
+  point_to(tab, from.0, from.1)
+  tab.pointer_down()
+  point_to(tab, to.0, to.1)
+  tab.pointer_up()
+  wait(250ms)
 }
 
 pub fn color_at(tab: BrowserTab, right: F64, down: F64) -> TestColor {

@@ -5,6 +5,7 @@ import ../grid
 import ../placing
 import ../routines { Label, Turntable }
 import ../stirs { Degrees, Radius, Stir }
+import ./hand
 import ./session
 import ./studio
 
@@ -45,6 +46,10 @@ pub view RoutineList() {
     >
       view row(turntable) { <Row label={turntable.label} stir={turntable.stir}/> }
     </Sortable>
+    <button aria-pressed={hand.is_placing} disabled={studio.is_full} on.click={hand.toggle_placing()}>
+      <Icon name={icons.plus}/>
+      "Add a turntable"
+    </button>
   </section>
 }
 

@@ -6,6 +6,7 @@ import graphics
 import ../picture/scene { Attention, Scene }
 import ../routines { Label }
 import ../world { Flow, World }
+import ./hand
 import ./studio
 
 pub type Request = flow(Flow)
@@ -61,7 +62,7 @@ task play {
 }
 
 fn attention() -> Attention {
-  Attention { shows_turntables: studio.shows_turntables, pointed: studio.pointed }
+  Attention { shows_turntables: studio.shows_turntables, pointed: studio.pointed, sketch: hand.sketch }
 }
 
 fn update(edit world: World, seconds: F64) {

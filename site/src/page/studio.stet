@@ -57,6 +57,7 @@ var history = History<Routine>.new()
 // The routine as it was before the drag that's under way.
 var settled: Routine = gallery.pieces[0].routine
 
+pub live is_full = @routine.size >= routines.most_turntables
 pub live can_undo = @history.can_undo()
 pub live can_redo = @history.can_redo()
 
@@ -70,6 +71,11 @@ pub fn adjust(label: Label, stir: Stir) {
 pub fn settle() {
   if @routine != @settled { @history.record(replace(edit @settled, @routine)) }
   @is_touring = false
+}
+
+pub fn add(stir: Stir) {
+  @routine = routines.with_stir(@routine, stir) else return
+  settle()
 }
 
 pub fn remove(label: Label) {

@@ -1,11 +1,10 @@
 // The workbench, and the tray's brass rim.
 import math { tau }
 import shading { Rgb, Vec2, noise, rgb, saturate, smoothstep, vec2 }
+import ../framing { middle }
 import ../grid
-import ../twists
 import ./lamp
 
-pub const middle = twists.point_of(grid.middle)
 pub const inner_radius = F32(grid.tray_radius)
 const rim_width: F32 = 20.0
 

@@ -6,6 +6,7 @@ import shading { black, smoothstep, transparent }
 import ../framing
 import ../grid
 import ../routines { Label }
+import ../stirs { Stir }
 import ../world { World }
 import ./bench
 import ./outlines { Outline }
@@ -13,7 +14,7 @@ import ./surface { Surface }
 import ./turntables { Ring }
 
 // What the person is looking at, or working on.
-pub data Attention { shows_turntables: Bool, pointed: Label? }
+pub data Attention { shows_turntables: Bool, pointed: Label?, sketch: Stir? }
 
 // What the GPU keeps between frames. All of it can be made again from the world.
 pub type Scene { surface: Surface }
@@ -75,5 +76,6 @@ fn rings(world: World, attention: Attention) -> List<Ring> {
     shown.push(Ring.of(turntable.stir, turntable.label.color, spin, glow))
   }
 
+  if attention.sketch is some(stir) { shown.push(Ring.of(stir, 0xffffff, 0.0, 1.0)) }
   shown
 }

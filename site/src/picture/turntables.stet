@@ -31,6 +31,6 @@ pub fn Ring.color_at(self, at: Vec2, blur: F32) -> Rgba? {
   along = fract((arm.y.atan2(arm.x) - @spin) * @way / tau * dash_count(@radius))
   half_width = mix(1.9, 4.2, @glow) * smoothstep(0.75, 0.1, along) * smoothstep(0.03, 0.1, along)
   dart = smoothstep(blur * 0.6, -blur * 0.6, off - half_width) * smoothstep(0.0, 0.5, half_width)
-  groove = smoothstep(mix(4.5, 9.0, @glow), 1.0, off) * mix(0.4, 0.75, @glow)
+  groove = smoothstep(mix(4.5, 9.0, @glow), 1.0, off) * mix(0.55, 0.85, @glow)
   black.with_alpha(groove).mix(@color.opaque(), dart * mix(0.75, 1.0, @glow))
 }

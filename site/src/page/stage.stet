@@ -1,0 +1,67 @@
+// The canvas, and the handles and messages that lie over it.
+import browser
+import shading
+import ../framing
+import ../routines { Turntable }
+import ../twists
+import ./hand
+import ./session
+import ./studio
+
+pub view Stage() {
+  <div class="stage">
+    <div
+      class="touchable"
+      class.placing={hand.is_placing}
+      on.pointerdown={hand.press(event)}
+      on.pointermove={hand.drag(event)}
+      on.pointerup={hand.lift(event)}
+      on.pointercancel={hand.lift(event)}
+    >
+      <canvas role="img" aria-label="A round tray of marbled paint" on.mount={session.show_on(element)}></canvas>
+      if studio.shows_turntables and not hand.is_placing {
+        <div class="square">
+          for turntable in studio.routine { <Handles turntable={turntable}/> }
+        </div>
+      }
+    </div>
+    if hand.is_placing {
+      <p class="hint" role="status">
+        "Press where its center goes, and drag outward."
+        <button class="small" on.click={hand.place_anywhere()}>"Put it anywhere"</button>
+      </p>
+    }
+    if session.has_gpu == false { <p class="alert notice">"This page needs WebGPU."</p> }
+  </div>
+}
+
+// A hub to move the turntable by, and a knob on its edge to resize it by.
+view Handles(turntable: Turntable) {
+  label = turntable.label
+  center = twists.point_of(turntable.stir.center)
+  hub = framing.percent_of_square(center)
+
+  // Each letter's knob is on a different side, so that they seldom hide each other.
+  side = shading.direction(F32(Int(label)) * 2.4 - 0.5)
+  knob = framing.percent_of_square(center + side * (F32(turntable.stir.radius) - 5.0))
+
+  <div style.color={label.css} on.pointerenter={studio.point_to(label)} on.pointerleave={studio.point_to(none)}>
+    <span
+      class="knob"
+      style.left="{knob.x}%"
+      style.top="{knob.y}%"
+      on.pointerdown={hand.grab_edge(event, turntable)}
+    ></span>
+    <button
+      class="plain letter hub"
+      class.twisting={session.report.twisting == label}
+      aria-label="Hub of {label.letter}, which the arrow keys move"
+      style.left="{hub.x}%"
+      style.top="{hub.y}%"
+      on.pointerdown={hand.grab_hub(event, turntable)}
+      on.keydown={hand.nudge(event, turntable)}
+    >
+      {label.letter}
+    </button>
+  </div>
+}
