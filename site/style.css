@@ -68,7 +68,6 @@ main {
   background: #10131cd0;
   font-size: 0.8rem;
   font-weight: 600;
-  transition: box-shadow 0.25s;
 }
 .letter.twisting { box-shadow: 0 0 0 1.5px, 0 0 10px 1px }
 
