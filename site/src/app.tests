@@ -147,6 +147,17 @@ test "a turntable that's drawn on the tray joins the routine, until it has eight
   expect tab.count(css(".hub")) == 8 and tab.is_disabled("Add a turntable")
 }
 
+test "ink is drawn where the pointer drags it" {
+  set_time_limit(10m)
+  tab = open_with_gpu()
+  tab.click("Pause")
+  look(tab)
+  pages.drag(tab, (-300.0, 30.0), (-100.0, 90.0))
+  look(tab)
+  expect pages.difference(color_at(tab, -200.0, 60.0), 0x2f38f2) < 900
+  expect pages.difference(color_at(tab, -200.0, 0.0), 0x2f38f2) > 9000
+}
+
 test "a browser with no GPU is told so" {
   tab = open_tab("/")
   expect tab.is_visible("This page needs WebGPU.")

@@ -96,7 +96,7 @@ pub fn difference(color: TestColor, paint: u32) -> Int {
 // Whether a color on the screen is this paint under the lamp. It has to be near the paint's own
 // color, and nearer to that than to any other in the palette.
 pub fn shows_paint(color: TestColor, paint: u32, palette: Palette) -> Bool {
-  pigments = List.filled_by(palettes.pigment_count, pigment => palette.packed(pigment, 0.0))
+  pigments = palette.colors.map(pigment => palettes.packed(pigment, 0.0))
   off_by = difference(color, paint)
   off_by < 70 * 70 and pigments.all(other => off_by <= difference(color, other))
 }

@@ -28,7 +28,7 @@ pub fn Pour.paint(self) -> List<u32> {
       :ripples => in_bands(distance_from_middle(x, y) * 1.6, @seed)
     }
 
-    @palette.packed(dab.pigment, dab.thickness)
+    palettes.packed(@palette.colors[dab.pigment], dab.thickness)
   })
 }
 
@@ -129,5 +129,6 @@ fn in_bands(along: F64, seed: u16) -> Dab {
 test "a pour has the ground and most of the other pigments" {
   pattern = each(Pattern.all)
   colors = Set.of(Pour { pattern, palette: :fern }.paint().map(paint => paint & 0xffffff))
-  expect colors.has(Palette.fern.packed(0, 0.0)) and 6 <= colors.size <= pigment_count
+  expect colors.has(palettes.packed(Palette.fern.colors[0], 0.0))
+    and 6 <= colors.size <= pigment_count
 }

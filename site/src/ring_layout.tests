@@ -24,7 +24,7 @@ test "a quarter turn takes paint near the center from the right to below, or to 
 
 test "a stir moves nothing beyond its turntable" {
   layout = even_rings()
-  stir = Stir { center: grid.place_at(300, 500), radius: 200, degrees: 540 }
+  stir = Stir { center: grid.place_at(300, 500), radius: 200, degrees: 360 }
   for place in 0..grid.cell_count {
     if grid.distance(Place(place), stir.center) > 200.0 {
       expect layout.carry(stir, Place(place)) == place

@@ -2,12 +2,11 @@
 import ./grid { Coordinate, Place }
 
 pub const least_radius = 60
-pub const least_degrees = 15
-pub const most_degrees = 540
+pub const most_degrees = 360
 
 pub type Radius = Int where least_radius <= it <= grid.tray_radius
 pub type RingSize = Int where 0 <= it <= grid.cell_count
-pub type Degrees = Int where least_degrees <= it <= most_degrees
+pub type Degrees = Int where 0 <= it <= most_degrees
 
 // The paint at the center turns by `degrees`. The paint further out lags behind, and from `radius`
 // outward it stays still.
@@ -28,4 +27,4 @@ pub fn steps(radius: Radius, degrees: Degrees, ring: Coordinate, size: RingSize)
 
 expect steps(200, 90, 2, 12) == 3
 expect steps(200, 360, 100, 640) == 360  // Halfway out, paint turns 9/16 as far.
-expect steps(200, 540, 200, 1256) == 0
+expect steps(200, 360, 200, 1256) == 0

@@ -1,9 +1,13 @@
 // The world: a run of a routine, the paint that it stirs, and the pace at which that's shown.
+import shading { Vec2 }
+import ./drips { Dropper }
 import ./grid { Place }
+import ./palettes
 import ./pours { Pour }
 import ./ring_layout
 import ./routines { Routine, Turntable }
 import ./runs { Run }
+import ./stirs { Stir }
 import ./twists { Twist }
 
 const seconds_on_fresh_paint = 1.5
@@ -45,6 +49,8 @@ pub type World {
   pub loops: Bool = true,
   rest_seconds: F64 = seconds_on_fresh_paint,
   stirs_untouched: Size = 0,
+  dropper: Dropper? = none,
+  drops: Size = 0,
 }
 
 pub fn World.new(take routine: Routine, pour: Pour) -> World {
@@ -98,10 +104,45 @@ fn World.restart(edit self, take routine: Routine) {
   if @flow != :paused { @flow = :stirring }
 }
 
+// Starts dripping ink at a point. Each touch has the next of the palette's inks.
+pub fn World.touch(edit self, at: Vec2) {
+  if drips.place_under(at) is none { return }
+  inks = palettes.inks(@pour.palette)
+  @dropper = Dropper(inks[@drops % inks.size], at)
+  @drops += 1
+}
+
+pub fn World.drag(edit self, to: Vec2) {
+  if edit @dropper is some(dropper) { dropper.goal = to }
+}
+
+// A quick tap may be over before the next step, so this lets the last drop fall.
+pub fn World.let_go(edit self) {
+  @drip(0.0)
+  @dropper = none
+}
+
+fn World.drip(edit self, seconds: F64) {
+  unseen = @unseen_stir()
+  if edit @dropper is some(dropper) {
+    dropper.drip(edit @paint, @run.tray, unseen, F32(seconds))
+    @painting += 1
+    @stirs_untouched = 0
+  }
+}
+
+// The part of the current stir that's still to be shown.
+fn World.unseen_stir(self) -> Stir? {
+  stir = (try @motion).turntable.stir
+  degrees = F32(stir.degrees) * (1.0 - @twist().done)
+  Stir { ..stir, degrees: degrees.round().to_int_clamped(0, stirs.most_degrees) }
+}
+
 // ## Time
 
 // Returns true if an ebb has just brought the paint back to how it was poured.
 pub fn World.step(edit self, seconds: F64) -> ignorable Bool {
+  @drip(seconds)
   if edit @motion is some(motion) {
     motion.progress += seconds * @pace.rate / motion.seconds
     if motion.progress < 1.0 { return false }

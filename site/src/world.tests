@@ -68,3 +68,42 @@ test "any other change starts again, one repeat in" {
   expect world.run.tray.history == routines.stirs_of(reversed)
   expect world.repeats == 1 and world.run.islands.is_empty()
 }
+
+// The places of the cells that have one of the lagoon's inks.
+fn inked(world: World, ink: Int) -> List<Place> {
+  color = palettes.packed(palettes.inks(:lagoon)[ink], 0.0)
+  grid.disc(grid.middle, 446)
+    .filter(place => world.paint[world.run.tray.cells[place]] & 0xffffff == color)
+}
+
+test "a tap leaves a round drop, and a drag leaves a trail of the next ink" {
+  var world = first_world()
+  world.touch(shading.vec2(300.5, 400.5))
+  world.let_go()
+  expect inked(world, 0) == grid.disc(grid.place_at(300, 400), 15)
+
+  world.touch(shading.vec2(300.5, 600.5))
+  world.drag(shading.vec2(600.5, 600.5))
+  world.let_go()
+  expect 9000 < inked(world, 1).size < 9900
+}
+
+test "a drop that falls in the middle of a stir lands under the pointer" {
+  var world = first_world()
+  run_for(edit world, 2)
+  expect 0.2 < world.twist().done < 0.8
+
+  at = shading.vec2(548.5, 448.5)
+  world.touch(at)
+  world.let_go()
+  seen = inked(world, 0)
+    .map(place => world.twist().turned(twists.point_of(place), world.twist().done - 1.0))
+  expect seen.size == 709 and seen.all(point => (point - at).length() < 19.0)
+}
+
+test "a touch outside the tray drips nothing" {
+  var world = first_world()
+  world.touch(shading.vec2(each(-50.0, 5.0, 2000.0), 5.0))
+  world.let_go()
+  expect world.paint == world.pour.paint()
+}

@@ -6,10 +6,11 @@ import ../placing
 import ../routines { Turntable }
 import ../stirs { Stir }
 import ../twists
+import ./session
 import ./studio
 
 // A turntable is held as it was when it was picked up, so one that shrinks at the rim grows back.
-type Grip = moving(Turntable) | stretching(Turntable) | sketching(Stir)
+type Grip = moving(Turntable) | stretching(Turntable) | sketching(Stir) | dripping
 
 // The id is that of the pointer which is down. Any other finger is ignored.
 var held: (Int, Grip)? = none
@@ -41,7 +42,14 @@ fn grab(event: PointerEvent, grip: Grip) {
 
 // The rest of these are for events on the stage. A hub or a knob hears a press before it does.
 pub fn press(event: PointerEvent) {
-  if @is_placing { grab(event, :sketching(placing.moved(new_turntable, point_of(event)))) }
+  if @held is not none or event.button != 0 { return }
+  if @is_placing {
+    grab(event, :sketching(placing.moved(new_turntable, point_of(event))))
+  } else {
+    grab(event, :dripping)
+    session.send(:touch(point_of(event)))
+    studio.end_tour()
+  }
 }
 
 pub fn drag(event: PointerEvent) {
@@ -53,6 +61,7 @@ pub fn drag(event: PointerEvent) {
     :moving(turntable) => studio.adjust(turntable.label, placing.moved(turntable.stir, at))
     :stretching(turntable) => studio.adjust(turntable.label, placing.stretched(turntable.stir, at))
     :sketching(stir) => @held = (id, :sketching(placing.stretched(stir, at)))
+    :dripping => session.send(:drag(at))
   }
 }
 
@@ -63,6 +72,7 @@ pub fn lift(event: PointerEvent) {
   @held = none
   match grip {
     :moving(_) | :stretching(_) => studio.settle()
+    :dripping => session.send(:let_go)
     :sketching(stir) => {
       studio.add(stir)
       @is_placing = false
@@ -81,7 +91,10 @@ pub fn nudge(event: KeyEvent, turntable: Turntable) {
   }
 
   event.prevent_default()
-  studio.adjust(turntable.label, placing.moved(turntable.stir, twists.point_of(turntable.stir.center) + step))
+  studio.adjust(
+    turntable.label,
+    placing.moved(turntable.stir, twists.point_of(turntable.stir.center) + step),
+  )
   studio.settle()
 }
 

@@ -46,7 +46,11 @@ pub view RoutineList() {
     >
       view row(turntable) { <Row label={turntable.label} stir={turntable.stir}/> }
     </Sortable>
-    <button aria-pressed={hand.is_placing} disabled={studio.is_full} on.click={hand.toggle_placing()}>
+    <button
+      aria-pressed={hand.is_placing}
+      disabled={studio.is_full}
+      on.click={hand.toggle_placing()}
+    >
       <Icon name={icons.plus}/>
       "Add a turntable"
     </button>
@@ -95,7 +99,7 @@ view Sliders(label: Label, stir: Stir) {
     <input
       type="range"
       aria-label="Twist of {label.letter}"
-      min={stirs.least_degrees}
+      min="15"
       max={stirs.most_degrees}
       step="5"
       value={stir.degrees}

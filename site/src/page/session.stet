@@ -3,13 +3,14 @@
 import browser
 import gpu
 import graphics
+import shading { Vec2 }
 import ../picture/scene { Attention, Scene }
 import ../routines { Label }
 import ../world { Flow, World }
 import ./hand
 import ./studio
 
-pub type Request = flow(Flow)
+pub type Request = flow(Flow) | touch(Vec2) | drag(Vec2) | let_go
 
 // `twisting` is the turntable that's moving.
 pub data Report {
@@ -62,7 +63,11 @@ task play {
 }
 
 fn attention() -> Attention {
-  Attention { shows_turntables: studio.shows_turntables, pointed: studio.pointed, sketch: hand.sketch }
+  Attention {
+    shows_turntables: studio.shows_turntables,
+    pointed: studio.pointed,
+    sketch: hand.sketch,
+  }
 }
 
 fn update(edit world: World, seconds: F64) {
@@ -79,6 +84,9 @@ fn update(edit world: World, seconds: F64) {
 fn obey(edit world: World, request: Request) {
   match request {
     :flow(flow) => world.set_flow(flow)
+    :touch(at) => world.touch(at)
+    :drag(to) => world.drag(to)
+    :let_go => world.let_go()
   }
 }
 

@@ -18,7 +18,11 @@ pub view Stage() {
       on.pointerup={hand.lift(event)}
       on.pointercancel={hand.lift(event)}
     >
-      <canvas role="img" aria-label="A round tray of marbled paint" on.mount={session.show_on(element)}></canvas>
+      <canvas
+        role="img"
+        aria-label="A round tray of marbled paint"
+        on.mount={session.show_on(element)}
+      ></canvas>
       if studio.shows_turntables and not hand.is_placing {
         <div class="square">
           for turntable in studio.routine { <Handles turntable={turntable}/> }
@@ -45,7 +49,11 @@ view Handles(turntable: Turntable) {
   side = shading.direction(F32(Int(label)) * 2.4 - 0.5)
   knob = framing.percent_of_square(center + side * (F32(turntable.stir.radius) - 5.0))
 
-  <div style.color={label.css} on.pointerenter={studio.point_to(label)} on.pointerleave={studio.point_to(none)}>
+  <div
+    style.color={label.css}
+    on.pointerenter={studio.point_to(label)}
+    on.pointerleave={studio.point_to(none)}
+  >
     <span
       class="knob"
       style.left="{knob.x}%"

@@ -36,6 +36,8 @@ pub fn continue_tour() {
   @is_touring = true
 }
 
+pub fn end_tour() { @is_touring = false }
+
 // No two pours in a row have the same seed, which is how the world knows to start again.
 pub fn pour_fresh(pattern: Pattern, palette: Palette) {
   @pour = Pour { pattern, palette, seed: @pour.seed +% 1 }

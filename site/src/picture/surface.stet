@@ -19,9 +19,13 @@ pub type Surface {
 type Layer { cells: gpu.Buffer<Place>, texture: Texture }
 
 fn Layer.new(take cells: gpu.Buffer<Place>, paint: gpu.Buffer<u32>) -> Layer {
+  Layer { texture: texture_of(cells, paint), cells }
+}
+
+fn texture_of(cells: gpu.Buffer<Place>, paint: gpu.Buffer<u32>) -> Texture {
   pixels = gpu.Buffer.filled_by(grid.cell_count, place => paint.items()[cells.items()[place]])
   sampler = Sampler { repeats: false, mipmaps: false }
-  Layer { cells, texture: graphics.create_texture_from_buffer(pixels, side, sampler: sampler) }
+  graphics.create_texture_from_buffer(pixels, side, sampler: sampler)
 }
 
 pub fn Surface.new(world: World) -> Surface {
@@ -34,13 +38,17 @@ pub fn Surface.new(world: World) -> Surface {
 // Catches up with the world. Usually that's one stir ahead at most, and the last result is where
 // the new stir begins.
 pub fn Surface.follow(edit self, world: World) {
-  if world.painting != @painting {
-    self = Surface(world)
-  } else if world.arrangement == @arrangement + 1 {
+  if world.arrangement == @arrangement + 1 {
     @before = replace(edit @after, Layer(gpu.Buffer.of(world.run.tray.cells), @paint))
     @arrangement = world.arrangement
   } else if world.arrangement != @arrangement {
     self = Surface(world)
+  }
+
+  if world.painting != @painting {
+    (@paint, @painting) = (gpu.Buffer.of(world.paint), world.painting)
+    @before.texture = texture_of(@before.cells, @paint)
+    @after.texture = texture_of(@after.cells, @paint)
   }
 }
 
