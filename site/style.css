@@ -71,6 +71,18 @@ main {
 }
 .letter.twisting { box-shadow: 0 0 0 1.5px, 0 0 10px 1px }
 
+#chosen-island { position: absolute; width: 1px; height: 1px }
+#island-card { padding: 0.4rem 0.5rem }
+.advice { font-size: 0.85rem }
+.islands { margin: 0 -0.5rem; padding: 0; list-style: none }
+.islands li { margin: 0; padding: 0.2rem 0.25rem 0.2rem 0.5rem; border-radius: var(--radius) }
+.islands li:hover { background: var(--muted) }
+.island { display: flex; align-items: center }
+.island > div { display: grid; flex: 1; min-width: 5rem; line-height: 1.25 }
+.island strong { font: italic 500 1.05rem/1.25 var(--font-heading) }
+.fate-kept strong { color: #ffce50 }
+.fate-doomed strong { color: #ff7a70 }
+
 .swatch { display: flex; gap: 0; height: 1.75rem; padding: 0; overflow: hidden; border-radius: var(--radius) }
 .swatch span { flex: 1; height: 100% }
 .swatch[aria-pressed="true"] { outline: 2px solid var(--foreground); outline-offset: 2px }

@@ -2,6 +2,7 @@
 import browser
 import widgets/tooltips
 import ./gallery
+import ./page/island_list { IslandList }
 import ./page/paint_box { PaintBox }
 import ./page/routine_list { RoutineList }
 import ./page/session
@@ -21,7 +22,10 @@ view Page() {
       <RoutineList/>
       <PaintBox/>
     </div>
-    <div class="panel watching"><Transport/></div>
+    <div class="panel watching">
+      <Transport/>
+      <IslandList/>
+    </div>
     <tooltips.Tooltips/>
   </main>
 }

@@ -3,6 +3,7 @@ import ./pages {
   color_at, is_white, look, open_plain, open_with_gpu, pause_after, press, shows_outline,
   expect_paint_of, tally, world_after,
 }
+import ./grid
 import ./pours { Pour }
 import ./world { World }
 
@@ -156,6 +157,45 @@ test "ink is drawn where the pointer drags it" {
   look(tab)
   expect pages.difference(color_at(tab, -200.0, 60.0), 0x2f38f2) < 900
   expect pages.difference(color_at(tab, -200.0, 0.0), 0x2f38f2) > 9000
+}
+
+test "the islands are listed with their sizes" {
+  set_time_limit(10m)
+  tab = open_plain()
+  expect tab.is_visible("No islands")
+  pause_after(tab, 3)
+  world = world_after(10)
+  expect tab.is_visible("{world.run.islands.size} islands")
+  expect tab.texts(css(".islands strong"))[..3] == ["Skerry", "Holm", "Eyot"]
+
+  shore = world.run.islands[1].shore
+  inside = grid.disc(shore.center, 100).count(place => shore.encloses(place))
+  listed =
+    tab.texts(css(".islands small"))[1].replace(",", "").replace(" cells", "").to_int() else 0
+  expect (listed - inside).abs() < 100
+}
+
+test "an island that's touched holds the stirring still, and can be broken up" {
+  set_time_limit(10m)
+  tab = open_with_gpu()
+  pause_after(tab, 3)
+  holm = world_after(10).run.islands[1]
+  pages.touch(tab, holm.shore.center)
+  expect tally(tab) == "3 repeats, Holding still"
+    and tab.texts(css("#island-card strong")) == ["Holm"]
+
+  tab.click(css("#island-card [aria-label='Break Holm']"))
+  wait(250ms)
+  expect tab.texts(css(".turntables .letter")) == ["A", "B", "C", "D"]
+  expect tally(tab) == "3 repeats, Stirring" and tab.count(css("#island-card")) == 0
+
+  tab.click("Pause")
+  wait(1s)
+  look(tab)
+  expect shows_outline(tab, world_after(11).run.islands[1], pages.is_red)
+
+  tab.click("Stir")
+  expect becomes_true(10s, () => not tab.is_visible("Holm"))
 }
 
 test "a browser with no GPU is told so" {

@@ -14,6 +14,9 @@ const names: [Str; _] = [
   "Key", "Bank", "Shoal", "Crannog", "Hallig", "Ait", "Ness", "Spit", "Tor",
 ]
 
+// What the person wants for an island. It doesn't change how the island's cells move.
+pub type Fate = wild | kept | doomed
+
 // `last_shore` is from before the latest stir, so that a picture can go smoothly from one to the
 // other.
 pub type Island {
@@ -21,6 +24,7 @@ pub type Island {
   pub readonly cluster: Cluster,
   pub readonly shore: Shore,
   pub readonly last_shore: Shore? = none,
+  pub fate: Fate = :wild,
 }
   // The outline has nothing in it but the island's own cells.
   claim every place: grid.Place { not @shore.encloses(place) or @cluster.members.has(place) }
@@ -37,5 +41,5 @@ pub fn Island.carried(self, rings: Rings, stir: Stir) -> Island {
   claim result.cluster == @cluster.carried(rings, stir)
 
   cluster = @cluster.carried(rings, stir)
-  Island { id: @id, shore: Shore.of(cluster), last_shore: @shore, cluster }
+  Island { id: @id, shore: Shore.of(cluster), last_shore: @shore, fate: @fate, cluster }
 }

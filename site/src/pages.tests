@@ -73,6 +73,11 @@ pub fn point_to(tab: BrowserTab, right: F64, down: F64) {
   tab.point_at(css(".touchable"), x, y)
 }
 
+pub fn touch(tab: BrowserTab, place: Place) {
+  at = (F64(grid.column(place) - grid.side / 2), F64(grid.row(place) - grid.side / 2))
+  drag(tab, at, at)
+}
+
 // Drags between two points that are given as for `pixel_at`.
 pub fn drag(tab: BrowserTab, from: (F64, F64), to: (F64, F64)) {
   point_to(tab, from.0, from.1)
@@ -116,8 +121,15 @@ pub fn expect_paint_of(tab: BrowserTab, world: World) {
   expect clear.size >= 25
   for k in 0..25 {
     place = clear[k * clear.size / 25]
-    expect shows_paint(color_of_place(tab, place), color_of(world, place), world.pour.palette)
+    seen = color_of_place(tab, place)
+    color = if world.run.islands.is_empty() { seen } else { undimmed(seen) }
+    expect shows_paint(color, color_of(world, place), world.pour.palette)
   }
+}
+
+// The sea around the islands gets 62% of the light, which is about four fifths on the screen.
+fn undimmed(color: TestColor) -> TestColor {
+  TestColor { r: color.r * 5 / 4, g: color.g * 5 / 4, b: color.b * 5 / 4 }
 }
 
 fn is_level(world: World, place: Place) -> Bool {
@@ -134,6 +146,8 @@ pub fn color_of(world: World, place: Place) -> u32 {
 pub fn color_of_place(tab: BrowserTab, place: Place) -> TestColor {
   color_at(tab, F64(grid.column(place) - grid.side / 2), F64(grid.row(place) - grid.side / 2))
 }
+
+pub fn is_red(color: TestColor) -> Bool { color.r > 215 and max(color.g, color.b) < 110 }
 
 pub fn is_white(color: TestColor) -> Bool { min(color.r, min(color.g, color.b)) > 215 }
 

@@ -1,10 +1,11 @@
 // One run of a routine, from the pouring of the paint onward, and the islands that it has left.
 import ./clusters { Cluster, stays_intact, stays_intact_backward }
 import ./grid { Place }
-import ./islands { Island }
+import ./islands { Fate, Island }
 import ./rings { Rings }
 import ./routines { Routine, Turntable }
 import ./scout
+import ./stirs { Stir }
 import ./tray { Tray }
 
 // Any paint stays together for a little while, so islands aren't looked for before this.
@@ -36,6 +37,17 @@ pub fn Run.repeats(self) -> Size { @repeat_ends.size }
 fn Run.turn(self) -> Int { @tray.history.size - (@repeat_ends.last() else 0) }
 
 pub fn Run.is_between_repeats(self) -> Bool { @turn() == 0 }
+
+// The stirs that are left in the current repeat.
+pub fn Run.rest_of_repeat(self) -> List<Stir> { routines.stirs_of(@routine)[@turn()..] }
+
+pub fn Run.island(self, id: Size) -> read Island? {
+  @islands.first_where(island => island.id == id)
+}
+
+pub fn Run.set_fate(edit self, id: Size, fate: Fate) {
+  if @islands.find_where(island => island.id == id) is some(index) { @islands[index].fate = fate }
+}
 
 // Starts again with every cell at its home.
 pub fn Run.restart(edit self, take routine: Routine) {

@@ -1,5 +1,6 @@
 // The world: a run of a routine, the paint that it stirs, and the pace at which that's shown.
 import shading { Vec2 }
+import ./breaker
 import ./drips { Dropper }
 import ./grid { Place }
 import ./palettes
@@ -45,6 +46,9 @@ pub type World {
   // it's out of date.
   pub readonly arrangement: Int = 0,
   pub readonly painting: Int = 0,
+
+  // The island that has been touched. No stir starts while there is one.
+  pub readonly chosen: Size? = none,
   pub pace: Pace = :steady,
   pub loops: Bool = true,
   rest_seconds: F64 = seconds_on_fresh_paint,
@@ -72,7 +76,7 @@ pub fn World.cells_before_motion(self) -> List<Place> {
 
 // A stir that's under way always finishes first.
 pub fn World.set_flow(edit self, flow: Flow) {
-  (@flow, @rest_seconds, @stirs_untouched) = (flow, 0.0, 0)
+  (@flow, @chosen, @rest_seconds, @stirs_untouched) = (flow, none, 0.0, 0)
 }
 
 pub fn World.pour_afresh(edit self, take routine: Routine, pour: Pour) {
@@ -101,12 +105,25 @@ fn World.restart(edit self, take routine: Routine) {
   @run.restart(routine)
   @arrangement += 1
   (@motion, @repeats, @rest_seconds, @stirs_untouched) = (none, 0, seconds_on_fresh_paint, 0)
+  @chosen = none
   if @flow != :paused { @flow = :stirring }
 }
 
-// Starts dripping ink at a point. Each touch has the next of the palette's inks.
+// Finds the stir that will break an island up, for the caller to add to the routine.
+pub fn World.doom(edit self, id: Size) -> Stir? {
+  stir = breaker.stir_to_break(@run, try @run.island(id))
+  @run.set_fate(id, :doomed)
+  stir
+}
+
+pub fn World.release_island(edit self) { @chosen = none }
+
+// Chooses the island at a point, or else starts dripping the next of the palette's inks there.
 pub fn World.touch(edit self, at: Vec2) {
-  if drips.place_under(at) is none { return }
+  place = drips.place_under(@twist().after(at)) else return
+  @chosen = @run.islands.first_where(island => island.shore.encloses(place))?.id
+  if @chosen is not none { return }
+
   inks = palettes.inks(@pour.palette)
   @dropper = Dropper(inks[@drops % inks.size], at)
   @drops += 1
@@ -150,7 +167,7 @@ pub fn World.step(edit self, seconds: F64) -> ignorable Bool {
   }
 
   @rest_seconds = max(@rest_seconds - seconds, 0.0)
-  if @rest_seconds > 0.0 or @flow == :paused { return false }
+  if @rest_seconds > 0.0 or @flow == :paused or @chosen is not none { return false }
   if @flow == :stirring {
     @go_forward()
     return false

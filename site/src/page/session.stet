@@ -4,13 +4,18 @@ import browser
 import gpu
 import graphics
 import shading { Vec2 }
+import ../islands { Fate, Island }
 import ../picture/scene { Attention, Scene }
 import ../routines { Label }
+import ../twists
 import ../world { Flow, World }
 import ./hand
 import ./studio
 
-pub type Request = flow(Flow) | touch(Vec2) | drag(Vec2) | let_go
+pub type Request = flow(Flow) | touch(Vec2) | drag(Vec2) | let_go | break_up(Size) | release_island
+
+// An island's area is to the nearest hundred cells, and its radius is about that of its outline.
+pub data Sighting { key id: Size, name: Text, area: Int, fate: Fate, center: Vec2, radius: F32 }
 
 // `twisting` is the turntable that's moving.
 pub data Report {
@@ -18,14 +23,19 @@ pub data Report {
   repeats: Size = 0,
   is_fresh: Bool = true,
   twisting: Label? = none,
+  islands: List<Sighting> = [],
+  chosen: Sighting? = none,
 }
 
 pub var report = Report {}
 pub var has_gpu: Bool? = none
 var screen: HTMLCanvasElement? = none
+var pointed_island: Size? = none
 var requests = List<Request>()
 
 pub fn show_on(canvas: HTMLCanvasElement) { @screen = canvas }
+
+pub fn point_to(island: Size?) { @pointed_island = island }
 
 pub fn send(request: Request) { @requests.push(request) }
 
@@ -67,6 +77,7 @@ fn attention() -> Attention {
     shows_turntables: studio.shows_turntables,
     pointed: studio.pointed,
     sketch: hand.sketch,
+    island: if @report.chosen is some(chosen) { chosen.id } else { @pointed_island },
   }
 }
 
@@ -87,14 +98,30 @@ fn obey(edit world: World, request: Request) {
     :touch(at) => world.touch(at)
     :drag(to) => world.drag(to)
     :let_go => world.let_go()
+    :break_up(id) => if world.doom(id) is some(stir) { studio.add(stir) }
+    :release_island => world.release_island()
   }
 }
 
 fn report_of(world: World) -> Report {
+  islands = world.run.islands.map(sighting_of)
   Report {
     flow: world.flow,
     repeats: world.repeats,
     is_fresh: world.run.tray.history.is_empty(),
     twisting: world.motion?.turntable.label,
+    chosen: islands.first_where(sighting => sighting.id == world.chosen),
+    islands,
+  }
+}
+
+fn sighting_of(island: Island) -> Sighting {
+  Sighting {
+    id: island.id,
+    name: island.name(),
+    area: (island.shore.area() + 50) / 100 * 100,
+    fate: island.fate,
+    center: twists.point_of(island.shore.center),
+    radius: F32(island.shore.squared_radii.max() else 0).sqrt(),
   }
 }

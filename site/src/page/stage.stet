@@ -1,11 +1,13 @@
 // The canvas, and the handles and messages that lie over it.
 import browser
 import shading
+import widgets/floating
 import ../framing
 import ../routines { Turntable }
 import ../twists
 import ./hand
-import ./session
+import ./island_list { IslandControls }
+import ./session { Sighting }
 import ./studio
 
 pub view Stage() {
@@ -29,6 +31,7 @@ pub view Stage() {
         </div>
       }
     </div>
+    if session.report.chosen is some(sighting) { <IslandCard sighting={sighting}/> }
     if hand.is_placing {
       <p class="hint" role="status">
         "Press where its center goes, and drag outward."
@@ -37,6 +40,25 @@ pub view Stage() {
     }
     if session.has_gpu == false { <p class="alert notice">"This page needs WebGPU."</p> }
   </div>
+}
+
+// The controls of the island that has been touched, above where that will come to rest.
+view IslandCard(sighting: Sighting) {
+  top = framing.percent_of_square(sighting.center - shading.vec2(0.0, sighting.radius))
+
+  <div class="square">
+    <span id="chosen-island" style.left="{top.x}%" style.top="{top.y}%"></span>
+  </div>
+  <floating.Panel
+    id="island-card"
+    anchor={:element("#chosen-island")}
+    placement={floating.Placement { side: :top, align: :center }}
+    popup_class="dark"
+    blocks_page
+    on.dismiss={session.send(:release_island)}
+  >
+    <IslandControls sighting={sighting}/>
+  </floating.Panel>
 }
 
 // A hub to move the turntable by, and a knob on its edge to resize it by.

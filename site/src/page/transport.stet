@@ -25,7 +25,9 @@ pub view Transport() {
   <section aria-label="Stirring">
     <p class="tally">
       <strong>{session.report.repeats.with_noun("repeat", "repeats")}</strong>
-      <span class="muted">{describe(@flow)}</span>
+      <span class="muted">
+        {if session.report.chosen is none { describe(@flow) } else { "Holding still" }}
+      </span>
     </p>
     <div class="row fill">
       <button class="primary" on.click={toggle_pause()}>

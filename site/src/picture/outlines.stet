@@ -1,12 +1,13 @@
 // The islands' outlines, which ride on the paint as it turns.
-import graphics { Fragment }
+import graphics { Fragment, Texture }
 import math { pi, tau }
-import shading { Quad, Rgba, Vec2, black, fract, mix, rgb, smoothstep }
+import shading { Quad, Rgb, Rgba, Vec2, black, fract, mix, rgb, smoothstep }
 import ../clusters
-import ../islands { Island }
+import ../islands { Fate, Island }
 import ../shores { Shore, sector_count }
 import ../twists { Twist }
 import ./lamp
+import ./surface
 
 // A shore as a shader reads it.
 pub data Curve { center: Vec2, radii: [F32; sector_count] }
@@ -27,13 +28,21 @@ pub fn Curve.beyond(self, at: Vec2) -> F32 {
 }
 
 // The shore before the current stir and after it. An island that's new has only the second.
-pub data Outline { before: Curve, after: Curve, is_new: Bool }
+pub data Outline { before: Curve, after: Curve, is_new: Bool, color: Rgb, half_width: F32 }
 
-pub fn Outline.of(island: Island) -> Outline {
+table color_of(fate: Fate) -> Rgb {
+  :wild   => rgb(1.0, 0.98, 0.94)
+  :kept   => rgb(1.0, 0.62, 0.08)
+  :doomed => rgb(1.0, 0.08, 0.06)
+}
+
+pub fn Outline.of(island: Island, is_pointed: Bool) -> Outline {
   Outline {
     before: Curve.of(island.last_shore else island.shore),
     after: Curve.of(island.shore),
     is_new: island.last_shore is none,
+    color: color_of(island.fate),
+    half_width: if is_pointed { 3.2 } else if island.fate == :wild { 1.3 } else { 2.2 },
   }
 }
 
@@ -46,17 +55,20 @@ fn Outline.beyond(self, at: Vec2, twist: Twist) -> F32 {
   if @is_new { after } else { mix(@before.beyond(twist.before(at)), after, twist.done) }
 }
 
-// A pale line just inside the shore, and a shadow outside it that lifts the island from the rest.
+// The island's paint in full light, a line just inside its shore, and a shadow outside.
 // The color is premultiplied. `blur` is the width of one pixel.
-pub fn Outline.color_at(self, pixel: Fragment, twist: Twist, blur: F32) -> Rgba {
+pub fn Outline.color_at(self, pixel: Fragment, flat: Texture, twist: Twist, blur: F32) -> Rgba {
   at = pixel.position_2d()
   change = pixel.derivative(here => @beyond(here.position_2d(), twist)) / blur
 
   // Dividing by how fast it changes turns `beyond` into a distance in cells.
   beyond = @beyond(at, twist) / max(change.length(), 0.001)
   away_from_lamp = -change.normalize_or_zero().dot(lamp.toward)
-  shadow = smoothstep(13.0 + away_from_lamp * 7.0, -4.0, beyond) * smoothstep(-5.0, -1.0, beyond)
-  line = smoothstep(blur * 0.7, -blur * 0.7, (beyond + 1.5).abs() - max(1.3, blur * 0.8))
-  color = black.with_alpha(shadow * 0.85).mix(rgb(1.0, 0.98, 0.94).opaque(), line)
+  shadow = smoothstep(13.0 + away_from_lamp * 7.0, -4.0, beyond)
+  half_width = max(@half_width, blur * 0.8)
+  line = smoothstep(blur * 0.7, -blur * 0.7, (beyond + half_width).abs() - half_width)
+  color = black.with_alpha(shadow * 0.85)
+    .mix(surface.color_at(flat, at).opaque(), smoothstep(0.0, -2.0, beyond))
+    .mix(@color.opaque(), line)
   color * (if @is_new { twist.done } else { 1.0 })
 }

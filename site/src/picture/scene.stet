@@ -14,7 +14,7 @@ import ./surface { Surface }
 import ./turntables { Ring }
 
 // What the person is looking at, or working on.
-pub data Attention { shows_turntables: Bool, pointed: Label?, sketch: Stir? }
+pub data Attention { shows_turntables: Bool, pointed: Label?, sketch: Stir?, island: Size? }
 
 // What the GPU keeps between frames. All of it can be made again from the world.
 pub type Scene { surface: Surface }
@@ -28,6 +28,7 @@ pub fn Scene.draw(edit self, world: World, attention: Attention, canvas: HTMLCan
   camera = framing.camera(F32(frame.width), F32(frame.height))
   blur = camera.size.y / F32(frame.height)
   twist = world.twist()
+  sea_light = sea_light_for(world)
   sampler = Sampler { repeats: false, most_mipmaps: 3 }
   flat = frame.render_to_texture(
     grid.side,
@@ -41,22 +42,31 @@ pub fn Scene.draw(edit self, world: World, attention: Attention, canvas: HTMLCan
     pass.camera = camera
     pass.fill(pixel => {
       at = pixel.position_2d()
-      bench.around(surface.color_at(flat, at), at, blur)
+      bench.around(surface.color_at(flat, at) * sea_light, at, blur)
     })
 
+    pass.draw_quads(
+      gpu.Buffer.of(
+        world.run.islands.map(island => Outline.of(island, island.id == attention.island))
+      ),
+      :premultiplied,
+      outline => outline.quad(twist),
+      (pixel, outline) => outline.color_at(pixel, flat, twist, blur),
+    )
     pass.draw_quads(
       gpu.Buffer.of(rings(world, attention)),
       :premultiplied,
       ring => ring.quad(),
       (pixel, ring) => ring.color_at(pixel.position_2d(), blur),
     )
-    pass.draw_quads(
-      gpu.Buffer.of(world.run.islands.map(Outline.of)),
-      :premultiplied,
-      outline => outline.quad(twist),
-      (pixel, outline) => outline.color_at(pixel, twist, blur),
-    )
   })
+}
+
+// The lamp dims on the rest of the paint as the first islands are outlined, so that they stand out.
+fn sea_light_for(world: World) -> F32 {
+  if world.run.islands.is_empty() { return 1.0 }
+  are_all_new = world.run.islands.all(island => island.last_shore is none)
+  1.0 - 0.38 * (if are_all_new { world.twist().done } else { 1.0 })
 }
 
 // A ring glows while it twists, and while the pointer is on its controls.

@@ -1,0 +1,58 @@
+// The islands that are outlined now, and what can be done with each.
+import icons { Icon }
+import ../runs
+import ./session { Sighting }
+import ./studio
+
+pub view IslandList() {
+  live sightings = session.report.islands
+
+  <section aria-label="Islands">
+    <h2>
+      {
+        if @sightings.is_empty() {
+          "No islands"
+        } else {
+          @sightings.size.with_noun("island", "islands")
+        }
+      }
+    </h2>
+    <p class="muted advice">
+      if not @sightings.is_empty() {
+        "Each has stayed together ever since the pour. Keep it, or break it with one more stir."
+      } else if session.report.repeats < runs.repeats_before_survey {
+        "Paint that stays together for {runs.repeats_before_survey} repeats will be outlined."
+      } else {
+        "None of the stirred paint has stayed together. Gentler twists leave more of it whole."
+      }
+    </p>
+    <ul class="islands">
+      for sighting in @sightings {
+        <li
+          on.pointerenter={session.point_to(sighting.id)}
+          on.pointerleave={session.point_to(none)}
+        >
+          <IslandControls sighting={sighting}/>
+        </li>
+      }
+    </ul>
+  </section>
+}
+
+pub view IslandControls(sighting: Sighting) {
+  <div class="island fate-{sighting.fate.name}">
+    <div>
+      <strong>{sighting.name}</strong>
+      <small class="muted">"{sighting.area.with_commas()} cells"</small>
+    </div>
+    <button
+      class="ghost small"
+      aria-label="Break {sighting.name}"
+      disabled={studio.is_full}
+      on.click={session.send(:break_up(sighting.id))}
+    >
+      <Icon name={icons.tornado}/>
+      "Break"
+    </button>
+  </div>
+}
