@@ -1,4 +1,4 @@
-import test_tabs { BrowserTab, becomes_true, css, open_tab, wait }
+import test_tabs { BrowserTab, becomes_true, css, open_tab, role, wait }
 import ./pages {
   color_at, is_white, look, open_plain, open_with_gpu, pause_after, press, shows_outline,
   expect_paint_of, tally, world_after,
@@ -196,6 +196,30 @@ test "an island that's touched holds the stirring still, and can be broken up" {
 
   tab.click("Stir")
   expect becomes_true(10s, () => not tab.is_visible("Holm"))
+}
+
+test "a kept island is gilded, and its cast outlasts both the paint and the GPU" {
+  set_time_limit(10m)
+  tab = open_with_gpu()
+  pause_after(tab, 3)
+  world = world_after(10)
+  press(tab, "Keep Skerry")
+  press(tab, "Keep Holm")
+  expect tab.is_disabled("Keep Holm") and tab.is_visible(role(:img, "Holm, kept after 3 repeats"))
+  wait(2s)
+  look(tab)
+  expect shows_outline(tab, world.run.islands[1], pages.is_gold)
+
+  tab.click("Ember")
+  tab.lose_gpu(missing_for: 1s)
+  wait(5s)
+  look(tab)
+
+  // The second stand is at the bottom right, and the third is empty.
+  holm = grid.disc(world.run.islands[1].shore.center, 20).map(place => pages.color_of(world, place))
+  seen = color_at(tab, 436.0, 337.0)
+  expect holm.any(paint => pages.shows_paint(seen, paint, :lagoon))
+  expect seen.b > 140 and color_at(tab, -327.0, 426.0).b < 70
 }
 
 test "a browser with no GPU is told so" {

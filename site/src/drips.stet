@@ -33,7 +33,7 @@ pub fn Dropper.drip(edit self, edit paint: List<u32>, tray: Tray, unseen: Stir?,
 fn Dropper.drop(self, edit paint: List<u32>, tray: Tray, unseen: Stir?, center: Place) {
   for place in grid.disc(center, @radius.to_int_clamped(0, 100)) {
     cell = tray.cells[if unseen is some(stir) { tray.rings.carry(stir, place) } else { place }]
-    thickness = (max(F64(@radius) - grid.distance(place, center), 0.0) / 14.0).sqrt()
+    thickness = max(1.0 - (grid.distance(place, center) / F64(@radius)).powi(2), 0.0).sqrt()
     fresh = palettes.packed(@ink, thickness)
 
     // Where drops of one ink overlap, the thicker is kept, so that they run together.

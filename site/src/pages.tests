@@ -127,9 +127,9 @@ pub fn expect_paint_of(tab: BrowserTab, world: World) {
   }
 }
 
-// The sea around the islands gets 62% of the light, which is about four fifths on the screen.
+// The sea around the islands gets 70% of the light, which is about six sevenths on the screen.
 fn undimmed(color: TestColor) -> TestColor {
-  TestColor { r: color.r * 5 / 4, g: color.g * 5 / 4, b: color.b * 5 / 4 }
+  TestColor { r: color.r * 7 / 6, g: color.g * 7 / 6, b: color.b * 7 / 6 }
 }
 
 fn is_level(world: World, place: Place) -> Bool {
@@ -148,6 +148,8 @@ pub fn color_of_place(tab: BrowserTab, place: Place) -> TestColor {
 }
 
 pub fn is_red(color: TestColor) -> Bool { color.r > 215 and max(color.g, color.b) < 110 }
+
+pub fn is_gold(color: TestColor) -> Bool { color.r > 215 and color.r > color.g > color.b + 70 }
 
 pub fn is_white(color: TestColor) -> Bool { min(color.r, min(color.g, color.b)) > 215 }
 

@@ -8,6 +8,7 @@ import ./pours { Pour }
 import ./ring_layout
 import ./routines { Routine, Turntable }
 import ./runs { Run }
+import ./shelf { Shelf }
 import ./stirs { Stir }
 import ./twists { Twist }
 
@@ -36,6 +37,7 @@ pub type World {
 
   // Each cell's packed paint, listed by the cell's home.
   pub readonly paint: List<u32>,
+  pub readonly shelf: Shelf = Shelf(),
   pub readonly flow: Flow = :stirring,
   pub readonly motion: Motion? = none,
 
@@ -116,6 +118,15 @@ pub fn World.doom(edit self, id: Size) -> Stir? {
   stir
 }
 
+// Puts a cast of an island on the shelf, and marks the island as one to spare.
+pub fn World.keep(edit self, id: Size) {
+  island = @run.island(id) else return
+  if island.fate == :kept { return }
+  @shelf.add(shelf.cast(island, @repeats, @run.tray, @paint))
+  @run.set_fate(id, :kept)
+  @chosen = none
+}
+
 pub fn World.release_island(edit self) { @chosen = none }
 
 // Chooses the island at a point, or else starts dripping the next of the palette's inks there.
@@ -159,6 +170,7 @@ fn World.unseen_stir(self) -> Stir? {
 
 // Returns true if an ebb has just brought the paint back to how it was poured.
 pub fn World.step(edit self, seconds: F64) -> ignorable Bool {
+  @shelf.step(seconds)
   @drip(seconds)
   if edit @motion is some(motion) {
     motion.progress += seconds * @pace.rate / motion.seconds

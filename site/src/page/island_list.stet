@@ -47,6 +47,15 @@ pub view IslandControls(sighting: Sighting) {
     </div>
     <button
       class="ghost small"
+      aria-label="Keep {sighting.name}"
+      disabled={sighting.fate == :kept}
+      on.click={session.send(:keep(sighting.id))}
+    >
+      <Icon name={icons.gem}/>
+      if sighting.fate == :kept { "Kept" } else { "Keep" }
+    </button>
+    <button
+      class="ghost small"
       aria-label="Break {sighting.name}"
       disabled={studio.is_full}
       on.click={session.send(:break_up(sighting.id))}

@@ -12,12 +12,19 @@ import ../world { Flow, World }
 import ./hand
 import ./studio
 
-pub type Request = flow(Flow) | touch(Vec2) | drag(Vec2) | let_go | break_up(Size) | release_island
+pub type Request =
+  | flow(Flow)
+  | touch(Vec2)
+  | drag(Vec2)
+  | let_go
+  | keep(Size)
+  | break_up(Size)
+  | release_island
 
 // An island's area is to the nearest hundred cells, and its radius is about that of its outline.
 pub data Sighting { key id: Size, name: Text, area: Int, fate: Fate, center: Vec2, radius: F32 }
 
-// `twisting` is the turntable that's moving.
+// `twisting` is the turntable that's moving, and `captions` describe the ornaments, stand by stand.
 pub data Report {
   flow: Flow = :stirring,
   repeats: Size = 0,
@@ -25,6 +32,7 @@ pub data Report {
   twisting: Label? = none,
   islands: List<Sighting> = [],
   chosen: Sighting? = none,
+  captions: List<Text> = [],
 }
 
 pub var report = Report {}
@@ -98,6 +106,7 @@ fn obey(edit world: World, request: Request) {
     :touch(at) => world.touch(at)
     :drag(to) => world.drag(to)
     :let_go => world.let_go()
+    :keep(id) => world.keep(id)
     :break_up(id) => if world.doom(id) is some(stir) { studio.add(stir) }
     :release_island => world.release_island()
   }
@@ -112,6 +121,9 @@ fn report_of(world: World) -> Report {
     twisting: world.motion?.turntable.label,
     chosen: islands.first_where(sighting => sighting.id == world.chosen),
     islands,
+    captions: world.shelf.ornaments.map(
+      ornament => "{ornament.name}, kept after {ornament.repeats.with_noun("repeat", "repeats")}"
+    ),
   }
 }
 

@@ -4,6 +4,7 @@ import shading
 import widgets/floating
 import ../framing
 import ../routines { Turntable }
+import ../shelf
 import ../twists
 import ./hand
 import ./island_list { IslandControls }
@@ -31,6 +32,11 @@ pub view Stage() {
         </div>
       }
     </div>
+    <div class="square">
+      for stand, caption in session.report.captions key stand {
+        <Caption stand={stand} caption={caption}/>
+      }
+    </div>
     if session.report.chosen is some(sighting) { <IslandCard sighting={sighting}/> }
     if hand.is_placing {
       <p class="hint" role="status">
@@ -40,6 +46,20 @@ pub view Stage() {
     }
     if session.has_gpu == false { <p class="alert notice">"This page needs WebGPU."</p> }
   </div>
+}
+
+// This lies unseen over an ornament, to name it.
+view Caption(stand: Int, caption: Str) {
+  at = framing.percent_of_square(shelf.center_of(stand))
+
+  <span
+    class="ornament"
+    role="img"
+    aria-label={caption}
+    data-tip={caption}
+    style.left="{at.x}%"
+    style.top="{at.y}%"
+  ></span>
 }
 
 // The controls of the island that has been touched, above where that will come to rest.

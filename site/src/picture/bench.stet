@@ -3,17 +3,32 @@ import math { tau }
 import shading { Rgb, Vec2, noise, rgb, saturate, smoothstep, vec2 }
 import ../framing { middle }
 import ../grid
+import ../shelf
 import ./lamp
 
 pub const inner_radius = F32(grid.tray_radius)
 const rim_width: F32 = 20.0
+const stand_centers: List<Vec2> = List.filled_by(shelf.stand_count, shelf.center_of)
 
 // Dark slate, with a pool of lamplight on it and the tray's shadow.
 pub fn slate_at(at: Vec2) -> Rgb {
   grain = noise(at * vec2(0.006, 0.05)) * 0.3 + noise(at * 0.6) * 0.16
   pool = (-(at - middle - lamp.toward * 260.0).length_squared() / 600_000.0).exp()
   shadow = smoothstep(-10.0, 70.0, (at - middle + lamp.toward * 22.0).length() - inner_radius)
-  rgb(0.022, 0.025, 0.036) * ((0.75 + grain) * (0.3 + pool * 1.5) * (0.25 + shadow * 0.75))
+  rgb(0.022, 0.025, 0.036)
+    * ((0.75 + grain) * (0.3 + pool * 1.5) * (0.25 + shadow * 0.75) * stands_at(at))
+}
+
+// The ornaments' stands are shallow hollows, each lit on the side that faces the lamp.
+fn stands_at(at: Vec2) -> F32 {
+  var light: F32 = 1.0
+  for center in stand_centers {
+    arm = at - center
+    wall = smoothstep(5.0, 0.0, (arm.length() - shelf.stand_radius * 0.7).abs())
+    light -= wall * arm.normalize_or_zero().dot(lamp.toward) * 0.5
+  }
+
+  light
 }
 
 // The rim is a rounded bead, engraved every five degrees.

@@ -1,7 +1,7 @@
 // The islands' outlines, which ride on the paint as it turns.
 import graphics { Fragment, Texture }
 import math { pi, tau }
-import shading { Quad, Rgb, Rgba, Vec2, black, fract, mix, rgb, smoothstep }
+import shading { Quad, Rgb, Rgba, Vec2, black, direction, fract, mix, rgb, smoothstep }
 import ../clusters
 import ../islands { Fate, Island }
 import ../shores { Shore, sector_count }
@@ -25,6 +25,19 @@ pub fn Curve.beyond(self, at: Vec2) -> F32 {
   first = sectors.to_int_clamped(0, 2 * sector_count)
   radius = mix(@radii[first % sector_count], @radii[(first + 1) % sector_count], fract(sectors))
   arm.length() / max(radius, 1.0) - 1.0
+}
+
+// A circle around the curve: the way from the curve's center to its own, and its radius.
+pub fn Curve.bounds(self) -> (Vec2, F32) {
+  points = List.filled_by(
+    sector_count,
+    k => direction((F32(k) + 0.5) / F32(sector_count) * tau - pi) * @radii[k],
+  )
+  var low = Vec2.zero(), high = Vec2.zero()
+  for point in points { (low, high) = (low.min(point), high.max(point)) }
+
+  offset = low.mix(high, 0.5)
+  (offset, max(points.map(point => (point - offset).length()).max() else 0.0, 1.0))
 }
 
 // The shore before the current stir and after it. An island that's new has only the second.

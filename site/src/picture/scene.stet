@@ -1,7 +1,7 @@
 // Draws the whole world on a canvas.
 import browser
 import gpu
-import graphics { Frame, Sampler }
+import graphics { Frame, Sampler, Texture }
 import shading { black, smoothstep, transparent }
 import ../framing
 import ../grid
@@ -9,6 +9,7 @@ import ../routines { Label }
 import ../stirs { Stir }
 import ../world { World }
 import ./bench
+import ./ornaments { Jewel }
 import ./outlines { Outline }
 import ./surface { Surface }
 import ./turntables { Ring }
@@ -17,12 +18,21 @@ import ./turntables { Ring }
 pub data Attention { shows_turntables: Bool, pointed: Label?, sketch: Stir?, island: Size? }
 
 // What the GPU keeps between frames. All of it can be made again from the world.
-pub type Scene { surface: Surface }
+pub type Scene { surface: Surface, casts: Texture, casts_made: Size }
 
-pub fn Scene.new(world: World) -> Scene { Scene { surface: Surface(world) } }
+pub fn Scene.new(world: World) -> Scene {
+  Scene {
+    surface: Surface(world),
+    casts: ornaments.casts_of(world.shelf.ornaments),
+    casts_made: world.shelf.kept,
+  }
+}
 
 pub fn Scene.draw(edit self, world: World, attention: Attention, canvas: HTMLCanvasElement) {
   @surface.follow(world)
+  if @casts_made != world.shelf.kept {
+    (@casts, @casts_made) = (ornaments.casts_of(world.shelf.ornaments), world.shelf.kept)
+  }
 
   var frame = Frame.new(canvas)
   camera = framing.camera(F32(frame.width), F32(frame.height))
@@ -59,6 +69,17 @@ pub fn Scene.draw(edit self, world: World, attention: Attention, canvas: HTMLCan
       ring => ring.quad(),
       (pixel, ring) => ring.color_at(pixel.position_2d(), blur),
     )
+    pass.draw_quads(
+      gpu.Buffer.of(
+        List.filled_by(
+          world.shelf.ornaments.size,
+          stand => Jewel.of(world.shelf.ornaments[stand], stand),
+        )
+      ),
+      :premultiplied,
+      jewel => jewel.quad(),
+      (pixel, jewel) => jewel.color_at(pixel, @casts, blur),
+    )
   })
 }
 
@@ -66,7 +87,7 @@ pub fn Scene.draw(edit self, world: World, attention: Attention, canvas: HTMLCan
 fn sea_light_for(world: World) -> F32 {
   if world.run.islands.is_empty() { return 1.0 }
   are_all_new = world.run.islands.all(island => island.last_shore is none)
-  1.0 - 0.38 * (if are_all_new { world.twist().done } else { 1.0 })
+  1.0 - 0.3 * (if are_all_new { world.twist().done } else { 1.0 })
 }
 
 // A ring glows while it twists, and while the pointer is on its controls.

@@ -1,0 +1,70 @@
+// The ornaments, each in a beaded brass setting.
+import graphics { Fragment, Sampler, Texture }
+import shading { Quad, Rgb, Rgba, Vec2, black, mix, smoothstep, vec2 }
+import ../shelf { Ornament, Shelf, cast_width, stand_count }
+import ./lamp
+import ./outlines { Curve }
+
+const flight_seconds: F32 = 1.1
+const setting_width: F32 = 7.0
+
+// All the casts in one texture, each below the last.
+pub fn casts_of(ornaments: [Ornament]) -> Texture {
+  var pixels = ornaments.flat_map(ornament => ornament.paint)
+  pixels.grow_by(stand_count * cast_width * cast_width - pixels.size, 0)
+  graphics.create_texture(pixels, cast_width, sampler: Sampler { repeats: false, mipmaps: false })
+}
+
+// An ornament as it's drawn: with its heart at `at`, `scale` times its size in the tray, and
+// `height` cells above the bench.
+pub data Jewel { curve: Curve, stand: F32, at: Vec2, scale: F32, height: F32 }
+
+// A new ornament rises from the tray, and flies to its stand.
+pub fn Jewel.of(ornament: Ornament, stand: Int) -> Jewel {
+  curve = Curve.of(ornament.shore)
+  (offset, radius) = curve.bounds()
+  flown = smoothstep(0.0, flight_seconds, F32(ornament.age))
+  arc = flown * (1.0 - flown) * 4.0
+  scale = min((shelf.stand_radius - setting_width) / radius, 1.6)
+  Jewel {
+    curve,
+    stand: F32(stand),
+    at: curve.center.mix(shelf.center_of(stand) - offset * scale, flown),
+    scale: mix(1.0, scale, flown) + arc * 0.6,
+    height: 5.0 + arc * 30.0,
+  }
+}
+
+pub fn Jewel.quad(self) -> Quad { Quad.square(@at, F32(cast_width) * 0.5 * @scale + 60.0) }
+
+fn Jewel.beyond(self, at: Vec2) -> F32 { @curve.beyond(@curve.center + (at - @at) / @scale) }
+
+// The color is premultiplied.
+pub fn Jewel.color_at(self, pixel: Fragment, casts: Texture, blur: F32) -> Rgba {
+  at = pixel.position_2d()
+  change = pixel.derivative(here => @beyond(here.position_2d())) / blur
+  (outward, steepness) = (change.normalize_or_zero(), max(change.length(), 0.001))
+  beyond = @beyond(at) / steepness
+  shadow =
+    smoothstep(setting_width + 4.0 + @height, -2.0, @beyond(at + lamp.toward * @height) / steepness)
+
+  // The paint is set under a low dome of glass.
+  dome = outward * -(0.75 * smoothstep(-1.0, 0.1, @beyond(at)).powi(2))
+  black.with_alpha(shadow * 0.8)
+    .mix(
+      setting_at(at - @at, outward, beyond).opaque(),
+      smoothstep(blur, -blur, beyond - setting_width),
+    )
+    .mix(lamp.gloss(@paint_at(at, casts), dome).opaque(), smoothstep(blur, -blur, beyond))
+}
+
+fn Jewel.paint_at(self, at: Vec2, casts: Texture) -> Rgb {
+  uv = (at - @at) / (@scale * F32(cast_width)) + 0.5
+  casts.sample(vec2(uv.x, (uv.y + @stand) / F32(stand_count))).rgb()
+}
+
+fn setting_at(arm: Vec2, outward: Vec2, beyond: F32) -> Rgb {
+  across = beyond / setting_width * 2.0 - 1.0
+  bead = (arm.y.atan2(arm.x) * 36.0).sin()
+  lamp.brass(outward * -(across * 1.2) + outward.perpendicular() * (bead * 0.6)) * 1.35
+}
