@@ -173,7 +173,9 @@ pub fn World.step(edit self, seconds: F64) -> ignorable Bool {
   @shelf.step(seconds)
   @drip(seconds)
   if edit @motion is some(motion) {
-    motion.progress += seconds * @pace.rate / motion.seconds
+    // Working out a stir can hold up a frame, and the paint mustn't jump to make up for that.
+    shown = if motion.progress == 0.0 { min(seconds, 0.02) } else { seconds }
+    motion.progress += shown * @pace.rate / motion.seconds
     if motion.progress < 1.0 { return false }
     (@motion, @repeats) = (none, @run.repeats())
   }

@@ -45,7 +45,7 @@ test "left alone, the paint ebbs back to the pour and is stirred again" {
 test "with looping off, the stirring goes on" {
   var world = first_world()
   world.loops = false
-  for _ in 0..61 { world.step(2.0) }
+  for _ in 0..121 { world.step(2.0) }
   expect world.repeats == 20
 }
 
@@ -91,6 +91,7 @@ test "a tap leaves a round drop, and a drag leaves a trail of the next ink" {
 test "a drop that falls in the middle of a stir lands under the pointer" {
   var world = first_world()
   run_for(edit world, 2)
+  world.step(0.25)
   expect 0.2 < world.twist().done < 0.8
 
   at = shading.vec2(548.5, 448.5)
@@ -106,4 +107,11 @@ test "a touch outside the tray drips nothing" {
   world.touch(shading.vec2(each(-50.0, 5.0, 2000.0), 5.0))
   world.let_go()
   expect world.paint == world.pour.paint()
+}
+
+test "a slow frame at the start of a stir doesn't make the paint jump" {
+  var world = first_world()
+  while world.motion is none { world.step(0.25) }
+  world.step(0.25)
+  expect 0.0 < world.twist().done < 0.01
 }
