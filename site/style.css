@@ -43,6 +43,9 @@ main {
 .panel h1 { font-size: 1.45rem; font-weight: 500 }
 .panel h2 { margin-right: auto; font-size: 1.15rem; font-weight: 500 }
 
+.picker { display: flex; gap: 0.35rem }
+.picker select { flex: 1; min-width: 0 }
+
 .fill { display: flex; flex-wrap: nowrap; width: 100% }
 .fill > * { flex: 1 }
 

@@ -1,7 +1,7 @@
 // The page: the tray in the middle, with its controls on either side.
 import browser
 import widgets/tooltips
-import ./gallery
+import ./page/gallery_picker { GalleryPicker }
 import ./page/island_list { IslandList }
 import ./page/paint_box { PaintBox }
 import ./page/routine_list { RoutineList }
@@ -28,17 +28,4 @@ view Page() {
     </div>
     <tooltips.Tooltips/>
   </main>
-}
-
-view GalleryPicker() {
-  <select
-    aria-label="Gallery"
-    value={studio.piece}
-    on.change={if value is some(index) { studio.open_piece(index) }}
-  >
-    if studio.piece is none { <option value="">"Your own routine"</option> }
-    for index, piece in gallery.pieces key index {
-      <option value={index}>{piece.name}</option>
-    }
-  </select>
 }

@@ -222,6 +222,20 @@ test "a kept island is gilded, and its cast outlasts both the paint and the GPU"
   expect seen.b > 140 and color_at(tab, -327.0, 426.0).b < 70
 }
 
+test "a routine can be invented, or begun from nothing" {
+  set_time_limit(10m)
+  tab = open_plain()
+  press(tab, "Invent a routine")
+  expect tab.value("Gallery") == "" and tab.count(css(".turntable")) >= 2
+
+  press(tab, "Start with no turntables")
+  wait(5s)
+  expect tab.count(css(".turntable")) == 0 and tally(tab) == "0 repeats, Stirring"
+
+  tab.click("Put it anywhere")
+  expect becomes_true(20s, () => tab.is_visible("1 island"))
+}
+
 test "a browser with no GPU is told so" {
   tab = open_tab("/")
   expect tab.is_visible("This page needs WebGPU.")

@@ -4,6 +4,7 @@ import browser
 import gpu
 import graphics
 import shading { Vec2 }
+import ../inventions
 import ../islands { Fate, Island }
 import ../picture/scene { Attention, Scene }
 import ../routines { Label }
@@ -20,6 +21,7 @@ pub type Request =
   | keep(Size)
   | break_up(Size)
   | release_island
+  | invent
 
 // An island's area is to the nearest hundred cells, and its radius is about that of its outline.
 pub data Sighting { key id: Size, name: Text, area: Int, fate: Fate, center: Vec2, radius: F32 }
@@ -108,6 +110,7 @@ fn obey(edit world: World, request: Request) {
     :let_go => world.let_go()
     :keep(id) => world.keep(id)
     :break_up(id) => if world.doom(id) is some(stir) { studio.add(stir) }
+    :invent => studio.start_with(inventions.invent(world.run.tray.rings, Random.below(1_000_000)))
     :release_island => world.release_island()
   }
 }

@@ -29,6 +29,12 @@ pub fn open_piece(index: Size) {
   pour_fresh(gallery.pieces[index].pour.pattern, gallery.pieces[index].pour.palette)
 }
 
+pub fn start_with(take chosen: Routine) {
+  @routine = chosen
+  settle()
+  pour_fresh(@pour.pattern, @pour.palette)
+}
+
 pub fn continue_tour() {
   if not @is_touring { return }
   open_piece(((@piece else 0) + 1) % gallery.pieces.size)
