@@ -43,6 +43,7 @@ main {
 .panel h1 { font-size: 1.45rem; font-weight: 500 }
 .panel h2 { margin-right: auto; font-size: 1.15rem; font-weight: 500 }
 
+.panel footer { display: grid; gap: 0.6rem; margin-top: auto }
 .picker { display: flex; gap: 0.35rem }
 .picker select { flex: 1; min-width: 0 }
 

@@ -1,6 +1,9 @@
 // The page: the tray in the middle, with its controls on either side.
 import browser
+import icons { Icon }
 import widgets/tooltips
+import ./page/commands
+import ./page/session
 import ./page/gallery_picker { GalleryPicker }
 import ./page/island_list { IslandList }
 import ./page/paint_box { PaintBox }
@@ -11,7 +14,7 @@ import ./page/studio
 import ./page/transport { Transport }
 
 view Page() {
-  <main class="dark">
+  <main class="dark" on.keydown={commands.hear(event)}>
     <Stage/>
     <div class="panel making">
       <hgroup>
@@ -21,11 +24,29 @@ view Page() {
       <GalleryPicker/>
       <RoutineList/>
       <PaintBox/>
+      <Footer/>
     </div>
     <div class="panel watching">
       <Transport/>
       <IslandList/>
     </div>
+    <commands.Help/>
     <tooltips.Tooltips/>
   </main>
+}
+
+view Footer() {
+  <footer>
+    <p class="muted advice">
+      "Drag a letter on the tray to move its turntable, or a dot to resize it. Touch the paint to drip ink."
+    </p>
+    <div class="row fill">
+      <button class="small" disabled={session.has_gpu != true} on.click={session.ask_for_picture()}>
+        <Icon name={icons.download}/>"Save a picture"
+      </button>
+      <button class="small" on.click={commands.open_help()}>
+        <Icon name={icons.circle_help}/>"How it works"
+      </button>
+    </div>
+  </footer>
 }

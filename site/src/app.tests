@@ -236,6 +236,37 @@ test "a routine can be invented, or begun from nothing" {
   expect becomes_true(20s, () => tab.is_visible("1 island"))
 }
 
+test "the keys pause, cancel and open the help" {
+  set_time_limit(10m)
+  tab = open_plain()
+  tab.press("s")
+  wait(250ms)
+  expect tally(tab) == "0 repeats, Paused"
+
+  tab.press("a")
+  expect tab.is_visible("Put it anywhere")
+  tab.press("escape")
+  expect not tab.is_visible("Put it anywhere")
+
+  tab.press("?")
+  expect tab.has_text(role(:dialog), "Pour afresh")
+}
+
+test "a picture of the tray can be saved" {
+  set_time_limit(10m)
+  tab = open_with_gpu()
+  tab.set_gpu_drawing(true)
+  wait(250ms)
+  tab.click("Save a picture")
+  expect becomes_true(5s, () => not tab.downloads().is_empty())
+
+  // A blank picture would be tiny.
+  picture = tab.downloads()[0]
+  expect picture.name == "marbling.png"
+    and picture.body[1..4] == "PNG".bytes
+    and picture.body.size > 100_000
+}
+
 test "a browser with no GPU is told so" {
   tab = open_tab("/")
   expect tab.is_visible("This page needs WebGPU.")

@@ -73,9 +73,14 @@ pub fn point_to(tab: BrowserTab, right: F64, down: F64) {
   tab.point_at(css(".touchable"), x, y)
 }
 
+// The world hears of the press before the pointer is lifted, as it would of a person's.
 pub fn touch(tab: BrowserTab, place: Place) {
   at = (F64(grid.column(place) - grid.side / 2), F64(grid.row(place) - grid.side / 2))
-  drag(tab, at, at)
+  point_to(tab, at.0, at.1)
+  tab.pointer_down()
+  wait(250ms)
+  tab.pointer_up()
+  wait(250ms)
 }
 
 // Drags between two points that are given as for `pixel_at`.

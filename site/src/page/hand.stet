@@ -23,7 +23,15 @@ pub live sketch: Stir? = if @held is some((_, :sketching(stir))) { stir } else {
 
 const new_turntable = Stir { center: grid.middle, radius: 200, degrees: 135 }
 
-pub fn toggle_placing() { @is_placing = not @is_placing and not studio.is_full }
+pub fn toggle_placing() {
+  @is_placing = not @is_placing and not studio.is_full
+  studio.end_tour()
+}
+
+pub fn stop_placing() {
+  @is_placing = false
+  if @sketch is not none { @held = none }
+}
 
 // Adds a turntable with no pointer's help. Each goes to a different side of the tray.
 pub fn place_anywhere() {

@@ -41,11 +41,14 @@ pub var report = Report {}
 pub var has_gpu: Bool? = none
 var screen: HTMLCanvasElement? = none
 var pointed_island: Size? = none
+var wants_picture = false
 var requests = List<Request>()
 
 pub fn show_on(canvas: HTMLCanvasElement) { @screen = canvas }
 
 pub fn point_to(island: Size?) { @pointed_island = island }
+
+pub fn ask_for_picture() { @wants_picture = true }
 
 pub fn send(request: Request) { @requests.push(request) }
 
@@ -76,10 +79,20 @@ task play {
       graphics.resize_to_display(canvas)
       if scene is none { scene = Scene(world) }
       if edit scene is some(shown) { shown.draw(world, attention(), canvas) }
+      if replace(edit @wants_picture, false) { save_picture(canvas) }
     } else {
       scene = none
     }
   }
+}
+
+action save_picture(canvas: HTMLCanvasElement) {
+  skip if running
+
+  // The frame's drawing isn't sent to the GPU until the page waits, and the canvas is blank till then.
+  await sleep(0s)
+  picture = await canvas.blob("image/png") else return
+  Files.download(File([picture], "marbling.png", type: "image/png"))
 }
 
 fn attention() -> Attention {

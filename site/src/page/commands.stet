@@ -1,0 +1,71 @@
+// The keyboard shortcuts, and the help that lists them.
+import widgets/dialog
+import widgets/shortcuts { Command }
+import ./hand
+import ./paint_box
+import ./session
+import ./studio
+import ./transport
+
+type Deed = pause | unstir | pour | add | invent | hide | undo | redo | cancel | help
+
+const commands: List<Command<Deed>> = [
+  Command { id: :pause, label: "Stir or pause", keys: "s" },
+  Command { id: :unstir, label: "Unstir", keys: "u" },
+  Command { id: :pour, label: "Pour afresh", keys: "p" },
+  Command { id: :add, label: "Add a turntable", keys: "a" },
+  Command { id: :invent, label: "Invent a routine", keys: "i" },
+  Command { id: :hide, label: "Show or hide the turntables", keys: "t" },
+  Command { id: :undo, label: "Undo", keys: "mod+z" },
+  Command { id: :redo, label: "Redo", keys: "mod+shift+z" },
+  Command { id: :cancel, label: "Cancel", keys: "escape" },
+  Command { id: :help, label: "Help", keys: "?" },
+]
+
+var listener = shortcuts.Listener()
+var shows_help = false
+
+pub fn hear(event: KeyEvent) {
+  match @listener.press(event, commands) else return {
+    :pause => transport.toggle_pause()
+    :unstir => transport.toggle_unstirring()
+    :pour => paint_box.pour_again()
+    :add => hand.toggle_placing()
+    :invent => session.send(:invent)
+    :hide => studio.set_shows_turntables(not studio.shows_turntables)
+    :undo => studio.undo()
+    :redo => studio.redo()
+    :cancel => cancel()
+    :help => open_help()
+  }
+}
+
+fn cancel() {
+  hand.stop_placing()
+  session.send(:release_island)
+}
+
+pub fn open_help() { @shows_help = true }
+
+pub view Help() {
+  if not @shows_help { return }
+
+  <dialog.Dialog aria-label="How it works" class="stack" on.close={@shows_help = false}>
+    <h2>"How it works"</h2>
+    <p>
+      "Turntables under the tray twist one after another, again and again. Each twist shifts rings of "
+      "cells along by whole steps, so nothing is ever smeared, and the opposite twists bring every "
+      "cell home."
+    </p>
+    <p>
+      "Most paint is drawn out into threads. An island is paint whose cells have stayed close "
+      "together the whole time. Touch one to keep it as an ornament, or to break it up."
+    </p>
+    <p>
+      "Adding a turntable carries on with the paint as it is. Any other change to the routine starts "
+      "again from the pour."
+    </p>
+    <shortcuts.Sheet commands={commands}/>
+    <button class="primary" on.click={@shows_help = false}>"Close"</button>
+  </dialog.Dialog>
+}
