@@ -6,7 +6,8 @@
 /* The tray takes whatever room the two panels leave. */
 main {
   display: grid;
-  grid-template: "making stage watching" 100dvh / 21rem minmax(0, 1fr) 17.5rem;
+  grid-template: "title stage watching" auto "making stage watching" minmax(0, 1fr) / 21rem minmax(0, 1fr) 17.5rem;
+  height: 100dvh;
   background: var(--sidebar);
 }
 
@@ -36,12 +37,13 @@ main {
 .notice { position: absolute; inset: 45% auto auto 50%; translate: -50% }
 
 .panel { display: flex; flex-direction: column; gap: 1.25rem; padding: 1.1rem; overflow-y: auto }
+hgroup { grid-area: title; padding: 1.1rem 1.1rem 0 }
 .making { grid-area: making }
 .watching { grid-area: watching }
 .panel section { display: flex; flex-direction: column; gap: 0.6rem }
 .panel header { display: flex; align-items: center; gap: 0.25rem }
-.panel h1 { font-size: 1.45rem; font-weight: 500 }
-.panel h2 { margin-right: auto; font-size: 1.15rem; font-weight: 500 }
+h1 { font-size: 1.45rem; font-weight: 500 }
+.panel h2 { margin-right: auto; font: 500 1.25rem var(--font-heading) }
 
 .panel footer { display: grid; gap: 0.6rem; margin-top: auto }
 .picker { display: flex; gap: 0.35rem }
@@ -92,12 +94,17 @@ main {
 .swatch span { flex: 1; height: 100% }
 .swatch[aria-pressed="true"] { outline: 2px solid var(--foreground); outline-offset: 2px }
 
-/* In a narrower window, the panels go under the tray, which stays in view. */
-@media (max-width: 1060px) {
-  main { grid-template: "stage stage" min(100vw, 58dvh) "making watching" auto / 1fr 1fr; min-height: 100dvh }
-  .stage { position: sticky; top: 0; z-index: 1 }
+/* In a narrower window, the panels share one column beside the tray, which stays in view. */
+@media (max-width: 1200px) {
+  main { grid-template: "stage title" auto "stage watching" auto "stage making" 1fr / minmax(0, 1fr) 21rem; height: auto; min-height: 100dvh }
+  .stage { position: sticky; top: 0; z-index: 1; height: 100dvh }
+
+  /* The list has a fixed height, so that the controls below it don't move as islands come and go. */
+  .islands { height: 9.75rem; overflow-y: auto }
+  .advice { min-height: 3em }
 }
 
-@media (max-width: 640px) {
-  main { grid-template: "stage" min(100vw, 58dvh) "watching" auto "making" auto / minmax(0, 1fr) }
+@media (max-width: 1200px) and (orientation: portrait) {
+  main { grid-template: "stage" auto "title" auto "watching" auto "making" 1fr / minmax(0, 1fr) }
+  .stage { height: min(100vw, 62dvh) }
 }

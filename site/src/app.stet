@@ -16,11 +16,11 @@ import ./page/transport { Transport }
 view Page() {
   <main class="dark" on.keydown={commands.hear(event)}>
     <Stage/>
+    <hgroup>
+      <h1>"Islands in the Stirring"</h1>
+      <p>"Repeat a few stirs, and some of the paint never blends."</p>
+    </hgroup>
     <div class="panel making">
-      <hgroup>
-        <h1>"Islands in the Stirring"</h1>
-        <p>"Repeat a few stirs, and some of the paint never blends."</p>
-      </hgroup>
       <GalleryPicker/>
       <RoutineList/>
       <PaintBox/>

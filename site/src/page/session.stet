@@ -89,7 +89,8 @@ task play {
 action save_picture(canvas: HTMLCanvasElement) {
   skip if running
 
-  // The frame's drawing isn't sent to the GPU until the page waits, and the canvas is blank till then.
+  // The frame's drawing isn't sent to the GPU until the page waits, and the canvas is blank till
+  // then.
   await sleep(0s)
   picture = await canvas.blob("image/png") else return
   Files.download(File([picture], "marbling.png", type: "image/png"))
