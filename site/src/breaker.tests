@@ -24,7 +24,7 @@ test "one more stir destroys an island that would have lasted" {
 }
 
 test "an island that's kept survives the breaking of its neighbor" {
-  var run = Run(ring_layout.even_rings(), gallery.pieces[1].routine)
+  var run = Run(ring_layout.even_rings(), gallery.pieces[2].routine)
   stir_times(edit run, 12)
   for island in 1..4 { run.set_fate(island, :kept) }
   run.extend(Turntable { label: :h, stir: stir_to_break(run, run.islands[0]) })

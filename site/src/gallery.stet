@@ -21,29 +21,24 @@ pub const pieces: List<Piece> = [
     routine: routine_of([at(0, 0, 446, 75), at(0, -250, 195, 105), at(0, 250, 195, 105)]),
   },
   Piece {
-    name: "Four winds",
-    pour: Pour { pattern: :ripples, palette: :ember },
-    routine: routine_of([
-      at(0, -210, 234, 185), at(210, 0, 234, -185), at(0, 210, 234, 185), at(-210, 0, 234, -185),
-    ]),
-  },
-  Piece {
-    name: "Two spoons",
-    pour: Pour { pattern: :pebbles, palette: :orchid },
-    routine: routine_of([at(-90, 0, 355, 240), at(90, 0, 355, 120)]),
-  },
-  Piece {
-    name: "Trefoil",
-    pour: Pour { pattern: :ribbons, palette: :fern },
-    routine: routine_of([at(0, -170, 274, 75), at(147, 85, 274, 75), at(-147, 85, 274, 75)]),
-  },
-  Piece {
     name: "Pentagram",
     pour: Pour { pattern: :pebbles, palette: :ember },
     routine: routine_of([
       at(0, -140, 304, 90), at(-82, 113, 304, 90), at(133, -43, 304, 90), at(-133, -43, 304, 90),
       at(82, 113, 304, 90),
     ]),
+  },
+  Piece {
+    name: "Four winds",
+    pour: Pour { pattern: :ripples, palette: :orchid },
+    routine: routine_of([
+      at(0, -210, 234, 185), at(210, 0, 234, -185), at(0, 210, 234, 185), at(-210, 0, 234, -185),
+    ]),
+  },
+  Piece {
+    name: "Trefoil",
+    pour: Pour { pattern: :ribbons, palette: :fern },
+    routine: routine_of([at(0, -170, 274, 75), at(147, 85, 274, 75), at(-147, 85, 274, 75)]),
   },
   Piece {
     name: "Moon and tide",
@@ -56,6 +51,11 @@ pub const pieces: List<Piece> = [
     routine: routine_of([
       at(0, -90, 354, 75), at(-90, 0, 354, -75), at(0, 90, 354, 75), at(90, 0, 354, -75),
     ]),
+  },
+  Piece {
+    name: "Two spoons",
+    pour: Pour { pattern: :pebbles, palette: :fern },
+    routine: routine_of([at(-90, 0, 355, 240), at(90, 0, 355, 120)]),
   },
 ]
 

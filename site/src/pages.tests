@@ -132,9 +132,9 @@ pub fn expect_paint_of(tab: BrowserTab, world: World) {
   }
 }
 
-// The sea around the islands gets 70% of the light, which is about six sevenths on the screen.
+// The sea around the islands gets 80% of the light, which is about nine tenths on the screen.
 fn undimmed(color: TestColor) -> TestColor {
-  TestColor { r: color.r * 7 / 6, g: color.g * 7 / 6, b: color.b * 7 / 6 }
+  TestColor { r: color.r * 10 / 9, g: color.g * 10 / 9, b: color.b * 10 / 9 }
 }
 
 fn is_level(world: World, place: Place) -> Bool {

@@ -15,8 +15,10 @@ import ./twists { Twist }
 const seconds_on_fresh_paint = 1.5
 const seconds_before_ebb = 3.0
 
-// By this many stirs the threads are as fine as they can get, so a world that loops turns back.
-const stirs_before_ebb = 42
+// After this much twisting the threads are as fine as they can get, so a world that loops turns
+// back. It also waits for enough repeats to show the islands.
+const degrees_before_ebb = 3900
+const repeats_before_ebb = 6
 
 // Unstirring and ebbing both go back to the pour. An ebb is the world's own idea, and it starts
 // stirring again when it gets there.
@@ -54,7 +56,9 @@ pub type World {
   pub pace: Pace = :steady,
   pub loops: Bool = true,
   rest_seconds: F64 = seconds_on_fresh_paint,
-  stirs_untouched: Size = 0,
+
+  // How far the turntables have twisted since the person last did anything.
+  degrees_untouched: Size = 0,
   dropper: Dropper? = none,
   drops: Size = 0,
 }
@@ -78,7 +82,7 @@ pub fn World.cells_before_motion(self) -> List<Place> {
 
 // A stir that's under way always finishes first.
 pub fn World.set_flow(edit self, flow: Flow) {
-  (@flow, @chosen, @rest_seconds, @stirs_untouched) = (flow, none, 0.0, 0)
+  (@flow, @chosen, @rest_seconds, @degrees_untouched) = (flow, none, 0.0, 0)
 }
 
 pub fn World.pour_afresh(edit self, take routine: Routine, pour: Pour) {
@@ -106,7 +110,7 @@ pub fn World.compose(edit self, routine: Routine) {
 fn World.restart(edit self, take routine: Routine) {
   @run.restart(routine)
   @arrangement += 1
-  (@motion, @repeats, @rest_seconds, @stirs_untouched) = (none, 0, seconds_on_fresh_paint, 0)
+  (@motion, @repeats, @rest_seconds, @degrees_untouched) = (none, 0, seconds_on_fresh_paint, 0)
   @chosen = none
   if @flow != :paused { @flow = :stirring }
 }
@@ -155,7 +159,7 @@ fn World.drip(edit self, seconds: F64) {
   if edit @dropper is some(dropper) {
     dropper.drip(edit @paint, @run.tray, unseen, F32(seconds))
     @painting += 1
-    @stirs_untouched = 0
+    @degrees_untouched = 0
   }
 }
 
@@ -191,12 +195,17 @@ pub fn World.step(edit self, seconds: F64) -> ignorable Bool {
 }
 
 fn World.go_forward(edit self) {
-  if @loops and @stirs_untouched >= stirs_before_ebb and @run.is_between_repeats() {
+  if @loops and @is_spent() and @run.is_between_repeats() {
     (@flow, @rest_seconds) = (:ebbing, seconds_before_ebb)
   } else if @run.advance() is some(turntable) {
-    @stirs_untouched += 1
+    @degrees_untouched += turntable.stir.degrees
     @show(turntable, 1.0)
   }
+}
+
+fn World.is_spent(self) -> Bool {
+  one_repeat = @run.routine.sum(turntable => turntable.stir.degrees)
+  @degrees_untouched >= max(degrees_before_ebb, repeats_before_ebb * one_repeat)
 }
 
 fn World.go_back(edit self) -> Bool {

@@ -87,7 +87,7 @@ pub fn Scene.draw(edit self, world: World, attention: Attention, canvas: HTMLCan
 fn sea_light_for(world: World) -> F32 {
   if world.run.islands.is_empty() { return 1.0 }
   are_all_new = world.run.islands.all(island => island.last_shore is none)
-  1.0 - 0.3 * (if are_all_new { world.twist().done } else { 1.0 })
+  1.0 - 0.2 * (if are_all_new { world.twist().done } else { 1.0 })
 }
 
 // A ring glows while it twists, and while the pointer is on its controls.

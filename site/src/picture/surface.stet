@@ -1,7 +1,7 @@
 // The paint's surface: its cells as textures, and how it looks in the light.
 import gpu
 import graphics { Fragment, Sampler, Texture }
-import shading { Rgb, Rgba, Vec2, vec2 }
+import shading { Rgb, Rgba, Vec2, exp, ln, vec2 }
 import ../grid { Place, side }
 import ../twists { Twist }
 import ../world { World }
@@ -58,10 +58,19 @@ pub fn Surface.draw_flat(self, edit pass: graphics.RenderPass, twist: Twist) {
   (before, after) = (@before.texture, @after.texture)
   pass.fill_with_alpha(:replace, pixel => {
     at = pixel.uv * F32(side)
-    before.sample(twist.before(at) / F32(side))
-      .mix(after.sample(twist.after(at) / F32(side)), twist.done)
+    earlier = before.sample(twist.before(at) / F32(side))
+    later = after.sample(twist.after(at) / F32(side))
+    absorbance(earlier).mix(absorbance(later), twist.done)
   })
 }
+
+// Pigments blend by the light that they absorb, so that's what the flat picture holds. Averaging
+// the colors themselves would turn fine threads pale and gray.
+fn absorbance(paint: Rgba) -> Rgba {
+  paint.rgb().map(light => -ln(light + least_light)).with_alpha(paint.a)
+}
+
+const least_light: F32 = 0.02
 
 // The lit paint at a point of the tray, from a texture that `draw_flat` drew.
 pub fn color_at(flat: Texture, at: Vec2) -> Rgb {
@@ -71,8 +80,9 @@ pub fn color_at(flat: Texture, at: Vec2) -> Rgb {
     thickness(flat, at + down) - thickness(flat, at - down),
   )
 
-  lamp.gloss(flat.sample(at / F32(side), mip_level: 0.55).rgb(), slope * 2.2)
+  absorbed = flat.sample(at / F32(side), mip_level: 0.8).rgb()
+  lamp.gloss(absorbed.map(amount => exp(-amount) - least_light), slope * 2.2)
 }
 
 // It's read from a smaller mipmap, since wet paint levels out over a few cells.
-fn thickness(flat: Texture, at: Vec2) -> F32 { flat.sample(at / F32(side), mip_level: 1.4).a }
+fn thickness(flat: Texture, at: Vec2) -> F32 { flat.sample(at / F32(side), mip_level: 1.8).a }
