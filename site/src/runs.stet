@@ -69,6 +69,11 @@ pub fn Run.advance(edit self) -> Turntable? {
   // Paint that has been unstirred all the way is as good as fresh.
   if @tray.history.is_empty() { (@islands, @found) = ([], 0) }
 
+  // An island that was worn away in the last repeat has been seen to go, and is now forgotten.
+  if @is_between_repeats() {
+    @islands.retain(island => island.shore.area() >= islands.area_to_last)
+  }
+
   prove every island in @islands {
     island.cluster.carried(@tray.rings, next.stir)
       .is_intact(@tray.rings, @tray.history + [next.stir])
@@ -103,7 +108,6 @@ pub fn Run.retreat(edit self) -> Turntable? {
 
 fn Run.finish_repeat(edit self) {
   @repeat_ends.push(@tray.history.size)
-  @islands.retain(island => island.shore.area() >= islands.area_to_last)
   if @repeats() != @survey_after { return }
 
   guesses = scout.hearts(@tray.rings, routines.stirs_of(@routine))

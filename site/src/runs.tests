@@ -64,3 +64,22 @@ fn width_of(run: Run, cells: Set<Place>) -> Int {
 
   max(right - left, bottom - top)
 }
+
+test "an island that's torn apart is still there to be seen going, until the next stir" {
+  var run = Run(
+    ring_layout.even_rings(),
+    routines.routine_of([Stir { center: grid.middle, radius: 200, degrees: 90 }]),
+  )
+  repeat_until(edit run, 3)
+  run.extend(Turntable {
+    label: :b,
+    stir: Stir { center: grid.place_at(548, 448), radius: 170, degrees: 360 },
+  })
+
+  while run.islands[0].shore.area() >= islands.area_to_last {
+    repeat_until(edit run, run.repeats() + 1)
+  }
+
+  _ = run.advance()
+  expect run.island(0) is none
+}

@@ -1,4 +1,6 @@
+import random
 import ./gallery
+import ./placing
 import ./routines
 import ./stirs { Stir }
 import ./grid
@@ -114,4 +116,35 @@ test "a slow frame at the start of a stir doesn't make the paint jump" {
   while world.motion is none { world.step(0.25) }
   world.step(0.25)
   expect 0.0 < world.twist().done < 0.01
+}
+
+fn do_anything(edit world: World, edit rng: random.Rng) {
+  at = shading.vec2(F32(rng.below(1100) - 100), F32(rng.below(1100) - 100))
+  island = rng.below(4)
+  var routine = copy world.run.routine
+  match rng.below(40) {
+    0..=3 => world.set_flow(:stirring)
+    4 => world.set_flow(if rng.below(2) == 0 { :paused } else { :unstirring })
+    5 => world.touch(at)
+    6 => world.drag(at)
+    7 => world.let_go()
+    8 => world.keep(island)
+    9 => routine = routines.with_stir(routine, world.doom(island) else return) else return
+    10 => if rng.below(4) == 0 { routine.truncate(rng.below(3)) }
+    11 => routine =
+      routines.with_stir(routine, placing.moved(gallery.pieces[0].routine[0].stir, at)) else return
+    else => world.step(5.0)
+  }
+
+  world.compose(routine)
+}
+
+test "whatever a person does, unstirring brings every cell home" {
+  set_time_limit(3m)
+  var world = first_world(), rng = random.new(each(1, 2, 3))
+  for _ in 0..500 { do_anything(edit world, edit rng) }
+
+  world.set_flow(:unstirring)
+  while world.flow != :paused { world.step(5.0) }
+  expect is_as_poured(world)
 }

@@ -88,6 +88,11 @@ pub fn lift(event: PointerEvent) {
   }
 }
 
+// The browser has taken the pointer away, so a turntable that was half drawn isn't added.
+pub fn cancel(event: PointerEvent) {
+  if @sketch is none { lift(event) } else { stop_placing() }
+}
+
 // The arrow keys move a turntable whose hub has the focus.
 pub fn nudge(event: KeyEvent, turntable: Turntable) {
   step = match event.key {

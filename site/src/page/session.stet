@@ -113,6 +113,7 @@ fn update(edit world: World, seconds: F64) {
   if world.step(seconds) { studio.continue_tour() }
 
   latest = report_of(world)
+  if not latest.islands.any(island => island.id == @pointed_island) { @pointed_island = none }
   if latest != @report { @report = latest }
 }
 

@@ -19,7 +19,7 @@ pub view Stage() {
       on.pointerdown={hand.press(event)}
       on.pointermove={hand.drag(event)}
       on.pointerup={hand.lift(event)}
-      on.pointercancel={hand.lift(event)}
+      on.pointercancel={hand.cancel(event)}
     >
       <canvas
         role="img"
