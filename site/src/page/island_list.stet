@@ -1,7 +1,8 @@
 // The islands that are outlined now, and what can be done with each.
 import icons { Icon }
 import ../runs
-import ./session { Sighting }
+import ./reports { Sighting }
+import ./session
 import ./studio
 
 pub view IslandList() {

@@ -5,12 +5,10 @@ import gpu
 import graphics
 import shading { Vec2 }
 import ../inventions
-import ../islands { Fate, Island }
 import ../picture/scene { Attention, Scene }
-import ../routines { Label }
-import ../twists
 import ../world { Flow, World }
 import ./hand
+import ./reports { Report }
 import ./studio
 
 pub type Request =
@@ -22,20 +20,6 @@ pub type Request =
   | break_up(Size)
   | release_island
   | invent
-
-// An island's area is to the nearest hundred cells, and its radius is about that of its outline.
-pub data Sighting { key id: Size, name: Text, area: Int, fate: Fate, center: Vec2, radius: F32 }
-
-// `twisting` is the turntable that's moving, and `captions` describe the ornaments, stand by stand.
-pub data Report {
-  flow: Flow = :stirring,
-  repeats: Size = 0,
-  is_fresh: Bool = true,
-  twisting: Label? = none,
-  islands: List<Sighting> = [],
-  chosen: Sighting? = none,
-  captions: List<Text> = [],
-}
 
 pub var report = Report {}
 pub var has_gpu: Bool? = none
@@ -112,7 +96,7 @@ fn update(edit world: World, seconds: F64) {
   world.compose(studio.routine)
   if world.step(seconds) { studio.continue_tour() }
 
-  latest = report_of(world)
+  latest = Report.of(world)
   if not latest.islands.any(island => island.id == @pointed_island) { @pointed_island = none }
   if latest != @report { @report = latest }
 }
@@ -127,31 +111,5 @@ fn obey(edit world: World, request: Request) {
     :break_up(id) => if world.doom(id) is some(stir) { studio.add(stir) }
     :invent => studio.start_with(inventions.invent(world.run.tray.rings, Random.below(1_000_000)))
     :release_island => world.release_island()
-  }
-}
-
-fn report_of(world: World) -> Report {
-  islands = world.run.islands.map(sighting_of)
-  Report {
-    flow: world.flow,
-    repeats: world.repeats,
-    is_fresh: world.run.tray.history.is_empty(),
-    twisting: world.motion?.turntable.label,
-    chosen: islands.first_where(sighting => sighting.id == world.chosen),
-    islands,
-    captions: world.shelf.ornaments.map(
-      ornament => "{ornament.name}, kept after {ornament.repeats.with_noun("repeat", "repeats")}"
-    ),
-  }
-}
-
-fn sighting_of(island: Island) -> Sighting {
-  Sighting {
-    id: island.id,
-    name: island.name(),
-    area: (island.shore.area() + 50) / 100 * 100,
-    fate: island.fate,
-    center: twists.point_of(island.shore.center),
-    radius: F32(island.shore.squared_radii.max() else 0).sqrt(),
   }
 }

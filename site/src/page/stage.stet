@@ -8,7 +8,8 @@ import ../shelf
 import ../twists
 import ./hand
 import ./island_list { IslandControls }
-import ./session { Sighting }
+import ./reports { Sighting }
+import ./session
 import ./studio
 
 pub view Stage() {

@@ -1,7 +1,8 @@
 // The ornaments, each in a beaded brass setting.
-import graphics { Fragment, Sampler, Texture }
+import gpu
+import graphics { Fragment, RenderPass, Sampler, Texture }
 import shading { Quad, Rgb, Rgba, Vec2, black, mix, smoothstep, vec2 }
-import ../shelf { Ornament, Shelf, cast_width, stand_count }
+import ../shelf { Ornament, cast_width, stand_count }
 import ./lamp
 import ./outlines { Curve }
 
@@ -17,10 +18,10 @@ pub fn casts_of(ornaments: [Ornament]) -> Texture {
 
 // An ornament as it's drawn: with its heart at `at`, `scale` times its size in the tray, and
 // `height` cells above the bench.
-pub data Jewel { curve: Curve, stand: F32, at: Vec2, scale: F32, height: F32 }
+data Jewel { curve: Curve, stand: F32, at: Vec2, scale: F32, height: F32 }
 
 // A new ornament rises from the tray, and flies to its stand.
-pub fn Jewel.of(ornament: Ornament, stand: Int) -> Jewel {
+fn Jewel.of(ornament: Ornament, stand: Int) -> Jewel {
   curve = Curve.of(ornament.shore)
   (offset, radius) = curve.bounds()
   flown = smoothstep(0.0, flight_seconds, F32(ornament.age))
@@ -35,12 +36,12 @@ pub fn Jewel.of(ornament: Ornament, stand: Int) -> Jewel {
   }
 }
 
-pub fn Jewel.quad(self) -> Quad { Quad.square(@at, F32(cast_width) * 0.5 * @scale + 60.0) }
+fn Jewel.quad(self) -> Quad { Quad.square(@at, F32(cast_width) * 0.5 * @scale + 60.0) }
 
 fn Jewel.beyond(self, at: Vec2) -> F32 { @curve.beyond(@curve.center + (at - @at) / @scale) }
 
 // The color is premultiplied.
-pub fn Jewel.color_at(self, pixel: Fragment, casts: Texture, blur: F32) -> Rgba {
+fn Jewel.color_at(self, pixel: Fragment, casts: Texture, blur: F32) -> Rgba {
   at = pixel.position_2d()
   change = pixel.derivative(here => @beyond(here.position_2d())) / blur
   (outward, steepness) = (change.normalize_or_zero(), max(change.length(), 0.001))
@@ -67,4 +68,14 @@ fn setting_at(arm: Vec2, outward: Vec2, beyond: F32) -> Rgb {
   across = beyond / setting_width * 2.0 - 1.0
   bead = (arm.y.atan2(arm.x) * 36.0).sin()
   lamp.brass(outward * -(across * 1.2) + outward.perpendicular() * (bead * 0.6)) * 1.35
+}
+
+pub fn draw(edit pass: RenderPass, ornaments: [Ornament], casts: Texture, blur: F32) {
+  jewels = List.filled_by(ornaments.size, stand => Jewel.of(ornaments[stand], stand))
+  pass.draw_quads(
+    gpu.Buffer.of(jewels),
+    :premultiplied,
+    jewel => jewel.quad(),
+    (pixel, jewel) => jewel.color_at(pixel, casts, blur),
+  )
 }

@@ -1,5 +1,6 @@
 // The islands' outlines, which ride on the paint as it turns.
-import graphics { Fragment, Texture }
+import gpu
+import graphics { Fragment, RenderPass, Texture }
 import math { pi, tau }
 import shading { Quad, Rgb, Rgba, Vec2, black, direction, fract, mix, rgb, smoothstep }
 import ../clusters
@@ -59,7 +60,7 @@ pub fn Outline.of(island: Island, is_pointed: Bool) -> Outline {
   }
 }
 
-pub fn Outline.quad(self, twist: Twist) -> Quad {
+fn Outline.quad(self, twist: Twist) -> Quad {
   Quad.square(twist.turned(@after.center, twist.done - 1.0), F32(clusters.reach) * 1.5)
 }
 
@@ -70,7 +71,7 @@ fn Outline.beyond(self, at: Vec2, twist: Twist) -> F32 {
 
 // The island's paint in full light, a line just inside its shore, and a shadow outside.
 // The color is premultiplied. `blur` is the width of one pixel.
-pub fn Outline.color_at(self, pixel: Fragment, flat: Texture, twist: Twist, blur: F32) -> Rgba {
+fn Outline.color_at(self, pixel: Fragment, flat: Texture, twist: Twist, blur: F32) -> Rgba {
   at = pixel.position_2d()
   change = pixel.derivative(here => @beyond(here.position_2d(), twist)) / blur
 
@@ -84,4 +85,13 @@ pub fn Outline.color_at(self, pixel: Fragment, flat: Texture, twist: Twist, blur
     .mix(surface.color_at(flat, at).opaque(), smoothstep(0.0, -2.0, beyond))
     .mix(@color.opaque(), line)
   color * (if @is_new { twist.done } else { 1.0 })
+}
+
+pub fn draw(edit pass: RenderPass, outlines: [Outline], flat: Texture, twist: Twist, blur: F32) {
+  pass.draw_quads(
+    gpu.Buffer.of(outlines),
+    :premultiplied,
+    outline => outline.quad(twist),
+    (pixel, outline) => outline.color_at(pixel, flat, twist, blur),
+  )
 }

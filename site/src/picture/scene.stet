@@ -1,15 +1,13 @@
 // Draws the whole world on a canvas.
 import browser
-import gpu
-import graphics { Frame, Sampler, Texture }
-import shading { black, smoothstep, transparent }
+import graphics { Frame, Texture }
+import shading { black, smoothstep }
 import ../framing
-import ../grid
 import ../routines { Label }
 import ../stirs { Stir }
 import ../world { World }
 import ./bench
-import ./ornaments { Jewel }
+import ./ornaments
 import ./outlines { Outline }
 import ./surface { Surface }
 import ./turntables { Ring }
@@ -29,25 +27,13 @@ pub fn Scene.new(world: World) -> Scene {
 }
 
 pub fn Scene.draw(edit self, world: World, attention: Attention, canvas: HTMLCanvasElement) {
-  @surface.follow(world)
-  if @casts_made != world.shelf.kept {
-    (@casts, @casts_made) = (ornaments.casts_of(world.shelf.ornaments), world.shelf.kept)
-  }
+  @follow(world)
 
   var frame = Frame.new(canvas)
+  flat = @surface.render_flat(edit frame, world.twist())
   camera = framing.camera(F32(frame.width), F32(frame.height))
   blur = camera.size.y / F32(frame.height)
-  twist = world.twist()
   sea_light = sea_light_for(world)
-  sampler = Sampler { repeats: false, most_mipmaps: 3 }
-  flat = frame.render_to_texture(
-    grid.side,
-    grid.side,
-    transparent,
-    sampler: sampler,
-    (edit pass) => { @surface.draw_flat(edit pass, twist) },
-  )
-
   frame.render_to_screen(black, (edit pass) => {
     pass.camera = camera
     pass.fill(pixel => {
@@ -55,32 +41,21 @@ pub fn Scene.draw(edit self, world: World, attention: Attention, canvas: HTMLCan
       bench.around(surface.color_at(flat, at) * sea_light, at, blur)
     })
 
-    pass.draw_quads(
-      gpu.Buffer.of(
-        world.run.islands.map(island => Outline.of(island, island.id == attention.island))
-      ),
-      :premultiplied,
-      outline => outline.quad(twist),
-      (pixel, outline) => outline.color_at(pixel, flat, twist, blur),
-    )
-    pass.draw_quads(
-      gpu.Buffer.of(rings(world, attention)),
-      :premultiplied,
-      ring => ring.quad(),
-      (pixel, ring) => ring.color_at(pixel.position_2d(), blur),
-    )
-    pass.draw_quads(
-      gpu.Buffer.of(
-        List.filled_by(
-          world.shelf.ornaments.size,
-          stand => Jewel.of(world.shelf.ornaments[stand], stand),
-        )
-      ),
-      :premultiplied,
-      jewel => jewel.quad(),
-      (pixel, jewel) => jewel.color_at(pixel, @casts, blur),
-    )
+    outlines.draw(edit pass, outlines_of(world, attention), flat, world.twist(), blur)
+    turntables.draw(edit pass, rings_of(world, attention), blur)
+    ornaments.draw(edit pass, world.shelf.ornaments, @casts, blur)
   })
+}
+
+fn Scene.follow(edit self, world: World) {
+  @surface.follow(world)
+  if @casts_made != world.shelf.kept {
+    (@casts, @casts_made) = (ornaments.casts_of(world.shelf.ornaments), world.shelf.kept)
+  }
+}
+
+fn outlines_of(world: World, attention: Attention) -> List<Outline> {
+  world.run.islands.map(island => Outline.of(island, island.id == attention.island))
 }
 
 // The lamp dims on the rest of the paint as the first islands are outlined, so that they stand out.
@@ -91,7 +66,7 @@ fn sea_light_for(world: World) -> F32 {
 }
 
 // A ring glows while it twists, and while the pointer is on its controls.
-fn rings(world: World, attention: Attention) -> List<Ring> {
+fn rings_of(world: World, attention: Attention) -> List<Ring> {
   var shown = List<Ring>()
   for turntable in world.run.routine {
     is_pointed = attention.pointed == turntable.label

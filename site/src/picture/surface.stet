@@ -1,11 +1,16 @@
 // The paint's surface: its cells as textures, and how it looks in the light.
 import gpu
-import graphics { Fragment, Sampler, Texture }
-import shading { Rgb, Rgba, Vec2, exp, ln, vec2 }
+import graphics { Frame, Sampler, Texture }
+import shading { Rgb, Rgba, Vec2, exp, ln, transparent, vec2 }
 import ../grid { Place, side }
 import ../twists { Twist }
 import ../world { World }
 import ./lamp
+
+const flat_sampler = Sampler { repeats: false, most_mipmaps: 3 }
+
+// This is added to each channel, so that none absorbs without limit.
+const least_light: F32 = 0.02
 
 // The cells from before and after the latest stir. A texture's alpha is the paint's thickness.
 pub type Surface {
@@ -54,13 +59,15 @@ pub fn Surface.follow(edit self, world: World) {
 
 // Draws the paint partway through a stir, with no light on it. The old cells are turned forward and
 // the new ones back, and one fades into the other, so that nothing jumps at either end.
-pub fn Surface.draw_flat(self, edit pass: graphics.RenderPass, twist: Twist) {
+pub fn Surface.render_flat(self, edit frame: Frame, twist: Twist) -> Texture {
   (before, after) = (@before.texture, @after.texture)
-  pass.fill_with_alpha(:replace, pixel => {
-    at = pixel.uv * F32(side)
-    earlier = before.sample(twist.before(at) / F32(side))
-    later = after.sample(twist.after(at) / F32(side))
-    absorbance(earlier).mix(absorbance(later), twist.done)
+  frame.render_to_texture(side, side, transparent, sampler: flat_sampler, (edit pass) => {
+    pass.fill_with_alpha(:replace, pixel => {
+      at = pixel.uv * F32(side)
+      earlier = before.sample(twist.before(at) / F32(side))
+      later = after.sample(twist.after(at) / F32(side))
+      absorbance(earlier).mix(absorbance(later), twist.done)
+    })
   })
 }
 
@@ -70,9 +77,7 @@ fn absorbance(paint: Rgba) -> Rgba {
   paint.rgb().map(light => -ln(light + least_light)).with_alpha(paint.a)
 }
 
-const least_light: F32 = 0.02
-
-// The lit paint at a point of the tray, from a texture that `draw_flat` drew.
+// The lit paint at a point of the tray, from a texture that `render_flat` made.
 pub fn color_at(flat: Texture, at: Vec2) -> Rgb {
   (right, down) = (vec2(1.6, 0.0), vec2(0.0, 1.6))
   slope = vec2(

@@ -1,4 +1,6 @@
 // The turntables, which show through the paint as dashed rings.
+import gpu
+import graphics { RenderPass }
 import math { tau }
 import shading { Quad, Rgb, Rgba, Vec2, black, fract, mix, sign, smoothstep }
 import ../stirs { Stir }
@@ -20,10 +22,10 @@ pub fn Ring.of(stir: Stir, color: u32, done: F32, glow: F32) -> Ring {
 
 fn dash_count(radius: F32) -> F32 { (radius / 4.5).round() }
 
-pub fn Ring.quad(self) -> Quad { Quad.square(@center, @radius + 8.0) }
+fn Ring.quad(self) -> Quad { Quad.square(@center, @radius + 8.0) }
 
 // Each dash is a dart that points the way the turntable goes. The color is premultiplied.
-pub fn Ring.color_at(self, at: Vec2, blur: F32) -> Rgba? {
+fn Ring.color_at(self, at: Vec2, blur: F32) -> Rgba? {
   arm = at - @center
   off = (arm.length() - (@radius - 5.0)).abs()
   if off > 10.0 { return none }
@@ -33,4 +35,13 @@ pub fn Ring.color_at(self, at: Vec2, blur: F32) -> Rgba? {
   dart = smoothstep(blur * 0.6, -blur * 0.6, off - half_width) * smoothstep(0.0, 0.5, half_width)
   groove = smoothstep(mix(4.5, 9.0, @glow), 1.0, off) * mix(0.55, 0.85, @glow)
   black.with_alpha(groove).mix(@color.opaque(), dart * mix(0.75, 1.0, @glow))
+}
+
+pub fn draw(edit pass: RenderPass, rings: [Ring], blur: F32) {
+  pass.draw_quads(
+    gpu.Buffer.of(rings),
+    :premultiplied,
+    ring => ring.quad(),
+    (pixel, ring) => ring.color_at(pixel.position_2d(), blur),
+  )
 }

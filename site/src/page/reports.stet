@@ -1,0 +1,46 @@
+// The little that the views need to know of the world.
+import shading { Vec2 }
+import ../islands { Fate, Island }
+import ../routines { Label }
+import ../twists
+import ../world { Flow, World }
+
+// An island's area is to the nearest hundred cells, and its radius is about that of its outline.
+pub data Sighting { key id: Size, name: Text, area: Int, fate: Fate, center: Vec2, radius: F32 }
+
+// `twisting` is the turntable that's moving, and `captions` describe the ornaments, stand by stand.
+pub data Report {
+  flow: Flow = :stirring,
+  repeats: Size = 0,
+  is_fresh: Bool = true,
+  twisting: Label? = none,
+  islands: List<Sighting> = [],
+  chosen: Sighting? = none,
+  captions: List<Text> = [],
+}
+
+pub fn Report.of(world: World) -> Report {
+  islands = world.run.islands.map(sighting_of)
+  Report {
+    flow: world.flow,
+    repeats: world.repeats,
+    is_fresh: world.run.tray.history.is_empty(),
+    twisting: world.motion?.turntable.label,
+    chosen: islands.first_where(sighting => sighting.id == world.chosen),
+    islands,
+    captions: world.shelf.ornaments.map(
+      ornament => "{ornament.name}, kept after {ornament.repeats.with_noun("repeat", "repeats")}"
+    ),
+  }
+}
+
+fn sighting_of(island: Island) -> Sighting {
+  Sighting {
+    id: island.id,
+    name: island.name(),
+    area: (island.shore.area() + 50) / 100 * 100,
+    fate: island.fate,
+    center: twists.point_of(island.shore.center),
+    radius: F32(island.shore.squared_radii.max() else 0).sqrt(),
+  }
+}
