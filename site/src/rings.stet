@@ -136,3 +136,24 @@ pub proof fn carries_back(rings: Rings, stir: Stir, place: Place) {
   claim rings.carry(stir.opposite(), rings.carry(stir, place)) == place
   claim rings.carry(stir, rings.carry(stir.opposite(), place)) == place
 }
+
+// A stir keeps each cell on its ring, and moves the whole ring along by one whole number of seats.
+pub proof fn shifts_whole_rings(rings: Rings, stir: Stir, ring: Coordinate, seat: Size) {
+  require seat < rings.places[ring].size
+
+  spec spots = rings.places[ring]
+  spec steps = stirs.steps(stir.radius, stir.degrees, ring, spots.size)
+  spec to = (if stir.is_clockwise { seat + steps } else { seat - steps }).floor_mod(spots.size)
+  claim rings.carry(stir, grid.slid(spots[seat], middle, stir.center))
+    == grid.slid(spots[to], middle, stir.center)
+
+  prove grid.slid(grid.slid(spots[seat], middle, stir.center), stir.center, middle) == spots[seat]
+  laps_dont_count(seat, steps, spots.size)
+  prove along(seat, rings.shift(stir, ring), spots.size) == to
+}
+
+proof fn laps_dont_count(seat: Size, steps: Size, size: Size) {
+  require seat < size
+  claim along(seat, steps % size, size) == (seat + steps).floor_mod(size)
+  claim along(seat, -(steps % size), size) == (seat - steps).floor_mod(size)
+}
