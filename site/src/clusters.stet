@@ -32,6 +32,7 @@ pub fn Cluster.around(tray: Tray, place: Place) -> Cluster {
   home = tray.cells[place]
   var cluster = Cluster { heart: home, members: grid.disc(home, reach) }
   for made, stir in tray.history {
+    // It's intact for the stirs that have been followed so far.
     invariant cluster.is_intact(tray.rings, tray.history[..made])
 
     proof stays_intact(cluster, tray.rings, tray.history[..made], stir)

@@ -41,22 +41,17 @@ pub fn disc(center: Place, radius: Coordinate) -> List<Place> {
     result.has(place) == (squared_distance(place, center) <= radius * radius)
   }
 
+  // The disc fits in the square that's searched.
   prove every place: Place {
     squared_distance(place, center) > radius * radius
       or (-radius <= column(place) - column(center) <= radius
         and -radius <= row(place) - row(center) <= radius)
-  } by {
-    disc_fits_square(place, center, radius)
   }
 
   (left, right) = (max(column(center) - radius, 0), min(column(center) + radius + 1, side))
   (top, bottom) = (max(row(center) - radius, 0), min(row(center) + radius + 1, side))
   var inside = List<Place>()
   for y in top..bottom {
-    invariant every place: Place {
-      inside.has(place) == (row(place) < y and squared_distance(place, center) <= radius * radius)
-    }
-
     for x in left..right {
       invariant every place: Place {
         inside.has(place)
@@ -68,13 +63,6 @@ pub fn disc(center: Place, radius: Coordinate) -> List<Place> {
   }
 
   inside
-}
-
-proof fn disc_fits_square(place: Place, center: Place, radius: Coordinate) {
-  claim if squared_distance(place, center) <= radius * radius {
-    -radius <= column(place) - column(center) <= radius
-      and -radius <= row(place) - row(center) <= radius
-  }
 }
 
 // The places in a disc whose column and row are both multiples of `spacing`.

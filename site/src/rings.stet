@@ -25,12 +25,6 @@ pub fn Rings.unsorted() -> Rings {
   var places = List.filled(ring_count, List<Place>()), ring_of = List<i32>(), seat_of = List<i32>()
   for place in 0..cell_count {
     invariant places.size == ring_count and ring_of.size == place and seat_of.size == place
-    invariant every done in 0..place {
-      0 <= ring_of[done] < ring_count
-        and 0 <= seat_of[done] < places[ring_of[done]].size
-        and places[ring_of[done]][seat_of[done]] == done
-    }
-
     invariant every seats in places { seats.size <= place }
     invariant every ring, seats in places {
       every seat, done in seats {
@@ -79,22 +73,9 @@ pub fn Rings.rearranged(self, stir: Stir, items: [Place]) -> List<Place> {
 
   var moved: List<Place> = items
   for ring in 0..stir.radius {
-    invariant moved.size == cell_count
-    invariant every place in 0..cell_count {
-      moved[place]
-        == items[
-          if @ring_of[grid.slid(Place(place), stir.center, middle)] < ring {
-            @carry(stir.opposite(), Place(place))
-          } else {
-            Place(place)
-          }
-        ]
-    }
-
     spots = @places[ring]
     shift = @shift(stir.opposite(), ring)
     for seat, spot in spots {
-      invariant moved.size == cell_count
       invariant every place in 0..cell_count {
         moved[place]
           == items[
@@ -147,9 +128,7 @@ pub proof fn shifts_whole_rings(rings: Rings, stir: Stir, ring: Coordinate, seat
   claim rings.carry(stir, grid.slid(spots[seat], middle, stir.center))
     == grid.slid(spots[to], middle, stir.center)
 
-  prove grid.slid(grid.slid(spots[seat], middle, stir.center), stir.center, middle) == spots[seat]
   laps_dont_count(seat, steps, spots.size)
-  prove along(seat, rings.shift(stir, ring), spots.size) == to
 }
 
 proof fn laps_dont_count(seat: Size, steps: Size, size: Size) {

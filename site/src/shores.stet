@@ -30,9 +30,6 @@ pub fn Shore.of(cluster: Cluster) -> Shore {
   widest = widest_shore(cluster)
   var shore = widest
   for sector, radius in smoothed(widest.squared_radii.map(squared => F64(squared).sqrt())) {
-    invariant shore.center == widest.center
-    invariant every k in 0..sector_count { shore.squared_radii[k] <= widest.squared_radii[k] }
-
     shore.squared_radii[sector] =
       min((radius * radius).to_int_clamped(), widest.squared_radii[sector])
   }
@@ -49,9 +46,9 @@ fn widest_shore(cluster: Cluster) -> Shore {
   nearby = grid.disc(cluster.heart, reach)
   var shore = Shore { center: cluster.heart, squared_radii: [reach * reach; sector_count] }
   for done, place in nearby {
-    invariant shore.center == cluster.heart
-    invariant every k in 0..sector_count { shore.squared_radii[k] <= reach * reach }
+    // Each stranger that has been seen is shut out, and the shore only ever draws in.
     invariant every seen in nearby[..done] { marks[seen] == 1 or not shore.encloses(seen) }
+    invariant every k in 0..sector_count { shore.squared_radii[k] <= reach * reach }
 
     if marks[place] == 1 { continue }
     sector = sector_of(cluster.heart, place)
@@ -68,12 +65,7 @@ fn marks_for(places: [Place]) -> List<u8> {
   claim every place: Place { (result[place] == 1) == places.has(place) }
 
   var marks = List.filled(grid.cell_count, u8(0))
-  for done, place in places {
-    invariant marks.size == grid.cell_count
-    invariant every other: Place { (marks[other] == 1) == places[..done].has(other) }
-
-    marks[place] = 1
-  }
+  for place in places { marks[place] = 1 }
 
   marks
 }

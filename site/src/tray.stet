@@ -80,8 +80,9 @@ pub proof fn finds_home(rings: Rings, history: [Stir], cell: Place, place: Place
   last = history.last() else return
   earlier = history[..history.size - 1]
   finds_home(rings, earlier, cell, rings.carry(last.opposite(), place))
+
+  // The last stir and its opposite undo each other, so the same is true one stir later.
   carries_back(rings, last, place)
-  carries_back(rings, last, place_of(rings, earlier, cell))
 }
 
 // A stir and then its opposite leave every cell where it was.
