@@ -20,6 +20,21 @@ test "the tray shows the poured paint, in a brass rim on a dark bench" {
   expect max(bench.r, max(bench.g, bench.b)) < 70
 }
 
+test "halfway through a stir, the paint is drawn halfway round" {
+  set_time_limit(10m)
+  tab = open_with_gpu()
+  tab.click("Show the turntables")
+  while tab.count(css(".twisting")) == 0 { wait(250ms) }
+  expect tab.texts(css(".twisting")) == ["A"]
+  wait(500ms)
+  look(tab)
+
+  var world = pages.world_beginning(1)
+  for _ in 0..3 { world.step(0.25) }
+  expect 0.4 < world.twist().done < 0.6
+  expect_paint_of(tab, world)
+}
+
 test "stirred paint is drawn with its islands outlined, and fresh paint replaces it" {
   set_time_limit(10m)
   tab = open_with_gpu()
@@ -82,6 +97,9 @@ test "turntables are adjusted, reordered and removed, and each change can be und
   expect tab.is_disabled("Undo") and tab.value("Gallery") == "0"
   tab.click("Redo")
   expect tab.texts(css(".sliders .number"))[2] == "200°"
+
+  tab.click("Reverse B")
+  expect tab.attribute("Reverse B", "data-tip") == "Counterclockwise"
 }
 
 // How many of 40 points along the bottom of B's ring have its pale blue.

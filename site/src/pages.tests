@@ -5,6 +5,7 @@ import ./grid { Place }
 import ./palettes { Palette }
 import ./islands { Island }
 import ./twists
+import ./framing
 import ./gallery
 import ./world { World }
 
@@ -47,8 +48,16 @@ pub fn pause_after(tab: BrowserTab, repeats: Int) {
   wait(1s)
 }
 
-// A world of the test's own that has made so many stirs of the first routine.
+// A world of the test's own that has made so many stirs of the first routine, and is at rest.
 pub fn world_after(stirs: Int) -> World {
+  var world = world_beginning(stirs)
+  world.set_flow(:paused)
+  while world.motion is not none { world.step(2.0) }
+  world
+}
+
+// The same, when the last of those stirs is just beginning.
+pub fn world_beginning(stirs: Int) -> World {
   var world = World(gallery.pieces[0].routine, gallery.pieces[0].pour)
   while world.run.tray.history.size < stirs { world.step(2.0) }
   world
@@ -126,7 +135,8 @@ pub fn expect_paint_of(tab: BrowserTab, world: World) {
   expect clear.size >= 25
   for k in 0..25 {
     place = clear[k * clear.size / 25]
-    seen = color_of_place(tab, place)
+    at = world.twist().turned(twists.point_of(place), world.twist().done - 1.0) - framing.middle
+    seen = color_at(tab, F64(at.x), F64(at.y))
     color = if world.run.islands.is_empty() { seen } else { undimmed(seen) }
     expect shows_paint(color, color_of(world, place), world.pour.palette)
   }
@@ -146,10 +156,6 @@ fn is_level(world: World, place: Place) -> Bool {
 
 pub fn color_of(world: World, place: Place) -> u32 {
   world.paint[world.run.tray.cells[place]] & 0xffffff
-}
-
-pub fn color_of_place(tab: BrowserTab, place: Place) -> TestColor {
-  color_at(tab, F64(grid.column(place) - grid.side / 2), F64(grid.row(place) - grid.side / 2))
 }
 
 pub fn is_red(color: TestColor) -> Bool { color.r > 215 and max(color.g, color.b) < 110 }
