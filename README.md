@@ -9,7 +9,8 @@ outlined and named. It's written in Stet, and needs a browser that has WebGPU.
     stet prove   # proves the claims
 
 - **Watch.** Left alone, it stirs for a minute or so, unstirs back to the paint as it was poured, and
-  goes on to the next of seven routines. Once you've changed something, it stays with yours.
+  goes on to the next of seven routines. Once you've changed the routine or the paint, it stays
+  with yours.
 - **Compose** a routine of up to eight turntables. Draw them on the tray, drag them, and set their
   sizes, twists and order, or have one invented. Adding a turntable carries on with the paint as it
   is. Any other change starts again from the pour, one repeat in.
