@@ -25,6 +25,10 @@ pub spec fn Cluster.is_intact(self, rings: Rings, history: [Stir]) -> Bool {
   every member in @members { stayed_close(rings, history, member, @heart) }
 }
 
+pub spec fn Cluster.is_apart_from(self, other: Cluster) -> Bool {
+  every member in @members { not other.members.has(member) }
+}
+
 // Finds the cluster around the cell that's now at this place, by following it from the pour.
 pub fn Cluster.around(tray: Tray, place: Place) -> Cluster {
   claim result.is_intact(tray.rings, tray.history)
@@ -42,16 +46,18 @@ pub fn Cluster.around(tray: Tray, place: Place) -> Cluster {
   cluster
 }
 
-// Gives up the cells that are nearer to another of these hearts, so that neighbors don't overlap.
-pub fn Cluster.cede(edit self, hearts: [Place]) {
+// Gives up the cells that are nearer to another of these hearts, which leaves room for their
+// clusters, and the cells that are taken already.
+pub fn Cluster.cede(edit self, hearts: [Place], taken: [Place]) {
   claim @heart == old @heart
-  claim every member in @members { (old @members).has(member) }
+  claim every member in @members { (old @members).has(member) and not taken.has(member) }
 
-  heart = @heart
+  (heart, is_taken) = (@heart, grid.marks_for(taken))
   @members.retain(
-    member => hearts.all(
-      other => grid.squared_distance(member, heart) <= grid.squared_distance(member, other)
-    )
+    member => is_taken[member] != 1
+      and hearts.all(
+        other => grid.squared_distance(member, heart) <= grid.squared_distance(member, other)
+      )
   )
 }
 

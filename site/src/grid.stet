@@ -79,6 +79,17 @@ pub fn lattice(center: Place, radius: Coordinate, spacing: Coordinate) -> List<P
   points.filter(point => squared_distance(point, center) <= radius * radius)
 }
 
+// A 1 for each of these places, and a 0 for the rest of the grid.
+pub fn marks_for(places: [Place]) -> List<u8> {
+  claim result.size == cell_count
+  claim every place: Place { (result[place] == 1) == places.has(place) }
+
+  var marks = List.filled(cell_count, u8(0))
+  for place in places { marks[place] = 1 }
+
+  marks
+}
+
 // Where a place goes if the whole grid slides so that `from` lands on `to`. What slides off one
 // edge comes back at the other, so no two places ever land together.
 pub fn slid(place: Place, from: Place, to: Place) -> Place {

@@ -30,7 +30,7 @@ pub type Island {
   claim every place: grid.Place { not @shore.encloses(place) or @cluster.members.has(place) }
 
 pub fn Island.new(id: Size, take cluster: Cluster) -> Island {
-  claim result.cluster == cluster
+  claim result.id == id and result.cluster == cluster
 
   Island { id, shore: Shore.of(cluster), cluster }
 }
@@ -38,6 +38,7 @@ pub fn Island.new(id: Size, take cluster: Cluster) -> Island {
 pub fn Island.name(self) -> Str { names[@id % names.size] }
 
 pub fn Island.carried(self, rings: Rings, stir: Stir) -> Island {
+  claim result.id == @id and result.fate == @fate
   claim result.cluster == @cluster.carried(rings, stir)
 
   cluster = @cluster.carried(rings, stir)

@@ -26,6 +26,17 @@ pub type Run {
 }
   // Every cell of an island has been close to its heart from the pour until now.
   claim every island in @islands { island.cluster.is_intact(@tray.rings, @tray.history) }
+  // An id means just one island, and no cell belongs to two.
+  claim every island in @islands { island.id < @found }
+  claim are_distinct(@islands)
+
+spec fn are_distinct(all: [Island]) -> Bool {
+  every i, a in all {
+    every j, b in all {
+      i == j or (a.id != b.id and a.cluster.is_apart_from(b.cluster))
+    }
+  }
+}
 
 pub fn Run.new(take rings: Rings, take routine: Routine) -> Run {
   Run { tray: Tray(rings), routine }
@@ -120,7 +131,7 @@ fn Run.look_for_island(edit self, heart: Place, all_hearts: [Place]) {
   if @islands.size >= most_islands { return }
 
   var cluster = Cluster.around(@tray, heart)
-  cluster.cede(all_hearts)
+  cluster.cede(all_hearts, @islands.flat_map(other => other.cluster.members))
   island = Island(@found, cluster)
   if island.shore.area() < islands.area_to_be_found { return }
   @islands.push(island)
@@ -149,4 +160,10 @@ pub proof fn outlined_cells_stayed_together(
     run.tray.earlier_place(b, stirs),
     run.tray.earlier_place(heart, stirs),
   )
+}
+
+// No cell is ever inside two outlines.
+pub proof fn outlines_never_overlap(run: Run, first: Size, second: Size, place: Place) {
+  require first < second < run.islands.size
+  claim not (run.islands[first].shore.encloses(place) and run.islands[second].shore.encloses(place))
 }

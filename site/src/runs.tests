@@ -1,3 +1,4 @@
+import ./breaker
 import ./gallery
 import ./ring_layout
 
@@ -82,4 +83,22 @@ test "an island that's torn apart is still there to be seen going, until the nex
 
   _ = run.advance()
   expect run.island(0) is none
+}
+
+// How many cells are inside more than one outline.
+fn cells_outlined_twice(run: Run) -> Int {
+  outlined = run.islands.flat_map(
+    island => grid.disc(island.shore.center, 150).filter(place => island.shore.encloses(place))
+  )
+  outlined.size - Set.of(outlined).size
+}
+
+test "an island that's found after a Break doesn't overlap an older one" {
+  var run = archipelago()
+  repeat_until(edit run, 4)
+  cay = run.islands.first_where(island => island.name() == "Cay") else panic("there's no Cay")
+  run.extend(Turntable { label: :d, stir: breaker.stir_to_break(run, cay) })
+  repeat_until(edit run, 8)
+  expect ["Inch", "Bank"].all(name => run.islands.any(island => island.name() == name))
+  expect cells_outlined_twice(run) == 0
 }

@@ -42,7 +42,7 @@ fn widest_shore(cluster: Cluster) -> Shore {
   claim result.center == cluster.heart
   claim every place: Place { not result.encloses(place) or cluster.members.has(place) }
 
-  marks = marks_for(cluster.members)
+  marks = grid.marks_for(cluster.members)
   nearby = grid.disc(cluster.heart, reach)
   var shore = Shore { center: cluster.heart, squared_radii: [reach * reach; sector_count] }
   for done, place in nearby {
@@ -57,17 +57,6 @@ fn widest_shore(cluster: Cluster) -> Shore {
   }
 
   shore
-}
-
-// A 1 for each of these places, and a 0 for the rest of the grid.
-fn marks_for(places: [Place]) -> List<u8> {
-  claim result.size == grid.cell_count
-  claim every place: Place { (result[place] == 1) == places.has(place) }
-
-  var marks = List.filled(grid.cell_count, u8(0))
-  for place in places { marks[place] = 1 }
-
-  marks
 }
 
 // Rounds off a ragged outline from the inside. Each radius is first cut to the least of those near
