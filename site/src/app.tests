@@ -254,6 +254,21 @@ test "a routine can be invented, or begun from nothing" {
   expect becomes_true(20s, () => tab.is_visible("1 island"))
 }
 
+test "a routine that hardly stirs the paint gets no islands, and the page says why" {
+  set_time_limit(10m)
+  tab = open_plain()
+  press(tab, "Remove B")
+  press(tab, "Remove C")
+  tab.type("Twist of A", "30")
+  pause_after(tab, 4)
+  advice = "These twists hardly stir the paint. Islands need more than 30° in a repeat."
+  expect tab.is_visible("No islands") and tab.is_visible(advice)
+
+  tab.type("Twist of A", "35")
+  tab.click("Stir")
+  expect not tab.is_visible(advice) and becomes_true(20s, () => tab.is_visible("1 island"))
+}
+
 test "the keys pause, cancel and open the help" {
   set_time_limit(10m)
   tab = open_plain()

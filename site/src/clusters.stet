@@ -31,13 +31,15 @@ pub spec fn Cluster.is_apart_from(self, other: Cluster) -> Bool {
 
 // Finds the cluster around the cell that's now at this place, by following it from the pour.
 pub fn Cluster.around(tray: Tray, place: Place) -> Cluster {
-  claim result.is_intact(tray.rings, tray.history)
+  claim result.heart == place and result.is_intact(tray.rings, tray.history)
 
   home = tray.cells[place]
+  proof finds_home(tray.rings, tray.history, home, place)
   var cluster = Cluster { heart: home, members: grid.disc(home, reach) }
   for made, stir in tray.history {
     // It's intact for the stirs that have been followed so far.
     invariant cluster.is_intact(tray.rings, tray.history[..made])
+    invariant cluster.heart == place_of(tray.rings, tray.history[..made], home)
 
     proof stays_intact(cluster, tray.rings, tray.history[..made], stir)
     cluster = cluster.carried(tray.rings, stir)

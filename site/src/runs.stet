@@ -5,7 +5,7 @@ import ./islands { Fate, Island }
 import ./rings { Rings }
 import ./routines { Routine, Turntable }
 import ./scout
-import ./stirs { Stir }
+import ./stirs { Stir, is_well_stirred }
 import ./tray { Tray }
 
 // Any paint stays together for a little while, so islands aren't looked for before this.
@@ -29,6 +29,8 @@ pub type Run {
   // An id means just one island, and no cell belongs to two.
   claim every island in @islands { island.id < @found }
   claim are_distinct(@islands)
+  claim @islands.size <= 12
+  claim @survey_after >= repeats_before_survey
 
 spec fn are_distinct(all: [Island]) -> Bool {
   every i, a in all {
@@ -36,6 +38,15 @@ spec fn are_distinct(all: [Island]) -> Bool {
       i == j or (a.id != b.id and a.cluster.is_apart_from(b.cluster))
     }
   }
+}
+
+// An island is only found at the end of the third repeat or a later one, if it's large enough and
+// its heart is in well-stirred paint.
+spec fn Run.could_find(self, island: Island) -> Bool {
+  @repeat_ends.size >= 3
+    and @repeat_ends.last() == @tray.history.size
+    and island.shore.area() >= 1500
+    and is_well_stirred(routines.stirs_of(@routine), island.cluster.heart)
 }
 
 pub fn Run.new(take rings: Rings, take routine: Routine) -> Run {
@@ -75,6 +86,8 @@ pub fn Run.extend(edit self, turntable: Turntable) {
 
 // Makes the routine's next stir, unless the routine is empty.
 pub fn Run.advance(edit self) -> Turntable? {
+  claim every island in @islands { island.id < old @found or @could_find(island) }
+
   next: Turntable = try @routine.get(@turn())
 
   // Paint that has been unstirred all the way is as good as fresh.
@@ -118,13 +131,21 @@ pub fn Run.retreat(edit self) -> Turntable? {
 }
 
 fn Run.finish_repeat(edit self) {
+  claim every island in @islands { (old @islands).has(island) or @could_find(island) }
+
   @repeat_ends.push(@tray.history.size)
   if @repeats() != @survey_after { return }
 
   guesses = scout.hearts(@tray.rings, routines.stirs_of(@routine))
     .filter(heart => not @islands.any(island => island.cluster.members.has(heart)))
   hearts = guesses + @islands.map(island => island.cluster.heart)
-  for heart in guesses { @look_for_island(heart, hearts) }
+  spec before = self
+  for heart in guesses {
+    invariant identical(self, Run { ..before, islands: @islands, found: @found })
+    invariant every island in @islands { before.islands.has(island) or @could_find(island) }
+
+    @look_for_island(heart, hearts)
+  }
 }
 
 fn Run.look_for_island(edit self, heart: Place, all_hearts: [Place]) {

@@ -102,3 +102,23 @@ test "an island that's found after a Break doesn't overlap an older one" {
   expect ["Inch", "Bank"].all(name => run.islands.any(island => island.name() == name))
   expect cells_outlined_twice(run) == 0
 }
+
+fn islands_under_one_turntable(degrees: stirs.Degrees) -> Size {
+  stir = Stir { center: grid.middle, radius: grid.tray_radius, degrees }
+  var run = Run(ring_layout.even_rings(), routines.routine_of([stir]))
+  repeat_until(edit run, 4)
+  run.islands.size
+}
+
+test islands_under_one_turntable {
+  15 => 0
+  30 => 0
+  35 => 1
+}
+
+test "twelve islands are outlined at most, however many there are to find" {
+  var run = Run(ring_layout.even_rings(), gallery.pieces[1].routine)
+  expect scout.hearts(run.tray.rings, routines.stirs_of(run.routine)).size > 12
+  repeat_until(edit run, 3)
+  expect run.islands.size == 12
+}

@@ -4,7 +4,7 @@ import ./clusters { reach }
 import ./forecasts { Forecast }
 import ./grid { Place }
 import ./rings { Rings }
-import ./stirs { Stir }
+import ./stirs { Stir, is_well_stirred }
 
 const stirs_ahead = 40
 const probe_spacing = 18
@@ -15,15 +15,17 @@ const least_samples = 20
 
 // The places of likely hearts at the start of a repeat, with those of the largest islands first.
 pub fn hearts(rings: Rings, routine: [Stir]) -> List<Place> {
+  claim every heart in result { is_well_stirred(routine, heart) }
+
   stirs = forecasts.repeated(routine, stirs_ahead)
   var guesses = List<Guess>(), seen = Set<Place>()
-  for probe in calm_probes(rings, stirs) {
+  for probe in calm_probes(rings, routine, stirs) {
     if seen.has(probe) { continue }
     guess = settle(rings, stirs, probe)
     is_new = guess.samples.count(sample => guesses.any(other => other.samples.has(sample))) * 8
       < guess.samples.size
     for sample in guess.samples { seen.add(sample) }
-    if is_new and guess.samples.size >= least_samples and is_stirred(routine, guess.heart) {
+    if is_new and guess.samples.size >= least_samples and is_well_stirred(routine, guess.heart) {
       guesses.push(guess)
     }
   }
@@ -31,15 +33,10 @@ pub fn hearts(rings: Rings, routine: [Stir]) -> List<Place> {
   guesses.sorted_by(guess => -guess.samples.size).map(guess => guess.heart)
 }
 
-// Paint that no turntable gets a grip on stays together too, but it isn't an island.
-fn is_stirred(routine: [Stir], place: Place) -> Bool {
-  routine.any(stir => grid.distance(place, stir.center) < F64(stir.radius) * 0.75)
-}
-
 // Places across the tray whose neighbors will stay near them, with the calmest first.
-fn calm_probes(rings: Rings, stirs: [Stir]) -> List<Place> {
+fn calm_probes(rings: Rings, routine: [Stir], stirs: [Stir]) -> List<Place> {
   grid.lattice(grid.middle, grid.tray_radius, probe_spacing)
-    .filter(probe => is_stirred(stirs, probe))
+    .filter(probe => is_well_stirred(routine, probe))
     .filter_map(probe => (try spread_around(rings, stirs, probe), probe))
     .sorted_by(((spread, _)) => spread)
     .map(((_, probe)) => probe)

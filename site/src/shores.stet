@@ -8,7 +8,9 @@ pub const sector_count = 64
 
 type Sector = Int where 0 <= it < sector_count
 
-pub data Shore { center: Place, squared_radii: [Int; sector_count] }
+type SquaredRadius = Int where 0 <= it <= reach * reach
+
+pub data Shore { center: Place, squared_radii: [SquaredRadius; sector_count] }
 
 fn sector_of(center: Place, place: Place) -> Sector {
   ((grid.bearing(center, place) + pi) / tau * F64(sector_count)).to_int_clamped(0, sector_count - 1)
@@ -20,6 +22,8 @@ pub fn Shore.encloses(self, place: Place) -> Bool {
 
 // About how many cells are inside.
 pub fn Shore.area(self) -> Int {
+  claim never panics
+
   (F64(@squared_radii.sum()) * pi / F64(sector_count)).to_int_clamped()
 }
 
@@ -31,7 +35,7 @@ pub fn Shore.of(cluster: Cluster) -> Shore {
   var shore = widest
   for sector, radius in smoothed(widest.squared_radii.map(squared => F64(squared).sqrt())) {
     shore.squared_radii[sector] =
-      min((radius * radius).to_int_clamped(), widest.squared_radii[sector])
+      min((radius * radius).to_int_clamped(0, reach * reach), widest.squared_radii[sector])
   }
 
   shore
@@ -48,7 +52,6 @@ fn widest_shore(cluster: Cluster) -> Shore {
   for done, place in nearby {
     // Each stranger that has been seen is shut out, and the shore only ever draws in.
     invariant every seen in nearby[..done] { marks[seen] == 1 or not shore.encloses(seen) }
-    invariant every k in 0..sector_count { shore.squared_radii[k] <= reach * reach }
 
     if marks[place] == 1 { continue }
     sector = sector_of(cluster.heart, place)

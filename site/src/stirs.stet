@@ -14,6 +14,19 @@ pub data Stir { center: Place, radius: Radius, degrees: Degrees, is_clockwise: B
 
 pub fn Stir.opposite(self) -> Stir { Stir { ..self, is_clockwise: not @is_clockwise } }
 
+// Twists that add up to no more than this in a repeat leave nearly all the paint together.
+pub const gentle_degrees = 30
+
+// Paint that's hardly stirred stays together too, but it isn't an island. A turntable has little
+// grip on the outer quarter of its radius, so it doesn't count there.
+pub fn is_well_stirred(routine: [Stir], place: Place) -> Bool {
+  routine.sum(stir => if stir.grips(place) { stir.degrees } else { 0 }) > gentle_degrees
+}
+
+fn Stir.grips(self, place: Place) -> Bool {
+  16 * grid.squared_distance(place, @center) < 9 * @radius * @radius
+}
+
 // Fractions are counted in this many parts, so that every machine finds the same steps.
 const parts = 16_384
 

@@ -1,6 +1,7 @@
 // The islands that are outlined now, and what can be done with each.
 import icons { Icon }
 import ../runs
+import ../stirs
 import ./reports { Sighting }
 import ./session
 import ./studio
@@ -21,6 +22,8 @@ pub view IslandList() {
     <p class="muted advice">
       if not @sightings.is_empty() {
         "Each has stayed together ever since the pour. Keep it, or break it with one more stir."
+      } else if studio.is_too_gentle {
+        "These twists hardly stir the paint. Islands need more than {stirs.gentle_degrees}° in a repeat."
       } else if session.report.repeats < runs.repeats_before_survey {
         "Paint that stays together for {runs.repeats_before_survey} repeats will be outlined."
       } else {

@@ -66,6 +66,10 @@ var history = History<Routine>.new()
 var settled: Routine = gallery.pieces[0].routine
 
 pub live is_full = @routine.size >= routines.most_turntables
+
+pub live is_too_gentle = not @routine.is_empty()
+  and @routine.sum(turntable => turntable.stir.degrees) <= stirs.gentle_degrees
+
 pub live can_undo = @history.can_undo()
 pub live can_redo = @history.can_redo()
 
