@@ -31,7 +31,8 @@ pub spec fn Cluster.is_apart_from(self, other: Cluster) -> Bool {
 
 // Finds the cluster around the cell that's now at this place, by following it from the pour.
 pub fn Cluster.around(tray: Tray, place: Place) -> Cluster {
-  claim result.heart == place and result.is_intact(tray.rings, tray.history)
+  claim result.heart == place and result.members.has(place)
+  claim result.is_intact(tray.rings, tray.history)
 
   home = tray.cells[place]
   proof finds_home(tray.rings, tray.history, home, place)
@@ -40,6 +41,7 @@ pub fn Cluster.around(tray: Tray, place: Place) -> Cluster {
     // It's intact for the stirs that have been followed so far.
     invariant cluster.is_intact(tray.rings, tray.history[..made])
     invariant cluster.heart == place_of(tray.rings, tray.history[..made], home)
+    invariant cluster.members.has(cluster.heart)
 
     proof stays_intact(cluster, tray.rings, tray.history[..made], stir)
     cluster = cluster.carried(tray.rings, stir)
@@ -53,6 +55,7 @@ pub fn Cluster.around(tray: Tray, place: Place) -> Cluster {
 pub fn Cluster.cede(edit self, hearts: [Place], taken: [Place]) {
   claim @heart == old @heart
   claim every member in @members { (old @members).has(member) and not taken.has(member) }
+  claim if (old @members).has(@heart) and not taken.has(@heart) { @members.has(@heart) }
 
   (heart, is_taken) = (@heart, grid.marks_for(taken))
   @members.retain(

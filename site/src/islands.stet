@@ -27,9 +27,11 @@ pub type Island {
   pub fate: Fate = :wild,
 }
   // The outline has nothing in it but the island's own cells.
-  claim every place: grid.Place { not @shore.encloses(place) or @cluster.members.has(place) }
+  claim every place: grid.Place { not @shore.may_show(place) or @cluster.members.has(place) }
+  claim @shore.center == @cluster.heart
 
 pub fn Island.new(id: Size, take cluster: Cluster) -> Island {
+  proved require cluster.members.has(cluster.heart)
   claim result.id == id and result.cluster == cluster
 
   Island { id, shore: Shore.of(cluster), cluster }
@@ -38,7 +40,7 @@ pub fn Island.new(id: Size, take cluster: Cluster) -> Island {
 pub fn Island.name(self) -> Str { names[@id % names.size] }
 
 pub fn Island.carried(self, rings: Rings, stir: Stir) -> Island {
-  claim result.id == @id and result.fate == @fate
+  claim result.id == @id and result.fate == @fate and result.last_shore == @shore
   claim result.cluster == @cluster.carried(rings, stir)
 
   cluster = @cluster.carried(rings, stir)

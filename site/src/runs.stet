@@ -149,10 +149,11 @@ fn Run.finish_repeat(edit self) {
 }
 
 fn Run.look_for_island(edit self, heart: Place, all_hearts: [Place]) {
-  if @islands.size >= most_islands { return }
+  taken = @islands.flat_map(other => other.cluster.members)
+  if @islands.size >= most_islands or taken.has(heart) { return }
 
   var cluster = Cluster.around(@tray, heart)
-  cluster.cede(all_hearts, @islands.flat_map(other => other.cluster.members))
+  cluster.cede(all_hearts, taken)
   island = Island(@found, cluster)
   if island.shore.area() < islands.area_to_be_found { return }
   @islands.push(island)
@@ -169,7 +170,7 @@ pub proof fn outlined_cells_stayed_together(
   stirs: Size,
 ) {
   require which < run.islands.size and stirs <= run.tray.history.size
-  require run.islands[which].shore.encloses(a) and run.islands[which].shore.encloses(b)
+  require run.islands[which].shore.may_show(a) and run.islands[which].shore.may_show(b)
   claim grid.squared_distance(run.tray.earlier_place(a, stirs), run.tray.earlier_place(b, stirs))
     <= 4 * clusters.reach * clusters.reach
 
@@ -186,5 +187,5 @@ pub proof fn outlined_cells_stayed_together(
 // No cell is ever inside two outlines.
 pub proof fn outlines_never_overlap(run: Run, first: Size, second: Size, place: Place) {
   require first < second < run.islands.size
-  claim not (run.islands[first].shore.encloses(place) and run.islands[second].shore.encloses(place))
+  claim not (run.islands[first].shore.may_show(place) and run.islands[second].shore.may_show(place))
 }

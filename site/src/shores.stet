@@ -20,6 +20,22 @@ pub fn Shore.encloses(self, place: Place) -> Bool {
   grid.squared_distance(place, @center) < @squared_radii[sector_of(@center, place)]
 }
 
+// The curve that's drawn starts at the center, and blends each sector's radius with those beside
+// it. So it may take in a little more than the shore encloses, but never more than this.
+pub fn Shore.may_show(self, place: Place) -> Bool {
+  claim result or not @encloses(place)
+
+  (sector, gap) = (sector_of(@center, place), grid.squared_distance(place, @center))
+  place == @center
+    or gap < @squared_radii[previous(sector)]
+    or gap < @squared_radii[sector]
+    or gap < @squared_radii[next(sector)]
+}
+
+fn previous(sector: Sector) -> Sector { (sector + sector_count - 1) % sector_count }
+
+fn next(sector: Sector) -> Sector { (sector + 1) % sector_count }
+
 // About how many cells are inside.
 pub fn Shore.area(self) -> Int {
   claim never panics
@@ -30,12 +46,19 @@ pub fn Shore.area(self) -> Int {
 pub fn Shore.of(cluster: Cluster) -> Shore {
   claim result.center == cluster.heart
   claim every place: Place { not result.encloses(place) or cluster.members.has(place) }
+  claim every place: Place {
+    not result.may_show(place) or place == cluster.heart or cluster.members.has(place)
+  }
 
-  widest = widest_shore(cluster)
-  var shore = widest
-  for sector, radius in smoothed(widest.squared_radii.map(squared => F64(squared).sqrt())) {
-    shore.squared_radii[sector] =
-      min((radius * radius).to_int_clamped(0, reach * reach), widest.squared_radii[sector])
+  widest = widest_shore(cluster).squared_radii
+  var shore = Shore { center: cluster.heart, squared_radii: [0; sector_count] }
+  for sector, radius in smoothed(widest.map(squared => F64(squared).sqrt())) {
+    invariant every k in 0..sector_count {
+      shore.squared_radii[k] <= min(widest[k], min(widest[previous(k)], widest[next(k)]))
+    }
+
+    limit = min(widest[sector], min(widest[previous(sector)], widest[next(sector)]))
+    shore.squared_radii[sector] = (radius * radius).to_int_clamped(0, limit)
   }
 
   shore
