@@ -91,6 +91,16 @@ pub proof fn stays_intact_backward(cluster: Cluster, rings: Rings, history: [Sti
   claim if cluster.carried(rings, stir.opposite()) returns before {
     before.is_intact(rings, history)
   }
+
+  // Each place that's in the earlier cluster is one that the stir carried a member from.
+  prove every place: Place {
+    if cluster.members.has(rings.carry(stir, place)) {
+      stayed_close(rings, history, place, rings.carry(stir.opposite(), cluster.heart))
+    }
+  } by {
+    carries_back(rings, stir, place)
+    prove (history + [stir])[..history.size] == history
+  }
 }
 
 // This reads `stayed_close` forward: the two cells were close after the first so many stirs.

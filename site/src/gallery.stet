@@ -1,6 +1,5 @@
 // Routines that are known to leave good islands.
 import ./grid { side }
-import ./placing
 import ./pours { Pour }
 import ./routines { Routine, routine_of }
 import ./stirs { Degrees, Radius, Stir }
@@ -58,5 +57,3 @@ pub const pieces: List<Piece> = [
     routine: routine_of([at(-90, 0, 355, 240), at(90, 0, 355, 120)]),
   },
 ]
-
-expect pieces.all(piece => piece.routine.all(turntable => placing.fits(turntable.stir)))

@@ -4,7 +4,7 @@ import ./runs { Run }
 test "an invented routine fits the tray, and leaves islands" {
   rings = ring_layout.even_rings()
   var run = Run(rings, invent(rings, each(0..8)))
-  expect run.routine.all(turntable => placing.fits(turntable.stir))
+  expect run.routine.all(turntable => placing.is_under_tray(turntable.stir))
 
   while run.repeats() < 4 { _ = run.advance() }
   expect not run.islands.is_empty()

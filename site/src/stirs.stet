@@ -11,6 +11,13 @@ pub type Degrees = Int where 0 <= it <= most_degrees
 // The paint at the center turns by `degrees`. The paint further out lags behind, and from `radius`
 // outward it stays still.
 pub data Stir { center: Place, radius: Radius, degrees: Degrees, is_clockwise: Bool = true }
+  where fits(center, radius)
+
+// Whether a turntable is wholly under the tray. No code can make a Stir that isn't.
+pub fn fits(center: Place, radius: Radius) -> Bool {
+  room = grid.tray_radius - radius
+  grid.squared_distance(center, grid.middle) <= room * room
+}
 
 pub fn Stir.opposite(self) -> Stir { Stir { ..self, is_clockwise: not @is_clockwise } }
 
