@@ -105,6 +105,11 @@ pub fn slid(place: Place, from: Place, to: Place) -> Place {
   )
 }
 
+pub proof fn within_square(a: Place, b: Place, limit: Coordinate) {
+  require squared_distance(a, b) < limit * limit
+  claim -limit < column(a) - column(b) < limit and -limit < row(a) - row(b) < limit
+}
+
 expect squared_distance(place_at(10, 20), place_at(13, 16)) == 25
 expect slid(place_at(12, 21), place_at(10, 20), place_at(100, 50)) == place_at(102, 51)
 expect beside(place_at(0, 5), 2, -1) == place_at(2, 4)

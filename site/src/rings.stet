@@ -131,6 +131,58 @@ pub proof fn shifts_whole_rings(rings: Rings, stir: Stir, ring: Coordinate, seat
   laps_dont_count(seat, steps, spots.size)
 }
 
+// Whether every place is less than three cells outside its ring's circle. The layout strays further
+// while it's being smoothed, so this isn't a claim of the type, and a test checks the finished one.
+pub fn Rings.are_tight(self) -> Bool {
+  cell_count.all_below(place => is_within_ring(Place(place), Coordinate(@ring_of[place])))
+}
+
+fn is_within_ring(place: Place, ring: Coordinate) -> Bool {
+  grid.squared_distance(place, middle) < (ring + 3) * (ring + 3)
+}
+
+// A stir never wraps around the grid's edge. It only moves a cell that's less than two cells past
+// its turntable's rim, and it leaves that cell there too.
+pub proof fn stays_on_its_turntable(rings: Rings, stir: Stir, place: Place) {
+  require rings.are_tight()
+
+  spec to = rings.carry(stir, place)
+  spec limit = stir.radius + 2
+  claim to == place
+    or (grid.squared_distance(place, stir.center) < limit * limit
+      and grid.squared_distance(to, stir.center) < limit * limit)
+
+  if rings.carry(stir, place) == place { return }
+  is_moved_by(rings, stir, place)
+
+  // The opposite stir moves the cell back from where it landed.
+  carries_back(rings, stir, place)
+  is_moved_by(rings, stir.opposite(), rings.carry(stir, place))
+}
+
+proof fn is_moved_by(rings: Rings, stir: Stir, place: Place) {
+  require rings.are_tight() and rings.carry(stir, place) != place
+  claim grid.squared_distance(place, stir.center) < (stir.radius + 2) * (stir.radius + 2)
+
+  spot = grid.slid(place, stir.center, middle)
+  prove grid.slid(spot, middle, stir.center) == place
+  slides_whole(stir, spot, rings.ring_of[spot])
+}
+
+// A turntable is under the tray, so its rings slide from the middle to its center with no wrapping.
+proof fn slides_whole(stir: Stir, spot: Place, ring: Coordinate) {
+  require ring < stir.radius and is_within_ring(spot, ring)
+  claim grid.squared_distance(grid.slid(spot, middle, stir.center), stir.center)
+    == grid.squared_distance(spot, middle)
+  claim grid.squared_distance(spot, middle) < (stir.radius + 2) * (stir.radius + 2)
+
+  grid.within_square(spot, middle, stir.radius + 2)
+  grid.within_square(stir.center, middle, grid.tray_radius - stir.radius + 1)
+  spec to = grid.slid(spot, middle, stir.center)
+  prove grid.column(to) - grid.column(stir.center) == grid.column(spot) - grid.column(middle)
+  prove grid.row(to) - grid.row(stir.center) == grid.row(spot) - grid.row(middle)
+}
+
 proof fn laps_dont_count(seat: Size, steps: Size, size: Size) {
   require seat < size
   claim along(seat, steps % size, size) == (seat + steps).floor_mod(size)
