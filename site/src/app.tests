@@ -3,8 +3,13 @@ import ./pages {
   color_at, is_white, look, open_plain, open_with_gpu, pause_after, press, shows_outline,
   expect_paint_of, tally, world_after,
 }
+import ./framing
 import ./grid
+import ./picture/lamp
+import ./picture/ornaments
 import ./pours { Pour }
+import ./shelf { Cast, Ornament }
+import ./twists
 import ./world { World }
 
 with test_tabs
@@ -238,6 +243,31 @@ test "a kept island is gilded, and its cast outlasts both the paint and the GPU"
   seen = color_at(tab, 436.0, 337.0)
   expect holm.any(paint => pages.shows_paint(seen, paint, :lagoon))
   expect seen.b > 140 and color_at(tab, -327.0, 426.0).b < 70
+  expect_cast_of(tab, world, 0, least_colors: 3)
+  expect_cast_of(tab, world, 1)
+}
+
+// Checks up to six points of each color on the stand that has the same number as this island. They
+// are on level paint, and away from the setting and from the glint on the side that faces the lamp.
+fn expect_cast_of(tab: BrowserTab, world: World, stand: Int, least_colors: Int = 1) {
+  island = world.run.islands[stand]
+  heart = twists.point_of(island.shore.center)
+  ornament = Ornament { cast: Cast.of(island, 3, world.run.tray, world.paint) }
+  clear = grid.lattice(island.shore.center, 99, 3).filter(
+    place => pages.is_level(world, place)
+      and grid.disc(place, 12).all(near => island.shore.encloses(near))
+      and (twists.point_of(place) - heart).normalize_or_zero().dot(lamp.toward) < 0.7
+  )
+  colors = Set.of(clear.map(place => pages.color_of(world, place)))
+  expect colors.size >= least_colors
+  for color in colors {
+    places = clear.filter(place => pages.color_of(world, place) == color)
+    for k in 0..min(places.size, 6) {
+      place = places[k * places.size / min(places.size, 6)]
+      at = ornaments.point_on_stand(ornament, stand, place) - framing.middle
+      expect pages.shows_paint(color_at(tab, F64(at.x), F64(at.y)), color, :lagoon)
+    }
+  }
 }
 
 test "a routine can be invented, or begun from nothing" {

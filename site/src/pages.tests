@@ -147,7 +147,7 @@ fn undimmed(color: TestColor) -> TestColor {
   TestColor { r: color.r * 10 / 9, g: color.g * 10 / 9, b: color.b * 10 / 9 }
 }
 
-fn is_level(world: World, place: Place) -> Bool {
+pub fn is_level(world: World, place: Place) -> Bool {
   nearby = grid.disc(place, 5)
   thickness = nearby.map(other => Int(world.paint[world.run.tray.cells[other]] >> 24)).sorted()
   nearby.all(other => color_of(world, other) == color_of(world, place))

@@ -2,7 +2,7 @@
 import shading { Vec2 }
 import ./clusters { reach }
 import ./framing
-import ./grid
+import ./grid { Place }
 import ./islands { Island }
 import ./shores { Shore }
 import ./tray { Tray }
@@ -15,9 +15,46 @@ pub const cast_width = 2 * reach + 1
 
 pub type Stand = Int where 0 <= it < stand_count
 
-// `paint` is the cast's packed paint, in rows. `repeats` is how many the island had come through,
-// and `age` is the seconds since it was kept.
-pub data Ornament { name: Text, repeats: Size, shore: Shore, paint: List<u32>, age: F64 = 0.0 }
+// `paint` is the cast's packed paint, in rows, and `repeats` is how many the island had come
+// through. Only `Cast.of` makes one, and nothing changes it.
+pub type Cast {
+  pub readonly name: Text,
+  pub readonly repeats: Size,
+  pub readonly shore: Shore,
+  pub readonly paint: List<u32>,
+} where paint.size == cast_width * cast_width
+
+// Whether the cast has the island's outline, and the paint of every cell that shows inside it.
+pub spec fn Cast.is_copy_of(self, island: Island, tray: Tray, paint: [u32]) -> Bool {
+  @shore == island.shore and every place: Place {
+    if island.shore.may_show(place) {
+      right = grid.column(place) - grid.column(@shore.center)
+      down = grid.row(place) - grid.row(@shore.center)
+      -reach <= right <= reach
+        and -reach <= down <= reach
+        and tray.cells[place] < paint.size
+        and @paint[(reach + down) * cast_width + reach + right] == paint[tray.cells[place]]
+    }
+  }
+}
+
+// Copies an island's paint. The island itself stays in the tray.
+pub fn Cast.of(island: Island, repeats: Size, tray: Tray, paint: [u32]) -> Cast {
+  require paint.size == grid.cell_count
+  claim result.is_copy_of(island, tray, paint)
+  claim result.name == island.name() and result.repeats == repeats
+
+  copied = List.filled_by(cast_width * cast_width, k => {
+    place =
+      grid.beside(island.shore.center, k % cast_width - reach, k / cast_width - reach) else return 0
+    paint[tray.cells[place]]
+  })
+
+  Cast { name: island.name(), repeats, shore: island.shore, paint: copied }
+}
+
+// `age` is the seconds since it was kept.
+pub data Ornament { cast: Cast, age: F64 = 0.0 }
 
 // An ornament's position in the list is its stand. `kept` counts all that there have ever been.
 pub type Shelf { pub readonly ornaments: List<Ornament> = [], pub readonly kept: Size = 0 }
@@ -25,30 +62,28 @@ pub type Shelf { pub readonly ornaments: List<Ornament> = [], pub readonly kept:
 
 pub fn Shelf.new() -> Shelf { Shelf {} }
 
+// Whether the shelf has the latest eight of these casts, each on the stand that it was first given.
+pub spec fn Shelf.shows(self, casts: [Cast]) -> Bool {
+  @kept == casts.size
+    and every k in max(casts.size - 8, 0)..casts.size { @ornaments[k % 8].cast == casts[k] }
+}
+
 // Once every stand is taken, the oldest ornament makes way.
-pub fn Shelf.add(edit self, take ornament: Ornament) {
+pub fn Shelf.add(edit self, take cast: Cast) {
   if @kept < stand_count {
-    @ornaments.push(ornament)
+    @ornaments.push(Ornament { cast })
   } else {
-    @ornaments[@kept % stand_count] = ornament
+    @ornaments[@kept % stand_count] = Ornament { cast }
   }
 
   @kept += 1
 }
 
 pub fn Shelf.step(edit self, seconds: F64) {
+  claim @kept == old @kept
+  claim every stand, ornament in @ornaments { ornament.cast == (old @ornaments)[stand].cast }
+
   for edit ornament in @ornaments { ornament.age += seconds }
-}
-
-// Copies an island's paint. The island itself stays in the tray.
-pub fn cast(island: Island, repeats: Size, tray: Tray, paint: [u32]) -> Ornament {
-  copied = List.filled_by(cast_width * cast_width, k => {
-    place =
-      grid.beside(island.shore.center, k % cast_width - reach, k / cast_width - reach) else return 0
-    paint[tray.cells[place]]
-  })
-
-  Ornament { name: island.name(), repeats, shore: island.shore, paint: copied }
 }
 
 // The first four stands go clockwise from the top right corner, and then so do the others.
@@ -61,8 +96,13 @@ test "a ninth ornament takes the first one's stand" {
   shore = Shore { center: grid.middle, squared_radii: [400; shores.sector_count] }
   var shelf = Shelf()
   for k in 1..=10 {
-    shelf.add(Ornament { name: "{k}", repeats: 3, shore, paint: [] })
+    shelf.add(Cast {
+      name: "{k}",
+      repeats: 3,
+      shore,
+      paint: List.filled(cast_width * cast_width, u32(0)),
+    })
   }
 
-  expect shelf.ornaments.map(ornament => ornament.name).join(" ") == "9 10 3 4 5 6 7 8"
+  expect shelf.ornaments.map(ornament => ornament.cast.name).join(" ") == "9 10 3 4 5 6 7 8"
 }

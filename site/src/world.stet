@@ -8,7 +8,7 @@ import ./pours { Pour }
 import ./ring_layout
 import ./routines { Routine, Turntable }
 import ./runs { Run }
-import ./shelf { Shelf }
+import ./shelf { Cast, Shelf }
 import ./stirs { Stir }
 import ./twists { Twist }
 
@@ -61,7 +61,12 @@ pub type World {
   degrees_untouched: Size = 0,
   dropper: Dropper? = none,
   drops: Size = 0,
+
+  // Every cast that has been made, as it was then.
+  casts: ProofOnly<List<Cast>> = proof_only([]),
 }
+  // An ornament stays as it was cast, and on its stand, until eight more have been kept.
+  claim @shelf.shows(@casts)
 
 pub fn World.new(take routine: Routine, pour: Pour) -> World {
   World { run: Run(ring_layout.even_rings(), routine), pour, paint: pour.paint() }
@@ -124,9 +129,19 @@ pub fn World.doom(edit self, id: Size) -> Stir? {
 
 // Puts a cast of an island on the shelf, and marks the island as one to spare.
 pub fn World.keep(edit self, id: Size) {
+  claim if (old @run).island(id) is some(island) and island.fate != :kept {
+    @casts.size == old @casts.size + 1
+      and @casts[..@casts.size - 1] == old @casts
+      and @casts[@casts.size - 1].is_copy_of(island, @run.tray, @paint)
+  } else {
+    @casts == old @casts
+  }
+
   island = @run.island(id) else return
   if island.fate == :kept { return }
-  @shelf.add(shelf.cast(island, @repeats, @run.tray, @paint))
+  cast = Cast.of(island, @repeats, @run.tray, @paint)
+  @casts = proof_only(@casts + [cast])
+  @shelf.add(cast)
   @run.set_fate(id, :kept)
   @chosen = none
 }

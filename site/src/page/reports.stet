@@ -2,6 +2,7 @@
 import shading { Vec2 }
 import ../islands { Fate, Island }
 import ../routines { Label }
+import ../shelf { Cast }
 import ../twists
 import ../world { Flow, World }
 
@@ -28,10 +29,12 @@ pub fn Report.of(world: World) -> Report {
     twisting: world.motion?.turntable.label,
     chosen: islands.first_where(sighting => sighting.id == world.chosen),
     islands,
-    captions: world.shelf.ornaments.map(
-      ornament => "{ornament.name}, kept after {ornament.repeats.with_noun("repeat", "repeats")}"
-    ),
+    captions: world.shelf.ornaments.map(ornament => caption_of(ornament.cast)),
   }
+}
+
+fn caption_of(cast: Cast) -> Text {
+  "{cast.name}, kept after {cast.repeats.with_noun("repeat", "repeats")}"
 }
 
 fn sighting_of(island: Island) -> Sighting {

@@ -11,9 +11,14 @@ const setting_width: F32 = 7.0
 
 // All the casts in one texture, each below the last.
 pub fn casts_of(ornaments: [Ornament]) -> Texture {
-  var pixels = ornaments.flat_map(ornament => ornament.paint)
+  sampler = Sampler { repeats: false, mipmaps: false }
+  graphics.create_texture(pixels_of(ornaments), cast_width, sampler: sampler)
+}
+
+fn pixels_of(ornaments: [Ornament]) -> List<u32> {
+  var pixels = ornaments.flat_map(ornament => ornament.cast.paint)
   pixels.grow_by(stand_count * cast_width * cast_width - pixels.size, 0)
-  graphics.create_texture(pixels, cast_width, sampler: Sampler { repeats: false, mipmaps: false })
+  pixels
 }
 
 // An ornament as it's drawn: with its heart at `at`, `scale` times its size in the tray, and
@@ -22,7 +27,7 @@ data Jewel { curve: Curve, stand: F32, at: Vec2, scale: F32, height: F32 }
 
 // A new ornament rises from the tray, and flies to its stand.
 fn Jewel.of(ornament: Ornament, stand: Int) -> Jewel {
-  curve = Curve.of(ornament.shore)
+  curve = Curve.of(ornament.cast.shore)
   (offset, radius) = curve.bounds()
   flown = smoothstep(0.0, flight_seconds, F32(ornament.age))
   arc = flown * (1.0 - flown) * 4.0
@@ -56,12 +61,13 @@ fn Jewel.color_at(self, pixel: Fragment, casts: Texture, blur: F32) -> Rgba {
       setting_at(at - @at, outward, beyond).opaque(),
       smoothstep(blur, -blur, beyond - setting_width),
     )
-    .mix(lamp.gloss(@paint_at(at, casts), dome).opaque(), smoothstep(blur, -blur, beyond))
+    .mix(lamp.gloss(casts.sample(@uv_at(at)).rgb(), dome).opaque(), smoothstep(blur, -blur, beyond))
 }
 
-fn Jewel.paint_at(self, at: Vec2, casts: Texture) -> Rgb {
+// Where the paint for a point is in the texture of casts.
+fn Jewel.uv_at(self, at: Vec2) -> Vec2 {
   uv = (at - @at) / (@scale * F32(cast_width)) + 0.5
-  casts.sample(vec2(uv.x, (uv.y + @stand) / F32(stand_count))).rgb()
+  vec2(uv.x, (uv.y + @stand) / F32(stand_count))
 }
 
 fn setting_at(arm: Vec2, outward: Vec2, beyond: F32) -> Rgb {
