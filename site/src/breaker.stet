@@ -8,6 +8,7 @@ import ./placing
 import ./rings { Rings }
 import ./routines
 import ./runs { Run }
+import ./shores { Shore }
 import ./stirs { Degrees, Radius, Stir }
 import ./twists
 
@@ -20,19 +21,96 @@ const target_weight = 1.0
 const ornament_weight = 0.5
 const bystander_weight = 0.03
 
-// The best stir to add to the end of the run's routine.
-pub fn stir_to_break(run: Run, target: Island) -> Stir {
+// Samples can mislead, so this many of the best candidates may be tried on whole islands.
+const most_rehearsals = 8
+
+// The target has to go within this many repeats, and a kept island has to last for this many.
+const repeats_to_break = 5
+const repeats_to_spare = 10
+
+// `casualties` are the ids of the other kept islands that the stir wouldn't spare.
+pub data Plan { stir: Stir, casualties: List<Size> }
+
+// Whether the plan names just those kept islands that wouldn't last ten repeats, other than its
+// target.
+pub spec fn Plan.is_candid(self, run: Run, target: Island) -> Bool {
+  every island in run.islands {
+    if island.fate == :kept and island.id != target.id {
+      if outlasts(run, island, @stir, 10) returns lasts { @casualties.has(island.id) != lasts }
+    } else {
+      not @casualties.has(island.id)
+    }
+  }
+}
+
+// The best stir to add to the end of the run's routine. It prefers one that breaks the target and
+// spares the kept islands, and then one that breaks it.
+pub fn plan(run: Run, target: Island) -> Plan {
+  claim result.is_candid(run, target)
+
+  ranked = best_first(run, target)
+  var fallback: Plan? = none
+  for stir in ranked[..most_rehearsals] {
+    invariant if fallback is some(known) { known.is_candid(run, target) }
+
+    if fallback is some(known) and loses_any(run, stir, known.casualties) { continue }
+    if outlasts(run, target, stir, repeats_to_break) { continue }
+
+    rehearsed = rehearse(run, target, stir)
+    if rehearsed.casualties.is_empty() { return rehearsed }
+    if fallback is none { fallback = rehearsed }
+  }
+
+  fallback else rehearse(run, target, ranked[0])
+}
+
+// Islands that one stir didn't spare are the likeliest to rule out the next, so this saves time.
+fn loses_any(run: Run, stir: Stir, ids: [Size]) -> Bool {
+  run.islands.any(
+    island => ids.has(island.id) and not outlasts(run, island, stir, repeats_to_spare)
+  )
+}
+
+fn rehearse(run: Run, target: Island, stir: Stir) -> Plan {
+  claim result.is_candid(run, target)
+
+  lost = run.islands.filter(
+    island => island.fate == :kept
+      and island.id != target.id
+      and not outlasts(run, island, stir, repeats_to_spare)
+  )
+  Plan { stir, casualties: lost.map(island => island.id) }
+}
+
+// Whether an island would come through so many repeats with one more stir in the routine, counting
+// any repeat that's under way. It follows every cell, just as the run would.
+pub fn outlasts(run: Run, island: Island, added: Stir, repeats: Size) -> Bool {
+  if run.is_about_to_forget(island) { return false }
+
+  var cluster = island.cluster
+  for repeat in 0..repeats {
+    stirs = if repeat == 0 { run.rest_of_repeat() } else { routines.stirs_of(run.routine) }
+    for stir in stirs + [added] { cluster = cluster.carried(run.tray.rings, stir) }
+    if Shore.of(cluster).area() < islands.area_to_last { return false }
+  }
+
+  true
+}
+
+fn best_first(run: Run, target: Island) -> List<Stir> {
   rings = run.tray.rings
   var spot = target.cluster.heart
   for stir in run.rest_of_repeat() { spot = rings.carry(stir, spot) }
 
   trials = run.islands.map(island => Trial.of(island, island.id == target.id))
-  candidates_near(spot).min_by(candidate => {
+  scored = candidates_near(spot).map(candidate => {
     future = run.rest_of_repeat()
       + [candidate]
       + (routines.stirs_of(run.routine) + [candidate]).repeat(repeats_ahead)
-    trials.sum(trial => trial.cost(rings, future))
-  }) else panic("there are always candidates")
+    (trials.sum(trial => trial.cost(rings, future)), candidate)
+  })
+
+  scored.sorted_by(((cost, _)) => cost).map(((_, candidate)) => candidate)
 }
 
 // Turntables of a few sizes whose most shearing ring crosses the spot, with the gentlest first.

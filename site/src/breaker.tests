@@ -12,7 +12,7 @@ test "one more stir destroys an island that would have lasted" {
   var run = Run(ring_layout.even_rings(), routine)
   stir_times(edit run, 4 * routine.size + 1)
   target = run.islands[0]
-  breaker = stir_to_break(run, target)
+  breaker = plan(run, target).stir
 
   var spared = copy run
   stir_times(edit spared, 5 * routine.size)
@@ -27,7 +27,60 @@ test "an island that's kept survives the breaking of its neighbor" {
   var run = Run(ring_layout.even_rings(), gallery.pieces[2].routine)
   stir_times(edit run, 12)
   for island in 1..4 { run.set_fate(island, :kept) }
-  run.extend(Turntable { label: :h, stir: stir_to_break(run, run.islands[0]) })
+  run.extend(Turntable { label: :h, stir: plan(run, run.islands[0]).stir })
   stir_times(edit run, 30)
   expect run.islands.filter(island => island.id < 4).map(island => island.id) == [1, 2, 3]
+}
+
+fn after_four_repeats(piece: Int) -> Run {
+  var run = Run(ring_layout.even_rings(), gallery.pieces[piece].routine)
+  stir_times(edit run, 4 * run.routine.size)
+  run
+}
+
+// Carries out a plan on the run itself, and expects just what the plan foretold.
+fn expect_as_planned(edit run: Run, target: Size, planned: Plan) {
+  kept = run.islands.filter(island => island.fate == :kept).map(island => island.id)
+  start = run.repeats()
+  run.extend(Turntable { label: :h, stir: planned.stir })
+  while run.repeats() < start + 5 { _ = run.advance() }
+  _ = run.advance()
+  expect run.island(target) is none
+
+  while run.repeats() < start + 10 { _ = run.advance() }
+  _ = run.advance()
+  expect kept.filter(id => run.island(id) is none) == planned.casualties
+}
+
+test "a kept island is spared where the first choice of stir would have broken it" {
+  set_time_limit(3m)
+  (piece, target, kept) = each((0, 1, 6), (1, 1, 2), (3, 8, 9), (4, 0, 1), (5, 10, 11))
+  var run = after_four_repeats(piece)
+  run.set_fate(Size(kept), :kept)
+  first_choice = best_first(run, run.islands[target])[0]
+  expect outlasts(run, run.islands[target], first_choice, 5)
+    or not outlasts(run, run.islands[kept], first_choice, 10)
+
+  planned = plan(run, run.islands[target])
+  expect planned.casualties.is_empty()
+  expect_as_planned(edit run, Size(target), planned)
+}
+
+test "with every other island kept, a plan names just those that will be lost" {
+  set_time_limit(3m)
+  var run = after_four_repeats(each(0..gallery.pieces.size))
+  stir_times(edit run, 1)
+  for id in 1..run.islands.size { run.set_fate(id, :kept) }
+  planned = plan(run, run.islands[0])
+  expect_as_planned(edit run, 0, planned)
+}
+
+// Its islands change places in each repeat, so a stir that's aimed at one soon meets the other.
+test "in Two spoons, a kept Skerry is spared, and a kept Holm is named as a casualty" {
+  var run = after_four_repeats(6)
+  (target, kept, casualties) = each((1, 0, 0), (0, 1, 1))
+  run.set_fate(Size(kept), :kept)
+  planned = plan(run, run.islands[target])
+  expect planned.casualties.size == casualties
+  expect_as_planned(edit run, Size(target), planned)
 }

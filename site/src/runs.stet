@@ -84,19 +84,26 @@ pub fn Run.extend(edit self, turntable: Turntable) {
   @survey_after = @repeats() + repeats_before_survey
 }
 
+// Paint that has been unstirred all the way is as good as fresh. An island that was worn away in
+// the last repeat has been seen to go.
+pub fn Run.is_about_to_forget(self, island: Island) -> Bool {
+  @tray.history.is_empty() or (@is_between_repeats() and island.shore.area() < islands.area_to_last)
+}
+
 // Makes the routine's next stir, unless the routine is empty.
 pub fn Run.advance(edit self) -> Turntable? {
   claim every island in @islands { island.id < old @found or @could_find(island) }
 
+  // No other island is dropped, or loses its fate.
+  claim every was in old @islands {
+    (old self).is_about_to_forget(was)
+      or any island in @islands { island.id == was.id and island.fate == was.fate }
+  }
+
   next: Turntable = try @routine.get(@turn())
 
-  // Paint that has been unstirred all the way is as good as fresh.
-  if @tray.history.is_empty() { (@islands, @found) = ([], 0) }
-
-  // An island that was worn away in the last repeat has been seen to go, and is now forgotten.
-  if @is_between_repeats() {
-    @islands.retain(island => island.shore.area() >= islands.area_to_last)
-  }
+  @islands = @islands.filter(island => not @is_about_to_forget(island))
+  if @tray.history.is_empty() { @found = 0 }
 
   prove every island in @islands {
     island.cluster.carried(@tray.rings, next.stir)
@@ -132,6 +139,7 @@ pub fn Run.retreat(edit self) -> Turntable? {
 
 fn Run.finish_repeat(edit self) {
   claim every island in @islands { (old @islands).has(island) or @could_find(island) }
+  claim every island in old @islands { @islands.has(island) }
 
   @repeat_ends.push(@tray.history.size)
   if @repeats() != @survey_after { return }
@@ -143,6 +151,7 @@ fn Run.finish_repeat(edit self) {
   for heart in guesses {
     invariant identical(self, Run { ..before, islands: @islands, found: @found })
     invariant every island in @islands { before.islands.has(island) or @could_find(island) }
+    invariant every island in before.islands { @islands.has(island) }
 
     @look_for_island(heart, hearts)
   }

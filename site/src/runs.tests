@@ -97,7 +97,7 @@ test "an island that's found after a Break doesn't overlap an older one" {
   var run = archipelago()
   repeat_until(edit run, 4)
   cay = run.islands.first_where(island => island.name() == "Cay") else panic("there's no Cay")
-  run.extend(Turntable { label: :d, stir: breaker.stir_to_break(run, cay) })
+  run.extend(Turntable { label: :d, stir: breaker.plan(run, cay).stir })
   repeat_until(edit run, 8)
   expect ["Inch", "Bank"].all(name => run.islands.any(island => island.name() == name))
   expect cells_outlined_twice(run) == 0

@@ -122,7 +122,7 @@ fn World.restart(edit self, take routine: Routine) {
 
 // Finds the stir that will break an island up, for the caller to add to the routine.
 pub fn World.doom(edit self, id: Size) -> Stir? {
-  stir = breaker.stir_to_break(@run, try @run.island(id))
+  stir = breaker.plan(@run, try @run.island(id)).stir
   @run.set_fate(id, :doomed)
   stir
 }
