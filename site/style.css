@@ -80,6 +80,8 @@ h1 { font-size: 1.45rem; font-weight: 500 }
 .ornament { position: absolute; width: 11%; height: 11%; translate: -50% -50%; border-radius: 50%; pointer-events: auto }
 #chosen-island { position: absolute; width: 1px; height: 1px }
 #island-card { padding: 0.4rem 0.3rem 0.4rem 0.7rem; border-radius: var(--radius); background: var(--popover); box-shadow: 0 4px 20px #000a }
+.break-warning { max-width: 16rem; padding: 0.2rem 0.4rem 0.3rem 0 }
+.break-warning p { margin: 0 0 0.5rem }
 .advice { font-size: 0.85rem }
 .islands { margin: 0 -0.5rem; padding: 0; list-style: none }
 .islands li { margin: 0; padding: 0.2rem 0.25rem 0.2rem 0.5rem; border-radius: var(--radius) }

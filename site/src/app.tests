@@ -270,6 +270,24 @@ fn expect_cast_of(tab: BrowserTab, world: World, stand: Int, least_colors: Int =
   }
 }
 
+test "a Break that would cost a kept island asks first" {
+  set_time_limit(10m)
+  tab = open_plain()
+  tab.type("Gallery", "Two spoons")
+  pause_after(tab, 4)
+  press(tab, "Keep Holm")
+  press(tab, "Break Skerry")
+  expect tab.is_visible("If you break Skerry, Holm won't last either. Your ornaments would stay.")
+  press(tab, "Leave it")
+  expect tab.count(css("#island-card")) == 0 and tab.count(css(".turntable")) == 2
+
+  press(tab, "Break Skerry")
+  press(tab, "Break anyway")
+  expect tab.count(css("#island-card")) == 0 and tab.count(css(".turntable")) == 3
+  expect becomes_true(20s, () => not tab.is_visible("Skerry"))
+  expect tab.is_visible(role(:img, "Holm, kept after 4 repeats"))
+}
+
 test "a routine can be invented, or begun from nothing" {
   set_time_limit(10m)
   tab = open_plain()

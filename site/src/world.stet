@@ -1,6 +1,6 @@
 // The world: a run of a routine, the paint that it stirs, and the pace at which that's shown.
 import shading { Vec2 }
-import ./breaker
+import ./breaker { Plan }
 import ./drips { Dropper }
 import ./grid { Place }
 import ./palettes
@@ -33,6 +33,9 @@ pub table Pace | label: Str | rate: F64 {
 // The tray already has this stir's result. `progress` runs from 0.0 to 1.0 while it's shown.
 pub data Motion { turntable: Turntable, seconds: F64, progress: F64 = 0.0 }
 
+// `warning` is a plan to break the island that would cost some kept ones, and so awaits a yes.
+pub data Choice { island: Size, warning: Plan? = none }
+
 pub type World {
   pub readonly run: Run,
   pub readonly pour: Pour,
@@ -52,7 +55,7 @@ pub type World {
   pub readonly painting: Int = 0,
 
   // The island that has been touched. No stir starts while there is one.
-  pub readonly chosen: Size? = none,
+  pub readonly chosen: Choice? = none,
   pub pace: Pace = :steady,
   pub loops: Bool = true,
   rest_seconds: F64 = seconds_on_fresh_paint,
@@ -120,10 +123,35 @@ fn World.restart(edit self, take routine: Routine) {
   if @flow != :paused { @flow = :stirring }
 }
 
-// Finds the stir that will break an island up, for the caller to add to the routine.
+// Finds the stir that will break an island up, for the caller to add to the routine. If that would
+// cost a kept island, it holds still with a warning instead.
 pub fn World.doom(edit self, id: Size) -> Stir? {
-  stir = breaker.plan(@run, try @run.island(id)).stir
+  claim if result is some(stir) {
+    every island in old @run.islands {
+      if island.fate == :kept
+          and island.id != id
+          and breaker.outlasts(old @run, island, stir, 10) returns lasts {
+        lasts
+      }
+    }
+  }
+
+  if @run.routine.size >= routines.most_turntables { return none }
+  plan = breaker.plan(@run, try @run.island(id))
+  if not plan.casualties.is_empty() {
+    @chosen = Choice { island: id, warning: plan }
+    return none
+  }
+
   @run.set_fate(id, :doomed)
+  plan.stir
+}
+
+// Goes ahead with the Break that was warned of.
+pub fn World.insist(edit self) -> Stir? {
+  choice = try @chosen.take()
+  stir = (try choice.warning).stir
+  @run.set_fate(choice.island, :doomed)
   stir
 }
 
@@ -151,7 +179,8 @@ pub fn World.release_island(edit self) { @chosen = none }
 // Chooses the island at a point, or else starts dripping the next of the palette's inks there.
 pub fn World.touch(edit self, at: Vec2) {
   place = drips.place_under(@twist().after(at)) else return
-  @chosen = @run.islands.first_where(island => island.shore.encloses(place))?.id
+  touched = @run.islands.first_where(island => island.shore.encloses(place))?.id
+  @chosen = touched.map(island => Choice { island })
   if @chosen is not none { return }
 
   inks = palettes.inks(@pour.palette)

@@ -118,6 +118,36 @@ test "a slow frame at the start of a stir doesn't make the paint jump" {
   expect 0.0 < world.twist().done < 0.01
 }
 
+// Two spoons after four repeats, with Holm kept.
+fn spoons_with_holm_kept() -> World {
+  var world = World(gallery.pieces[6].routine, gallery.pieces[6].pour)
+  while world.run.repeats() < 4 { world.step(2.0) }
+  world.keep(1)
+  world
+}
+
+test "a Break that would cost a kept island holds still, and goes ahead only if it's insisted on" {
+  var world = spoons_with_holm_kept()
+  expect world.doom(0) is none and world.chosen?.warning?.casualties == [1]
+  run_for(edit world, 10)
+  expect world.run.repeats() == 4 and world.run.islands[0].fate == :wild
+
+  expect world.insist() == breaker.plan(world.run, world.run.islands[0]).stir
+  expect world.run.islands[0].fate == :doomed and world.insist() is none
+}
+
+test "a warning can't be insisted on once the world has moved on" {
+  var world = spoons_with_holm_kept()
+  expect world.doom(0) is none
+  each(
+    world.release_island(),
+    world.set_flow(:stirring),
+    world.keep(0),
+    world.compose(world.run.routine.reversed()),
+  )
+  expect world.insist() is none
+}
+
 fn do_anything(edit world: World, edit rng: random.Rng) {
   at = shading.vec2(F32(rng.below(1100) - 100), F32(rng.below(1100) - 100))
   island = rng.below(4)

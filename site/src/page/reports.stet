@@ -10,6 +10,7 @@ import ../world { Flow, World }
 pub data Sighting { key id: Size, name: Text, area: Int, fate: Fate, center: Vec2, radius: F32 }
 
 // `twisting` is the turntable that's moving, and `captions` describe the ornaments, stand by stand.
+// `at_risk` names the kept islands that breaking the chosen one would cost.
 pub data Report {
   flow: Flow = :stirring,
   repeats: Size = 0,
@@ -17,6 +18,7 @@ pub data Report {
   twisting: Label? = none,
   islands: List<Sighting> = [],
   chosen: Sighting? = none,
+  at_risk: List<Text> = [],
   captions: List<Text> = [],
 }
 
@@ -27,10 +29,15 @@ pub fn Report.of(world: World) -> Report {
     repeats: world.repeats,
     is_fresh: world.run.tray.history.is_empty(),
     twisting: world.motion?.turntable.label,
-    chosen: islands.first_where(sighting => sighting.id == world.chosen),
+    chosen: islands.first_where(sighting => sighting.id == world.chosen?.island),
+    at_risk: islands.filter(sighting => is_at_risk(world, sighting.id)).map(sighting => sighting.name),
     islands,
     captions: world.shelf.ornaments.map(ornament => caption_of(ornament.cast)),
   }
+}
+
+fn is_at_risk(world: World, id: Size) -> Bool {
+  world.chosen?.warning is some(plan) and plan.casualties.has(id)
 }
 
 fn caption_of(cast: Cast) -> Text {

@@ -18,6 +18,7 @@ pub type Request =
   | let_go
   | keep(Size)
   | break_up(Size)
+  | break_anyway
   | release_island
   | invent
 
@@ -109,6 +110,7 @@ fn obey(edit world: World, request: Request) {
     :let_go => world.let_go()
     :keep(id) => world.keep(id)
     :break_up(id) => if world.doom(id) is some(stir) { studio.add(stir) }
+    :break_anyway => if world.insist() is some(stir) { studio.add(stir) }
     :invent => studio.start_with(inventions.invent(world.run.tray.rings, Random.below(1_000_000)))
     :release_island => world.release_island()
   }

@@ -78,8 +78,22 @@ view IslandCard(sighting: Sighting) {
     blocks_page
     on.dismiss={session.send(:release_island)}
   >
-    <IslandControls sighting={sighting}/>
+    if session.report.at_risk.is_empty() {
+      <IslandControls sighting={sighting}/>
+    } else {
+      <BreakWarning name={sighting.name} at_risk={session.report.at_risk}/>
+    }
   </floating.Panel>
+}
+
+view BreakWarning(name: Str, at_risk: [Text]) {
+  <div class="break-warning">
+    <p role="alert">"If you break {name}, {at_risk.join(" and ")} won't last either. Your ornaments would stay."</p>
+    <div class="row">
+      <button class="small" on.click={session.send(:release_island)}>"Leave it"</button>
+      <button class="small" on.click={session.send(:break_anyway)}>"Break anyway"</button>
+    </div>
+  </div>
 }
 
 // A hub to move the turntable by, and a knob on its edge to resize it by.
