@@ -288,6 +288,15 @@ test "a Break that would cost a kept island asks first" {
   expect tab.is_visible(role(:img, "Holm, kept after 4 repeats"))
 }
 
+test "two Breaks in one frame both go into the paint as it is" {
+  set_time_limit(10m)
+  tab = open_plain()
+  pause_after(tab, 3)
+  tab.double_click("Break Holm")
+  wait(250ms)
+  expect tab.count(css(".turntable")) == 5 and tally(tab) == "3 repeats, Stirring"
+}
+
 test "a routine can be invented, or begun from nothing" {
   set_time_limit(10m)
   tab = open_plain()

@@ -6,6 +6,7 @@ import graphics
 import shading { Vec2 }
 import ../inventions
 import ../picture/scene { Attention, Scene }
+import ../stirs { Stir }
 import ../world { Flow, World }
 import ./hand
 import ./reports { Report }
@@ -109,9 +110,15 @@ fn obey(edit world: World, request: Request) {
     :drag(to) => world.drag(to)
     :let_go => world.let_go()
     :keep(id) => world.keep(id)
-    :break_up(id) => if world.doom(id) is some(stir) { studio.add(stir) }
-    :break_anyway => if world.insist() is some(stir) { studio.add(stir) }
+    :break_up(id) => if world.doom(id) is some(stir) { add_stir(edit world, stir) }
+    :break_anyway => if world.insist() is some(stir) { add_stir(edit world, stir) }
     :invent => studio.start_with(inventions.invent(world.run.tray.rings, Random.below(1_000_000)))
     :release_island => world.release_island()
   }
+}
+
+// The world follows at once. If it met two new stirs together, it would start again from the pour.
+fn add_stir(edit world: World, stir: Stir) {
+  studio.add(stir)
+  world.compose(studio.routine)
 }
