@@ -45,5 +45,5 @@ fn Dropper.drop(self, edit paint: List<u32>, tray: Tray, unseen: Stir?, center: 
 // The place at a point, if that's in the tray.
 pub fn place_under(point: Vec2) -> Place? {
   place = grid.place_at(try point.x.to_int(0, grid.side - 1), try point.y.to_int(0, grid.side - 1))
-  if grid.distance(place, grid.middle) <= F64(grid.tray_radius) { place } else { none }
+  if grid.is_in_tray(place) { place } else { none }
 }

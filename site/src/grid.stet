@@ -28,6 +28,10 @@ pub fn squared_distance(a: Place, b: Place) -> Int {
   across * across + down * down
 }
 
+pub fn is_in_tray(place: Place) -> Bool {
+  squared_distance(place, middle) <= tray_radius * tray_radius
+}
+
 pub fn distance(a: Place, b: Place) -> F64 { F64(squared_distance(a, b)).sqrt() }
 
 // The angle from one place to another, in radians clockwise from the right, from -pi to pi.

@@ -122,3 +122,13 @@ test "twelve islands are outlined at most, however many there are to find" {
   repeat_until(edit run, 3)
   expect run.islands.size == 12
 }
+
+test "an island at the rim has no outline beyond the tray" {
+  stir = Stir { center: grid.place_at(77, 551), radius: 60, degrees: 75 }
+  var run = Run(ring_layout.even_rings(), routines.routine_of([stir]))
+  repeat_until(edit run, 3)
+  shore = run.islands[0].shore
+  inside = grid.disc(shore.center, 100).filter(place => shore.encloses(place))
+  expect inside.all(place => grid.distance(place, grid.middle) <= 446.0)
+  expect (inside.size - shore.area()).abs() < 100
+}

@@ -43,11 +43,16 @@ pub fn Shore.area(self) -> Int {
   (F64(@squared_radii.sum()) * pi / F64(sector_count)).to_int_clamped()
 }
 
+// The grid's cells beyond the rim never move, so they may be members, but they aren't paint.
+pub spec fn is_ashore(cluster: Cluster, place: Place) -> Bool {
+  cluster.members.has(place) and grid.is_in_tray(place)
+}
+
 pub fn Shore.of(cluster: Cluster) -> Shore {
   claim result.center == cluster.heart
-  claim every place: Place { not result.encloses(place) or cluster.members.has(place) }
+  claim every place: Place { not result.encloses(place) or is_ashore(cluster, place) }
   claim every place: Place {
-    not result.may_show(place) or place == cluster.heart or cluster.members.has(place)
+    not result.may_show(place) or place == cluster.heart or is_ashore(cluster, place)
   }
 
   widest = widest_shore(cluster).squared_radii
@@ -64,19 +69,21 @@ pub fn Shore.of(cluster: Cluster) -> Shore {
   shore
 }
 
-// In each sector, this goes out as far as the nearest cell that isn't a member.
+// In each sector, this goes out as far as the nearest cell that isn't a member, or else the rim.
 fn widest_shore(cluster: Cluster) -> Shore {
   claim result.center == cluster.heart
-  claim every place: Place { not result.encloses(place) or cluster.members.has(place) }
+  claim every place: Place { not result.encloses(place) or is_ashore(cluster, place) }
 
   marks = grid.marks_for(cluster.members)
   nearby = grid.disc(cluster.heart, reach)
   var shore = Shore { center: cluster.heart, squared_radii: [reach * reach; sector_count] }
   for done, place in nearby {
     // Each stranger that has been seen is shut out, and the shore only ever draws in.
-    invariant every seen in nearby[..done] { marks[seen] == 1 or not shore.encloses(seen) }
+    invariant every seen in nearby[..done] {
+      (marks[seen] == 1 and grid.is_in_tray(seen)) or not shore.encloses(seen)
+    }
 
-    if marks[place] == 1 { continue }
+    if marks[place] == 1 and grid.is_in_tray(place) { continue }
     sector = sector_of(cluster.heart, place)
     shore.squared_radii[sector] =
       min(shore.squared_radii[sector], grid.squared_distance(place, cluster.heart))
