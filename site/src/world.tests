@@ -1,5 +1,6 @@
 import random
 import ./gallery
+import ./picture/outlines { Curve }
 import ./placing
 import ./routines
 import ./stirs { Stir }
@@ -170,11 +171,84 @@ fn do_anything(edit world: World, edit rng: random.Rng) {
 }
 
 test "whatever a person does, unstirring brings every cell home" {
-  set_time_limit(3m)
+  set_time_limit(5m)
   var world = first_world(), rng = random.new(each(1, 2, 3))
-  for _ in 0..500 { do_anything(edit world, edit rng) }
+  for _ in 0..500 {
+    arrangement = world.arrangement
+    do_anything(edit world, edit rng)
+    if world.arrangement != arrangement { outlines.expect_true_outlines(world.run) }
+  }
 
   world.set_flow(:unstirring)
   while world.flow != :paused { world.step(5.0) }
   expect is_as_poured(world)
+}
+
+// This person deals only in islands that are there, and seldom starts again, so that the paint has
+// a long history of Breaks, added turntables and unstirs.
+fn meddle(edit world: World, edit rng: random.Rng) {
+  islands = world.run.islands.map(island => island.id)
+  id = islands.get(rng.below(max(islands.size, 1))) else 0
+  at = shading.vec2(F32(rng.below(900)), F32(rng.below(900)))
+  var added: Stir? = none
+  match rng.below(24) {
+    0 | 1 => world.keep(id)
+    2 => added = world.doom(id) else world.insist()
+    3 => added = placing.moved(Stir { center: grid.middle, radius: 150, degrees: 45 }, at)
+    4 => {
+      world.touch(at)
+      world.let_go()
+    }
+    5 => {
+      world.set_flow(:unstirring)
+      for _ in 0..8 { world.step(5.0) }
+    }
+    else => for _ in 0..2 { world.step(5.0) }
+  }
+
+  if added is some(stir) and world.run.routine.size < 6 {
+    world.compose(routines.with_stir(world.run.routine, stir) else panic("the routine is full"))
+  }
+
+  world.set_flow(:stirring)
+}
+
+// Follows some of each outline's cells back to the pour, without the help of the clusters.
+fn expect_outlined_cells_were_close(world: World) {
+  tray = world.run.tray
+  for island in world.run.islands {
+    curve = Curve.of(island.shore)
+    var heart = island.shore.center
+    var places =
+      grid.lattice(heart, 110, 5).filter(place => curve.beyond(twists.point_of(place)) < 0.0)
+    for stir in reverse tray.history {
+      heart = tray.rings.carry(stir.opposite(), heart)
+      places = places.map(place => tray.rings.carry(stir.opposite(), place))
+      expect places.all(place => grid.distance(place, heart) <= 99.0)
+    }
+  }
+}
+
+test "whatever a person does, outlines stay true and ornaments stay as they were cast" {
+  set_time_limit(5m)
+  (piece, seed) = each((0, 1), (2, 2), (3, 3))
+  var world = World(gallery.pieces[piece].routine, gallery.pieces[piece].pour)
+  var rng = random.new(seed)
+  while world.run.islands.is_empty() { world.step(5.0) }
+
+  var casts = List<Cast>(), outlines_seen = 0
+  for _ in 0..90 {
+    meddle(edit world, edit rng)
+    outlines.expect_true_outlines(world.run)
+    expect_outlined_cells_were_close(world)
+    outlines_seen += world.run.islands.size
+    expect Set.of(world.run.islands.map(island => island.name())).size == world.run.islands.size
+
+    if world.shelf.kept > casts.size { casts.push(world.shelf.ornaments[casts.size % 8].cast) }
+    for k in max(casts.size - 8, 0)..casts.size {
+      expect world.shelf.ornaments[k % 8].cast == casts[k]
+    }
+  }
+
+  expect outlines_seen > 100 and not casts.is_empty() and world.run.routine.size == 6
 }
