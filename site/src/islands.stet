@@ -30,7 +30,9 @@ pub type Island {
   claim every place: grid.Place { not @shore.may_show(place) or @cluster.members.has(place) }
   claim @shore.center == @cluster.heart
   // It stops at the tray's rim.
-  claim every place: grid.Place { not @shore.may_show(place) or place == @shore.center or grid.is_in_tray(place) }
+  claim every place: grid.Place {
+    not @shore.may_show(place) or place == @shore.center or grid.is_in_tray(place)
+  }
 
 pub fn Island.new(id: Size, take cluster: Cluster) -> Island {
   proved require cluster.members.has(cluster.heart)
@@ -40,6 +42,8 @@ pub fn Island.new(id: Size, take cluster: Cluster) -> Island {
 }
 
 pub fn Island.name(self) -> Str { names[@id % names.size] }
+
+pub fn share_a_name(id: Size, other_id: Size) -> Bool { id % names.size == other_id % names.size }
 
 pub fn Island.carried(self, rings: Rings, stir: Stir) -> Island {
   claim result.id == @id and result.fate == @fate and result.last_shore == @shore

@@ -1,7 +1,7 @@
 // One run of a routine, from the pouring of the paint onward, and the islands that it has left.
 import ./clusters { Cluster, stays_intact, stays_intact_backward }
 import ./grid { Place }
-import ./islands { Fate, Island }
+import ./islands { Fate, Island, share_a_name }
 import ./rings { Rings }
 import ./routines { Routine, Turntable }
 import ./scout
@@ -15,7 +15,7 @@ const most_islands = 12
 
 // `repeat_ends` has the size of the tray's history at the end of each repeat. The repeats needn't
 // be equally long, since a stir can be added to the routine along the way. Islands are next looked
-// for once `survey_after` repeats are over, and `found` counts them to give each an id.
+// for once `survey_after` repeats are over, and `found` is past every id that they've been given.
 pub type Run {
   pub readonly tray: Tray,
   pub readonly routine: Routine,
@@ -26,7 +26,7 @@ pub type Run {
 }
   // Every cell of an island has been close to its heart from the pour until now.
   claim every island in @islands { island.cluster.is_intact(@tray.rings, @tray.history) }
-  // An id means just one island, and no cell belongs to two.
+  // An id or a name means just one island, and no cell belongs to two.
   claim every island in @islands { island.id < @found }
   claim are_distinct(@islands)
   claim @islands.size <= 12
@@ -34,10 +34,12 @@ pub type Run {
 
 spec fn are_distinct(all: [Island]) -> Bool {
   every i, a in all {
-    every j, b in all {
-      i == j or (a.id != b.id and a.cluster.is_apart_from(b.cluster))
-    }
+    every j, b in all { i == j or are_apart(a, b) }
   }
+}
+
+spec fn are_apart(a: Island, b: Island) -> Bool {
+  not share_a_name(a.id, b.id) and a.cluster.is_apart_from(b.cluster)
 }
 
 // An island is only found at the end of the third repeat or a later one, if it's large enough and
@@ -90,11 +92,17 @@ pub fn Run.is_about_to_forget(self, island: Island) -> Bool {
   @tray.history.is_empty() or (@is_between_repeats() and island.shore.area() < islands.area_to_last)
 }
 
+fn Run.remembered_islands(self) -> List<Island> {
+  claim are_distinct(result)
+
+  @islands.filter(island => not @is_about_to_forget(island))
+}
+
 // Makes the routine's next stir, unless the routine is empty.
 pub fn Run.advance(edit self) -> Turntable? {
   claim every island in @islands { island.id < old @found or @could_find(island) }
 
-  // No other island is dropped, or loses its fate.
+  // An island is only dropped if it's worn away or the paint is fresh, and it keeps its fate.
   claim every was in old @islands {
     (old self).is_about_to_forget(was)
       or any island in @islands { island.id == was.id and island.fate == was.fate }
@@ -102,7 +110,7 @@ pub fn Run.advance(edit self) -> Turntable? {
 
   next: Turntable = try @routine.get(@turn())
 
-  @islands = @islands.filter(island => not @is_about_to_forget(island))
+  @islands = @remembered_islands()
   if @tray.history.is_empty() { @found = 0 }
 
   prove every island in @islands {
@@ -112,7 +120,7 @@ pub fn Run.advance(edit self) -> Turntable? {
     stays_intact(island.cluster, @tray.rings, @tray.history, next.stir)
   }
 
-  @islands = @islands.map(island => island.carried(@tray.rings, next.stir))
+  @islands = all_carried(@islands, @tray.rings, next.stir)
   @tray.stir(next.stir)
   if @turn() == @routine.size { @finish_repeat() }
   next
@@ -129,12 +137,20 @@ pub fn Run.retreat(edit self) -> Turntable? {
     stays_intact_backward(island.cluster, @tray.rings, @tray.history, opposite.opposite())
   }
 
-  @islands = @islands.map(island => island.carried(@tray.rings, opposite))
+  @islands = all_carried(@islands, @tray.rings, opposite)
   if @turn() < 0 { _ = @repeat_ends.pop() }
 
   // An island that was worn away may be whole again now.
   @survey_after = max(@repeats() + 1, repeats_before_survey)
   Turntable { label: @routine[@turn()].label, stir: opposite }
+}
+
+// A stir never brings two cells to one place, so it can't make islands overlap.
+fn all_carried(all: [Island], rings: Rings, stir: Stir) -> List<Island> {
+  proved require are_distinct(all)
+  claim are_distinct(result)
+
+  all.map(island => island.carried(rings, stir))
 }
 
 fn Run.finish_repeat(edit self) {
@@ -153,20 +169,34 @@ fn Run.finish_repeat(edit self) {
     invariant every island in @islands { before.islands.has(island) or @could_find(island) }
     invariant every island in before.islands { @islands.has(island) }
 
-    @look_for_island(heart, hearts)
+    if @islands.size >= most_islands { break }
+    island = @look_for_island(heart, hearts) else continue
+    @found = island.id + 1
+    @islands.push(island)
   }
 }
 
-fn Run.look_for_island(edit self, heart: Place, all_hearts: [Place]) {
+fn Run.look_for_island(self, heart: Place, all_hearts: [Place]) -> Island? {
+  claim if result is some(island) {
+    island.id >= @found
+      and island.cluster.heart == heart
+      and island.shore.area() >= islands.area_to_be_found
+      and island.cluster.is_intact(@tray.rings, @tray.history)
+      and every other in @islands { are_apart(island, other) and are_apart(other, island) }
+  }
+
   taken = @islands.flat_map(other => other.cluster.members)
-  if @islands.size >= most_islands or taken.has(heart) { return }
+  if taken.has(heart) { return none }
 
   var cluster = Cluster.around(@tray, heart)
   cluster.cede(all_hearts, taken)
-  island = Island(@found, cluster)
-  if island.shore.area() < islands.area_to_be_found { return }
-  @islands.push(island)
-  @found += 1
+
+  // There are more names than islands, so one is always free.
+  var id = @found
+  while @islands.any(other => share_a_name(other.id, id)) { id += 1 }
+
+  island = Island(id, cluster)
+  if island.shore.area() < islands.area_to_be_found { none } else { island }
 }
 
 // Take any two cells inside one outline. At the pour, and after each stir since, they were no more

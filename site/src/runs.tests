@@ -132,3 +132,13 @@ test "an island at the rim has no outline beyond the tray" {
   expect inside.all(place => grid.distance(place, grid.middle) <= 446.0)
   expect (inside.size - shore.area()).abs() < 100
 }
+
+test "when the names come round again, one that's still in use is passed over" {
+  var run = archipelago()
+  repeat_until(edit run, 4)
+  run.found = 20
+  run.extend(Turntable { label: :d, stir: breaker.plan(run, run.islands[3]).stir })
+  repeat_until(edit run, 7)
+  expect run.islands.any(island => island.id >= 20)
+  expect Set.of(run.islands.map(island => island.name())).size == run.islands.size
+}

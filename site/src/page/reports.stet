@@ -30,7 +30,9 @@ pub fn Report.of(world: World) -> Report {
     is_fresh: world.run.tray.history.is_empty(),
     twisting: world.motion?.turntable.label,
     chosen: islands.first_where(sighting => sighting.id == world.chosen?.island),
-    at_risk: islands.filter(sighting => is_at_risk(world, sighting.id)).map(sighting => sighting.name),
+    at_risk: islands
+      .filter(sighting => is_at_risk(world, sighting.id))
+      .map(sighting => sighting.name),
     islands,
     captions: world.shelf.ornaments.map(ornament => caption_of(ornament.cast)),
   }

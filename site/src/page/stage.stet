@@ -88,7 +88,9 @@ view IslandCard(sighting: Sighting) {
 
 view BreakWarning(name: Str, at_risk: [Text]) {
   <div class="break-warning">
-    <p role="alert">"If you break {name}, {at_risk.join(" and ")} won't last either. Your ornaments would stay."</p>
+    <p role="alert">
+      "If you break {name}, {at_risk.join(" and ")} won't last either. Your ornaments would stay."
+    </p>
     <div class="row">
       <button class="small" on.click={session.send(:release_island)}>"Leave it"</button>
       <button class="small" on.click={session.send(:break_anyway)}>"Break anyway"</button>
