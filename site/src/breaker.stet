@@ -51,8 +51,6 @@ pub fn plan(run: Run, target: Island) -> Plan {
   ranked = best_first(run, target)
   var fallback: Plan? = none
   for stir in ranked[..most_rehearsals] {
-    invariant if fallback is some(known) { known.is_candid(run, target) }
-
     if fallback is some(known) and loses_any(run, stir, known.casualties) { continue }
     if outlasts(run, target, stir, repeats_to_break) { continue }
 

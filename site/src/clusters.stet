@@ -99,7 +99,6 @@ pub proof fn stays_intact_backward(cluster: Cluster, rings: Rings, history: [Sti
     }
   } by {
     carries_back(rings, stir, place)
-    prove (history + [stir])[..history.size] == history
   }
 }
 

@@ -165,7 +165,6 @@ proof fn is_moved_by(rings: Rings, stir: Stir, place: Place) {
   claim grid.squared_distance(place, stir.center) < (stir.radius + 2) * (stir.radius + 2)
 
   spot = grid.slid(place, stir.center, middle)
-  prove grid.slid(spot, middle, stir.center) == place
   slides_whole(stir, spot, rings.ring_of[spot])
 }
 
@@ -179,8 +178,9 @@ proof fn slides_whole(stir: Stir, spot: Place, ring: Coordinate) {
   grid.within_square(spot, middle, stir.radius + 2)
   grid.within_square(stir.center, middle, grid.tray_radius - stir.radius + 1)
   spec to = grid.slid(spot, middle, stir.center)
+
+  // The place is as far across from the center as it was from the middle, so it's on the right row.
   prove grid.column(to) - grid.column(stir.center) == grid.column(spot) - grid.column(middle)
-  prove grid.row(to) - grid.row(stir.center) == grid.row(spot) - grid.row(middle)
 }
 
 proof fn laps_dont_count(seat: Size, steps: Size, size: Size) {

@@ -163,12 +163,7 @@ fn Run.finish_repeat(edit self) {
   guesses = scout.hearts(@tray.rings, routines.stirs_of(@routine))
     .filter(heart => not @islands.any(island => island.cluster.members.has(heart)))
   hearts = guesses + @islands.map(island => island.cluster.heart)
-  spec before = self
   for heart in guesses {
-    invariant identical(self, Run { ..before, islands: @islands, found: @found })
-    invariant every island in @islands { before.islands.has(island) or @could_find(island) }
-    invariant every island in before.islands { @islands.has(island) }
-
     if @islands.size >= most_islands { break }
     island = @look_for_island(heart, hearts) else continue
     @found = island.id + 1

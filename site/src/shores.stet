@@ -58,6 +58,7 @@ pub fn Shore.of(cluster: Cluster) -> Shore {
   widest = widest_shore(cluster).squared_radii
   var shore = Shore { center: cluster.heart, squared_radii: [0; sector_count] }
   for sector, radius in smoothed(widest.map(squared => F64(squared).sqrt())) {
+    // No radius gets past a stranger in its own sector or those beside it, so no blend of two can.
     invariant every k in 0..sector_count {
       shore.squared_radii[k] <= min(widest[k], min(widest[previous(k)], widest[next(k)]))
     }
