@@ -5,7 +5,7 @@ is drawn out into finer and finer threads, but some of it travels around whole. 
 outlined and named. It's written in Stet, and needs a browser that has WebGPU.
 
     stet run     # serves it at http://127.0.0.1:8080
-    stet test    # runs the tests, which takes a couple of minutes
+    stet test    # runs the tests, which takes a few minutes
     stet prove   # proves the claims
 
 - **Watch.** Left alone, it stirs for a minute or so, unstirs back to the paint as it was poured, and
@@ -15,8 +15,8 @@ outlined and named. It's written in Stet, and needs a browser that has WebGPU.
   sizes, twists and order, or have one invented. Adding a turntable carries on with the paint as it
   is. Any other change starts again from the pour, one repeat in.
 - **Touch an island,** or find it in the list. *Break* adds one more stir that's aimed at it. *Keep*
-  gilds it, sets a cast of it beside the tray, and has later breaks try to spare it. There are eight
-  stands, and a ninth ornament replaces the oldest.
+  gilds it, sets a cast of it beside the tray, and has later breaks try to spare it. If one can't,
+  it holds still and asks first. There are eight stands, and a ninth ornament replaces the oldest.
 - **Drip ink** by touching the other paint. Unstir, and your drop is drawn into threads while
   everything else comes back together.
 
@@ -24,36 +24,74 @@ Nothing is kept after a reload, but you can save a picture. Press `?` for the ke
 
 ## The rules
 
-The tray is cut from a grid of 896 by 896 cells. These are proved, for any turntables and any number
-of stirs. As usual, a proof says nothing of a call that panics.
+The tray is cut from a grid of 896 by 896 cells. Each rule in bold is proved, for any turntables and
+any number of stirs, and what follows it says where the proof stops. As usual, a proof says nothing
+of a call that panics.
 
-- **A stir shifts whole rings of cells by whole steps** (`shifts_whole_rings` in rings.stet).
+### Stirs
+
+- **A stir shifts whole rings of cells by whole steps** (`shifts_whole_rings` in rings.stet). That
+  the rings are round and in order, so that a stir looks like a twist, is only tested.
 - **Every stir is an exact rearrangement.** Each cell is always at just one place in the grid
   (`holds_each_cell_once` in tray.stet).
 - **The opposite stir restores every cell** (`opposite_restores`). Where each cell is depends only on
   the stirs that haven't been taken back, so unstirring them all brings every cell home.
+- **Dragging or resizing a turntable leaves it wholly under the tray** (placing.stet). For any other
+  code that makes a `Stir`, its type checks that at run time.
+- **A stir never wraps around the grid's edge,** and only moves cells that are less than two cells
+  past its turntable's rim (`stays_on_its_turntable`). The proof needs tight rings, and a test checks
+  every cell of the one layout for that. That nothing at all moves past the rim is only tested, at
+  every size.
+
+### Islands
+
 - **Only cells that have stayed close together are inside an island's outline.** Each was within 99
   cells of the island's heart at the pour, and after every stir since, and not just at the end of
   each repeat. So no two were ever more than 198 cells apart (`outlined_cells_stayed_together` in
   runs.stet). That includes any stirs from before a turntable was added.
+- **No cell is inside two outlines** (`outlines_never_overlap`), **and an outline stops at the tray's
+  rim.**
+- **There are twelve islands at most, and no two have one name.**
+- **An island is only found at the end of the third repeat or a later one, with an area of 1,500
+  cells or more, and not in paint that's hardly stirred** (`could_find`). The turntables that have its
+  heart within three quarters of their radius have to twist by more than 30° in all. That goes by
+  where the heart is when it's found, so the rest of an island may be still paint. The area is worked
+  out from the outline, and tests compare it with a count of the cells.
+- **Stirring on only drops an island if it has worn below 600 cells at the end of a repeat,** or if
+  the paint has been unstirred all the way. Until then, stirring doesn't change whether it's kept.
 
-These are only tested:
+The proofs about outlines cover `Shore.may_show`, which is a bound on the curve that's drawn at rest.
+That the curve stays within it is only tested, by running the shader's formula on the CPU: on
+generated shores, and after each stir of Breaks, added turntables, unstirs and random play. During
+a stir the old curve blends into the new, so cells that are just straying are inside until it ends.
 
-- That the rings are round and in order, so that a stir looks like a twist and leaves the paint
-  beyond its turntable alone, and that turntables stay under the tray.
-- That islands are found at all. The last rule would hold if nothing were outlined. A scout guesses
-  where hearts are, and may miss some. It first looks after three repeats, ignores paint that's
-  hardly stirred, and outlines twelve at most. The tests have it find islands in all seven routines,
-  and in some invented ones.
-- That *Break* destroys its island, which is tried on one island of each routine, and that it
-  spares kept ones, which is tried on one routine. It picks the best of 60 stirs, so it can fail, and
-  it often takes other islands along. A kept island can still wear away, though its cast doesn't.
-- Everything that's seen. A twist is shown as a smooth turn between two exact arrangements, and an
-  outline as a smooth curve. Tests check that the curve has only the island's cells inside when it's
-  at rest, and look in the picture for paint, ink, outlines, turntables and ornaments.
+That islands are found at all is only tested, since these rules would hold if nothing were outlined.
+A scout guesses where hearts are, and may miss some. The tests have it find islands in all seven
+routines, and in some invented ones.
+
+### Keeping and breaking
+
+- **Keep casts a true copy of an island,** with its outline and the paint of every cell inside that
+  (`World.keep`). If a stir is under way, it's the island as that stir will leave it.
+- **An ornament stays as it was cast, and on its stand, until eight more have been kept,** whatever
+  else is done to the world (the claim on `World`).
+- **Break asks first unless every other kept island comes through a rehearsal of ten repeats**
+  (`World.doom`). The rehearsal is run on every Break, and follows each of those islands' cells. That
+  it foretells what the tray will do is only tested, in all seven routines. So is the page's question.
+
+That *Break* destroys its island within five repeats is only tested, in all seven routines. It ranks
+60 stirs and rehearses up to eight, so it can fail, or ask when a stir that it didn't rehearse would
+have done. It often takes along islands that aren't kept. A rehearsal takes about a tenth of a second
+for each kept island, so with many of them the picture may stop for a second or two.
 
 Cells move by whole steps, so each stir frays an edge by about half a cell. Given enough repeats,
-that wears any island down.
+that wears any island down, even a kept one, though not its cast.
+
+### The picture
+
+Everything that's seen is only tested. A twist is shown as a smooth turn between two exact
+arrangements. Tests look in the picture for paint, ink, outlines, turntables and the colors of two
+ornaments, and follow every cell of eight ornaments to the texel that's drawn for it.
 
 ## The code
 
@@ -63,7 +101,8 @@ It's all in site/src, with each file's tests beside it.
 |-|-|
 | grid, stirs, rings, ring_layout, tray | Move the cells |
 | clusters, shores, islands, runs | Decide what's an island, as a routine repeats |
-| forecasts, scout, breaker, inventions | Make guesses, on which no rule rests |
+| forecasts, scout, inventions | Make guesses, which are checked before any rule rests on them |
+| breaker | Guess at a stir that breaks an island, and rehearse it |
 | world, routines, placing, gallery, pours, palettes, drips, shelf | Add time, paint and what a person can do |
 | twists, framing, picture/ | Draw it |
 | app, page/ | Lay out the controls, and pass on the pointer and keys |
