@@ -318,7 +318,7 @@ test "a routine that hardly stirs the paint gets no islands, and the page says w
   press(tab, "Remove C")
   tab.type("Twist of A", "30")
   pause_after(tab, 4)
-  advice = "These twists hardly stir the paint. Islands need more than 30° in a repeat."
+  advice = "These twists hardly stir the paint. Islands need more than 30° in one place."
   expect tab.is_visible("No islands") and tab.is_visible(advice)
 
   tab.type("Twist of A", "35")

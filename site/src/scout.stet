@@ -33,10 +33,19 @@ pub fn hearts(rings: Rings, routine: [Stir]) -> List<Place> {
   guesses.sorted_by(guess => -guess.samples.size).map(guess => guess.heart)
 }
 
-// Places across the tray whose neighbors will stay near them, with the calmest first.
-fn calm_probes(rings: Rings, routine: [Stir], stirs: [Stir]) -> List<Place> {
+// Whether a routine has stirs, but they leave no paint well enough stirred to look for islands in.
+pub fn is_too_gentle(routine: [Stir]) -> Bool {
+  not routine.is_empty() and probes(routine).is_empty()
+}
+
+fn probes(routine: [Stir]) -> List<Place> {
   grid.lattice(grid.middle, grid.tray_radius, probe_spacing)
     .filter(probe => is_well_stirred(routine, probe))
+}
+
+// Places across the tray whose neighbors will stay near them, with the calmest first.
+fn calm_probes(rings: Rings, routine: [Stir], stirs: [Stir]) -> List<Place> {
+  probes(routine)
     .filter_map(probe => (try spread_around(rings, stirs, probe), probe))
     .sorted_by(((spread, _)) => spread)
     .map(((_, probe)) => probe)

@@ -23,7 +23,7 @@ pub view IslandList() {
       if not @sightings.is_empty() {
         "Each has stayed together ever since the pour. Keep it, or break it with one more stir."
       } else if studio.is_too_gentle {
-        "These twists hardly stir the paint. Islands need more than {stirs.gentle_degrees}° in a repeat."
+        "These twists hardly stir the paint. Islands need more than {stirs.gentle_degrees}° in one place."
       } else if session.report.repeats < runs.repeats_before_survey {
         "Paint that stays together for {runs.repeats_before_survey} repeats will be outlined."
       } else {

@@ -5,6 +5,7 @@ import ../gallery
 import ../palettes { Palette }
 import ../pours { Pattern, Pour }
 import ../routines { Label, Routine }
+import ../scout
 import ../stirs { Stir }
 import ../world { Pace }
 
@@ -67,9 +68,7 @@ var settled: Routine = gallery.pieces[0].routine
 
 pub live is_full = @routine.size >= routines.most_turntables
 
-pub live is_too_gentle = not @routine.is_empty()
-  and @routine.sum(turntable => turntable.stir.degrees) <= stirs.gentle_degrees
-
+pub live is_too_gentle = scout.is_too_gentle(routines.stirs_of(@routine))
 pub live can_undo = @history.can_undo()
 pub live can_redo = @history.can_redo()
 
