@@ -50,13 +50,14 @@ of a call that panics.
   each repeat. So no two were ever more than 198 cells apart (`outlined_cells_stayed_together` in
   runs.stet). That includes any stirs from before a turntable was added.
 - **No cell is inside two outlines** (`outlines_never_overlap`), **and an outline stops at the tray's
-  rim.**
+  rim.** The second proof leaves out the one cell at the island's heart.
 - **There are twelve islands at most, and no two have one name.**
 - **An island is only found at the end of the third repeat or a later one, with an area of 1,500
   cells or more, and not in paint that's hardly stirred** (`could_find`). The turntables that have its
   heart within three quarters of their radius have to twist by more than 30° in all. That goes by
-  where the heart is when it's found, so the rest of an island may be still paint. The area is worked
-  out from the outline, and tests compare it with a count of the cells.
+  where the heart is when it's found, so the rest of an island may be still paint. The proof takes the
+  code's own measures of that twist and of the area. Tests try the first at its limits, and compare
+  the second with a count of the cells.
 - **Stirring on only drops an island if it has worn below 600 cells at the end of a repeat,** or if
   the paint has been unstirred all the way. Until then, stirring doesn't change whether it's kept.
 

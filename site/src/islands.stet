@@ -41,9 +41,11 @@ pub fn Island.new(id: Size, take cluster: Cluster) -> Island {
   Island { id, shore: Shore.of(cluster), cluster }
 }
 
-pub fn Island.name(self) -> Str { names[@id % names.size] }
+pub fn Island.name(self) -> Str { name_for(@id) }
 
-pub fn share_a_name(id: Size, other_id: Size) -> Bool { id % names.size == other_id % names.size }
+pub fn share_a_name(id: Size, other_id: Size) -> Bool { name_for(id) == name_for(other_id) }
+
+fn name_for(id: Size) -> Str { names[id % names.size] }
 
 pub fn Island.carried(self, rings: Rings, stir: Stir) -> Island {
   claim result.id == @id and result.fate == @fate and result.last_shore == @shore

@@ -39,7 +39,7 @@ spec fn are_distinct(all: [Island]) -> Bool {
 }
 
 spec fn are_apart(a: Island, b: Island) -> Bool {
-  not share_a_name(a.id, b.id) and a.cluster.is_apart_from(b.cluster)
+  a.id != b.id and a.name() != b.name() and a.cluster.is_apart_from(b.cluster)
 }
 
 // An island is only found at the end of the third repeat or a later one, if it's large enough and
@@ -89,6 +89,10 @@ pub fn Run.extend(edit self, turntable: Turntable) {
 // Paint that has been unstirred all the way is as good as fresh. An island that was worn away in
 // the last repeat has been seen to go.
 pub fn Run.is_about_to_forget(self, island: Island) -> Bool {
+  claim if result and not @tray.history.is_empty() {
+    island.shore.area() < 600 and @repeat_ends.last() == @tray.history.size
+  }
+
   @tray.history.is_empty() or (@is_between_repeats() and island.shore.area() < islands.area_to_last)
 }
 
