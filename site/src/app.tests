@@ -221,6 +221,18 @@ test "an island that's touched holds the stirring still, and can be broken up" {
   expect becomes_true(10s, () => not tab.is_visible("Holm"))
 }
 
+test "an island that's tapped with a finger can be kept" {
+  set_time_limit(10m)
+  tab = open_plain(has_touch_screen: true)
+  pause_after(tab, 3)
+  pages.tap(tab, world_after(10).run.islands[1].shore.center, 250ms)
+  expect tab.texts(css("#island-card strong")) == ["Holm"]
+
+  tab.tap(css("#island-card [aria-label='Keep Holm']"))
+  wait(250ms)
+  expect tab.is_visible(role(:img, "Holm, kept after 3 repeats"))
+}
+
 test "a kept island is gilded, and its cast outlasts both the paint and the GPU" {
   set_time_limit(10m)
   tab = open_with_gpu()

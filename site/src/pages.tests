@@ -23,8 +23,9 @@ pub fn open_with_gpu() -> BrowserTab {
 }
 
 // Opens the page with no GPU, for its controls alone.
-pub fn open_plain() -> BrowserTab {
+pub fn open_plain(has_touch_screen: Bool = false) -> BrowserTab {
   tab = open_blank_tab()
+  if has_touch_screen { tab.add_touch_screen() }
   tab.resize(1276, 660)
   tab.set_frame_rate(4)
   tab.visit("/")
@@ -89,6 +90,16 @@ pub fn touch(tab: BrowserTab, place: Place) {
   tab.pointer_down()
   wait(250ms)
   tab.pointer_up()
+  wait(250ms)
+}
+
+// The same with a finger, which is held for so long.
+pub fn tap(tab: BrowserTab, place: Place, held: Duration) {
+  (x, y) =
+    pixel_at(tab, F64(grid.column(place) - grid.side / 2), F64(grid.row(place) - grid.side / 2))
+  tab.finger_down(css(".touchable"), x, y)
+  wait(held)
+  tab.finger_up()
   wait(250ms)
 }
 
