@@ -225,12 +225,43 @@ test "an island that's tapped with a finger can be kept" {
   set_time_limit(10m)
   tab = open_plain(has_touch_screen: true)
   pause_after(tab, 3)
-  pages.tap(tab, world_after(10).run.islands[1].shore.center, 250ms)
+  pages.touch(tab, world_after(10).run.islands[1].shore.center, by_finger: true)
   expect tab.texts(css("#island-card strong")) == ["Holm"]
 
   tab.tap(css("#island-card [aria-label='Keep Holm']"))
   wait(250ms)
   expect tab.is_visible(role(:img, "Holm, kept after 3 repeats"))
+}
+
+// What the page says after each kind of stroke on the tray.
+fn after_each_stroke(holm: (F64, F64), by_finger: Bool) -> List<Text> {
+  tab = open_plain(has_touch_screen: by_finger)
+  pause_after(tab, 3)
+  sea = (-390.0, 0.0)
+  var seen = List<Text>()
+  for (from, to) in [
+    (holm, holm),                      // Chooses an island.
+    (sea, sea),                        // Lets it go.
+    (sea, holm),                       // Drips ink across it.
+    ((0.0, -250.0), (150.0, -120.0)),  // Moves B.
+    ((89.0, 60.0), (150.0, -20.0)),    // Resizes it.
+  ] {
+    pages.stroke(tab, from, to, by_finger)
+    seen.push("{tally(tab)}, {tab.texts(css("#island-card strong, .sliders .number")).join(" ")}")
+  }
+
+  tab.click("Add a turntable")
+  pages.stroke(tab, (-210.0, 0.0), (-210.0, 150.0), by_finger)
+  seen.push(tab.texts(css(".sliders .number")).join(" "))
+  tab.close()
+  seen
+}
+
+test "a finger does on the tray whatever a mouse does" {
+  set_time_limit(10m)
+  holm = pages.offset_of(world_after(10).run.islands[1].shore.center)
+  by_mouse = after_each_stroke(holm, false)
+  expect Set.of(by_mouse).size == 5 and after_each_stroke(holm, true) == by_mouse
 }
 
 test "a kept island is gilded, and its cast outlasts both the paint and the GPU" {

@@ -84,23 +84,32 @@ pub fn point_to(tab: BrowserTab, right: F64, down: F64) {
 }
 
 // The world hears of the press before the pointer is lifted, as it would of a person's.
-pub fn touch(tab: BrowserTab, place: Place) {
-  at = (F64(grid.column(place) - grid.side / 2), F64(grid.row(place) - grid.side / 2))
-  point_to(tab, at.0, at.1)
-  tab.pointer_down()
-  wait(250ms)
-  tab.pointer_up()
+pub fn touch(tab: BrowserTab, place: Place, by_finger: Bool = false) {
+  stroke(tab, offset_of(place), offset_of(place), by_finger)
+}
+
+// Presses at one point and lifts at another, a frame later. They're given as for `pixel_at`.
+pub fn stroke(tab: BrowserTab, from: (F64, F64), to: (F64, F64), by_finger: Bool) {
+  (start, end) = (pixel_at(tab, from.0, from.1), pixel_at(tab, to.0, to.1))
+  if by_finger {
+    tab.finger_down(css(".stage"), start.0, start.1)
+    wait(250ms)
+    if to != from { tab.finger_move(css(".stage"), end.0, end.1) }
+    tab.finger_up()
+  } else {
+    tab.point_at(css(".stage"), start.0, start.1)
+    tab.pointer_down()
+    wait(250ms)
+    if to != from { tab.point_at(css(".stage"), end.0, end.1) }
+    tab.pointer_up()
+  }
+
   wait(250ms)
 }
 
-// The same with a finger, which is held for so long.
-pub fn tap(tab: BrowserTab, place: Place, held: Duration) {
-  (x, y) =
-    pixel_at(tab, F64(grid.column(place) - grid.side / 2), F64(grid.row(place) - grid.side / 2))
-  tab.finger_down(css(".touchable"), x, y)
-  wait(held)
-  tab.finger_up()
-  wait(250ms)
+// A place as `pixel_at` takes it.
+pub fn offset_of(place: Place) -> (F64, F64) {
+  (F64(grid.column(place) - grid.side / 2), F64(grid.row(place) - grid.side / 2))
 }
 
 // Drags between two points that are given as for `pixel_at`.
