@@ -12,6 +12,8 @@ import ./reports { Sighting }
 import ./session
 import ./studio
 
+// A browser follows a tap with a click on whatever is under the finger by then, which would dismiss
+// the card that the tap has just opened. Preventing `touchend` stops that click.
 pub view Stage() {
   <div class="stage">
     <div
@@ -21,6 +23,7 @@ pub view Stage() {
       on.pointermove={hand.drag(event)}
       on.pointerup={hand.lift(event)}
       on.pointercancel={hand.cancel(event)}
+      on.touchend={event.prevent_default()}
     >
       <canvas
         role="img"
