@@ -149,6 +149,32 @@ test "a warning can't be insisted on once the world has moved on" {
   expect world.insist() is none
 }
 
+test "a Break still asks about a kept island once the paint has ebbed and been stirred again" {
+  var world = spoons_with_holm_kept()
+  while not world.step(2.0) {}
+  while world.run.repeats() < 4 { world.step(2.0) }
+  expect world.doom(0) is none and world.chosen?.warning?.casualties == [1]
+}
+
+test "on paint that's been unstirred all the way, a Break spares a kept island without asking" {
+  var world = World(gallery.pieces[2].routine, gallery.pieces[2].pour)
+  while world.run.islands.is_empty() { world.step(2.0) }
+  world.keep(1)
+  world.set_flow(:unstirring)
+  while world.flow != :paused { world.step(2.0) }
+
+  stir = world.doom(0)
+  expect stir is not none
+  world.compose(
+    routines.with_stir(world.run.routine, stir else panic("no stir")) else panic("full")
+  )
+  while world.run.tray.history.is_empty() { world.step(2.0) }
+  expect world.run.island(0)?.fate == :doomed
+
+  while world.run.repeats() < 6 { world.step(2.0) }
+  expect world.run.island(0) is none and world.run.island(1)?.fate == :kept
+}
+
 fn do_anything(edit world: World, edit rng: random.Rng) {
   at = shading.vec2(F32(rng.below(1100) - 100), F32(rng.below(1100) - 100))
   island = rng.below(4)
