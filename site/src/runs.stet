@@ -89,8 +89,8 @@ pub fn Run.extend(edit self, turntable: Turntable) {
 // Paint that has been unstirred all the way is as good as fresh. An island that was worn away in
 // the last repeat has been seen to go.
 pub fn Run.is_about_to_forget(self, island: Island) -> Bool {
-  claim if result and not @tray.history.is_empty() {
-    island.shore.area() < 600 and @repeat_ends.last() == @tray.history.size
+  claim if result and not (@tray.history.is_empty() and island.fate == :wild) {
+    island.shore.area() < 600 and (@repeat_ends.last() else 0) == @tray.history.size
   }
 
   @tray.history.is_empty() or (@is_between_repeats() and island.shore.area() < islands.area_to_last)
@@ -132,6 +132,10 @@ pub fn Run.advance(edit self) -> Turntable? {
 
 // Takes back the latest stir, unless the paint is fresh. The result has the opposite stir.
 pub fn Run.retreat(edit self) -> Turntable? {
+  claim every was in old @islands {
+    any island in @islands { island.id == was.id and island.fate == was.fate }
+  }
+
   spec history = @tray.history
   opposite = try @tray.unstir()
   prove history == @tray.history + [opposite.opposite()]

@@ -142,3 +142,20 @@ test "when the names come round again, one that's still in use is passed over" {
   expect run.islands.any(island => island.id >= 20)
   expect Set.of(run.islands.map(island => island.name())).size == run.islands.size
 }
+
+fn names_and_fates(run: Run) -> List<Text> {
+  run.islands.map(island => "{island.name()} {island.fate.name}").sorted()
+}
+
+test "unstirring to the pour and stirring again brings back the same islands, kept as before" {
+  set_time_limit(3m)
+  var run = Run(ring_layout.even_rings(), each(gallery.pieces).routine)
+  repeat_until(edit run, 3)
+  for id in 1..run.islands.size by 2 { run.set_fate(id, :kept) }
+  before = names_and_fates(run)
+
+  repeat_until(edit run, 6)
+  while run.retreat() is not none {}
+  repeat_until(edit run, 3)
+  expect names_and_fates(run) == before
+}
