@@ -83,7 +83,7 @@ fn rehearse(run: Run, target: Island, stir: Stir) -> Plan {
 // Whether an island would come through so many repeats with one more stir in the routine, counting
 // any repeat that's under way. It follows every cell, just as the run would.
 pub fn outlasts(run: Run, island: Island, added: Stir, repeats: Size) -> Bool {
-  if run.is_about_to_forget(island) { return false }
+  if run.has_worn_away(island) { return false }
 
   var cluster = island.cluster
   for repeat in 0..repeats {

@@ -15,7 +15,7 @@ const most_islands = 12
 
 // `repeat_ends` has the size of the tray's history at the end of each repeat. The repeats needn't
 // be equally long, since a stir can be added to the routine along the way. Islands are next looked
-// for once `survey_after` repeats are over, and `found` is past every id that they've been given.
+// for once `survey_after` repeats are over, and the next gets the first free id from `found` on.
 pub type Run {
   pub readonly tray: Tray,
   pub readonly routine: Routine,
@@ -27,7 +27,6 @@ pub type Run {
   // Every cell of an island has been close to its heart from the pour until now.
   claim every island in @islands { island.cluster.is_intact(@tray.rings, @tray.history) }
   // An id or a name means just one island, and no cell belongs to two.
-  claim every island in @islands { island.id < @found }
   claim are_distinct(@islands)
   claim @islands.size <= 12
   claim @survey_after >= repeats_before_survey
@@ -86,14 +85,19 @@ pub fn Run.extend(edit self, turntable: Turntable) {
   @survey_after = @repeats() + repeats_before_survey
 }
 
-// Paint that has been unstirred all the way is as good as fresh. An island that was worn away in
-// the last repeat has been seen to go.
-pub fn Run.is_about_to_forget(self, island: Island) -> Bool {
+// An island that was worn away in the last repeat has been seen to go.
+pub fn Run.has_worn_away(self, island: Island) -> Bool {
+  @is_between_repeats() and island.shore.area() < islands.area_to_last
+}
+
+// Paint that has been unstirred all the way is as good as fresh, so its islands are found anew,
+// apart from those that the person has kept or doomed.
+fn Run.is_about_to_forget(self, island: Island) -> Bool {
   claim if result and not (@tray.history.is_empty() and island.fate == :wild) {
     island.shore.area() < 600 and (@repeat_ends.last() else 0) == @tray.history.size
   }
 
-  @tray.history.is_empty() or (@is_between_repeats() and island.shore.area() < islands.area_to_last)
+  @has_worn_away(island) or (@tray.history.is_empty() and island.fate == :wild)
 }
 
 fn Run.remembered_islands(self) -> List<Island> {
@@ -104,9 +108,11 @@ fn Run.remembered_islands(self) -> List<Island> {
 
 // Makes the routine's next stir, unless the routine is empty.
 pub fn Run.advance(edit self) -> Turntable? {
-  claim every island in @islands { island.id < old @found or @could_find(island) }
+  claim every island in @islands {
+    @could_find(island) or any was in old @islands { was.id == island.id }
+  }
 
-  // An island is only dropped if it's worn away or the paint is fresh, and it keeps its fate.
+  // An island is only dropped if it's worn away, or wild on fresh paint, and it keeps its fate.
   claim every was in old @islands {
     (old self).is_about_to_forget(was)
       or any island in @islands { island.id == was.id and island.fate == was.fate }
@@ -115,7 +121,9 @@ pub fn Run.advance(edit self) -> Turntable? {
   next: Turntable = try @routine.get(@turn())
 
   @islands = @remembered_islands()
-  if @tray.history.is_empty() { @found = 0 }
+
+  // The same islands get the same names again, but a doomed one's mustn't pass straight to another.
+  if @tray.history.is_empty() and @islands.all(island => island.fate != :doomed) { @found = 0 }
 
   prove every island in @islands {
     island.cluster.carried(@tray.rings, next.stir)
@@ -181,8 +189,7 @@ fn Run.finish_repeat(edit self) {
 
 fn Run.look_for_island(self, heart: Place, all_hearts: [Place]) -> Island? {
   claim if result is some(island) {
-    island.id >= @found
-      and island.cluster.heart == heart
+    island.cluster.heart == heart
       and island.shore.area() >= islands.area_to_be_found
       and island.cluster.is_intact(@tray.rings, @tray.history)
       and every other in @islands { are_apart(island, other) and are_apart(other, island) }

@@ -143,8 +143,10 @@ test "when the names come round again, one that's still in use is passed over" {
   expect Set.of(run.islands.map(island => island.name())).size == run.islands.size
 }
 
-fn names_and_fates(run: Run) -> List<Text> {
-  run.islands.map(island => "{island.name()} {island.fate.name}").sorted()
+fn names_of(islands: [Island]) -> List<Text> { islands.map(island => Text(island.name())).sorted() }
+
+fn kept_names(run: Run) -> List<Text> {
+  names_of(run.islands.filter(island => island.fate == :kept))
 }
 
 test "unstirring to the pour and stirring again brings back the same islands, kept as before" {
@@ -152,10 +154,11 @@ test "unstirring to the pour and stirring again brings back the same islands, ke
   var run = Run(ring_layout.even_rings(), each(gallery.pieces).routine)
   repeat_until(edit run, 3)
   for id in 1..run.islands.size by 2 { run.set_fate(id, :kept) }
-  before = names_and_fates(run)
+  found = names_of(run.islands)
 
   repeat_until(edit run, 6)
+  kept = kept_names(run)
   while run.retreat() is not none {}
   repeat_until(edit run, 3)
-  expect names_and_fates(run) == before
+  expect names_of(run.islands) == found and kept_names(run) == kept and not kept.is_empty()
 }
