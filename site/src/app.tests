@@ -82,6 +82,29 @@ test "left alone, the page goes on to the gallery's next piece" {
   expect tab.attribute("Ember", "aria-pressed") == "true"
 }
 
+// Left alone, the first routine would begin to unstir one repeat after this.
+fn open_before_ebb() -> BrowserTab {
+  tab = open_plain()
+  tab.click("Brisk")
+  expect becomes_true(2m, () => tally(tab) == "13 repeats, Stirring")
+  tab
+}
+
+test "someone who has just kept an island hasn't left the page alone" {
+  set_time_limit(10m)
+  tab = open_before_ebb()
+  press(tab, "Keep Holm")
+  expect becomes_true(10s, () => tally(tab) == "15 repeats, Stirring")
+}
+
+test "turning off 'Unstir when left alone' stops an unstirring that has begun by itself" {
+  set_time_limit(10m)
+  tab = open_before_ebb()
+  expect becomes_true(10s, () => tally(tab) == "13 repeats, Unstirring")
+  press(tab, "Unstir when left alone")
+  expect becomes_true(10s, () => tally(tab) == "15 repeats, Stirring")
+}
+
 test "turntables are adjusted, reordered and removed, and each change can be undone" {
   set_time_limit(10m)
   tab = open_plain()
