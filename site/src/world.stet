@@ -61,7 +61,7 @@ pub type World {
   rest_seconds: F64 = seconds_on_fresh_paint,
 
   // How far the turntables have twisted since the person last did anything.
-  degrees_untouched: Size = 0,
+  pub readonly degrees_untouched: Size = 0,
   dropper: Dropper? = none,
   drops: Size = 0,
 
@@ -218,6 +218,8 @@ fn World.unseen_stir(self) -> Stir? {
 
 // Returns true if an ebb has just brought the paint back to how it was poured.
 pub fn World.step(edit self, seconds: F64) -> ignorable Bool {
+  claim if result or @flow == :ebbing { @loops }
+
   @shelf.step(seconds)
   @drip(seconds)
   if edit @motion is some(motion) {

@@ -104,6 +104,9 @@ fn update(edit world: World, seconds: F64) {
 }
 
 fn obey(edit world: World, request: Request) {
+  // Whatever the person asks for, the world hasn't been left alone.
+  claim world.degrees_untouched == 0
+
   match request {
     :flow(flow) => world.set_flow(flow)
     :touch(at) => world.touch(at)
