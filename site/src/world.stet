@@ -88,6 +88,9 @@ pub fn World.cells_before_motion(self) -> List<Place> {
 
 // ## What a person can do
 
+// Puts off the next ebb.
+pub fn World.notice_person(edit self) { @degrees_untouched = 0 }
+
 // A stir that's under way always finishes first.
 pub fn World.set_flow(edit self, flow: Flow) {
   (@flow, @chosen, @rest_seconds, @degrees_untouched) = (flow, none, 0.0, 0)
@@ -220,6 +223,7 @@ fn World.unseen_stir(self) -> Stir? {
 pub fn World.step(edit self, seconds: F64) -> ignorable Bool {
   claim if result or @flow == :ebbing { @loops }
 
+  if @flow == :ebbing and not @loops { @flow = :stirring }
   @shelf.step(seconds)
   @drip(seconds)
   if edit @motion is some(motion) {

@@ -118,6 +118,8 @@ fn obey(edit world: World, request: Request) {
     :invent => studio.start_with(inventions.invent(world.run.tray.rings, Random.below(1_000_000)))
     :release_island => world.release_island()
   }
+
+  world.notice_person()
 }
 
 // The world follows at once. If it met two new stirs together, it would start again from the pour.
