@@ -363,6 +363,21 @@ test "two Breaks in one frame both go into the paint as it is" {
   expect tab.count(css(".turntable")) == 5 and tally(tab) == "3 repeats, Stirring"
 }
 
+test "two turntables that are added in one frame both go into the paint as it is" {
+  set_time_limit(10m)
+  tab = open_plain()
+  for _ in 0..2 {
+    tab.click("Add a turntable")
+    tab.click("Put it anywhere")
+  }
+
+  for _ in 0..2 { tab.click("Undo") }
+  pause_after(tab, 3)
+  tab.double_click("Redo")
+  wait(250ms)
+  expect tab.count(css(".turntable")) == 5 and tally(tab) == "3 repeats, Stirring"
+}
+
 test "a routine can be invented, or begun from nothing" {
   set_time_limit(10m)
   tab = open_plain()
