@@ -106,6 +106,12 @@ pub fn World.pour_afresh(edit self, take routine: Routine, pour: Pour) {
 // skips to the end of the first repeat, so that the paint follows a turntable while it's being
 // dragged.
 pub fn World.compose(edit self, routine: Routine) {
+  claim if routine.starts_with(old @run.routine) {
+    @run.routine == routine
+      and @run.tray.history == old @run.tray.history
+      and @run.islands == old @run.islands
+  }
+
   if routine == @run.routine { return }
   if routine.last() is some(added) and routine[..routine.size - 1] == @run.routine {
     @run.extend(added)
