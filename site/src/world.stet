@@ -102,7 +102,7 @@ pub fn World.pour_afresh(edit self, take routine: Routine, pour: Pour) {
   @restart(routine)
 }
 
-// One more stir goes into the paint as it is. Any other change starts again from the pour, and
+// Added stirs go into the paint as it is. Any other change starts again from the pour, and
 // skips to the end of the first repeat, so that the paint follows a turntable while it's being
 // dragged.
 pub fn World.compose(edit self, routine: Routine) {
@@ -113,8 +113,8 @@ pub fn World.compose(edit self, routine: Routine) {
   }
 
   if routine == @run.routine { return }
-  if routine.last() is some(added) and routine[..routine.size - 1] == @run.routine {
-    @run.extend(added)
+  if routine.starts_with(@run.routine) {
+    for added in routine[@run.routine.size..] { @run.extend(added) }
     @set_flow(:stirring)
     return
   }

@@ -93,9 +93,7 @@ fn attention() -> Attention {
 
 fn update(edit world: World, seconds: F64) {
   for request in replace(edit @requests, []) { obey(edit world, request) }
-  (world.pace, world.loops) = (studio.pace, studio.loops)
-  if studio.pour != world.pour { world.pour_afresh(studio.routine, studio.pour) }
-  world.compose(studio.routine)
+  follow_studio(edit world)
   if world.step(seconds) { studio.continue_tour() }
 
   latest = Report.of(world)
@@ -103,10 +101,18 @@ fn update(edit world: World, seconds: F64) {
   if latest != @report { @report = latest }
 }
 
+fn follow_studio(edit world: World) {
+  (world.pace, world.loops) = (studio.pace, studio.loops)
+  if studio.pour != world.pour { world.pour_afresh(studio.routine, studio.pour) }
+  world.compose(studio.routine)
+}
+
 fn obey(edit world: World, request: Request) {
   // Whatever the person asks for, the world hasn't been left alone.
   claim world.degrees_untouched == 0
 
+  // A Break has to be rehearsed with the routine that it will join, which may have just changed.
+  if request is :break_up(_) | :break_anyway { follow_studio(edit world) }
   match request {
     :flow(flow) => world.set_flow(flow)
     :touch(at) => world.touch(at)
@@ -122,7 +128,7 @@ fn obey(edit world: World, request: Request) {
   world.notice_person()
 }
 
-// The world follows at once. If it met two new stirs together, it would start again from the pour.
+// Adding a stir sets the world stirring, and that mustn't undo a pause that's asked for after it.
 fn add_stir(edit world: World, stir: Stir) {
   studio.add(stir)
   world.compose(studio.routine)
