@@ -392,19 +392,38 @@ test "a routine can be invented, or begun from nothing" {
   expect becomes_true(20s, () => tab.is_visible("1 island"))
 }
 
-test "a routine that hardly stirs the paint gets no islands, and the page says why" {
-  set_time_limit(10m)
+// The first routine's large turntable, alone.
+fn open_with_one_turntable(degrees: Str) -> BrowserTab {
   tab = open_plain()
   press(tab, "Remove B")
   press(tab, "Remove C")
-  tab.type("Twist of A", "30")
+  tab.type("Twist of A", degrees)
   pause_after(tab, 4)
+  tab
+}
+
+test "a routine that hardly stirs the paint gets no islands, and the page says why" {
+  set_time_limit(10m)
+  tab = open_with_one_turntable("30")
   advice = "These twists hardly stir the paint. Islands need more than 30° in one place."
   expect tab.is_visible("No islands") and tab.is_visible(advice)
 
   tab.type("Twist of A", "35")
   tab.click("Stir")
   expect not tab.is_visible(advice) and becomes_true(20s, () => tab.is_visible("1 island"))
+}
+
+fn has_given_up(tab: BrowserTab) -> Bool {
+  tab.has_text(css(".watching .advice"), "Gentler twists")
+}
+
+test "the page doesn't give up on islands before it has looked at an added turntable's" {
+  set_time_limit(10m)
+  tab = open_with_one_turntable("30")
+  tab.click("Add a turntable")
+  press(tab, "Put it anywhere")
+  expect tab.is_visible("No islands") and not has_given_up(tab)
+  expect becomes_true(10s, () => tab.is_visible("2 islands"))
 }
 
 test "the keys pause, cancel and open the help" {
