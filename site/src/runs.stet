@@ -56,6 +56,11 @@ pub fn Run.new(take rings: Rings, take routine: Routine) -> Run {
 
 pub fn Run.repeats(self) -> Size { @repeat_ends.size }
 
+// The repeat after which islands will next be looked for, if the stirring just goes on.
+pub fn Run.next_survey(self) -> Size? {
+  if @repeats() < repeats_before_survey { repeats_before_survey } else { none }
+}
+
 // How many stirs of the current repeat have been made.
 fn Run.turn(self) -> Int { @tray.history.size - (@repeat_ends.last() else 0) }
 
@@ -109,7 +114,8 @@ fn Run.remembered_islands(self) -> List<Island> {
 // Makes the routine's next stir, unless the routine is empty.
 pub fn Run.advance(edit self) -> Turntable? {
   claim every island in @islands {
-    @could_find(island) or any was in old @islands { was.id == island.id }
+    (@could_find(island) and (old self).next_survey() == @repeats())
+      or any was in old @islands { was.id == island.id }
   }
 
   // An island is only dropped if it's worn away, or wild on fresh paint, and it keeps its fate.
@@ -170,7 +176,10 @@ fn all_carried(all: [Island], rings: Rings, stir: Stir) -> List<Island> {
 }
 
 fn Run.finish_repeat(edit self) {
-  claim every island in @islands { (old @islands).has(island) or @could_find(island) }
+  claim every island in @islands {
+    (old @islands).has(island) or (@could_find(island) and (old self).next_survey() == @repeats())
+  }
+
   claim every island in old @islands { @islands.has(island) }
 
   @repeat_ends.push(@tray.history.size)

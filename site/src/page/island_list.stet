@@ -24,7 +24,7 @@ pub view IslandList() {
         "Each has stayed together ever since the pour. Keep it, or break it with one more stir."
       } else if studio.is_too_gentle {
         "These twists hardly stir the paint. Islands need more than {stirs.gentle_degrees}° in one place."
-      } else if session.report.repeats < runs.repeats_before_survey {
+      } else if session.report.next_survey is not none {
         "Paint that stays together for {runs.repeats_before_survey} repeats will be outlined."
       } else {
         "None of the stirred paint has stayed together. Gentler twists leave more of it whole."

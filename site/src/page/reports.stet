@@ -2,6 +2,7 @@
 import shading { Vec2 }
 import ../islands { Fate, Island }
 import ../routines { Label }
+import ../runs
 import ../shelf { Cast }
 import ../twists
 import ../world { Flow, World }
@@ -14,6 +15,7 @@ pub data Sighting { key id: Size, name: Text, area: Int, fate: Fate, center: Vec
 pub data Report {
   flow: Flow = :stirring,
   repeats: Size = 0,
+  next_survey: Size? = runs.repeats_before_survey,
   is_fresh: Bool = true,
   twisting: Label? = none,
   islands: List<Sighting> = [],
@@ -27,6 +29,7 @@ pub fn Report.of(world: World) -> Report {
   Report {
     flow: world.flow,
     repeats: world.repeats,
+    next_survey: world.run.next_survey(),
     is_fresh: world.run.tray.history.is_empty(),
     twisting: world.motion?.turntable.label,
     chosen: islands.first_where(sighting => sighting.id == world.chosen?.island),
