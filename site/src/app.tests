@@ -420,10 +420,25 @@ fn has_given_up(tab: BrowserTab) -> Bool {
 test "the page doesn't give up on islands before it has looked at an added turntable's" {
   set_time_limit(10m)
   tab = open_with_one_turntable("30")
+  expect tally(tab) == "5 repeats, Paused"
+
   tab.click("Add a turntable")
   press(tab, "Put it anywhere")
   expect tab.is_visible("No islands") and not has_given_up(tab)
+  expect tab.is_visible("Islands will be looked for at the end of repeat 8.")
   expect becomes_true(10s, () => tab.is_visible("2 islands"))
+}
+
+test "a routine that leaves no islands is given up on, once they've been looked for" {
+  set_time_limit(10m)
+  tab = open_plain()
+  tab.type("Gallery", "Two spoons")
+  for letter in ["A", "B"] { tab.type("Twist of {letter}", "360") }
+  press(tab, "Reverse B")
+  expect tab.is_visible("Islands will be looked for at the end of repeat 3.")
+
+  pause_after(tab, 3)
+  expect tab.is_visible("No islands") and has_given_up(tab)
 }
 
 test "the keys pause, cancel and open the help" {

@@ -58,7 +58,7 @@ pub fn Run.repeats(self) -> Size { @repeat_ends.size }
 
 // The repeat after which islands will next be looked for, if the stirring just goes on.
 pub fn Run.next_survey(self) -> Size? {
-  if @repeats() < repeats_before_survey { repeats_before_survey } else { none }
+  if @repeats() < @survey_after { @survey_after } else { none }
 }
 
 // How many stirs of the current repeat have been made.

@@ -1,6 +1,5 @@
 // The islands that are outlined now, and what can be done with each.
 import icons { Icon }
-import ../runs
 import ../stirs
 import ./reports { Sighting }
 import ./session
@@ -24,10 +23,10 @@ pub view IslandList() {
         "Each has stayed together ever since the pour. Keep it, or break it with one more stir."
       } else if studio.is_too_gentle {
         "These twists hardly stir the paint. Islands need more than {stirs.gentle_degrees}° in one place."
-      } else if session.report.next_survey is not none {
-        "Paint that stays together for {runs.repeats_before_survey} repeats will be outlined."
+      } else if session.report.next_survey is some(repeat) {
+        "Islands will be looked for at the end of repeat {repeat}."
       } else {
-        "None of the stirred paint has stayed together. Gentler twists leave more of it whole."
+        "No lasting island was found. Gentler twists leave more of the paint whole."
       }
     </p>
     <ul class="islands">
