@@ -457,6 +457,16 @@ test "the keys pause, cancel and open the help" {
   expect tab.has_text(role(:dialog), "Pour afresh")
 }
 
+test "holding the key that invents a routine invents just one" {
+  set_time_limit(10m)
+  tab = open_plain()
+  tab.key_down("i")
+  for _ in 0..3 { tab.key_repeat("i") }
+  tab.key_up("i")
+  press(tab, "Undo")
+  expect tab.value("Gallery") == "0"
+}
+
 test "a picture of the tray can be saved" {
   set_time_limit(10m)
   tab = open_with_gpu()
