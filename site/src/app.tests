@@ -467,6 +467,31 @@ test "holding the key that invents a routine invents just one" {
   expect tab.value("Gallery") == "0"
 }
 
+test "a held shortcut acts once" {
+  set_time_limit(10m)
+  key = each("s", "u", "a", "i", "t")
+  tab = open_plain()
+  tab.click("Slow")
+  wait(1.5s)
+  untouched = tab.screen()
+  tab.key_down(key)
+  wait(250ms)
+  pressed = tab.screen()
+  tab.key_repeat(key)
+  wait(250ms)
+  expect pressed != untouched and tab.screen() == pressed
+}
+
+test "a held undo goes on undoing" {
+  set_time_limit(10m)
+  tab = open_plain()
+  for letter in ["A", "B"] { tab.click("Reverse {letter}") }
+  tab.key_down("control")
+  tab.key_down("z")
+  tab.key_repeat("z")
+  expect tab.value("Gallery") == "0"
+}
+
 test "a picture of the tray can be saved" {
   set_time_limit(10m)
   tab = open_with_gpu()
