@@ -26,7 +26,10 @@ var listener = shortcuts.Listener()
 var shows_help = false
 
 pub fn hear(event: KeyEvent) {
-  match @listener.press(event, commands) else return {
+  deed = @listener.press(event, commands) else return
+  if event.repeat and deed is not :undo | :redo { return }
+
+  match deed {
     :pause => transport.toggle_pause()
     :unstir => transport.toggle_unstirring()
     :pour => paint_box.pour_again()
