@@ -5,6 +5,7 @@ import ./pages {
 }
 import ./framing
 import ./grid
+import ./islands { Island }
 import ./picture/lamp
 import ./picture/ornaments
 import ./pours { Pour }
@@ -219,6 +220,46 @@ test "the islands are listed with their sizes" {
   listed =
     tab.texts(css(".islands small"))[1].replace(",", "").replace(" cells", "").to_int() else 0
   expect (listed - inside).abs() < 100
+}
+
+// How many of 24 points just inside an island's shore are on its white line.
+fn weight_of_outline(tab: BrowserTab, island: Island) -> Int {
+  look(tab)
+  heart = pages.offset_of(island.shore.center)
+  List.filled_by(12, k => F64(k) * 0.75).sum(inset => {
+    (right, down) = (island.shore.squared_radii[32], island.shore.squared_radii[48])
+    [(F64(right).sqrt() - inset, 0.0), (0.0, F64(down).sqrt() - inset)].count(
+      arm => is_white(color_at(tab, heart.0 + arm.0, heart.1 + arm.1))
+    )
+  })
+}
+
+test "the keyboard picks out a listed island on the tray, as the pointer does" {
+  set_time_limit(10m)
+  tab = open_with_gpu()
+  pause_after(tab, 3)
+  holm = world_after(10).run.islands[1]
+  plain = weight_of_outline(tab, holm)
+  tab.hover("Keep Holm")
+  pointed = weight_of_outline(tab, holm)
+  expect pointed > plain
+
+  tab.hover("Brisk")
+  tab.focus("Keep Holm")
+  expect weight_of_outline(tab, holm) == pointed
+
+  tab.focus("Brisk")
+  expect weight_of_outline(tab, holm) == plain
+}
+
+test "the keyboard can read an ornament's caption" {
+  set_time_limit(10m)
+  tab = open_plain()
+  pause_after(tab, 3)
+  press(tab, "Keep Holm")
+  tab.press_in(css(".hub", text: "C"), "tab")
+  wait(1s)
+  expect tab.texts(role(:tooltip)) == ["Holm, kept after 3 repeats"]
 }
 
 test "an island that's touched holds the stirring still, and can be broken up" {
