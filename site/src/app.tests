@@ -262,6 +262,15 @@ test "the keyboard can read an ornament's caption" {
   expect tab.texts(role(:tooltip)) == ["Holm, kept after 3 repeats"]
 }
 
+test "everything that has a tooltip can take the focus" {
+  set_time_limit(10m)
+  tab = open_plain()
+  pause_after(tab, 3)
+  press(tab, "Keep Holm")
+  expect tab.count(css("[data-tip]")) > 10
+  expect tab.count(css("[data-tip]:not(button):not([tabindex='0'])")) == 0
+}
+
 test "an island that's touched holds the stirring still, and can be broken up" {
   set_time_limit(10m)
   tab = open_with_gpu()
