@@ -34,6 +34,8 @@ pub view IslandList() {
         <li
           on.pointerenter={session.point_to(sighting.id)}
           on.pointerleave={session.point_to(none)}
+          on.focusin={session.point_to(sighting.id)}
+          on.focusout={session.point_to(none)}
         >
           <IslandControls sighting={sighting}/>
         </li>

@@ -59,6 +59,7 @@ view Caption(stand: Int, caption: Str) {
   <span
     class="ornament"
     role="img"
+    tabindex="0"
     aria-label={caption}
     data-tip={caption}
     style.left="{at.x}%"
