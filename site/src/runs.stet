@@ -219,7 +219,7 @@ fn Run.look_for_island(self, heart: Place, all_hearts: [Place]) -> Island? {
 }
 
 // Take any two cells inside one outline. At the pour, and after each stir since, they were no more
-// than twice the reach apart.
+// than 198 cells apart.
 pub proof fn outlined_cells_stayed_together(
   run: Run,
   which: Size,
@@ -230,7 +230,7 @@ pub proof fn outlined_cells_stayed_together(
   require which < run.islands.size and stirs <= run.tray.history.size
   require run.islands[which].shore.may_show(a) and run.islands[which].shore.may_show(b)
   claim grid.squared_distance(run.tray.earlier_place(a, stirs), run.tray.earlier_place(b, stirs))
-    <= 4 * clusters.reach * clusters.reach
+    <= 198 * 198
 
   heart = run.islands[which].cluster.heart
   clusters.was_close(run.tray.rings, run.tray.history, a, heart, stirs)
