@@ -9,8 +9,8 @@ outlined and named. It's written in Stet, and needs a browser that has WebGPU.
     stet prove   # proves the claims
 
 - **Watch.** Left alone, it stirs for a minute or so, unstirs back to the paint as it was poured, and
-  goes on to the next of seven routines. Once you've changed the routine or the paint, it stays
-  with yours.
+  goes on to the next of seven routines. Once you've changed the routine or the paint, or touched
+  the tray, it stays with yours.
 - **Compose** a routine of up to eight turntables. Draw them on the tray, drag them, and set their
   sizes, twists and order, or have one invented. Adding a turntable carries on with the paint as it
   is. Any other change starts again from the pour, one repeat in.
@@ -21,6 +21,24 @@ outlined and named. It's written in Stet, and needs a browser that has WebGPU.
   everything else comes back together.
 
 Nothing is kept after a reload, but you can save a picture. Press `?` for the keys.
+
+## Questions for the owner
+
+The spec doesn't settle these. Each says what's built today.
+
+1. **Should ornaments be safer?** A reload loses them all, along with the routine. A ninth replaces
+   the oldest without asking, even if it's a speck that was kept from an island already torn apart.
+2. **Should Undo bring back more than the routine?** A new pour loses the ink. Any change but an added
+   turntable loses the stirring and the gilding, even a slip of one pixel while pressing a hub.
+3. **Should a second Break on a red island do nothing?** It adds another turntable, so a double click
+   uses two of the eight. With all eight in use, Break is disabled and doesn't say why.
+4. **Should Break say when it finds no stir that works?** It would add its best guess, and the island
+   would stay red. No case of that is known.
+5. **Should a kept island be safe from wear?** Archipelago has 11 islands after 10 repeats, 5 after 30
+   and 1 after 100. Unstirring brings the paint back, but an outline doesn't grow again.
+6. **Should all paint that stays together be outlined?** Only islands that look likely to last for 40
+   stirs are, up to twelve. A patch that's still whole after three repeats may be passed over.
+7. **Should the keyboard drip ink?** That's the one thing that needs a pointer.
 
 ## The rules
 
@@ -58,8 +76,11 @@ of a call that panics.
   where the heart is when it's found, so the rest of an island may be still paint. The proof takes the
   code's own measures of that twist and of the area. Tests try the first at its limits, and compare
   the second with a count of the cells.
-- **Stirring on only drops an island if it has worn below 600 cells at the end of a repeat,** or if
-  the paint has been unstirred all the way. Until then, stirring doesn't change whether it's kept.
+- **Stirring and unstirring only drop an island that you've kept or broken once it has worn below 600
+  cells,** at the end of a repeat or at the pour. Until then it stays gilded or red. The others are
+  also dropped when paint that was unstirred all the way is stirred again. That they're then found
+  anew, under the same names, is only tested.
+- **Adding turntables leaves the paint and the islands as they are** (`World.compose`).
 
 The proofs about outlines cover `Shore.may_show`, which is a bound on the curve that's drawn at rest.
 That the curve stays within it is only tested, by running the shader's formula on the CPU: on
@@ -78,7 +99,8 @@ routines, and in some invented ones.
   else is done to the world (the claim on `World`).
 - **Break asks first unless every other kept island comes through a rehearsal of ten repeats**
   (`World.doom`). The rehearsal is run on every Break, and follows each of those islands' cells. That
-  it foretells what the tray will do is only tested, in all seven routines. So is the page's question.
+  it foretells what the tray will do is only tested, in all seven routines. So is the page's question,
+  and that Break ever goes ahead without it. A turntable that you add yourself isn't rehearsed.
 
 That *Break* destroys its island within five repeats is only tested, in all seven routines. It ranks
 60 stirs and rehearses up to eight, so it can fail, or ask when a stir that it didn't rehearse would
@@ -87,6 +109,12 @@ for each kept island, so with many of them the picture may stop for a second or 
 
 Cells move by whole steps, so each stir frays an edge by about half a cell. Given enough repeats,
 that wears any island down, even a kept one, though not its cast.
+
+### Left alone
+
+- **It never unstirs by itself while "Unstir when left alone" is off** (`World.step`), **and touching
+  the tray, keeping or breaking starts the wait again** (`obey` in page/session.stet). The length of
+  the wait is only tested.
 
 ### The picture
 
