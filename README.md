@@ -113,7 +113,7 @@ that wears any island down, even a kept one, though not its cast.
 ### Left alone
 
 - **It never unstirs by itself while "Unstir when left alone" is off** (`World.step`), **and touching
-  the tray, keeping or breaking starts the wait again** (`obey` in page/session.stet). The length of
+  the paint, keeping or breaking starts the wait again** (`obey` in page/session.stet). The length of
   the wait is only tested.
 
 ### The picture

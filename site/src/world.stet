@@ -108,7 +108,9 @@ pub fn World.pour_afresh(edit self, take routine: Routine, pour: Pour) {
 pub fn World.compose(edit self, routine: Routine) {
   claim if routine.starts_with(old @run.routine) {
     @run.routine == routine
+      and @run.tray.cells == old @run.tray.cells
       and @run.tray.history == old @run.tray.history
+      and @paint == old @paint
       and @run.islands == old @run.islands
   }
 
