@@ -1,0 +1,38 @@
+import test_tabs { BrowserTab, css, wait }
+import ../pages { open_plain, pause_after, tally }
+
+with test_tabs
+
+// B's hub and knob, as `pages.stroke` takes them.
+const hub = (0.0, -250.0)
+const knob = (-61.5, -70.5)
+
+const cells_in_a_pixel = 1.5
+
+fn beside(from: (F64, F64), pixels: F64, degrees: F64) -> (F64, F64) {
+  (cells, angle) = (pixels * cells_in_a_pixel, degrees.to_radians())
+  (from.0 + angle.cos() * cells, from.1 + angle.sin() * cells)
+}
+
+fn open_with_holm_kept(has_touch_screen: Bool) -> BrowserTab {
+  tab = open_plain(has_touch_screen: has_touch_screen)
+  pause_after(tab, 4)
+  pages.press(tab, "Keep Holm")
+  tab
+}
+
+test "a slip of four pixels on a hub or a knob costs nothing, and twenty move the turntable" {
+  set_time_limit(10m)
+  by_finger = each(false, true)
+  tab = open_with_holm_kept(by_finger)
+  for from in [hub, knob, beside(hub, 11.0, 90.0)] {
+    pages.stroke(tab, from, beside(from, 4.0, 90.0), by_finger)
+    expect tally(tab) == "4 repeats, Paused" and tab.is_visible("11 islands")
+    expect tab.texts(css(".fate-kept strong")) == ["Holm"] and tab.is_disabled("Undo")
+  }
+
+  top = tab.bounding_box(css(".hub", text: "B")).y
+  pages.stroke(tab, hub, beside(hub, 20.0, 90.0), by_finger)
+  expect 19.0 < tab.bounding_box(css(".hub", text: "B")).y - top < 21.0
+  expect tally(tab) == "1 repeat, Paused"
+}
