@@ -36,3 +36,37 @@ test "a slip of four pixels on a hub or a knob costs nothing, and twenty move th
   expect 19.0 < tab.bounding_box(css(".hub", text: "B")).y - top < 21.0
   expect tally(tab) == "1 repeat, Paused"
 }
+
+// All that the page says, and where the handles are.
+fn state_of(tab: BrowserTab) -> (Text, List<test_tabs.BoundingBox>) {
+  wait(250ms)
+  (tab.screen(), tab.bounding_boxes(css(".hub, .knob")))
+}
+
+test "any handle drags only once the pointer has been over five pixels from where it went down" {
+  set_time_limit(10m)
+  tab = open_plain()
+  pages.press(tab, "Pause")
+  stage = tab.bounding_box(css(".stage"))
+  for k, beyond in [(6.0, 0.0), (4.0, 4.0), (0.0, -6.0), (-5.0, 1.0), (-4.0, 4.0), (1.0, -5.0)] {
+    untouched = state_of(tab)
+    handle = untouched.1[k]
+    (x, y) = ((handle.x - stage.x + 8.0).round(), (handle.y - stage.y + 18.0).round())
+    tab.point_at(css(".stage"), x, y)
+    tab.pointer_down()
+
+    // It's the distance from the press that counts, and not how far the pointer has wandered.
+    for (right, down) in [(1.0, 0.0), (5.0, 0.0), (-3.0, 4.0), (0.0, -5.0), (-4.0, -3.0)] {
+      tab.point_at(css(".stage"), x + right, y + down)
+      expect state_of(tab) == untouched
+    }
+
+    tab.point_at(css(".stage"), x + beyond.0, y + beyond.1)
+    dragged = state_of(tab).1
+    expect dragged != untouched.1
+
+    tab.point_at(css(".stage"), x, y)
+    expect state_of(tab).1 != dragged
+    tab.pointer_up()
+  }
+}
