@@ -13,7 +13,8 @@ outlined and named. It's written in Stet, and needs a browser that has WebGPU.
   the tray, it stays with yours.
 - **Compose** a routine of up to eight turntables. Draw them on the tray, drag them, and set their
   sizes, twists and order, or have one invented. Adding a turntable carries on with the paint as it
-  is. Any other change starts again from the pour, one repeat in.
+  is. Any other change starts again from the pour, one repeat in. A press on a hub or a knob moves
+  nothing until the pointer is more than 5 pixels from where it went down.
 - **Touch an island,** or find it in the list. *Break* adds one more stir that's aimed at it. *Keep*
   gilds it, sets a cast of it beside the tray, and has later breaks try to spare it. If one can't,
   it holds still and asks first. There are eight stands, and a ninth ornament replaces the oldest.

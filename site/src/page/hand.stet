@@ -15,6 +15,12 @@ type Grip = moving(Turntable) | stretching(Turntable) | sketching(Stir) | drippi
 // The id is that of the pointer which is down. Any other finger is ignored.
 var held: (Int, Grip)? = none
 
+// Changing a turntable starts the paint again, so a slip of this many CSS pixels mustn't do that.
+const slip_pixels = 5.0
+
+// Where in the window a hub or a knob was pressed, until the pointer has gone further than a slip.
+var pressed_at: Vec2? = none
+
 // Whether the next press on the tray adds a turntable.
 pub var is_placing = false
 
@@ -45,7 +51,9 @@ pub fn grab_hub(event: PointerEvent, turntable: Turntable) { grab(event, :moving
 pub fn grab_edge(event: PointerEvent, turntable: Turntable) { grab(event, :stretching(turntable)) }
 
 fn grab(event: PointerEvent, grip: Grip) {
-  if @held is none and event.button == 0 { @held = (event.id, grip) }
+  if @held is not none or event.button != 0 { return }
+  @held = (event.id, grip)
+  @pressed_at = if grip is :moving(_) | :stretching(_) { pixel_of(event) } else { none }
 }
 
 // The rest of these are for events on the stage. A hub or a knob hears a press before it does.
@@ -63,7 +71,9 @@ pub fn press(event: PointerEvent) {
 pub fn drag(event: PointerEvent) {
   (id, grip) = @held else return
   if id != event.id { return }
+  if @pressed_at is some(start) and (pixel_of(event) - start).length() <= slip_pixels { return }
 
+  @pressed_at = none
   at = point_of(event)
   match grip {
     :moving(turntable) => studio.adjust(turntable.label, placing.moved(turntable.stir, at))
@@ -110,6 +120,8 @@ pub fn nudge(event: KeyEvent, turntable: Turntable) {
   )
   studio.settle()
 }
+
+fn pixel_of(event: PointerEvent) -> Vec2 { vec2(F32(event.client_x), F32(event.client_y)) }
 
 fn point_of(event: PointerEvent) -> Vec2 {
   framing.point_under(vec2(F32(event.x), F32(event.y)), F32(event.width), F32(event.height))
