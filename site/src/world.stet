@@ -70,6 +70,8 @@ pub type World {
 }
   // An ornament stays as it was cast, and on its stand, until eight more have been kept.
   claim @shelf.shows(@casts)
+  // None is cast from a speck.
+  claim every cast in @casts { cast.shore.area() >= 600 }
 
 pub fn World.new(take routine: Routine, pour: Pour) -> World {
   World { run: Run(ring_layout.even_rings(), routine), pour, paint: pour.paint() }
@@ -137,6 +139,10 @@ fn World.restart(edit self, take routine: Routine) {
 // Finds the stir that will break an island up, for the caller to add to the routine. If that would
 // cost a kept island, it holds still with a warning instead.
 pub fn World.doom(edit self, id: Size) -> Stir? {
+  claim if (old @run).island(id) is some(island) and island.shore.area() < 600 {
+    result is none and identical(self, old self)
+  }
+
   claim if result is some(stir) {
     every island in old @run.islands {
       if island.fate == :kept
