@@ -96,6 +96,9 @@ routines, and in some invented ones.
 
 - **Keep casts a true copy of an island,** with its outline and the paint of every cell inside that
   (`World.keep`). If a stir is under way, it's the island as that stir will leave it.
+- **No ornament is cast from fewer than 600 cells** (a claim on `World`), **and Break does nothing to
+  an island that small** (`World.doom`). Both go by the outline's area, which may be a few cells off a
+  count of them, and which the list rounds to the nearest hundred.
 - **An ornament stays as it was cast, and on its stand, until eight more have been kept,** whatever
   else is done to the world (the claim on `World`).
 - **Break asks first unless every other kept island comes through a rehearsal of ten repeats**

@@ -89,6 +89,7 @@ h1 { font-size: 1.45rem; font-weight: 500 }
 .island { display: flex; align-items: center }
 .island > div { display: grid; flex: 1; min-width: 5rem; line-height: 1.25 }
 .island strong { font: italic 500 1.05rem/1.25 var(--font-heading) }
+.reason { margin: 0; font-size: 0.8rem }
 .fate-kept strong { color: #ffce50 }
 .fate-doomed strong { color: #ff7a70 }
 

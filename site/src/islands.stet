@@ -43,6 +43,8 @@ pub fn Island.new(id: Size, take cluster: Cluster) -> Island {
 
 pub fn Island.name(self) -> Str { name_for(@id) }
 
+pub fn Island.is_speck(self) -> Bool { @shore.area() < area_to_last }
+
 pub fn share_a_name(id: Size, other_id: Size) -> Bool { name_for(id) == name_for(other_id) }
 
 fn name_for(id: Size) -> Str { names[id % names.size] }

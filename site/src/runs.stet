@@ -92,7 +92,7 @@ pub fn Run.extend(edit self, turntable: Turntable) {
 
 // An island that was worn away in the last repeat has been seen to go.
 pub fn Run.has_worn_away(self, island: Island) -> Bool {
-  @is_between_repeats() and island.shore.area() < islands.area_to_last
+  @is_between_repeats() and island.is_speck()
 }
 
 // Paint that has been unstirred all the way is as good as fresh, so its islands are found anew,

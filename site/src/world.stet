@@ -153,8 +153,9 @@ pub fn World.doom(edit self, id: Size) -> Stir? {
     }
   }
 
-  if @run.routine.size >= routines.most_turntables { return none }
-  plan = breaker.plan(@run, try @run.island(id))
+  target = try @run.island(id)
+  if target.is_speck() or @run.routine.size >= routines.most_turntables { return none }
+  plan = breaker.plan(@run, target)
   if not plan.casualties.is_empty() {
     @chosen = Choice { island: id, warning: plan }
     return none
@@ -174,7 +175,7 @@ pub fn World.insist(edit self) -> Stir? {
 
 // Puts a cast of an island on the shelf, and marks the island as one to spare.
 pub fn World.keep(edit self, id: Size) {
-  claim if (old @run).island(id) is some(island) and island.fate != :kept {
+  claim if (old @run).island(id) is some(island) and island.fate != :kept and island.shore.area() >= 600 {
     @casts.size == old @casts.size + 1
       and @casts[..@casts.size - 1] == old @casts
       and @casts[@casts.size - 1].is_copy_of(island, @run.tray, @paint)
@@ -183,7 +184,7 @@ pub fn World.keep(edit self, id: Size) {
   }
 
   island = @run.island(id) else return
-  if island.fate == :kept { return }
+  if island.fate == :kept or island.is_speck() { return }
   cast = Cast.of(island, @repeats, @run.tray, @paint)
   @casts = proof_only(@casts + [cast])
   @shelf.add(cast)

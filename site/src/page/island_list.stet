@@ -53,7 +53,7 @@ pub view IslandControls(sighting: Sighting) {
     <button
       class="ghost small"
       aria-label="Keep {sighting.name}"
-      disabled={sighting.fate == :kept}
+      disabled={sighting.fate == :kept or sighting.is_speck}
       on.click={session.send(:keep(sighting.id))}
     >
       <Icon name={icons.gem}/>
@@ -62,11 +62,14 @@ pub view IslandControls(sighting: Sighting) {
     <button
       class="ghost small"
       aria-label="Break {sighting.name}"
-      disabled={studio.is_full}
+      disabled={studio.is_full or sighting.is_speck}
       on.click={session.send(:break_up(sighting.id))}
     >
       <Icon name={icons.tornado}/>
       "Break"
     </button>
   </div>
+  if sighting.is_speck {
+    <p class="muted reason">"It's too small to keep or break."</p>
+  }
 }

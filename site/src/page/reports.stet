@@ -8,7 +8,7 @@ import ../twists
 import ../world { Flow, World }
 
 // An island's area is to the nearest hundred cells, and its radius is about that of its outline.
-pub data Sighting { key id: Size, name: Text, area: Int, fate: Fate, center: Vec2, radius: F32 }
+pub data Sighting { key id: Size, name: Text, area: Int, is_speck: Bool, fate: Fate, center: Vec2, radius: F32 }
 
 // `twisting` is the turntable that's moving, and `captions` describe the ornaments, stand by stand.
 // `at_risk` names the kept islands that breaking the chosen one would cost.
@@ -54,6 +54,7 @@ fn sighting_of(island: Island) -> Sighting {
     id: island.id,
     name: island.name(),
     area: (island.shore.area() + 50) / 100 * 100,
+    is_speck: island.is_speck(),
     fate: island.fate,
     center: twists.point_of(island.shore.center),
     radius: F32(island.shore.squared_radii.max() else 0).sqrt(),
