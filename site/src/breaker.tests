@@ -38,18 +38,28 @@ fn after_four_repeats(piece: Int) -> Run {
   run
 }
 
-// Carries out a plan on the run itself, and expects just what the plan foretold.
+// Stirs the run itself through ten repeats, and counts those that each island comes through.
+fn lives_in(take run: Run) -> Map<Size, Int> {
+  var lives = Map.of(run.islands, island => (island.id, 0))
+  start = run.repeats()
+  for repeat in 1..=10 {
+    while run.repeats() < start + repeat { _ = run.advance() }
+    _ = run.advance()
+    for island in run.islands { lives[island.id] = repeat }
+  }
+
+  lives
+}
+
+// Carries out a plan, and expects just what it foretold: the target goes, and the casualties are
+// the kept islands that go sooner than they do with no Break.
 fn expect_as_planned(edit run: Run, target: Size, planned: Plan) {
   kept = run.islands.filter(island => island.fate == :kept).map(island => island.id)
-  start = run.repeats()
+  unbroken = lives_in(run)
   run.extend(Turntable { label: :h, stir: planned.stir })
-  while run.repeats() < start + 5 { _ = run.advance() }
-  _ = run.advance()
-  expect run.island(target) is none
-
-  while run.repeats() < start + 10 { _ = run.advance() }
-  _ = run.advance()
-  expect kept.filter(id => run.island(id) is none) == planned.casualties
+  broken = lives_in(run)
+  expect broken[target] < 5
+  expect kept.filter(id => broken[id] < unbroken[id]) == planned.casualties
 }
 
 test "a kept island is spared where the first choice of stir would have broken it" {
@@ -73,6 +83,22 @@ test "with every other island kept, a plan names just those that will be lost" {
   for id in 1..run.islands.size { run.set_fate(id, :kept) }
   planned = plan(run, run.islands[0])
   expect_as_planned(edit run, 0, planned)
+}
+
+// In the last two of Archipelago's, Reef is a speck already.
+test "among kept islands that are wearing away, a plan names just those that it hastens" {
+  set_time_limit(5m)
+  (piece, stirs, target) =
+    each((0, 19, 0), (0, 19, 9), (0, 36, 8), (0, 40, 1), (0, 42, 2), (3, 61, 0))
+  var run = Run(ring_layout.even_rings(), gallery.pieces[piece].routine)
+  stir_times(edit run, stirs)
+  for id in 0..12 {
+    if id != target { run.set_fate(id, :kept) }
+  }
+
+  expect lives_in(run).any((id, life) => id != target and life < 10)
+  planned = plan(run, run.island(Size(target)) else panic("the target has gone"))
+  expect_as_planned(edit run, Size(target), planned)
 }
 
 // Its islands change places in each repeat, so a stir that's aimed at one soon meets the other.
