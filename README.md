@@ -101,8 +101,10 @@ routines, and in some invented ones.
   count of them, and which the list rounds to the nearest hundred.
 - **An ornament stays as it was cast, and on its stand, until eight more have been kept,** whatever
   else is done to the world (the claim on `World`).
-- **Break asks first unless every other kept island comes through a rehearsal of ten repeats**
-  (`World.doom`). The rehearsal is run on every Break, and follows each of those islands' cells. That
+- **Break asks first if, and only if, its stir would shorten another kept island's life** in a
+  rehearsal of ten repeats (`World.doom`), **and its plan names just those islands** (`plan` in
+  breaker.stet). One that wears away at the same repeat with no Break doesn't count, even if the stir
+  leaves it smaller. The rehearsal is run on every Break, and follows each of those islands' cells. That
   it foretells what the tray will do is only tested, in all seven routines. So is the page's question,
   and that Break ever goes ahead without it. A turntable that you add yourself isn't rehearsed.
 

@@ -24,21 +24,36 @@ const bystander_weight = 0.03
 // Samples can mislead, so this many of the best candidates may be tried on whole islands.
 const most_rehearsals = 8
 
-// The target has to go within this many repeats, and a kept island has to last for this many.
+// The target has to go within this many repeats, and a kept island is watched for this many.
 const repeats_to_break = 5
 const repeats_to_spare = 10
 
-// `casualties` are the ids of the other kept islands that the stir wouldn't spare.
+// `casualties` are the ids of the other kept islands whose lives the stir would shorten.
 pub data Plan { stir: Stir, casualties: List<Size> }
 
-// Whether the plan names just those kept islands that wouldn't last ten repeats, other than its
-// target.
+// Whether the plan names just those kept islands that would go at an earlier repeat than without
+// its stir, within ten repeats, other than its target.
 pub spec fn Plan.is_candid(self, run: Run, target: Island) -> Bool {
   every island in run.islands {
     if island.fate == :kept and island.id != target.id {
-      if outlasts(run, island, @stir, 10) returns lasts { @casualties.has(island.id) != lasts }
+      if lifespan(run, island, [@stir], 10) returns with_stir
+          and lifespan(run, island, [], 10) returns without {
+        @casualties.has(island.id) == (with_stir < without)
+      }
     } else {
       not @casualties.has(island.id)
+    }
+  }
+}
+
+// Whether a stir leaves every kept island but its target as long a life, within ten repeats.
+pub spec fn spares_others(run: Run, target: Size, stir: Stir) -> Bool {
+  every island in run.islands {
+    if island.fate == :kept
+        and island.id != target
+        and lifespan(run, island, [stir], 10) returns with_stir
+        and lifespan(run, island, [], 10) returns without {
+      with_stir >= without
     }
   }
 }
@@ -47,6 +62,7 @@ pub spec fn Plan.is_candid(self, run: Run, target: Island) -> Bool {
 // spares the kept islands, and then one that breaks it.
 pub fn plan(run: Run, target: Island) -> Plan {
   claim result.is_candid(run, target)
+  claim result.casualties.is_empty() == spares_others(run, target.id, result.stir)
 
   ranked = best_first(run, target)
   var fallback: Plan? = none
@@ -64,35 +80,44 @@ pub fn plan(run: Run, target: Island) -> Plan {
 
 // Islands that one stir didn't spare are the likeliest to rule out the next, so this saves time.
 fn loses_any(run: Run, stir: Stir, ids: [Size]) -> Bool {
-  run.islands.any(
-    island => ids.has(island.id) and not outlasts(run, island, stir, repeats_to_spare)
-  )
+  run.islands.any(island => ids.has(island.id) and is_cut_short(run, island, stir))
 }
 
 fn rehearse(run: Run, target: Island, stir: Stir) -> Plan {
   claim result.is_candid(run, target)
+  claim result.casualties.is_empty() == spares_others(run, target.id, result.stir)
 
   lost = run.islands.filter(
-    island => island.fate == :kept
-      and island.id != target.id
-      and not outlasts(run, island, stir, repeats_to_spare)
+    island => island.fate == :kept and island.id != target.id and is_cut_short(run, island, stir)
   )
   Plan { stir, casualties: lost.map(island => island.id) }
 }
 
-// Whether an island would come through so many repeats with one more stir in the routine, counting
-// any repeat that's under way. It follows every cell, just as the run would.
-pub fn outlasts(run: Run, island: Island, added: Stir, repeats: Size) -> Bool {
-  if run.has_worn_away(island) { return false }
+fn outlasts(run: Run, island: Island, added: Stir, repeats: Size) -> Bool {
+  lifespan(run, island, [added], repeats) == repeats
+}
+
+// Most kept islands last to the end, and then needn't be followed a second time.
+fn is_cut_short(run: Run, island: Island, added: Stir) -> Bool {
+  life = lifespan(run, island, [added], repeats_to_spare)
+  life < repeats_to_spare and life < lifespan(run, island, [], repeats_to_spare)
+}
+
+// How many of the next repeats an island would come through with these stirs added to the routine,
+// counting any repeat that's under way. It follows every cell, just as the run would.
+pub fn lifespan(run: Run, island: Island, added: [Stir], repeats: Size) -> Size {
+  claim result <= repeats
+
+  if run.has_worn_away(island) { return 0 }
 
   var cluster = island.cluster
   for repeat in 0..repeats {
     stirs = if repeat == 0 { run.rest_of_repeat() } else { routines.stirs_of(run.routine) }
-    for stir in stirs + [added] { cluster = cluster.carried(run.tray.rings, stir) }
-    if Shore.of(cluster).area() < islands.area_to_last { return false }
+    for stir in stirs + added { cluster = cluster.carried(run.tray.rings, stir) }
+    if Shore.of(cluster).area() < islands.area_to_last { return repeat }
   }
 
-  true
+  repeats
 }
 
 fn best_first(run: Run, target: Island) -> List<Stir> {

@@ -137,20 +137,16 @@ fn World.restart(edit self, take routine: Routine) {
 }
 
 // Finds the stir that will break an island up, for the caller to add to the routine. If that would
-// cost a kept island, it holds still with a warning instead.
+// shorten a kept island's life, it holds still with a warning instead.
 pub fn World.doom(edit self, id: Size) -> Stir? {
   claim if (old @run).island(id) is some(island) and island.shore.area() < 600 {
     result is none and identical(self, old self)
   }
 
-  claim if result is some(stir) {
-    every island in old @run.islands {
-      if island.fate == :kept
-          and island.id != id
-          and breaker.outlasts(old @run, island, stir, 10) returns lasts {
-        lasts
-      }
-    }
+  // It asks first if, and only if, its stir would shorten another kept island's life.
+  claim if result is some(stir) { breaker.spares_others(old @run, id, stir) }
+  claim if @chosen != old @chosen and @chosen?.warning is some(plan) {
+    result is none and not breaker.spares_others(old @run, id, plan.stir)
   }
 
   target = try @run.island(id)
@@ -175,7 +171,9 @@ pub fn World.insist(edit self) -> Stir? {
 
 // Puts a cast of an island on the shelf, and marks the island as one to spare.
 pub fn World.keep(edit self, id: Size) {
-  claim if (old @run).island(id) is some(island) and island.fate != :kept and island.shore.area() >= 600 {
+  claim if (old @run).island(id) is some(island)
+      and island.fate != :kept
+      and island.shore.area() >= 600 {
     @casts.size == old @casts.size + 1
       and @casts[..@casts.size - 1] == old @casts
       and @casts[@casts.size - 1].is_copy_of(island, @run.tray, @paint)

@@ -8,7 +8,15 @@ import ../twists
 import ../world { Flow, World }
 
 // An island's area is to the nearest hundred cells, and its radius is about that of its outline.
-pub data Sighting { key id: Size, name: Text, area: Int, is_speck: Bool, fate: Fate, center: Vec2, radius: F32 }
+pub data Sighting {
+  key id: Size,
+  name: Text,
+  area: Int,
+  is_speck: Bool,
+  fate: Fate,
+  center: Vec2,
+  radius: F32,
+}
 
 // `twisting` is the turntable that's moving, and `captions` describe the ornaments, stand by stand.
 // `at_risk` names the kept islands that breaking the chosen one would cost.
