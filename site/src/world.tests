@@ -2,6 +2,7 @@ import random
 import ./gallery
 import ./picture/outlines { Curve }
 import ./placing
+import ./rings { Rings }
 import ./routines
 import ./stirs { Stir }
 import ./grid
@@ -173,6 +174,29 @@ test "on paint that's been unstirred all the way, a Break spares a kept island w
 
   while world.run.repeats() < 6 { world.step(2.0) }
   expect world.run.island(0) is none and world.run.island(1)?.fate == :kept
+}
+
+// No real island is known to withstand every stir. But with these rings a turntable stirs the far
+// side of the grid, so whatever is aimed at an island misses it.
+fn world_that_cannot_be_broken() -> World {
+  var far_rings = Rings.unsorted()
+  for place in 0..grid.cell_count / 2 {
+    far_rings.swap(Place(place), Place(place + grid.cell_count / 2))
+  }
+
+  routine = routines.routine_of([Stir { center: grid.middle, radius: 100, degrees: 90 }])
+  pour = gallery.pieces[0].pour
+  var world = World { run: Run(far_rings, routine), pour, paint: pour.paint() }
+  while world.run.islands.is_empty() { world.step(2.0) }
+  world
+}
+
+test "a Break that finds no stir adds none, and leaves the island as it was" {
+  set_time_limit(3m)
+  var world = world_that_cannot_be_broken()
+  if each(false, true) { world.keep(0) }
+  fate = world.run.islands[0].fate
+  expect world.doom(0) is none and world.run.islands[0].fate == fate
 }
 
 fn do_anything(edit world: World, edit rng: random.Rng) {
