@@ -46,6 +46,13 @@ pub spec fn Plan.is_candid(self, run: Run, target: Island) -> Bool {
   }
 }
 
+// Whether a stir does away with its target within five repeats.
+pub spec fn destroys(run: Run, target: Size, stir: Stir) -> Bool {
+  every island in run.islands {
+    if island.id == target and lifespan(run, island, [stir], 5) returns life { life < 5 }
+  }
+}
+
 // Whether a stir leaves every kept island but its target as long a life, within ten repeats.
 pub spec fn spares_others(run: Run, target: Size, stir: Stir) -> Bool {
   every island in run.islands {

@@ -143,6 +143,8 @@ pub fn World.doom(edit self, id: Size) -> Stir? {
     result is none and identical(self, old self)
   }
 
+  claim if result is some(stir) { breaker.destroys(old @run, id, stir) }
+
   // It asks first if, and only if, its stir would shorten another kept island's life.
   claim if result is some(stir) { breaker.spares_others(old @run, id, stir) }
   claim if @chosen != old @chosen and @chosen?.warning is some(plan) {
@@ -163,6 +165,10 @@ pub fn World.doom(edit self, id: Size) -> Stir? {
 
 // Goes ahead with the Break that was warned of.
 pub fn World.insist(edit self) -> Stir? {
+  claim if result is some(stir) {
+    old @chosen is some(asked) and breaker.destroys(old @run, asked.island, stir)
+  }
+
   choice = try @chosen.take()
   stir = (try choice.warning).stir
   @run.set_fate(choice.island, :doomed)
