@@ -107,11 +107,15 @@ routines, and in some invented ones.
   leaves it smaller. The rehearsal is run on every Break, and follows each of those islands' cells. That
   it foretells what the tray will do is only tested, in all seven routines. So is the page's question,
   and that Break ever goes ahead without it. A turntable that you add yourself isn't rehearsed.
+- **Break only adds a stir that destroyed its island within five rehearsed repeats,** whether or not it
+  asked first (`World.doom` and `World.insist`). An island that would have worn away by then counts
+  as destroyed.
 
-That *Break* destroys its island within five repeats is only tested, in all seven routines. It ranks
-60 stirs and rehearses up to eight, so it can fail, or ask when a stir that it didn't rehearse would
-have done. It often takes along islands that aren't kept. A rehearsal takes about a tenth of a second
-for each kept island, so with many of them the picture may stop for a second or two.
+Break ranks 60 stirs and rehearses up to eight, so it may ask when a stir that it didn't rehearse
+would have done. That it finds one at all is only tested, in all seven routines. If it finds none, it
+adds nothing, leaves the island as it was, and holds still to say so. No real case of that is known,
+so it's tested on a made-up tray, as far as the page's report. Break often takes along islands that
+aren't kept.
 
 Cells move by whole steps, so each stir frays an edge by about half a cell. Given enough repeats,
 that wears any island down, even a kept one, though not its cast.

@@ -66,10 +66,13 @@ pub spec fn spares_others(run: Run, target: Size, stir: Stir) -> Bool {
 }
 
 // The best stir to add to the end of the run's routine. It prefers one that breaks the target and
-// spares the kept islands, and then one that breaks it.
-pub fn plan(run: Run, target: Island) -> Plan {
-  claim result.is_candid(run, target)
-  claim result.casualties.is_empty() == spares_others(run, target.id, result.stir)
+// spares the kept islands, and then one that breaks it. It's none if no rehearsed stir breaks it.
+pub fn plan(run: Run, target: Island) -> Plan? {
+  claim if result is some(found) {
+    found.is_candid(run, target) and found.casualties.is_empty() == spares_others(run, target.id, found.stir)
+  }
+
+  claim if result is some(found) and lifespan(run, target, [found.stir], 5) returns life { life < 5 }
 
   ranked = best_first(run, target)
   var fallback: Plan? = none
@@ -82,7 +85,7 @@ pub fn plan(run: Run, target: Island) -> Plan {
     if fallback is none { fallback = rehearsed }
   }
 
-  fallback else rehearse(run, target, ranked[0])
+  fallback
 }
 
 // Islands that one stir didn't spare are the likeliest to rule out the next, so this saves time.

@@ -6,13 +6,17 @@ fn stir_times(edit run: Run, stirs: Int) {
   for _ in 0..stirs { _ = run.advance() }
 }
 
+pub fn plan_for(run: Run, target: Island) -> Plan {
+  plan(run, target) else panic("no stir was found for {target.name()}")
+}
+
 test "one more stir destroys an island that would have lasted" {
   set_time_limit(3m)
   routine = each(gallery.pieces).routine
   var run = Run(ring_layout.even_rings(), routine)
   stir_times(edit run, 4 * routine.size + 1)
   target = run.islands[0]
-  breaker = plan(run, target).stir
+  breaker = plan_for(run, target).stir
 
   var spared = copy run
   stir_times(edit spared, 5 * routine.size)
@@ -27,7 +31,7 @@ test "an island that's kept survives the breaking of its neighbor" {
   var run = Run(ring_layout.even_rings(), gallery.pieces[2].routine)
   stir_times(edit run, 12)
   for island in 1..4 { run.set_fate(island, :kept) }
-  run.extend(Turntable { label: :h, stir: plan(run, run.islands[0]).stir })
+  run.extend(Turntable { label: :h, stir: plan_for(run, run.islands[0]).stir })
   stir_times(edit run, 30)
   expect run.islands.filter(island => island.id < 4).map(island => island.id) == [1, 2, 3]
 }
@@ -71,7 +75,7 @@ test "a kept island is spared where the first choice of stir would have broken i
   expect outlasts(run, run.islands[target], first_choice, 5)
     or not outlasts(run, run.islands[kept], first_choice, 10)
 
-  planned = plan(run, run.islands[target])
+  planned = plan_for(run, run.islands[target])
   expect planned.casualties.is_empty()
   expect_as_planned(edit run, Size(target), planned)
 }
@@ -81,7 +85,7 @@ test "with every other island kept, a plan names just those that will be lost" {
   var run = after_four_repeats(each(0..gallery.pieces.size))
   stir_times(edit run, 1)
   for id in 1..run.islands.size { run.set_fate(id, :kept) }
-  planned = plan(run, run.islands[0])
+  planned = plan_for(run, run.islands[0])
   expect_as_planned(edit run, 0, planned)
 }
 
@@ -97,7 +101,7 @@ test "among kept islands that are wearing away, a plan names just those that it 
   }
 
   expect lives_in(run).any((id, life) => id != target and life < 10)
-  planned = plan(run, run.island(Size(target)) else panic("the target has gone"))
+  planned = plan_for(run, run.island(Size(target)) else panic("the target has gone"))
   expect_as_planned(edit run, Size(target), planned)
 }
 
@@ -106,7 +110,7 @@ test "in Two spoons, a kept Skerry is spared, and a kept Holm is named as a casu
   var run = after_four_repeats(6)
   (target, kept, casualties) = each((1, 0, 0), (0, 1, 1))
   run.set_fate(Size(kept), :kept)
-  planned = plan(run, run.islands[target])
+  planned = plan_for(run, run.islands[target])
   expect planned.casualties.size == casualties
   expect_as_planned(edit run, Size(target), planned)
 }

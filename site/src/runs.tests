@@ -97,7 +97,7 @@ test "an island that's found after a Break doesn't overlap an older one" {
   var run = archipelago()
   repeat_until(edit run, 4)
   cay = run.islands.first_where(island => island.name() == "Cay") else panic("there's no Cay")
-  run.extend(Turntable { label: :d, stir: breaker.plan(run, cay).stir })
+  run.extend(Turntable { label: :d, stir: breaker.plan_for(run, cay).stir })
   repeat_until(edit run, 8)
   expect ["Inch", "Bank"].all(name => run.islands.any(island => island.name() == name))
   expect cells_outlined_twice(run) == 0
@@ -137,7 +137,7 @@ test "when the names come round again, one that's still in use is passed over" {
   var run = archipelago()
   repeat_until(edit run, 4)
   run.found = 20
-  run.extend(Turntable { label: :d, stir: breaker.plan(run, run.islands[3]).stir })
+  run.extend(Turntable { label: :d, stir: breaker.plan_for(run, run.islands[3]).stir })
   repeat_until(edit run, 7)
   expect run.islands.any(island => island.id >= 20)
   expect Set.of(run.islands.map(island => island.name())).size == run.islands.size

@@ -33,8 +33,10 @@ pub table Pace | label: Str | rate: F64 {
 // The tray already has this stir's result. `progress` runs from 0.0 to 1.0 while it's shown.
 pub data Motion { turntable: Turntable, seconds: F64, progress: F64 = 0.0 }
 
-// `warning` is a plan to break the island that would cost some kept ones, and so awaits a yes.
-pub data Choice { island: Size, warning: Plan? = none }
+// Why nothing has been done with an island yet. A plan that would cost kept islands awaits a yes.
+pub type Notice = would_cost(Plan) | found_no_stir
+
+pub data Choice { island: Size, notice: Notice? = none }
 
 pub type World {
   pub readonly run: Run,
@@ -72,6 +74,11 @@ pub type World {
   claim @shelf.shows(@casts)
   // None is cast from a speck.
   claim every cast in @casts { cast.shore.area() >= 600 }
+  // A plan that awaits a yes is never out of date.
+  claim if @chosen is some(choice) and choice.notice is some(:would_cost(plan)) {
+    breaker.destroys(@run, choice.island, plan.stir)
+      and not breaker.spares_others(@run, choice.island, plan.stir)
+  }
 
 pub fn World.new(take routine: Routine, pour: Pour) -> World {
   World { run: Run(ring_layout.even_rings(), routine), pour, paint: pour.paint() }
@@ -118,8 +125,8 @@ pub fn World.compose(edit self, routine: Routine) {
 
   if routine == @run.routine { return }
   if routine.starts_with(@run.routine) {
-    for added in routine[@run.routine.size..] { @run.extend(added) }
     @set_flow(:stirring)
+    for added in routine[@run.routine.size..] { @run.extend(added) }
     return
   }
 
@@ -137,29 +144,34 @@ fn World.restart(edit self, take routine: Routine) {
 }
 
 // Finds the stir that will break an island up, for the caller to add to the routine. If that would
-// shorten a kept island's life, it holds still with a warning instead.
+// shorten a kept island's life, or there's no such stir, it holds still with a notice instead.
 pub fn World.doom(edit self, id: Size) -> Stir? {
   claim if (old @run).island(id) is some(island) and island.shore.area() < 600 {
     result is none and identical(self, old self)
   }
 
-  claim if result is some(stir) { breaker.destroys(old @run, id, stir) }
-
-  // It asks first if, and only if, its stir would shorten another kept island's life.
-  claim if result is some(stir) { breaker.spares_others(old @run, id, stir) }
-  claim if @chosen != old @chosen and @chosen?.warning is some(plan) {
-    result is none and not breaker.spares_others(old @run, id, plan.stir)
+  // Unless the stir spares the other kept islands, it asks. World's claim says that it only asks
+  // then.
+  claim if result is some(stir) {
+    breaker.destroys(old @run, id, stir) and breaker.spares_others(old @run, id, stir)
+  } else {
+    @run == old @run
   }
 
   target = try @run.island(id)
   if target.is_speck() or @run.routine.size >= routines.most_turntables { return none }
-  plan = breaker.plan(@run, target)
+  plan = breaker.plan(@run, target) else {
+    @chosen = Choice { island: id, notice: :found_no_stir }
+    return none
+  }
+
   if not plan.casualties.is_empty() {
-    @chosen = Choice { island: id, warning: plan }
+    @chosen = Choice { island: id, notice: :would_cost(plan) }
     return none
   }
 
   @run.set_fate(id, :doomed)
+  @chosen = none
   plan.stir
 }
 
@@ -170,9 +182,9 @@ pub fn World.insist(edit self) -> Stir? {
   }
 
   choice = try @chosen.take()
-  stir = (try choice.warning).stir
+  :would_cost(plan) = (try choice.notice) else return none
   @run.set_fate(choice.island, :doomed)
-  stir
+  plan.stir
 }
 
 // Puts a cast of an island on the shelf, and marks the island as one to spare.
@@ -264,6 +276,8 @@ pub fn World.step(edit self, seconds: F64) -> ignorable Bool {
 }
 
 fn World.go_forward(edit self) {
+  proved require @chosen is none
+
   if @loops and @is_spent() and @run.is_between_repeats() {
     (@flow, @rest_seconds) = (:ebbing, seconds_before_ebb)
   } else if @run.advance() is some(turntable) {
@@ -278,6 +292,8 @@ fn World.is_spent(self) -> Bool {
 }
 
 fn World.go_back(edit self) -> Bool {
+  proved require @chosen is none
+
   if @run.retreat() is some(turntable) {
     // It hurries through the fine threads, and slows down as the pattern comes back.
     @show(turntable, min(1.2 + F64(@run.tray.history.size) * 0.15, 4.0))

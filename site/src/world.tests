@@ -1,5 +1,6 @@
 import random
 import ./gallery
+import ./page/reports { Report }
 import ./picture/outlines { Curve }
 import ./placing
 import ./rings { Rings }
@@ -128,13 +129,17 @@ fn spoons_with_holm_kept() -> World {
   world
 }
 
+fn casualties_in(world: World) -> List<Size> {
+  if world.chosen?.notice is some(:would_cost(plan)) { plan.casualties } else { [] }
+}
+
 test "a Break that would cost a kept island holds still, and goes ahead only if it's insisted on" {
   var world = spoons_with_holm_kept()
-  expect world.doom(0) is none and world.chosen?.warning?.casualties == [1]
+  expect world.doom(0) is none and casualties_in(world) == [1]
   run_for(edit world, 10)
   expect world.run.repeats() == 4 and world.run.islands[0].fate == :wild
 
-  expect world.insist() == breaker.plan(world.run, world.run.islands[0]).stir
+  expect world.insist() == breaker.plan_for(world.run, world.run.islands[0]).stir
   expect world.run.islands[0].fate == :doomed and world.insist() is none
 }
 
@@ -154,7 +159,7 @@ test "a Break still asks about a kept island once the paint has ebbed and been s
   var world = spoons_with_holm_kept()
   while not world.step(2.0) {}
   while world.run.repeats() < 4 { world.step(2.0) }
-  expect world.doom(0) is none and world.chosen?.warning?.casualties == [1]
+  expect world.doom(0) is none and casualties_in(world) == [1]
 }
 
 test "on paint that's been unstirred all the way, a Break spares a kept island without asking" {
@@ -191,12 +196,15 @@ fn world_that_cannot_be_broken() -> World {
   world
 }
 
-test "a Break that finds no stir adds none, and leaves the island as it was" {
+test "a Break that finds no stir adds none, leaves the island as it was, and says so" {
   set_time_limit(3m)
   var world = world_that_cannot_be_broken()
   if each(false, true) { world.keep(0) }
   fate = world.run.islands[0].fate
   expect world.doom(0) is none and world.run.islands[0].fate == fate
+
+  report = Report.of(world)
+  expect report.chosen?.name == "Skerry" and report.notice == :found_no_stir
 }
 
 fn do_anything(edit world: World, edit rng: random.Rng) {

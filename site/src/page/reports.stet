@@ -5,7 +5,7 @@ import ../routines { Label }
 import ../runs
 import ../shelf { Cast }
 import ../twists
-import ../world { Flow, World }
+import ../world { Flow, Notice, World }
 
 // An island's area is to the nearest hundred cells, and its radius is about that of its outline.
 pub data Sighting {
@@ -28,6 +28,7 @@ pub data Report {
   twisting: Label? = none,
   islands: List<Sighting> = [],
   chosen: Sighting? = none,
+  notice: Notice? = none,
   at_risk: List<Text> = [],
   captions: List<Text> = [],
 }
@@ -41,6 +42,7 @@ pub fn Report.of(world: World) -> Report {
     is_fresh: world.run.tray.history.is_empty(),
     twisting: world.motion?.turntable.label,
     chosen: islands.first_where(sighting => sighting.id == world.chosen?.island),
+    notice: world.chosen?.notice,
     at_risk: islands
       .filter(sighting => is_at_risk(world, sighting.id))
       .map(sighting => sighting.name),
@@ -50,7 +52,7 @@ pub fn Report.of(world: World) -> Report {
 }
 
 fn is_at_risk(world: World, id: Size) -> Bool {
-  world.chosen?.warning is some(plan) and plan.casualties.has(id)
+  world.chosen?.notice is some(:would_cost(plan)) and plan.casualties.has(id)
 }
 
 fn caption_of(cast: Cast) -> Text {

@@ -82,10 +82,10 @@ view IslandCard(sighting: Sighting) {
     blocks_page
     on.dismiss={session.send(:release_island)}
   >
-    if session.report.at_risk.is_empty() {
-      <IslandControls sighting={sighting}/>
-    } else {
-      <BreakWarning name={sighting.name} at_risk={session.report.at_risk}/>
+    match session.report.notice {
+      none => <IslandControls sighting={sighting}/>
+      some(:would_cost(_)) => <BreakWarning name={sighting.name} at_risk={session.report.at_risk}/>
+      some(:found_no_stir) => <BreakFailure name={sighting.name}/>
     }
   </floating.Panel>
 }
@@ -99,6 +99,13 @@ view BreakWarning(name: Str, at_risk: [Text]) {
       <button class="small" on.click={session.send(:release_island)}>"Leave it"</button>
       <button class="small" on.click={session.send(:break_anyway)}>"Break anyway"</button>
     </div>
+  </div>
+}
+
+view BreakFailure(name: Str) {
+  <div class="break-warning">
+    <p role="alert">"No stir was found that breaks {name}, so no turntable was added."</p>
+    <button class="small" on.click={session.send(:release_island)}>"Leave it"</button>
   </div>
 }
 

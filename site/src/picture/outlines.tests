@@ -69,7 +69,7 @@ test "the curves stay true through a Break, an added turntable and an unstir" {
   set_time_limit(5m)
   var run = Run(ring_layout.even_rings(), gallery.pieces[each(0, 2, 3)].routine)
   stir_and_check(edit run, 4)
-  run.extend(Turntable { label: :g, stir: breaker.plan(run, run.islands[0]).stir })
+  run.extend(Turntable { label: :g, stir: breaker.plan_for(run, run.islands[0]).stir })
   stir_and_check(edit run, 7)
   run.extend(Turntable { label: :h, stir: Stir { center: grid.middle, radius: 300, degrees: 40 } })
   stir_and_check(edit run, 10)
