@@ -45,3 +45,47 @@ test "Break doesn't ask about a kept island that wears away at the same repeat r
   pause_at_end_of(tab, 13)
   expect tab.texts(css(".fate-kept strong")) == ["Reef"] and tab.is_enabled("Break Reef")
 }
+
+test "a double click on Break adds one turntable, and the red island says why it takes no more" {
+  set_time_limit(10m)
+  tab = open_plain()
+  pause_after(tab, 4)
+  tab.double_click("Break Holm")
+  wait(250ms)
+  expect tab.count(css(".turntable")) == 4 and tab.texts(css(".fate-doomed strong")) == ["Holm"]
+  expect tab.is_disabled("Break Holm") and tab.is_enabled("Break Skerry")
+  expect reasons_for(tab, "Holm") == ["It's already being broken."]
+}
+
+// Archipelago with more turntables, which were added in its fifth repeat. It's paused before that
+// ends.
+fn open_with_added(turntables: Int) -> BrowserTab {
+  tab = open_plain()
+  pause_after(tab, 4)
+  for _ in 0..turntables { add_turntable(tab) }
+  wait(250ms)
+  tab.click("Pause")
+  wait(1s)
+  expect tally(tab) == "4 repeats, Paused" and tab.count(css(".turntable")) == 3 + turntables
+  tab
+}
+
+fn add_turntable(tab: BrowserTab) {
+  tab.click("Add a turntable")
+  tab.click("Put it anywhere")
+}
+
+test "with eight turntables, the list and an island's card both say why Break is disabled" {
+  set_time_limit(10m)
+  tab = open_with_added(5)
+  reason = "All eight turntables are in use."
+  expect tab.is_visible("11 islands")
+  for name in tab.texts(css(".islands strong")) {
+    expect tab.is_disabled("Break {name}") and reasons_for(tab, name) == [reason]
+  }
+
+  tab.click("Show the turntables")
+  pages.touch(tab, pages.world_after(14).run.islands[1].shore.center)
+  expect tab.is_disabled(css("#island-card [aria-label='Break Holm']"))
+  expect tab.texts(css("#island-card .reason")) == [reason]
+}
