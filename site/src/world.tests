@@ -181,6 +181,30 @@ test "on paint that's been unstirred all the way, a Break spares a kept island w
   expect world.run.island(0) is none and world.run.island(1)?.fate == :kept
 }
 
+// The stirs that Break finds are never added, so Skerry lives on.
+test "however it's stirred and unstirred, a red island takes a Break after each five repeats" {
+  set_time_limit(5m)
+  var world = World(gallery.pieces[6].routine, gallery.pieces[6].pour), rng = random.new(each(1, 2))
+  while world.run.islands.is_empty() { world.step(5.0) }
+  expect world.doom(0) is not none
+
+  var stirred = 0, breaks = 0
+  for round in 0..60 {
+    // Once, it goes all the way back to the pour.
+    world.set_flow(if round == 5 or rng.below(4) == 0 { :unstirring } else { :stirring })
+    for _ in 0..(if round == 5 { 50 } else { 2 }) {
+      before = world.run.repeats()
+      world.step(5.0)
+      if world.run.repeats() > before { stirred += 1 }
+      expect world.run.island(0)?.fate == :doomed
+      expect (world.doom(0) is not none) == (stirred == 5)
+      if stirred == 5 { (stirred, breaks) = (0, breaks + 1) }
+    }
+  }
+
+  expect breaks >= 2
+}
+
 // No real island is known to withstand every stir. But with these rings a turntable stirs the far
 // side of the grid, so whatever is aimed at an island misses it.
 fn world_that_cannot_be_broken() -> World {

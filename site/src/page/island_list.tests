@@ -89,3 +89,25 @@ test "with eight turntables, the list and an island's card both say why Break is
   expect tab.is_disabled(css("#island-card [aria-label='Break Holm']"))
   expect tab.texts(css("#island-card .reason")) == [reason]
 }
+
+test "whenever a row has a button that's disabled, it says why, and otherwise it doesn't" {
+  set_time_limit(10m)
+  tab = open_plain()
+  pause_after(tab, 4)
+  press(tab, "Keep Skerry")
+  press(tab, "Break Holm")
+  var reasons = Set<Text>()
+  for frame in 0..40 {
+    if frame % 4 == 0 and 20 <= frame < 36 { add_turntable(tab) }
+    wait(250ms)
+    expect tab.texts(css(".islands li:has([aria-label^='Break']:disabled) strong"))
+      == tab.texts(css(".islands li:has(.reason) strong"))
+    for row in tab.texts(css(".islands li:has([aria-label^='Keep']:disabled)")) {
+      expect row.contains("Kept") or row.contains("too small to keep")
+    }
+
+    for reason in tab.texts(css(".reason")) { reasons.add(reason) }
+  }
+
+  expect reasons.size == 3
+}
