@@ -96,11 +96,15 @@ routines, and in some invented ones.
 
 - **Keep casts a true copy of an island,** with its outline and the paint of every cell inside that
   (`World.keep`). If a stir is under way, it's the island as that stir will leave it.
-- **No ornament is cast from fewer than 600 cells** (a claim on `World`), **and Break does nothing to
-  an island that small** (`World.doom`). Both go by the outline's area, which may be a few cells off a
-  count of them, and which the list rounds to the nearest hundred.
+- **No ornament is cast from fewer than 600 cells** (a claim on `World`). That goes by the outline's
+  area, which may be a few cells off a count of them, and which the list rounds to the nearest hundred.
 - **An ornament stays as it was cast, and on its stand, until eight more have been kept,** whatever
   else is done to the world (the claim on `World`).
+- **Break does nothing to an island of under 600 cells, or with eight turntables, or to a red island
+  until five more repeats have been stirred. Otherwise it goes ahead or gives a notice** (`World.doom`).
+  Counting those repeats is only tested. Each repeat that ends counts, including the one under way and
+  one that's stirred again, and unstirring takes none off. That the buttons are disabled to match, and
+  say why in the list and on the card, is only tested too.
 - **Break asks first if, and only if, its stir would shorten another kept island's life** in a
   rehearsal of ten repeats (`World.doom`), **and its plan names just those islands** (`plan` in
   breaker.stet). One that wears away at the same repeat with no Break doesn't count, even if the stir

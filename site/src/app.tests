@@ -404,11 +404,12 @@ test "a Break that would cost a kept island asks first" {
   expect tab.is_visible(role(:img, "Holm, kept after 4 repeats"))
 }
 
-test "two Breaks in one frame both go into the paint as it is" {
+test "two Breaks in a row both go into the paint as it is" {
   set_time_limit(10m)
   tab = open_plain()
   pause_after(tab, 3)
-  tab.double_click("Break Holm")
+  tab.click("Break Holm")
+  tab.click("Break Skerry")
   wait(250ms)
   expect tab.count(css(".turntable")) == 5 and tally(tab) == "3 repeats, Stirring"
 }

@@ -28,6 +28,19 @@ const most_rehearsals = 8
 const repeats_to_break = 5
 const repeats_to_spare = 10
 
+// Why an island can't be broken just now.
+pub type Obstacle = too_small | already_breaking | routine_full
+
+pub fn obstacle(run: Run, target: Island) -> Obstacle? {
+  if target.is_speck() { return :too_small }
+  if run.routine.size >= routines.most_turntables { return :routine_full }
+  if target.fate == :doomed and run.repeats_stirred - target.fated_at < repeats_to_break {
+    return :already_breaking
+  }
+
+  none
+}
+
 // `casualties` are the ids of the other kept islands whose lives the stir would shorten.
 pub data Plan { stir: Stir, casualties: List<Size> }
 

@@ -18,13 +18,14 @@ const names: [Str; _] = [
 pub type Fate = wild | kept | doomed
 
 // `last_shore` is from before the latest stir, so that a picture can go smoothly from one to the
-// other.
+// other. `fated_at` is how many repeats had ever been stirred when its fate was last set.
 pub type Island {
   pub readonly id: Size,
   pub readonly cluster: Cluster,
   pub readonly shore: Shore,
   pub readonly last_shore: Shore? = none,
   pub fate: Fate = :wild,
+  pub fated_at: Size = 0,
 }
   // The outline has nothing in it but the island's own cells.
   claim every place: grid.Place { not @shore.may_show(place) or @cluster.members.has(place) }
@@ -54,5 +55,5 @@ pub fn Island.carried(self, rings: Rings, stir: Stir) -> Island {
   claim result.cluster == @cluster.carried(rings, stir)
 
   cluster = @cluster.carried(rings, stir)
-  Island { id: @id, shore: Shore.of(cluster), last_shore: @shore, fate: @fate, cluster }
+  Island { ..self, shore: Shore.of(cluster), last_shore: @shore, cluster }
 }

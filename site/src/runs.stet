@@ -16,6 +16,7 @@ const most_islands = 12
 // `repeat_ends` has the size of the tray's history at the end of each repeat. The repeats needn't
 // be equally long, since a stir can be added to the routine along the way. Islands are next looked
 // for once `survey_after` repeats are over, and the next gets the first free id from `found` on.
+// `repeats_stirred` counts every repeat that has ended, even one that has since been unstirred.
 pub type Run {
   pub readonly tray: Tray,
   pub readonly routine: Routine,
@@ -23,6 +24,7 @@ pub type Run {
   repeat_ends: List<Size> = [],
   survey_after: Size = repeats_before_survey,
   found: Size = 0,
+  pub readonly repeats_stirred: Size = 0,
 }
   // Every cell of an island has been close to its heart from the pour until now.
   claim every island in @islands { island.cluster.is_intact(@tray.rings, @tray.history) }
@@ -74,7 +76,10 @@ pub fn Run.island(self, id: Size) -> read Island? {
 }
 
 pub fn Run.set_fate(edit self, id: Size, fate: Fate) {
-  if @islands.find_where(island => island.id == id) is some(index) { @islands[index].fate = fate }
+  if @islands.find_where(island => island.id == id) is some(index) {
+    @islands[index].fate = fate
+    @islands[index].fated_at = @repeats_stirred
+  }
 }
 
 // Starts again with every cell at its home.
@@ -183,6 +188,7 @@ fn Run.finish_repeat(edit self) {
   claim every island in old @islands { @islands.has(island) }
 
   @repeat_ends.push(@tray.history.size)
+  @repeats_stirred += 1
   if @repeats() != @survey_after { return }
 
   guesses = scout.hearts(@tray.rings, routines.stirs_of(@routine))

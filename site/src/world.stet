@@ -146,8 +146,15 @@ fn World.restart(edit self, take routine: Routine) {
 // Finds the stir that will break an island up, for the caller to add to the routine. If that would
 // shorten a kept island's life, or there's no such stir, it holds still with a notice instead.
 pub fn World.doom(edit self, id: Size) -> Stir? {
-  claim if (old @run).island(id) is some(island) and island.shore.area() < 600 {
-    result is none and identical(self, old self)
+  // A Break that's disabled does nothing, and any other goes ahead or says why not.
+  claim if (old @run).island(id) is some(island) {
+    if island.shore.area() < 600
+        or old @run.routine.size >= 8
+        or (island.fate == :doomed and old @run.repeats_stirred < island.fated_at + 5) {
+      result is none and identical(self, old self)
+    } else {
+      result is not none or (@chosen?.island == id and @chosen?.notice is not none)
+    }
   }
 
   // Unless the stir spares the other kept islands, it asks. World's claim says that it only asks
@@ -159,7 +166,7 @@ pub fn World.doom(edit self, id: Size) -> Stir? {
   }
 
   target = try @run.island(id)
-  if target.is_speck() or @run.routine.size >= routines.most_turntables { return none }
+  if breaker.obstacle(@run, target) is not none { return none }
   plan = breaker.plan(@run, target) else {
     @chosen = Choice { island: id, notice: :found_no_stir }
     return none

@@ -1,5 +1,6 @@
 // The islands that are outlined now, and what can be done with each.
 import icons { Icon }
+import ../breaker { Obstacle }
 import ../stirs
 import ./reports { Sighting }
 import ./session
@@ -53,7 +54,7 @@ pub view IslandControls(sighting: Sighting) {
     <button
       class="ghost small"
       aria-label="Keep {sighting.name}"
-      disabled={sighting.fate == :kept or sighting.is_speck}
+      disabled={sighting.fate == :kept or sighting.obstacle == :too_small}
       on.click={session.send(:keep(sighting.id))}
     >
       <Icon name={icons.gem}/>
@@ -62,14 +63,20 @@ pub view IslandControls(sighting: Sighting) {
     <button
       class="ghost small"
       aria-label="Break {sighting.name}"
-      disabled={studio.is_full or sighting.is_speck}
+      disabled={sighting.obstacle is not none}
       on.click={session.send(:break_up(sighting.id))}
     >
       <Icon name={icons.tornado}/>
       "Break"
     </button>
   </div>
-  if sighting.is_speck {
-    <p class="muted reason">"It's too small to keep or break."</p>
+  if sighting.obstacle is some(obstacle) {
+    <p class="muted reason">{describe(obstacle)}</p>
   }
+}
+
+table describe(obstacle: Obstacle) -> Str {
+  :too_small        => "It's too small to keep or break."
+  :already_breaking => "It's already being broken."
+  :routine_full     => "All eight turntables are in use."
 }

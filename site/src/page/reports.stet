@@ -1,8 +1,9 @@
 // The little that the views need to know of the world.
 import shading { Vec2 }
+import ../breaker { Obstacle }
 import ../islands { Fate, Island }
 import ../routines { Label }
-import ../runs
+import ../runs { Run }
 import ../shelf { Cast }
 import ../twists
 import ../world { Flow, Notice, World }
@@ -12,7 +13,7 @@ pub data Sighting {
   key id: Size,
   name: Text,
   area: Int,
-  is_speck: Bool,
+  obstacle: Obstacle?,
   fate: Fate,
   center: Vec2,
   radius: F32,
@@ -34,7 +35,7 @@ pub data Report {
 }
 
 pub fn Report.of(world: World) -> Report {
-  islands = world.run.islands.map(sighting_of)
+  islands = world.run.islands.map(island => sighting_of(world.run, island))
   Report {
     flow: world.flow,
     repeats: world.repeats,
@@ -59,12 +60,12 @@ fn caption_of(cast: Cast) -> Text {
   "{cast.name}, kept after {cast.repeats.with_noun("repeat", "repeats")}"
 }
 
-fn sighting_of(island: Island) -> Sighting {
+fn sighting_of(run: Run, island: Island) -> Sighting {
   Sighting {
     id: island.id,
     name: island.name(),
     area: (island.shore.area() + 50) / 100 * 100,
-    is_speck: island.is_speck(),
+    obstacle: breaker.obstacle(run, island),
     fate: island.fate,
     center: twists.point_of(island.shore.center),
     radius: F32(island.shore.squared_radii.max() else 0).sqrt(),
