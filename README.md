@@ -114,6 +114,8 @@ routines, and in some invented ones.
 - **Break only adds a stir that destroyed its island within five rehearsed repeats,** whether or not it
   asked first (`World.doom` and `World.insist`). An island that would have worn away by then counts
   as destroyed.
+- **A Break is rehearsed with the routine that it joins,** even one that changed in the same frame
+  (`add_stir` in page/session.stet).
 
 Break ranks 60 stirs and rehearses up to eight, so it may ask when a stir that it didn't rehearse
 would have done. That it finds one at all is only tested, in all seven routines. If it finds none, it

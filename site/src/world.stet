@@ -115,9 +115,9 @@ pub fn World.pour_afresh(edit self, take routine: Routine, pour: Pour) {
 // skips to the end of the first repeat, so that the paint follows a turntable while it's being
 // dragged.
 pub fn World.compose(edit self, routine: Routine) {
+  claim @run.routine == routine
   claim if routine.starts_with(old @run.routine) {
-    @run.routine == routine
-      and @run.tray.cells == old @run.tray.cells
+    @run.tray.cells == old @run.tray.cells
       and @run.tray.history == old @run.tray.history
       and @paint == old @paint
       and @run.islands == old @run.islands

@@ -181,6 +181,21 @@ test "on paint that's been unstirred all the way, a Break spares a kept island w
   expect world.run.island(0) is none and world.run.island(1)?.fate == :kept
 }
 
+// A page test gets a frame after each step, so it can't ask for both in one. That the world hears
+// of the turntable first is proved instead, of `add_stir` in page/session.stet.
+test "a Break that's overtaken by an eighth turntable adds no ninth, and dooms nothing" {
+  var world = first_world()
+  while world.run.tray.history.size < 13 { world.step(2.0) }
+  mine = Stir { center: grid.middle, radius: 100, degrees: 45 }
+  eight = routines.routine_of(routines.stirs_of(world.run.routine) + List.filled(5, mine))
+  world.compose(eight[..7].list())
+  var not_overtaken = copy world
+  expect not_overtaken.doom(1) is not none
+
+  world.compose(eight)
+  expect world.doom(1) is none and world.run.routine == eight and world.run.islands[1].fate == :wild
+}
+
 // The stirs that Break finds are never added, so Skerry lives on.
 test "however it's stirred and unstirred, a red island takes a Break after each five repeats" {
   set_time_limit(5m)

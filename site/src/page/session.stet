@@ -130,6 +130,9 @@ fn obey(edit world: World, request: Request) {
 
 // Adding a stir sets the world stirring, and that mustn't undo a pause that's asked for after it.
 fn add_stir(edit world: World, stir: Stir) {
+  // The stir was rehearsed with the world's routine, and it joins the studio's.
+  proved require world.run.routine == studio.routine
+
   studio.add(stir)
   world.compose(studio.routine)
 }
