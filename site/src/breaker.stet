@@ -82,10 +82,13 @@ pub spec fn spares_others(run: Run, target: Size, stir: Stir) -> Bool {
 // spares the kept islands, and then one that breaks it. It's none if no rehearsed stir breaks it.
 pub fn plan(run: Run, target: Island) -> Plan? {
   claim if result is some(found) {
-    found.is_candid(run, target) and found.casualties.is_empty() == spares_others(run, target.id, found.stir)
+    found.is_candid(run, target)
+      and found.casualties.is_empty() == spares_others(run, target.id, found.stir)
   }
 
-  claim if result is some(found) and lifespan(run, target, [found.stir], 5) returns life { life < 5 }
+  claim if result is some(found) and lifespan(run, target, [found.stir], 5) returns life {
+    life < 5
+  }
 
   ranked = best_first(run, target)
   var fallback: Plan? = none

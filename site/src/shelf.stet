@@ -68,6 +68,14 @@ pub spec fn Shelf.shows(self, casts: [Cast]) -> Bool {
     and every k in max(casts.size - 8, 0)..casts.size { @ornaments[k % 8].cast == casts[k] }
 }
 
+// Whether each ornament of an earlier shelf is still on its stand, apart from any that was given
+// up.
+pub spec fn Shelf.still_has(self, earlier: Shelf, given_up: Stand?) -> Bool {
+  every stand, was in earlier.ornaments {
+    given_up == stand or (stand < @ornaments.size and @ornaments[stand].cast == was.cast)
+  }
+}
+
 // Once every stand is taken, the oldest ornament makes way.
 pub fn Shelf.add(edit self, take cast: Cast) {
   if @kept < stand_count {

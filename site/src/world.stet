@@ -72,6 +72,8 @@ pub type World {
 }
   // An ornament stays as it was cast, and on its stand, until eight more have been kept.
   claim @shelf.shows(@casts)
+  // Nothing takes an ornament off its stand unasked.
+  claim every method { @shelf.still_has(old @shelf, none) }
   // None is cast from a speck.
   claim every cast in @casts { cast.shore.area() >= 600 }
   // A plan that awaits a yes is never out of date.
