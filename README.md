@@ -17,7 +17,9 @@ outlined and named. It's written in Stet, and needs a browser that has WebGPU.
   nothing until the pointer is more than 5 pixels from where it went down.
 - **Touch an island,** or find it in the list. *Break* adds one more stir that's aimed at it. *Keep*
   gilds it, sets a cast of it beside the tray, and has later breaks try to spare it. If one can't,
-  it holds still and asks first. There are eight stands, and a ninth ornament replaces the oldest.
+  it holds still and asks first. There are eight stands. Once they're taken, Keep holds still, names
+  and rings the oldest ornament, and asks whether to replace it. Escape, a click elsewhere, stirring,
+  pouring or a change to the routine withdraws either question.
 - **Drip ink** by touching the other paint. Unstir, and your drop is drawn into threads while
   everything else comes back together.
 
@@ -98,8 +100,9 @@ routines, and in some invented ones.
   (`World.keep`). If a stir is under way, it's the island as that stir will leave it.
 - **No ornament is cast from fewer than 600 cells** (a claim on `World`). That goes by the outline's
   area, which may be a few cells off a count of them, and which the list rounds to the nearest hundred.
-- **An ornament stays as it was cast, and on its stand, until eight more have been kept,** whatever
-  else is done to the world (the claim on `World`).
+- **An ornament stays as it was cast, and on its stand, until Keep has asked about that stand and had a
+  yes for it** (the claims on `World`, and `World.replace_ornament`). Asking casts and gilds nothing.
+  That the page names the right ornament, and only sends a yes for "Replace it", is only tested.
 - **Break does nothing to an island of under 600 cells, or with eight turntables, or to a red island
   until five more repeats have been stirred. Otherwise it goes ahead or gives a notice** (`World.doom`).
   Counting those repeats is only tested. Each repeat that ends counts, including the one under way and

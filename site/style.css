@@ -78,10 +78,11 @@ h1 { font-size: 1.45rem; font-weight: 500 }
 .letter.twisting { box-shadow: 0 0 0 1.5px, 0 0 10px 1px }
 
 .ornament { position: absolute; width: 11%; height: 11%; translate: -50% -50%; border-radius: 50%; pointer-events: auto }
+.ornament.at-risk { outline: 2px dashed #ff7a70; outline-offset: 0.6cqmin }
 #chosen-island { position: absolute; width: 1px; height: 1px }
 #island-card { padding: 0.4rem 0.3rem 0.4rem 0.7rem; border-radius: var(--radius); background: var(--popover); box-shadow: 0 4px 20px #000a }
-.break-warning { max-width: 16rem; padding: 0.2rem 0.4rem 0.3rem 0 }
-.break-warning p { margin: 0 0 0.5rem }
+.question { max-width: 16rem; padding: 0.2rem 0.4rem 0.3rem 0 }
+.question p { margin: 0 0 0.5rem }
 .advice { font-size: 0.85rem }
 .islands { margin: 0 -0.5rem; padding: 0; list-style: none }
 .islands li { margin: 0; padding: 0.2rem 0.25rem 0.2rem 0.5rem; border-radius: var(--radius) }

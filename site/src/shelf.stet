@@ -76,12 +76,16 @@ pub spec fn Shelf.still_has(self, earlier: Shelf, given_up: Stand?) -> Bool {
   }
 }
 
-// Once every stand is taken, the oldest ornament makes way.
+// Once every stand is taken, the oldest ornament has to make way for the next.
+pub fn Shelf.next_to_go(self) -> Stand? {
+  if @kept < stand_count { none } else { @kept % stand_count }
+}
+
 pub fn Shelf.add(edit self, take cast: Cast) {
-  if @kept < stand_count {
-    @ornaments.push(Ornament { cast })
+  if @next_to_go() is some(stand) {
+    @ornaments[stand] = Ornament { cast }
   } else {
-    @ornaments[@kept % stand_count] = Ornament { cast }
+    @ornaments.push(Ornament { cast })
   }
 
   @kept += 1

@@ -3,12 +3,13 @@ import shading { Vec2 }
 import ./breaker { Plan }
 import ./drips { Dropper }
 import ./grid { Place }
+import ./islands { Island }
 import ./palettes
 import ./pours { Pour }
 import ./ring_layout
 import ./routines { Routine, Turntable }
 import ./runs { Run }
-import ./shelf { Cast, Shelf }
+import ./shelf { Cast, Shelf, Stand }
 import ./stirs { Stir }
 import ./twists { Twist }
 
@@ -33,8 +34,9 @@ pub table Pace | label: Str | rate: F64 {
 // The tray already has this stir's result. `progress` runs from 0.0 to 1.0 while it's shown.
 pub data Motion { turntable: Turntable, seconds: F64, progress: F64 = 0.0 }
 
-// Why nothing has been done with an island yet. A plan that would cost kept islands awaits a yes.
-pub type Notice = would_cost(Plan) | found_no_stir
+// Why nothing has been done with an island yet. A Break that would cost kept islands awaits a yes,
+// and so does a Keep that would replace an ornament.
+pub type Notice = would_cost(Plan) | would_replace(Stand) | found_no_stir
 
 pub data Choice { island: Size, notice: Notice? = none }
 
@@ -73,13 +75,19 @@ pub type World {
   // An ornament stays as it was cast, and on its stand, until eight more have been kept.
   claim @shelf.shows(@casts)
   // Nothing takes an ornament off its stand unasked.
-  claim every method { @shelf.still_has(old @shelf, none) }
+  claim every method except [replace_ornament, make_ornament] { @shelf.still_has(old @shelf, none) }
   // None is cast from a speck.
   claim every cast in @casts { cast.shore.area() >= 600 }
   // A plan that awaits a yes is never out of date.
   claim if @chosen is some(choice) and choice.notice is some(:would_cost(plan)) {
     breaker.destroys(@run, choice.island, plan.stir)
       and not breaker.spares_others(@run, choice.island, plan.stir)
+  }
+  // Nor is a question about an ornament.
+  claim if @chosen is some(choice) and choice.notice is some(:would_replace(stand)) {
+    @shelf.next_to_go() == stand
+      and @run.island(choice.island) is some(island)
+      and not island.is_speck()
   }
 
 pub fn World.new(take routine: Routine, pour: Pour) -> World {
@@ -196,25 +204,63 @@ pub fn World.insist(edit self) -> Stir? {
   plan.stir
 }
 
-// Puts a cast of an island on the shelf, and marks the island as one to spare.
+// Makes an ornament of an island. If every stand is taken, it holds still and asks instead.
 pub fn World.keep(edit self, id: Size) {
   claim if (old @run).island(id) is some(island)
       and island.fate != :kept
       and island.shore.area() >= 600 {
-    @casts.size == old @casts.size + 1
-      and @casts[..@casts.size - 1] == old @casts
-      and @casts[@casts.size - 1].is_copy_of(island, @run.tray, @paint)
+    if old @casts.size < 8 {
+      @has_just_cast(island, old @casts)
+    } else {
+      @casts == old @casts
+        and @run == old @run
+        and @chosen?.island == id
+        and @chosen?.notice is some(:would_replace(_))
+    }
   } else {
     @casts == old @casts
   }
 
   island = @run.island(id) else return
   if island.fate == :kept or island.is_speck() { return }
+  if @shelf.next_to_go() is some(stand) {
+    @chosen = Choice { island: id, notice: :would_replace(stand) }
+  } else {
+    @make_ornament(id)
+  }
+}
+
+// Goes ahead with the Keep that asked. A yes names its stand, so it can't answer a later question.
+pub fn World.replace_ornament(edit self, stand: Stand) {
+  claim @shelf.still_has(old @shelf, stand)
+  claim if old @chosen is some(asked) and asked.notice == :would_replace(stand) {
+    (old @run).island(asked.island) is some(island)
+      and @has_just_cast(island, old @casts)
+      and @chosen is none
+  } else {
+    identical(self, old self)
+  }
+
+  choice = @chosen else return
+  if choice.notice == :would_replace(stand) { @make_ornament(choice.island) }
+}
+
+// Puts a cast of an island on the shelf, and marks the island as one to spare.
+fn World.make_ornament(edit self, id: Size) {
+  proved require @run.island(id) is some(found) and not found.is_speck()
+
+  island = @run.island(id) else panic("the island has gone")
   cast = Cast.of(island, @repeats, @run.tray, @paint)
   @casts = proof_only(@casts + [cast])
   @shelf.add(cast)
   @run.set_fate(id, :kept)
   @chosen = none
+}
+
+spec fn World.has_just_cast(self, island: Island, earlier: [Cast]) -> Bool {
+  @casts.size == earlier.size + 1
+    and @casts[..earlier.size] == earlier
+    and @casts[earlier.size].is_copy_of(island, @run.tray, @paint)
 }
 
 pub fn World.release_island(edit self) { @chosen = none }

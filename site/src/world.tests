@@ -155,6 +155,41 @@ test "a warning can't be insisted on once the world has moved on" {
   expect world.insist() is none
 }
 
+// Archipelago with eight islands kept, asking whether Motu should replace the first.
+fn world_asking_for_a_stand() -> World {
+  var world = first_world()
+  while world.run.islands.is_empty() { world.step(2.0) }
+  for id in 0..9 { world.keep(id) }
+  expect world.chosen == Choice { island: 8, notice: :would_replace(0) }
+  world
+}
+
+test "an ornament can't be replaced once the world has moved on" {
+  set_time_limit(3m)
+  var world = world_asking_for_a_stand()
+  routine = world.run.routine
+  each(
+    world.release_island(),
+    world.set_flow(:stirring),
+    world.touch(twists.point_of(grid.middle)),
+    world.compose(routine.reversed()),
+    world.compose(routine + [Turntable { ..routine[0], label: :d }]),
+    world.pour_afresh(routine, gallery.pieces[1].pour),
+  )
+  world.replace_ornament(0)
+  expect world.shelf.kept == 8 and world.run.island(8)?.fate != :kept
+}
+
+test "a yes doesn't answer any question but its own" {
+  set_time_limit(3m)
+  var world = world_asking_for_a_stand()
+  world.replace_ornament(0)
+  world.keep(9)
+  world.replace_ornament(0)
+  expect world.shelf.kept == 9 and world.chosen?.notice == :would_replace(1)
+  expect world.insist() is none and world.shelf.kept == 9 and world.run.islands[9].fate == :wild
+}
+
 test "a Break still asks about a kept island once the paint has ebbed and been stirred again" {
   var world = spoons_with_holm_kept()
   while not world.step(2.0) {}
@@ -289,7 +324,10 @@ fn meddle(edit world: World, edit rng: random.Rng) {
   at = shading.vec2(F32(rng.below(900)), F32(rng.below(900)))
   var added: Stir? = none
   match rng.below(24) {
-    0 | 1 => world.keep(id)
+    0 | 1 => {
+      world.keep(id)
+      if world.shelf.next_to_go() is some(stand) { world.replace_ornament(stand) }
+    }
     2 => added = world.doom(id) else world.insist()
     3 => added = placing.moved(Stir { center: grid.middle, radius: 150, degrees: 45 }, at)
     4 => {

@@ -6,6 +6,7 @@ import graphics
 import shading { Vec2 }
 import ../inventions
 import ../picture/scene { Attention, Scene }
+import ../shelf { Stand }
 import ../stirs { Stir }
 import ../world { Flow, World }
 import ./hand
@@ -18,6 +19,7 @@ pub type Request =
   | drag(Vec2)
   | let_go
   | keep(Size)
+  | replace_ornament(Stand)
   | break_up(Size)
   | break_anyway
   | release_island
@@ -112,13 +114,15 @@ fn obey(edit world: World, request: Request) {
   claim world.degrees_untouched == 0
 
   // A Break has to be rehearsed with the routine that it will join, which may have just changed.
-  if request is :break_up(_) | :break_anyway { follow_studio(edit world) }
+  // Such a change also withdraws a question before it can be answered.
+  if request is :break_up(_) | :break_anyway | :replace_ornament(_) { follow_studio(edit world) }
   match request {
     :flow(flow) => world.set_flow(flow)
     :touch(at) => world.touch(at)
     :drag(to) => world.drag(to)
     :let_go => world.let_go()
     :keep(id) => world.keep(id)
+    :replace_ornament(stand) => world.replace_ornament(stand)
     :break_up(id) => if world.doom(id) is some(stir) { add_stir(edit world, stir) }
     :break_anyway => if world.insist() is some(stir) { add_stir(edit world, stir) }
     :invent => studio.start_with(inventions.invent(world.run.tray.rings, Random.below(1_000_000)))

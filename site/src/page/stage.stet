@@ -4,7 +4,7 @@ import shading
 import widgets/floating
 import ../framing
 import ../routines { Turntable }
-import ../shelf
+import ../shelf { Stand }
 import ../twists
 import ./hand
 import ./island_list { IslandControls }
@@ -58,6 +58,7 @@ view Caption(stand: Int, caption: Str) {
 
   <span
     class="ornament"
+    class.at-risk={session.report.notice is some(:would_replace(named)) and named == stand}
     role="img"
     tabindex="0"
     aria-label={caption}
@@ -85,13 +86,32 @@ view IslandCard(sighting: Sighting) {
     match session.report.notice {
       none => <IslandControls sighting={sighting}/>
       some(:would_cost(_)) => <BreakWarning name={sighting.name} at_risk={session.report.at_risk}/>
+      some(:would_replace(stand)) => <KeepWarning name={sighting.name} stand={stand}/>
       some(:found_no_stir) => <BreakFailure name={sighting.name}/>
     }
   </floating.Panel>
 }
 
+view KeepWarning(name: Str, stand: Stand) {
+  <div class="question">
+    <p role="alert">
+      "Every stand is taken. {name} would replace {session.report.captions[stand]}."
+    </p>
+    <div class="row">
+      <button class="small" on.click={session.send(:release_island)}>"Leave it"</button>
+      // The second half of a double click on Keep may land here, and that isn't a yes.
+      <button
+        class="small"
+        on.click={if event.click_count <= 1 { session.send(:replace_ornament(stand)) }}
+      >
+        "Replace it"
+      </button>
+    </div>
+  </div>
+}
+
 view BreakWarning(name: Str, at_risk: [Text]) {
-  <div class="break-warning">
+  <div class="question">
     <p role="alert">
       "If you break {name}, {at_risk.join(" and ")} won't last either. Your ornaments would stay."
     </p>
@@ -103,7 +123,7 @@ view BreakWarning(name: Str, at_risk: [Text]) {
 }
 
 view BreakFailure(name: Str) {
-  <div class="break-warning">
+  <div class="question">
     <p role="alert">"No stir was found that breaks {name}, so no turntable was added."</p>
     <button class="small" on.click={session.send(:release_island)}>"Leave it"</button>
   </div>

@@ -12,6 +12,7 @@ test "each stand draws every cell of its island in that cell's paint, and within
   var world = world_after(10)
   islands = world.run.islands[..9].list()
   for island in islands { world.keep(island.id) }
+  world.replace_ornament(0)
   world.step(60.0)
 
   pixels = pixels_of(world.shelf.ornaments)
