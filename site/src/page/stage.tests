@@ -1,5 +1,9 @@
-import test_tabs { BrowserTab, css, role, wait }
+import test_tabs { BoundingBox, BrowserTab, css, role, wait }
+import ../gallery
+import ../grid
 import ../pages { open_plain, pause_after, press, tally }
+import ../ring_layout
+import ../runs { Run }
 
 with test_tabs
 
@@ -53,4 +57,32 @@ test "'Replace it' replaces just the ornament that was named, even by a double c
   expect tab.texts(role(:alert))
     == ["Every stand is taken. Tombolo would replace Holm, kept after 4 repeats."]
   expect tab.name_of(css(".ornament.at-risk")) == "Holm, kept after 4 repeats"
+}
+
+test "Break's question covers no part of either island that it names" {
+  set_time_limit(10m)
+  (width, height) = each((1276, 660), (390, 844))
+  tab = open_plain()
+  tab.resize(width, height)
+  tab.type("Gallery", "Two spoons")
+  pause_after(tab, 4)
+  press(tab, "Keep Holm")
+  press(tab, "Break Skerry")
+  expect tab.is_visible("If you break Skerry, Holm won't last either. Your ornaments would stay.")
+
+  var run = Run(ring_layout.even_rings(), gallery.pieces[6].routine)
+  for _ in 0..9 { _ = run.advance() }
+  (card, stage) = (tab.bounding_box(css("#island-card")), tab.bounding_box(pages.canvas))
+  cell = min(stage.width, stage.height) / 990.0
+  for island in run.islands[..2] {
+    covered = grid.disc(island.shore.center, 100).count(place => {
+      (right, down) = pages.offset_of(place)
+      (x, y) =
+        (stage.x + stage.width / 2.0 + right * cell, stage.y + stage.height / 2.0 + down * cell)
+      island.shore.may_show(place)
+        and card.overlaps(BoundingBox { x, y, width: cell, height: cell })
+    })
+
+    expect covered == 0
+  }
 }
