@@ -86,3 +86,25 @@ test "Break's question covers no part of either island that it names" {
     expect covered == 0
   }
 }
+
+// A question may name islands from all over the tray, or an ornament on any stand.
+test "in any window, both questions are wholly in view, and clear of the tray and the stands" {
+  set_time_limit(10m)
+  tab = open_with_stands_taken()
+  for button in ["Keep Motu", "Break Holm"] {
+    press(tab, button)
+    expect tab.count(role(:alert)) == 1
+    for (width, height) in [
+      (2560, 1300), (1201, 900), (1024, 768), (800, 800), (768, 1024), (844, 390), (568, 320),
+      (390, 844), (320, 568), (1276, 660),
+    ] {
+      tab.resize(width, height)
+      wait(250ms)
+      card = tab.bounding_box(css("#island-card"))
+      expect tab.bounding_boxes(css(".square, .ornament")).all(box => not card.overlaps(box))
+      expect 0.0 <= card.x <= F64(width) - card.width and 0.0 <= card.y <= F64(height) - card.height
+    }
+
+    press(tab, "Leave it")
+  }
+}
