@@ -139,7 +139,9 @@ that wears any island down, even a kept one, though not its cast.
 
 Everything that's seen is only tested. A twist is shown as a smooth turn between two exact
 arrangements. Tests look in the picture for paint, ink, outlines, turntables and the colors of two
-ornaments, and follow every cell of eight ornaments to the texel that's drawn for it.
+ornaments, and follow every cell of eight ornaments to the texel that's drawn for it. Keep's and
+Break's questions go beside the tray, or below it on a phone, so that they cover no island or
+ornament. That's tested in ten sizes of window, from 320 pixels wide.
 
 ## The code
 

@@ -81,7 +81,8 @@ h1 { font-size: 1.45rem; font-weight: 500 }
 .ornament.at-risk { outline: 2px dashed #ff7a70; outline-offset: 0.6cqmin }
 #chosen-island { position: absolute; width: 1px; height: 1px }
 #island-card { padding: 0.4rem 0.3rem 0.4rem 0.7rem; border-radius: var(--radius); background: var(--popover); box-shadow: 0 4px 20px #000a }
-.question { max-width: 16rem; padding: 0.2rem 0.4rem 0.3rem 0 }
+#island-card:has(.question) { outline: 2px solid #d9a441 }
+.question { max-width: 15rem; padding: 0.2rem 0.4rem 0.3rem 0 }
 .question p { margin: 0 0 0.5rem }
 .advice { font-size: 0.85rem }
 .islands { margin: 0 -0.5rem; padding: 0; list-style: none }

@@ -68,17 +68,25 @@ view Caption(stand: Int, caption: Str) {
   ></span>
 }
 
-// The controls of the island that has been touched, above where that will come to rest.
+// The controls of the island that has been touched, above where that will come to rest. A notice
+// may name islands and ornaments from anywhere in the square, so it goes beside that.
 view IslandCard(sighting: Sighting) {
   top = framing.percent_of_square(sighting.center - shading.vec2(0.0, sighting.radius))
+  has_notice = session.report.notice is not none
 
-  <div class="square">
+  <div id="tray-and-stands" class="square">
     <span id="chosen-island" style.left="{top.x}%" style.top="{top.y}%"></span>
   </div>
   <floating.Panel
     id="island-card"
-    anchor={:element("#chosen-island")}
-    placement={floating.Placement { side: :top, align: :center }}
+    anchor={:element(if has_notice { "#tray-and-stands" } else { "#chosen-island" })}
+    placement={
+      if has_notice {
+        floating.Placement { side: :right }
+      } else {
+        floating.Placement { side: :top, align: :center }
+      }
+    }
     popup_class="dark"
     blocks_page
     on.dismiss={session.send(:release_island)}
