@@ -84,6 +84,7 @@ h1 { font-size: 1.45rem; font-weight: 500 }
 #island-card:has(.question) { outline: 2px solid #d9a441 }
 .question { max-width: 15rem; padding: 0.2rem 0.4rem 0.3rem 0 }
 .question p { margin: 0 0 0.5rem }
+.shield { position: fixed; z-index: 2; width: 3rem; height: 3rem; translate: -50% -50% }
 .advice { font-size: 0.85rem }
 .islands { margin: 0 -0.5rem; padding: 0; list-style: none }
 .islands li { margin: 0; padding: 0.2rem 0.25rem 0.2rem 0.5rem; border-radius: var(--radius) }

@@ -50,6 +50,9 @@ pub view Stage() {
     }
     if session.has_gpu == false { <p class="alert notice">"This page needs WebGPU."</p> }
   </div>
+  if @shielded is some((x, y)) {
+    <div class="shield" style.left="{x}px" style.top="{y}px"></div>
+  }
 }
 
 // This lies unseen over an ornament, to name it.
@@ -101,40 +104,50 @@ view IslandCard(sighting: Sighting) {
 }
 
 view KeepWarning(name: Str, stand: Stand) {
-  <div class="question">
-    <p role="alert">
-      "Every stand is taken. {name} would replace {session.report.captions[stand]}."
-    </p>
-    <div class="row">
-      <button class="small" on.click={session.send(:release_island)}>"Leave it"</button>
-      // The second half of a double click on Keep may land here, and that isn't a yes.
-      <button
-        class="small"
-        on.click={if event.click_count <= 1 { session.send(:replace_ornament(stand)) }}
-      >
-        "Replace it"
-      </button>
-    </div>
-  </div>
+  <Question message="Every stand is taken. {name} would replace {session.report.captions[stand]}.">
+    // The second half of a double click on Keep may land here, and that isn't a yes.
+    <button
+      class="small"
+      on.click={if event.click_count <= 1 { session.send(:replace_ornament(stand)) }}
+    >
+      "Replace it"
+    </button>
+  </Question>
 }
 
 view BreakWarning(name: Str, at_risk: [Text]) {
+  <Question message="If you break {name}, {at_risk.join(" and ")} won't last either. Your ornaments would stay.">
+    <button class="small" on.click={if event.click_count <= 1 { session.send(:break_anyway) }}>
+      "Break anyway"
+    </button>
+  </Question>
+}
+
+view BreakFailure(name: Str) {
+  <Question message="No stir was found that breaks {name}, so no turntable was added."/>
+}
+
+// The children are any answers besides "Leave it".
+view Question(message: Str, children: view()) {
   <div class="question">
-    <p role="alert">
-      "If you break {name}, {at_risk.join(" and ")} won't last either. Your ornaments would stay."
-    </p>
-    <div class="row">
+    <p role="alert">{message}</p>
+    <div class="row" on.pointerup={shield(event.client_x, event.client_y)}>
       <button class="small" on.click={session.send(:release_island)}>"Leave it"</button>
-      <button class="small" on.click={session.send(:break_anyway)}>"Break anyway"</button>
+      children()
     </div>
   </div>
 }
 
-view BreakFailure(name: Str) {
-  <div class="question">
-    <p role="alert">"No stir was found that breaks {name}, so no turntable was added."</p>
-    <button class="small" on.click={session.send(:release_island)}>"Leave it"</button>
-  </div>
+// A question lies over other controls, and goes at the first click. So for a moment, an unseen
+// shield stays where that was, to take the second half of a double click.
+var shielded: (F64, F64)? = none
+
+action shield(x: F64, y: F64) {
+  restart if running
+
+  @shielded = (x, y)
+  await sleep(500ms)
+  @shielded = none
 }
 
 // A hub to move the turntable by, and a knob on its edge to resize it by.

@@ -108,3 +108,35 @@ test "in any window, both questions are wholly in view, and clear of the tray an
     press(tab, "Leave it")
   }
 }
+
+// Unlike `double_click`, this leaves time for the question to go between the two clicks.
+test "the second half of a double click on an answer doesn't reach the control beneath it" {
+  set_time_limit(10m)
+  tab = open_with_stands_taken()
+  press(tab, "Keep Motu")
+
+  // In this window, both answers lie over "Stir".
+  tab.resize(1616, 1000)
+  tab.point_at(each("Leave it", "Replace it"), 10.0, 10.0)
+  for _ in 0..2 {
+    tab.pointer_down()
+    tab.pointer_up()
+    wait(300ms)
+  }
+
+  expect tally(tab) == "4 repeats, Paused"
+
+  tab.pointer_down()
+  tab.pointer_up()
+  expect tally(tab) == "4 repeats, Stirring"
+}
+
+test "a finger and the keyboard can each answer Keep's question" {
+  set_time_limit(10m)
+  tab = open_with_stands_taken()
+  press(tab, "Keep Motu")
+  tab.tap("Replace it")
+  press(tab, "Keep Tombolo")
+  tab.press_in("Replace it", "enter")
+  expect names_on_stands(tab) == ["Motu", "Tombolo"] + first_eight[2..]
+}
