@@ -23,25 +23,21 @@ outlined and named. It's written in Stet, and needs a browser that has WebGPU.
 - **Drip ink** by touching the other paint. Unstir, and your drop is drawn into threads while
   everything else comes back together.
 
-Nothing is kept after a reload, but you can save a picture. Press `?` for the keys.
+Press `?` for the keys.
 
-## Questions for the owner
+## Limits
 
-The spec doesn't settle these. Each says what's built today.
-
-1. **Should ornaments be safer?** A reload loses them all, along with the routine. A ninth replaces
-   the oldest without asking, even if it's a speck that was kept from an island already torn apart.
-2. **Should Undo bring back more than the routine?** A new pour loses the ink. Any change but an added
-   turntable loses the stirring and the gilding, even a slip of one pixel while pressing a hub.
-3. **Should a second Break on a red island do nothing?** It adds another turntable, so a double click
-   uses two of the eight. With all eight in use, Break is disabled and doesn't say why.
-4. **Should Break say when it finds no stir that works?** It would add its best guess, and the island
-   would stay red. No case of that is known.
-5. **Should a kept island be safe from wear?** Archipelago has 11 islands after 10 repeats, 5 after 30
-   and 1 after 100. Unstirring brings the paint back, but an outline doesn't grow again.
-6. **Should all paint that stays together be outlined?** Only islands that look likely to last for 40
-   stirs are, up to twelve. A patch that's still whole after three repeats may be passed over.
-7. **Should the keyboard drip ink?** That's the one thing that needs a pointer.
+- A reload loses the ornaments, the routine and the paint, but you can save a picture.
+- Undo brings back only the routine. A new pour loses the ink, and any change but an added turntable
+  loses the stirring and the gilding.
+- Wear affects kept islands too, though not their casts. Cells move by whole steps, so each stir frays
+  an edge by about half a cell. Archipelago has 11 islands after 10 repeats, 5 after 30 and 1 after
+  100. Unstirring brings the paint back, but an outline doesn't grow again.
+- Not all paint that stays together is outlined. Only islands that look likely to last for 40 stirs
+  are, up to twelve.
+- Dripping ink needs a pointer.
+- Break pauses the picture while it rehearses, for about a tenth of a second for each kept island. With
+  many of them, that comes to a few seconds.
 
 ## The rules
 
@@ -125,9 +121,6 @@ would have done. That it finds one at all is only tested, in all seven routines.
 adds nothing, leaves the island as it was, and holds still to say so. No real case of that is known,
 so it's tested on a made-up tray, as far as the page's report. Break often takes along islands that
 aren't kept.
-
-Cells move by whole steps, so each stir frays an edge by about half a cell. Given enough repeats,
-that wears any island down, even a kept one, though not its cast.
 
 ### Left alone
 
