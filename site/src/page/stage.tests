@@ -140,3 +140,16 @@ test "a finger and the keyboard can each answer Keep's question" {
   tab.press_in("Replace it", "enter")
   expect names_on_stands(tab) == ["Motu", "Tombolo"] + first_eight[2..]
 }
+
+test "a question that's asked from an island's card leaves the tray too" {
+  set_time_limit(10m)
+  tab = open_with_stands_taken()
+  tab.click("Show the turntables")
+  pages.touch(tab, pages.world_after(13).run.islands[8].shore.center)
+  tab.resize(390, 844)
+  square = tab.bounding_box(pages.canvas)
+  expect tab.bounding_box(css("#island-card")).overlaps(square)
+
+  press(tab, css("#island-card [aria-label='Keep Motu']"))
+  expect tab.is_visible("Replace it") and not tab.bounding_box(css("#island-card")).overlaps(square)
+}
