@@ -36,8 +36,8 @@ Press `?` for the keys.
 - Not all paint that stays together is outlined. Only islands that look likely to last for 40 stirs
   are, up to twelve.
 - Dripping ink needs a pointer.
-- Break pauses the picture while it rehearses, for about a tenth of a second for each kept island. With
-  many of them, that comes to a few seconds.
+- Break pauses the picture while it rehearses, for about a tenth of a second for each kept island, and
+  longer for one that doesn't last. With many of them, that comes to a few seconds.
 
 ## The rules
 
@@ -134,7 +134,9 @@ Everything that's seen is only tested. A twist is shown as a smooth turn between
 arrangements. Tests look in the picture for paint, ink, outlines, turntables and the colors of two
 ornaments, and follow every cell of eight ornaments to the texel that's drawn for it. Keep's and
 Break's questions go beside the tray, or below it on a phone, so that they cover no island or
-ornament. That's tested in ten sizes of window, from 320 pixels wide.
+ornament. That's tested in ten sizes of window, from 320 pixels wide. For half a second after an
+answer, another click on the same spot does nothing. The second half of a double click on Keep or
+Break isn't taken as a yes, though that isn't tested.
 
 ## The code
 

@@ -167,8 +167,7 @@ pub fn World.doom(edit self, id: Size) -> Stir? {
     }
   }
 
-  // Unless the stir spares the other kept islands, it asks. World's claim says that it only asks
-  // then.
+  // It only goes ahead if the other kept islands are spared. By World's claim, it only asks if not.
   claim if result is some(stir) {
     breaker.destroys(old @run, id, stir) and breaker.spares_others(old @run, id, stir)
   } else {
