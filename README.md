@@ -22,14 +22,29 @@ outlined and named. It's written in Stet, and needs a browser that has WebGPU.
   pouring or a change to the routine withdraws either question.
 - **Drip ink** by touching the other paint. Unstir, and your drop is drawn into threads while
   everything else comes back together.
+- **Undo and Redo** bring back whole marblings, for fifty steps. A *marbling* is the routine, the pour,
+  your ink, the stirs that are still in the paint, and the islands. It always comes back paused, as
+  any stir that was under way will leave it. A step is a change to the routine, a Break, a choice from
+  the gallery, an invention, a pour, a stroke of ink, or opening an entry. A whole drag is one step,
+  and so is an arrow key that's held down.
+- **Add to album** stores the marbling, and ends the tour. The album holds 24 entries of up to 1,000
+  stirs each, newest first, and asks before it removes one.
+- **A reload** brings back the album and the ornaments. Once you've ended the tour, it also brings
+  back your marbling, as it was at most five seconds earlier. Tabs share the album and the stands.
+  Each has its own tray, and a reload takes the one that was stored last.
 
 Press `?` for the keys.
 
 ## Limits
 
-- A reload loses the ornaments, the routine and the paint, but you can save a picture.
-- Undo brings back only the routine. A new pour loses the ink, and any change but an added turntable
-  loses the stirring and the gilding.
+- A reload empties Undo, and resets the pace and the switches. Past 1,000 stirs it brings back the
+  last marbling that was stored within that limit, or tours if there was none.
+- If the browser won't store something, the page says so, and what was stored before stays. An
+  ornament that wasn't stored lasts for the visit.
+- Whatever is stored and damaged, or would break a rule of the tray, is refused with a message. A
+  damaged entry counts toward the 24 until it's removed. A damaged ornament leaves its stand free for
+  the next Keep, and a damaged tray leaves the visit to tour.
+- An island's size is exact below 600 cells, and otherwise to the nearest hundred.
 - Wear affects kept islands too, though not their casts. Cells move by whole steps, so each stir frays
   an edge by about half a cell. Archipelago has 11 islands after 10 repeats, 5 after 30 and 1 after
   100. Unstirring brings the paint back, but an outline doesn't grow again.
