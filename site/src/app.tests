@@ -393,7 +393,7 @@ test "a Break that would cost a kept island asks first" {
   pause_after(tab, 4)
   press(tab, "Keep Holm")
   press(tab, "Break Skerry")
-  expect tab.is_visible("If you break Skerry, Holm won't last either. Your ornaments would stay.")
+  expect tab.is_visible("Breaking Skerry would also cost you Holm. Your ornaments would stay.")
   press(tab, "Leave it")
   expect tab.count(css("#island-card")) == 0 and tab.count(css(".turntable")) == 2
 

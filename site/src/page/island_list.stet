@@ -49,7 +49,7 @@ pub view IslandControls(sighting: Sighting) {
   <div class="island fate-{sighting.fate.name}">
     <div>
       <strong>{sighting.name}</strong>
-      <small class="muted">"{sighting.area.with_commas()} cells"</small>
+      <small class="muted">{sighting.area.with_noun("cell", "cells")}</small>
     </div>
     <button
       class="ghost small"

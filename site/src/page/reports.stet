@@ -8,7 +8,7 @@ import ../shelf { Cast }
 import ../twists
 import ../world { Flow, Notice, World }
 
-// An island's area is to the nearest hundred cells, and its radius is about that of its outline.
+// An island's area is as it's listed, and its radius is about that of its outline.
 pub data Sighting {
   key id: Size,
   name: Text,
@@ -60,11 +60,26 @@ fn caption_of(cast: Cast) -> Text {
   "{cast.name}, kept after {cast.repeats.with_noun("repeat", "repeats")}"
 }
 
+// A speck's area is exact, since rounding could make it look large enough to keep.
+fn listed_area(cells: Int) -> Int {
+  claim (result < 600) == (cells < 600)
+
+  if cells < islands.area_to_last { cells } else { (cells + 50) / 100 * 100 }
+}
+
+test listed_area {
+  81     => 81
+  599    => 599
+  600    => 600
+  649    => 600
+  14_650 => 14_700
+}
+
 fn sighting_of(run: Run, island: Island) -> Sighting {
   Sighting {
     id: island.id,
     name: island.name(),
-    area: (island.shore.area() + 50) / 100 * 100,
+    area: listed_area(island.shore.area()),
     obstacle: breaker.obstacle(run, island),
     fate: island.fate,
     center: twists.point_of(island.shore.center),

@@ -116,11 +116,16 @@ view KeepWarning(name: Str, stand: Stand) {
 }
 
 view BreakWarning(name: Str, at_risk: [Text]) {
-  <Question message="If you break {name}, {at_risk.join(" and ")} won't last either. Your ornaments would stay.">
+  <Question message="Breaking {name} would also cost you {listed(at_risk)}. Your ornaments would stay.">
     <button class="small" on.click={if event.click_count <= 1 { session.send(:break_anyway) }}>
       "Break anyway"
     </button>
   </Question>
+}
+
+fn listed(names: [Text]) -> Text {
+  if names.size <= 2 { return names.join(" and ") }
+  "{names[..names.size - 1].join(", ")} and {names[names.size - 1]}"
 }
 
 view BreakFailure(name: Str) {

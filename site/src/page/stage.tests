@@ -59,6 +59,21 @@ test "'Replace it' replaces just the ornament that was named, even by a double c
   expect tab.name_of(css(".ornament.at-risk")) == "Holm, kept after 4 repeats"
 }
 
+test listed {
+  ["Holm"]                 => "Holm"
+  ["Eyot", "Cay"]          => "Eyot and Cay"
+  ["Eyot", "Cay", "Atoll"] => "Eyot, Cay and Atoll"
+}
+
+test "Break's question lists every kept island that it would cost" {
+  set_time_limit(10m)
+  tab = open_with_stands_taken()
+  press(tab, "Break Holm")
+  expect tab.is_visible(
+    "Breaking Holm would also cost you Eyot, Cay, Atoll, Inch and Stack. Your ornaments would stay."
+  )
+}
+
 test "Break's question covers no part of either island that it names" {
   set_time_limit(10m)
   (width, height) = each((1276, 660), (390, 844))
@@ -68,7 +83,7 @@ test "Break's question covers no part of either island that it names" {
   pause_after(tab, 4)
   press(tab, "Keep Holm")
   press(tab, "Break Skerry")
-  expect tab.is_visible("If you break Skerry, Holm won't last either. Your ornaments would stay.")
+  expect tab.is_visible("Breaking Skerry would also cost you Holm. Your ornaments would stay.")
 
   var run = Run(ring_layout.even_rings(), gallery.pieces[6].routine)
   for _ in 0..9 { _ = run.advance() }
