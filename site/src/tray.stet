@@ -4,9 +4,10 @@ import ./grid { Place, cell_count }
 import ./rings { Rings, carries_back }
 import ./stirs { Stir }
 
-// `history` has the stirs that have been made since the paint was poured, and not taken back.
+// `history` has the stirs that have been made since the paint was poured, and not taken back. The
+// rings are large, and copies of a tray share them.
 pub type Tray {
-  pub readonly rings: Rings,
+  pub readonly rings: Frozen<Rings>,
   pub readonly cells: List<Place>,
   pub readonly history: List<Stir> = [],
 } where cells.size == cell_count
@@ -35,7 +36,7 @@ pub spec fn Tray.earlier_place(self, place: Place, stirs: Size) -> Place {
 pub fn Tray.new(take rings: Rings) -> Tray {
   claim result.history.is_empty()
 
-  Tray { rings, cells: all_at_home() }
+  Tray { rings: Frozen.of(rings), cells: all_at_home() }
 }
 
 fn all_at_home() -> List<Place> { List.filled_by(cell_count, place => Place(place)) }

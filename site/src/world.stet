@@ -4,6 +4,7 @@ import ./breaker { Plan }
 import ./drips { Dropper }
 import ./grid { Place }
 import ./islands { Island }
+import ./marblings { Ink, Marbling }
 import ./palettes
 import ./pours { Pour }
 import ./ring_layout
@@ -44,8 +45,9 @@ pub type World {
   pub readonly run: Run,
   pub readonly pour: Pour,
 
-  // Each cell's packed paint, listed by the cell's home.
+  // Each cell's packed paint, listed by the cell's home, as it is now and as it was poured.
   pub readonly paint: List<u32>,
+  poured: List<u32>,
   pub readonly shelf: Shelf = Shelf(),
   pub readonly flow: Flow = :stirring,
   pub readonly motion: Motion? = none,
@@ -91,7 +93,13 @@ pub type World {
   }
 
 pub fn World.new(take routine: Routine, pour: Pour) -> World {
-  World { run: Run(ring_layout.even_rings(), routine), pour, paint: pour.paint() }
+  poured = pour.paint()
+  World { run: Run(ring_layout.even_rings(), routine), pour, paint: poured, poured }
+}
+
+// If a stir is under way, this is as that stir will leave it.
+pub fn World.marbling(self) -> Marbling {
+  Marbling { run: @run, pour: @pour, ink: Ink.between(@poured, @paint), strokes: @drops }
 }
 
 pub fn World.twist(self) -> Twist {
@@ -116,9 +124,21 @@ pub fn World.set_flow(edit self, flow: Flow) {
 }
 
 pub fn World.pour_afresh(edit self, take routine: Routine, pour: Pour) {
-  (@pour, @paint) = (pour, pour.paint())
+  (@pour, @poured) = (pour, pour.paint())
+  @paint = @poured
   @painting += 1
   @restart(routine)
+}
+
+// Puts a marbling on the tray, paused, and ends any stroke of ink.
+pub fn World.bring_back(edit self, take marbling: Marbling) {
+  Marbling { run, pour, ink, strokes } = take marbling
+  @set_flow(:paused)
+  if pour != @pour { (@pour, @poured) = (pour, pour.paint()) }
+  (@run, @paint, @drops) = (run, ink.over(@poured), strokes)
+  (@motion, @repeats, @dropper) = (none, @run.repeats(), none)
+  @arrangement += 1
+  @painting += 1
 }
 
 // Added stirs go into the paint as it is. Any other change starts again from the pour, and

@@ -265,7 +265,13 @@ fn world_that_cannot_be_broken() -> World {
 
   routine = routines.routine_of([Stir { center: grid.middle, radius: 100, degrees: 90 }])
   pour = gallery.pieces[0].pour
-  var world = World { run: Run(far_rings, routine), pour, paint: pour.paint() }
+  var world = World {
+    run: Run(far_rings, routine),
+    pour,
+    paint: pour.paint(),
+    poured: pour.paint(),
+  }
+
   while world.run.islands.is_empty() { world.step(2.0) }
   world
 }
@@ -386,4 +392,46 @@ test "whatever a person does, outlines stay true and ornaments stay as they were
   }
 
   expect outlines_seen > 100 and not casts.is_empty() and world.run.routine.size == 6
+}
+
+// All that a person could tell two trays apart by.
+fn expect_same_tray(a: World, b: World) {
+  expect a.run == b.run and a.pour == b.pour and a.paint == b.paint
+}
+
+test "a marbling comes back as it was left, whatever has happened since" {
+  set_time_limit(5m)
+  var world = first_world(), rng = random.new(each(1, 2))
+  while world.run.islands.is_empty() { world.step(5.0) }
+  for _ in 0..30 { meddle(edit world, edit rng) }
+  world.touch(shading.vec2(30.5, 448.5))
+  world.let_go()
+  world.step(5.0)
+  expect world.motion is not none and world.paint != world.pour.paint()
+
+  (marbling, left) = (world.marbling(), copy world)
+  world.pour_afresh(gallery.pieces[1].routine, gallery.pieces[1].pour)
+  for _ in 0..30 { meddle(edit world, edit rng) }
+  shelf = copy world.shelf
+  world.bring_back(marbling)
+  expect_same_tray(world, left)
+  expect world.marbling() == marbling and world.shelf == shelf
+  expect world.flow == :paused and world.motion is none and world.repeats == left.run.repeats()
+}
+
+test "a marbling comes back with no question open, and no ink still dripping" {
+  set_time_limit(3m)
+  var world = world_asking_for_a_stand()
+  (marbling, expected) = (world.marbling(), copy world)
+  if each(false, true) { world.touch(shading.vec2(30.5, 448.5)) }
+  world.bring_back(marbling)
+  world.drag(shading.vec2(60.5, 448.5))
+  run_for(edit world, 2)
+  expect world.chosen is none
+  expect_same_tray(world, expected)
+
+  // The next stroke has the color that it would have had.
+  world.touch(shading.vec2(30.5, 448.5))
+  world.let_go()
+  expect inked(world, 0).size > 600
 }

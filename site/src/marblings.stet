@@ -1,0 +1,29 @@
+// A marbling is all that's on the tray, apart from how it's being shown.
+import ./grid { Place, cell_count }
+import ./pours { Pour }
+import ./runs { Run }
+
+// `strokes` counts the strokes of ink, which decides the next one's color.
+pub data Marbling { run: Run, pour: Pour, ink: Ink, strokes: Size }
+
+// The cells whose paint isn't as it was poured, by their homes, and the packed paint of each.
+pub data Ink { homes: List<Place>, paints: List<u32> } where homes.size == paints.size
+
+pub fn Ink.between(poured: [u32], paint: [u32]) -> Ink {
+  require poured.size == cell_count and paint.size == cell_count
+
+  var homes = List<Place>()
+  for home in 0..cell_count {
+    if paint[home] != poured[home] { homes.push(Place(home)) }
+  }
+
+  Ink { paints: homes.map(home => paint[home]), homes }
+}
+
+pub fn Ink.over(self, poured: [u32]) -> List<u32> {
+  require poured.size == cell_count
+
+  var paint: List<u32> = poured
+  for k, home in @homes { paint[home] = @paints[k] }
+  paint
+}
