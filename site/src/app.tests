@@ -414,7 +414,7 @@ test "two Breaks in a row both go into the paint as it is" {
   expect tab.count(css(".turntable")) == 5 and tally(tab) == "3 repeats, Stirring"
 }
 
-test "two turntables that are added in one frame both go into the paint as it is" {
+test "a double click on Redo brings back the marbling from two steps on" {
   set_time_limit(10m)
   tab = open_plain()
   for _ in 0..2 {
@@ -422,11 +422,13 @@ test "two turntables that are added in one frame both go into the paint as it is
     tab.click("Put it anywhere")
   }
 
+  pause_after(tab, 2)
   for _ in 0..2 { tab.click("Undo") }
+  tab.click("Stir")
   pause_after(tab, 3)
   tab.double_click("Redo")
   wait(250ms)
-  expect tab.count(css(".turntable")) == 5 and tally(tab) == "3 repeats, Stirring"
+  expect tab.count(css(".turntable")) == 5 and tally(tab) == "2 repeats, Paused"
 }
 
 test "a routine can be invented, or begun from nothing" {

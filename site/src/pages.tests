@@ -49,6 +49,42 @@ pub fn pause_after(tab: BrowserTab, repeats: Int) {
   wait(1s)
 }
 
+// Pauses during the last stir of a repeat, and lets that finish.
+pub fn pause_at_end_of(tab: BrowserTab, repeat: Int) {
+  last = tab.texts(css(".hub")).last()
+  tab.click("Brisk")
+  expect becomes_true(
+    2m,
+    () => tally(tab).starts_with("{repeat - 1} ")
+      and tab.texts(css(".hub.twisting")).last() == last,
+  )
+  tab.click("Pause")
+  wait(2s)
+  expect tally(tab) == "{repeat} repeats, Paused"
+}
+
+// The ticket's sample: Skerry kept and Holm broken at repeat 4, and a stroke of ink at repeat 6.
+pub fn make_sample(tab: BrowserTab) {
+  pause_at_end_of(tab, 4)
+  press(tab, "Keep Skerry")
+  press(tab, "Break Holm")
+  pause_at_end_of(tab, 6)
+  stroke(tab, (-420.0, 0.0), (-400.0, 40.0), false)
+  expect tally(tab) == "6 repeats, Paused" and tab.is_visible("10 islands")
+}
+
+// All that the page says of the marbling that's on the tray.
+pub fn marbling_shown(tab: BrowserTab) -> List<Text> {
+  fates = tab.texts(css(".fate-kept strong")) + ["and"] + tab.texts(css(".fate-doomed strong"))
+  paint = tab.name_of(css(".swatch[aria-pressed=true]"))
+  [tally(tab), tab.value("Gallery"), paint, fates.join(" ")]
+    + tab.texts(css(".sliders .number, .turntable .letter, .islands li"))
+}
+
+pub fn size_of(tab: BrowserTab, island: Str) -> Text {
+  tab.texts(css(".islands li:has([aria-label='Keep {island}']) small")).join(" ")
+}
+
 // A world of the test's own that has made so many stirs of the first routine, and is at rest.
 pub fn world_after(stirs: Int) -> World {
   var world = world_beginning(stirs)

@@ -285,15 +285,17 @@ spec fn World.has_just_cast(self, island: Island, earlier: [Cast]) -> Bool {
 pub fn World.release_island(edit self) { @chosen = none }
 
 // Chooses the island at a point, or else starts dripping the next of the palette's inks there.
-pub fn World.touch(edit self, at: Vec2) {
-  place = drips.place_under(@twist().after(at)) else return
+// Returns true if it has begun a stroke of ink.
+pub fn World.touch(edit self, at: Vec2) -> ignorable Bool {
+  place = drips.place_under(@twist().after(at)) else return false
   touched = @run.islands.first_where(island => island.shore.encloses(place))?.id
   @chosen = touched.map(island => Choice { island })
-  if @chosen is not none { return }
+  if @chosen is not none { return false }
 
   inks = palettes.inks(@pour.palette)
   @dropper = Dropper(inks[@drops % inks.size], at)
   @drops += 1
+  true
 }
 
 pub fn World.drag(edit self, to: Vec2) {

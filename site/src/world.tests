@@ -65,6 +65,14 @@ test "one more stir leaves the paint as it is, and joins the repeat that's under
   expect world.run.tray.history[6] == extra
 }
 
+test "two turntables that are added at once both go into the paint as it is" {
+  var world = first_world()
+  while world.run.tray.history.size < 4 { world.step(0.25) }
+  extra = Stir { center: grid.middle, radius: 100, degrees: 45 }
+  world.compose(routines.routine_of(routines.stirs_of(world.run.routine) + [extra, extra]))
+  expect world.run.tray.history.size == 4 and world.run.routine.size == 5
+}
+
 test "any other change starts again, one repeat in" {
   var world = first_world()
   run_for(edit world, 15)

@@ -27,7 +27,9 @@ var shows_help = false
 
 pub fn hear(event: KeyEvent) {
   deed = @listener.press(event, commands) else return
-  if event.repeat and deed is not :undo | :redo { return }
+
+  // A key can repeat faster than marblings come back, and mustn't run on once it's let go.
+  if event.repeat and (deed is not :undo | :redo or session.is_behind()) { return }
 
   match deed {
     :pause => transport.toggle_pause()
@@ -36,8 +38,8 @@ pub fn hear(event: KeyEvent) {
     :add => hand.toggle_placing()
     :invent => session.send(:invent)
     :hide => studio.set_shows_turntables(not studio.shows_turntables)
-    :undo => studio.undo()
-    :redo => studio.redo()
+    :undo => session.send(:undo)
+    :redo => session.send(:redo)
     :cancel => cancel()
     :help => open_help()
   }

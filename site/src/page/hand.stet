@@ -117,6 +117,7 @@ pub fn nudge(event: KeyEvent, turntable: Turntable) {
   studio.adjust(
     turntable.label,
     placing.moved(turntable.stir, twists.point_of(turntable.stir.center) + step),
+    is_key_repeat: event.repeat,
   )
   studio.settle()
 }

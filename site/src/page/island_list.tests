@@ -1,25 +1,11 @@
-import test_tabs { BrowserTab, becomes_true, css, wait }
-import ../pages { open_plain, pause_after, press, tally }
+import test_tabs { BrowserTab, css, wait }
+import ../pages { open_plain, pause_after, pause_at_end_of, press, tally }
 
 with test_tabs
 
 // What an island's row says of its disabled buttons.
 fn reasons_for(tab: BrowserTab, name: Str) -> List<Text> {
   tab.texts(css(".islands li:has([aria-label='Keep {name}']) .reason"))
-}
-
-// Pauses during the last stir of a repeat, and lets that finish.
-fn pause_at_end_of(tab: BrowserTab, repeat: Int) {
-  last = tab.texts(css(".hub")).last()
-  tab.click("Brisk")
-  expect becomes_true(
-    2m,
-    () => tally(tab).starts_with("{repeat - 1} ")
-      and tab.texts(css(".hub.twisting")).last() == last,
-  )
-  tab.click("Pause")
-  wait(2s)
-  expect tally(tab) == "{repeat} repeats, Paused"
 }
 
 test "an island of under 600 cells can't be kept or broken, and the page says why" {

@@ -17,8 +17,8 @@ pub view RoutineList() {
         class="ghost small icon"
         aria-label="Undo"
         data-tip="Undo"
-        disabled={not studio.can_undo}
-        on.click={studio.undo()}
+        disabled={not session.can_undo}
+        on.click={session.send(:undo)}
       >
         <Icon name={icons.undo_2}/>
       </button>
@@ -26,8 +26,8 @@ pub view RoutineList() {
         class="ghost small icon"
         aria-label="Redo"
         data-tip="Redo"
-        disabled={not studio.can_redo}
-        on.click={studio.redo()}
+        disabled={not session.can_redo}
+        on.click={session.send(:redo)}
       >
         <Icon name={icons.redo_2}/>
       </button>
@@ -94,7 +94,20 @@ view Row(label: Label, stir: Stir) {
 }
 
 view Sliders(label: Label, stir: Stir) {
-  <div class="sliders">
+  var is_key_held = false
+
+  fn slide_to(changed: Stir) {
+    studio.adjust(label, changed, is_key_repeat: replace(edit @is_key_held, false))
+  }
+
+  // A slider that's let go where it began has no change to report, though its drag is over.
+  <div
+    class="sliders"
+    on.keydown={@is_key_held = event.repeat}
+    on.keyup={@is_key_held = false}
+    on.pointerup={studio.end_drag()}
+    on.pointercancel={studio.end_drag()}
+  >
     <span>"Twist"</span>
     <input
       type="range"
@@ -103,7 +116,7 @@ view Sliders(label: Label, stir: Stir) {
       max={stirs.most_degrees}
       step="5"
       value={stir.degrees}
-      on.input={studio.adjust(label, Stir { ..stir, degrees: value })}
+      on.input={slide_to(Stir { ..stir, degrees: value })}
       on.change={studio.settle()}
     />
     <span class="number">"{stir.degrees}°"</span>
@@ -114,7 +127,7 @@ view Sliders(label: Label, stir: Stir) {
       min={stirs.least_radius}
       max={grid.tray_radius}
       value={stir.radius}
-      on.input={studio.adjust(label, placing.resized(stir, value))}
+      on.input={slide_to(placing.resized(stir, value))}
       on.change={studio.settle()}
     />
     <span class="number">"{stir.radius * 100 / grid.tray_radius}%"</span>

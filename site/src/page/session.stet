@@ -4,8 +4,12 @@ import browser
 import gpu
 import graphics
 import shading { Vec2 }
+import extra/undo { History }
 import ../inventions
+import ../marblings { Marbling }
 import ../picture/scene { Attention, Scene }
+import ../pours { Pour }
+import ../routines { Routine }
 import ../shelf { Stand }
 import ../stirs { Stir }
 import ../world { Flow, World }
@@ -24,8 +28,15 @@ pub type Request =
   | break_anyway
   | release_island
   | invent
+  | undo
+  | redo
+
+// Each step holds a whole tray's cells, which come to about 3 MB.
+const most_steps = 50
 
 pub var report = Report {}
+pub var can_undo = false
+pub var can_redo = false
 pub var has_gpu: Bool? = none
 var screen: HTMLCanvasElement? = none
 var pointed_island: Size? = none
@@ -39,6 +50,8 @@ pub fn point_to(island: Size?) { @pointed_island = island }
 pub fn ask_for_picture() { @wants_picture = true }
 
 pub fn send(request: Request) { @requests.push(request) }
+
+pub fn is_behind() -> Bool { not @requests.is_empty() }
 
 // A browser may take its GPU away, as after a long sleep, and then have none for a while.
 task find_gpu {
@@ -57,11 +70,12 @@ task find_gpu {
 task play {
   var last_frame = await Window.next_frame()
   var world = World(studio.routine, studio.pour), scene: Scene? = none
+  var steps = History<Marbling>.new(max_steps: most_steps)
   loop {
     now = await Window.next_frame()
 
     // A hidden tab gets no frames, so the gap is limited.
-    update(edit world, min((now - last_frame) / 1000.0, 0.25))
+    update(edit world, edit steps, min((now - last_frame) / 1000.0, 0.25))
     last_frame = now
     if @has_gpu == true and @screen is some(canvas) {
       graphics.resize_to_display(canvas)
@@ -93,50 +107,92 @@ fn attention() -> Attention {
   }
 }
 
-fn update(edit world: World, seconds: F64) {
-  for request in replace(edit @requests, []) { obey(edit world, request) }
-  follow_studio(edit world)
+fn update(edit world: World, edit steps: History<Marbling>, seconds: F64) {
+  for request in replace(edit @requests, []) { obey(edit world, edit steps, request) }
+  follow_studio(edit world, edit steps)
   if world.step(seconds) { studio.continue_tour() }
 
   latest = Report.of(world)
   if not latest.islands.any(island => island.id == @pointed_island) { @pointed_island = none }
   if latest != @report { @report = latest }
+  (@can_undo, @can_redo) = (steps.can_undo(), steps.can_redo())
 }
 
-fn follow_studio(edit world: World) {
+// A slow frame may have several steps in it, and each gets its own marbling to go back to.
+fn follow_studio(edit world: World, edit steps: History<Marbling>) {
   (world.pace, world.loops) = (studio.pace, studio.loops)
-  if studio.pour != world.pour { world.pour_afresh(studio.routine, studio.pour) }
-  world.compose(studio.routine)
+  for (routine, pour) in studio.take_step_starts() {
+    follow(edit world, routine, pour)
+    steps.record(world.marbling())
+  }
+
+  follow(edit world, studio.routine, studio.pour)
 }
 
-fn obey(edit world: World, request: Request) {
+fn follow(edit world: World, routine: Routine, pour: Pour) {
+  if pour != world.pour { world.pour_afresh(routine, pour) }
+  world.compose(routine)
+}
+
+fn obey(edit world: World, edit steps: History<Marbling>, request: Request) {
   // Whatever the person asks for, the world hasn't been left alone.
   claim world.degrees_untouched == 0
 
   // A Break has to be rehearsed with the routine that it will join, which may have just changed.
-  // Such a change also withdraws a question before it can be answered.
-  if request is :break_up(_) | :break_anyway | :replace_ornament(_) { follow_studio(edit world) }
+  // Such a change also withdraws a question before it can be answered, and is the step to undo.
+  if request is :break_up(_) | :break_anyway | :replace_ornament(_) | :undo | :redo {
+    follow_studio(edit world, edit steps)
+  }
+
   match request {
     :flow(flow) => world.set_flow(flow)
-    :touch(at) => world.touch(at)
+    :touch(at) => {
+      before = world.marbling()
+      if world.touch(at) { steps.record(before) }
+    }
     :drag(to) => world.drag(to)
     :let_go => world.let_go()
     :keep(id) => world.keep(id)
     :replace_ornament(stand) => world.replace_ornament(stand)
-    :break_up(id) => if world.doom(id) is some(stir) { add_stir(edit world, stir) }
-    :break_anyway => if world.insist() is some(stir) { add_stir(edit world, stir) }
+    :break_up(id) => {
+      before = world.marbling()
+      if world.doom(id) is some(stir) { add_stir(edit world, edit steps, before, stir) }
+    }
+    :break_anyway => {
+      before = world.marbling()
+      if world.insist() is some(stir) { add_stir(edit world, edit steps, before, stir) }
+    }
     :invent => studio.start_with(inventions.invent(world.run.tray.rings, Random.below(1_000_000)))
     :release_island => world.release_island()
+    :undo | :redo => {
+      var marbling = world.marbling()
+      has_moved = if request == :undo {
+        steps.undo(edit marbling)
+      } else {
+        steps.redo(edit marbling)
+      }
+
+      if has_moved { bring_back(edit world, marbling) } else { studio.settle() }
+    }
   }
 
   world.notice_person()
 }
 
 // Adding a stir sets the world stirring, and that mustn't undo a pause that's asked for after it.
-fn add_stir(edit world: World, stir: Stir) {
+fn add_stir(edit world: World, edit steps: History<Marbling>, take before: Marbling, stir: Stir) {
   // The stir was rehearsed with the world's routine, and it joins the studio's.
   proved require world.run.routine == studio.routine
 
-  studio.add(stir)
+  steps.record(before)
+  studio.add_for_break(stir)
   world.compose(studio.routine)
+}
+
+fn bring_back(edit world: World, take marbling: Marbling) {
+  // Otherwise the world would follow the studio away from it again.
+  claim studio.routine == world.run.routine and studio.pour == world.pour
+
+  world.bring_back(marbling)
+  studio.adopt(world.run.routine, world.pour)
 }
