@@ -50,6 +50,21 @@ pub fn Cluster.around(tray: Tray, place: Place) -> Cluster {
   cluster
 }
 
+// Checks a cluster that has come from elsewhere, by following its cells back to the pour.
+pub fn Cluster.has_stayed_together(self, rings: Rings, history: [Stir]) -> Bool {
+  claim result == @is_intact(rings, history)
+
+  var heart = @heart, members = copy @members
+  for stir in reverse history {
+    if not members.all(member => are_close(member, heart)) { return false }
+    back = stir.opposite()
+    heart = rings.carry(back, heart)
+    for edit member in members { member = rings.carry(back, member) }
+  }
+
+  members.all(member => are_close(member, heart))
+}
+
 // Gives up the cells that are nearer to another of these hearts, which leaves room for their
 // clusters, and the cells that are taken already.
 pub fn Cluster.cede(edit self, hearts: [Place], taken: [Place]) {

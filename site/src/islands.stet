@@ -57,3 +57,17 @@ pub fn Island.carried(self, rings: Rings, stir: Stir) -> Island {
   cluster = @cluster.carried(rings, stir)
   Island { ..self, shore: Shore.of(cluster), last_shore: @shore, cluster }
 }
+
+// What's stored of an island. Its outline follows from its cluster.
+pub data IslandRecord { id: Size, cluster: Cluster, fate: Fate, fated_at: Size }
+
+pub fn Island.record(self) -> IslandRecord {
+  IslandRecord { id: @id, cluster: @cluster, fate: @fate, fated_at: @fated_at }
+}
+
+pub fn Island.rebuilt(record: IslandRecord) -> Island? {
+  claim if result is some(island) { island.record() == record }
+
+  if not record.cluster.members.has(record.cluster.heart) { return none }
+  Island { ..Island(record.id, record.cluster), fate: record.fate, fated_at: record.fated_at }
+}

@@ -1,7 +1,9 @@
 // A marbling is all that's on the tray, apart from how it's being shown.
+import bytes { Bytes }
 import ./grid { Place, cell_count }
 import ./pours { Pour }
-import ./runs { Run }
+import ./rings { Rings }
+import ./runs { Run, RunRecord }
 
 // `strokes` counts the strokes of ink, which decides the next one's color.
 pub data Marbling { run: Run, pour: Pour, ink: Ink, strokes: Size }
@@ -26,4 +28,18 @@ pub fn Ink.over(self, poured: [u32]) -> List<u32> {
   var paint: List<u32> = poured
   for k, home in @homes { paint[home] = @paints[k] }
   paint
+}
+
+// ## Storing a marbling
+
+// It takes longer to bring a marbling back with each stir that's in it.
+pub const most_stirs = 1000
+
+pub data MarblingRecord is Bytes { run: RunRecord, pour: Pour, ink: Ink, strokes: Size }
+
+// Makes every stir again, which takes a while. It's none if the record would break a rule.
+pub fn Marbling.rebuilt(take rings: Rings, record: MarblingRecord) -> Marbling? {
+  if record.run.history.size > most_stirs or record.strokes > runs.largest_count { return none }
+  run = try Run.rebuilt(rings, record.run)
+  Marbling { run, pour: record.pour, ink: record.ink, strokes: record.strokes }
 }

@@ -25,6 +25,10 @@ pub fn with_stir(routine: Routine, stir: Stir) -> Routine? {
   routine + [Turntable { label, stir }]
 }
 
+pub fn has_distinct_labels(routine: Routine) -> Bool {
+  Set.of(routine.map(turntable => turntable.label)).size == routine.size
+}
+
 pub fn routine_of(stirs: [Stir]) -> Routine {
   var routine = Routine()
   for k, stir in stirs { routine.push(Turntable { label: Label.all[k], stir }) }

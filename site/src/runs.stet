@@ -1,7 +1,7 @@
 // One run of a routine, from the pouring of the paint onward, and the islands that it has left.
 import ./clusters { Cluster, stays_intact, stays_intact_backward }
 import ./grid { Place }
-import ./islands { Fate, Island, share_a_name }
+import ./islands { Fate, Island, IslandRecord, share_a_name }
 import ./rings { Rings }
 import ./routines { Routine, Turntable }
 import ./scout
@@ -223,6 +223,96 @@ fn Run.look_for_island(self, heart: Place, all_hearts: [Place]) -> Island? {
   island = Island(id, cluster)
   if island.shore.area() < islands.area_to_be_found { none } else { island }
 }
+
+// ## Storing a run
+
+// What's stored of a run. Where the cells are follows from the history.
+pub data RunRecord {
+  routine: Routine,
+  history: List<Stir>,
+  islands: List<IslandRecord>,
+  repeat_ends: List<Size>,
+  survey_after: Size,
+  found: Size,
+  repeats_stirred: Size,
+}
+
+// No real count comes near this, and counting on from it can't overflow.
+pub const largest_count = 1 << 48
+
+pub fn Run.record(self) -> RunRecord {
+  RunRecord {
+    routine: @routine,
+    history: @tray.history,
+    islands: @islands.map(island => island.record()),
+    repeat_ends: @repeat_ends,
+    survey_after: @survey_after,
+    found: @found,
+    repeats_stirred: @repeats_stirred,
+  }
+}
+
+// Stirs a fresh tray as the record says. A record may hold anything, so this is none if it would
+// break a rule.
+pub fn Run.rebuilt(take rings: Rings, record: RunRecord) -> Run? {
+  claim if result is some(run) { run.record() == record and run.tray.rings == rings }
+
+  if not (record.follows_its_routine() and record.has_sound_counts()) { return none }
+  Run {
+    islands: try rebuilt_islands(rings, record.history, record.islands),
+    tray: Tray.after(rings, record.history),
+    routine: record.routine,
+    repeat_ends: record.repeat_ends,
+    survey_after: record.survey_after,
+    found: record.found,
+    repeats_stirred: record.repeats_stirred,
+  }
+}
+
+// A repeat has the routine's first so many stirs, since the rest may have been added after it.
+fn RunRecord.follows_its_routine(self) -> Bool {
+  stirs = routines.stirs_of(@routine)
+  var start: Size = 0
+  for end in @repeat_ends {
+    if not (start < end <= @history.size and stirs.starts_with(@history[start..end])) { return false }
+    start = end
+  }
+
+  unfinished = @history[start..]
+  routines.has_distinct_labels(@routine)
+    and stirs.starts_with(unfinished)
+    and (unfinished.is_empty() or unfinished.size < stirs.size)
+}
+
+fn RunRecord.has_sound_counts(self) -> Bool {
+  @islands.size <= most_islands
+    and repeats_before_survey <= @survey_after <= @repeat_ends.size + repeats_before_survey
+    and max(@found, @repeats_stirred) <= largest_count
+    and @islands.all(island => island.id <= largest_count and island.fated_at <= @repeats_stirred)
+}
+
+fn rebuilt_islands(rings: Rings, history: [Stir], records: [IslandRecord]) -> List<Island>? {
+  claim if result is some(all) {
+    are_distinct(all)
+      and all.map(island => island.record()) == records
+      and every island in all { island.cluster.is_intact(rings, history) }
+  }
+
+  var all = List<Island>()
+  for record in records {
+    is_taken = grid.marks_for(all.flat_map(other => other.cluster.members))
+    if record.cluster.members.any(member => is_taken[member] == 1) { return none }
+    if all.any(other => share_a_name(other.id, record.id)) { return none }
+    if not record.cluster.has_stayed_together(rings, history) { return none }
+    all.push(try Island.rebuilt(record))
+  }
+
+  all
+}
+
+pub fn Run.share_rings(edit self, other: Run) { @tray.share_rings(other.tray) }
+
+// ## What follows for the outlines
 
 // Take any two cells inside one outline. At the pour, and after each stir since, they were no more
 // than 198 cells apart.

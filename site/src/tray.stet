@@ -39,6 +39,21 @@ pub fn Tray.new(take rings: Rings) -> Tray {
   Tray { rings: Frozen.of(rings), cells: all_at_home() }
 }
 
+pub fn Tray.after(take rings: Rings, history: [Stir]) -> Tray {
+  claim result.rings == rings and result.history == history
+
+  var tray = Tray(rings)
+  for stir in history { tray.stir(stir) }
+  tray
+}
+
+// Saves the memory of a second copy of the same rings.
+pub fn Tray.share_rings(edit self, other: Tray) {
+  claim self == old self
+
+  if @rings == other.rings { @rings = other.rings }
+}
+
 fn all_at_home() -> List<Place> { List.filled_by(cell_count, place => Place(place)) }
 
 // Puts every cell back at its home, for fresh paint.

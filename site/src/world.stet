@@ -4,7 +4,7 @@ import ./breaker { Plan }
 import ./drips { Dropper }
 import ./grid { Place }
 import ./islands { Island }
-import ./marblings { Ink, Marbling }
+import ./marblings { Ink, Marbling, MarblingRecord }
 import ./palettes
 import ./pours { Pour }
 import ./ring_layout
@@ -102,6 +102,11 @@ pub fn World.marbling(self) -> Marbling {
   Marbling { run: @run, pour: @pour, ink: Ink.between(@poured, @paint), strokes: @drops }
 }
 
+// The same marbling, as it's stored.
+pub fn World.record(self) -> MarblingRecord {
+  MarblingRecord { run: @run.record(), pour: @pour, ink: Ink.between(@poured, @paint), strokes: @drops }
+}
+
 pub fn World.twist(self) -> Twist {
   motion = @motion else return twists.at_rest
   Twist.of(motion.turntable.stir, F32(motion.progress))
@@ -132,6 +137,7 @@ pub fn World.pour_afresh(edit self, take routine: Routine, pour: Pour) {
 
 // Puts a marbling on the tray, paused, and ends any stroke of ink.
 pub fn World.bring_back(edit self, take marbling: Marbling) {
+  marbling.run.share_rings(@run)
   Marbling { run, pour, ink, strokes } = take marbling
   @set_flow(:paused)
   if pour != @pour { (@pour, @poured) = (pour, pour.paint()) }

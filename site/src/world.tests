@@ -14,7 +14,7 @@ fn run_for(edit world: World, seconds: u8) {
   for _ in 0..Int(seconds) * 4 { world.step(0.25) }
 }
 
-fn is_as_poured(world: World) -> Bool {
+pub fn is_as_poured(world: World) -> Bool {
   world.run.tray.cells == List.filled_by(grid.cell_count, place => Place(place))
 }
 
@@ -332,7 +332,7 @@ test "whatever a person does, unstirring brings every cell home" {
 
 // This person deals only in islands that are there, and seldom starts again, so that the paint has
 // a long history of Breaks, added turntables and unstirs.
-fn meddle(edit world: World, edit rng: random.Rng) {
+pub fn meddle(edit world: World, edit rng: random.Rng) {
   islands = world.run.islands.map(island => island.id)
   id = islands.get(rng.below(max(islands.size, 1))) else 0
   at = shading.vec2(F32(rng.below(900)), F32(rng.below(900)))

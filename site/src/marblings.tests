@@ -1,0 +1,156 @@
+import random
+import shading { vec2 }
+import ./gallery
+import ./routines
+import ./sealing
+import ./world { World, is_as_poured, meddle }
+import ./islands
+
+fn archipelago() -> World {
+  var fresh = World(gallery.pieces[0].routine, gallery.pieces[0].pour)
+  fresh.loops = false
+  fresh
+}
+
+// Stirs or unstirs until there are this many stirs in the paint, and comes to rest.
+fn go_to(edit tray: World, stirs: Int) {
+  tray.set_flow(if stirs < tray.run.tray.history.size { :unstirring } else { :stirring })
+  while tray.run.tray.history.size != stirs { tray.step(5.0) }
+  tray.set_flow(:paused)
+  while tray.motion is not none { tray.step(5.0) }
+}
+
+pub fn sample() -> World {
+  var made = archipelago()
+  go_to(edit made, 12)
+  made.keep(0)
+  stir = made.doom(1) else panic("Holm wasn't broken")
+  made.compose(routines.with_stir(made.run.routine, stir) else panic("the routine is full"))
+  go_to(edit made, 20)
+  made.touch(vec2(28.5, 448.5))
+  made.drag(vec2(48.5, 488.5))
+  made.let_go()
+  made
+}
+
+// Another visit's world, once it has opened what this one stored.
+fn reopened(left: World) -> World {
+  var visit = World(gallery.pieces[6].routine, gallery.pieces[6].pour)
+  visit.loops = left.loops
+  record = sealing.unseal<MarblingRecord>(sealing.seal(left.record())) else panic("it's damaged")
+  visit.bring_back(Marbling.rebuilt(visit.run.tray.rings, record) else panic("it was refused"))
+  expect_alike(visit, left)
+  visit
+}
+
+fn expect_alike(a: World, b: World) {
+  expect a.run.tray.cells == b.run.tray.cells and a.paint == b.paint and a.record() == b.record()
+  expect a.run.islands.map(island => island.shore) == b.run.islands.map(island => island.shore)
+}
+
+fn area_of(tray: World, name: Str) -> Int? {
+  tray.run.islands.first_where(island => island.name() == name)?.shore.area()
+}
+
+test "the sample comes back from storage, and stirs on and unstirs as it would have" {
+  set_time_limit(3m)
+  var back = reopened(sample())
+  expect back.run.islands.size == 10 and back.repeats == 6 and back.paint != back.pour.paint()
+  expect area_of(back, "Skerry") == 14_204 and area_of(back, "Holm") == 81
+
+  go_to(edit back, 24)
+  expect area_of(back, "Key") == 2419
+  go_to(edit back, 28)
+  expect back.run.islands.size == 8
+  expect area_of(back, "Skerry") == 13_756 and area_of(back, "Key") == 1943
+
+  go_to(edit back, 0)
+  expect is_as_poured(back)
+}
+
+test "islands come back with the wear of stirs that have since been taken back" {
+  set_time_limit(3m)
+  var left = archipelago()
+  go_to(edit left, 42)
+  go_to(edit left, 12)
+  back = reopened(left)
+  expect area_of(back, "Skerry") == 14_195 and area_of(back, "Tombolo") == 1300
+}
+
+test "a marbling of 1,000 stirs comes back, and one of 1,001 is refused" {
+  set_time_limit(10m)
+  var left = archipelago()
+  go_to(edit left, 1000)
+  back = reopened(left)
+  expect back.repeats == 333 and back.run.islands.size == 1 and area_of(back, "Skerry") == 6732
+
+  go_to(edit left, 1001)
+  expect Marbling.rebuilt(left.run.tray.rings, left.record()) is none
+}
+
+test "whatever a person did, their marbling comes back, and goes on just as it would have" {
+  set_time_limit(10m)
+  (piece, seed) = each((0, 4), (2, 5), (6, 6))
+  var left = World(gallery.pieces[piece].routine, gallery.pieces[piece].pour)
+  var rng = random.new(seed)
+  left.loops = false
+  for _ in 0..6 {
+    var back = reopened(left), same_rng = copy rng
+    go_to(edit left, left.run.tray.history.size)
+    for _ in 0..12 {
+      meddle(edit left, edit rng)
+      meddle(edit back, edit same_rng)
+    }
+
+    expect_alike(back, left)
+  }
+}
+
+test "a marbling with no turntables comes back" {
+  expect reopened(World([], gallery.pieces[0].pour)).run.routine.is_empty()
+}
+
+const forgeries = 17
+
+fn forge(edit run: RunRecord, forgery: Int) {
+  first = copy run.islands[0]
+  match forgery {
+    // A cell that's near the heart now, but hasn't always been.
+    0 => run.islands[1].cluster.members.push(grid.slid(run.islands[1].cluster.heart, 0, 60))
+    1 => run.islands[0].cluster.members.retain(member => member != first.cluster.heart)
+    2 => run.islands.push(islands.IslandRecord { ..first, id: 15 })
+    3 => run.islands[1].id = first.id + 20
+    4 => run.islands[0].fated_at = run.repeats_stirred + 1
+    5 => run.islands[0].id = Size.largest()
+    6 => run.history[3] = run.history[3].opposite()
+    7 => run.history.truncate(19)
+    8 => run.routine.clear()
+    9 => run.routine[1].label = :a
+    10 => run.routine[0].stir.degrees = 80
+    11 => _ = run.repeat_ends.pop()
+    12 => run.repeat_ends.push(20)
+    13 => run.repeat_ends.reverse()
+    14 => run.survey_after = 2
+    15 => run.found = Size.largest()
+    else => run.repeats_stirred = Size.largest()
+  }
+}
+
+test "a record that would break a rule of the tray is refused" {
+  set_time_limit(3m)
+  honest = sample()
+  for forgery in 0..forgeries {
+    var record = honest.record()
+    forge(edit record.run, forgery)
+    expect Marbling.rebuilt(honest.run.tray.rings, record) is none
+  }
+}
+
+test "islands that are stored with some other routine's stirs are refused" {
+  set_time_limit(3m)
+  var spoons = World(gallery.pieces[6].routine, gallery.pieces[6].pour)
+  go_to(edit spoons, 8)
+  var record = spoons.record()
+  record.run.islands = sample().record().run.islands
+  expect Marbling.rebuilt(spoons.run.tray.rings, record) is none
+}
