@@ -35,6 +35,8 @@ main {
   background: #10131ce6;
 }
 .notice { position: absolute; inset: 45% auto auto 50%; translate: -50% }
+.opening { width: fit-content; outline: none }
+.opening p { display: flex; align-items: center; gap: 0.6rem; margin: 0 }
 
 .panel { display: flex; flex-direction: column; gap: 1.25rem; padding: 1.1rem; overflow-y: auto }
 hgroup { grid-area: title; padding: 1.1rem 1.1rem 0 }

@@ -1,21 +1,23 @@
 // The page: the tray in the middle, with its controls on either side.
 import browser
 import icons { Icon }
+import widgets/toasts
 import widgets/tooltips
 import ./page/commands
-import ./page/session
 import ./page/gallery_picker { GalleryPicker }
 import ./page/island_list { IslandList }
 import ./page/paint_box { PaintBox }
 import ./page/routine_list { RoutineList }
 import ./page/session
 import ./page/stage { Stage }
+import ./page/stored_tray
 import ./page/studio
 import ./page/transport { Transport }
 
 view Page() {
   <main class="dark" on.keydown={commands.hear(event)}>
     <Stage/>
+    if stored_tray.is_opening { <Opening/> }
     <hgroup>
       <h1>"Islands in the Stirring"</h1>
       <p>"Repeat a few stirs, and some of the paint never blends."</p>
@@ -32,7 +34,15 @@ view Page() {
     </div>
     <commands.Help/>
     <tooltips.Tooltips/>
+    <toasts.ToastList/>
   </main>
+}
+
+// This is modal, since there's nothing on the tray yet for the controls to act on.
+view Opening() {
+  <dialog class="opening" aria-label="Opening" closedby="none" on.cancel={}>
+    <p role="status"><span class="spinner"></span>"Opening your marbling…"</p>
+  </dialog>
 }
 
 view Footer() {

@@ -73,6 +73,21 @@ pub fn make_sample(tab: BrowserTab) {
   expect tally(tab) == "6 repeats, Paused" and tab.is_visible("10 islands")
 }
 
+// Reloads the page, and waits for anything that's stored to come back.
+pub fn reload(tab: BrowserTab) {
+  tab.reload()
+  wait(750ms)
+}
+
+pub fn toasts_in(tab: BrowserTab) -> Text { tab.texts(css(".toast")).join(" ") }
+
+// Whether the sample's stroke is on the canvas.
+pub fn shows_ink(tab: BrowserTab) -> Bool {
+  look(tab)
+  color = color_at(tab, -410.0, 20.0)
+  color.r > 180 and color.g < 90
+}
+
 // All that the page says of the marbling that's on the tray.
 pub fn marbling_shown(tab: BrowserTab) -> List<Text> {
   fates = tab.texts(css(".fate-kept strong")) + ["and"] + tab.texts(css(".fate-doomed strong"))

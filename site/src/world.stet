@@ -3,7 +3,7 @@ import shading { Vec2 }
 import ./breaker { Plan }
 import ./drips { Dropper }
 import ./grid { Place }
-import ./islands { Island }
+import ./islands { Fate, Island }
 import ./marblings { Ink, Marbling, MarblingRecord }
 import ./palettes
 import ./pours { Pour }
@@ -105,6 +105,18 @@ pub fn World.marbling(self) -> Marbling {
 // The same marbling, as it's stored.
 pub fn World.record(self) -> MarblingRecord {
   MarblingRecord { run: @run.record(), pour: @pour, ink: Ink.between(@poured, @paint), strokes: @drops }
+}
+
+// This changes whenever the marbling does, and is much quicker to compare.
+pub data Version { arrangement: Int, painting: Int, turntables: Size, fates: List<Fate> }
+
+pub fn World.version(self) -> Version {
+  Version {
+    arrangement: @arrangement,
+    painting: @painting,
+    turntables: @run.routine.size,
+    fates: @run.islands.map(island => island.fate),
+  }
 }
 
 pub fn World.twist(self) -> Twist {

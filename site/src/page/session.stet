@@ -15,6 +15,7 @@ import ../stirs { Stir }
 import ../world { Flow, World }
 import ./hand
 import ./reports { Report }
+import ./stored_tray
 import ./studio
 
 pub type Request =
@@ -71,8 +72,16 @@ task play {
   var last_frame = await Window.next_frame()
   var world = World(studio.routine, studio.pour), scene: Scene? = none
   var steps = History<Marbling>.new(max_steps: most_steps)
+  if await stored_tray.open_on(edit world) {
+    // Whatever was asked for before it came back wasn't meant for this marbling.
+    @requests = []
+    _ = studio.take_step_starts()
+    studio.adopt(world.run.routine, world.pour)
+  }
+
   loop {
-    now = await Window.next_frame()
+    stored_tray.keep_up_with(world)
+    now = await next_frame() else continue
 
     // A hidden tab gets no frames, so the gap is limited.
     update(edit world, edit steps, min((now - last_frame) / 1000.0, 0.25))
@@ -86,6 +95,14 @@ task play {
       scene = none
     }
   }
+}
+
+// Gives the next frame's time, or none if the tab is hidden or shown first.
+fn next_frame() -> F64? {
+  await race(() => some(await Window.next_frame()), () => {
+    await Window.wait_for(["visibilitychange"])
+    none
+  })
 }
 
 action save_picture(canvas: HTMLCanvasElement) {

@@ -1,14 +1,7 @@
 import test_tabs { BrowserTab, becomes_true, css, wait }
-import ../pages { make_sample, marbling_shown, open_plain, press, size_of, tally }
+import ../pages { make_sample, marbling_shown, open_plain, press, shows_ink, size_of, tally }
 
 with test_tabs
-
-// Whether the sample's stroke is on the canvas.
-fn shows_ink(tab: BrowserTab) -> Bool {
-  pages.look(tab)
-  color = pages.color_at(tab, -410.0, 20.0)
-  color.r > 180 and color.g < 90
-}
 
 test "Undo goes back through a stroke and a Break, Redo returns, and the ornaments stay" {
   set_time_limit(10m)

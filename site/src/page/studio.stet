@@ -21,7 +21,7 @@ pub var pointed: Label? = none
 pub live piece = gallery.pieces.find_where(candidate => candidate.routine == @routine)
 
 // Until the person chooses something, each ebb leads on to the gallery's next piece.
-var is_touring = true
+pub var is_touring = true
 
 pub fn open_piece(index: Size) {
   begin_step()
