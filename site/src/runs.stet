@@ -274,7 +274,10 @@ fn RunRecord.follows_its_routine(self) -> Bool {
   stirs = routines.stirs_of(@routine)
   var start: Size = 0
   for end in @repeat_ends {
-    if not (start < end <= @history.size and stirs.starts_with(@history[start..end])) { return false }
+    if not (start < end <= @history.size and stirs.starts_with(@history[start..end])) {
+      return false
+    }
+
     start = end
   }
 

@@ -16,13 +16,16 @@ pub const cast_width = 2 * reach + 1
 pub type Stand = Int where 0 <= it < stand_count
 
 // `paint` is the cast's packed paint, in rows, and `repeats` is how many the island had come
-// through. Only `Cast.of` makes one, and nothing changes it.
+// through. A newer cast has a higher `serial`. Nothing changes a cast once it's made.
 pub type Cast {
+  pub readonly serial: Size,
   pub readonly name: Text,
   pub readonly repeats: Size,
   pub readonly shore: Shore,
   pub readonly paint: List<u32>,
 } where paint.size == cast_width * cast_width
+  // None is cast from a speck.
+  claim @shore.area() >= 600
 
 // Whether the cast has the island's outline, and the paint of every cell that shows inside it.
 pub spec fn Cast.is_copy_of(self, island: Island, tray: Tray, paint: [u32]) -> Bool {
@@ -39,10 +42,11 @@ pub spec fn Cast.is_copy_of(self, island: Island, tray: Tray, paint: [u32]) -> B
 }
 
 // Copies an island's paint. The island itself stays in the tray.
-pub fn Cast.of(island: Island, repeats: Size, tray: Tray, paint: [u32]) -> Cast {
+pub fn Cast.of(island: Island, repeats: Size, tray: Tray, paint: [u32], serial: Size = 0) -> Cast {
+  proved require not island.is_speck()
   require paint.size == grid.cell_count
   claim result.is_copy_of(island, tray, paint)
-  claim result.name == island.name() and result.repeats == repeats
+  claim result.name == island.name() and result.repeats == repeats and result.serial == serial
 
   copied = List.filled_by(cast_width * cast_width, k => {
     place =
@@ -50,71 +54,113 @@ pub fn Cast.of(island: Island, repeats: Size, tray: Tray, paint: [u32]) -> Cast 
     paint[tray.cells[place]]
   })
 
-  Cast { name: island.name(), repeats, shore: island.shore, paint: copied }
+  Cast { serial, name: island.name(), repeats, shore: island.shore, paint: copied }
 }
 
 // `age` is the seconds since it was kept.
 pub data Ornament { cast: Cast, age: F64 = 0.0 }
 
-// An ornament's position in the list is its stand. `kept` counts all that there have ever been.
-pub type Shelf { pub readonly ornaments: List<Ornament> = [], pub readonly kept: Size = 0 }
-  claim @ornaments.size == min(@kept, stand_count)
+// An ornament that wasn't kept in this tab has long since landed on its stand.
+const age_when_landed = 60.0
+
+// `stored` has the cast that this tab last had both on each stand and in storage. It differs from
+// the stand's ornament if the browser wouldn't store that. `changes` lets a picture tell when it's
+// out of date.
+pub type Shelf {
+  pub readonly ornaments: List<Ornament?> = List.filled(stand_count, none),
+  pub readonly stored: List<Cast?> = List.filled(stand_count, none),
+  pub readonly changes: Int = 0,
+} where ornaments.size == stand_count and stored.size == stand_count
 
 pub fn Shelf.new() -> Shelf { Shelf {} }
 
-// Whether the shelf has the latest eight of these casts, each on the stand that it was first given.
-pub spec fn Shelf.shows(self, casts: [Cast]) -> Bool {
-  @kept == casts.size
-    and every k in max(casts.size - 8, 0)..casts.size { @ornaments[k % 8].cast == casts[k] }
-}
+pub fn Shelf.cast_on(self, stand: Stand) -> read Cast? { @ornaments[stand]?.cast }
 
 // Whether each ornament of an earlier shelf is still on its stand, apart from any that was given
 // up.
 pub spec fn Shelf.still_has(self, earlier: Shelf, given_up: Stand?) -> Bool {
-  every stand, was in earlier.ornaments {
-    given_up == stand or (stand < @ornaments.size and @ornaments[stand].cast == was.cast)
+  every stand: Stand {
+    given_up == stand or earlier.cast_on(stand) is none or @cast_on(stand) == earlier.cast_on(stand)
   }
+}
+
+fn Shelf.free_stand(self) -> Stand? {
+  Stand(try @ornaments.find_where(ornament => ornament is none))
 }
 
 // Once every stand is taken, the oldest ornament has to make way for the next.
 pub fn Shelf.next_to_go(self) -> Stand? {
-  if @kept < stand_count { none } else { @kept % stand_count }
+  claim (result is none) == any stand: Stand { @cast_on(stand) is none }
+  claim if result is some(oldest) {
+    every stand: Stand { @serial_on(oldest) <= @serial_on(stand) }
+  }
+
+  if @free_stand() is not none { return none }
+  var oldest: Stand = 0
+  for stand in 0..stand_count {
+    if @serial_on(Stand(stand)) < @serial_on(oldest) { oldest = Stand(stand) }
+  }
+
+  oldest
+}
+
+// A free stand counts as older than any ornament.
+fn Shelf.serial_on(self, stand: Stand) -> Int {
+  if @ornaments[stand] is some(ornament) { ornament.cast.serial } else { -1 }
+}
+
+// Where the next ornament will go.
+pub fn Shelf.next_stand(self) -> Stand {
+  @free_stand() else @next_to_go() else panic("a full shelf has an oldest ornament")
+}
+
+pub fn Shelf.next_serial(self) -> Size {
+  claim every stand: Stand { @serial_on(stand) < result }
+
+  var next: Size = 0
+  for stand in 0..stand_count { next = max(next, Size(@serial_on(Stand(stand)) + 1)) }
+  next
 }
 
 pub fn Shelf.add(edit self, take cast: Cast) {
-  if @next_to_go() is some(stand) {
-    @ornaments[stand] = Ornament { cast }
-  } else {
-    @ornaments.push(Ornament { cast })
+  @ornaments[@next_stand()] = Ornament { cast }
+  @changes += 1
+}
+
+pub fn Shelf.note_stored(edit self, stand: Stand) { @stored[stand] = @cast_on(stand) }
+
+// Takes in a cast that's in storage, which another tab may have put there. That tab can't have
+// asked about an ornament that was never stored, so such a one moves to a free stand, or else stays
+// put.
+pub fn Shelf.follow_storage(edit self, stand: Stand, take cast: Cast) {
+  claim every other: Stand {
+    if (old self).cast_on(other) is some(was)
+        and not (other == stand and old @stored[stand] == was) {
+      any now: Stand { @cast_on(now) == was }
+    }
   }
 
-  @kept += 1
+  if @stored[stand] == cast { return }
+  if @ornaments[stand] is not none and @cast_on(stand) != @stored[stand] {
+    @ornaments.swap(stand, @free_stand() else return)
+  }
+
+  @stored[stand] = cast
+  @ornaments[stand] = Ornament { cast, age: age_when_landed }
+  @changes += 1
 }
 
 pub fn Shelf.step(edit self, seconds: F64) {
-  claim @kept == old @kept
-  claim every stand, ornament in @ornaments { ornament.cast == (old @ornaments)[stand].cast }
+  claim @stored == old @stored
+  claim every stand: Stand { @cast_on(stand) == (old self).cast_on(stand) }
 
-  for edit ornament in @ornaments { ornament.age += seconds }
+  for edit standing in @ornaments {
+    if edit standing is some(ornament) { ornament.age += seconds }
+  }
 }
 
 // The first four stands go clockwise from the top right corner, and then so do the others.
 pub fn center_of(stand: Int) -> Vec2 {
   degrees = F32(stand % 4 * 90 - 45) + (if stand < 4 { -7.5 } else { 7.5 })
   framing.middle + shading.direction(degrees.to_radians()) * 537.0
-}
-
-test "a ninth ornament takes the first one's stand" {
-  shore = Shore { center: grid.middle, squared_radii: [400; shores.sector_count] }
-  var shelf = Shelf()
-  for k in 1..=10 {
-    shelf.add(Cast {
-      name: "{k}",
-      repeats: 3,
-      shore,
-      paint: List.filled(cast_width * cast_width, u32(0)),
-    })
-  }
-
-  expect shelf.ornaments.map(ornament => ornament.cast.name).join(" ") == "9 10 3 4 5 6 7 8"
 }

@@ -70,16 +70,11 @@ pub type World {
   pub readonly degrees_untouched: Size = 0,
   dropper: Dropper? = none,
   drops: Size = 0,
-
-  // Every cast that has been made, as it was then.
-  casts: ProofOnly<List<Cast>> = proof_only([]),
 }
-  // An ornament stays as it was cast, and on its stand, until eight more have been kept.
-  claim @shelf.shows(@casts)
-  // Nothing takes an ornament off its stand unasked.
-  claim every method except [replace_ornament, make_ornament] { @shelf.still_has(old @shelf, none) }
-  // None is cast from a speck.
-  claim every cast in @casts { cast.shore.area() >= 600 }
+  // An ornament stays as it was cast, and nothing takes it off its stand unasked.
+  claim every method except [replace_ornament, make_ornament, follow_storage] {
+    @shelf.still_has(old @shelf, none)
+  }
   // A plan that awaits a yes is never out of date.
   claim if @chosen is some(choice) and choice.notice is some(:would_cost(plan)) {
     breaker.destroys(@run, choice.island, plan.stir)
@@ -104,7 +99,12 @@ pub fn World.marbling(self) -> Marbling {
 
 // The same marbling, as it's stored.
 pub fn World.record(self) -> MarblingRecord {
-  MarblingRecord { run: @run.record(), pour: @pour, ink: Ink.between(@poured, @paint), strokes: @drops }
+  MarblingRecord {
+    run: @run.record(),
+    pour: @pour,
+    ink: Ink.between(@poured, @paint),
+    strokes: @drops,
+  }
 }
 
 // This changes whenever the marbling does, and is much quicker to compare.
@@ -246,16 +246,16 @@ pub fn World.keep(edit self, id: Size) {
   claim if (old @run).island(id) is some(island)
       and island.fate != :kept
       and island.shore.area() >= 600 {
-    if old @casts.size < 8 {
-      @has_just_cast(island, old @casts)
+    if (old @shelf).next_to_go() is none {
+      @has_just_cast(island, old @shelf)
     } else {
-      @casts == old @casts
+      @shelf == old @shelf
         and @run == old @run
         and @chosen?.island == id
         and @chosen?.notice is some(:would_replace(_))
     }
   } else {
-    @casts == old @casts
+    @shelf == old @shelf
   }
 
   island = @run.island(id) else return
@@ -272,7 +272,7 @@ pub fn World.replace_ornament(edit self, stand: Stand) {
   claim @shelf.still_has(old @shelf, stand)
   claim if old @chosen is some(asked) and asked.notice == :would_replace(stand) {
     (old @run).island(asked.island) is some(island)
-      and @has_just_cast(island, old @casts)
+      and @has_just_cast(island, old @shelf)
       and @chosen is none
   } else {
     identical(self, old self)
@@ -287,18 +287,36 @@ fn World.make_ornament(edit self, id: Size) {
   proved require @run.island(id) is some(found) and not found.is_speck()
 
   island = @run.island(id) else panic("the island has gone")
-  cast = Cast.of(island, @repeats, @run.tray, @paint)
-  @casts = proof_only(@casts + [cast])
-  @shelf.add(cast)
+  @shelf.add(Cast.of(island, @repeats, @run.tray, @paint, serial: @shelf.next_serial()))
   @run.set_fate(id, :kept)
   @chosen = none
 }
 
-spec fn World.has_just_cast(self, island: Island, earlier: [Cast]) -> Bool {
-  @casts.size == earlier.size + 1
-    and @casts[..earlier.size] == earlier
-    and @casts[earlier.size].is_copy_of(island, @run.tray, @paint)
+// Whether the shelf has a true copy of the island as its newest ornament, and no other change.
+spec fn World.has_just_cast(self, island: Island, earlier: Shelf) -> Bool {
+  @shelf.cast_on(earlier.next_stand()) is some(cast)
+    and cast.is_copy_of(island, @run.tray, @paint)
+    and cast.serial == earlier.next_serial()
+    and every stand: Stand {
+      stand == earlier.next_stand() or @shelf.cast_on(stand) == earlier.cast_on(stand)
+    }
 }
+
+// Takes in an ornament from storage, and withdraws a question that it puts out of date.
+pub fn World.follow_storage(edit self, stand: Stand, take cast: Cast) {
+  // So a yes can only be for the very ornament that was asked about.
+  claim if @chosen?.notice is some(:would_replace(asked)) {
+    @chosen == old @chosen and @shelf.cast_on(asked) == (old @shelf).cast_on(asked)
+  }
+
+  changes = @shelf.changes
+  @shelf.follow_storage(stand, cast)
+  if @shelf.changes != changes and @chosen?.notice is some(:would_replace(asked)) {
+    if asked == stand or @shelf.next_to_go() != asked { @chosen = none }
+  }
+}
+
+pub fn World.note_stored(edit self, stand: Stand) { @shelf.note_stored(stand) }
 
 pub fn World.release_island(edit self) { @chosen = none }
 

@@ -185,7 +185,21 @@ test "an ornament can't be replaced once the world has moved on" {
     world.pour_afresh(routine, gallery.pieces[1].pour),
   )
   world.replace_ornament(0)
-  expect world.shelf.kept == 8 and world.run.island(8)?.fate != :kept
+  expect world.shelf.next_serial() == 8 and world.run.island(8)?.fate != :kept
+}
+
+test "a question is withdrawn if another tab replaces its ornament, and not if it replaces another" {
+  set_time_limit(3m)
+  var world = world_asking_for_a_stand()
+  for stand in 0..8 { world.note_stored(Stand(stand)) }
+  world.follow_storage(0, world.shelf.cast_on(0) else panic("the stand is free"))
+  world.follow_storage(3, shelf.made_up_cast("Theirs", 8))
+  expect world.chosen?.notice == :would_replace(0)
+
+  // Even if the newcomer is still the oldest, the yes wasn't for it.
+  world.follow_storage(0, shelf.made_up_cast("Theirs", each(0, 9)))
+  world.replace_ornament(0)
+  expect world.chosen is none and world.shelf.cast_on(0)?.name == "Theirs"
 }
 
 test "a yes doesn't answer any question but its own" {
@@ -194,8 +208,10 @@ test "a yes doesn't answer any question but its own" {
   world.replace_ornament(0)
   world.keep(9)
   world.replace_ornament(0)
-  expect world.shelf.kept == 9 and world.chosen?.notice == :would_replace(1)
-  expect world.insist() is none and world.shelf.kept == 9 and world.run.islands[9].fate == :wild
+  expect world.shelf.next_serial() == 9 and world.chosen?.notice == :would_replace(1)
+  expect world.insist() is none
+    and world.shelf.next_serial() == 9
+    and world.run.islands[9].fate == :wild
 }
 
 test "a Break still asks about a kept island once the paint has ebbed and been stirred again" {
@@ -393,9 +409,12 @@ test "whatever a person does, outlines stay true and ornaments stay as they were
     outlines_seen += world.run.islands.size
     expect Set.of(world.run.islands.map(island => island.name())).size == world.run.islands.size
 
-    if world.shelf.kept > casts.size { casts.push(world.shelf.ornaments[casts.size % 8].cast) }
+    if world.shelf.next_serial() > casts.size {
+      casts.push(world.shelf.cast_on(Stand(casts.size % 8)) else panic("its stand is free"))
+    }
+
     for k in max(casts.size - 8, 0)..casts.size {
-      expect world.shelf.ornaments[k % 8].cast == casts[k]
+      expect world.shelf.cast_on(Stand(k % 8)) == casts[k]
     }
   }
 
@@ -420,10 +439,10 @@ test "a marbling comes back as it was left, whatever has happened since" {
   (marbling, left) = (world.marbling(), copy world)
   world.pour_afresh(gallery.pieces[1].routine, gallery.pieces[1].pour)
   for _ in 0..30 { meddle(edit world, edit rng) }
-  shelf = copy world.shelf
+  stands = copy world.shelf
   world.bring_back(marbling)
   expect_same_tray(world, left)
-  expect world.marbling() == marbling and world.shelf == shelf
+  expect world.marbling() == marbling and world.shelf == stands
   expect world.flow == :paused and world.motion is none and world.repeats == left.run.repeats()
 }
 

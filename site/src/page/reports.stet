@@ -31,7 +31,7 @@ pub data Report {
   chosen: Sighting? = none,
   notice: Notice? = none,
   at_risk: List<Text> = [],
-  captions: List<Text> = [],
+  captions: List<Text?> = [],
 }
 
 pub fn Report.of(world: World) -> Report {
@@ -48,7 +48,9 @@ pub fn Report.of(world: World) -> Report {
       .filter(sighting => is_at_risk(world, sighting.id))
       .map(sighting => sighting.name),
     islands,
-    captions: world.shelf.ornaments.map(ornament => caption_of(ornament.cast)),
+    captions: world.shelf.ornaments.map(
+      standing => standing.map(ornament => caption_of(ornament.cast))
+    ),
   }
 }
 

@@ -99,10 +99,13 @@ task play {
 
 // Gives the next frame's time, or none if the tab is hidden or shown first.
 fn next_frame() -> F64? {
-  await race(() => some(await Window.next_frame()), () => {
-    await Window.wait_for(["visibilitychange"])
-    none
-  })
+  await race(
+    () => some(await Window.next_frame()),
+    () => {
+      await Window.wait_for(["visibilitychange"])
+      none
+    },
+  )
 }
 
 action save_picture(canvas: HTMLCanvasElement) {

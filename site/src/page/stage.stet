@@ -38,7 +38,7 @@ pub view Stage() {
     </div>
     <div class="square">
       for stand, caption in session.report.captions key stand {
-        <Caption stand={stand} caption={caption}/>
+        if caption is some(text) { <Caption stand={stand} caption={text}/> }
       }
     </div>
     if session.report.chosen is some(sighting) { <IslandCard sighting={sighting}/> }
@@ -104,7 +104,9 @@ view IslandCard(sighting: Sighting) {
 }
 
 view KeepWarning(name: Str, stand: Stand) {
-  <Question message="Every stand is taken. {name} would replace {session.report.captions[stand]}.">
+  caption = session.report.captions[stand] else return
+
+  <Question message="Every stand is taken. {name} would replace {caption}.">
     // The second half of a double click on Keep may land here, and that isn't a yes.
     <button
       class="small"

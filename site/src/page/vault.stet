@@ -20,5 +20,8 @@ pub fn read_file<T: Bytes<Anywhere> + Owned>(file: File) -> Reading<T> {
 
 // Returns false if the browser won't store it, and then the key has what it had before.
 pub fn write<T: Bytes<Anywhere>>(key: Str, value: T) -> Bool {
-  await Storage.set_file(key, Files.from_bytes(key, "application/octet-stream", sealing.seal(value)))
+  await Storage.set_file(
+    key,
+    Files.from_bytes(key, "application/octet-stream", sealing.seal(value)),
+  )
 }

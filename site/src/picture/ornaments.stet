@@ -10,15 +10,15 @@ const flight_seconds: F32 = 1.1
 const setting_width: F32 = 7.0
 
 // All the casts in one texture, each below the last.
-pub fn casts_of(ornaments: [Ornament]) -> Texture {
+pub fn casts_of(ornaments: [Ornament?]) -> Texture {
   sampler = Sampler { repeats: false, mipmaps: false }
   graphics.create_texture(pixels_of(ornaments), cast_width, sampler: sampler)
 }
 
-fn pixels_of(ornaments: [Ornament]) -> List<u32> {
-  var pixels = ornaments.flat_map(ornament => ornament.cast.paint)
-  pixels.grow_by(stand_count * cast_width * cast_width - pixels.size, 0)
-  pixels
+fn pixels_of(ornaments: [Ornament?]) -> List<u32> {
+  ornaments.flat_map(
+    ornament => ornament?.cast.paint else List.filled(cast_width * cast_width, u32(0))
+  )
 }
 
 // An ornament as it's drawn: with its heart at `at`, `scale` times its size in the tray, and
@@ -76,8 +76,12 @@ fn setting_at(arm: Vec2, outward: Vec2, beyond: F32) -> Rgb {
   lamp.brass(outward * -(across * 1.2) + outward.perpendicular() * (bead * 0.6)) * 1.35
 }
 
-pub fn draw(edit pass: RenderPass, ornaments: [Ornament], casts: Texture, blur: F32) {
-  jewels = List.filled_by(ornaments.size, stand => Jewel.of(ornaments[stand], stand))
+pub fn draw(edit pass: RenderPass, ornaments: [Ornament?], casts: Texture, blur: F32) {
+  var jewels = List<Jewel>()
+  for stand, standing in ornaments {
+    if standing is some(ornament) { jewels.push(Jewel.of(ornament, stand)) }
+  }
+
   pass.draw_quads(
     gpu.Buffer.of(jewels),
     :premultiplied,

@@ -16,7 +16,8 @@ test "each stand draws every cell of its island in that cell's paint, and within
   world.step(60.0)
 
   pixels = pixels_of(world.shelf.ornaments)
-  for stand, ornament in world.shelf.ornaments {
+  for stand, standing in world.shelf.ornaments {
+    ornament = standing else panic("a stand is free")
     (island, jewel) = (islands[if stand == 0 { 8 } else { stand }], Jewel.of(ornament, stand))
     var drawn = 0
     for place in grid.disc(island.shore.center, 110) {

@@ -16,13 +16,13 @@ import ./turntables { Ring }
 pub data Attention { shows_turntables: Bool, pointed: Label?, sketch: Stir?, island: Size? }
 
 // What the GPU keeps between frames. All of it can be made again from the world.
-pub type Scene { surface: Surface, casts: Texture, casts_made: Size }
+pub type Scene { surface: Surface, casts: Texture, shelf_changes: Int }
 
 pub fn Scene.new(world: World) -> Scene {
   Scene {
     surface: Surface(world),
     casts: ornaments.casts_of(world.shelf.ornaments),
-    casts_made: world.shelf.kept,
+    shelf_changes: world.shelf.changes,
   }
 }
 
@@ -49,8 +49,8 @@ pub fn Scene.draw(edit self, world: World, attention: Attention, canvas: HTMLCan
 
 fn Scene.follow(edit self, world: World) {
   @surface.follow(world)
-  if @casts_made != world.shelf.kept {
-    (@casts, @casts_made) = (ornaments.casts_of(world.shelf.ornaments), world.shelf.kept)
+  if @shelf_changes != world.shelf.changes {
+    (@casts, @shelf_changes) = (ornaments.casts_of(world.shelf.ornaments), world.shelf.changes)
   }
 }
 
