@@ -247,3 +247,25 @@ pub fn shows_outline(tab: BrowserTab, island: Island, is_line: fn(TestColor) -> 
     })
   })
 }
+
+pub const first_eight: List<Text> = [
+  "Skerry", "Holm", "Eyot", "Cay", "Atoll", "Inch", "Calf", "Stack",
+]
+
+pub fn names_on_stands(tab: BrowserTab) -> List<Text> {
+  List.filled_by(
+    tab.count(css(".ornament")),
+    stand => Text(tab.name_of(css(".ornament:nth-of-type({stand + 1})")).cut(',').0),
+  )
+}
+
+pub fn open_with_stands_taken() -> BrowserTab {
+  tab = open_plain()
+  pause_after(tab, 4)
+  for name in first_eight {
+    press(tab, "Keep {name}")
+    expect tab.count(css("#island-card")) == 0
+  }
+
+  tab
+}

@@ -1,4 +1,5 @@
 // Ornaments, which are casts of islands. They stand on the bench, two at each corner of the tray.
+import bytes { Bytes }
 import shading { Vec2 }
 import ./clusters { reach }
 import ./framing
@@ -26,6 +27,8 @@ pub type Cast {
 } where paint.size == cast_width * cast_width
   // None is cast from a speck.
   claim @shore.area() >= 600
+
+pub Cast is Bytes
 
 // Whether the cast has the island's outline, and the paint of every cell that shows inside it.
 pub spec fn Cast.is_copy_of(self, island: Island, tray: Tray, paint: [u32]) -> Bool {

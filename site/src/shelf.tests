@@ -1,3 +1,5 @@
+import ./sealing
+
 pub fn made_up_cast(name: Str, serial: Size) -> Cast {
   Cast {
     serial,
@@ -6,6 +8,22 @@ pub fn made_up_cast(name: Str, serial: Size) -> Cast {
     shore: Shore { center: grid.middle, squared_radii: [400; shores.sector_count] },
     paint: List.filled(cast_width * cast_width, u32(0xff3c1fd1)),
   }
+}
+
+// No Cast can be a speck, so this stands in for one.
+data ForgedCast is Bytes { serial: Size, name: Text, repeats: Size, shore: Shore, paint: List<u32> }
+
+fn sealed_with_radius(squared: u8) -> List<u8> {
+  shore = Shore { center: grid.middle, squared_radii: [squared; shores.sector_count] }
+  paint = made_up_cast("Holm", 1).paint
+  sealing.seal(ForgedCast { serial: 1, name: "Holm", repeats: 3, shore, paint })
+}
+
+pub fn sealed_speck() -> List<u8> { sealed_with_radius(190) }
+
+test "a stored cast of under 600 cells is refused" {
+  expect sealing.unseal<Cast>(sealed_speck()) is none
+  expect sealing.unseal<Cast>(sealed_with_radius(191))?.shore.area() == 600
 }
 
 fn add_named(edit shelf: Shelf, name: Str) { shelf.add(made_up_cast(name, shelf.next_serial())) }

@@ -15,6 +15,7 @@ import ../stirs { Stir }
 import ../world { Flow, World }
 import ./hand
 import ./reports { Report }
+import ./stored_stands
 import ./stored_tray
 import ./studio
 
@@ -84,7 +85,7 @@ task play {
     now = await next_frame() else continue
 
     // A hidden tab gets no frames, so the gap is limited.
-    update(edit world, edit steps, min((now - last_frame) / 1000.0, 0.25))
+    await update(edit world, edit steps, min((now - last_frame) / 1000.0, 0.25))
     last_frame = now
     if @has_gpu == true and @screen is some(canvas) {
       graphics.resize_to_display(canvas)
@@ -128,7 +129,17 @@ fn attention() -> Attention {
 }
 
 fn update(edit world: World, edit steps: History<Marbling>, seconds: F64) {
-  for request in replace(edit @requests, []) { obey(edit world, edit steps, request) }
+  if stored_stands.has_news { await stored_stands.catch_up(edit world) }
+  for request in replace(edit @requests, []) {
+    if request is :keep(_) | :replace_ornament(_) {
+      keeping = await stored_stands.begin_keeping(edit world)
+      obey(edit world, edit steps, request)
+      await stored_stands.finish_keeping(edit world, keeping)
+    } else {
+      obey(edit world, edit steps, request)
+    }
+  }
+
   follow_studio(edit world, edit steps)
   if world.step(seconds) { studio.continue_tour() }
 

@@ -1,33 +1,15 @@
 import test_tabs { BoundingBox, BrowserTab, css, role, wait }
 import ../gallery
 import ../grid
-import ../pages { open_plain, pause_after, press, tally }
+import ../pages {
+  first_eight, names_on_stands, open_plain, open_with_stands_taken, pause_after, press, tally,
+}
 import ../ring_layout
 import ../runs { Run }
 
 with test_tabs
 
-const first_eight: List<Text> = ["Skerry", "Holm", "Eyot", "Cay", "Atoll", "Inch", "Calf", "Stack"]
-
-fn names_on_stands(tab: BrowserTab) -> List<Text> {
-  List.filled_by(
-    tab.count(css(".ornament")),
-    stand => Text(tab.name_of(css(".ornament:nth-of-type({stand + 1})")).cut(',').0),
-  )
-}
-
 fn is_gilded(tab: BrowserTab, name: Str) -> Bool { tab.texts(css(".fate-kept strong")).has(name) }
-
-fn open_with_stands_taken() -> BrowserTab {
-  tab = open_plain()
-  pause_after(tab, 4)
-  for name in first_eight {
-    press(tab, "Keep {name}")
-    expect tab.count(css("#island-card")) == 0
-  }
-
-  tab
-}
 
 test "a ninth Keep asks first, and changes nothing if the question is withdrawn" {
   set_time_limit(10m)

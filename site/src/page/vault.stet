@@ -1,4 +1,5 @@
 // Values that are kept in the browser from one visit to the next, each as a sealed file.
+import browser
 import bytes { Anywhere, Bytes }
 import ../sealing
 
@@ -24,4 +25,34 @@ pub fn write<T: Bytes<Anywhere>>(key: Str, value: T) -> Bool {
     key,
     Files.from_bytes(key, "application/octet-stream", sealing.seal(value)),
   )
+}
+
+// ## Taking turns with other tabs
+
+var held_locks = Set<Text>()
+
+// Waits until no other tab holds the lock of this name, and holds it until `unlock`.
+pub fn lock(name: Str) {
+  hold(name)
+  await until @held_locks.has(name)
+}
+
+pub fn unlock(name: Str) { _ = @held_locks.swap_remove(name) }
+
+// In a browser that has no locks, or won't give one, the work goes ahead without.
+action hold(name: Text) {
+  overlap if running
+
+  if not window.supports("LockManager") {
+    @held_locks.add(name)
+    return
+  }
+
+  _ = await navigator.locks.request(name, _ => {
+    @held_locks.add(name)
+    await until not @held_locks.has(name)
+  }) catch _ {
+    @held_locks.add(name)
+    return
+  }
 }
