@@ -3,6 +3,7 @@ import browser
 import icons { Icon }
 import widgets/toasts
 import widgets/tooltips
+import ./page/album { Album, AlbumButtons }
 import ./page/commands
 import ./page/gallery_picker { GalleryPicker }
 import ./page/island_list { IslandList }
@@ -30,8 +31,10 @@ view Page() {
     </div>
     <div class="panel watching">
       <Transport/>
+      <AlbumButtons/>
       <IslandList/>
     </div>
+    <Album/>
     <commands.Help/>
     <tooltips.Tooltips/>
     <toasts.ToastList/>

@@ -57,3 +57,9 @@ pub const pieces: List<Piece> = [
     routine: routine_of([at(-90, 0, 355, 240), at(90, 0, 355, 120)]),
   },
 ]
+
+pub const own_name = "Your own routine"
+
+pub fn name_of(routine: Routine) -> Text {
+  pieces.first_where(piece => piece.routine == routine)?.name else own_name
+}

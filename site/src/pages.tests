@@ -79,7 +79,8 @@ pub fn reload(tab: BrowserTab) {
   wait(750ms)
 }
 
-pub fn toasts_in(tab: BrowserTab) -> Text { tab.texts(css(".toast")).join(" ") }
+// What the toasts say, without the buttons that dismiss them.
+pub fn toasts_in(tab: BrowserTab) -> Text { tab.texts(css(".toast")).join(" ").replace(" ×", "") }
 
 // Whether the sample's stroke is on the canvas.
 pub fn shows_ink(tab: BrowserTab) -> Bool {

@@ -17,7 +17,7 @@ pub view GalleryPicker() {
       value={studio.piece}
       on.change={if value is some(index) { studio.open_piece(index) }}
     >
-      if studio.piece is none { <option value="">"Your own routine"</option> }
+      if studio.piece is none { <option value="">{gallery.own_name}</option> }
       for index, piece in gallery.pieces key index {
         <option value={index}>{piece.name}</option>
       }

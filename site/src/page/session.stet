@@ -15,6 +15,7 @@ import ../stirs { Stir }
 import ../world { Flow, World }
 import ./hand
 import ./reports { Report }
+import ./stored_album
 import ./stored_stands
 import ./stored_tray
 import ./studio
@@ -32,6 +33,7 @@ pub type Request =
   | invent
   | undo
   | redo
+  | add_to_album
 
 // Each step holds a whole tray's cells, which come to about 3 MB.
 const most_steps = 50
@@ -171,7 +173,12 @@ fn obey(edit world: World, edit steps: History<Marbling>, request: Request) {
 
   // A Break has to be rehearsed with the routine that it will join, which may have just changed.
   // Such a change also withdraws a question before it can be answered, and is the step to undo.
-  if request is :break_up(_) | :break_anyway | :replace_ornament(_) | :undo | :redo {
+  if request is :break_up(_)
+      | :break_anyway
+      | :replace_ornament(_)
+      | :undo
+      | :redo
+      | :add_to_album {
     follow_studio(edit world, edit steps)
   }
 
@@ -195,6 +202,7 @@ fn obey(edit world: World, edit steps: History<Marbling>, request: Request) {
     }
     :invent => studio.start_with(inventions.invent(world.run.tray.rings, Random.below(1_000_000)))
     :release_island => world.release_island()
+    :add_to_album => stored_album.add(world)
     :undo | :redo => {
       var marbling = world.marbling()
       has_moved = if request == :undo {

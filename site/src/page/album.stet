@@ -1,0 +1,80 @@
+// The album's buttons, and the dialog that lists its entries.
+import browser
+import icons { Icon }
+import widgets/dialog
+import ../entries { Card, Picture, most_entries, picture_side }
+import ./session
+import ./stored_album { Listing }
+
+// The second half of a double click isn't a request for a second entry.
+pub view AlbumButtons() {
+  <div class="row fill">
+    <button on.click={if event.click_count <= 1 { session.send(:add_to_album) }}>
+      <Icon name={icons.bookmark_plus}/>"Add to album"
+    </button>
+    <button aria-label="Album" aria-haspopup="dialog" on.click={stored_album.show()}>
+      <Icon name={icons.book_image}/>"Album"
+      if stored_album.size > 0 { <span class="badge">{stored_album.size}</span> }
+    </button>
+  </div>
+}
+
+pub view Album() {
+  if not stored_album.is_showing { return }
+
+  <dialog.Dialog aria-label="Your album" class="album" on.close={stored_album.hide()}>
+    <header>
+      <h2>"Your album"</h2>
+      <span class="muted">"{stored_album.size} of {most_entries}"</span>
+      <button class="ghost icon" aria-label="Close the album" on.click={stored_album.hide()}>
+        <Icon name={icons.x}/>
+      </button>
+    </header>
+    match stored_album.listings {
+      none => <p class="empty" role="status"><span class="spinner"></span>"Opening the album…"</p>
+      some([]) if stored_album.is_unreadable => <p class="empty">
+        "This browser wouldn't read the album."
+      </p>
+      some([]) => <p class="empty">
+        "Nothing is here yet. When you like a marbling, press “Add to album”."
+      </p>
+      some(listings) => <Entries listings={listings}/>
+    }
+  </dialog.Dialog>
+}
+
+view Entries(listings: [Listing]) {
+  <ul class="entries">
+    for listing in listings {
+      <li><div class="face"><Face listing={listing}/></div></li>
+    }
+  </ul>
+}
+
+view Face(listing: Listing) {
+  match listing.contents {
+    :sound(card) => {
+      <canvas
+        class="plate"
+        width={picture_side}
+        height={picture_side}
+        aria-hidden="true"
+        on.mount={paint(element, card.picture)}
+      ></canvas>
+      <strong>{card.name}</strong>
+      <small class="muted">{card.counts()}</small>
+    }
+    :damaged | :unreadable => {
+      <span class="plate"><Icon name={icons.image_off}/></span>
+      <strong>
+        if listing.contents is :damaged { "Damaged entry" } else { "Unreadable entry" }
+      </strong>
+      <small class="muted">"It can't be opened."</small>
+    }
+  }
+}
+
+fn paint(canvas: HTMLCanvasElement, picture: Picture) {
+  pen = canvas.get_context("2d") else return
+  pen.put_image_data(ImageData(Uint8ClampedArray(picture), picture_side), 0, 0)
+}

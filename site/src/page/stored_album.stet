@@ -1,0 +1,90 @@
+// Keeps the album in storage, where every tab shares it. Each entry has a file.
+import page
+import storage
+import widgets/toasts
+import ../entries { Card, Entry, most_entries }
+import ../marblings { most_stirs }
+import ../world { World }
+import ./studio
+import ./vault
+
+const prefix = "album/"
+
+pub type Contents = sound(Card) | damaged | unreadable
+
+pub data Listing { key name: Text, contents: Contents }
+
+pub var is_showing = false
+
+// The entries, newest first. They're only read while the album is showing, and are none till then.
+pub var listings: List<Listing>? = none
+pub var size = 0
+pub var is_unreadable = false
+
+// This counts the changes to what's stored.
+var changes = 0
+live other_tabs = storage.watch(prefix, on.outside_change: @changes += 1)
+
+pub fn show() { @is_showing = true }
+
+pub fn hide() { (@is_showing, @listings) = (false, none) }
+
+// Each entry's name and file, oldest first.
+fn stored_files() -> List<(Text, File)>? {
+  (try await Storage.files(prefix)).map(((key, file)) => (Text(key[prefix.size..]), file))
+}
+
+task list {
+  restart on @changes, @is_showing
+
+  found = await stored_files()
+  files = found else []
+  (@size, @is_unreadable) = (files.size, found is none)
+  if not @is_showing { return }
+
+  var read = List<Listing>()
+  for (name, file) in reverse files {
+    contents: Contents = match await vault.read_file<Entry>(file) {
+      :found(entry) => :sound(entry.card())
+      :damaged => :damaged
+      :missing | :unreadable => :unreadable
+    }
+
+    read.push(Listing { name, contents })
+  }
+
+  @listings = read
+}
+
+// ## Adding
+
+pub fn add(world: World) {
+  studio.end_tour()
+  stirs = world.run.tray.history.size
+  if stirs <= most_stirs { return store(Entry.of(world)) }
+
+  refuse(
+    "An entry holds up to {most_stirs.with_commas()} stirs, and this marbling has {stirs.with_commas()}. Unstir a little to add it."
+  )
+}
+
+action store(entry: Entry) {
+  queue if running
+
+  // Two tabs mustn't both take the last place.
+  await vault.lock(prefix)
+  names = (await stored_files()).map(files => files.map(((name, _)) => name))
+  if names is some(all) and all.size >= most_entries {
+    refuse("The album is full, with {most_entries} entries. Remove one to make room.")
+  } else if names is some(all)
+      and await vault.write(prefix + entries.next_name(all, page.uuid()), entry) {
+    toasts.show("Added to the album.", kind: :success)
+  } else {
+    refuse("This browser couldn't store the marbling, so it wasn't added to the album.")
+  }
+
+  vault.unlock(prefix)
+  @changes += 1
+}
+
+fn refuse(reason: Str) { toasts.show(reason, kind: :error, duration: 10s) }
