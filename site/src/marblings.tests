@@ -20,9 +20,21 @@ fn go_to(edit tray: World, stirs: Int) {
   while tray.motion is not none { tray.step(5.0) }
 }
 
-pub fn sample() -> World {
+pub fn after_stirs(stirs: Int) -> World {
   var made = archipelago()
+  go_to(edit made, stirs)
+  made
+}
+
+// Stirred to repeat 14, and unstirred to repeat 4.
+pub fn worn() -> World {
+  var made = after_stirs(42)
   go_to(edit made, 12)
+  made
+}
+
+pub fn sample() -> World {
+  var made = after_stirs(12)
   made.keep(0)
   stir = made.doom(1) else panic("Holm wasn't broken")
   made.compose(routines.with_stir(made.run.routine, stir) else panic("the routine is full"))
@@ -70,17 +82,13 @@ test "the sample comes back from storage, and stirs on and unstirs as it would h
 
 test "islands come back with the wear of stirs that have since been taken back" {
   set_time_limit(3m)
-  var left = archipelago()
-  go_to(edit left, 42)
-  go_to(edit left, 12)
-  back = reopened(left)
+  back = reopened(worn())
   expect area_of(back, "Skerry") == 14_195 and area_of(back, "Tombolo") == 1300
 }
 
 test "a marbling of 1,000 stirs comes back, and one of 1,001 is refused" {
   set_time_limit(10m)
-  var left = archipelago()
-  go_to(edit left, 1000)
+  var left = after_stirs(1000)
   back = reopened(left)
   expect back.repeats == 333 and back.run.islands.size == 1 and area_of(back, "Skerry") == 6732
 

@@ -2,8 +2,10 @@
 import browser
 import icons { Icon }
 import widgets/dialog
+import widgets/list_keys
 import ../entries { Card, Picture, most_entries, picture_side }
 import ./session
+import ./shield
 import ./stored_album { Listing }
 
 // The second half of a double click isn't a request for a second entry.
@@ -45,10 +47,44 @@ pub view Album() {
 
 view Entries(listings: [Listing]) {
   <ul class="entries">
-    for listing in listings {
-      <li><div class="face"><Face listing={listing}/></div></li>
+    for position, listing in listings {
+      is_opening = stored_album.opening == listing.name
+      <li on.keydown={move_focus(event, position, listings.size)}>
+        <button
+          id="entry-{position}"
+          class="plain face"
+          autofocus={position == 0}
+          aria-disabled={listing.contents is not :sound(_)}
+          on.pointerup={shield.raise(event)}
+          on.click={if event.click_count <= 1 { stored_album.open(listing.name) }}
+        >
+          <Face listing={listing}/>
+        </button>
+        if is_opening {
+          <p class="hint" role="status"><span class="spinner"></span>"Opening…"</p>
+        }
+      </li>
     }
   </ul>
+}
+
+// Left and Right go along the rows, and Up and Down go along the columns, however many there are.
+fn move_focus(event: KeyEvent, from: Size, count: Size) {
+  along_column = list_keys.move_for(event.key, :column)
+  to = if list_keys.move_for(event.key, :row) is some(move) {
+    list_keys.item_after(move, from, count, :stop, _ => true)
+  } else if along_column is some(move) {
+    list_keys.item_after(move, from, count, :stop, other => left_of(other) == left_of(from))
+  } else {
+    return
+  }
+
+  event.prevent_default()
+  if to is some(position) { Window.focus("entry-{position}") }
+}
+
+fn left_of(position: Size) -> F64? {
+  document.get_element_by_id("entry-{position}")?.get_bounding_client_rect().left
 }
 
 view Face(listing: Listing) {

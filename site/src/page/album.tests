@@ -2,7 +2,9 @@ import test_tabs { BrowserTab, becomes_true, css, role, wait }
 import ../entries { Entry }
 import ../grid
 import ../marblings { sample }
-import ../pages { make_sample, marbling_shown, open_plain, press, reload, tally, toasts_in }
+import ../pages {
+  make_sample, marbling_shown, open_plain, press, reload, size_of, tally, toasts_in,
+}
 import ../sealing
 
 with test_tabs
@@ -98,4 +100,125 @@ test "with storage full, nothing new is listed, and what was stored stays" {
 
   reload(tab)
   expect before.size == 2 and entries_in(tab) == before
+}
+
+fn open_entry(tab: BrowserTab, position: Int) {
+  press(tab, "Album")
+  press(tab, css("#entry-{position}"))
+  wait(500ms)
+}
+
+test "an entry opens as it was added, after a reload too, and nothing done on the tray changes it" {
+  set_time_limit(10m)
+  tab = pages.open_with_gpu()
+  make_sample(tab)
+  shown = marbling_shown(tab)
+  press(tab, "Add to album")
+  tab.type("Gallery", "Two spoons")
+  press(tab, "Stir")
+  wait(5s)
+  reload(tab)
+  open_entry(tab, 0)
+  expect marbling_shown(tab) == shown and tab.count(role(:dialog)) == 0 and pages.shows_ink(tab)
+  pages.expect_paint_of(tab, sample())
+
+  press(tab, "Stir")
+  pages.pause_at_end_of(tab, 7)
+  expect size_of(tab, "Key") == "2,400 cells"
+  press(tab, "Keep Key")
+  stirred_on = marbling_shown(tab)
+  open_entry(tab, 0)
+  expect marbling_shown(tab) == shown and entries_in(tab) == [sample_words]
+
+  press(tab, "Undo")
+  expect marbling_shown(tab) == stirred_on
+}
+
+test "worn islands come back worn, by a reload and from the album" {
+  set_time_limit(10m)
+  tab = open_plain()
+  tab.store_file("album/1-worn", sealing.seal(Entry.of(marblings.worn())))
+  open_entry(tab, 0)
+  wait(5s)
+  for _ in 0..2 {
+    expect tally(tab) == "4 repeats, Paused"
+    expect size_of(tab, "Skerry") == "14,200 cells" and size_of(tab, "Tombolo") == "1,300 cells"
+    reload(tab)
+  }
+
+  expect tab.is_disabled("Undo")
+}
+
+// Pauses one stir after the tray's last.
+fn stir_once(tab: BrowserTab) {
+  tab.click("Slow")
+  press(tab, "Stir")
+  tab.click("Pause")
+  wait(5s)
+}
+
+test "1,000 stirs are added and reloaded, and 1,001 aren't" {
+  set_time_limit(10m)
+  tab = open_plain()
+  tab.store_file("album/1-long", sealing.seal(Entry.of(marblings.after_stirs(999))))
+  open_entry(tab, 0)
+  stir_once(tab)
+  press(tab, "Add to album")
+  expect entries_in(tab)[0] == "Archipelago 333 repeats, 1 island"
+  stored = tab.stored_file("tray")
+
+  stir_once(tab)
+  press(tab, "Add to album")
+  expect toasts_in(tab).contains("An entry holds up to 1,000 stirs, and this marbling has 1,001.")
+  expect entries_in(tab).size == 2 and tab.stored_file("tray") == stored
+
+  // Undo has no such limit.
+  press(tab, "Pour afresh")
+  press(tab, "Undo")
+  expect tally(tab) == "333 repeats, Paused" and size_of(tab, "Skerry") == "6,700 cells"
+}
+
+// A worker takes 10 ms in a test, so this looks before any time has passed.
+test "the page says that it's opening, and closing the album gives up" {
+  set_time_limit(10m)
+  tab = open_plain()
+  press(tab, "Pause")
+  fill_album(tab, 1)
+  press(tab, "Album")
+  tab.click(css("#entry-0"))
+  expect tab.is_visible("Opening…")
+  tab.press("escape")
+  wait(5s)
+  expect tally(tab) == "0 repeats, Paused"
+
+  open_entry(tab, 0)
+  wait(5s)
+  expect tally(tab) == "6 repeats, Paused" and not tab.is_visible("Opening…")
+
+  tab.reload()
+  expect becomes_true(1s, () => tab.is_visible("Opening your marbling…"))
+  for key in ["p", "escape"] { tab.press(key) }
+  expect tab.is_visible("Opening your marbling…")
+  wait(1s)
+  expect tally(tab) == "6 repeats, Paused" and not tab.is_visible("Opening your marbling…")
+}
+
+test "the keys go through the entries by row and by column, and a phone fits them" {
+  set_time_limit(10m)
+  tab = open_plain(has_touch_screen: true)
+  fill_album(tab, 5)
+  tab.resize(320, 568)
+  tab.tap("Album")
+  wait(250ms)
+  expect not tab.overflows_horizontally(css("html, .album")) and tab.is_focused(css("#entry-0"))
+  for (key, position) in [
+    ("down", 2), ("right", 3), ("down", 3), ("up", 1), ("end", 4), ("left", 3),
+  ] {
+    tab.press(key)
+    expect tab.is_focused(css("#entry-{position}"))
+  }
+
+  if each(false, true) { tab.tap(css("#entry-3")) } else { tab.press("enter") }
+  wait(1s)
+  expect tally(tab) == "6 repeats, Paused"
 }

@@ -9,6 +9,7 @@ import ../inventions
 import ../marblings { Marbling }
 import ../picture/scene { Attention, Scene }
 import ../pours { Pour }
+import ../rings { Rings }
 import ../routines { Routine }
 import ../shelf { Stand }
 import ../stirs { Stir }
@@ -34,6 +35,7 @@ pub type Request =
   | undo
   | redo
   | add_to_album
+  | open(Marbling)
 
 // Each step holds a whole tray's cells, which come to about 3 MB.
 const most_steps = 50
@@ -46,6 +48,7 @@ var screen: HTMLCanvasElement? = none
 var pointed_island: Size? = none
 var wants_picture = false
 var requests = List<Request>()
+var laid_rings: Frozen<Rings>? = none
 
 pub fn show_on(canvas: HTMLCanvasElement) { @screen = canvas }
 
@@ -56,6 +59,12 @@ pub fn ask_for_picture() { @wants_picture = true }
 pub fn send(request: Request) { @requests.push(request) }
 
 pub fn is_behind() -> Bool { not @requests.is_empty() }
+
+// The world's rings, which take a while to lay out.
+pub fn rings() -> Frozen<Rings> {
+  await until @laid_rings is not none
+  @laid_rings else panic("the rings have gone")
+}
 
 // A browser may take its GPU away, as after a long sleep, and then have none for a while.
 task find_gpu {
@@ -75,6 +84,7 @@ task play {
   var last_frame = await Window.next_frame()
   var world = World(studio.routine, studio.pour), scene: Scene? = none
   var steps = History<Marbling>.new(max_steps: most_steps)
+  @laid_rings = world.run.tray.rings
   if await stored_tray.open_on(edit world) {
     // Whatever was asked for before it came back wasn't meant for this marbling.
     @requests = []
@@ -167,20 +177,23 @@ fn follow(edit world: World, routine: Routine, pour: Pour) {
   world.compose(routine)
 }
 
+// A Break has to be rehearsed with the routine that it will join, which may have just changed. Such
+// a change also withdraws a question before it can be answered, and is part of the marbling.
+fn Request.needs_latest_routine(self) -> Bool {
+  self is :break_up(_)
+    | :break_anyway
+    | :replace_ornament(_)
+    | :undo
+    | :redo
+    | :add_to_album
+    | :open(_)
+}
+
 fn obey(edit world: World, edit steps: History<Marbling>, request: Request) {
   // Whatever the person asks for, the world hasn't been left alone.
   claim world.degrees_untouched == 0
 
-  // A Break has to be rehearsed with the routine that it will join, which may have just changed.
-  // Such a change also withdraws a question before it can be answered, and is the step to undo.
-  if request is :break_up(_)
-      | :break_anyway
-      | :replace_ornament(_)
-      | :undo
-      | :redo
-      | :add_to_album {
-    follow_studio(edit world, edit steps)
-  }
+  if request.needs_latest_routine() { follow_studio(edit world, edit steps) }
 
   match request {
     :flow(flow) => world.set_flow(flow)
@@ -203,6 +216,10 @@ fn obey(edit world: World, edit steps: History<Marbling>, request: Request) {
     :invent => studio.start_with(inventions.invent(world.run.tray.rings, Random.below(1_000_000)))
     :release_island => world.release_island()
     :add_to_album => stored_album.add(world)
+    :open(marbling) => {
+      steps.record(world.marbling())
+      bring_back(edit world, marbling)
+    }
     :undo | :redo => {
       var marbling = world.marbling()
       has_moved = if request == :undo {

@@ -10,6 +10,7 @@ import ./hand
 import ./island_list { IslandControls }
 import ./reports { Sighting }
 import ./session
+import ./shield
 import ./studio
 
 // A browser follows a tap with a click on whatever is under the finger by then, which would dismiss
@@ -50,9 +51,7 @@ pub view Stage() {
     }
     if session.has_gpu == false { <p class="alert notice">"This page needs WebGPU."</p> }
   </div>
-  if @shielded is some((x, y)) {
-    <div class="shield" style.left="{x}px" style.top="{y}px"></div>
-  }
+  <shield.Shield/>
 }
 
 // This lies unseen over an ornament, to name it.
@@ -138,23 +137,11 @@ view BreakFailure(name: Str) {
 view Question(message: Str, children: view()) {
   <div class="question">
     <p role="alert">{message}</p>
-    <div class="row" on.pointerup={shield(event.client_x, event.client_y)}>
+    <div class="row" on.pointerup={shield.raise(event)}>
       <button class="small" on.click={session.send(:release_island)}>"Leave it"</button>
       children()
     </div>
   </div>
-}
-
-// A question lies over other controls, and goes at the first click. So for a moment, an unseen
-// shield stays where that was, to take the second half of a double click.
-var shielded: (F64, F64)? = none
-
-action shield(x: F64, y: F64) {
-  restart if running
-
-  @shielded = (x, y)
-  await sleep(500ms)
-  @shielded = none
 }
 
 // A hub to move the turntable by, and a knob on its edge to resize it by.

@@ -5,6 +5,8 @@ import widgets/toasts
 import ../entries { Card, Entry, most_entries }
 import ../marblings { most_stirs }
 import ../world { World }
+import ./session
+import ./stored_tray
 import ./studio
 import ./vault
 
@@ -27,7 +29,10 @@ live other_tabs = storage.watch(prefix, on.outside_change: @changes += 1)
 
 pub fn show() { @is_showing = true }
 
-pub fn hide() { (@is_showing, @listings) = (false, none) }
+pub fn hide() {
+  open.stop()
+  (@is_showing, @listings) = (false, none)
+}
 
 // Each entry's name and file, oldest first.
 fn stored_files() -> List<(Text, File)>? {
@@ -88,3 +93,30 @@ action store(entry: Entry) {
 }
 
 fn refuse(reason: Str) { toasts.show(reason, kind: :error, duration: 10s) }
+
+// ## Opening
+
+var last_opened = ""
+
+// The name of the entry that's being opened. Closing the album gives that up.
+pub live opening: Text? = if open.running { @last_opened } else { none }
+
+pub action open(name: Text) {
+  restart if running
+
+  @last_opened = name
+  reading = await vault.read<Entry>(prefix + name)
+  if reading is :found(entry)
+      and await stored_tray.rebuild(await session.rings(), entry.marbling) is some(marbling) {
+    session.send(:open(marbling))
+    (@is_showing, @listings) = (false, none)
+  } else if reading is :found(_) | :damaged {
+    refuse("That entry is damaged, so it wasn't opened.")
+    edit listed = @listings else return
+    edit refused = listed.first_where(listing => listing.name == name) else return
+    refused.contents = :damaged
+  } else {
+    refuse("That entry couldn't be read, so it wasn't opened.")
+    @changes += 1
+  }
+}

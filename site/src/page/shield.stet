@@ -1,0 +1,19 @@
+// A question or a dialog lies over other controls, and goes at the first click. So for a moment, an
+// unseen shield stays where that was, to take the second half of a double click.
+var shielded: (F64, F64)? = none
+
+pub fn raise(event: PointerEvent) { hold_at(event.client_x, event.client_y) }
+
+action hold_at(x: F64, y: F64) {
+  restart if running
+
+  @shielded = (x, y)
+  await sleep(500ms)
+  @shielded = none
+}
+
+pub view Shield() {
+  if @shielded is some((x, y)) {
+    <div class="shield" style.left="{x}px" style.top="{y}px"></div>
+  }
+}
