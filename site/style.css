@@ -111,8 +111,11 @@ h1 { font-size: 1.45rem; font-weight: 500 }
 .entries li { position: relative; margin: 0 }
 .face { display: grid; justify-items: center; gap: 0.1rem; width: 100%; padding: 0.9rem 0.75rem; border-radius: var(--radius); text-align: center }
 .face strong { font: italic 500 1.1rem/1.25 var(--font-heading) }
-.face:hover, .face:focus-visible { background: var(--muted) }
-.face:not([aria-disabled="true"]):is(:hover, :focus-visible) .plate { scale: 1.04; box-shadow: 0 0 0 3px #ffce50, 0 10px 22px 4px #000c }
+button.face:is(:hover, :focus-visible) { background: var(--muted) }
+button.face:is(:hover, :focus-visible) canvas { scale: 1.04; box-shadow: 0 0 0 3px #ffce50, 0 10px 22px 4px #000c }
+.entries .remove { position: absolute; top: 0.15rem; right: 0.15rem; color: var(--muted-foreground) }
+.removal { width: 19rem; text-align: center }
+.removal h2 { font: 500 1.25rem var(--font-heading) }
 .entries .hint { inset: 35% 0 auto; gap: 0.5rem }
 @media (prefers-reduced-motion: no-preference) { .plate { transition: scale 0.15s, box-shadow 0.15s } }
 .plate { display: grid; place-items: center; width: 100%; max-width: 12rem; height: auto; aspect-ratio: 1; margin-bottom: 0.6rem; border-radius: 50%; background: #10131c; box-shadow: 0 0 0 3px #b98a35, 0 6px 16px 3px #000a }

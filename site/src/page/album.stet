@@ -14,7 +14,11 @@ pub view AlbumButtons() {
     <button on.click={if event.click_count <= 1 { session.send(:add_to_album) }}>
       <Icon name={icons.bookmark_plus}/>"Add to album"
     </button>
-    <button aria-label="Album" aria-haspopup="dialog" on.click={stored_album.show()}>
+    <button
+      aria-label="Album"
+      aria-haspopup="dialog"
+      on.click={if shield.is_first_click(event) { stored_album.show() }}
+    >
       <Icon name={icons.book_image}/>"Album"
       if stored_album.size > 0 { <span class="badge">{stored_album.size}</span> }
     </button>
@@ -28,7 +32,11 @@ pub view Album() {
     <header>
       <h2>"Your album"</h2>
       <span class="muted">"{stored_album.size} of {most_entries}"</span>
-      <button class="ghost icon" aria-label="Close the album" on.click={stored_album.hide()}>
+      <button
+        class="ghost icon"
+        aria-label="Close the album"
+        on.click={if shield.is_first_click(event) { stored_album.hide() }}
+      >
         <Icon name={icons.x}/>
       </button>
     </header>
@@ -42,11 +50,37 @@ pub view Album() {
       </p>
       some(listings) => <Entries listings={listings}/>
     }
+    <shield.Shield/>
   </dialog.Dialog>
+  if stored_album.to_remove is some(listing) { <RemovalQuestion listing={listing}/> }
+}
+
+view RemovalQuestion(listing: Listing) {
+  <dialog.AlertDialog
+    aria-label="Remove this entry?"
+    class="removal stack"
+    on.close={stored_album.leave_it()}
+  >
+    <h2>"Remove this entry?"</h2>
+    <div class="face"><Face listing={listing}/></div>
+    <p class="muted">"Undo can't bring it back."</p>
+    <div class="row fill">
+      <button autofocus on.click={if shield.is_first_click(event) { stored_album.leave_it() }}>
+        "Leave it"
+      </button>
+      <button
+        class="danger"
+        on.click={if shield.is_first_click(event) { stored_album.agree_to_remove(listing.name) }}
+      >
+        "Remove it"
+      </button>
+    </div>
+    <shield.Shield/>
+  </dialog.AlertDialog>
 }
 
 view Entries(listings: [Listing]) {
-  <ul class="entries">
+  <ul class="entries" tabindex="-1">
     for position, listing in listings {
       is_opening = stored_album.opening == listing.name
       <li on.keydown={move_focus(event, position, listings.size)}>
@@ -54,11 +88,16 @@ view Entries(listings: [Listing]) {
           id="entry-{position}"
           class="plain face"
           autofocus={position == 0}
-          aria-disabled={listing.contents is not :sound(_)}
-          on.pointerup={shield.raise(event)}
-          on.click={if event.click_count <= 1 { stored_album.open(listing.name) }}
+          on.click={if shield.is_first_click(event) { stored_album.open(listing.name) }}
         >
           <Face listing={listing}/>
+        </button>
+        <button
+          class="ghost small icon remove"
+          aria-label="Remove entry {position + 1}"
+          on.click={if shield.is_first_click(event) { stored_album.ask_to_remove(listing.name) }}
+        >
+          <Icon name={icons.trash_2}/>
         </button>
         if is_opening {
           <p class="hint" role="status"><span class="spinner"></span>"Opening…"</p>

@@ -222,3 +222,98 @@ test "the keys go through the entries by row and by column, and a phone fits the
   wait(1s)
   expect tally(tab) == "6 repeats, Paused"
 }
+
+fn open_with_three_entries() -> BrowserTab {
+  tab = open_plain()
+  for piece in ["Trefoil", "Compass", "Pentagram"] { add_piece(tab, piece) }
+  press(tab, "Album")
+  tab
+}
+
+fn names_listed(tab: BrowserTab) -> Text { tab.texts(css(".entries strong")).join(" ") }
+
+test "removing an entry shows which one, and declining removes nothing" {
+  set_time_limit(10m)
+  tab = open_with_three_entries()
+  for way in ["Leave it", "escape", "enter"] {
+    press(tab, "Remove entry 2")
+    expect tab.texts(css(".removal .face")) == ["Compass 0 repeats, 0 islands"]
+    expect tab.color_at(css(".removal canvas"), 90.0, 90.0).a == 255
+    wait(1s)
+    if way == "Leave it" { tab.click(way) } else { tab.press(way) }
+    wait(1s)
+    expect tab.count(css(".removal")) == 0 and names_listed(tab) == "Pentagram Compass Trefoil"
+  }
+}
+
+test "agreeing removes just that entry, even by a double click" {
+  set_time_limit(10m)
+  tab = open_with_three_entries()
+  tab.double_click("Remove entry 2")
+  wait(1s)
+  expect names_listed(tab) == "Pentagram Compass Trefoil"
+
+  if each(false, true) {
+    tab.double_click("Remove it")
+  } else {
+    // This leaves time for the question to go between the two clicks.
+    tab.point_at("Remove it", 10.0, 10.0)
+    for _ in 0..2 {
+      tab.pointer_down()
+      tab.pointer_up()
+      wait(300ms)
+    }
+  }
+
+  wait(1s)
+  expect names_listed(tab) == "Pentagram Trefoil" and tab.count(css(".removal")) == 0
+  reload(tab)
+  press(tab, "Album")
+  expect names_listed(tab) == "Pentagram Trefoil"
+}
+
+test "a question stays with its own entry as the other tab adds one, and goes if that removes it" {
+  set_time_limit(10m)
+  (first, second) = (open_with_three_entries(), open_plain())
+  press(first, "Remove entry 1")
+  add_piece(second, "Two spoons")
+  wait(1s)
+  press(first, "Remove it")
+  expect names_listed(first) == "Two spoons Compass Trefoil"
+
+  press(second, "Album")
+  wait(1s)
+  for tab in [first, second] { press(tab, "Remove entry 2") }
+  wait(1s)
+  press(second, "Remove it")
+  expect first.count(css(".removal")) == 0 and names_listed(first) == "Two spoons Trefoil"
+}
+
+test "an entry that's cut short or breaks a rule is refused, and can be removed" {
+  set_time_limit(10m)
+  tab = open_plain()
+  fill_album(tab, 2)
+  var entry = Entry.of(sample())
+  whole = sealing.seal(entry)
+  entry.marbling.run.islands[1].cluster.members.push(grid.middle)
+  tab.store_file(
+    "album/0000000002-filler",
+    each(whole[..whole.size / 2].list(), sealing.seal(entry)),
+  )
+  pages.pause_after(tab, 2)
+  shown = marbling_shown(tab)
+  open_entry(tab, 0)
+  expect toasts_in(tab) == "That entry is damaged, so it wasn't opened."
+  expect names_listed(tab) == "Damaged entry Your own routine"
+  tab.press("escape")
+  expect marbling_shown(tab) == shown and tab.is_disabled("Undo")
+
+  open_entry(tab, 1)
+  expect tally(tab) == "6 repeats, Paused"
+
+  press(tab, "Album")
+  press(tab, "Remove entry 1")
+  wait(1s)
+  press(tab, "Remove it")
+  expect names_listed(tab) == "Your own routine"
+}

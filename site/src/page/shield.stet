@@ -4,6 +4,12 @@ var shielded: (F64, F64)? = none
 
 pub fn raise(event: PointerEvent) { hold_at(event.client_x, event.client_y) }
 
+// For a button that opens or closes a dialog. It raises the shield too.
+pub fn is_first_click(event: PointerEvent) -> Bool {
+  raise(event)
+  event.click_count <= 1
+}
+
 action hold_at(x: F64, y: F64) {
   restart if running
 
@@ -12,6 +18,7 @@ action hold_at(x: F64, y: F64) {
   @shielded = none
 }
 
+// A modal dialog lies over the page's shield, so it has to draw one of its own.
 pub view Shield() {
   if @shielded is some((x, y)) {
     <div class="shield" style.left="{x}px" style.top="{y}px"></div>

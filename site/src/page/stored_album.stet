@@ -31,7 +31,7 @@ pub fn show() { @is_showing = true }
 
 pub fn hide() {
   open.stop()
-  (@is_showing, @listings) = (false, none)
+  (@is_showing, @listings, @last_asked) = (false, none, none)
 }
 
 // Each entry's name and file, oldest first.
@@ -119,4 +119,37 @@ pub action open(name: Text) {
     refuse("That entry couldn't be read, so it wasn't opened.")
     @changes += 1
   }
+}
+
+// ## Removing
+
+var last_asked: Text? = none
+
+// The entry that the person is being asked about. The question goes if another tab removes it.
+pub live to_remove: Listing? = (try @listings).first_where(listing => listing.name == @last_asked)
+
+pub fn ask_to_remove(name: Str) {
+  open.stop()
+  @last_asked = Text(name)
+}
+
+pub fn leave_it() { @last_asked = none }
+
+// A yes names its entry, so it can't answer a later question.
+pub fn agree_to_remove(name: Str) {
+  claim before remove(removed) { removed == name and old @last_asked == removed }
+
+  if @last_asked != name { return }
+  @last_asked = none
+  remove(name)
+}
+
+action remove(name: Text) {
+  overlap if running
+
+  if not await Storage.set_file(prefix + name, none) {
+    refuse("This browser wouldn't remove the entry.")
+  }
+
+  @changes += 1
 }
