@@ -507,7 +507,9 @@ test "the keys pause, cancel and open the help" {
   expect not tab.is_visible("Put it anywhere")
 
   tab.press("?")
-  expect tab.has_text(role(:dialog), "Pour afresh")
+  for words in ["Pour afresh", "whole marblings", "Add to album", "A reload brings back"] {
+    expect tab.has_text(role(:dialog), words)
+  }
 }
 
 test "holding the key that invents a routine invents just one" {

@@ -70,6 +70,19 @@ pub view Help() {
       "Adding a turntable carries on with the paint as it is. Any other change to the routine starts "
       "again from the pour."
     </p>
+    <p>
+      "Undo and Redo bring back whole marblings, paused: the routine, the paint, your ink, every stir "
+      "and the islands. They go back fifty steps. A step is a change to the routine, a Break, a pour, "
+      "a stroke of ink, or opening an entry. Your ornaments stay as they are."
+    </p>
+    <p>
+      "“Add to album” stores the marbling in this browser, for you to open again. The album holds 24 "
+      "entries of up to 1,000 stirs each, and the arrow keys go through them."
+    </p>
+    <p>
+      "A reload brings back your album and your ornaments, which all your tabs share. Once you've "
+      "changed or touched the tray, or added to the album, it brings back your marbling too."
+    </p>
     <shortcuts.Sheet commands={commands}/>
     <button class="primary" on.click={@shows_help = false}>"Close"</button>
   </dialog.Dialog>
