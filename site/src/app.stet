@@ -11,9 +11,21 @@ import ./page/paint_box { PaintBox }
 import ./page/routine_list { RoutineList }
 import ./page/session
 import ./page/stage { Stage }
+import ./page/stored_album
+import ./page/stored_stands
 import ./page/stored_tray
 import ./page/studio
 import ./page/transport { Transport }
+import ./page/vault
+
+// Nothing is stored or removed except by these. Taking a lock counts as a use of storage.
+claim never uses Storage.set except [
+  stored_tray.store,
+  stored_stands.store,
+  stored_album.store,
+  stored_album.agree_to_remove,
+  vault.lock,
+]
 
 view Page() {
   <main class="dark" on.keydown={commands.hear(event)}>

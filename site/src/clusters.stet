@@ -54,15 +54,31 @@ pub fn Cluster.around(tray: Tray, place: Place) -> Cluster {
 pub fn Cluster.has_stayed_together(self, rings: Rings, history: [Stir]) -> Bool {
   claim result == @is_intact(rings, history)
 
-  var heart = @heart, members = copy @members
-  for stir in reverse history {
-    if not members.all(member => are_close(member, heart)) { return false }
-    back = stir.opposite()
-    heart = rings.carry(back, heart)
-    for edit member in members { member = rings.carry(back, member) }
+  var earlier = copy self, left = history.size
+  while earlier.is_close_now() {
+    invariant 0 <= left <= history.size
+    invariant earlier.is_intact(rings, history[..left]) == @is_intact(rings, history)
+
+    if left == 0 { return true }
+    earlier = earlier.before_last(rings, history[..left])
+    left -= 1
   }
 
-  members.all(member => are_close(member, heart))
+  false
+}
+
+fn Cluster.is_close_now(self) -> Bool { @members.all(member => are_close(member, @heart)) }
+
+// Where the cells were before the last of these stirs. Unlike `carried`, this drops none.
+fn Cluster.before_last(self, rings: Rings, history: [Stir]) -> Cluster {
+  proved require not history.is_empty() and @is_close_now()
+  claim result.is_intact(rings, history[..history.size - 1]) == @is_intact(rings, history)
+
+  back = history[history.size - 1].opposite()
+  Cluster {
+    heart: rings.carry(back, @heart),
+    members: @members.map(member => rings.carry(back, member)),
+  }
 }
 
 // Gives up the cells that are nearer to another of these hearts, which leaves room for their

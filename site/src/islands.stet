@@ -30,6 +30,8 @@ pub type Island {
   // The outline has nothing in it but the island's own cells.
   claim every place: grid.Place { not @shore.may_show(place) or @cluster.members.has(place) }
   claim @shore.center == @cluster.heart
+  // It follows from the cluster alone.
+  claim @shore == Shore.of(@cluster)
   // It stops at the tray's rim.
   claim every place: grid.Place {
     not @shore.may_show(place) or place == @shore.center or grid.is_in_tray(place)

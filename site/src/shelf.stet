@@ -95,7 +95,7 @@ fn Shelf.free_stand(self) -> Stand? {
 pub fn Shelf.next_to_go(self) -> Stand? {
   claim (result is none) == any stand: Stand { @cast_on(stand) is none }
   claim if result is some(oldest) {
-    every stand: Stand { @serial_on(oldest) <= @serial_on(stand) }
+    every stand: Stand { (@serial_on(oldest), oldest) <= (@serial_on(stand), stand) }
   }
 
   if @free_stand() is not none { return none }
@@ -154,7 +154,7 @@ pub fn Shelf.follow_storage(edit self, stand: Stand, take cast: Cast) {
 }
 
 pub fn Shelf.step(edit self, seconds: F64) {
-  claim @stored == old @stored
+  claim @stored == old @stored and @next_to_go() == (old self).next_to_go()
   claim every stand: Stand { @cast_on(stand) == (old self).cast_on(stand) }
 
   for edit standing in @ornaments {

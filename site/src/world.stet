@@ -10,6 +10,7 @@ import ./pours { Pour }
 import ./ring_layout
 import ./routines { Routine, Turntable }
 import ./runs { Run }
+import ./sealing
 import ./shelf { Cast, Shelf, Stand }
 import ./stirs { Stir }
 import ./twists { Twist }
@@ -71,6 +72,7 @@ pub type World {
   dropper: Dropper? = none,
   drops: Size = 0,
 }
+  claim @poured == @pour.paint()
   // An ornament stays as it was cast, and nothing takes it off its stand unasked.
   claim every method except [replace_ornament, make_ornament, follow_storage] {
     @shelf.still_has(old @shelf, none)
@@ -149,6 +151,8 @@ pub fn World.pour_afresh(edit self, take routine: Routine, pour: Pour) {
 
 // Puts a marbling on the tray, paused, and ends any stroke of ink.
 pub fn World.bring_back(edit self, take marbling: Marbling) {
+  claim @flow == :paused and @motion is none and @chosen is none
+
   marbling.run.share_rings(@run)
   Marbling { run, pour, ink, strokes } = take marbling
   @set_flow(:paused)
@@ -249,13 +253,13 @@ pub fn World.keep(edit self, id: Size) {
     if (old @shelf).next_to_go() is none {
       @has_just_cast(island, old @shelf)
     } else {
-      @shelf == old @shelf
+      identical(@shelf, old @shelf)
         and @run == old @run
         and @chosen?.island == id
         and @chosen?.notice is some(:would_replace(_))
     }
   } else {
-    @shelf == old @shelf
+    identical(@shelf, old @shelf)
   }
 
   island = @run.island(id) else return
@@ -421,4 +425,31 @@ fn World.go_back(edit self) -> Bool {
 fn World.show(edit self, turntable: Turntable, haste: F64) {
   @motion = Motion { turntable, seconds: (0.6 + F64(turntable.stir.degrees) / 200.0) / haste }
   @arrangement += 1
+}
+
+// ## A marbling that comes back is the one that was left
+
+// Whether two worlds have the same paint in the same places and the same islands, and all else that
+// decides how they stir, unstir and drip.
+spec fn World.has_marbling_of(self, other: World) -> Bool {
+  @run.record() == other.run.record()
+    and @run.tray.cells == other.run.tray.cells
+    and (every k, island in @run.islands { island.shore == other.run.islands[k].shore })
+    and (@pour, @paint, @drops) == (other.pour, other.paint, other.drops)
+}
+
+// Undo and Redo do this, whatever has become of the world in between.
+pub fn comes_back_from_memory(left: World, edit later: World) {
+  claim later.has_marbling_of(left) and later.run == left.run
+
+  later.bring_back(left.marbling())
+}
+
+// A reload and the album do this. It returns false if the record is refused.
+pub fn comes_back_from_storage(left: World, edit later: World) -> Bool {
+  claim if result { later.has_marbling_of(left) }
+
+  record = sealing.unseal<MarblingRecord>(sealing.seal(left.record())) else return false
+  later.bring_back(Marbling.rebuilt(left.run.tray.rings, record) else return false)
+  true
 }

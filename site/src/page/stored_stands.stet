@@ -52,9 +52,14 @@ pub fn finish_keeping(edit world: World, keeping: Keeping) {
 }
 
 fn store(edit world: World, stand: Stand) {
-  cast = world.shelf.cast_on(stand) else panic("nothing was cast")
-
   // The person can only have agreed to lose an ornament that they've seen on this stand.
+  claim before vault.write(key, _) {
+    key == "{prefix}{stand}"
+      and (last read(stand) returned :missing | :damaged
+        or (last read(stand) returned :found(there) and old world.shelf.stored[stand] == there))
+  }
+
+  cast = world.shelf.cast_on(stand) else panic("nothing was cast")
   may_overwrite = match await read(stand) {
     :found(there) => world.shelf.stored[stand] == there
     :missing | :damaged => true
