@@ -59,6 +59,8 @@ fn store(edit world: World, stand: Stand) {
         or (last read(stand) returned :found(there) and old world.shelf.stored[stand] == there))
   }
 
+  claim never uses Storage.set except [vault.write]
+
   cast = world.shelf.cast_on(stand) else panic("nothing was cast")
   may_overwrite = match await read(stand) {
     :found(there) => world.shelf.stored[stand] == there

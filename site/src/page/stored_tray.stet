@@ -3,6 +3,7 @@ import worker
 import widgets/toasts
 import ../marblings { Marbling, MarblingRecord }
 import ../rings { Rings }
+import ../sealing
 import ../world { Version, World }
 import ./studio
 import ./vault
@@ -55,17 +56,31 @@ pub fn rebuild(rings: Rings, record: MarblingRecord) -> Marbling? {
 // A hidden tab gets no more frames, so it doesn't wait its turn.
 pub fn keep_up_with(world: World) {
   if studio.is_touring or world.run.tray.history.size > marblings.most_stirs { return }
-  if store.running and Window.is_visible() { return }
+  if (store.running or rest.running) and Window.is_visible() { return }
   if @stored == world.version() { return }
 
   @stored = world.version()
   store(world.record())
+  rest()
+}
+
+action rest() {
+  restart if running
+
+  await sleep(interval)
 }
 
 action store(record: MarblingRecord) {
-  overlap if running
+  queue if running
 
-  is_stored = await vault.write(key, record)
+  // Sealing a lot of ink would hold up a frame. But a hidden tab has none, and may soon be stopped.
+  from_worker = if Window.is_visible() {
+    await worker.run(() => sealing.seal(record))
+  } else {
+    none
+  }
+
+  is_stored = await vault.write_sealed(key, from_worker else sealing.seal(record))
   if not is_stored and not @has_failed {
     toasts.show(
       "This browser wouldn't store the tray, so a reload won't bring back your latest changes.",
@@ -76,5 +91,4 @@ action store(record: MarblingRecord) {
 
   @has_failed = not is_stored
   if not is_stored { @stored = none }
-  await sleep(interval)
 }

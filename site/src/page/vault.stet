@@ -21,10 +21,11 @@ pub fn read_file<T: Bytes<Anywhere> + Owned>(file: File) -> Reading<T> {
 
 // Returns false if the browser won't store it, and then the key has what it had before.
 pub fn write<T: Bytes<Anywhere>>(key: Str, value: T) -> Bool {
-  await Storage.set_file(
-    key,
-    Files.from_bytes(key, "application/octet-stream", sealing.seal(value)),
-  )
+  await write_sealed(key, sealing.seal(value))
+}
+
+pub fn write_sealed(key: Str, sealed: [u8]) -> Bool {
+  await Storage.set_file(key, Files.from_bytes(key, "application/octet-stream", sealed))
 }
 
 // ## Taking turns with other tabs
