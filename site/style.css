@@ -109,7 +109,7 @@ h1 { font-size: 1.45rem; font-weight: 500 }
 .album > header button { margin-left: auto }
 .entries { display: grid; grid-template-columns: repeat(auto-fill, minmax(clamp(7.5rem, 20vw, 12rem), 1fr)); gap: 0.5rem; margin: 0; padding: 0; list-style: none }
 .entries li { position: relative; margin: 0 }
-.face { display: grid; justify-items: center; gap: 0.1rem; width: 100%; padding: 0.9rem 0.75rem; border-radius: var(--radius); text-align: center }
+.face { display: grid; grid-template-columns: 100%; justify-items: center; gap: 0.1rem; width: 100%; padding: 0.9rem 0.75rem; border-radius: var(--radius); text-align: center }
 .face strong { font: italic 500 1.1rem/1.25 var(--font-heading) }
 button.face:is(:hover, :focus-visible) { background: var(--muted) }
 button.face:is(:hover, :focus-visible) canvas { scale: 1.04; box-shadow: 0 0 0 3px #ffce50, 0 10px 22px 4px #000c }

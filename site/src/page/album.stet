@@ -11,10 +11,11 @@ import ./stored_album { Listing }
 // The second half of a double click isn't a request for a second entry.
 pub view AlbumButtons() {
   <div class="row fill">
-    <button on.click={if event.click_count <= 1 { session.send(:add_to_album) }}>
+    <button class="small" on.click={if event.click_count <= 1 { session.send(:add_to_album) }}>
       <Icon name={icons.bookmark_plus}/>"Add to album"
     </button>
     <button
+      class="small"
       aria-label="Album"
       aria-haspopup="dialog"
       on.click={if shield.is_first_click(event) { stored_album.show() }}

@@ -87,6 +87,7 @@ test "a 25th entry is refused with the reason, and the 24 stay as they were" {
 
   add_piece(tab, "Compass")
   expect toasts_in(tab).contains("The album is full, with 24 entries.") and entries_in(tab) == full
+  expect not tab.overflows_horizontally(css(".watching > .row"))
 }
 
 test "with storage full, nothing new is listed, and what was stored stays" {
@@ -100,6 +101,12 @@ test "with storage full, nothing new is listed, and what was stored stays" {
 
   reload(tab)
   expect before.size == 2 and entries_in(tab) == before
+
+  // Room can still be made.
+  press(tab, "Album")
+  press(tab, "Remove entry 1")
+  press(tab, "Remove it")
+  expect tab.texts(css(".entries li")) == before[1..]
 }
 
 fn open_entry(tab: BrowserTab, position: Int) {
