@@ -162,3 +162,27 @@ test "islands that are stored with some other routine's stirs are refused" {
   record.run.islands = sample().record().run.islands
   expect Marbling.rebuilt(spoons.run.tray.rings, record) is none
 }
+
+test "any record that's let in can be stirred on, and unstirred until every cell is home" {
+  set_time_limit(5m)
+  var visit = archipelago(), rng = random.new(1), let_in = 0
+  (fresh, whole) = (visit.record(), copy visit.run.routine)
+  for _ in 0..3000 {
+    var record = copy fresh
+    record.run.routine = whole[..rng.below(4)].list()
+    for _ in 0..rng.below(6) {
+      record.run.history.push(whole[rng.below(3) * rng.below(2)].stir)
+    }
+
+    for _ in 0..rng.below(3) { record.run.repeat_ends.push(Size(rng.below(6))) }
+    if record.run.history.is_empty() and rng.below(20) > 0 { continue }
+    var opened = Marbling.rebuilt(visit.run.tray.rings, record) else continue
+    for _ in 0..rng.below(4) { _ = opened.run.advance() }
+    visit.bring_back(opened)
+    go_to(edit visit, 0)
+    expect is_as_poured(visit) and visit.repeats == 0
+    let_in += 1
+  }
+
+  expect let_in >= 50
+}
