@@ -103,7 +103,7 @@ view Sliders(label: Label, stir: Stir) {
   // A slider that's let go where it began has no change to report, though its drag is over.
   <div
     class="sliders"
-    on.keydown={@is_key_held = event.repeat}
+    on.keydown={@is_key_held = event.repeat and event.key.starts_with("Arrow")}
     on.keyup={@is_key_held = false}
     on.pointerup={studio.end_drag()}
     on.pointercancel={studio.end_drag()}

@@ -142,3 +142,15 @@ test "a slider that's dragged back to where it was is a step, and doesn't swallo
   press(tab, "Undo")
   expect tally(tab) == "2 repeats, Paused" and tab.value("Twist of B") == "360"
 }
+
+test "a slider that's moved while some other key is held still begins a step" {
+  set_time_limit(10m)
+  tab = open_plain()
+  tab.focus("Twist of B")
+  tab.key_down("shift")
+  tab.key_repeat("shift")
+  tab.point_at("Twist of B", 80.0, 10.0)
+  tab.pointer_down()
+  tab.pointer_up()
+  expect tab.value("Twist of B") != "105" and tab.is_enabled("Undo")
+}
