@@ -26,9 +26,10 @@ outlined and named. It's written in Stet, and needs a browser that has WebGPU.
   your ink, the stirs that are still in the paint, and the islands. It always comes back paused, as
   any stir that was under way will leave it. A step is a change to the routine, a Break, a choice from
   the gallery, an invention, a pour, a stroke of ink, or opening an entry. A whole drag is one step,
-  and so is an arrow key that's held down.
+  and so is an arrow key that's held down. Undo after a Redo brings back what that Redo left.
 - **Add to album** stores the marbling, and ends the tour. The album holds 24 entries of up to 1,000
-  stirs each, newest first, and asks before it removes one.
+  stirs each, newest first, and asks before it removes one. The arrow keys go through them. Closing
+  the album gives up an entry that's still opening.
 - **A reload** brings back the album and the ornaments. Once you've ended the tour, it also brings
   back your marbling, as it was at most five seconds earlier. Tabs share the album and the stands.
   Each has its own tray, and a reload takes the one that was stored last.
@@ -40,10 +41,13 @@ Press `?` for the keys.
 - A reload empties Undo, and resets the pace and the switches. Past 1,000 stirs it brings back the
   last marbling that was stored within that limit, or tours if there was none.
 - If the browser won't store something, the page says so, and what was stored before stays. An
-  ornament that wasn't stored lasts for the visit.
+  ornament that wasn't stored lasts for the visit. If another tab takes its stand, it moves to a free
+  one, or else hides the other's in this tab alone.
 - Whatever is stored and damaged, or would break a rule of the tray, is refused with a message. A
   damaged entry counts toward the 24 until it's removed. A damaged ornament leaves its stand free for
   the next Keep, and a damaged tray leaves the visit to tour.
+- A marbling comes back from storage by being stirred again, which takes about three seconds for 1,000
+  stirs. Undo doesn't wait for that, but holds each step's cells, so fifty take about 160 MB.
 - An island's size is exact below 600 cells, and otherwise to the nearest hundred.
 - Wear affects kept islands too, though not their casts. Cells move by whole steps, so each stir frays
   an edge by about half a cell. Archipelago has 11 islands after 10 repeats, 5 after 30 and 1 after
@@ -109,11 +113,13 @@ routines, and in some invented ones.
 
 - **Keep casts a true copy of an island,** with its outline and the paint of every cell inside that
   (`World.keep`). If a stir is under way, it's the island as that stir will leave it.
-- **No ornament is cast from fewer than 600 cells** (a claim on `World`). That goes by the outline's
-  area, which may be a few cells off a count of them, and which the list rounds to the nearest hundred.
+- **No ornament has fewer than 600 cells,** even one from storage (a claim on `Cast`). That goes by the
+  outline's area, which may be a few cells off a count of them.
 - **An ornament stays as it was cast, and on its stand, until Keep has asked about that stand and had a
-  yes for it** (the claims on `World`, and `World.replace_ornament`). Asking casts and gilds nothing.
-  That the page names the right ornament, and only sends a yes for "Replace it", is only tested.
+  yes for it, or storage has another there** (the claims on `World`, and `World.replace_ornament`).
+  Asking casts and gilds nothing. **It only asks once every stand is taken, and about the oldest**
+  (`Shelf.next_to_go`). That the page names the right ornament, and only sends a yes for "Replace it",
+  is only tested.
 - **Break does nothing to an island of under 600 cells, or with eight turntables, or to a red island
   until five more repeats have been stirred. Otherwise it goes ahead or gives a notice** (`World.doom`).
   Counting those repeats is only tested. Each repeat that ends counts, including the one under way and
@@ -136,6 +142,34 @@ would have done. That it finds one at all is only tested, in all seven routines.
 adds nothing, leaves the island as it was, and holds still to say so. No real case of that is known,
 so it's tested on a made-up tray, as far as the page's report. Break often takes along islands that
 aren't kept.
+
+### Getting a marbling back
+
+- **A marbling that comes back has the same paint in every cell, the same islands and outlines, and all
+  else that stirring and unstirring go by,** whatever was on the tray meanwhile. That's proved of the
+  calls that Undo makes (`comes_back_from_memory` in world.stet), and of writing a marbling as bytes
+  and rebuilding it with the same rings (`comes_back_from_storage`). **It's paused, with no question
+  open** (`World.bring_back`). That a sound marbling is never refused is only tested. So is that the page
+  takes and stores the right marbling at the right moment, which covers what a step is, the five
+  seconds and the album's limits.
+- **Whatever is in storage, only cells that stayed close together are outlined, no cell is in two
+  outlines, and the stirs alone say where each cell is.** `Run.rebuilt` follows each stored island's
+  cells back to the pour on every call, and what it lets in is proved to have the same claims as any
+  other run. That such a run unstirs all the way without a panic is only tested. So is the checksum
+  that finds other damage. A record that was forged with a good checksum can still have paint or
+  islands that nobody made, if they keep those rules.
+- **Another tab's ornament takes the place of only the one that this tab had seen stored on that
+  stand** (`Shelf.follow_storage`), **and withdraws a question about it** (`World.follow_storage`).
+- **Keep only overwrites a stand that it has just read as empty, as damaged, or as holding the ornament
+  that this tab had there** (`store` in page/stored_stands.stet).
+- **An entry is only removed by a yes that names the one last asked about** (`agree_to_remove` in
+  page/stored_album.stet). **Nothing else writes to storage** but Keep, Add to album, the tray's own
+  save and the locks (app.stet). That the question shows that entry, and that a new entry has a name of
+  its own, is only tested.
+
+Tabs take turns at the stands and the album by the browser's locks, which no proof covers. A page test
+can only have two tabs act one after the other, so acting in the same instant was tried by hand in
+Chromium. In a browser with no locks, two Keeps in the same instant could take one stand.
 
 ### Left alone
 
@@ -164,11 +198,15 @@ It's all in site/src, with each file's tests beside it.
 | forecasts, scout, inventions | Make guesses, which are checked before any rule rests on them |
 | breaker | Guess at a stir that breaks an island, and rehearse it |
 | world, routines, placing, gallery, pours, palettes, drips, shelf | Add time, paint and what a person can do |
+| marblings, entries, sealing | Take a marbling off the tray, and turn it into bytes and back |
 | twists, framing, picture/ | Draw it |
-| app, page/ | Lay out the controls, and pass on the pointer and keys |
+| page/stored_*, page/vault | Keep the tray, the stands and the album in the browser |
+| app, the rest of page/ | Lay out the controls, and pass on the pointer and keys |
 
-The page uses Stet's look, icons, sortable list, undo, dialog, floating panel, tooltips and
-shortcuts. It leaves out extra/data_table, since the islands are a short list with nothing to sort or
-filter, and extra/panes, since the side panels have no use for another width. It leaves out
-extra/zoomable and extra/gestures because the tray is always shown whole, and a drag on it paints or
-moves a turntable.
+The page uses Stet's look, icons, sortable list, undo, dialog, toasts, floating panel, list keys,
+tooltips and shortcuts. It leaves out extra/data_table, since the islands and the album are short lists
+with nothing to sort or filter, and extra/panes, since the side panels have no use for another width.
+It leaves out extra/zoomable and extra/gestures because the tray is always shown whole, and a drag on it
+paints or moves a turntable. It stores files of its own in place of `storage.records`, which shows a
+change before it's stored and lets the later of two tabs win. It draws its own question in place of
+`dialog.confirm`, which can't show a picture.
