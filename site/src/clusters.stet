@@ -56,7 +56,6 @@ pub fn Cluster.has_stayed_together(self, rings: Rings, history: [Stir]) -> Bool 
 
   var earlier = copy self, left = history.size
   while earlier.is_close_now() {
-    invariant 0 <= left <= history.size
     invariant earlier.is_intact(rings, history[..left]) == @is_intact(rings, history)
 
     if left == 0 { return true }

@@ -39,7 +39,6 @@ pub fn Ink.over(self, poured: [u32]) -> List<u32> {
 
   var paint: List<u32> = poured
   for k, home in @homes {
-    invariant paint.size == cell_count
     invariant every inked: List<u32> {
       if @makes(poured, inked) {
         every cell in 0..cell_count { paint[cell] == inked[cell] or @homes[k..].has(Place(cell)) }

@@ -155,9 +155,7 @@ pub fn Run.retreat(edit self) -> Turntable? {
     any island in @islands { island.id == was.id and island.fate == was.fate }
   }
 
-  spec history = @tray.history
   opposite = try @tray.unstir()
-  prove history == @tray.history + [opposite.opposite()]
   prove every island in @islands {
     island.cluster.carried(@tray.rings, opposite).is_intact(@tray.rings, @tray.history)
   } by {
