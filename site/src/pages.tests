@@ -22,9 +22,10 @@ pub fn open_with_gpu() -> BrowserTab {
   tab
 }
 
-// Opens the page with no GPU, for its controls alone.
+// Opens the page with no GPU, for its controls alone. A touch screen is another device, with its
+// own storage.
 pub fn open_plain(has_touch_screen: Bool = false) -> BrowserTab {
-  tab = open_blank_tab()
+  tab = open_blank_tab(browser: if has_touch_screen { "phone" } else { "tab" })
   if has_touch_screen { tab.add_touch_screen() }
   tab.resize(1276, 660)
   tab.set_frame_rate(4)
