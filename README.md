@@ -12,9 +12,13 @@ outlined and named. It's written in Stet, and needs a browser that has WebGPU.
   goes on to the next of seven routines. Once you've changed the routine or the paint, or touched
   the tray, it stays with yours.
 - **Compose** a routine of up to eight turntables. Draw them on the tray, drag them, and set their
-  sizes, twists and order, or have one invented. Adding a turntable carries on with the paint as it
-  is. Any other change starts again from the pour, one repeat in. A press on a hub or a knob moves
-  nothing until the pointer is more than 5 pixels from where it went down.
+  sizes, twists and order, or have one invented. Adding or removing a turntable carries on with the
+  paint as it is. Any other change starts again from the pour, one repeat in. A press on a hub or a
+  knob moves nothing until the pointer is more than 5 pixels from where it went down.
+- **Remove a turntable,** and the tray goes on as it was, with your ink and the islands. A stir that's
+  under way finishes, and counts as made. The repeat goes on with the turntables that haven't had their
+  turn, or ends there if it has had a stir and none is left. Islands are next looked for three repeats
+  on, as after adding one. With no turntables left, the paint stays until you add one or unstir it.
 - **Touch an island,** or find it in the list. *Break* adds one more stir that's aimed at it. *Keep*
   gilds it, sets a cast of it beside the tray, and has later breaks try to spare it. If one can't,
   it holds still and asks first. There are eight stands. Once they're taken, Keep holds still, names
@@ -52,6 +56,11 @@ Press `?` for the keys.
 - Wear affects kept islands too, though not their casts. Cells move by whole steps, so each stir frays
   an edge by about half a cell. Archipelago has 11 islands after 10 repeats, 5 after 30 and 1 after
   100. Unstirring brings the paint back, but an outline doesn't grow again.
+- A removed turntable's stirs stay in the paint. Unstirring takes them back like any others, with no
+  letter lit, and stirring on doesn't make them again. As you unstir a repeat, it stays counted while
+  it has a stir in it and no turntable is left to twist.
+- Removing the turntable of a Break leaves its island red, and that still has to wait five repeats for
+  another Break.
 - Not all paint that stays together is outlined. Only islands that look likely to last for 40 stirs
   are, up to twelve.
 - Dripping ink needs a pointer.
