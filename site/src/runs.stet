@@ -3,7 +3,7 @@ import ./clusters { Cluster, stays_intact, stays_intact_backward }
 import ./grid { Place }
 import ./islands { Fate, Island, IslandRecord, share_a_name }
 import ./rings { Rings }
-import ./routines { Routine, Turntable }
+import ./routines { Label, Routine, Turntable }
 import ./scout
 import ./stirs { Stir, is_well_stirred }
 import ./tray { Tray }
@@ -14,14 +14,17 @@ pub const repeats_before_survey = 3
 const most_islands = 12
 
 // `repeat_ends` has the size of the tray's history at the end of each repeat. The repeats needn't
-// be equally long, since a stir can be added to the routine along the way. Islands are next looked
-// for once `survey_after` repeats are over, and the next gets the first free id from `found` on.
+// be equally long, since turntables can be added and removed along the way. `orphans` has the
+// positions in the history of the stirs whose turntables have been removed. Without those, each
+// repeat has the routine's first so many stirs. Islands are next looked for once `survey_after`
+// repeats are over, and the next gets the first free id from `found` on.
 // `repeats_stirred` counts every repeat that has ended, even one that has since been unstirred.
 pub type Run {
   pub readonly tray: Tray,
   pub readonly routine: Routine,
   pub readonly islands: List<Island> = [],
   repeat_ends: List<Size> = [],
+  orphans: Set<Size> = Set(),
   survey_after: Size = repeats_before_survey,
   found: Size = 0,
   pub readonly repeats_stirred: Size = 0,
@@ -63,10 +66,27 @@ pub fn Run.next_survey(self) -> Size? {
   if @repeats() < @survey_after { @survey_after } else { none }
 }
 
-// How many stirs of the current repeat have been made.
-fn Run.turn(self) -> Int { @tray.history.size - (@repeat_ends.last() else 0) }
+// The positions in a stretch of the history of the stirs whose turntables are still there.
+fn turns_between(orphans: Set<Size>, start: Size, end: Size) -> List<Size> {
+  var turns = List<Size>()
+  for at in start..end {
+    if not orphans.has(at) { turns.push(at) }
+  }
 
-pub fn Run.is_between_repeats(self) -> Bool { @turn() == 0 }
+  turns
+}
+
+fn Run.repeat_start(self) -> Size { @repeat_ends.last() else 0 }
+
+// How many of the routine's turntables have had their turn in the current repeat.
+fn Run.turn(self) -> Size {
+  turns_between(@orphans, @repeat_start(), @tray.history.size).size
+}
+
+pub fn Run.is_between_repeats(self) -> Bool { @repeat_start() == @tray.history.size }
+
+// Whether the current repeat has had a stir, and has no turntable left to twist.
+fn Run.is_repeat_over(self) -> Bool { not @is_between_repeats() and @turn() == @routine.size }
 
 // The stirs that are left in the current repeat.
 pub fn Run.rest_of_repeat(self) -> List<Stir> { routines.stirs_of(@routine)[@turn()..] }
@@ -85,7 +105,7 @@ pub fn Run.set_fate(edit self, id: Size, fate: Fate) {
 // Starts again with every cell at its home.
 pub fn Run.restart(edit self, take routine: Routine) {
   @tray.reset()
-  (@routine, @islands, @repeat_ends) = (routine, [], [])
+  (@routine, @islands, @repeat_ends, @orphans) = (routine, [], [], Set())
   (@survey_after, @found) = (repeats_before_survey, 0)
 }
 
@@ -93,6 +113,21 @@ pub fn Run.restart(edit self, take routine: Routine) {
 pub fn Run.extend(edit self, turntable: Turntable) {
   @routine.push(turntable)
   @survey_after = @repeats() + repeats_before_survey
+}
+
+// Takes a turntable out of the routine, and carries on with the paint and the islands as they are.
+pub fn Run.remove(edit self, index: Size) {
+  require index < @routine.size
+
+  var start: Size = 0
+  for end in @repeat_ends + [@tray.history.size] {
+    if turns_between(@orphans, start, end).get(index) is some(at) { @orphans.add(at) }
+    start = end
+  }
+
+  @routine.remove(index)
+  @survey_after = @repeats() + repeats_before_survey
+  if @is_repeat_over() { @finish_repeat() }
 }
 
 // An island that was worn away in the last repeat has been seen to go.
@@ -145,12 +180,15 @@ pub fn Run.advance(edit self) -> Turntable? {
 
   @islands = all_carried(@islands, @tray.rings, next.stir)
   @tray.stir(next.stir)
-  if @turn() == @routine.size { @finish_repeat() }
+  if @is_repeat_over() { @finish_repeat() }
   next
 }
 
+// A stir as it's made. It has no label if its turntable has been removed.
+pub data Move { label: Label?, stir: Stir }
+
 // Takes back the latest stir, unless the paint is fresh. The result has the opposite stir.
-pub fn Run.retreat(edit self) -> Turntable? {
+pub fn Run.retreat(edit self) -> Move? {
   claim every was in old @islands {
     any island in @islands { island.id == was.id and island.fate == was.fate }
   }
@@ -163,11 +201,17 @@ pub fn Run.retreat(edit self) -> Turntable? {
   }
 
   @islands = all_carried(@islands, @tray.rings, opposite)
-  if @turn() < 0 { _ = @repeat_ends.pop() }
+  if @repeat_start() > @tray.history.size { _ = @repeat_ends.pop() }
+  is_orphan = @orphans.swap_remove(@tray.history.size)
+  label: Label? = if is_orphan { none } else { @routine[@turn()].label }
+
+  // Taking back a removed turntable's stir may leave none to twist, and then the repeat stays
+  // ended.
+  if @is_repeat_over() { @repeat_ends.push(@tray.history.size) }
 
   // An island that was worn away may be whole again now.
   @survey_after = max(@repeats() + 1, repeats_before_survey)
-  Turntable { label: @routine[@turn()].label, stir: opposite }
+  Move { label, stir: opposite }
 }
 
 // A stir never brings two cells to one place, so it can't make islands overlap.

@@ -1,3 +1,4 @@
+import random
 import ./breaker
 import ./gallery
 import ./ring_layout
@@ -10,10 +11,10 @@ test "the turntables twist in order, and untwist in the opposite order" {
   expect letters == "ABCABCA" and run.repeats() == 2
 
   letters.clear()
-  for _ in 0..2 { letters.add(run.retreat()?.label.letter else "-") }
+  for _ in 0..2 { letters.add(run.retreat()?.label?.letter else "-") }
   expect letters == "AC" and run.repeats() == 1
 
-  for _ in 0..6 { letters.add(run.retreat()?.label.letter else "-") }
+  for _ in 0..6 { letters.add(run.retreat()?.label?.letter else "-") }
   expect letters == "ACBACBA-" and run.repeats() == 0
 }
 
@@ -161,4 +162,106 @@ test "unstirring to the pour and stirring again brings back the same islands, ke
   while run.retreat() is not none {}
   repeat_until(edit run, 3)
   expect names_of(run.islands) == found and kept_names(run) == kept and not kept.is_empty()
+}
+
+// Archipelago, after each character of a script: `>` stirs, `<` unstirs, `+` adds a turntable, and
+// a letter removes one. It lists who twisted, with `?` for a removed turntable, and each new count
+// of repeats.
+fn play(script: Str) -> Text {
+  var run = archipelago(), log = ""
+  for step in script.chars {
+    repeats = run.repeats()
+    match step {
+      '>' => log.add(run.advance()?.label.letter else "-")
+      '<' => log.add(run.retreat().map(move => move.label?.letter else "?") else "-")
+      '+' => add_turntable(edit run, gallery.pieces[0].routine[1].stir)
+      else => run.remove(
+        run.routine.find_where(turntable => turntable.label.letter == "{step}")
+          else panic("no such")
+      )
+    }
+
+    if run.repeats() != repeats { log.add("{run.repeats()}") }
+  }
+
+  log
+}
+
+fn add_turntable(edit run: Run, stir: Stir) {
+  if routines.with_stir(run.routine, stir)?.last() is some(added) { run.extend(added) }
+}
+
+test play {
+  ">B>>>"       => "AC1AC2"
+  ">A>>>>"      => "ABC1BC2"
+  ">>C>>"       => "AB1AB2"
+  ">ABC>+>"     => "A1-A2"
+  "ABC>+>"      => "-A1"
+
+  // A new turntable has its own turn, even with the letter and the stir of one that has twisted.
+  ">>B+>>"      => "ABCB1"
+  ">>>B+<<<<"   => "ABC1C0?A-"
+  ">>>B<<>>>"   => "ABC1C0?C1AC2"
+  ">>>C<>>"     => "ABC1?AB2"
+  ">>>C<<>"     => "ABC1?B0B1"
+  ">>>C+<>"     => "ABC1?0C1"
+  ">>>ABC<><<<" => "ABC1?-??0-"
+}
+
+// A plain model of whose turn it is, in which each turntable has a number that's never used again.
+// `repeats` lists who twisted in each repeat, and its last is the one under way.
+data Rota { numbers: List<Int>, repeats: List<List<Int>> = [[]] }
+
+fn Rota.waiting(self) -> List<Int> {
+  @numbers.filter(number => not @repeats[@repeats.size - 1].has(number))
+}
+
+fn Rota.end_repeat_if_due(edit self) {
+  if @waiting().is_empty() and @repeats.last() != [] { @repeats.push([]) }
+}
+
+// These two give the turntable's position in the routine, if it's still there.
+fn Rota.stir(edit self) -> Int? {
+  next = try @waiting().first()
+  @repeats[@repeats.size - 1].push(next)
+  @numbers.find(next)
+}
+
+fn Rota.unstir(edit self) -> Int? {
+  if @repeats.size > 1 and @repeats.last() == [] { _ = @repeats.pop() }
+  @numbers.find(try @repeats[@repeats.size - 1].pop())
+}
+
+// These twists are too gentle to leave islands, which saves looking for them.
+test "however turntables come and go, each that's there twists once in each repeat, in its order" {
+  set_time_limit(5m)
+  var run = Run(ring_layout.even_rings(), []), rota = Rota { numbers: [] }
+  var rng = random.new(each(1, 2, 3))
+  for number in 0..600 {
+    match rng.below(12) {
+      0 | 1 => if run.routine.size < 5 {
+        add_turntable(edit run, Stir { center: grid.middle, radius: 60, degrees: rng.below(3) })
+        rota.numbers.push(number)
+      }
+      2 | 3 => if not run.routine.is_empty() {
+        index = Size(rng.below(run.routine.size))
+        run.remove(index)
+        rota.numbers.remove(index)
+      }
+      4..=6 => for _ in 0..rng.below(4) {
+        label = rota.unstir().map(k => run.routine[k].label)
+        expect run.retreat()?.label == label
+        rota.end_repeat_if_due()
+      }
+      else => {
+        next = rota.stir().map(k => run.routine[k])
+        expect run.advance() == next
+      }
+    }
+
+    rota.end_repeat_if_due()
+    expect run.repeats() == rota.repeats.size - 1
+    expect run.is_between_repeats() == (rota.repeats.last() == [])
+    expect run.rest_of_repeat().size == rota.waiting().size
+  }
 }

@@ -8,8 +8,8 @@ import ./marblings { Ink, Marbling, MarblingRecord }
 import ./palettes
 import ./pours { Pour }
 import ./ring_layout
-import ./routines { Routine, Turntable }
-import ./runs { Run }
+import ./routines { Routine }
+import ./runs { Move, Run }
 import ./sealing
 import ./shelf { Cast, Shelf, Stand }
 import ./stirs { Stir }
@@ -34,7 +34,7 @@ pub table Pace | label: Str | rate: F64 {
 }
 
 // The tray already has this stir's result. `progress` runs from 0.0 to 1.0 while it's shown.
-pub data Motion { turntable: Turntable, seconds: F64, progress: F64 = 0.0 }
+pub data Motion { move: Move, seconds: F64, progress: F64 = 0.0 }
 
 // Why nothing has been done with an island yet. A Break that would cost kept islands awaits a yes,
 // and so does a Keep that would replace an ornament.
@@ -123,13 +123,13 @@ pub fn World.version(self) -> Version {
 
 pub fn World.twist(self) -> Twist {
   motion = @motion else return twists.at_rest
-  Twist.of(motion.turntable.stir, F32(motion.progress))
+  Twist.of(motion.move.stir, F32(motion.progress))
 }
 
 // The tray's cells as they were when the current motion began.
 pub fn World.cells_before_motion(self) -> List<Place> {
   motion = @motion else return @run.tray.cells
-  @run.tray.rings.rearranged(motion.turntable.stir.opposite(), @run.tray.cells)
+  @run.tray.rings.rearranged(motion.move.stir.opposite(), @run.tray.cells)
 }
 
 // ## What a person can do
@@ -359,7 +359,7 @@ fn World.drip(edit self, seconds: F64) {
 
 // The part of the current stir that's still to be shown.
 fn World.unseen_stir(self) -> Stir? {
-  stir = (try @motion).turntable.stir
+  stir = (try @motion).move.stir
   degrees = F32(stir.degrees) * (1.0 - @twist().done)
   Stir { ..stir, degrees: degrees.round().to_int_clamped(0, stirs.most_degrees) }
 }
@@ -398,7 +398,7 @@ fn World.go_forward(edit self) {
     (@flow, @rest_seconds) = (:ebbing, seconds_before_ebb)
   } else if @run.advance() is some(turntable) {
     @degrees_untouched += turntable.stir.degrees
-    @show(turntable, 1.0)
+    @show(Move { label: turntable.label, stir: turntable.stir }, 1.0)
   }
 }
 
@@ -410,9 +410,9 @@ fn World.is_spent(self) -> Bool {
 fn World.go_back(edit self) -> Bool {
   proved require @chosen is none
 
-  if @run.retreat() is some(turntable) {
+  if @run.retreat() is some(move) {
     // It hurries through the fine threads, and slows down as the pattern comes back.
-    @show(turntable, min(1.2 + F64(@run.tray.history.size) * 0.15, 4.0))
+    @show(move, min(1.2 + F64(@run.tray.history.size) * 0.15, 4.0))
     return false
   }
 
@@ -422,8 +422,8 @@ fn World.go_back(edit self) -> Bool {
   was_ebbing
 }
 
-fn World.show(edit self, turntable: Turntable, haste: F64) {
-  @motion = Motion { turntable, seconds: (0.6 + F64(turntable.stir.degrees) / 200.0) / haste }
+fn World.show(edit self, move: Move, haste: F64) {
+  @motion = Motion { move, seconds: (0.6 + F64(move.stir.degrees) / 200.0) / haste }
   @arrangement += 1
 }
 

@@ -4,7 +4,7 @@ import ./page/reports { Report }
 import ./picture/outlines { Curve }
 import ./placing
 import ./rings { Rings }
-import ./routines
+import ./routines { Turntable }
 import ./stirs { Stir }
 import ./grid
 

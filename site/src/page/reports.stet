@@ -41,7 +41,7 @@ pub fn Report.of(world: World) -> Report {
     repeats: world.repeats,
     next_survey: world.run.next_survey(),
     is_fresh: world.run.tray.history.is_empty(),
-    twisting: world.motion?.turntable.label,
+    twisting: world.motion?.move.label,
     chosen: islands.first_where(sighting => sighting.id == world.chosen?.island),
     notice: world.chosen?.notice,
     at_risk: islands

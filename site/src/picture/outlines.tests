@@ -81,7 +81,8 @@ test "during a stir, an outline goes from the old curve to the new, and holds no
   var run = Run(ring_layout.even_rings(), gallery.pieces[4].routine)
   while run.repeats() < 4 { _ = run.advance() }
   before = run.islands
-  stir = (if each(true, false) { run.advance() } else { run.retreat() })?.stir else panic("no stir")
+  stir = (if each(true, false) { run.advance()?.stir } else { run.retreat()?.stir })
+    else panic("no stir")
   expect before.size == 4 and run.islands.size == 4
   for k, island in run.islands {
     (outline, was, is_now) =

@@ -73,9 +73,9 @@ fn rings_of(world: World, attention: Attention) -> List<Ring> {
     if not (attention.shows_turntables or is_pointed) { continue }
 
     var spin: F32 = 0.0, glow: F32 = if is_pointed { 1.0 } else { 0.0 }
-    if world.motion is some(motion) and motion.turntable.label == turntable.label {
+    if world.motion is some(motion) and motion.move.label == turntable.label {
       done = world.twist().done
-      spin = if motion.turntable == turntable { done } else { -done }
+      spin = if motion.move.stir == turntable.stir { done } else { -done }
       glow = max(glow, smoothstep(0.5, 0.3, (F32(motion.progress) - 0.5).abs()))
     }
 
