@@ -1,3 +1,4 @@
+import codec
 import random
 import shading { vec2 }
 import ./gallery
@@ -118,7 +119,28 @@ test "a marbling with no turntables comes back" {
   expect reopened(World([], gallery.pieces[0].pour)).run.routine.is_empty()
 }
 
-const forgeries = 17
+// The version before turntables could be removed wrote this. It's Archipelago after eight stirs,
+// with a fourth turntable that was added in the second repeat.
+const older_record = [
+  "02d0eaa5840b0f462f0764e5b1834c161486e9ecc03aa9c0e9c800824d3bf090404087221d601f1e20ac56355a",
+  "0ac9aecb420307000460a402b75c6ae184992908410941baed011ac0210619be01184bc020cd84992908410941",
+  "baed011ac0b60218c31869c0e9ca84992908410941baed011ac08c0918c31869c05eca84992908410941baed01",
+  "1a66210619630118f0c07fc502a804992908410941baed011ac0210619be01184b011ac0b60218c31869011ac0",
+  "8c0918c31869011ac0210619be01184b011ac0b60218c31869011ac08c0918c31869011a66210619630118f001",
+  "1ac0210619be01184b00",
+]
+
+test "a marbling that an older version stored still comes back" {
+  sealed = codec.from_hex(older_record.join("")) else panic("that isn't hex")
+  record = sealing.unseal<MarblingRecord>(sealed) else panic("it's damaged")
+  var back = Marbling.rebuilt(archipelago().run.tray.rings, record) else panic("it was refused")
+  expect back.run.repeats() == 2 and back.run.tray.history.size == 8
+  back.run.remove(1)
+  expect back.run.advance()?.label == :c and back.run.advance()?.label == :d
+  expect back.run.repeats() == 3
+}
+
+const forgeries = 20
 
 fn forge(edit run: RunRecord, forgery: Int) {
   first = copy run.islands[0]
@@ -140,6 +162,14 @@ fn forge(edit run: RunRecord, forgery: Int) {
     13 => run.repeat_ends.reverse()
     14 => run.survey_after = 2
     15 => run.found = Size.largest()
+    16 => run.orphans.add(20)
+    17 => run.orphans.add(0)
+
+    // A repeat that's under way, with no turntable left to end it.
+    18 => {
+      (run.routine, run.orphans) = ([], Set.of(List.filled_by(20, at => Size(at))))
+      _ = run.repeat_ends.pop()
+    }
     else => run.repeats_stirred = Size.largest()
   }
 }
@@ -175,9 +205,11 @@ test "any record that's let in can be stirred on, and unstirred until every cell
     }
 
     for _ in 0..rng.below(3) { record.run.repeat_ends.push(Size(rng.below(6))) }
+    for _ in 0..rng.below(3) * rng.below(2) { record.run.orphans.add(Size(rng.below(6))) }
     if record.run.history.is_empty() and rng.below(20) > 0 { continue }
     var opened = Marbling.rebuilt(visit.run.tray.rings, record) else continue
     for _ in 0..rng.below(4) { _ = opened.run.advance() }
+    if rng.below(2) == 0 and not opened.run.routine.is_empty() { opened.run.remove(0) }
     visit.bring_back(opened)
     go_to(edit visit, 0)
     expect is_as_poured(visit) and visit.repeats == 0

@@ -274,6 +274,7 @@ pub data RunRecord {
   history: List<Stir>,
   islands: List<IslandRecord>,
   repeat_ends: List<Size>,
+  orphans: Set<Size> = Set(),
   survey_after: Size,
   found: Size,
   repeats_stirred: Size,
@@ -288,6 +289,7 @@ pub fn Run.record(self) -> RunRecord {
     history: @tray.history,
     islands: @islands.map(island => island.record()),
     repeat_ends: @repeat_ends,
+    orphans: @orphans,
     survey_after: @survey_after,
     found: @found,
     repeats_stirred: @repeats_stirred,
@@ -305,28 +307,35 @@ pub fn Run.rebuilt(take rings: Rings, record: RunRecord) -> Run? {
     tray: Tray.after(rings, record.history),
     routine: record.routine,
     repeat_ends: record.repeat_ends,
+    orphans: record.orphans,
     survey_after: record.survey_after,
     found: record.found,
     repeats_stirred: record.repeats_stirred,
   }
 }
 
-// A repeat has the routine's first so many stirs, since the rest may have been added after it.
+// Orphans aside, a repeat has the routine's first so many stirs, since the rest may have been added
+// after it.
 fn RunRecord.follows_its_routine(self) -> Bool {
   stirs = routines.stirs_of(@routine)
   var start: Size = 0
   for end in @repeat_ends {
-    if not (start < end <= @history.size and stirs.starts_with(@history[start..end])) {
+    if not (start < end <= @history.size and stirs.starts_with(@routine_stirs(start, end))) {
       return false
     }
 
     start = end
   }
 
-  unfinished = @history[start..]
+  unfinished = @routine_stirs(start, @history.size)
   routines.has_distinct_labels(@routine)
     and stirs.starts_with(unfinished)
-    and (unfinished.is_empty() or unfinished.size < stirs.size)
+    and (start == @history.size or unfinished.size < stirs.size)
+    and @orphans.all(at => at < @history.size)
+}
+
+fn RunRecord.routine_stirs(self, start: Size, end: Size) -> List<Stir> {
+  turns_between(@orphans, start, end).map(at => @history[at])
 }
 
 fn RunRecord.has_sound_counts(self) -> Bool {

@@ -263,5 +263,6 @@ test "however turntables come and go, each that's there twists once in each repe
     expect run.repeats() == rota.repeats.size - 1
     expect run.is_between_repeats() == (rota.repeats.last() == [])
     expect run.rest_of_repeat().size == rota.waiting().size
+    expect run.record().follows_its_routine() and run.record().has_sound_counts()
   }
 }
