@@ -89,6 +89,16 @@ test "with every other island kept, a plan names just those that will be lost" {
   expect_as_planned(edit run, 0, planned)
 }
 
+test "a plan foretells what happens in a repeat whose first turntables have been removed" {
+  set_time_limit(3m)
+  var run = after_four_repeats(0)
+  stir_times(edit run, 1)
+  for _ in 0..each(1, 2) { run.remove(0) }
+  for id in 1..run.islands.size { run.set_fate(id, :kept) }
+  planned = plan_for(run, run.islands[0])
+  expect_as_planned(edit run, 0, planned)
+}
+
 // In the last two of Archipelago's, Reef is a speck already.
 test "among kept islands that are wearing away, a plan names just those that it hastens" {
   set_time_limit(5m)

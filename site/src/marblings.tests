@@ -4,7 +4,7 @@ import shading { vec2 }
 import ./gallery
 import ./routines
 import ./sealing
-import ./world { World, is_as_poured, meddle }
+import ./world { World, is_as_poured, meddle, remove }
 import ./islands
 
 fn archipelago() -> World {
@@ -14,7 +14,7 @@ fn archipelago() -> World {
 }
 
 // Stirs or unstirs until there are this many stirs in the paint, and comes to rest.
-fn go_to(edit tray: World, stirs: Int) {
+pub fn go_to(edit tray: World, stirs: Int) {
   tray.set_flow(if stirs < tray.run.tray.history.size { :unstirring } else { :stirring })
   while tray.run.tray.history.size != stirs { tray.step(5.0) }
   tray.set_flow(:paused)
@@ -61,7 +61,7 @@ fn expect_alike(a: World, b: World) {
   expect a.run.islands.map(island => island.shore) == b.run.islands.map(island => island.shore)
 }
 
-fn area_of(tray: World, name: Str) -> Int? {
+pub fn area_of(tray: World, name: Str) -> Int? {
   tray.run.islands.first_where(island => island.name() == name)?.shore.area()
 }
 
@@ -93,6 +93,10 @@ test "a marbling of 1,000 stirs comes back, and one of 1,001 is refused" {
   back = reopened(left)
   expect back.repeats == 333 and back.run.islands.size == 1 and area_of(back, "Skerry") == 6732
 
+  var without_a = copy left
+  remove(edit without_a, :a)
+  expect reopened(without_a).run.rest_of_repeat().size == 2
+
   go_to(edit left, 1001)
   expect Marbling.rebuilt(left.run.tray.rings, left.record()) is none
 }
@@ -113,6 +117,24 @@ test "whatever a person did, their marbling comes back, and goes on just as it w
 
     expect_alike(back, left)
   }
+}
+
+test "a marbling comes back with the stirs of removed turntables, and goes on without them" {
+  set_time_limit(3m)
+  var left = sample()
+  go_to(edit left, 22)
+  for label in [routines.Label.a, :d] { remove(edit left, label) }
+  var back = reopened(left)
+  for stirs in [27, 17, 21] {
+    go_to(edit left, stirs)
+    go_to(edit back, stirs)
+    expect_alike(back, left)
+  }
+
+  for label in [routines.Label.b, :c] { remove(edit left, label) }
+  back = reopened(left)
+  go_to(edit back, 0)
+  expect is_as_poured(back) and back.repeats == 0
 }
 
 test "a marbling with no turntables comes back" {

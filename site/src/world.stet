@@ -61,6 +61,10 @@ pub type World {
   pub readonly arrangement: Int = 0,
   pub readonly painting: Int = 0,
 
+  // This counts the changes to the routine. One turntable may take another's place and look the
+  // same.
+  composition: Int = 0,
+
   // The island that has been touched. No stir starts while there is one.
   pub readonly chosen: Choice? = none,
   pub pace: Pace = :steady,
@@ -110,13 +114,13 @@ pub fn World.record(self) -> MarblingRecord {
 }
 
 // This changes whenever the marbling does, and is much quicker to compare.
-pub data Version { arrangement: Int, painting: Int, turntables: Size, fates: List<Fate> }
+pub data Version { arrangement: Int, painting: Int, composition: Int, fates: List<Fate> }
 
 pub fn World.version(self) -> Version {
   Version {
     arrangement: @arrangement,
     painting: @painting,
-    turntables: @run.routine.size,
+    composition: @composition,
     fates: @run.islands.map(island => island.fate),
   }
 }
@@ -163,9 +167,9 @@ pub fn World.bring_back(edit self, take marbling: Marbling) {
   @painting += 1
 }
 
-// Added stirs go into the paint as it is. Any other change starts again from the pour, and
-// skips to the end of the first repeat, so that the paint follows a turntable while it's being
-// dragged.
+// Adding or removing turntables carries on with the paint as it is. Any other change starts again
+// from the pour, and skips to the end of the first repeat, so that the paint follows a turntable
+// while it's being dragged.
 pub fn World.compose(edit self, routine: Routine) {
   claim @run.routine == routine
   claim if routine.starts_with(old @run.routine) {
@@ -176,15 +180,36 @@ pub fn World.compose(edit self, routine: Routine) {
   }
 
   if routine == @run.routine { return }
+  @composition += 1
   if routine.starts_with(@run.routine) {
     @set_flow(:stirring)
     for added in routine[@run.routine.size..] { @run.extend(added) }
     return
   }
 
+  if routine == @run.routine.filter(turntable => routine.has(turntable)) {
+    while @run.routine.find_where(turntable => not routine.has(turntable)) is some(index) {
+      @remove_turntable(Size(index))
+    }
+
+    return
+  }
+
   @restart(routine)
   for _ in routine { _ = @run.advance() }
   @repeats = @run.repeats()
+}
+
+fn World.remove_turntable(edit self, index: Size) {
+  (@chosen, @degrees_untouched) = (none, 0)
+  label = @run.routine[index].label
+  @run.remove(index)
+  if edit @motion is some(motion) {
+    // Its stir is still shown to the end, but not as that of a new turntable with the same letter.
+    if motion.move.label == label { motion.move.label = none }
+  } else {
+    @repeats = @run.repeats()
+  }
 }
 
 fn World.restart(edit self, take routine: Routine) {
@@ -370,7 +395,8 @@ fn World.unseen_stir(self) -> Stir? {
 pub fn World.step(edit self, seconds: F64) -> ignorable Bool {
   claim if result or @flow == :ebbing { @loops }
 
-  if @flow == :ebbing and not @loops { @flow = :stirring }
+  // With no turntables, nothing would stir the paint again after an ebb.
+  if @flow == :ebbing and (not @loops or @run.routine.is_empty()) { @flow = :stirring }
   @shelf.step(seconds)
   @drip(seconds)
   if edit @motion is some(motion) {

@@ -4,7 +4,8 @@ import ./page/reports { Report }
 import ./picture/outlines { Curve }
 import ./placing
 import ./rings { Rings }
-import ./routines { Turntable }
+import ./marblings { after_stirs, area_of, go_to, sample }
+import ./routines { Label, Turntable }
 import ./stirs { Stir }
 import ./grid
 
@@ -80,6 +81,135 @@ test "any other change starts again, one repeat in" {
   world.compose(reversed)
   expect world.run.tray.history == routines.stirs_of(reversed)
   expect world.repeats == 1 and world.run.islands.is_empty()
+}
+
+// Removes a turntable, and expects that to change nothing else that a person could see.
+pub fn remove(edit world: World, label: Label) {
+  before = copy world
+  world.compose(world.run.routine.filter(turntable => turntable.label != label))
+  expect world.run.routine.size == before.run.routine.size - 1
+  expect world.run.tray == before.run.tray and world.paint == before.paint
+  expect world.run.islands == before.run.islands
+  expect world.flow == before.flow and world.twist() == before.twist() and world.chosen is none
+}
+
+// Stirs on to the end of a repeat and pauses, and gives the letters of the turntables that twisted.
+fn stir_to_repeat(edit world: World, repeat: Int) -> ignorable Text {
+  var letters = ""
+  while world.run.repeats() < repeat {
+    arrangement = world.arrangement
+    world.set_flow(:stirring)
+    world.step(5.0)
+    if world.arrangement != arrangement { letters.add(world.motion?.move.label?.letter else "?") }
+  }
+
+  go_to(edit world, world.run.tray.history.size)
+  expect world.repeats == repeat
+  letters
+}
+
+test "with a Break's turntable removed, the other islands last" {
+  set_time_limit(3m)
+  var world = sample()
+  remove(edit world, :d)
+  expect world.repeats == 6 and world.flow == :paused and world.run.islands.size == 10
+  expect area_of(world, "Skerry") == 14_204 and world.run.island(0)?.fate == :kept
+  expect area_of(world, "Holm") == 81 and world.run.island(1)?.fate == :doomed
+
+  known = world.run.islands.map(island => island.id)
+  expect stir_to_repeat(edit world, 7) == "ABC" and world.run.islands.size == 8
+  expect area_of(world, "Tombolo") == 2216 and area_of(world, "Reef") == 6072
+  stir_to_repeat(edit world, 8)
+  expect world.run.islands.all(island => known.has(island.id))
+  stir_to_repeat(edit world, 9)
+  expect area_of(world, "Key") == 1825
+  stir_to_repeat(edit world, 12)
+  expect world.run.islands.size == 9
+  expect area_of(world, "Skerry") == 13_393 and area_of(world, "Eyot") == 3922
+}
+
+test "a turntable that's removed before its turn doesn't get one" {
+  var world = after_stirs(13)
+  remove(edit world, :b)
+  expect stir_to_repeat(edit world, 5) == "C"
+  expect area_of(world, "Skerry") == 14_483 and area_of(world, "Holm") == 7414
+  expect stir_to_repeat(edit world, 7) == "ACAC"
+  expect area_of(world, "Key") == 2052 and world.run.islands.size == 12
+}
+
+test "removing a turntable after its turn, or in the middle of it, skips no other" {
+  var world = after_stirs(12)
+  world.set_flow(:stirring)
+  for _ in 0..3 { world.step(0.25) }
+  expect world.motion?.move.label == :a and 0.0 < world.twist().done < 1.0
+  if each(false, true) { go_to(edit world, 13) }
+  remove(edit world, :a)
+  expect world.motion?.move.label is none and world.repeats == 4
+  expect stir_to_repeat(edit world, 5) == "BC"
+  expect area_of(world, "Skerry") == 14_264 and area_of(world, "Holm") == 6961
+  expect stir_to_repeat(edit world, 6) == "BC"
+  expect area_of(world, "Skerry") == 13_907 and area_of(world, "Holm") == 4002
+}
+
+test "removing the last turntable to wait its turn ends the repeat, once the paint is at rest" {
+  set_time_limit(3m)
+  var world = sample()
+  go_to(edit world, 22)
+  world.set_flow(:stirring)
+  world.step(0.25)
+  is_at_rest = each(false, true)
+  if is_at_rest { go_to(edit world, 23) }
+  remove(edit world, :d)
+  expect world.repeats == (if is_at_rest { 7 } else { 6 }) and world.run.repeats_stirred == 7
+  expect stir_to_repeat(edit world, 7) == ""
+  expect world.run.islands.size == 8 and area_of(world, "Skerry") == 13_845
+  stir_to_repeat(edit world, 8)
+  expect area_of(world, "Key") is none
+  stir_to_repeat(edit world, 9)
+  expect area_of(world, "Key") == 1825
+}
+
+test "a removal that ends the third repeat outlines nothing until the fifth" {
+  var world = after_stirs(8)
+  remove(edit world, :c)
+  expect world.repeats == 3 and world.run.next_survey() == 5
+}
+
+test "with no turntables left the paint stays, even if it was about to ebb" {
+  set_time_limit(3m)
+  var world = first_world()
+  is_ebbing = each(false, true)
+  while world.repeats < 14 or (is_ebbing and world.flow != :ebbing) { world.step(0.25) }
+  for label in [Label.c, :b, :a] { remove(edit world, label) }
+  left = copy world.run
+  run_for(edit world, 60)
+  expect world.run == left and world.repeats == 14 and world.flow == :stirring
+}
+
+test "removing a turntable puts off the next ebb" {
+  set_time_limit(3m)
+  var world = first_world()
+  while world.repeats < 13 { world.step(5.0) }
+  remove(edit world, :b)
+  while world.flow != :ebbing { world.step(5.0) }
+  expect world.repeats > 30
+}
+
+test "unstirring goes on through a removal, and takes back the removed turntable's stirs too" {
+  var world = after_stirs(7)
+  world.set_flow(:unstirring)
+  for _ in 0..each(1, 3, 5) { world.step(5.0) }
+  remove(edit world, each(:a, :c))
+  run_for(edit world, 20)
+  expect is_as_poured(world) and world.flow == :paused and world.repeats == 0
+}
+
+test "a turntable that takes the place of one just like it is a change that has to be stored" {
+  var world = after_stirs(6)
+  (routine, version) = (copy world.run.routine, world.version())
+  remove(edit world, :c)
+  world.compose(routine)
+  expect world.version() != version
 }
 
 // The places of the cells that have one of the lagoon's inks.
@@ -159,6 +289,7 @@ test "a warning can't be insisted on once the world has moved on" {
     world.set_flow(:stirring),
     world.keep(0),
     world.compose(world.run.routine.reversed()),
+    remove(edit world, :b),
   )
   expect world.insist() is none
 }
@@ -181,6 +312,7 @@ test "an ornament can't be replaced once the world has moved on" {
     world.set_flow(:stirring),
     world.touch(twists.point_of(grid.middle)),
     world.compose(routine.reversed()),
+    world.compose(routine[1..].list()),
     world.compose(routine + [Turntable { ..routine[0], label: :d }]),
     world.pour_afresh(routine, gallery.pieces[1].pour),
   )
@@ -326,6 +458,8 @@ fn do_anything(edit world: World, edit rng: random.Rng) {
     10 => if rng.below(4) == 0 { routine.truncate(rng.below(3)) }
     11 => routine =
       routines.with_stir(routine, placing.moved(gallery.pieces[0].routine[0].stir, at)) else return
+    12 => if rng.below(4) == 0 { routine.reverse() }
+    13 => if routine.size > 1 { routine.remove(rng.below(routine.size)) }
     else => world.step(5.0)
   }
 
@@ -347,7 +481,7 @@ test "whatever a person does, unstirring brings every cell home" {
 }
 
 // This person deals only in islands that are there, and seldom starts again, so that the paint has
-// a long history of Breaks, added turntables and unstirs.
+// a long history of Breaks, added and removed turntables, and unstirs.
 pub fn meddle(edit world: World, edit rng: random.Rng) {
   islands = world.run.islands.map(island => island.id)
   id = islands.get(rng.below(max(islands.size, 1))) else 0
@@ -367,6 +501,9 @@ pub fn meddle(edit world: World, edit rng: random.Rng) {
     5 => {
       world.set_flow(:unstirring)
       for _ in 0..8 { world.step(5.0) }
+    }
+    6 => if world.run.routine.size > 3 {
+      remove(edit world, world.run.routine[rng.below(world.run.routine.size)].label)
     }
     else => for _ in 0..2 { world.step(5.0) }
   }
@@ -401,12 +538,13 @@ test "whatever a person does, outlines stay true and ornaments stay as they were
   var rng = random.new(seed)
   while world.run.islands.is_empty() { world.step(5.0) }
 
-  var casts = List<Cast>(), outlines_seen = 0
+  var casts = List<Cast>(), outlines_seen = 0, routine_sizes = List<Size>()
   for _ in 0..90 {
     meddle(edit world, edit rng)
     outlines.expect_true_outlines(world.run)
     expect_outlined_cells_were_close(world)
     outlines_seen += world.run.islands.size
+    routine_sizes.push(world.run.routine.size)
     expect Set.of(world.run.islands.map(island => island.name())).size == world.run.islands.size
 
     if world.shelf.next_serial() > casts.size {
@@ -418,7 +556,8 @@ test "whatever a person does, outlines stay true and ornaments stay as they were
     }
   }
 
-  expect outlines_seen > 100 and not casts.is_empty() and world.run.routine.size == 6
+  expect outlines_seen > 100 and not casts.is_empty() and routine_sizes.max() == 6
+  expect routine_sizes != routine_sizes.sorted()
 }
 
 // All that a person could tell two trays apart by.
