@@ -76,6 +76,19 @@ test "with eight turntables, the list and an island's card both say why Break is
   expect tab.texts(css("#island-card .reason")) == [reason]
 }
 
+test "removing any one of eight turntables makes room for a Break" {
+  set_time_limit(10m)
+  tab = open_with_added(5)
+  size = pages.size_of(tab, "Holm")
+  for letter in tab.texts(css(".hub")) {
+    expect tab.is_disabled("Break Holm")
+    press(tab, "Remove {letter}")
+    expect tab.is_enabled("Break Holm") and reasons_for(tab, "Holm").is_empty()
+    expect pages.size_of(tab, "Holm") == size and tab.count(css(".fate-wild")) == 11
+    press(tab, "Undo")
+  }
+}
+
 test "whenever a row has a button that's disabled, it says why, and otherwise it doesn't" {
   set_time_limit(10m)
   tab = open_plain()
