@@ -507,7 +507,13 @@ test "the keys pause, cancel and open the help" {
   expect not tab.is_visible("Put it anywhere")
 
   tab.press("?")
-  for words in ["Pour afresh", "whole marblings", "Add to album", "A reload brings back"] {
+  for words in [
+    "Pour afresh",
+    "removing a turntable carries on",
+    "whole marblings",
+    "Add to album",
+    "A reload brings back",
+  ] {
     expect tab.has_text(role(:dialog), words)
   }
 }

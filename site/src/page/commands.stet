@@ -67,8 +67,9 @@ pub view Help() {
       "together the whole time. Touch one to keep it as an ornament, or to break it up."
     </p>
     <p>
-      "Adding a turntable carries on with the paint as it is. Any other change to the routine starts "
-      "again from the pour."
+      "Adding or removing a turntable carries on with the paint as it is, so you can take a Break's "
+      "turntable away once it has done its work. Any other change to the routine starts again from "
+      "the pour, and so does “Start with no turntables”."
     </p>
     <p>
       "Undo and Redo bring back whole marblings, paused: the routine, the paint, your ink, every stir "
