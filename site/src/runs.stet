@@ -35,6 +35,14 @@ pub type Run {
   claim are_distinct(@islands)
   claim @islands.size <= 12
   claim @survey_after >= repeats_before_survey
+  claim are_ends_of(@repeat_ends, @tray.history.size)
+  claim every at in @orphans { at < @tray.history.size }
+
+spec fn are_ends_of(ends: [Size], stirs: Size) -> Bool {
+  every k, end in ends {
+    end <= stirs and every j in 0..k { ends[j] < end }
+  }
+}
 
 spec fn are_distinct(all: [Island]) -> Bool {
   every i, a in all {
@@ -68,12 +76,33 @@ pub fn Run.next_survey(self) -> Size? {
 
 // The positions in a stretch of the history of the stirs whose turntables are still there.
 fn turns_between(orphans: Set<Size>, start: Size, end: Size) -> List<Size> {
+  claim result.size == count_turns(orphans, start, end)
+  claim every at in result { start <= at < end and not orphans.has(at) }
+
   var turns = List<Size>()
   for at in start..end {
+    invariant turns.size == count_turns(orphans, start, at)
+
     if not orphans.has(at) { turns.push(at) }
   }
 
   turns
+}
+
+spec fn count_turns(orphans: Set<Size>, start: Size, end: Size) -> Int {
+  claim result >= 0
+
+  if end <= start { return 0 }
+  count_turns(orphans, start, end - 1) + (if orphans.has(end - 1) { 0 } else { 1 })
+}
+
+// A new orphan in a stretch takes one turn off it, and those outside it make no difference.
+proof fn recount(before: Set<Size>, after: Set<Size>, start: Size, end: Size, new: Size?) {
+  require every at in start..end { after.has(at) == (before.has(at) or at == new) }
+  claim count_turns(before, start, end) - count_turns(after, start, end)
+    == (if new is some(at) and start <= at < end and not before.has(at) { 1 } else { 0 })
+
+  if end > start { recount(before, after, start, end - 1, new) }
 }
 
 fn Run.repeat_start(self) -> Size { @repeat_ends.last() else 0 }
@@ -86,7 +115,19 @@ fn Run.turn(self) -> Size {
 pub fn Run.is_between_repeats(self) -> Bool { @repeat_start() == @tray.history.size }
 
 // Whether the current repeat has had a stir, and has no turntable left to twist.
-fn Run.is_repeat_over(self) -> Bool { not @is_between_repeats() and @turn() == @routine.size }
+fn Run.is_repeat_over(self) -> Bool { not @is_between_repeats() and @turn() >= @routine.size }
+
+// The turntables that are still to twist in the current repeat, in order.
+spec fn Run.waiting(self) -> [Turntable] { @routine[min(@turn(), @routine.size)..] }
+
+// Whether the repeat that was under way goes on with just these turntables. If there are none, it
+// has ended and been counted, and the whole routine waits for the next.
+spec fn Run.goes_on_with(self, earlier: Run, left: [Turntable]) -> Bool {
+  ended = if left.is_empty() { 1 } else { 0 }
+  @waiting() == (if left.is_empty() { @routine[..] } else { left })
+    and @repeats() == earlier.repeats() + ended
+    and @repeats_stirred == earlier.repeats_stirred + ended
+}
 
 // The stirs that are left in the current repeat.
 pub fn Run.rest_of_repeat(self) -> List<Stir> { routines.stirs_of(@routine)[@turn()..] }
@@ -111,6 +152,8 @@ pub fn Run.restart(edit self, take routine: Routine) {
 
 // Adds a stir to the end of the routine, and carries on with the paint and the islands as they are.
 pub fn Run.extend(edit self, turntable: Turntable) {
+  claim @routine == old @routine + [turntable] and @turn() == old @turn()
+
   @routine.push(turntable)
   @survey_after = @repeats() + repeats_before_survey
 }
@@ -118,12 +161,37 @@ pub fn Run.extend(edit self, turntable: Turntable) {
 // Takes a turntable out of the routine, and carries on with the paint and the islands as they are.
 pub fn Run.remove(edit self, index: Size) {
   require index < @routine.size
+  claim @tray == old @tray and @islands == old @islands
+  claim @routine == (old @routine)[..index] + (old @routine)[index + 1..]
+  claim @next_survey() == old @repeats() + 3
+
+  // The others keep their turns, whether or not this one has had its own.
+  spec place = index - old @turn()
+  spec waiting = (old self).waiting()
+  claim if old @is_between_repeats() {
+    @waiting() == @routine and @repeats() == old @repeats()
+  } else {
+    @goes_on_with(
+      old self,
+      if place < 0 { waiting } else { waiting[..place] + waiting[place + 1..] },
+    )
+  }
 
   var start: Size = 0
-  for end in @repeat_ends + [@tray.history.size] {
+  for k, end in @repeat_ends {
+    invariant start == (@repeat_ends[..k].last() else 0)
+    invariant every at: Size {
+      if at >= start { @orphans.has(at) == (old @orphans).has(at) }
+    }
+
     if turns_between(@orphans, start, end).get(index) is some(at) { @orphans.add(at) }
     start = end
   }
+
+  latest = turns_between(@orphans, start, @tray.history.size).get(index)
+  proof recount(old @orphans, @orphans, start, @tray.history.size, none)
+  if latest is some(at) { @orphans.add(at) }
+  proof recount(old @orphans, @orphans, start, @tray.history.size, latest)
 
   @routine.remove(index)
   @survey_after = @repeats() + repeats_before_survey
@@ -153,6 +221,16 @@ fn Run.remembered_islands(self) -> List<Island> {
 
 // Makes the routine's next stir, unless the routine is empty.
 pub fn Run.advance(edit self) -> Turntable? {
+  // Each turntable twists once in a repeat, in its order.
+  claim result == (old self).waiting().first() and @routine == old @routine
+  claim if old @is_between_repeats() { (old self).waiting() == @routine }
+  claim if result is some(turntable) {
+    @tray.history == old @tray.history + [turntable.stir]
+      and @goes_on_with(old self, (old self).waiting()[1..])
+  } else {
+    identical(self, old self)
+  }
+
   claim every island in @islands {
     (@could_find(island) and (old self).next_survey() == @repeats())
       or any was in old @islands { was.id == island.id }
@@ -201,7 +279,7 @@ pub fn Run.retreat(edit self) -> Move? {
   }
 
   @islands = all_carried(@islands, @tray.rings, opposite)
-  if @repeat_start() > @tray.history.size { _ = @repeat_ends.pop() }
+  if (@repeat_ends.last() else 0) > @tray.history.size { _ = @repeat_ends.pop() }
   is_orphan = @orphans.swap_remove(@tray.history.size)
   label: Label? = if is_orphan { none } else { @routine[@turn()].label }
 
@@ -223,6 +301,7 @@ fn all_carried(all: [Island], rings: Rings, stir: Stir) -> List<Island> {
 }
 
 fn Run.finish_repeat(edit self) {
+  proved require not @is_between_repeats()
   claim every island in @islands {
     (old @islands).has(island) or (@could_find(island) and (old self).next_survey() == @repeats())
   }
@@ -317,9 +396,16 @@ pub fn Run.rebuilt(take rings: Rings, record: RunRecord) -> Run? {
 // Orphans aside, a repeat has the routine's first so many stirs, since the rest may have been added
 // after it.
 fn RunRecord.follows_its_routine(self) -> Bool {
+  claim if result {
+    are_ends_of(@repeat_ends, @history.size) and every at in @orphans { at < @history.size }
+  }
+
   stirs = routines.stirs_of(@routine)
   var start: Size = 0
-  for end in @repeat_ends {
+  for k, end in @repeat_ends {
+    invariant are_ends_of(@repeat_ends[..k], @history.size)
+    invariant start == (@repeat_ends[..k].last() else 0)
+
     if not (start < end <= @history.size and stirs.starts_with(@routine_stirs(start, end))) {
       return false
     }

@@ -177,6 +177,8 @@ pub fn World.compose(edit self, routine: Routine) {
       and @run.tray.history == old @run.tray.history
       and @paint == old @paint
       and @run.islands == old @run.islands
+  } else if routine == (old @run.routine).filter(turntable => routine.has(turntable)) {
+    @has_carried_on(old self) and @chosen is none
   }
 
   if routine == @run.routine { return }
@@ -189,6 +191,9 @@ pub fn World.compose(edit self, routine: Routine) {
 
   if routine == @run.routine.filter(turntable => routine.has(turntable)) {
     while @run.routine.find_where(turntable => not routine.has(turntable)) is some(index) {
+      invariant routine == @run.routine.filter(turntable => routine.has(turntable))
+      invariant @has_carried_on(old self) and (@run.routine == old @run.routine or @chosen is none)
+
       @remove_turntable(Size(index))
     }
 
@@ -200,7 +205,20 @@ pub fn World.compose(edit self, routine: Routine) {
   @repeats = @run.repeats()
 }
 
+// Whether the paint, the ink and the islands are as they were, and the tray goes on as it did.
+spec fn World.has_carried_on(self, earlier: World) -> Bool {
+  @run.tray == earlier.run.tray
+    and @paint == earlier.paint
+    and @run.islands == earlier.run.islands
+    and @flow == earlier.flow
+    and @motion?.move.stir == earlier.motion?.move.stir
+    and identical(@motion?.progress, earlier.motion?.progress)
+}
+
 fn World.remove_turntable(edit self, index: Size) {
+  claim @has_carried_on(old self) and @chosen is none
+  claim @run.routine == (old @run.routine)[..index] + (old @run.routine)[index + 1..]
+
   (@chosen, @degrees_untouched) = (none, 0)
   label = @run.routine[index].label
   @run.remove(index)
