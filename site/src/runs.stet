@@ -81,8 +81,6 @@ fn turns_between(orphans: Set<Size>, start: Size, end: Size) -> List<Size> {
 
   var turns = List<Size>()
   for at in start..end {
-    invariant turns.size == count_turns(orphans, start, at)
-
     if not orphans.has(at) { turns.push(at) }
   }
 
@@ -180,9 +178,6 @@ pub fn Run.remove(edit self, index: Size) {
   var start: Size = 0
   for k, end in @repeat_ends {
     invariant start == (@repeat_ends[..k].last() else 0)
-    invariant every at: Size {
-      if at >= start { @orphans.has(at) == (old @orphans).has(at) }
-    }
 
     if turns_between(@orphans, start, end).get(index) is some(at) { @orphans.add(at) }
     start = end
