@@ -18,7 +18,8 @@ outlined and named. It's written in Stet, and needs a browser that has WebGPU.
 - **Remove a turntable,** and the tray goes on as it was, with your ink and the islands. A stir that's
   under way finishes, and counts as made. The repeat goes on with the turntables that haven't had their
   turn, or ends there if it has had a stir and none is left. Islands are next looked for three repeats
-  on, as after adding one. With no turntables left, the paint stays until you add one or unstir it.
+  on, as after adding one. With no turntables left, the paint stays until you add one or unstir it, and
+  the tray stops any unstirring that it began by itself.
 - **Touch an island,** or find it in the list. *Break* adds one more stir that's aimed at it. *Keep*
   gilds it, sets a cast of it beside the tray, and has later breaks try to spare it. If one can't,
   it holds still and asks first. There are eight stands. Once they're taken, Keep holds still, names
@@ -50,6 +51,8 @@ Press `?` for the keys.
 - Whatever is stored and damaged, or would break a rule of the tray, is refused with a message. A
   damaged entry counts toward the 24 until it's removed. A damaged ornament leaves its stand free for
   the next Keep, and a damaged tray leaves the visit to tour.
+- What older versions stored still opens. But a tab that's still running a version from before removals
+  carried on takes any tray or entry that this one stores for damaged, until it's reloaded.
 - A marbling comes back from storage by being stirred again, which takes about three seconds for 1,000
   stirs. Undo doesn't wait for that, but holds each step's cells, so fifty take about 160 MB.
 - An island's size is exact below 600 cells, and otherwise to the nearest hundred.
@@ -87,13 +90,17 @@ of a call that panics.
   past its turntable's rim (`stays_on_its_turntable`). The proof needs tight rings, and a test checks
   every cell of the one layout for that. That nothing at all moves past the rim is only tested, at
   every size.
+- **As you stir on, each turntable twists once in each repeat, in its order** (`Run.advance`). **Removing
+  one gives no other a second turn, and skips none. If a repeat has had a stir and no turntable is left
+  to twist, it ends and counts** (`Run.remove`). Whose turn it is after unstirring is only tested,
+  against a plain model, as turntables come and go at random.
 
 ### Islands
 
 - **Only cells that have stayed close together are inside an island's outline.** Each was within 99
   cells of the island's heart at the pour, and after every stir since, and not just at the end of
   each repeat. So no two were ever more than 198 cells apart (`outlined_cells_stayed_together` in
-  runs.stet). That includes any stirs from before a turntable was added.
+  runs.stet). That includes any stirs from before a turntable was added or removed.
 - **No cell is inside two outlines** (`outlines_never_overlap`), **and an outline stops at the tray's
   rim.** The second proof leaves out the one cell at the island's heart.
 - **There are twelve islands at most, and no two have one name.**
@@ -107,12 +114,16 @@ of a call that panics.
   cells,** at the end of a repeat or at the pour. Until then it stays gilded or red. The others are
   also dropped when paint that was unstirred all the way is stirred again. That they're then found
   anew, under the same names, is only tested.
-- **Adding turntables leaves the paint and the islands as they are** (`World.compose`).
+- **Adding or removing turntables leaves the paint, your ink and the islands as they are. A removal
+  doesn't start or stop the tray, lets the stir under way go on, and withdraws any question**
+  (`World.compose`). **It sets the next look for islands three repeats on** (`Run.remove`). That the
+  page's Remove button does just that, and as one step to undo, is only tested.
 
 The proofs about outlines cover `Shore.may_show`, which is a bound on the curve that's drawn at rest.
 That the curve stays within it is only tested, by running the shader's formula on the CPU: on
-generated shores, and after each stir of Breaks, added turntables, unstirs and random play. During
-a stir the old curve blends into the new, so cells that are just straying are inside until it ends.
+generated shores, and after each stir of Breaks, added turntables, unstirs and random play with
+removals. During a stir the old curve blends into the new, so cells that are just straying are inside
+until it ends.
 
 That islands are found at all is only tested, since these rules would hold if nothing were outlined.
 A scout guesses where hearts are, and may miss some. The tests have it find islands in all seven
@@ -139,7 +150,8 @@ routines, and in some invented ones.
   breaker.stet). One that wears away at the same repeat with no Break doesn't count, even if the stir
   leaves it smaller. The rehearsal is run on every Break, and follows each of those islands' cells. That
   it foretells what the tray will do is only tested, in all seven routines. So is the page's question,
-  and that Break ever goes ahead without it. A turntable that you add yourself isn't rehearsed.
+  and that Break ever goes ahead without it. A turntable that you add or remove yourself isn't
+  rehearsed.
 - **Break only adds a stir that destroyed its island within five rehearsed repeats,** whether or not it
   asked first (`World.doom` and `World.insist`). An island that would have worn away by then counts
   as destroyed.
@@ -184,7 +196,7 @@ Chromium. In a browser with no locks, two Keeps in the same instant could take o
 
 - **It never unstirs by itself while "Unstir when left alone" is off** (`World.step`), **and touching
   the paint, keeping or breaking starts the wait again** (`obey` in page/session.stet). The length of
-  the wait is only tested.
+  the wait is only tested, and so is that a removal starts it again.
 
 ### The picture
 
