@@ -73,8 +73,12 @@ Press `?` for the keys.
 ## The rules
 
 The tray is cut from a grid of 896 by 896 cells. Each rule in bold is proved, for any turntables and
-any number of stirs, and what follows it says where the proof stops. As usual, a proof says nothing
-of a call that panics.
+any number of stirs, and what follows it says where the proof stops. Two gaps are common to them all.
+A proof says nothing of a call that panics. And it's only tested that each button, switch and key makes
+the right call, and that the page shows the result. REVIEWS.md lists the bugs that are known.
+
+An island's *heart* is the one cell that the others are measured from. A Break is *rehearsed* by
+following an island's cells through the repeats to come, without stirring the tray.
 
 ### Stirs
 
@@ -87,9 +91,9 @@ of a call that panics.
 - **Dragging or resizing a turntable leaves it wholly under the tray** (placing.stet). For any other
   code that makes a `Stir`, its type checks that at run time.
 - **A stir never wraps around the grid's edge,** and only moves cells that are less than two cells
-  past its turntable's rim (`stays_on_its_turntable`). The proof needs tight rings, and a test checks
-  every cell of the one layout for that. That nothing at all moves past the rim is only tested, at
-  every size.
+  past its turntable's rim (`stays_on_its_turntable`). The proof assumes that no cell is three
+  or more outside its ring's circle, and a test checks every cell for that. That nothing at all moves
+  past the rim is only tested, at every size.
 - **As you stir on, each turntable twists once in each repeat, in its order** (`Run.advance`). **Removing
   one gives no other a second turn, and skips none. If a repeat has had a stir and no turntable is left
   to twist, it ends and counts** (`Run.remove`). Whose turn it is after unstirring is only tested,
@@ -111,19 +115,21 @@ of a call that panics.
   code's own measures of that twist and of the area. Tests try the first at its limits, and compare
   the second with a count of the cells.
 - **Stirring and unstirring only drop an island that you've kept or broken once it has worn below 600
-  cells,** at the end of a repeat or at the pour. Until then it stays gilded or red. The others are
-  also dropped when paint that was unstirred all the way is stirred again. That they're then found
-  anew, under the same names, is only tested.
+  cells,** at the end of a repeat or at the pour. Until then it stays gilded or red. White islands are
+  also dropped when paint that was unstirred all the way is stirred again. That the same routine then
+  finds them anew, under the same names, is only tested, and only with no island red.
 - **Adding or removing turntables leaves the paint, your ink and the islands as they are. A removal
-  doesn't start or stop the tray, lets the stir under way go on, and withdraws any question**
-  (`World.compose`). **It sets the next look for islands three repeats on** (`Run.remove`). That the
-  page's Remove button does just that, and as one step to undo, is only tested.
+  leaves the tray stirring, unstirring or paused as it was, lets the stir under way go on, and withdraws
+  any question** (`World.compose`). That's proved of the moment of the removal. A frame later, a tray
+  with no turntables left stops any unstirring that it began by itself.
+- **A removal sets the next look for islands three repeats on** (`Run.remove`). If you unstir before
+  then, the look moves to the end of the next repeat that you stir, or of the third if that's later.
 
-The proofs about outlines cover `Shore.may_show`, which is a bound on the curve that's drawn at rest.
-That the curve stays within it is only tested, by running the shader's formula on the CPU: on
-generated shores, and after each stir of Breaks, added turntables, unstirs and random play with
-removals. During a stir the old curve blends into the new, so cells that are just straying are inside
-until it ends.
+The proofs about outlines are about a region of cells, `Shore.may_show`, and not about the line on the
+screen. That the line stays within that region at rest is only tested, by running the shader's formula
+on the CPU: on generated shapes, and after each stir of Breaks, added turntables, unstirs and random
+play with removals. During a stir the old line blends into the new, so cells that are just straying are
+inside until it ends.
 
 That islands are found at all is only tested, since these rules would hold if nothing were outlined.
 A scout guesses where hearts are, and may miss some. The tests have it find islands in all seven
@@ -138,31 +144,31 @@ routines, and in some invented ones.
 - **An ornament stays as it was cast, and on its stand, until Keep has asked about that stand and had a
   yes for it, or storage has another there** (the claims on `World`, and `World.replace_ornament`).
   Asking casts and gilds nothing. **It only asks once every stand is taken, and about the oldest**
-  (`Shelf.next_to_go`). That the page names the right ornament, and only sends a yes for "Replace it",
-  is only tested.
+  (`Shelf.next_to_go`). These proofs cover one visit. That a reload brings the ornaments back is only
+  tested.
 - **Break does nothing to an island of under 600 cells, or with eight turntables, or to a red island
   until five more repeats have been stirred. Otherwise it goes ahead or gives a notice** (`World.doom`).
   Counting those repeats is only tested. Each repeat that ends counts, including the one under way and
-  one that's stirred again, and unstirring takes none off. That the buttons are disabled to match, and
-  say why in the list and on the card, is only tested too.
+  one that's stirred again, and unstirring takes none off.
 - **Break asks first if, and only if, its stir would shorten another kept island's life** in a
-  rehearsal of ten repeats (`World.doom`), **and its plan names just those islands** (`plan` in
-  breaker.stet). One that wears away at the same repeat with no Break doesn't count, even if the stir
-  leaves it smaller. The rehearsal is run on every Break, and follows each of those islands' cells. That
-  it foretells what the tray will do is only tested, in all seven routines. So is the page's question,
-  and that Break ever goes ahead without it. A turntable that you add or remove yourself isn't
+  rehearsal of ten repeats (`World.doom`), **and it names just those islands** (`plan` in
+  breaker.stet). An island's life ends when it's under 600 cells at the end of a repeat, so a stir may
+  shrink a kept island a great deal without asking. A turntable that you add or remove yourself isn't
   rehearsed.
-- **Break only adds a stir that destroyed its island within five rehearsed repeats,** whether or not it
-  asked first (`World.doom` and `World.insist`). An island that would have worn away by then counts
-  as destroyed.
+- **Break only chooses a stir that ended its island's life within five rehearsed repeats,** whether or
+  not it asked first (`World.doom` and `World.insist`). An island that would have worn away by then
+  counts too. A piece of a broken island may later be found as a new one.
 - **A Break is rehearsed with the routine that it joins,** even one that changed in the same frame
   (`add_stir` in page/session.stet).
 
+These proofs are about the rehearsal, which is run on every Break. That it finds a stir at all, and
+foretells what the tray will do, is only tested, in all seven routines. It's also only tested that the
+chosen stir is the one that's added, and that Break ever goes ahead without asking.
+
 Break ranks 60 stirs and rehearses up to eight, so it may ask when a stir that it didn't rehearse
-would have done. That it finds one at all is only tested, in all seven routines. If it finds none, it
-adds nothing, leaves the island as it was, and holds still to say so. No real case of that is known,
-so it's tested on a made-up tray, as far as the page's report. Break often takes along islands that
-aren't kept.
+would have done. If it finds none, it adds nothing, leaves the island as it was, and holds still to say
+so. No real case of that is known, so it's tested on a made-up tray. Break often takes along islands
+that aren't kept.
 
 ### Getting a marbling back
 
@@ -175,18 +181,19 @@ aren't kept.
   seconds and the album's limits.
 - **Whatever is in storage, only cells that stayed close together are outlined, no cell is in two
   outlines, and the stirs alone say where each cell is.** `Run.rebuilt` follows each stored island's
-  cells back to the pour on every call, and what it lets in is proved to have the same claims as any
-  other run. That such a run unstirs all the way without a panic is only tested. So is the checksum
-  that finds other damage. A record that was forged with a good checksum can still have paint or
-  islands that nobody made, if they keep those rules.
-- **Another tab's ornament takes the place of only the one that this tab had seen stored on that
-  stand** (`Shelf.follow_storage`), **and withdraws a question about it** (`World.follow_storage`).
+  cells back to the pour each time, and refuses a marbling that breaks these rules. That one which it
+  lets in unstirs all the way without a panic is only tested. So is the checksum that finds other
+  damage. A record that was forged with a good checksum can still have paint or islands that nobody
+  made, if they keep those rules.
+- **Another tab can't cost you an ornament that only this tab has.** Its ornament replaces just the one
+  that was stored on that stand (`Shelf.follow_storage`). **A question about the replaced one is
+  withdrawn** (`World.follow_storage`).
 - **Keep only overwrites a stand that it has just read as empty, as damaged, or as holding the ornament
   that this tab had there** (`store` in page/stored_stands.stet).
-- **An entry is only removed by a yes that names the one last asked about** (`agree_to_remove` in
-  page/stored_album.stet). **Nothing else writes to storage** but Keep, Add to album, the tray's own
-  save and the locks (app.stet). That the question shows that entry, and that a new entry has a name of
-  its own, is only tested.
+- **An entry's removal only begins with a yes that names the one last asked about** (`agree_to_remove`
+  in page/stored_album.stet). **Nothing else writes to storage** but Keep, Add to album, the tray's own
+  save and the locks (app.stet). That the question shows that entry, that just its file is deleted, and
+  that adding an entry or saving the tray overwrites no entry or ornament, is only tested.
 
 Tabs take turns at the stands and the album by the browser's locks, which no proof covers. A page test
 can only have two tabs act one after the other, so acting in the same instant was tried by hand in
@@ -194,9 +201,11 @@ Chromium. In a browser with no locks, two Keeps in the same instant could take o
 
 ### Left alone
 
-- **It never unstirs by itself while "Unstir when left alone" is off** (`World.step`), **and touching
-  the paint, keeping or breaking starts the wait again** (`obey` in page/session.stet). The length of
-  the wait is only tested, and so is that a removal starts it again.
+- **The tray's own unstirring is never under way while "Unstir when left alone" is off**
+  (`World.step`). That no other unstirring starts unless you ask for it is only tested.
+- **Touching the paint, keeping or breaking starts the wait again** (`obey` in page/session.stet). That
+  the tray then waits, and for how long, is only tested, and so is that a removal starts the wait again.
+  Once the tray says "Unstirring", neither ink nor Keep stops it.
 
 ### The picture
 
