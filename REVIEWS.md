@@ -70,3 +70,71 @@ These look deliberate, and README.md gives most of them as limits. Each was trie
   over 500 of their cells in a new island.
 - **Is it safe to go back to the version before removals carried on?** It calls this one's tray damaged,
   and lists a sound entry as "Damaged entry", which invites removing it for good.
+
+## 2027-01-09, a second look, at 081bd85
+
+Four more bugs were found, all in the page's controls or layout. Only the first loses work, and none
+breaks a rule of SPEC.md. The code hasn't changed since the review above, so its four still stand.
+
+**What was tried.** In Chromium: scrolling and dragging by finger over the sliders, two fingers, keys
+in the middle of a drag, reordering by keyboard, tabbing through upright windows, six more sizes of
+window, a held Enter, double clicks on Remove and in the help, Save a picture, losing the GPU, having
+none, going Back to the page, a frozen tab, closing a tab just after a change, and a removal and a
+reload after 320 repeats of gentle twists. Outside the browser: Break's search on all 135 islands of 40
+random routines, which always found a stir, and 28 Breaks that spared a kept island, each followed by
+unstirring to the pour and stirring again. No real GPU or phone was used, so fingers were Chromium's
+emulation.
+
+### Bugs, worst first
+
+1. **On a phone, scrolling the page throws away the marbling if the finger lands on a slider.**
+   - *Input:* On a touch screen of 390 by 844, pause Archipelago at repeat 4, and scroll down to the
+     routine. Put a finger on the track of B's Twist, four fifths of the way along, and swipe straight up
+     to scroll on to Paint.
+   - *Right:* The page scrolls, and nothing else changes. An earlier ticket asked that "a slip shouldn't
+     cost me my work", and the tray doesn't scroll, so every swipe has to start among the controls.
+   - *Seen:* The page scrolls, and B's twist goes from 105° to 305°. It's at 1 repeat with no islands,
+     where it had 4 and 11. Size does the same, and so does a swipe down. Undo brings the marbling back,
+     but the spoiled one is stored within seconds, and after a reload that's all there is.
+
+2. **In an upright window, Shift+Tab moves the focus to controls that are hidden behind the tray.**
+   - *Input:* In a window of 960 by 1080, which is half a desktop screen, pause Archipelago at repeat 4.
+     With the focus on "How it works", press Shift+Tab until it's on Stir.
+   - *Right:* Each control comes into view as it takes the focus, so that you can see what Enter or an
+     arrow key will do.
+   - *Seen:* At 41 of the 62 stops the control is behind the tray, and no focus is in sight. They include
+     "Remove A", "Start with no turntables" and sliders, where an arrow key starts again from the pour.
+     It's 44 at 800 by 1000, and 39 at 820 by 1180.
+
+3. **Hiding the turntables leaves one on the tray, and in a saved picture.**
+   - *Input:* Pause Archipelago at repeat 4. Rest the mouse on B's hub, as after dragging it, and press
+     T. Move the mouse away to the list of islands, and then press "Save a picture".
+   - *Right:* No turntable is drawn, since "Show the turntables" is off and the pointer is on none.
+   - *Seen:* B's ring stays across the paint, at its brightest, and it's in marbling.png too.
+
+4. **Without WebGPU, a hub covers the message that says so.**
+   - *Input:* Make a first visit in a browser with no WebGPU, at 390 by 844 or at 800 by 1000.
+   - *Right:* "This page needs WebGPU." can be read whole. It's all that explains the empty stage.
+   - *Seen:* A's hub is drawn over the word "needs", so a phone shows "This page (A)eds WebGPU."
+
+### For the owner to decide
+
+Each of these was seen, and could be meant.
+
+- **Should a Break that spared a kept island destroy it after an unstirring?** In Trefoil at repeat 4,
+  keep Motu and break Tombolo, which doesn't ask. Motu has 3,200 cells at repeat 8, and stirring on
+  leaves it 2,200 at repeat 12. Unstir to the pour from repeat 8 instead, and stir. Motu has 231 cells
+  at repeat 1 and is gone at repeat 2, with no warning. Without the Break, it has 3,000 at repeat 4.
+  Three of the 28 kept islands were gone by repeat 4. A tray that's left alone makes the same round trip.
+- **Should Keep gild an island that's being broken?** In Archipelago at repeat 4, break Holm, pause, and
+  keep it. It turns gold and says "Kept", and its Break is enabled again without the five repeats' wait.
+  The Break's turntable goes on, and Holm has 81 cells at repeat 6.
+- **Should ink outlast "starts again from the pour"?** Make a stroke at repeat 4, and reverse B. The ink
+  is still there, in another place and shape. README.md doesn't say, and the first test in
+  page/routine_list.tests has a name that says reversing doesn't keep it, but doesn't look.
+- **Should a slider forgive a slip, as a hub does?** Press the thumb of B's Size with the mouse, a little
+  off its middle, and move one pixel down. The size goes from 43% to 48%, and the paint starts again.
+- **Should "Put it anywhere" avoid a place that's taken?** In Archipelago, use it, remove A, and use it
+  again. The new hub is exactly on D's, so only one of them can be seen or pressed.
+- **Should there be a way back to the tour?** One click on the bare bench, outside the tray, ends it. A
+  reload then gives Archipelago paused at 0 repeats, and no control starts the tour again.
