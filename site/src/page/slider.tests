@@ -1,3 +1,4 @@
+import random
 import test_tabs { BrowserTab, css, wait }
 import ../pages { marbling_shown, open_plain, pause_at_end_of, press, tally }
 
@@ -86,4 +87,121 @@ test "a slip of the mouse on a thumb changes nothing, and a drag of twenty pixel
   expect (tab.value("Size of B").to_int() else 0) > 280 and tally(tab) == "1 repeat, Paused"
   press(tab, "Undo")
   expect_untouched(tab, marbling)
+}
+
+// A row's grip is left out, since a finger that starts there is meant to drag the row.
+test "a scroll changes nothing, whichever control it starts on and however the finger wobbles" {
+  set_time_limit(10m)
+  tab = open_phone()
+  for button in ["Reverse B", "Undo"] { press(tab, button) }
+  untouched = tab.screen()
+  var rng = random.new(1)
+  sliders = all_sliders(tab)
+  for control in sliders + sliders + [
+    "Gallery", "Invent a routine", "Start with no turntables", "Redo", "Reverse A", "Remove B",
+    "Add a turntable", "Pour afresh", "Ribbons", "Ember", "Stir", "Unstir", "Break Skerry",
+    "Show the turntables",
+  ] {
+    scroll_to(tab, control)
+    box = tab.bounding_box(control)
+    (x, y) = (box.width * (0.1 + rng.float() * 0.8), box.height / 2.0)
+
+    // A control that's off the middle is at an end of the page, which only scrolls one way.
+    down = if box.y + rng.float() * 20.0 > 630.0 { 100.0 } else { -100.0 }
+    tab.finger_down(control, x, y)
+    tab.finger_move(control, x + rng.float() * 18.0 - 9.0, y)
+    tab.finger_move(control, x + rng.float() * 50.0 - 25.0, y + down)
+    tab.finger_up()
+    wait(250ms)
+    expect tab.screen() == untouched and tab.bounding_box(control).y != box.y
+  }
+}
+
+fn all_sliders(tab: BrowserTab) -> List<Text> {
+  names = tab.texts(css(".hub")).flat_map(letter => ["Twist of {letter}", "Size of {letter}"])
+  expect names.size == tab.count(css("input[type=range]"))
+  names
+}
+
+// Presses a slider so far along it, moves by each offset from there, and lets go.
+fn slide(tab: BrowserTab, slider: Str, x: F64, path: [(F64, F64)], by_finger: Bool) {
+  if by_finger {
+    tab.finger_down(slider, x, 10.0)
+    for (right, down) in path { tab.finger_move(slider, x + right, 10.0 + down) }
+    tab.finger_up()
+  } else {
+    tab.point_at(slider, x, 10.0)
+    tab.pointer_down()
+    for (right, down) in path { tab.point_at(slider, x + right, 10.0 + down) }
+    tab.pointer_up()
+  }
+
+  wait(250ms)
+}
+
+// Expects that the thumb is here, to the nearest step, and that one Undo takes that back.
+fn expect_step_to(tab: BrowserTab, slider: Str, x: F64, untouched: Str) {
+  expect (thumb_of(tab, slider) - x).abs() < 1.2 and tab.screen() != untouched
+  press(tab, "Undo")
+  expect tab.screen() == untouched
+}
+
+test "any thumb forgives five pixels and follows a longer drag, and any track takes a press" {
+  set_time_limit(10m)
+  by_finger = each(false, true)
+  tab = open_plain(has_touch_screen: by_finger)
+  for button in ["Pause", "Reverse B", "Undo"] { press(tab, button) }
+  untouched = tab.screen()
+  var rng = random.new(2)
+  for slider in all_sliders(tab) {
+    (thumb, width) = (thumb_of(tab, slider), tab.bounding_box(slider).width)
+    x = thumb + rng.float() * 12.0 - 6.0
+    slip = List.filled_by(3, _ => {
+      angle = rng.float() * 6.3
+      (angle.cos() * 4.9, angle.sin() * 4.9)
+    })
+
+    for path in [slip[..0], slip[..]] {
+      slide(tab, slider, x, path, by_finger)
+      expect tab.screen() == untouched
+    }
+
+    inward = if thumb < width / 2.0 { 1.0 } else { -1.0 }
+    for pixels in [6.0, 16.0 + rng.float() * 20.0] {
+      slide(tab, slider, x, [(inward * pixels, 0.0)], by_finger)
+      expect_step_to(tab, slider, thumb + inward * pixels, untouched)
+    }
+
+    on_track = thumb + inward * (10.0 + rng.float() * 10.0)
+    for pixels in [0.0, 17.0] {
+      slide(tab, slider, on_track, [(inward * pixels, 0.0)], by_finger)
+      expect_step_to(tab, slider, on_track + inward * pixels, untouched)
+    }
+  }
+}
+
+test "a slider follows a drag before it's let go, and then takes the arrow keys" {
+  set_time_limit(10m)
+  tab = open_phone()
+  x = thumb_of(tab, "Twist of B")
+  tab.finger_down("Twist of B", x, 10.0)
+  tab.finger_move("Twist of B", x + 200.0, 40.0)
+  expect tab.value("Twist of B") == "360"
+  tab.finger_up()
+  tab.press_in("Twist of B", "left")
+  expect tab.value("Twist of B") == "355"
+
+  slide(tab, "Size of B", 2.0, [], false)
+  tab.press("right")
+  expect tab.value("Size of B") == "61"
+}
+
+test "a scroll over a slider doesn't end the tour" {
+  set_time_limit(10m)
+  tab = open_plain(has_touch_screen: true)
+  tab.resize(390, 844)
+  scroll_to(tab, "Twist of B")
+  slide(tab, "Twist of B", 120.0, [(0.0, -120.0)], true)
+  wait(5s)
+  expect tab.stored_file("tray") is none
 }
