@@ -61,7 +61,8 @@ h1 { font-size: 1.45rem; font-weight: 500 }
 .turntable .stack { --gap: 0 }
 .sliders { display: grid; flex: 1; grid-template-columns: auto minmax(0, 1fr) 2.1rem; align-items: center; gap: 0.3rem 0.4rem }
 .sliders span { font-size: 0.75rem; color: var(--muted-foreground) }
-.sliders input { width: 100%; min-height: 0; height: 1.25rem; margin: 0 }
+.sliders input { width: 100%; min-height: 0; height: 1.25rem; margin: 0; touch-action: pan-y }
+.sliders input::-webkit-slider-container { pointer-events: none } /* It would jump to a finger, and swallow a tap. */
 .sliders .number { text-align: end }
 
 /* A turntable's letter has its color, both in the list and on the tray. */

@@ -16,7 +16,7 @@ type Grip = moving(Turntable) | stretching(Turntable) | sketching(Stir) | drippi
 var held: (Int, Grip)? = none
 
 // Changing a turntable starts the paint again, so a slip of this many CSS pixels mustn't do that.
-const slip_pixels = 5.0
+pub const slip_pixels = 5.0
 
 // Where in the window a hub or a knob was pressed, until the pointer has gone further than a slip.
 var pressed_at: Vec2? = none

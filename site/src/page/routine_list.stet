@@ -7,6 +7,7 @@ import ../routines { Label, Turntable }
 import ../stirs { Degrees, Radius, Stir }
 import ./hand
 import ./session
+import ./slider { Scale, Slider }
 import ./studio
 
 pub view RoutineList() {
@@ -100,35 +101,27 @@ view Sliders(label: Label, stir: Stir) {
     studio.adjust(label, changed, is_key_repeat: replace(edit @is_key_held, false))
   }
 
-  // A slider that's let go where it began has no change to report, though its drag is over.
   <div
     class="sliders"
     on.keydown={@is_key_held = event.repeat and event.key.starts_with("Arrow")}
     on.keyup={@is_key_held = false}
-    on.pointerup={studio.end_drag()}
-    on.pointercancel={studio.end_drag()}
   >
     <span>"Twist"</span>
-    <input
-      type="range"
-      aria-label="Twist of {label.letter}"
-      min="15"
-      max={stirs.most_degrees}
-      step="5"
-      value={stir.degrees}
-      on.input={slide_to(Stir { ..stir, degrees: value })}
-      on.change={studio.settle()}
+    <Slider
+      label="Twist of {label.letter}"
+      scale={Scale { low: 15, high: stirs.most_degrees, step: 5 }}
+      setting={stir.degrees}
+      on.slide={slide_to(Stir { ..stir, degrees: Degrees(value) })}
+      on.finish={studio.end_drag()}
     />
     <span class="number">"{stir.degrees}°"</span>
     <span>"Size"</span>
-    <input
-      type="range"
-      aria-label="Size of {label.letter}"
-      min={stirs.least_radius}
-      max={grid.tray_radius}
-      value={stir.radius}
-      on.input={slide_to(placing.resized(stir, value))}
-      on.change={studio.settle()}
+    <Slider
+      label="Size of {label.letter}"
+      scale={Scale { low: stirs.least_radius, high: grid.tray_radius }}
+      setting={stir.radius}
+      on.slide={slide_to(placing.resized(stir, Radius(value)))}
+      on.finish={studio.end_drag()}
     />
     <span class="number">"{stir.radius * 100 / grid.tray_radius}%"</span>
   </div>
