@@ -31,3 +31,92 @@ test "after a choice from the gallery the keys do what the help says, and the ar
   press_key(tab, "down")
   expect tab.value("Gallery") == "5" and tab.count(css(".turntable")) == 4
 }
+
+// What a key could change.
+data Showing { marbling: List<Text>, shows_turntables: Bool, is_placing: Bool, shows_help: Bool }
+
+fn showing(tab: BrowserTab) -> Showing {
+  Showing {
+    marbling: marbling_shown(tab),
+    shows_turntables: tab.is_checked("Show the turntables"),
+    is_placing: tab.is_visible("Put it anywhere"),
+    shows_help: tab.count(css("dialog")) > 0,
+  }
+}
+
+// Presses a command's keys, expects what the help says of them, and takes that back by the keys.
+fn try_out(tab: BrowserTab, command: Command<Deed>) {
+  before = showing(tab)
+  press_key(tab, command.keys.replace("mod", "ctrl"))
+  match command.id {
+    :pause | :unstir => {
+      expect tally(tab).ends_with(if command.id == :pause { "Stirring" } else { "Unstirring" })
+      press_key(tab, command.keys)
+      expect tally(tab).ends_with("Paused") and marbling_shown(tab)[1..] == before.marbling[1..]
+      return
+    }
+    :pour => {
+      expect marbling_shown(tab) == ["0 repeats, Paused"] + before.marbling[1..]
+      press_key(tab, "ctrl+z")
+    }
+    :invent => {
+      expect tab.value("Gallery") == "" and marbling_shown(tab)[1..] != before.marbling[1..]
+      press_key(tab, "ctrl+z")
+    }
+    :add => {
+      expect showing(tab) == Showing { ..before, is_placing: true }
+      press_key(tab, "escape")
+    }
+    :hide => {
+      expect showing(tab) == Showing { ..before, shows_turntables: false }
+      press_key(tab, command.keys)
+    }
+    :help => {
+      expect showing(tab) == Showing { ..before, shows_help: true }
+      press_key(tab, "escape")
+    }
+    :undo => {
+      expect tab.value("Twist of B") == "105"
+      press_key(tab, "ctrl+shift+z")
+    }
+    :redo => {
+      expect tab.value("Twist of B") == "300"
+      press_key(tab, "ctrl+z")
+    }
+    :cancel => {}
+  }
+
+  expect showing(tab) == before
+}
+
+test "wherever the focus is, each key in the help does what that says, and other letters nothing" {
+  set_time_limit(10m)
+  tab = open_plain()
+  for button in ["Pause", "Slow"] { pages.press(tab, button) }
+  tab.type("Twist of B", "200")
+  for control in [
+    "Gallery", "Invent a routine", "Move Turntable A", "Twist of A", "Remove A", "Ember",
+    "Unstir when left alone", css(".hub", text: "A"),
+  ] {
+    for command in commands {
+      // This leaves something to redo.
+      tab.type("Twist of B", "300")
+      press_key(tab, "ctrl+z")
+      tab.focus(control)
+      try_out(tab, command)
+    }
+
+    before = showing(tab)
+    tab.focus(control)
+    for letter in "abcdefghijklmnopqrstuvwxyzç".chars {
+      if not commands.any(command => command.keys == "{letter}") { tab.press("{letter}") }
+      if letter is 'a' | 'c' | 't' { tab.press("shift+{letter}") }
+
+      // A list forgets what has been typed after a second.
+      if control == "Gallery" { wait(1.25s) }
+    }
+
+    wait(250ms)
+    expect showing(tab) == before
+  }
+}
