@@ -26,7 +26,8 @@ var listener = shortcuts.Listener()
 var shows_help = false
 
 pub fn hear(event: KeyEvent) {
-  deed = @listener.press(event, commands) else return
+  // The gallery's list counts as a text field, but nothing on this page takes typing.
+  deed = @listener.press(KeyEvent { ..event, in_text_field: false }, commands) else return
 
   // A key can repeat faster than marblings come back, and mustn't run on once it's let go.
   if event.repeat and (deed is not :undo | :redo or session.is_behind()) { return }

@@ -10,11 +10,18 @@ fn start_empty() {
   if not hand.is_placing { hand.toggle_placing() }
 }
 
+// A closed list would choose the piece whose name begins with what's typed. Space opens it.
+fn ignore_typing(event: KeyEvent) {
+  is_character = event.key.char_count() == 1 and event.key != " "
+  if is_character and not (event.ctrl or event.meta or event.alt) { event.prevent_default() }
+}
+
 pub view GalleryPicker() {
   <div class="picker">
     <select
       aria-label="Gallery"
       value={studio.piece}
+      on.keydown={ignore_typing(event)}
       on.change={if value is some(index) { studio.open_piece(index) }}
     >
       if studio.piece is none { <option value="">{gallery.own_name}</option> }
