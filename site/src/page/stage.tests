@@ -2,7 +2,8 @@ import test_tabs { BoundingBox, BrowserTab, css, role, wait }
 import ../gallery
 import ../grid
 import ../pages {
-  first_eight, names_on_stands, open_plain, open_with_stands_taken, pause_after, press, tally,
+  first_eight, marbling_shown, names_on_stands, open_plain, open_with_stands_taken, pause_after,
+  pause_at_end_of, press, tally,
 }
 import ../ring_layout
 import ../runs { Run }
@@ -149,4 +150,65 @@ test "a question that's asked from an island's card leaves the tray too" {
 
   press(tab, css("#island-card [aria-label='Keep Motu']"))
   expect tab.is_visible("Replace it") and not tab.bounding_box(css("#island-card")).overlaps(square)
+}
+
+// Archipelago at the end of repeat 4, with something to redo. A finger's is on a phone.
+fn open_with_redo(by_finger: Bool) -> BrowserTab {
+  tab = open_plain(has_touch_screen: by_finger)
+  pause_at_end_of(tab, 4)
+  for button in ["Reverse B", "Undo"] { press(tab, button) }
+  if by_finger { tab.resize(390, 844) }
+  tab
+}
+
+// Clicks a point of the window, whatever is there.
+fn click_at(tab: BrowserTab, x: F64, y: F64, by_finger: Bool) {
+  page = tab.bounding_box(css("html"))
+  if by_finger {
+    tab.finger_down(css("html"), x - page.x, y - page.y)
+    tab.finger_up()
+  } else {
+    tab.point_at(css("html"), x - page.x, y - page.y)
+    tab.pointer_down()
+    tab.pointer_up()
+  }
+}
+
+// Unlike `double_click`, this lets the page have a frame between the two clicks.
+fn double_click_on_card(tab: BrowserTab, button: Str, by_finger: Bool) {
+  box = tab.bounding_box(css("#island-card [aria-label='{button}']"))
+  tab.set_frame_rate(20)
+  for _ in 0..2 {
+    click_at(tab, box.x + box.width / 2.0, box.y + box.height / 2.0, by_finger)
+    wait(150ms)
+  }
+
+  tab.set_frame_rate(4)
+}
+
+test "a double click on a card's Keep only keeps the island, and a later click drips ink" {
+  set_time_limit(10m)
+  by_finger = each(false, true)
+  tab = open_with_redo(by_finger)
+  pages.touch(tab, pages.world_after(12).run.islands[1].shore.center, by_finger: by_finger)
+  button = tab.bounding_box(css("#island-card [aria-label='Keep Holm']"))
+  double_click_on_card(tab, "Keep Holm", by_finger)
+  expect is_gilded(tab, "Holm") and names_on_stands(tab) == ["Holm"]
+  expect tally(tab) == "4 repeats, Paused" and tab.is_disabled("Undo") and tab.is_enabled("Redo")
+
+  wait(1s)
+  click_at(tab, button.x + button.width / 2.0, button.y + button.height / 2.0, by_finger)
+  wait(250ms)
+  expect tab.is_enabled("Undo") and tab.is_disabled("Redo")
+}
+
+test "a double click on a card's Break is one step" {
+  set_time_limit(10m)
+  tab = open_with_redo(false)
+  marbling = marbling_shown(tab)
+  pages.touch(tab, pages.world_after(12).run.islands[1].shore.center)
+  double_click_on_card(tab, "Break Holm", false)
+  expect tab.count(css(".turntable")) == 4
+  press(tab, "Undo")
+  expect marbling_shown(tab) == marbling and tab.is_disabled("Undo")
 }
