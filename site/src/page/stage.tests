@@ -152,6 +152,9 @@ test "a question that's asked from an island's card leaves the tray too" {
   expect tab.is_visible("Replace it") and not tab.bounding_box(css("#island-card")).overlaps(square)
 }
 
+// On a phone, Holm's heart is within a finger's reach of B's hub.
+const on_holm = (-45.0, -175.0)
+
 // Archipelago at the end of repeat 4, with something to redo. A finger's is on a phone.
 fn open_with_redo(by_finger: Bool) -> BrowserTab {
   tab = open_plain(has_touch_screen: by_finger)
@@ -163,12 +166,13 @@ fn open_with_redo(by_finger: Bool) -> BrowserTab {
 
 // Clicks a point of the window, whatever is there.
 fn click_at(tab: BrowserTab, x: F64, y: F64, by_finger: Bool) {
-  page = tab.bounding_box(css("html"))
+  front = css(if tab.count(css("dialog")) > 0 { "dialog" } else { "html" })
+  box = tab.bounding_box(front)
   if by_finger {
-    tab.finger_down(css("html"), x - page.x, y - page.y)
+    tab.finger_down(front, x - box.x, y - box.y)
     tab.finger_up()
   } else {
-    tab.point_at(css("html"), x - page.x, y - page.y)
+    tab.point_at(front, x - box.x, y - box.y)
     tab.pointer_down()
     tab.pointer_up()
   }
@@ -190,7 +194,7 @@ test "a double click on a card's Keep only keeps the island, and a later click d
   set_time_limit(10m)
   by_finger = each(false, true)
   tab = open_with_redo(by_finger)
-  pages.touch(tab, pages.world_after(12).run.islands[1].shore.center, by_finger: by_finger)
+  pages.stroke(tab, on_holm, on_holm, by_finger)
   button = tab.bounding_box(css("#island-card [aria-label='Keep Holm']"))
   double_click_on_card(tab, "Keep Holm", by_finger)
   expect is_gilded(tab, "Holm") and names_on_stands(tab) == ["Holm"]
@@ -206,9 +210,81 @@ test "a double click on a card's Break is one step" {
   set_time_limit(10m)
   tab = open_with_redo(false)
   marbling = marbling_shown(tab)
-  pages.touch(tab, pages.world_after(12).run.islands[1].shore.center)
+  pages.stroke(tab, on_holm, on_holm, false)
   double_click_on_card(tab, "Break Holm", false)
   expect tab.count(css(".turntable")) == 4
   press(tab, "Undo")
   expect marbling_shown(tab) == marbling and tab.is_disabled("Undo")
+}
+
+// Clicks a button's top left corner, and goes on clicking there for nearly half a second.
+fn drum_on(tab: BrowserTab, button: Str, by_finger: Bool) {
+  box = tab.bounding_box(button)
+  tab.set_frame_rate(20)
+  wait(250ms)
+  for gap in [0ms, 0ms, 150ms, 300ms] {
+    wait(gap)
+    click_at(tab, box.x + 6.0, box.y + 6.0, by_finger)
+  }
+
+  tab.set_frame_rate(4)
+  wait(250ms)
+}
+
+// Undoes every step, and says how many there were.
+fn steps_undone(tab: BrowserTab) -> Int {
+  var steps = 0
+  while tab.is_enabled("Undo") {
+    press(tab, "Undo")
+    steps += 1
+  }
+
+  steps
+}
+
+test "whatever a button on the card does or asks, more clicks on that spot add nothing to it" {
+  set_time_limit(10m)
+  by_finger = each(false, true)
+  tab = open_with_redo(by_finger)
+  press(tab, "Show the turntables")
+  for name in first_eight[..6] + ["Motu"] { press(tab, "Keep {name}") }
+  islands = pages.world_after(12).run.islands
+  for (island, button, answer, steps) in [
+    (7, "Keep", "", 0), (6, "Keep", "Leave it", 0), (6, "Keep", "Replace it", 0),
+    (1, "Break", "Leave it", 0), (1, "Break", "Break anyway", 1),
+  ] {
+    pages.touch(tab, islands[island].shore.center, by_finger: by_finger)
+    drum_on(tab, css("#island-card [aria-label^='{button}']"), by_finger)
+    expect tab.count(role(:alert)) == (if answer == "" { 0 } else { 1 })
+    if answer != "" { drum_on(tab, answer, by_finger) }
+    expect tab.count(css("#island-card")) == 0 and tab.is_enabled("Redo") == (steps == 0)
+    expect steps_undone(tab) == steps and tally(tab) == "4 repeats, Paused"
+  }
+
+  expect names_on_stands(tab) == ["Calf"] + first_eight[1..6] + ["Motu", "Stack"]
+}
+
+// In these windows, the button's corner is over the paint.
+test "no other button that goes at the first click lets the next one drip ink" {
+  set_time_limit(10m)
+  (key, button, steps, width, height) =
+    each(("a", "Put it anywhere", 1, 390, 844), ("?", "Close", 0, 844, 390))
+  tab = open_plain(has_touch_screen: true)
+  tab.resize(width, height)
+  tab.press(key)
+  tab.focus(button)
+  drum_on(tab, button, true)
+  expect not tab.is_visible(button) and steps_undone(tab) == steps
+}
+
+test "turntables can be put anywhere in quick succession" {
+  set_time_limit(10m)
+  tab = open_plain()
+  for _ in 0..2 {
+    tab.press("a")
+    box = tab.bounding_box("Put it anywhere")
+    click_at(tab, box.x + 6.0, box.y + 6.0, false)
+  }
+
+  expect tab.count(css(".turntable")) == 5
 }
