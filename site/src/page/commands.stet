@@ -4,6 +4,7 @@ import widgets/shortcuts { Command }
 import ./hand
 import ./paint_box
 import ./session
+import ./shield
 import ./studio
 import ./transport
 
@@ -86,6 +87,8 @@ pub view Help() {
       "changed or touched the tray, or added to the album, it brings back your marbling too."
     </p>
     <shortcuts.Sheet commands={commands}/>
-    <button class="primary" on.click={@shows_help = false}>"Close"</button>
+    <button class="primary" on.click={if shield.is_first_click(event) { @shows_help = false }}>
+      "Close"
+    </button>
   </dialog.Dialog>
 }

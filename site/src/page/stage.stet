@@ -46,12 +46,19 @@ pub view Stage() {
     if hand.is_placing {
       <p class="hint" role="status">
         "Press where its center goes, and drag outward."
-        <button class="small" on.click={hand.place_anywhere()}>"Put it anywhere"</button>
+        <button class="small" on.click={place_anywhere(event)}>"Put it anywhere"</button>
       </p>
     }
     if session.has_gpu == false { <p class="alert notice">"This page needs WebGPU."</p> }
   </div>
-  <shield.Shield/>
+
+  // Someone who has asked for another turntable may well press the same spot again at once.
+  if not hand.is_placing { <shield.Shield/> }
+}
+
+fn place_anywhere(event: PointerEvent) {
+  shield.raise(event)
+  hand.place_anywhere()
 }
 
 // This lies unseen over an ornament, to name it.
@@ -93,12 +100,18 @@ view IslandCard(sighting: Sighting) {
     blocks_page
     on.dismiss={session.send(:release_island)}
   >
-    match session.report.notice {
-      none => <IslandControls sighting={sighting}/>
-      some(:would_cost(_)) => <BreakWarning name={sighting.name} at_risk={session.report.at_risk}/>
-      some(:would_replace(stand)) => <KeepWarning name={sighting.name} stand={stand}/>
-      some(:found_no_stir) => <BreakFailure name={sighting.name}/>
-    }
+    <div role="presentation" on.click={shield.raise(event)}>
+      match session.report.notice {
+        none => <IslandControls sighting={sighting}/>
+        some(:would_cost(_)) => <BreakWarning
+          name={sighting.name}
+          at_risk={session.report.at_risk}
+        />
+        some(:would_replace(stand)) => <KeepWarning name={sighting.name} stand={stand}/>
+        some(:found_no_stir) => <BreakFailure name={sighting.name}/>
+      }
+    </div>
+    <shield.Shield/>
   </floating.Panel>
 }
 
@@ -137,7 +150,7 @@ view BreakFailure(name: Str) {
 view Question(message: Str, children: view()) {
   <div class="question">
     <p role="alert">{message}</p>
-    <div class="row" on.pointerup={shield.raise(event)}>
+    <div class="row">
       <button class="small" on.click={session.send(:release_island)}>"Leave it"</button>
       children()
     </div>
