@@ -120,3 +120,28 @@ test "wherever the focus is, each key in the help does what that says, and other
     expect showing(tab) == before
   }
 }
+
+// Whether an element's top is in the part of the front dialog that shows.
+fn is_in_sight(tab: BrowserTab, target: Str) -> Bool {
+  dialog = tab.bounding_boxes(css("dialog")).last() else panic("no dialog is open")
+  dialog.y <= tab.bounding_box(target).y <= dialog.y + dialog.height - 20.0
+}
+
+fn shows_start_of_help(tab: BrowserTab) -> Bool {
+  is_in_sight(tab, css("dialog h2")) and is_in_sight(tab, css("dialog p:first-of-type"))
+}
+
+test "the help opens at its title every time" {
+  set_time_limit(10m)
+  (width, height) = each((1276, 660), (390, 844))
+  tab = open_plain()
+  tab.resize(width, height)
+  pages.press(tab, "How it works")
+  expect shows_start_of_help(tab)
+
+  tab.scroll_by(css("dialog"), 0.0, 5000.0)
+  expect not shows_start_of_help(tab)
+  pages.press(tab, "Close")
+  press_key(tab, "?")
+  expect shows_start_of_help(tab)
+}
