@@ -145,3 +145,24 @@ test "the help opens at its title every time" {
   press_key(tab, "?")
   expect shows_start_of_help(tab)
 }
+
+test "in any window, every dialog opens with both its title and the focus in sight" {
+  set_time_limit(10m)
+  tab = open_plain(has_touch_screen: each(false, true))
+  for button in ["Pause", "Add to album"] { pages.press(tab, button) }
+  for (width, height) in [
+    (1920, 950), (1276, 660), (800, 500), (844, 390), (568, 320), (320, 568),
+  ] {
+    tab.resize(width, height)
+    for (button, title, to_close) in [
+      ("How it works", "How it works", 1),
+      ("Album", "Your album", 0),
+      ("Remove entry 1", "Remove this entry?", 2),
+    ] {
+      tab.press_in(button, "enter")
+      wait(250ms)
+      expect is_in_sight(tab, css("dialog h2", text: title)) and is_in_sight(tab, css(":focus"))
+      for _ in 0..to_close { press_key(tab, "escape") }
+    }
+  }
+}
