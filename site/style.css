@@ -37,6 +37,7 @@ main {
 .notice { position: absolute; inset: 45% auto auto 50%; translate: -50% }
 .opening { width: fit-content; outline: none }
 .opening p { display: flex; align-items: center; gap: 0.6rem; margin: 0 }
+.help h2 { outline: none }
 
 .panel { display: flex; flex-direction: column; gap: 1.25rem; padding: 1.1rem; overflow-y: auto }
 hgroup { grid-area: title; padding: 1.1rem 1.1rem 0 }
@@ -120,6 +121,12 @@ button.face:is(:hover, :focus-visible) canvas { scale: 1.04; box-shadow: 0 0 0 3
 .entries .hint { inset: 35% 0 auto; gap: 0.5rem }
 @media (prefers-reduced-motion: no-preference) { .plate { transition: scale 0.15s, box-shadow 0.15s } }
 .plate { display: grid; place-items: center; width: 100%; max-width: 12rem; height: auto; aspect-ratio: 1; margin-bottom: 0.6rem; border-radius: 50%; background: #10131c; box-shadow: 0 0 0 3px #b98a35, 0 6px 16px 3px #000a }
+
+/* In a short window the picture goes beside its name, so that the whole question fits. */
+@media (max-height: 520px) {
+  .removal .face { grid-template-columns: 4rem 1fr; column-gap: 0.75rem; padding: 0 }
+  .removal .plate { grid-row: span 2; margin: 0 }
+}
 
 /* In a narrower window, the panels share one column beside the tray, which stays in view. */
 @media (max-width: 1200px) {

@@ -57,8 +57,9 @@ pub fn open_help() { @shows_help = true }
 pub view Help() {
   if not @shows_help { return }
 
-  <dialog.Dialog aria-label="How it works" class="stack" on.close={@shows_help = false}>
-    <h2>"How it works"</h2>
+  <dialog.Dialog aria-label="How it works" class="help stack" on.close={@shows_help = false}>
+    // Otherwise Close would take the focus, and scroll the rest out of sight.
+    <h2 tabindex="-1" autofocus>"How it works"</h2>
     <p>
       "Turntables under the tray twist one after another, again and again. Each twist shifts rings of "
       "cells along by whole steps, so nothing is ever smeared, and the opposite twists bring every "
