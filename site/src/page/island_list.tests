@@ -1,4 +1,4 @@
-import test_tabs { BrowserTab, css, wait }
+import test_tabs { BrowserTab, becomes_true, css, wait }
 import ../pages { open_plain, pause_after, pause_at_end_of, press, tally }
 
 with test_tabs
@@ -109,4 +109,62 @@ test "whenever a row has a button that's disabled, it says why, and otherwise it
   }
 
   expect reasons.size == 3
+}
+
+// Archipelago with Holm broken at the end of repeat 4, and paused during A's next twist.
+fn open_with_holm_broken() -> BrowserTab {
+  tab = open_plain()
+  pause_at_end_of(tab, 4)
+  press(tab, "Break Holm")
+  expect tab.texts(css(".hub.twisting")) == ["A"]
+  tab.click("Pause")
+  wait(2s)
+  expect_red_holm(tab, "7,400 cells", is_waiting: true)
+  tab
+}
+
+fn expect_red_holm(tab: BrowserTab, size: Str, is_waiting: Bool = false) {
+  expect tab.texts(css(".fate-doomed strong")) == ["Holm"] and pages.size_of(tab, "Holm") == size
+  expect tab.is_disabled("Break Holm") == is_waiting
+  expect reasons_for(tab, "Holm").join(" ")
+    == (if is_waiting { "It's already being broken." } else { "" })
+}
+
+test "removing a turntable ends a red island's wait, and it comes back waiting or not as it was" {
+  set_time_limit(10m)
+  tab = open_with_holm_broken()
+  press(tab, "Add to album")
+  press(tab, each("Remove D", "Remove C"))
+  expect_red_holm(tab, "7,400 cells")
+  press(tab, "Undo")
+  expect_red_holm(tab, "7,400 cells", is_waiting: true)
+  press(tab, "Redo")
+  expect_red_holm(tab, "7,400 cells")
+  wait(6s)
+  pages.reload(tab)
+  expect_red_holm(tab, "7,400 cells")
+
+  press(tab, "Add to album")
+  for (entry, turntables) in [(1, 4), (0, 3)] {
+    press(tab, "Album")
+    tab.click(css("#entry-{entry}"))
+    expect becomes_true(5s, () => tab.count(css(".turntable")) == turntables)
+    expect_red_holm(tab, "7,400 cells", is_waiting: turntables == 4)
+    wait(1s)
+  }
+}
+
+test "a red island whose wait was ended takes a new Break, which starts a new wait" {
+  set_time_limit(10m)
+  tab = open_with_holm_broken()
+  for button in ["Remove D", "Stir"] { press(tab, button) }
+  pause_at_end_of(tab, 8)
+  expect_red_holm(tab, "6,200 cells")
+  press(tab, "Break Holm")
+  expect tab.count(css(".turntable")) == 4 and tab.is_disabled("Break Holm")
+  expect reasons_for(tab, "Holm") == ["It's already being broken."]
+
+  pause_at_end_of(tab, 13)
+  expect not tab.texts(css(".islands strong")).has("Holm")
+    or reasons_for(tab, "Holm") == ["It's too small to keep or break."]
 }
