@@ -181,6 +181,10 @@ pub fn World.compose(edit self, routine: Routine) {
     @has_carried_on(old self) and @chosen is none
   }
 
+  // A Break is meant for the routine that it joined, so no island waits on one whose routine has
+  // gone.
+  claim routine.starts_with(old @run.routine) or @awaits_no_break()
+
   if routine == @run.routine { return }
   @composition += 1
   if routine.starts_with(@run.routine) {
@@ -213,6 +217,10 @@ spec fn World.has_carried_on(self, earlier: World) -> Bool {
     and @flow == earlier.flow
     and @motion?.move.stir == earlier.motion?.move.stir
     and identical(@motion?.progress, earlier.motion?.progress)
+}
+
+spec fn World.awaits_no_break(self) -> Bool {
+  every island in @run.islands { breaker.obstacle(@run, island) != :already_breaking }
 }
 
 fn World.remove_turntable(edit self, index: Size) {

@@ -411,6 +411,50 @@ test "however it's stirred and unstirred, a red island takes a Break after each 
   expect breaks >= 2
 }
 
+// The plain model counts down each red island's repeats. Its Breaks are made up, and its turntables
+// are gentle, so that the islands live on.
+test "a red island waits just until five repeats have been stirred, or a turntable is removed" {
+  set_time_limit(5m)
+  var world = after_stirs(12), rng = random.new(each(1, 2))
+  var repeats_left = Map<Size, Int>(), cut_short = 0, waited_out = 0
+  gentle = Stir { center: grid.middle, radius: 60, degrees: 15 }
+  for _ in 0..250 {
+    (routine, repeats) = (copy world.run.routine, world.run.repeats())
+    match rng.below(32) {
+      0..=2 => {
+        id = world.run.islands[rng.below(world.run.islands.size)].id
+        world.run.set_fate(id, :doomed)
+        repeats_left[id] = 5
+      }
+      3 | 4 => if routine.size < 5 {
+        world.compose(routines.with_stir(routine, gentle) else panic("the routine is full"))
+      }
+      5 => if routine.size > 3 {
+        remove(edit world, routine[rng.below(routine.size)].label)
+        cut_short += repeats_left.size
+        repeats_left = Map()
+      }
+      6 => _ = world.run.retreat()
+      7 => world.run = Run.rebuilt(world.run.tray.rings, world.run.record()) else panic("refused")
+      else => _ = world.run.advance()
+    }
+
+    if world.run.repeats() > repeats {
+      waited_out += repeats_left.count((_, left) => left == 1)
+      repeats_left = Map.of(repeats_left.keys(), id => (id, repeats_left[id] - 1))
+      repeats_left.retain((_, left) => left > 0)
+    }
+
+    for island in world.run.islands {
+      if island.is_speck() { repeats_left.retain((id, _) => id != island.id) }
+      expect (breaker.obstacle(world.run, island) == :already_breaking)
+        == repeats_left.has(island.id)
+    }
+  }
+
+  expect cut_short >= 2 and waited_out >= 1
+}
+
 // No real island is known to withstand every stir. But with these rings a turntable stirs the far
 // side of the grid, so whatever is aimed at an island misses it.
 fn world_that_cannot_be_broken() -> World {
