@@ -34,7 +34,9 @@ pub type Obstacle = too_small | already_breaking | routine_full
 pub fn obstacle(run: Run, target: Island) -> Obstacle? {
   if target.is_speck() { return :too_small }
   if run.routine.size >= routines.most_turntables { return :routine_full }
-  if target.fate == :doomed and run.repeats_stirred - target.fated_at < repeats_to_break {
+  if target.fate == :doomed
+      and target.fated_at is some(broken_at)
+      and run.repeats_stirred - broken_at < repeats_to_break {
     return :already_breaking
   }
 

@@ -18,14 +18,16 @@ const names: [Str; _] = [
 pub type Fate = wild | kept | doomed
 
 // `last_shore` is from before the latest stir, so that a picture can go smoothly from one to the
-// other. `fated_at` is how many repeats had ever been stirred when its fate was last set.
+// other. `fated_at` is how many repeats had ever been stirred when its fate was last set. For a
+// doomed island that starts the wait for another Break, and it's none if the wait has been called
+// off.
 pub type Island {
   pub readonly id: Size,
   pub readonly cluster: Cluster,
   pub readonly shore: Shore,
   pub readonly last_shore: Shore? = none,
   pub fate: Fate = :wild,
-  pub fated_at: Size = 0,
+  pub fated_at: Size? = 0,
 }
   // The outline has nothing in it but the island's own cells.
   claim every place: grid.Place { not @shore.may_show(place) or @cluster.members.has(place) }
@@ -60,8 +62,18 @@ pub fn Island.carried(self, rings: Rings, stir: Stir) -> Island {
   Island { ..self, shore: Shore.of(cluster), last_shore: @shore, cluster }
 }
 
+// Whether these are the same islands with the same outlines and fates, whatever they're waiting
+// for.
+pub spec fn are_alike(all: [Island], others: [Island]) -> Bool {
+  all.size == others.size and every k, island in all {
+    other = others[k]
+    (island.id, island.cluster, island.shore, island.last_shore, island.fate)
+      == (other.id, other.cluster, other.shore, other.last_shore, other.fate)
+  }
+}
+
 // What's stored of an island. Its outline follows from its cluster.
-pub data IslandRecord { id: Size, cluster: Cluster, fate: Fate, fated_at: Size }
+pub data IslandRecord { id: Size, cluster: Cluster, fate: Fate, fated_at: Size? }
 
 pub fn Island.record(self) -> IslandRecord {
   IslandRecord { id: @id, cluster: @cluster, fate: @fate, fated_at: @fated_at }

@@ -162,6 +162,25 @@ test "a marbling that an older version stored still comes back" {
   expect back.run.repeats() == 3
 }
 
+// The version before a removal ended a red island's wait wrote this. It's Archipelago after four
+// repeats, with Holm just broken. To keep it short, Holm has only its heart, and the rest are gone.
+const record_with_a_wait = [
+  "3631fdb9840b0f462f0764e5b1834c161486e9ecc03aa9c0e9c800824d3bf090404088221d601f1e20ac56355a",
+  "88780ac9aecb440306090c0b03a1046f317549d85d8cf804c0c9710182492bf27f1aa37303ea01a3730300a302",
+  "b75c6ae184992908410941baed011ac0210619be01184bc020cd84992908410941baed011ac0b60218c31869c0",
+  "e9ca84992908410941baed011ac08c0918c31869c05eca6004ac04992908410941baed011ac0210619be01184b",
+  "011ac0b60218c31869011ac08c0918c31869011ac0210619be01184b011ac0b60218c31869011ac08c0918c318",
+  "69011ac0210619be01184b011ac0b60218c31869011ac08c0918c31869011ac0210619be01184b011ac0b60218",
+  "c31869011ac08c0918c3186900",
+]
+
+test "a red island that an older version stored is still waiting" {
+  sealed = codec.from_hex(record_with_a_wait.join("")) else panic("that isn't hex")
+  record = sealing.unseal<MarblingRecord>(sealed) else panic("it's damaged")
+  back = Marbling.rebuilt(archipelago().run.tray.rings, record) else panic("it was refused")
+  expect back.run.island(1)?.fate == :doomed and back.run.island(1)?.fated_at == 4
+}
+
 const forgeries = 20
 
 fn forge(edit run: RunRecord, forgery: Int) {

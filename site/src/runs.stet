@@ -157,9 +157,11 @@ pub fn Run.extend(edit self, turntable: Turntable) {
 }
 
 // Takes a turntable out of the routine, and carries on with the paint and the islands as they are.
+// A Break is meant for the routine that it joined, so this ends every doomed island's wait.
 pub fn Run.remove(edit self, index: Size) {
   require index < @routine.size
-  claim @tray == old @tray and @islands == old @islands
+  claim @tray == old @tray and islands.are_alike(@islands, old @islands)
+  claim every island in @islands { island.fate != :doomed or island.fated_at is none }
   claim @routine == (old @routine)[..index] + (old @routine)[index + 1..]
   claim @next_survey() == old @repeats() + 3
 
@@ -187,6 +189,10 @@ pub fn Run.remove(edit self, index: Size) {
   proof recount(old @orphans, @orphans, start, @tray.history.size, none)
   if latest is some(at) { @orphans.add(at) }
   proof recount(old @orphans, @orphans, start, @tray.history.size, latest)
+
+  for edit island in @islands {
+    if island.fate == :doomed { island.fated_at = none }
+  }
 
   @routine.remove(index)
   @survey_after = @repeats() + repeats_before_survey
@@ -229,6 +235,11 @@ pub fn Run.advance(edit self) -> Turntable? {
   claim every island in @islands {
     (@could_find(island) and (old self).next_survey() == @repeats())
       or any was in old @islands { was.id == island.id }
+  }
+
+  // Stirring never keeps or dooms an island.
+  claim if every was in old @islands { was.fate == :wild } {
+    every island in @islands { island.fate == :wild }
   }
 
   // An island is only dropped if it's worn away, or wild on fresh paint, and it keeps its fate.
@@ -302,6 +313,7 @@ fn Run.finish_repeat(edit self) {
   }
 
   claim every island in old @islands { @islands.has(island) }
+  claim every island in @islands { (old @islands).has(island) or island.fate == :wild }
 
   @repeat_ends.push(@tray.history.size)
   @repeats_stirred += 1
@@ -321,6 +333,7 @@ fn Run.finish_repeat(edit self) {
 fn Run.look_for_island(self, heart: Place, all_hearts: [Place]) -> Island? {
   claim if result is some(island) {
     island.cluster.heart == heart
+      and island.fate == :wild
       and island.shore.area() >= islands.area_to_be_found
       and island.cluster.is_intact(@tray.rings, @tray.history)
       and every other in @islands { are_apart(island, other) and are_apart(other, island) }
@@ -423,7 +436,9 @@ fn RunRecord.has_sound_counts(self) -> Bool {
   @islands.size <= most_islands
     and repeats_before_survey <= @survey_after <= @repeat_ends.size + repeats_before_survey
     and max(@found, @repeats_stirred) <= largest_count
-    and @islands.all(island => island.id <= largest_count and island.fated_at <= @repeats_stirred)
+    and @islands.all(
+      island => island.id <= largest_count and (island.fated_at else 0) <= @repeats_stirred
+    )
 }
 
 fn rebuilt_islands(rings: Rings, history: [Stir], records: [IslandRecord]) -> List<Island>? {

@@ -196,7 +196,8 @@ pub fn World.compose(edit self, routine: Routine) {
   if routine == @run.routine.filter(turntable => routine.has(turntable)) {
     while @run.routine.find_where(turntable => not routine.has(turntable)) is some(index) {
       invariant routine == @run.routine.filter(turntable => routine.has(turntable))
-      invariant @has_carried_on(old self) and (@run.routine == old @run.routine or @chosen is none)
+      invariant @has_carried_on(old self)
+        and (@run.routine == old @run.routine or (@chosen is none and @awaits_no_break()))
 
       @remove_turntable(Size(index))
     }
@@ -205,7 +206,12 @@ pub fn World.compose(edit self, routine: Routine) {
   }
 
   @restart(routine)
-  for _ in routine { _ = @run.advance() }
+  for _ in routine {
+    invariant every island in @run.islands { island.fate == :wild }
+
+    _ = @run.advance()
+  }
+
   @repeats = @run.repeats()
 }
 
@@ -213,7 +219,7 @@ pub fn World.compose(edit self, routine: Routine) {
 spec fn World.has_carried_on(self, earlier: World) -> Bool {
   @run.tray == earlier.run.tray
     and @paint == earlier.paint
-    and @run.islands == earlier.run.islands
+    and islands.are_alike(@run.islands, earlier.run.islands)
     and @flow == earlier.flow
     and @motion?.move.stir == earlier.motion?.move.stir
     and identical(@motion?.progress, earlier.motion?.progress)
@@ -224,7 +230,7 @@ spec fn World.awaits_no_break(self) -> Bool {
 }
 
 fn World.remove_turntable(edit self, index: Size) {
-  claim @has_carried_on(old self) and @chosen is none
+  claim @has_carried_on(old self) and @chosen is none and @awaits_no_break()
   claim @run.routine == (old @run.routine)[..index] + (old @run.routine)[index + 1..]
 
   (@chosen, @degrees_untouched) = (none, 0)
@@ -253,7 +259,9 @@ pub fn World.doom(edit self, id: Size) -> Stir? {
   claim if (old @run).island(id) is some(island) {
     if island.shore.area() < 600
         or old @run.routine.size >= 8
-        or (island.fate == :doomed and old @run.repeats_stirred < island.fated_at + 5) {
+        or (island.fate == :doomed
+          and island.fated_at is some(broken_at)
+          and old @run.repeats_stirred < broken_at + 5) {
       result is none and identical(self, old self)
     } else {
       result is not none or (@chosen?.island == id and @chosen?.notice is not none)

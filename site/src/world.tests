@@ -83,13 +83,19 @@ test "any other change starts again, one repeat in" {
   expect world.repeats == 1 and world.run.islands.is_empty()
 }
 
-// Removes a turntable, and expects that to change nothing else that a person could see.
+// Removes a turntable, and expects that to end the red islands' waits and change nothing else.
 pub fn remove(edit world: World, label: Label) {
   before = copy world
   world.compose(world.run.routine.filter(turntable => turntable.label != label))
   expect world.run.routine.size == before.run.routine.size - 1
   expect world.run.tray == before.run.tray and world.paint == before.paint
-  expect world.run.islands == before.run.islands
+  expect world.run.islands.size == before.run.islands.size
+  for k, was in before.run.islands {
+    var expected = copy was
+    if was.fate == :doomed { expected.fated_at = none }
+    expect world.run.islands[k] == expected
+  }
+
   expect world.flow == before.flow and world.twist() == before.twist() and world.chosen is none
 }
 
@@ -446,9 +452,8 @@ test "a red island waits just until five repeats have been stirred, or a turntab
     }
 
     for island in world.run.islands {
-      if island.is_speck() { repeats_left.retain((id, _) => id != island.id) }
       expect (breaker.obstacle(world.run, island) == :already_breaking)
-        == repeats_left.has(island.id)
+        == (repeats_left.has(island.id) and not island.is_speck())
     }
   }
 
