@@ -13,13 +13,16 @@ outlined and named. It's written in Stet, and needs a browser that has WebGPU.
   the tray, it stays with yours.
 - **Compose** a routine of up to eight turntables. Draw them on the tray, drag them, and set their
   sizes, twists and order, or have one invented. Adding or removing a turntable carries on with the
-  paint as it is. Any other change starts again from the pour, one repeat in. A press on a hub or a
-  knob moves nothing until the pointer is more than 5 pixels from where it went down.
+  paint as it is. Any other change starts again from the pour, one repeat in. A press on a hub, a
+  knob or a slider's thumb moves nothing until the pointer is more than 5 pixels from where it went
+  down. A swipe up or down from a slider only scrolls. So a finger's drag shows once it has gone more
+  than 15 pixels sideways, and a shorter one counts when it's lifted.
 - **Remove a turntable,** and the tray goes on as it was, with your ink and the islands. A stir that's
   under way finishes, and counts as made. The repeat goes on with the turntables that haven't had their
   turn, or ends there if it has had a stir and none is left. Islands are next looked for three repeats
-  on, as after adding one. With no turntables left, the paint stays until you add one or unstir it, and
-  the tray stops any unstirring that it began by itself.
+  on, as after adding one. Red islands stay red, but needn't wait five repeats for another Break. With
+  no turntables left, the paint stays until you add one or unstir it, and the tray stops any unstirring
+  that it began by itself.
 - **Touch an island,** or find it in the list. *Break* adds one more stir that's aimed at it. *Keep*
   gilds it, sets a cast of it beside the tray, and has later breaks try to spare it. If one can't,
   it holds still and asks first. There are eight stands. Once they're taken, Keep holds still, names
@@ -39,20 +42,22 @@ outlined and named. It's written in Stet, and needs a browser that has WebGPU.
   back your marbling, as it was at most five seconds earlier. Tabs share the album and the stands.
   Each has its own tray, and a reload takes the one that was stored last.
 
-Press `?` for the keys.
+Press `?` for the keys. They work with the focus on the gallery too, where the arrow keys choose and
+Space opens the list.
 
 ## Limits
 
-- A reload empties Undo, and resets the pace and the switches. Past 1,000 stirs it brings back the
-  last marbling that was stored within that limit, or tours if there was none.
+- A reload empties Undo, and resets the pace and the switches. Past 1,000 stirs the page stops storing
+  the tray, without saying so. A reload then brings back the last marbling that was stored, or tours if
+  there was none.
 - If the browser won't store something, the page says so, and what was stored before stays. An
   ornament that wasn't stored lasts for the visit. If another tab takes its stand, it moves to a free
   one, or else hides the other's in this tab alone.
 - Whatever is stored and damaged, or would break a rule of the tray, is refused with a message. A
   damaged entry counts toward the 24 until it's removed. A damaged ornament leaves its stand free for
   the next Keep, and a damaged tray leaves the visit to tour.
-- What older versions stored still opens. But a tab that's still running a version from before removals
-  carried on takes any tray or entry that this one stores for damaged, until it's reloaded.
+- What older versions stored still opens. But a tab that's still running an older version may take a
+  tray or an entry that this one stores for damaged. Reload that tab, and don't remove the entry.
 - A marbling comes back from storage by being stirred again, which takes about three seconds for 1,000
   stirs. Undo doesn't wait for that, but holds each step's cells, so fifty take about 160 MB.
 - An island's size is exact below 600 cells, and otherwise to the nearest hundred.
@@ -60,13 +65,26 @@ Press `?` for the keys.
   an edge by about half a cell. Archipelago has 11 islands after 10 repeats, 5 after 30 and 1 after
   100. Unstirring brings the paint back, but an outline doesn't grow again.
 - A removed turntable's stirs stay in the paint. Unstirring takes them back like any others, with no
-  letter lit, and stirring on doesn't make them again. As you unstir a repeat, it stays counted while
-  it has a stir in it and no turntable is left to twist.
-- Removing the turntable of a Break leaves its island red, and that still has to wait five repeats for
-  another Break.
+  letter lit, even when the tray began it by itself, and stirring on doesn't make them again. As you
+  unstir a repeat, it stays counted while it has a stir in it and no turntable is left to twist.
+- Removing a turntable can wear a kept island away, with no warning. So can a Break that spared it,
+  once the paint has been unstirred to the pour and is stirred again, by you or by the tray.
+- Keep gilds an island that's being broken, and enables its Break, but the Break's turntable goes on.
+- Unstirring to the pour while an island is red gives the white ones other names when they're found
+  again.
+- Your ink outlasts a change that starts again from the pour, in another place and shape. A new pour
+  clears it.
+- "Put it anywhere" may put a hub exactly on another, so that only one can be seen or pressed.
+- Any click on the tray or the bench around it ends the tour, and no control starts it again.
 - Not all paint that stays together is outlined. Only islands that look likely to last for 40 stirs
   are, up to twelve.
-- Dripping ink needs a pointer.
+- Dripping ink needs a pointer. A swipe that starts on the tray, or on the grip at the left of a
+  turntable's row, is a drag and doesn't scroll.
+- While the gallery's list is open, the keys are the browser's. In Chromium, even Escape then chooses
+  the routine that you've moved to by the keys. Undo takes that back.
+- In an upright window, Shift+Tab can move the focus to a control that's hidden behind the tray.
+- Pressing T with the mouse on a hub leaves that turntable's ring on the tray, and in a saved picture.
+- Without WebGPU, a hub may cover part of the message that says so.
 - Break pauses the picture while it rehearses, for about a tenth of a second for each kept island, and
   longer for one that doesn't last. With many of them, that comes to a few seconds.
 
@@ -75,7 +93,7 @@ Press `?` for the keys.
 The tray is cut from a grid of 896 by 896 cells. Each rule in bold is proved, for any turntables and
 any number of stirs, and what follows it says where the proof stops. Two gaps are common to them all.
 A proof says nothing of a call that panics. And it's only tested that each button, switch and key makes
-the right call, and that the page shows the result. REVIEWS.md lists the bugs that are known.
+the right call, and that the page shows the result. The known bugs are among the limits above.
 
 An island's *heart* is the one cell that the others are measured from. A Break is *rehearsed* by
 following an island's cells through the repeats to come, without stirring the tray.
@@ -118,10 +136,10 @@ following an island's cells through the repeats to come, without stirring the tr
   cells,** at the end of a repeat or at the pour. Until then it stays gilded or red. White islands are
   also dropped when paint that was unstirred all the way is stirred again. That the same routine then
   finds them anew, under the same names, is only tested, and only with no island red.
-- **Adding or removing turntables leaves the paint, your ink and the islands as they are. A removal
-  leaves the tray stirring, unstirring or paused as it was, lets the stir under way go on, and withdraws
-  any question** (`World.compose`). That's proved of the moment of the removal. A frame later, a tray
-  with no turntables left stops any unstirring that it began by itself.
+- **Adding or removing turntables leaves the paint, your ink, and the islands' outlines and colors as
+  they are. A removal leaves the tray stirring, unstirring or paused as it was, lets the stir under way
+  go on, and withdraws any question** (`World.compose`). That's proved of the moment of the removal. A
+  frame later, a tray with no turntables left stops any unstirring that it began by itself.
 - **A removal sets the next look for islands three repeats on** (`Run.remove`). If you unstir before
   then, the look moves to the end of the next repeat that you stir, or of the third if that's later.
 
@@ -147,9 +165,11 @@ routines, and in some invented ones.
   (`Shelf.next_to_go`). These proofs cover one visit. That a reload brings the ornaments back is only
   tested.
 - **Break does nothing to an island of under 600 cells, or with eight turntables, or to a red island
-  until five more repeats have been stirred. Otherwise it goes ahead or gives a notice** (`World.doom`).
-  Counting those repeats is only tested. Each repeat that ends counts, including the one under way and
-  one that's stirred again, and unstirring takes none off.
+  during its wait of five repeats. Otherwise it goes ahead or gives a notice** (`World.doom`). That
+  each Break starts a wait, and counting those repeats, is only tested. Each repeat that ends counts,
+  including the one under way and one that's stirred again, and unstirring takes none off.
+- **Removing any turntable ends every red island's wait, and adding one ends none** (`Run.remove` and
+  `World.compose`). That only a new Break starts it again is only tested, against a plain model.
 - **Break asks first if, and only if, its stir would shorten another kept island's life** in a
   rehearsal of ten repeats (`World.doom`), **and it names just those islands** (`plan` in
   breaker.stet). An island's life ends when it's under 600 cells at the end of a repeat, so a stir may
@@ -172,13 +192,13 @@ that aren't kept.
 
 ### Getting a marbling back
 
-- **A marbling that comes back has the same paint in every cell, the same islands and outlines, and all
-  else that stirring and unstirring go by,** whatever was on the tray meanwhile. That's proved of the
-  calls that Undo makes (`comes_back_from_memory` in world.stet), and of writing a marbling as bytes
-  and rebuilding it with the same rings (`comes_back_from_storage`). **It's paused, with no question
-  open** (`World.bring_back`). That a sound marbling is never refused is only tested. So is that the page
-  takes and stores the right marbling at the right moment, which covers what a step is, the five
-  seconds and the album's limits.
+- **A marbling that comes back has the same paint in every cell, the same islands, outlines and waits,
+  and all else that stirring and unstirring go by,** whatever was on the tray meanwhile. That's proved
+  of the calls that Undo makes (`comes_back_from_memory` in world.stet), and of writing a marbling as
+  bytes and rebuilding it with the same rings (`comes_back_from_storage`). **It's paused, with no
+  question open** (`World.bring_back`). That a sound marbling is never refused is only tested. So is that
+  the page takes and stores the right marbling at the right moment, which covers what a step is, the
+  five seconds and the album's limits.
 - **Whatever is in storage, only cells that stayed close together are outlined, no cell is in two
   outlines, and the stirs alone say where each cell is.** `Run.rebuilt` follows each stored island's
   cells back to the pour each time, and refuses a marbling that breaks these rules. That one which it
@@ -213,9 +233,19 @@ Everything that's seen is only tested. A twist is shown as a smooth turn between
 arrangements. Tests look in the picture for paint, ink, outlines, turntables and the colors of two
 ornaments, and follow every cell of eight ornaments to the texel that's drawn for it. Keep's and
 Break's questions go beside the tray, or below it on a phone, so that they cover no island or
-ornament. That's tested in ten sizes of window, from 320 pixels wide. For half a second after an
-answer, another click on the same spot does nothing. The second half of a double click on Keep or
-Break isn't taken as a yes, though that isn't tested.
+ornament. That's tested in ten sizes of window, from 320 pixels wide.
+
+### The controls
+
+These are only tested. Fingers are Chromium's emulation, and no real phone has been tried.
+
+- A scroll from a slider or a button, or a slip on a thumb, changes nothing and makes no step.
+- With the focus on any kind of control outside a dialog, each key in the help does what that says, and
+  other letters do nothing.
+- For half a second after a click on an island's card, "Put it anywhere" or the help's Close, another
+  click on that spot does nothing. That this outlasts a slow Break was only tried by hand. The second
+  half of a double click on Keep or Break in the list isn't taken as a yes, though that isn't tested.
+- The help, the album and its question open with their titles in sight, in six sizes of window.
 
 ## The code
 
@@ -239,4 +269,5 @@ with nothing to sort or filter, and extra/panes, since the side panels have no u
 It leaves out extra/zoomable and extra/gestures because the tray is always shown whole, and a drag on it
 paints or moves a turntable. It stores files of its own in place of `storage.records`, which shows a
 change before it's stored and lets the later of two tabs win. It draws its own question in place of
-`dialog.confirm`, which can't show a picture.
+`dialog.confirm`, which can't show a picture. Its sliders are the browser's, as widgets/range_slider has
+two thumbs, but page/slider follows the pointer for them, since they'd jump to a finger that's scrolling.
