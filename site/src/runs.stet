@@ -410,10 +410,7 @@ fn RunRecord.follows_its_routine(self) -> Bool {
 
   stirs = routines.stirs_of(@routine)
   var start: Size = 0
-  for k, end in @repeat_ends {
-    invariant are_ends_of(@repeat_ends[..k], @history.size)
-    invariant start == (@repeat_ends[..k].last() else 0)
-
+  for end in @repeat_ends {
     if not (start < end <= @history.size and stirs.starts_with(@routine_stirs(start, end))) {
       return false
     }

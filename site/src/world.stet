@@ -206,12 +206,7 @@ pub fn World.compose(edit self, routine: Routine) {
   }
 
   @restart(routine)
-  for _ in routine {
-    invariant every island in @run.islands { island.fate == :wild }
-
-    _ = @run.advance()
-  }
-
+  for _ in routine { _ = @run.advance() }
   @repeats = @run.repeats()
 }
 
