@@ -173,10 +173,10 @@ test "any thumb forgives five pixels and follows a longer drag, and any track ta
     }
 
     on_track = thumb + inward * (10.0 + rng.float() * 10.0)
-    for pixels in [0.0, 17.0] {
-      slide(tab, slider, on_track, [(inward * pixels, 0.0)], by_finger)
-      expect_step_to(tab, slider, on_track + inward * pixels, untouched)
-    }
+    slide(tab, slider, on_track, [], by_finger)
+    expect_step_to(tab, slider, on_track, untouched)
+    slide(tab, slider, on_track, [(inward * 17.0, 0.0)], by_finger)
+    expect_step_to(tab, slider, on_track + inward * 17.0, untouched)
   }
 }
 
