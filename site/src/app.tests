@@ -1,10 +1,12 @@
 import test_tabs { BrowserTab, becomes_true, css, open_tab, role, wait }
-import ./pages {
+import ./helpers/pages {
   color_at, is_white, look, open_plain, open_with_gpu, pause_after, press, shows_outline,
-  expect_paint_of, tally, world_after,
+  expect_paint_of, tally,
 }
 import ./framing
 import ./grid
+import ./helpers/pieces { archipelago }
+import ./helpers/stirring { play_to, world_at, world_of }
 import ./islands { Island }
 import ./picture/lamp
 import ./picture/ornaments
@@ -19,7 +21,7 @@ test "the tray shows the poured paint, in a brass rim on a dark bench" {
   set_time_limit(10m)
   tab = open_with_gpu()
   look(tab)
-  expect_paint_of(tab, world_after(0))
+  expect_paint_of(tab, world_at(archipelago, :stirs(0)))
 
   (rim, bench) = (color_at(tab, 8.0, -456.0), color_at(tab, 0.0, 485.0))
   expect rim.r > 120 and rim.r > rim.g > rim.b + 30
@@ -35,7 +37,8 @@ test "halfway through a stir, the paint is drawn halfway round" {
   wait(500ms)
   look(tab)
 
-  var world = pages.world_beginning(1)
+  var world = world_of(archipelago)
+  play_to(edit world, :stirs(1))
   for _ in 0..3 { world.step(0.25) }
   expect 0.4 < world.twist().done < 0.6
   expect_paint_of(tab, world)
@@ -46,7 +49,7 @@ test "stirred paint is drawn with its islands outlined, and fresh paint replaces
   tab = open_with_gpu()
   pause_after(tab, 3)
   look(tab)
-  world = world_after(10)
+  world = world_at(archipelago, :stirs(10))
   expect_paint_of(tab, world)
   expect world.run.islands.size >= 8
   for island in world.run.islands { expect shows_outline(tab, island, is_white) }
@@ -83,7 +86,7 @@ test "left alone, the page goes on to the gallery's next piece" {
   expect tab.attribute("Ember", "aria-pressed") == "true"
 }
 
-// Left alone, the first routine would begin to unstir one repeat after this.
+// Left alone, Archipelago would begin to unstir one repeat after this.
 fn open_before_ebb() -> BrowserTab {
   tab = open_plain()
   tab.click("Brisk")
@@ -211,11 +214,11 @@ test "the islands are listed with their sizes" {
   tab = open_plain()
   expect tab.is_visible("No islands")
   pause_after(tab, 3)
-  world = world_after(10)
+  world = world_at(archipelago, :stirs(10))
   expect tab.is_visible("{world.run.islands.size} islands")
   expect tab.texts(css(".islands strong"))[..3] == ["Skerry", "Holm", "Eyot"]
 
-  shore = world.run.islands[1].shore
+  shore = world.run.islands[pieces.holm].shore
   inside = grid.disc(shore.center, 100).count(place => shore.encloses(place))
   listed =
     tab.texts(css(".islands small"))[1].replace(",", "").replace(" cells", "").to_int() else 0
@@ -238,7 +241,7 @@ test "the keyboard picks out a listed island on the tray, as the pointer does" {
   set_time_limit(10m)
   tab = open_with_gpu()
   pause_after(tab, 3)
-  holm = world_after(10).run.islands[1]
+  holm = world_at(archipelago, :stirs(10)).run.islands[pieces.holm]
   plain = weight_of_outline(tab, holm)
   tab.hover("Keep Holm")
   pointed = weight_of_outline(tab, holm)
@@ -275,7 +278,7 @@ test "an island that's touched holds the stirring still, and can be broken up" {
   set_time_limit(10m)
   tab = open_with_gpu()
   pause_after(tab, 3)
-  holm = world_after(10).run.islands[1]
+  holm = world_at(archipelago, :stirs(10)).run.islands[pieces.holm]
   pages.touch(tab, holm.shore.center)
   expect tally(tab) == "3 repeats, Holding still"
     and tab.texts(css("#island-card strong")) == ["Holm"]
@@ -288,7 +291,11 @@ test "an island that's touched holds the stirring still, and can be broken up" {
   tab.click("Pause")
   wait(1s)
   look(tab)
-  expect shows_outline(tab, world_after(11).run.islands[1], pages.is_red)
+  expect shows_outline(
+    tab,
+    world_at(archipelago, :stirs(11)).run.islands[pieces.holm],
+    pages.is_red,
+  )
 
   tab.click("Stir")
   expect becomes_true(10s, () => not tab.is_visible("Holm"))
@@ -298,7 +305,11 @@ test "an island that's tapped with a finger can be kept" {
   set_time_limit(10m)
   tab = open_plain(has_touch_screen: true)
   pause_after(tab, 3)
-  pages.touch(tab, world_after(10).run.islands[1].shore.center, by_finger: true)
+  pages.touch(
+    tab,
+    world_at(archipelago, :stirs(10)).run.islands[pieces.holm].shore.center,
+    by_finger: true,
+  )
   expect tab.texts(css("#island-card strong")) == ["Holm"]
 
   tab.tap(css("#island-card [aria-label='Keep Holm']"))
@@ -332,7 +343,7 @@ fn after_each_stroke(holm: (F64, F64), by_finger: Bool) -> List<Text> {
 
 test "a finger does on the tray whatever a mouse does" {
   set_time_limit(10m)
-  holm = pages.offset_of(world_after(10).run.islands[1].shore.center)
+  holm = pages.offset_of(world_at(archipelago, :stirs(10)).run.islands[pieces.holm].shore.center)
   by_mouse = after_each_stroke(holm, false)
   expect Set.of(by_mouse).size == 5 and after_each_stroke(holm, true) == by_mouse
 }
@@ -341,13 +352,13 @@ test "a kept island is gilded, and its cast outlasts both the paint and the GPU"
   set_time_limit(10m)
   tab = open_with_gpu()
   pause_after(tab, 3)
-  world = world_after(10)
+  world = world_at(archipelago, :stirs(10))
   press(tab, "Keep Skerry")
   press(tab, "Keep Holm")
   expect tab.is_disabled("Keep Holm") and tab.is_visible(role(:img, "Holm, kept after 3 repeats"))
   wait(2s)
   look(tab)
-  expect shows_outline(tab, world.run.islands[1], pages.is_gold)
+  expect shows_outline(tab, world.run.islands[pieces.holm], pages.is_gold)
 
   tab.click("Ember")
   tab.lose_gpu(missing_for: 1s)
@@ -355,7 +366,8 @@ test "a kept island is gilded, and its cast outlasts both the paint and the GPU"
   look(tab)
 
   // The second stand is at the bottom right, and the third is empty.
-  holm = grid.disc(world.run.islands[1].shore.center, 20).map(place => pages.color_of(world, place))
+  holm = grid.disc(world.run.islands[pieces.holm].shore.center, 20)
+    .map(place => pages.color_of(world, place))
   seen = color_at(tab, 436.0, 337.0)
   expect holm.any(paint => pages.shows_paint(seen, paint, :lagoon))
   expect seen.b > 140 and color_at(tab, -327.0, 426.0).b < 70
@@ -445,7 +457,7 @@ test "a routine can be invented, or begun from nothing" {
   expect becomes_true(20s, () => tab.is_visible("1 island"))
 }
 
-// The first routine's large turntable, alone.
+// Archipelago's large turntable, alone.
 fn open_with_one_turntable(degrees: Str) -> BrowserTab {
   tab = open_plain()
   press(tab, "Remove B")

@@ -1,3 +1,4 @@
+import ./helpers/stirring { advance_to }
 import ./ring_layout
 import ./runs { Run }
 
@@ -6,6 +7,6 @@ test "an invented routine fits the tray, and leaves islands" {
   var run = Run(rings, invent(rings, each(0..8)))
   expect run.routine.all(turntable => placing.is_under_tray(turntable.stir))
 
-  while run.repeats() < 4 { _ = run.advance() }
+  advance_to(edit run, :repeats(4))
   expect not run.islands.is_empty()
 }

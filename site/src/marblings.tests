@@ -1,54 +1,17 @@
 import codec
 import random
-import shading { vec2 }
-import ./gallery
+import ./helpers/pieces { archipelago, four_winds, holm, two_spoons }
+import ./helpers/stirring { pause_at, world_at, world_of }
+import ./helpers/worlds { area_of, is_as_poured, meddle, remove, sample_world, worn_world }
+import ./islands
+import ./ring_layout
 import ./routines
 import ./sealing
-import ./world { World, is_as_poured, meddle, remove }
-import ./islands
-
-fn archipelago() -> World {
-  var fresh = World(gallery.pieces[0].routine, gallery.pieces[0].pour)
-  fresh.loops = false
-  fresh
-}
-
-// Stirs or unstirs until there are this many stirs in the paint, and comes to rest.
-pub fn go_to(edit tray: World, stirs: Int) {
-  tray.set_flow(if stirs < tray.run.tray.history.size { :unstirring } else { :stirring })
-  while tray.run.tray.history.size != stirs { tray.step(5.0) }
-  tray.set_flow(:paused)
-  while tray.motion is not none { tray.step(5.0) }
-}
-
-pub fn after_stirs(stirs: Int) -> World {
-  var made = archipelago()
-  go_to(edit made, stirs)
-  made
-}
-
-// Stirred to repeat 14, and unstirred to repeat 4.
-pub fn worn() -> World {
-  var made = after_stirs(42)
-  go_to(edit made, 12)
-  made
-}
-
-pub fn sample() -> World {
-  var made = after_stirs(12)
-  made.keep(0)
-  stir = made.doom(1) else panic("Holm wasn't broken")
-  made.compose(routines.with_stir(made.run.routine, stir) else panic("the routine is full"))
-  go_to(edit made, 20)
-  made.touch(vec2(28.5, 448.5))
-  made.drag(vec2(48.5, 488.5))
-  made.let_go()
-  made
-}
+import ./world { World }
 
 // Another visit's world, once it has opened what this one stored.
 fn reopened(left: World) -> World {
-  var visit = World(gallery.pieces[6].routine, gallery.pieces[6].pour)
+  var visit = world_of(two_spoons)
   visit.loops = left.loops
   record = sealing.unseal<MarblingRecord>(sealing.seal(left.record())) else panic("it's damaged")
   visit.bring_back(Marbling.rebuilt(visit.run.tray.rings, record) else panic("it was refused"))
@@ -61,35 +24,31 @@ fn expect_alike(a: World, b: World) {
   expect a.run.islands.map(island => island.shore) == b.run.islands.map(island => island.shore)
 }
 
-pub fn area_of(tray: World, name: Str) -> Int? {
-  tray.run.islands.first_where(island => island.name() == name)?.shore.area()
-}
-
 test "the sample comes back from storage, and stirs on and unstirs as it would have" {
   set_time_limit(3m)
-  var back = reopened(sample())
+  var back = reopened(sample_world())
   expect back.run.islands.size == 10 and back.repeats == 6 and back.paint != back.pour.paint()
   expect area_of(back, "Skerry") == 14_204 and area_of(back, "Holm") == 81
 
-  go_to(edit back, 24)
+  pause_at(edit back, :stirs(24))
   expect area_of(back, "Key") == 2419
-  go_to(edit back, 28)
+  pause_at(edit back, :stirs(28))
   expect back.run.islands.size == 8
   expect area_of(back, "Skerry") == 13_756 and area_of(back, "Key") == 1943
 
-  go_to(edit back, 0)
+  pause_at(edit back, :stirs(0))
   expect is_as_poured(back)
 }
 
 test "islands come back with the wear of stirs that have since been taken back" {
   set_time_limit(3m)
-  back = reopened(worn())
+  back = reopened(worn_world())
   expect area_of(back, "Skerry") == 14_195 and area_of(back, "Tombolo") == 1300
 }
 
 test "a marbling of 1,000 stirs comes back, and one of 1,001 is refused" {
   set_time_limit(10m)
-  var left = after_stirs(1000)
+  var left = world_at(archipelago, :stirs(1000))
   back = reopened(left)
   expect back.repeats == 333 and back.run.islands.size == 1 and area_of(back, "Skerry") == 6732
 
@@ -97,19 +56,19 @@ test "a marbling of 1,000 stirs comes back, and one of 1,001 is refused" {
   remove(edit without_a, :a)
   expect reopened(without_a).run.rest_of_repeat().size == 2
 
-  go_to(edit left, 1001)
+  pause_at(edit left, :stirs(1001))
   expect Marbling.rebuilt(left.run.tray.rings, left.record()) is none
 }
 
 test "whatever a person did, their marbling comes back, and goes on just as it would have" {
   set_time_limit(10m)
-  (piece, seed) = each((0, 4), (2, 5), (6, 6))
-  var left = World(gallery.pieces[piece].routine, gallery.pieces[piece].pour)
+  (piece, seed) = each((archipelago, 4), (four_winds, 5), (two_spoons, 6))
+  var left = world_of(piece)
   var rng = random.new(seed)
   left.loops = false
   for _ in 0..6 {
     var back = reopened(left), same_rng = copy rng
-    go_to(edit left, left.run.tray.history.size)
+    pause_at(edit left, :stirs(left.run.tray.history.size))
     for _ in 0..12 {
       meddle(edit left, edit rng)
       meddle(edit back, edit same_rng)
@@ -121,24 +80,24 @@ test "whatever a person did, their marbling comes back, and goes on just as it w
 
 test "a marbling comes back with the stirs of removed turntables, and goes on without them" {
   set_time_limit(3m)
-  var left = sample()
-  go_to(edit left, 22)
+  var left = sample_world()
+  pause_at(edit left, :stirs(22))
   for label in [routines.Label.a, :d] { remove(edit left, label) }
   var back = reopened(left)
   for stirs in [27, 17, 21] {
-    go_to(edit left, stirs)
-    go_to(edit back, stirs)
+    pause_at(edit left, :stirs(stirs))
+    pause_at(edit back, :stirs(stirs))
     expect_alike(back, left)
   }
 
   for label in [routines.Label.b, :c] { remove(edit left, label) }
   back = reopened(left)
-  go_to(edit back, 0)
+  pause_at(edit back, :stirs(0))
   expect is_as_poured(back) and back.repeats == 0
 }
 
 test "a marbling with no turntables comes back" {
-  expect reopened(World([], gallery.pieces[0].pour)).run.routine.is_empty()
+  expect reopened(World([], archipelago.pour)).run.routine.is_empty()
 }
 
 // The version before turntables could be removed wrote this. It's Archipelago after eight stirs,
@@ -155,7 +114,7 @@ const older_record = [
 test "a marbling that an older version stored still comes back" {
   sealed = codec.from_hex(older_record.join("")) else panic("that isn't hex")
   record = sealing.unseal<MarblingRecord>(sealed) else panic("it's damaged")
-  var back = Marbling.rebuilt(archipelago().run.tray.rings, record) else panic("it was refused")
+  var back = Marbling.rebuilt(ring_layout.even_rings(), record) else panic("it was refused")
   expect back.run.repeats() == 2 and back.run.tray.history.size == 8
   back.run.remove(1)
   expect back.run.advance()?.label == :c and back.run.advance()?.label == :d
@@ -177,8 +136,8 @@ const record_with_a_wait = [
 test "a red island that an older version stored is still waiting" {
   sealed = codec.from_hex(record_with_a_wait.join("")) else panic("that isn't hex")
   record = sealing.unseal<MarblingRecord>(sealed) else panic("it's damaged")
-  back = Marbling.rebuilt(archipelago().run.tray.rings, record) else panic("it was refused")
-  expect back.run.island(1)?.fate == :doomed and back.run.island(1)?.fated_at == 4
+  back = Marbling.rebuilt(ring_layout.even_rings(), record) else panic("it was refused")
+  expect back.run.island(holm)?.fate == :doomed and back.run.island(holm)?.fated_at == 4
 }
 
 const forgeries = 20
@@ -217,7 +176,7 @@ fn forge(edit run: RunRecord, forgery: Int) {
 
 test "a record that would break a rule of the tray is refused" {
   set_time_limit(3m)
-  honest = sample()
+  honest = sample_world()
   for forgery in 0..forgeries {
     var record = honest.record()
     forge(edit record.run, forgery)
@@ -227,16 +186,15 @@ test "a record that would break a rule of the tray is refused" {
 
 test "islands that are stored with some other routine's stirs are refused" {
   set_time_limit(3m)
-  var spoons = World(gallery.pieces[6].routine, gallery.pieces[6].pour)
-  go_to(edit spoons, 8)
+  spoons = world_at(two_spoons, :repeats(4))
   var record = spoons.record()
-  record.run.islands = sample().record().run.islands
+  record.run.islands = sample_world().record().run.islands
   expect Marbling.rebuilt(spoons.run.tray.rings, record) is none
 }
 
 test "any record that's let in can be stirred on, and unstirred until every cell is home" {
   set_time_limit(5m)
-  var visit = archipelago(), rng = random.new(1), let_in = 0
+  var visit = world_at(archipelago, :stirs(0)), rng = random.new(1), let_in = 0
   (fresh, whole) = (visit.record(), copy visit.run.routine)
   for _ in 0..3000 {
     var record = copy fresh
@@ -252,7 +210,7 @@ test "any record that's let in can be stirred on, and unstirred until every cell
     for _ in 0..rng.below(4) { _ = opened.run.advance() }
     if rng.below(2) == 0 and not opened.run.routine.is_empty() { opened.run.remove(0) }
     visit.bring_back(opened)
-    go_to(edit visit, 0)
+    pause_at(edit visit, :stirs(0))
     expect is_as_poured(visit) and visit.repeats == 0
     let_in += 1
   }

@@ -1,12 +1,12 @@
 import random
 import ./breaker
 import ./gallery
+import ./helpers/pieces { archipelago, cay, pentagram }
+import ./helpers/stirring { advance_to, run_at, run_of }
 import ./ring_layout
 
-fn archipelago() -> Run { Run(ring_layout.even_rings(), gallery.pieces[0].routine) }
-
 test "the turntables twist in order, and untwist in the opposite order" {
-  var run = archipelago(), letters = ""
+  var run = run_of(archipelago), letters = ""
   for _ in 0..7 { letters.add(run.advance()?.label.letter else "-") }
   expect letters == "ABCABCA" and run.repeats() == 2
 
@@ -19,28 +19,22 @@ test "the turntables twist in order, and untwist in the opposite order" {
 }
 
 test "an empty routine stirs nothing" {
-  var run = archipelago()
+  var run = run_of(archipelago)
   run.restart([])
   expect run.advance() is none and run.repeats() == 0
 }
 
-fn repeat_until(edit run: Run, repeats: Size) {
-  while run.repeats() < repeats { _ = run.advance() }
-}
-
 test "every routine in the gallery leaves lasting islands, though none at first" {
-  var run = Run(ring_layout.even_rings(), each(gallery.pieces).routine)
-  repeat_until(edit run, 2)
+  var run = run_at(each(gallery.pieces), :repeats(2))
   expect run.islands.is_empty()
 
-  repeat_until(edit run, 14)
+  advance_to(edit run, :repeats(14))
   expect run.islands.size >= 2
 }
 
 // This goes by the tray's own cells, and shares no code with the clusters.
 test "the cells inside an outline were together in the tray after every stir" {
-  var run = archipelago()
-  repeat_until(edit run, 8)
+  var run = run_at(archipelago, :repeats(8))
   outlined = run.islands.map(
     island => Set.of(
       grid.disc(island.shore.center, 150)
@@ -72,14 +66,14 @@ test "an island that's torn apart is still there to be seen going, until the nex
     ring_layout.even_rings(),
     routines.routine_of([Stir { center: grid.middle, radius: 200, degrees: 90 }]),
   )
-  repeat_until(edit run, 3)
+  advance_to(edit run, :repeats(3))
   run.extend(Turntable {
     label: :b,
     stir: Stir { center: grid.place_at(548, 448), radius: 170, degrees: 360 },
   })
 
   while run.islands[0].shore.area() >= islands.area_to_last {
-    repeat_until(edit run, run.repeats() + 1)
+    advance_to(edit run, :repeats(run.repeats() + 1))
   }
 
   _ = run.advance()
@@ -95,11 +89,10 @@ fn cells_outlined_twice(run: Run) -> Int {
 }
 
 test "an island that's found after a Break doesn't overlap an older one" {
-  var run = archipelago()
-  repeat_until(edit run, 4)
-  cay = run.islands.first_where(island => island.name() == "Cay") else panic("there's no Cay")
-  run.extend(Turntable { label: :d, stir: breaker.plan_for(run, cay).stir })
-  repeat_until(edit run, 8)
+  var run = run_at(archipelago, :repeats(4))
+  expect run.islands[cay].name() == "Cay"
+  run.extend(Turntable { label: :d, stir: breaker.plan_for(run, run.islands[cay]).stir })
+  advance_to(edit run, :repeats(8))
   expect ["Inch", "Bank"].all(name => run.islands.any(island => island.name() == name))
   expect cells_outlined_twice(run) == 0
 }
@@ -107,7 +100,7 @@ test "an island that's found after a Break doesn't overlap an older one" {
 fn islands_under_one_turntable(degrees: stirs.Degrees) -> Size {
   stir = Stir { center: grid.middle, radius: grid.tray_radius, degrees }
   var run = Run(ring_layout.even_rings(), routines.routine_of([stir]))
-  repeat_until(edit run, 4)
+  advance_to(edit run, :repeats(4))
   run.islands.size
 }
 
@@ -118,16 +111,16 @@ test islands_under_one_turntable {
 }
 
 test "twelve islands are outlined at most, however many there are to find" {
-  var run = Run(ring_layout.even_rings(), gallery.pieces[1].routine)
+  var run = run_of(pentagram)
   expect scout.hearts(run.tray.rings, routines.stirs_of(run.routine)).size > 12
-  repeat_until(edit run, 3)
+  advance_to(edit run, :repeats(3))
   expect run.islands.size == 12
 }
 
 test "an island at the rim has no outline beyond the tray" {
   stir = Stir { center: grid.place_at(77, 551), radius: 60, degrees: 75 }
   var run = Run(ring_layout.even_rings(), routines.routine_of([stir]))
-  repeat_until(edit run, 3)
+  advance_to(edit run, :repeats(3))
   shore = run.islands[0].shore
   inside = grid.disc(shore.center, 100).filter(place => shore.encloses(place))
   expect inside.all(place => grid.distance(place, grid.middle) <= 446.0)
@@ -135,11 +128,10 @@ test "an island at the rim has no outline beyond the tray" {
 }
 
 test "when the names come round again, one that's still in use is passed over" {
-  var run = archipelago()
-  repeat_until(edit run, 4)
+  var run = run_at(archipelago, :repeats(4))
   run.found = 20
-  run.extend(Turntable { label: :d, stir: breaker.plan_for(run, run.islands[3]).stir })
-  repeat_until(edit run, 7)
+  run.extend(Turntable { label: :d, stir: breaker.plan_for(run, run.islands[cay]).stir })
+  advance_to(edit run, :repeats(7))
   expect run.islands.any(island => island.id >= 20)
   expect Set.of(run.islands.map(island => island.name())).size == run.islands.size
 }
@@ -152,15 +144,14 @@ fn kept_names(run: Run) -> List<Text> {
 
 test "unstirring to the pour and stirring again brings back the same islands, kept as before" {
   set_time_limit(3m)
-  var run = Run(ring_layout.even_rings(), each(gallery.pieces).routine)
-  repeat_until(edit run, 3)
+  var run = run_at(each(gallery.pieces), :repeats(3))
   for id in 1..run.islands.size by 2 { run.set_fate(id, :kept) }
   found = names_of(run.islands)
 
-  repeat_until(edit run, 6)
+  advance_to(edit run, :repeats(6))
   kept = kept_names(run)
   while run.retreat() is not none {}
-  repeat_until(edit run, 3)
+  advance_to(edit run, :repeats(3))
   expect names_of(run.islands) == found and kept_names(run) == kept and not kept.is_empty()
 }
 
@@ -168,13 +159,13 @@ test "unstirring to the pour and stirring again brings back the same islands, ke
 // a letter removes one. It lists who twisted, with `?` for a removed turntable, and each new count
 // of repeats.
 fn play(script: Str) -> Text {
-  var run = archipelago(), log = ""
+  var run = run_of(archipelago), log = ""
   for step in script.chars {
     repeats = run.repeats()
     match step {
       '>' => log.add(run.advance()?.label.letter else "-")
       '<' => log.add(run.retreat().map(move => move.label?.letter else "?") else "-")
-      '+' => add_turntable(edit run, gallery.pieces[0].routine[1].stir)
+      '+' => add_turntable(edit run, archipelago.routine[1].stir)
       else => run.remove(
         run.routine.find_where(turntable => turntable.label.letter == "{step}")
           else panic("no such")

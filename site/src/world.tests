@@ -1,26 +1,23 @@
 import random
-import ./gallery
+import ./grid
+import ./helpers/pieces {
+  archipelago, four_winds, holm, motu, pentagram, skerry, tombolo, trefoil, two_spoons,
+}
+import ./helpers/stirring { pause_at, play_to, world_at, world_of }
+import ./helpers/worlds { add, area_of, is_as_poured, meddle, remove, sample_world }
 import ./page/reports { Report }
 import ./picture/outlines { Curve }
 import ./placing
 import ./rings { Rings }
-import ./marblings { after_stirs, area_of, go_to, sample }
 import ./routines { Label, Turntable }
 import ./stirs { Stir }
-import ./grid
-
-fn first_world() -> World { World(gallery.pieces[0].routine, gallery.pieces[0].pour) }
 
 fn run_for(edit world: World, seconds: u8) {
   for _ in 0..Int(seconds) * 4 { world.step(0.25) }
 }
 
-pub fn is_as_poured(world: World) -> Bool {
-  world.run.tray.cells == List.filled_by(grid.cell_count, place => Place(place))
-}
-
 test "a pause lets the current stir finish, and starts no other" {
-  var world = first_world()
+  var world = world_of(archipelago)
   run_for(edit world, 2)
   world.set_flow(:paused)
   expect world.motion is not none
@@ -30,7 +27,7 @@ test "a pause lets the current stir finish, and starts no other" {
 }
 
 test "unstirring restores the pour, and stops there" {
-  var world = first_world()
+  var world = world_of(archipelago)
   run_for(edit world, 15)
   expect not is_as_poured(world)
 
@@ -40,7 +37,7 @@ test "unstirring restores the pour, and stops there" {
 }
 
 test "left alone, the paint ebbs back to the pour and is stirred again" {
-  var world = first_world(), most_repeats = 0
+  var world = world_of(archipelago), most_repeats = 0
   while not world.step(0.5) { most_repeats = max(most_repeats, world.repeats) }
   expect most_repeats == 14 and is_as_poured(world)
 
@@ -49,17 +46,17 @@ test "left alone, the paint ebbs back to the pour and is stirred again" {
 }
 
 test "with looping off, the stirring goes on" {
-  var world = first_world()
+  var world = world_of(archipelago)
   world.loops = false
   for _ in 0..121 { world.step(2.0) }
   expect world.repeats == 20
 }
 
 test "one more stir leaves the paint as it is, and joins the repeat that's under way" {
-  var world = first_world()
-  while world.run.tray.history.size < 4 { world.step(0.25) }
+  var world = world_of(archipelago)
+  play_to(edit world, :stirs(4))
   extra = Stir { center: grid.middle, radius: 100, degrees: 45 }
-  world.compose(routines.with_stir(world.run.routine, extra) else panic("the routine is full"))
+  add(edit world, extra)
   expect world.run.tray.history.size == 4
 
   while world.repeats < 2 { world.step(0.25) }
@@ -67,15 +64,15 @@ test "one more stir leaves the paint as it is, and joins the repeat that's under
 }
 
 test "two turntables that are added at once both go into the paint as it is" {
-  var world = first_world()
-  while world.run.tray.history.size < 4 { world.step(0.25) }
+  var world = world_of(archipelago)
+  play_to(edit world, :stirs(4))
   extra = Stir { center: grid.middle, radius: 100, degrees: 45 }
   world.compose(routines.routine_of(routines.stirs_of(world.run.routine) + [extra, extra]))
   expect world.run.tray.history.size == 4 and world.run.routine.size == 5
 }
 
 test "any other change starts again, one repeat in" {
-  var world = first_world()
+  var world = world_of(archipelago)
   run_for(edit world, 15)
   reversed = world.run.routine.reversed()
   world.compose(reversed)
@@ -83,107 +80,76 @@ test "any other change starts again, one repeat in" {
   expect world.repeats == 1 and world.run.islands.is_empty()
 }
 
-// Removes a turntable, and expects that to end the red islands' waits and change nothing else.
-pub fn remove(edit world: World, label: Label) {
-  before = copy world
-  world.compose(world.run.routine.filter(turntable => turntable.label != label))
-  expect world.run.routine.size == before.run.routine.size - 1
-  expect world.run.tray == before.run.tray and world.paint == before.paint
-  expect world.run.islands.size == before.run.islands.size
-  for k, was in before.run.islands {
-    var expected = copy was
-    if was.fate == :doomed { expected.fated_at = none }
-    expect world.run.islands[k] == expected
-  }
-
-  expect world.flow == before.flow and world.twist() == before.twist() and world.chosen is none
-}
-
-// Stirs on to the end of a repeat and pauses, and gives the letters of the turntables that twisted.
-fn stir_to_repeat(edit world: World, repeat: Int) -> ignorable Text {
-  var letters = ""
-  while world.run.repeats() < repeat {
-    arrangement = world.arrangement
-    world.set_flow(:stirring)
-    world.step(5.0)
-    if world.arrangement != arrangement { letters.add(world.motion?.move.label?.letter else "?") }
-  }
-
-  go_to(edit world, world.run.tray.history.size)
-  expect world.repeats == repeat
-  letters
-}
-
 test "with a Break's turntable removed, the other islands last" {
   set_time_limit(3m)
-  var world = sample()
+  var world = sample_world()
   remove(edit world, :d)
   expect world.repeats == 6 and world.flow == :paused and world.run.islands.size == 10
-  expect area_of(world, "Skerry") == 14_204 and world.run.island(0)?.fate == :kept
-  expect area_of(world, "Holm") == 81 and world.run.island(1)?.fate == :doomed
+  expect area_of(world, "Skerry") == 14_204 and world.run.island(skerry)?.fate == :kept
+  expect area_of(world, "Holm") == 81 and world.run.island(holm)?.fate == :doomed
 
   known = world.run.islands.map(island => island.id)
-  expect stir_to_repeat(edit world, 7) == "ABC" and world.run.islands.size == 8
+  expect pause_at(edit world, :repeats(7)) == "ABC" and world.run.islands.size == 8
   expect area_of(world, "Tombolo") == 2216 and area_of(world, "Reef") == 6072
-  stir_to_repeat(edit world, 8)
+  pause_at(edit world, :repeats(8))
   expect world.run.islands.all(island => known.has(island.id))
-  stir_to_repeat(edit world, 9)
+  pause_at(edit world, :repeats(9))
   expect area_of(world, "Key") == 1825
-  stir_to_repeat(edit world, 12)
+  pause_at(edit world, :repeats(12))
   expect world.run.islands.size == 9
   expect area_of(world, "Skerry") == 13_393 and area_of(world, "Eyot") == 3922
 }
 
 test "a turntable that's removed before its turn doesn't get one" {
-  var world = after_stirs(13)
+  var world = world_at(archipelago, :stirs(13))
   remove(edit world, :b)
-  expect stir_to_repeat(edit world, 5) == "C"
+  expect pause_at(edit world, :repeats(5)) == "C"
   expect area_of(world, "Skerry") == 14_483 and area_of(world, "Holm") == 7414
-  expect stir_to_repeat(edit world, 7) == "ACAC"
+  expect pause_at(edit world, :repeats(7)) == "ACAC"
   expect area_of(world, "Key") == 2052 and world.run.islands.size == 12
 }
 
 test "removing a turntable after its turn, or in the middle of it, skips no other" {
-  var world = after_stirs(12)
+  var world = world_at(archipelago, :stirs(12))
   world.set_flow(:stirring)
   for _ in 0..3 { world.step(0.25) }
   expect world.motion?.move.label == :a and 0.0 < world.twist().done < 1.0
-  if each(false, true) { go_to(edit world, 13) }
+  if each(false, true) { pause_at(edit world, :stirs(13)) }
   remove(edit world, :a)
   expect world.motion?.move.label is none and world.repeats == 4
-  expect stir_to_repeat(edit world, 5) == "BC"
+  expect pause_at(edit world, :repeats(5)) == "BC"
   expect area_of(world, "Skerry") == 14_264 and area_of(world, "Holm") == 6961
-  expect stir_to_repeat(edit world, 6) == "BC"
+  expect pause_at(edit world, :repeats(6)) == "BC"
   expect area_of(world, "Skerry") == 13_907 and area_of(world, "Holm") == 4002
 }
 
 test "removing the last turntable to wait its turn ends the repeat, once the paint is at rest" {
   set_time_limit(3m)
-  var world = sample()
-  go_to(edit world, 22)
+  var world = sample_world()
+  pause_at(edit world, :stirs(22))
   world.set_flow(:stirring)
   world.step(0.25)
   is_at_rest = each(false, true)
-  if is_at_rest { go_to(edit world, 23) }
+  if is_at_rest { pause_at(edit world, :stirs(23)) }
   remove(edit world, :d)
   expect world.repeats == (if is_at_rest { 7 } else { 6 }) and world.run.repeats_stirred == 7
-  expect stir_to_repeat(edit world, 7) == ""
+  expect pause_at(edit world, :repeats(7)) == ""
   expect world.run.islands.size == 8 and area_of(world, "Skerry") == 13_845
-  stir_to_repeat(edit world, 8)
+  pause_at(edit world, :repeats(8))
   expect area_of(world, "Key") is none
-  stir_to_repeat(edit world, 9)
+  pause_at(edit world, :repeats(9))
   expect area_of(world, "Key") == 1825
 }
 
 test "a removal that ends the third repeat outlines nothing until the fifth" {
-  var world = after_stirs(8)
+  var world = world_at(archipelago, :stirs(8))
   remove(edit world, :c)
   expect world.repeats == 3 and world.run.next_survey() == 5
 }
 
 test "with no turntables left the paint stays, even if it was about to ebb" {
   set_time_limit(3m)
-  var world = first_world()
+  var world = world_of(archipelago)
   is_ebbing = each(false, true)
   while world.repeats < 14 or (is_ebbing and world.flow != :ebbing) { world.step(0.25) }
   for label in [Label.c, :b, :a] { remove(edit world, label) }
@@ -194,7 +160,7 @@ test "with no turntables left the paint stays, even if it was about to ebb" {
 
 test "removing a turntable puts off the next ebb" {
   set_time_limit(3m)
-  var world = first_world()
+  var world = world_of(archipelago)
   while world.repeats < 13 { world.step(5.0) }
   remove(edit world, :b)
   while world.flow != :ebbing { world.step(5.0) }
@@ -202,7 +168,7 @@ test "removing a turntable puts off the next ebb" {
 }
 
 test "unstirring goes on through a removal, and takes back the removed turntable's stirs too" {
-  var world = after_stirs(7)
+  var world = world_at(archipelago, :stirs(7))
   world.set_flow(:unstirring)
   for _ in 0..each(1, 3, 5) { world.step(5.0) }
   remove(edit world, each(:a, :c))
@@ -211,7 +177,7 @@ test "unstirring goes on through a removal, and takes back the removed turntable
 }
 
 test "a turntable that takes the place of one just like it is a change that has to be stored" {
-  var world = after_stirs(6)
+  var world = world_at(archipelago, :stirs(6))
   (routine, version) = (copy world.run.routine, world.version())
   remove(edit world, :c)
   world.compose(routine)
@@ -226,7 +192,7 @@ fn inked(world: World, ink: Int) -> List<Place> {
 }
 
 test "a tap leaves a round drop, and a drag leaves a trail of the next ink" {
-  var world = first_world()
+  var world = world_of(archipelago)
   world.touch(shading.vec2(300.5, 400.5))
   world.let_go()
   expect inked(world, 0) == grid.disc(grid.place_at(300, 400), 15)
@@ -238,7 +204,7 @@ test "a tap leaves a round drop, and a drag leaves a trail of the next ink" {
 }
 
 test "a drop that falls in the middle of a stir lands under the pointer" {
-  var world = first_world()
+  var world = world_of(archipelago)
   run_for(edit world, 2)
   world.step(0.25)
   expect 0.2 < world.twist().done < 0.8
@@ -252,14 +218,14 @@ test "a drop that falls in the middle of a stir lands under the pointer" {
 }
 
 test "a touch outside the tray drips nothing" {
-  var world = first_world()
+  var world = world_of(archipelago)
   world.touch(shading.vec2(each(-50.0, 5.0, 2000.0), 5.0))
   world.let_go()
   expect world.paint == world.pour.paint()
 }
 
 test "a slow frame at the start of a stir doesn't make the paint jump" {
-  var world = first_world()
+  var world = world_of(archipelago)
   while world.motion is none { world.step(0.25) }
   world.step(0.25)
   expect 0.0 < world.twist().done < 0.01
@@ -267,9 +233,9 @@ test "a slow frame at the start of a stir doesn't make the paint jump" {
 
 // Two spoons after four repeats, with Holm kept.
 fn spoons_with_holm_kept() -> World {
-  var world = World(gallery.pieces[6].routine, gallery.pieces[6].pour)
-  while world.run.repeats() < 4 { world.step(2.0) }
-  world.keep(1)
+  var world = world_of(two_spoons)
+  play_to(edit world, :repeats(4))
+  world.keep(holm)
   world
 }
 
@@ -279,21 +245,21 @@ fn casualties_in(world: World) -> List<Size> {
 
 test "a Break that would cost a kept island holds still, and goes ahead only if it's insisted on" {
   var world = spoons_with_holm_kept()
-  expect world.doom(0) is none and casualties_in(world) == [1]
+  expect world.doom(skerry) is none and casualties_in(world) == [holm]
   run_for(edit world, 10)
-  expect world.run.repeats() == 4 and world.run.islands[0].fate == :wild
+  expect world.run.repeats() == 4 and world.run.islands[skerry].fate == :wild
 
-  expect world.insist() == breaker.plan_for(world.run, world.run.islands[0]).stir
-  expect world.run.islands[0].fate == :doomed and world.insist() is none
+  expect world.insist() == breaker.plan_for(world.run, world.run.islands[skerry]).stir
+  expect world.run.islands[skerry].fate == :doomed and world.insist() is none
 }
 
 test "a warning can't be insisted on once the world has moved on" {
   var world = spoons_with_holm_kept()
-  expect world.doom(0) is none
+  expect world.doom(skerry) is none
   each(
     world.release_island(),
     world.set_flow(:stirring),
-    world.keep(0),
+    world.keep(skerry),
     world.compose(world.run.routine.reversed()),
     remove(edit world, :b),
   )
@@ -302,10 +268,10 @@ test "a warning can't be insisted on once the world has moved on" {
 
 // Archipelago with eight islands kept, asking whether Motu should replace the first.
 fn world_asking_for_a_stand() -> World {
-  var world = first_world()
-  while world.run.islands.is_empty() { world.step(2.0) }
+  var world = world_of(archipelago)
+  play_to(edit world, :islands)
   for id in 0..9 { world.keep(id) }
-  expect world.chosen == Choice { island: 8, notice: :would_replace(0) }
+  expect world.chosen == Choice { island: motu, notice: :would_replace(0) }
   world
 }
 
@@ -320,10 +286,10 @@ test "an ornament can't be replaced once the world has moved on" {
     world.compose(routine.reversed()),
     world.compose(routine[1..].list()),
     world.compose(routine + [Turntable { ..routine[0], label: :d }]),
-    world.pour_afresh(routine, gallery.pieces[1].pour),
+    world.pour_afresh(routine, pentagram.pour),
   )
   world.replace_ornament(0)
-  expect world.shelf.next_serial() == 8 and world.run.island(8)?.fate != :kept
+  expect world.shelf.next_serial() == 8 and world.run.island(motu)?.fate != :kept
 }
 
 test "a question is withdrawn if another tab replaces its ornament, and not if it replaces another" {
@@ -344,61 +310,61 @@ test "a yes doesn't answer any question but its own" {
   set_time_limit(3m)
   var world = world_asking_for_a_stand()
   world.replace_ornament(0)
-  world.keep(9)
+  world.keep(tombolo)
   world.replace_ornament(0)
   expect world.shelf.next_serial() == 9 and world.chosen?.notice == :would_replace(1)
   expect world.insist() is none
     and world.shelf.next_serial() == 9
-    and world.run.islands[9].fate == :wild
+    and world.run.islands[tombolo].fate == :wild
 }
 
 test "a Break still asks about a kept island once the paint has ebbed and been stirred again" {
   var world = spoons_with_holm_kept()
   while not world.step(2.0) {}
-  while world.run.repeats() < 4 { world.step(2.0) }
-  expect world.doom(0) is none and casualties_in(world) == [1]
+  play_to(edit world, :repeats(4))
+  expect world.doom(skerry) is none and casualties_in(world) == [holm]
 }
 
 test "on paint that's been unstirred all the way, a Break spares a kept island without asking" {
-  var world = World(gallery.pieces[2].routine, gallery.pieces[2].pour)
-  while world.run.islands.is_empty() { world.step(2.0) }
-  world.keep(1)
+  var world = world_of(four_winds)
+  play_to(edit world, :islands)
+  world.keep(holm)
   world.set_flow(:unstirring)
   while world.flow != :paused { world.step(2.0) }
 
-  stir = world.doom(0)
+  stir = world.doom(skerry)
   expect stir is not none
-  world.compose(
-    routines.with_stir(world.run.routine, stir else panic("no stir")) else panic("full")
-  )
-  while world.run.tray.history.is_empty() { world.step(2.0) }
-  expect world.run.island(0)?.fate == :doomed
+  add(edit world, stir else panic("no stir"))
+  play_to(edit world, :stirs(1))
+  expect world.run.island(skerry)?.fate == :doomed
 
-  while world.run.repeats() < 6 { world.step(2.0) }
-  expect world.run.island(0) is none and world.run.island(1)?.fate == :kept
+  play_to(edit world, :repeats(6))
+  expect world.run.island(skerry) is none and world.run.island(holm)?.fate == :kept
 }
 
 // A page test gets a frame after each step, so it can't ask for both in one. That the world hears
 // of the turntable first is proved instead, of `add_stir` in page/session.stet.
 test "a Break that's overtaken by an eighth turntable adds no ninth, and dooms nothing" {
-  var world = first_world()
-  while world.run.tray.history.size < 13 { world.step(2.0) }
+  var world = world_of(archipelago)
+  play_to(edit world, :stirs(13))
   mine = Stir { center: grid.middle, radius: 100, degrees: 45 }
   eight = routines.routine_of(routines.stirs_of(world.run.routine) + List.filled(5, mine))
   world.compose(eight[..7].list())
   var not_overtaken = copy world
-  expect not_overtaken.doom(1) is not none
+  expect not_overtaken.doom(holm) is not none
 
   world.compose(eight)
-  expect world.doom(1) is none and world.run.routine == eight and world.run.islands[1].fate == :wild
+  expect world.doom(holm) is none
+    and world.run.routine == eight
+    and world.run.islands[holm].fate == :wild
 }
 
 // The stirs that Break finds are never added, so Skerry lives on.
 test "however it's stirred and unstirred, a red island takes a Break after each five repeats" {
   set_time_limit(5m)
-  var world = World(gallery.pieces[6].routine, gallery.pieces[6].pour), rng = random.new(each(1, 2))
-  while world.run.islands.is_empty() { world.step(5.0) }
-  expect world.doom(0) is not none
+  var world = world_of(two_spoons), rng = random.new(each(1, 2))
+  play_to(edit world, :islands)
+  expect world.doom(skerry) is not none
 
   var stirred = 0, breaks = 0
   for round in 0..60 {
@@ -408,8 +374,8 @@ test "however it's stirred and unstirred, a red island takes a Break after each 
       before = world.run.repeats()
       world.step(5.0)
       if world.run.repeats() > before { stirred += 1 }
-      expect world.run.island(0)?.fate == :doomed
-      expect (world.doom(0) is not none) == (stirred == 5)
+      expect world.run.island(skerry)?.fate == :doomed
+      expect (world.doom(skerry) is not none) == (stirred == 5)
       if stirred == 5 { (stirred, breaks) = (0, breaks + 1) }
     }
   }
@@ -421,7 +387,7 @@ test "however it's stirred and unstirred, a red island takes a Break after each 
 // are gentle, so that the islands live on.
 test "a red island waits just until five repeats have been stirred, or a turntable is removed" {
   set_time_limit(5m)
-  var world = after_stirs(12), rng = random.new(each(1, 2))
+  var world = world_at(archipelago, :stirs(12)), rng = random.new(each(1, 2))
   var repeats_left = Map<Size, Int>(), cut_short = 0, waited_out = 0
   gentle = Stir { center: grid.middle, radius: 60, degrees: 15 }
   for _ in 0..250 {
@@ -432,9 +398,7 @@ test "a red island waits just until five repeats have been stirred, or a turntab
         world.run.set_fate(id, :doomed)
         repeats_left[id] = 5
       }
-      3 | 4 => if routine.size < 5 {
-        world.compose(routines.with_stir(routine, gentle) else panic("the routine is full"))
-      }
+      3 | 4 => if routine.size < 5 { add(edit world, gentle) }
       5 => if routine.size > 3 {
         remove(edit world, routine[rng.below(routine.size)].label)
         cut_short += repeats_left.size
@@ -469,7 +433,7 @@ fn world_that_cannot_be_broken() -> World {
   }
 
   routine = routines.routine_of([Stir { center: grid.middle, radius: 100, degrees: 90 }])
-  pour = gallery.pieces[0].pour
+  pour = archipelago.pour
   var world = World {
     run: Run(far_rings, routine),
     pour,
@@ -477,16 +441,16 @@ fn world_that_cannot_be_broken() -> World {
     poured: pour.paint(),
   }
 
-  while world.run.islands.is_empty() { world.step(2.0) }
+  play_to(edit world, :islands)
   world
 }
 
 test "a Break that finds no stir adds none, leaves the island as it was, and says so" {
   set_time_limit(3m)
   var world = world_that_cannot_be_broken()
-  if each(false, true) { world.keep(0) }
-  fate = world.run.islands[0].fate
-  expect world.doom(0) is none and world.run.islands[0].fate == fate
+  if each(false, true) { world.keep(skerry) }
+  fate = world.run.islands[skerry].fate
+  expect world.doom(skerry) is none and world.run.islands[skerry].fate == fate
 
   report = Report.of(world)
   expect report.chosen?.name == "Skerry" and report.notice == :found_no_stir
@@ -506,7 +470,7 @@ fn do_anything(edit world: World, edit rng: random.Rng) {
     9 => routine = routines.with_stir(routine, world.doom(island) else return) else return
     10 => if rng.below(4) == 0 { routine.truncate(rng.below(3)) }
     11 => routine =
-      routines.with_stir(routine, placing.moved(gallery.pieces[0].routine[0].stir, at)) else return
+      routines.with_stir(routine, placing.moved(archipelago.routine[0].stir, at)) else return
     12 => if rng.below(4) == 0 { routine.reverse() }
     13 => if routine.size > 1 { routine.remove(rng.below(routine.size)) }
     else => world.step(5.0)
@@ -517,7 +481,7 @@ fn do_anything(edit world: World, edit rng: random.Rng) {
 
 test "whatever a person does, unstirring brings every cell home" {
   set_time_limit(5m)
-  var world = first_world(), rng = random.new(each(1, 2, 3))
+  var world = world_of(archipelago), rng = random.new(each(1, 2, 3))
   for _ in 0..500 {
     arrangement = world.arrangement
     do_anything(edit world, edit rng)
@@ -527,41 +491,6 @@ test "whatever a person does, unstirring brings every cell home" {
   world.set_flow(:unstirring)
   while world.flow != :paused { world.step(5.0) }
   expect is_as_poured(world)
-}
-
-// This person deals only in islands that are there, and seldom starts again, so that the paint has
-// a long history of Breaks, added and removed turntables, and unstirs.
-pub fn meddle(edit world: World, edit rng: random.Rng) {
-  islands = world.run.islands.map(island => island.id)
-  id = islands.get(rng.below(max(islands.size, 1))) else 0
-  at = shading.vec2(F32(rng.below(900)), F32(rng.below(900)))
-  var added: Stir? = none
-  match rng.below(24) {
-    0 | 1 => {
-      world.keep(id)
-      if world.shelf.next_to_go() is some(stand) { world.replace_ornament(stand) }
-    }
-    2 => added = world.doom(id) else world.insist()
-    3 => added = placing.moved(Stir { center: grid.middle, radius: 150, degrees: 45 }, at)
-    4 => {
-      world.touch(at)
-      world.let_go()
-    }
-    5 => {
-      world.set_flow(:unstirring)
-      for _ in 0..8 { world.step(5.0) }
-    }
-    6 => if world.run.routine.size > 3 {
-      remove(edit world, world.run.routine[rng.below(world.run.routine.size)].label)
-    }
-    else => for _ in 0..2 { world.step(5.0) }
-  }
-
-  if added is some(stir) and world.run.routine.size < 6 {
-    world.compose(routines.with_stir(world.run.routine, stir) else panic("the routine is full"))
-  }
-
-  world.set_flow(:stirring)
 }
 
 // Follows some of each outline's cells back to the pour, without the help of the clusters.
@@ -582,10 +511,10 @@ fn expect_outlined_cells_were_close(world: World) {
 
 test "whatever a person does, outlines stay true and ornaments stay as they were cast" {
   set_time_limit(5m)
-  (piece, seed) = each((0, 1), (2, 2), (3, 3))
-  var world = World(gallery.pieces[piece].routine, gallery.pieces[piece].pour)
+  (piece, seed) = each((archipelago, 1), (four_winds, 2), (trefoil, 3))
+  var world = world_of(piece)
   var rng = random.new(seed)
-  while world.run.islands.is_empty() { world.step(5.0) }
+  play_to(edit world, :islands)
 
   var casts = List<Cast>(), outlines_seen = 0, routine_sizes = List<Size>()
   for _ in 0..90 {
@@ -616,8 +545,8 @@ fn expect_same_tray(a: World, b: World) {
 
 test "a marbling comes back as it was left, whatever has happened since" {
   set_time_limit(5m)
-  var world = first_world(), rng = random.new(each(1, 2))
-  while world.run.islands.is_empty() { world.step(5.0) }
+  var world = world_of(archipelago), rng = random.new(each(1, 2))
+  play_to(edit world, :islands)
   for _ in 0..30 { meddle(edit world, edit rng) }
   world.touch(shading.vec2(30.5, 448.5))
   world.let_go()
@@ -625,7 +554,7 @@ test "a marbling comes back as it was left, whatever has happened since" {
   expect world.motion is not none and world.paint != world.pour.paint()
 
   (marbling, left) = (world.marbling(), copy world)
-  world.pour_afresh(gallery.pieces[1].routine, gallery.pieces[1].pour)
+  world.pour_afresh(pentagram.routine, pentagram.pour)
   for _ in 0..30 { meddle(edit world, edit rng) }
   stands = copy world.shelf
   world.bring_back(marbling)

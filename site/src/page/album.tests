@@ -1,8 +1,10 @@
 import test_tabs { BrowserTab, becomes_true, css, role, wait }
 import ../entries { Entry }
 import ../grid
-import ../marblings { sample }
-import ../pages {
+import ../helpers/pieces { archipelago }
+import ../helpers/stirring { world_at }
+import ../helpers/worlds { sample_world, worn_world }
+import ../helpers/pages {
   make_sample, marbling_shown, open_plain, press, reload, size_of, tally, toasts_in,
 }
 import ../sealing
@@ -39,7 +41,7 @@ test "an entry shows its paint, its routine and its counts, and adding it distur
   expect entries_in(tab) == [sample_words]
 
   press(tab, "Album")
-  (world, plate) = (sample(), css("canvas.plate"))
+  (world, plate) = (sample_world(), css("canvas.plate"))
   cell = tab.bounding_box(plate).width / 896.0
   level = grid.lattice(grid.middle, 430, 10).filter(place => pages.is_level(world, place))
   expect level.size > 50
@@ -73,7 +75,7 @@ test "two tabs each list the other's entries, newest first, and so does a reload
 
 // Stores so many copies of the sample, as another tab might.
 fn fill_album(tab: BrowserTab, count: Int) {
-  sealed = sealing.seal(Entry.of(sample()))
+  sealed = sealing.seal(Entry.of(sample_world()))
   for k in 1..=count { tab.store_file("album/{k.zero_pad(10)}-filler", sealed) }
 }
 
@@ -127,7 +129,7 @@ test "an entry opens as it was added, after a reload too, and nothing done on th
   reload(tab)
   open_entry(tab, 0)
   expect marbling_shown(tab) == shown and tab.count(role(:dialog)) == 0 and pages.shows_ink(tab)
-  pages.expect_paint_of(tab, sample())
+  pages.expect_paint_of(tab, sample_world())
 
   press(tab, "Stir")
   pages.pause_at_end_of(tab, 7)
@@ -144,7 +146,7 @@ test "an entry opens as it was added, after a reload too, and nothing done on th
 test "worn islands come back worn, by a reload and from the album" {
   set_time_limit(10m)
   tab = open_plain()
-  tab.store_file("album/1-worn", sealing.seal(Entry.of(marblings.worn())))
+  tab.store_file("album/1-worn", sealing.seal(Entry.of(worn_world())))
   open_entry(tab, 0)
   wait(5s)
   for _ in 0..2 {
@@ -167,7 +169,7 @@ fn stir_once(tab: BrowserTab) {
 test "1,000 stirs are added and reloaded, and 1,001 aren't" {
   set_time_limit(10m)
   tab = open_plain()
-  tab.store_file("album/1-long", sealing.seal(Entry.of(marblings.after_stirs(999))))
+  tab.store_file("album/1-long", sealing.seal(Entry.of(world_at(archipelago, :stirs(999)))))
   open_entry(tab, 0)
   stir_once(tab)
   press(tab, "Add to album")
@@ -300,7 +302,7 @@ test "an entry that's cut short or breaks a rule is refused, and can be removed"
   set_time_limit(10m)
   tab = open_plain()
   fill_album(tab, 2)
-  var entry = Entry.of(sample())
+  var entry = Entry.of(sample_world())
   whole = sealing.seal(entry)
   entry.marbling.run.islands[1].cluster.members.push(grid.middle)
   tab.store_file(

@@ -1,5 +1,5 @@
 import test_tabs { BrowserTab, css, wait }
-import ../pages { marbling_shown, open_plain, pause_at_end_of, tally }
+import ../helpers/pages { marbling_shown, open_plain, pause_at_end_of, tally }
 
 with test_tabs
 

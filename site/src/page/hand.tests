@@ -1,5 +1,5 @@
 import test_tabs { BrowserTab, css, wait }
-import ../pages { open_plain, pause_after, tally }
+import ../helpers/pages { open_plain, pause_after, tally }
 
 with test_tabs
 

@@ -1,5 +1,7 @@
 import test_tabs { BrowserTab, becomes_true, css, wait }
-import ../pages { make_sample, marbling_shown, open_plain, pause_at_end_of, press, size_of, tally }
+import ../helpers/pages {
+  make_sample, marbling_shown, open_plain, pause_at_end_of, press, size_of, tally,
+}
 
 with test_tabs
 

@@ -1,5 +1,9 @@
 import test_tabs { BrowserTab, becomes_true, css, wait }
-import ../pages { make_sample, marbling_shown, open_plain, press, shows_ink, size_of, tally }
+import ../helpers/pieces { archipelago, holm }
+import ../helpers/stirring { world_at }
+import ../helpers/pages {
+  make_sample, marbling_shown, open_plain, press, shows_ink, size_of, tally,
+}
 
 with test_tabs
 
@@ -72,7 +76,7 @@ test "stirring, unstirring, Keep, a touch that drips nothing and a declined Brea
   press(tab, "Break Holm")
   press(tab, "Leave it")
   pages.stroke(tab, (-490.0, 0.0), (-490.0, 0.0), false)
-  pages.touch(tab, pages.world_after(13).run.islands[1].shore.center)
+  pages.touch(tab, world_at(archipelago, :stirs(13)).run.islands[holm].shore.center)
   expect tally(tab) == "4 repeats, Holding still"
   tab.press("escape")
   press(tab, "Unstir")

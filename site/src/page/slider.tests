@@ -1,6 +1,6 @@
 import random
 import test_tabs { BrowserTab, css, wait }
-import ../pages { marbling_shown, open_plain, pause_at_end_of, press, tally }
+import ../helpers/pages { marbling_shown, open_plain, pause_at_end_of, press, tally }
 
 with test_tabs
 

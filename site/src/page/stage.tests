@@ -1,12 +1,11 @@
 import test_tabs { BoundingBox, BrowserTab, css, role, wait }
-import ../gallery
 import ../grid
-import ../pages {
+import ../helpers/pieces { archipelago, calf, holm, motu, stack, two_spoons }
+import ../helpers/stirring { run_at, world_at }
+import ../helpers/pages {
   first_eight, marbling_shown, names_on_stands, open_plain, open_with_stands_taken, pause_after,
   pause_at_end_of, press, tally,
 }
-import ../ring_layout
-import ../runs { Run }
 
 with test_tabs
 
@@ -68,8 +67,7 @@ test "Break's question covers no part of either island that it names" {
   press(tab, "Break Skerry")
   expect tab.is_visible("Breaking Skerry would also cost you Holm. Your ornaments would stay.")
 
-  var run = Run(ring_layout.even_rings(), gallery.pieces[6].routine)
-  for _ in 0..9 { _ = run.advance() }
+  run = run_at(two_spoons, :stirs(9))
   (card, stage) = (tab.bounding_box(css("#island-card")), tab.bounding_box(pages.canvas))
   cell = min(stage.width, stage.height) / 990.0
   for island in run.islands[..2] {
@@ -143,7 +141,7 @@ test "a question that's asked from an island's card leaves the tray too" {
   set_time_limit(10m)
   tab = open_with_stands_taken()
   tab.click("Show the turntables")
-  pages.touch(tab, pages.world_after(13).run.islands[8].shore.center)
+  pages.touch(tab, world_at(archipelago, :stirs(13)).run.islands[motu].shore.center)
   tab.resize(390, 844)
   square = tab.bounding_box(pages.canvas)
   expect tab.bounding_box(css("#island-card")).overlaps(square)
@@ -248,10 +246,10 @@ test "whatever a button on the card does or asks, more clicks on that spot add n
   tab = open_with_redo(by_finger)
   press(tab, "Show the turntables")
   for name in first_eight[..6] + ["Motu"] { press(tab, "Keep {name}") }
-  islands = pages.world_after(12).run.islands
+  islands = world_at(archipelago, :stirs(12)).run.islands
   for (island, button, answer, steps) in [
-    (7, "Keep", "", 0), (6, "Keep", "Leave it", 0), (6, "Keep", "Replace it", 0),
-    (1, "Break", "Leave it", 0), (1, "Break", "Break anyway", 1),
+    (stack, "Keep", "", 0), (calf, "Keep", "Leave it", 0), (calf, "Keep", "Replace it", 0),
+    (holm, "Break", "Leave it", 0), (holm, "Break", "Break anyway", 1),
   ] {
     pages.touch(tab, islands[island].shore.center, by_finger: by_finger)
     drum_on(tab, css("#island-card [aria-label^='{button}']"), by_finger)

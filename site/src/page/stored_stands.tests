@@ -1,5 +1,5 @@
 import test_tabs { BrowserTab, css, role, wait }
-import ../pages {
+import ../helpers/pages {
   first_eight, names_on_stands, open_plain, open_with_stands_taken, pause_after, press, reload,
   tally, toasts_in,
 }

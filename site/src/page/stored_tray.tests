@@ -1,10 +1,10 @@
 import test_tabs { BrowserTab, becomes_true, css, role, wait }
-import ../marblings { sample }
-import ../pages {
+import ../grid
+import ../helpers/worlds { sample_world }
+import ../helpers/pages {
   marbling_shown, open_plain, pause_after, press, reload, size_of, tally, toasts_in,
 }
 import ../sealing
-import ../grid
 
 with test_tabs
 
@@ -94,7 +94,7 @@ test "if the tray can't be stored, the page says so once, and keeps the one that
 
 test "a stored tray that's cut short or breaks a rule is refused, and left as it is" {
   set_time_limit(10m)
-  var record = sample().record()
+  var record = sample_world().record()
   whole = sealing.seal(record)
   record.run.islands[1].cluster.members.push(grid.middle)
   tab = open_plain()

@@ -1,5 +1,6 @@
 import ../grid { Place }
-import ../pages { world_after }
+import ../helpers/pieces { archipelago }
+import ../helpers/stirring { world_at }
 import ../twists
 
 // Where a cell of an island is drawn once its ornament has landed on a stand.
@@ -9,7 +10,7 @@ pub fn point_on_stand(ornament: Ornament, stand: Int, place: Place) -> Vec2 {
 }
 
 test "each stand draws every cell of its island in that cell's paint, and within the stand" {
-  var world = world_after(10)
+  var world = world_at(archipelago, :stirs(10))
   islands = world.run.islands[..9].list()
   for island in islands { world.keep(island.id) }
   world.replace_ornament(0)

@@ -1,14 +1,14 @@
 import ../breaker
 import ../gallery
 import ../grid { Place }
-import ../ring_layout
+import ../helpers/pieces { archipelago, four_winds, moon_and_tide, trefoil }
+import ../helpers/stirring { run_at, run_of }
 import ../routines { Turntable }
 import ../runs { Run }
 import ../stirs { Stir }
 
 test "the curve that's drawn has only the island's own cells inside it" {
-  var run = Run(ring_layout.even_rings(), each(gallery.pieces).routine)
-  while run.repeats() < 6 { _ = run.advance() }
+  var run = run_at(each(gallery.pieces), :repeats(6))
   expect not run.islands.is_empty()
   for island in run.islands {
     (curve, members) = (Curve.of(island.shore), Set.of(island.cluster.members))
@@ -67,7 +67,7 @@ fn stir_and_check(edit run: Run, repeats: Size) {
 
 test "the curves stay true through a Break, an added turntable and an unstir" {
   set_time_limit(5m)
-  var run = Run(ring_layout.even_rings(), gallery.pieces[each(0, 2, 3)].routine)
+  var run = run_of(each(archipelago, four_winds, trefoil))
   stir_and_check(edit run, 4)
   run.extend(Turntable { label: :g, stir: breaker.plan_for(run, run.islands[0]).stir })
   stir_and_check(edit run, 7)
@@ -78,8 +78,7 @@ test "the curves stay true through a Break, an added turntable and an unstir" {
 }
 
 test "during a stir, an outline goes from the old curve to the new, and holds no other paint" {
-  var run = Run(ring_layout.even_rings(), gallery.pieces[4].routine)
-  while run.repeats() < 4 { _ = run.advance() }
+  var run = run_at(moon_and_tide, :repeats(4))
   before = run.islands
   stir = (if each(true, false) { run.advance()?.stir } else { run.retreat()?.stir })
     else panic("no stir")

@@ -1,13 +1,12 @@
 // Helpers for the tests that open the page.
 import shading
 import test_tabs { BrowserTab, TestColor, becomes_true, css, open_blank_tab, wait }
-import ./grid { Place }
-import ./palettes { Palette }
-import ./islands { Island }
-import ./twists
-import ./framing
-import ./gallery
-import ./world { World }
+import ../grid { Place }
+import ../palettes { Palette }
+import ../islands { Island }
+import ../twists
+import ../framing
+import ../world { World }
 
 pub const canvas = css("canvas")
 
@@ -42,7 +41,7 @@ pub fn press(tab: BrowserTab, target: Str) {
 
 pub fn tally(tab: BrowserTab) -> Text { tab.texts(css(".tally > *")).join(", ") }
 
-// Pauses the first routine one stir after this many repeats.
+// Pauses one stir after this many repeats.
 pub fn pause_after(tab: BrowserTab, repeats: Int) {
   tab.click("Brisk")
   expect becomes_true(2m, () => tally(tab) == "{repeats} repeats, Stirring")
@@ -64,7 +63,8 @@ pub fn pause_at_end_of(tab: BrowserTab, repeat: Int) {
   expect tally(tab) == "{repeat} repeats, Paused"
 }
 
-// The ticket's sample: Skerry kept and Holm broken at repeat 4, and a stroke of ink at repeat 6.
+// Makes `worlds.sample_world` by the page's controls: Skerry kept and Holm broken at repeat 4, and
+// a stroke of ink at repeat 6.
 pub fn make_sample(tab: BrowserTab) {
   pause_at_end_of(tab, 4)
   press(tab, "Keep Skerry")
@@ -100,21 +100,6 @@ pub fn marbling_shown(tab: BrowserTab) -> List<Text> {
 
 pub fn size_of(tab: BrowserTab, island: Str) -> Text {
   tab.texts(css(".islands li:has([aria-label='Keep {island}']) small")).join(" ")
-}
-
-// A world of the test's own that has made so many stirs of the first routine, and is at rest.
-pub fn world_after(stirs: Int) -> World {
-  var world = world_beginning(stirs)
-  world.set_flow(:paused)
-  while world.motion is not none { world.step(2.0) }
-  world
-}
-
-// The same, when the last of those stirs is just beginning.
-pub fn world_beginning(stirs: Int) -> World {
-  var world = World(gallery.pieces[0].routine, gallery.pieces[0].pour)
-  while world.run.tray.history.size < stirs { world.step(2.0) }
-  world
 }
 
 // Lets the page draw one frame.
