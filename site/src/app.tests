@@ -3,6 +3,7 @@ import ./helpers/pages {
   color_at, is_white, look, open_plain, open_with_gpu, pause_after, press, shows_outline,
   expect_paint_of, tally,
 }
+import ./helpers/pointers
 import ./framing
 import ./grid
 import ./helpers/pieces { archipelago }
@@ -167,14 +168,14 @@ fn hub_of(tab: BrowserTab, letter: Str) -> (F64, F64) {
 test "a turntable is moved by its hub or the arrow keys, and resized by its knob" {
   set_time_limit(10m)
   tab = open_plain()
-  pages.drag(tab, (0.0, -250.0), (150.0, -120.0))
+  pointers.stroke(tab, (0.0, -250.0), (150.0, -120.0), hold: 0s)
   expect hub_of(tab, "B") == (150.0, -120.0) and tally(tab) == "1 repeat, Stirring"
 
   tab.press_in(css(".hub", text: "C"), "up")
   expect hub_of(tab, "C") == (0.0, 240.0)
 
   // B's knob is 1.9 radians round its edge.
-  pages.drag(tab, (89.0, 60.0), (150.0, -20.0))
+  pointers.stroke(tab, (89.0, 60.0), (150.0, -20.0), hold: 0s)
   expect 99 <= (tab.value("Size of B").to_int() else 0) <= 101
 
   for _ in 0..3 { tab.click("Undo") }
@@ -186,7 +187,7 @@ test "a turntable that's drawn on the tray joins the routine, until it has eight
   tab = open_plain()
   pause_after(tab, 2)
   tab.click("Add a turntable")
-  pages.drag(tab, (-210.0, 0.0), (-210.0, 150.0))
+  pointers.stroke(tab, (-210.0, 0.0), (-210.0, 150.0), hold: 0s)
   expect hub_of(tab, "D") == (-210.0, 0.0) and tab.value("Size of D") == "150"
   expect tally(tab) == "2 repeats, Stirring"
 
@@ -203,7 +204,7 @@ test "ink is drawn where the pointer drags it" {
   tab = open_with_gpu()
   tab.click("Pause")
   look(tab)
-  pages.drag(tab, (-300.0, 30.0), (-100.0, 90.0))
+  pointers.stroke(tab, (-300.0, 30.0), (-100.0, 90.0), hold: 0s)
   look(tab)
   expect pages.difference(color_at(tab, -200.0, 60.0), 0x2f38f2) < 900
   expect pages.difference(color_at(tab, -200.0, 0.0), 0x2f38f2) > 9000
@@ -279,7 +280,7 @@ test "an island that's touched holds the stirring still, and can be broken up" {
   tab = open_with_gpu()
   pause_after(tab, 3)
   holm = world_at(archipelago, :stirs(10)).run.islands[pieces.holm]
-  pages.touch(tab, holm.shore.center)
+  pointers.touch(tab, holm.shore.center)
   expect tally(tab) == "3 repeats, Holding still"
     and tab.texts(css("#island-card strong")) == ["Holm"]
 
@@ -305,7 +306,7 @@ test "an island that's tapped with a finger can be kept" {
   set_time_limit(10m)
   tab = open_plain(has_touch_screen: true)
   pause_after(tab, 3)
-  pages.touch(
+  pointers.touch(
     tab,
     world_at(archipelago, :stirs(10)).run.islands[pieces.holm].shore.center,
     by_finger: true,
@@ -330,12 +331,12 @@ fn after_each_stroke(holm: (F64, F64), by_finger: Bool) -> List<Text> {
     ((0.0, -250.0), (150.0, -120.0)),  // Moves B.
     ((89.0, 60.0), (150.0, -20.0)),    // Resizes it.
   ] {
-    pages.stroke(tab, from, to, by_finger)
+    pointers.stroke(tab, from, to, by_finger: by_finger)
     seen.push("{tally(tab)}, {tab.texts(css("#island-card strong, .sliders .number")).join(" ")}")
   }
 
   tab.click("Add a turntable")
-  pages.stroke(tab, (-210.0, 0.0), (-210.0, 150.0), by_finger)
+  pointers.stroke(tab, (-210.0, 0.0), (-210.0, 150.0), by_finger: by_finger)
   seen.push(tab.texts(css(".sliders .number")).join(" "))
   tab.close()
   seen

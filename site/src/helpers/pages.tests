@@ -7,6 +7,7 @@ import ../islands { Island }
 import ../twists
 import ../framing
 import ../world { World }
+import ./pointers
 
 pub const canvas = css("canvas")
 
@@ -70,7 +71,7 @@ pub fn make_sample(tab: BrowserTab) {
   press(tab, "Keep Skerry")
   press(tab, "Break Holm")
   pause_at_end_of(tab, 6)
-  stroke(tab, (-420.0, 0.0), (-400.0, 40.0), false)
+  pointers.stroke(tab, (-420.0, 0.0), (-400.0, 40.0))
   expect tally(tab) == "6 repeats, Paused" and tab.is_visible("10 islands")
 }
 
@@ -116,47 +117,9 @@ pub fn pixel_at(tab: BrowserTab, right: F64, down: F64) -> (F64, F64) {
   (box.width / 2.0 + right * scale, box.height / 2.0 + down * scale)
 }
 
-pub fn point_to(tab: BrowserTab, right: F64, down: F64) {
-  (x, y) = pixel_at(tab, right, down)
-  tab.point_at(css(".touchable"), x, y)
-}
-
-// The world hears of the press before the pointer is lifted, as it would of a person's.
-pub fn touch(tab: BrowserTab, place: Place, by_finger: Bool = false) {
-  stroke(tab, offset_of(place), offset_of(place), by_finger)
-}
-
-// Presses at one point and lifts at another, a frame later. They're given as for `pixel_at`.
-pub fn stroke(tab: BrowserTab, from: (F64, F64), to: (F64, F64), by_finger: Bool) {
-  (start, end) = (pixel_at(tab, from.0, from.1), pixel_at(tab, to.0, to.1))
-  if by_finger {
-    tab.finger_down(css(".stage"), start.0, start.1)
-    wait(250ms)
-    if to != from { tab.finger_move(css(".stage"), end.0, end.1) }
-    tab.finger_up()
-  } else {
-    tab.point_at(css(".stage"), start.0, start.1)
-    tab.pointer_down()
-    wait(250ms)
-    if to != from { tab.point_at(css(".stage"), end.0, end.1) }
-    tab.pointer_up()
-  }
-
-  wait(250ms)
-}
-
 // A place as `pixel_at` takes it.
 pub fn offset_of(place: Place) -> (F64, F64) {
   (F64(grid.column(place) - grid.side / 2), F64(grid.row(place) - grid.side / 2))
-}
-
-// Drags between two points that are given as for `pixel_at`.
-pub fn drag(tab: BrowserTab, from: (F64, F64), to: (F64, F64)) {
-  point_to(tab, from.0, from.1)
-  tab.pointer_down()
-  point_to(tab, to.0, to.1)
-  tab.pointer_up()
-  wait(250ms)
 }
 
 pub fn color_at(tab: BrowserTab, right: F64, down: F64) -> TestColor {

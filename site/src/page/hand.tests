@@ -1,9 +1,10 @@
 import test_tabs { BrowserTab, css, wait }
 import ../helpers/pages { open_plain, pause_after, tally }
+import ../helpers/pointers
 
 with test_tabs
 
-// B's hub and knob, as `pages.stroke` takes them.
+// B's hub and knob, as `pointers.stroke` takes them.
 const hub = (0.0, -250.0)
 const knob = (-61.5, -70.5)
 
@@ -26,13 +27,13 @@ test "a slip of four pixels on a hub or a knob costs nothing, and twenty move th
   by_finger = each(false, true)
   tab = open_with_holm_kept(by_finger)
   for from in [hub, knob, beside(hub, 11.0, 90.0)] {
-    pages.stroke(tab, from, beside(from, 4.0, 90.0), by_finger)
+    pointers.stroke(tab, from, beside(from, 4.0, 90.0), by_finger: by_finger)
     expect tally(tab) == "4 repeats, Paused" and tab.is_visible("11 islands")
     expect tab.texts(css(".fate-kept strong")) == ["Holm"] and tab.is_disabled("Undo")
   }
 
   top = tab.bounding_box(css(".hub", text: "B")).y
-  pages.stroke(tab, hub, beside(hub, 20.0, 90.0), by_finger)
+  pointers.stroke(tab, hub, beside(hub, 20.0, 90.0), by_finger: by_finger)
   expect 19.0 < tab.bounding_box(css(".hub", text: "B")).y - top < 21.0
   expect tally(tab) == "1 repeat, Paused"
 }

@@ -2,6 +2,7 @@ import test_tabs { BrowserTab, becomes_true, css, wait }
 import ../helpers/pieces { archipelago, holm }
 import ../helpers/stirring { world_at }
 import ../helpers/pages { open_plain, pause_after, pause_at_end_of, press, tally }
+import ../helpers/pointers
 
 with test_tabs
 
@@ -73,7 +74,7 @@ test "with eight turntables, the list and an island's card both say why Break is
   }
 
   tab.click("Show the turntables")
-  pages.touch(tab, world_at(archipelago, :stirs(14)).run.islands[holm].shore.center)
+  pointers.touch(tab, world_at(archipelago, :stirs(14)).run.islands[holm].shore.center)
   expect tab.is_disabled(css("#island-card [aria-label='Break Holm']"))
   expect tab.texts(css("#island-card .reason")) == [reason]
 }

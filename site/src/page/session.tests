@@ -4,6 +4,7 @@ import ../helpers/stirring { world_at }
 import ../helpers/pages {
   make_sample, marbling_shown, open_plain, press, shows_ink, size_of, tally,
 }
+import ../helpers/pointers
 
 with test_tabs
 
@@ -43,10 +44,10 @@ test "one Undo takes back any one step and the stirring since, and a new step cl
     if step == "gallery" {
       tab.type("Gallery", "Pentagram")
     } else if step.starts_with("drag") {
-      pages.point_to(tab, 0.0, -250.0)
+      pointers.point_to(tab, 0.0, -250.0)
       tab.pointer_down()
       for down in [-220.0, if step == "drag" { -190.0 } else { -250.0 }] {
-        pages.point_to(tab, 0.0, down)
+        pointers.point_to(tab, 0.0, down)
         wait(250ms)
       }
 
@@ -64,7 +65,7 @@ test "one Undo takes back any one step and the stirring since, and a new step cl
     expect marbling_shown(tab) == sample and tab.is_enabled("Redo")
   }
 
-  pages.stroke(tab, (-420.0, 0.0), (-420.0, 0.0), false)
+  pointers.stroke(tab, (-420.0, 0.0), (-420.0, 0.0))
   expect tab.is_disabled("Redo")
 }
 
@@ -75,8 +76,8 @@ test "stirring, unstirring, Keep, a touch that drips nothing and a declined Brea
   press(tab, "Keep Eyot")
   press(tab, "Break Holm")
   press(tab, "Leave it")
-  pages.stroke(tab, (-490.0, 0.0), (-490.0, 0.0), false)
-  pages.touch(tab, world_at(archipelago, :stirs(13)).run.islands[holm].shore.center)
+  pointers.stroke(tab, (-490.0, 0.0), (-490.0, 0.0))
+  pointers.touch(tab, world_at(archipelago, :stirs(13)).run.islands[holm].shore.center)
   expect tally(tab) == "4 repeats, Holding still"
   tab.press("escape")
   press(tab, "Unstir")
@@ -137,10 +138,7 @@ test "a slider that's dragged back to where it was is a step, and doesn't swallo
   tab.type("Twist of B", "360")
   tab.press("enter")
   end = tab.bounding_box("Twist of B").width - 2.0
-  tab.point_at("Twist of B", end, 10.0)
-  tab.pointer_down()
-  for x in [20.0, end] { tab.point_at("Twist of B", x, 10.0) }
-  tab.pointer_up()
+  pointers.press_along(tab, "Twist of B", (end, 10.0), [(20.0, 10.0), (end, 10.0)])
   pages.pause_after(tab, 2)
   press(tab, "Reverse B")
   press(tab, "Undo")
@@ -153,8 +151,6 @@ test "a slider that's moved while some other key is held still begins a step" {
   tab.focus("Twist of B")
   tab.key_down("shift")
   tab.key_repeat("shift")
-  tab.point_at("Twist of B", 80.0, 10.0)
-  tab.pointer_down()
-  tab.pointer_up()
+  pointers.press_along(tab, "Twist of B", (80.0, 10.0), [])
   expect tab.value("Twist of B") != "105" and tab.is_enabled("Undo")
 }

@@ -1,6 +1,7 @@
 import random
 import test_tabs { BrowserTab, css, wait }
 import ../helpers/pages { marbling_shown, open_plain, pause_at_end_of, press, tally }
+import ../helpers/pointers { press_along, slide }
 
 with test_tabs
 
@@ -56,9 +57,7 @@ test "a swipe up or down over a slider only scrolls, and a tap on its track is o
     }
   }
 
-  tab.finger_down("Twist of B", on_track, 10.0)
-  tab.finger_up()
-  wait(250ms)
+  slide(tab, "Twist of B", on_track, [], by_finger: true)
   expect tab.value("Twist of B") == "305"
   expect tally(tab) == "1 repeat, Paused" and tab.is_visible("No islands")
   press(tab, "Undo")
@@ -71,19 +70,12 @@ test "a slip of the mouse on a thumb changes nothing, and a drag of twenty pixel
   pause_at_end_of(tab, 4)
   marbling = marbling_shown(tab)
   x = thumb_of(tab, "Size of B") + 5.0
-  for (right, down) in [(0.0, 1.0), (4.0, 0.0)] {
-    tab.point_at("Size of B", x, 10.0)
-    tab.pointer_down()
-    tab.point_at("Size of B", x + right, 10.0 + down)
-    tab.pointer_up()
+  for slip in [(0.0, 1.0), (4.0, 0.0)] {
+    slide(tab, "Size of B", x, [slip])
     expect_untouched(tab, marbling)
   }
 
-  tab.point_at("Size of B", x, 10.0)
-  tab.pointer_down()
-  for right in [10.0, 20.0] { tab.point_at("Size of B", x + right, 10.0) }
-  tab.pointer_up()
-  wait(250ms)
+  slide(tab, "Size of B", x, [(10.0, 0.0), (20.0, 0.0)])
   expect (tab.value("Size of B").to_int() else 0) > 280 and tally(tab) == "1 repeat, Paused"
   press(tab, "Undo")
   expect_untouched(tab, marbling)
@@ -108,10 +100,9 @@ test "a scroll changes nothing, whichever control it starts on and however the f
 
     // A control that's off the middle is at an end of the page, which only scrolls one way.
     down = if box.y + rng.float() * 20.0 > 630.0 { 100.0 } else { -100.0 }
-    tab.finger_down(control, x, y)
-    tab.finger_move(control, x + rng.float() * 18.0 - 9.0, y)
-    tab.finger_move(control, x + rng.float() * 50.0 - 25.0, y + down)
-    tab.finger_up()
+    wobble = (x + rng.float() * 18.0 - 9.0, y)
+    end = (x + rng.float() * 50.0 - 25.0, y + down)
+    press_along(tab, control, (x, y), [wobble, end], by_finger: true)
     wait(250ms)
     expect tab.screen() == untouched and tab.bounding_box(control).y != box.y
   }
@@ -121,22 +112,6 @@ fn all_sliders(tab: BrowserTab) -> List<Text> {
   names = tab.texts(css(".hub")).flat_map(letter => ["Twist of {letter}", "Size of {letter}"])
   expect names.size == tab.count(css("input[type=range]"))
   names
-}
-
-// Presses a slider so far along it, moves by each offset from there, and lets go.
-fn slide(tab: BrowserTab, slider: Str, x: F64, path: [(F64, F64)], by_finger: Bool) {
-  if by_finger {
-    tab.finger_down(slider, x, 10.0)
-    for (right, down) in path { tab.finger_move(slider, x + right, 10.0 + down) }
-    tab.finger_up()
-  } else {
-    tab.point_at(slider, x, 10.0)
-    tab.pointer_down()
-    for (right, down) in path { tab.point_at(slider, x + right, 10.0 + down) }
-    tab.pointer_up()
-  }
-
-  wait(250ms)
 }
 
 // Expects that the thumb is here, to the nearest step, and that one Undo takes that back.
@@ -162,20 +137,20 @@ test "any thumb forgives five pixels and follows a longer drag, and any track ta
     })
 
     for path in [slip[..0], slip[..]] {
-      slide(tab, slider, x, path, by_finger)
+      slide(tab, slider, x, path, by_finger: by_finger)
       expect tab.screen() == untouched
     }
 
     inward = if thumb < width / 2.0 { 1.0 } else { -1.0 }
     for pixels in [6.0, 16.0 + rng.float() * 20.0] {
-      slide(tab, slider, x, [(inward * pixels, 0.0)], by_finger)
+      slide(tab, slider, x, [(inward * pixels, 0.0)], by_finger: by_finger)
       expect_step_to(tab, slider, thumb + inward * pixels, untouched)
     }
 
     on_track = thumb + inward * (10.0 + rng.float() * 10.0)
-    slide(tab, slider, on_track, [], by_finger)
+    slide(tab, slider, on_track, [], by_finger: by_finger)
     expect_step_to(tab, slider, on_track, untouched)
-    slide(tab, slider, on_track, [(inward * 17.0, 0.0)], by_finger)
+    slide(tab, slider, on_track, [(inward * 17.0, 0.0)], by_finger: by_finger)
     expect_step_to(tab, slider, on_track + inward * 17.0, untouched)
   }
 }
@@ -191,7 +166,7 @@ test "a slider follows a drag before it's let go, and then takes the arrow keys"
   tab.press_in("Twist of B", "left")
   expect tab.value("Twist of B") == "355"
 
-  slide(tab, "Size of B", 2.0, [], false)
+  slide(tab, "Size of B", 2.0, [])
   tab.press("right")
   expect tab.value("Size of B") == "61"
 }
@@ -201,7 +176,7 @@ test "a scroll over a slider doesn't end the tour" {
   tab = open_plain(has_touch_screen: true)
   tab.resize(390, 844)
   scroll_to(tab, "Twist of B")
-  slide(tab, "Twist of B", 120.0, [(0.0, -120.0)], true)
+  slide(tab, "Twist of B", 120.0, [(0.0, -120.0)], by_finger: true)
   wait(5s)
   expect tab.stored_file("tray") is none
 }

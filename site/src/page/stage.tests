@@ -6,6 +6,7 @@ import ../helpers/pages {
   first_eight, marbling_shown, names_on_stands, open_plain, open_with_stands_taken, pause_after,
   pause_at_end_of, press, tally,
 }
+import ../helpers/pointers { click_at }
 
 with test_tabs
 
@@ -141,7 +142,7 @@ test "a question that's asked from an island's card leaves the tray too" {
   set_time_limit(10m)
   tab = open_with_stands_taken()
   tab.click("Show the turntables")
-  pages.touch(tab, world_at(archipelago, :stirs(13)).run.islands[motu].shore.center)
+  pointers.touch(tab, world_at(archipelago, :stirs(13)).run.islands[motu].shore.center)
   tab.resize(390, 844)
   square = tab.bounding_box(pages.canvas)
   expect tab.bounding_box(css("#island-card")).overlaps(square)
@@ -162,26 +163,12 @@ fn open_with_redo(by_finger: Bool) -> BrowserTab {
   tab
 }
 
-// Clicks a point of the window, whatever is there.
-fn click_at(tab: BrowserTab, x: F64, y: F64, by_finger: Bool) {
-  front = css(if tab.count(css("dialog")) > 0 { "dialog" } else { "html" })
-  box = tab.bounding_box(front)
-  if by_finger {
-    tab.finger_down(front, x - box.x, y - box.y)
-    tab.finger_up()
-  } else {
-    tab.point_at(front, x - box.x, y - box.y)
-    tab.pointer_down()
-    tab.pointer_up()
-  }
-}
-
 // Unlike `double_click`, this lets the page have a frame between the two clicks.
 fn double_click_on_card(tab: BrowserTab, button: Str, by_finger: Bool) {
   box = tab.bounding_box(css("#island-card [aria-label='{button}']"))
   tab.set_frame_rate(20)
   for _ in 0..2 {
-    click_at(tab, box.x + box.width / 2.0, box.y + box.height / 2.0, by_finger)
+    click_at(tab, box.x + box.width / 2.0, box.y + box.height / 2.0, by_finger: by_finger)
     wait(150ms)
   }
 
@@ -192,14 +179,14 @@ test "a double click on a card's Keep only keeps the island, and a later click d
   set_time_limit(10m)
   by_finger = each(false, true)
   tab = open_with_redo(by_finger)
-  pages.stroke(tab, on_holm, on_holm, by_finger)
+  pointers.stroke(tab, on_holm, on_holm, by_finger: by_finger)
   button = tab.bounding_box(css("#island-card [aria-label='Keep Holm']"))
   double_click_on_card(tab, "Keep Holm", by_finger)
   expect is_gilded(tab, "Holm") and names_on_stands(tab) == ["Holm"]
   expect tally(tab) == "4 repeats, Paused" and tab.is_disabled("Undo") and tab.is_enabled("Redo")
 
   wait(1s)
-  click_at(tab, button.x + button.width / 2.0, button.y + button.height / 2.0, by_finger)
+  click_at(tab, button.x + button.width / 2.0, button.y + button.height / 2.0, by_finger: by_finger)
   wait(250ms)
   expect tab.is_enabled("Undo") and tab.is_disabled("Redo")
 }
@@ -208,7 +195,7 @@ test "a double click on a card's Break is one step" {
   set_time_limit(10m)
   tab = open_with_redo(false)
   marbling = marbling_shown(tab)
-  pages.stroke(tab, on_holm, on_holm, false)
+  pointers.stroke(tab, on_holm, on_holm)
   double_click_on_card(tab, "Break Holm", false)
   expect tab.count(css(".turntable")) == 4
   press(tab, "Undo")
@@ -222,7 +209,7 @@ fn drum_on(tab: BrowserTab, button: Str, by_finger: Bool) {
   wait(250ms)
   for gap in [0ms, 0ms, 150ms, 300ms] {
     wait(gap)
-    click_at(tab, box.x + 6.0, box.y + 6.0, by_finger)
+    click_at(tab, box.x + 6.0, box.y + 6.0, by_finger: by_finger)
   }
 
   tab.set_frame_rate(4)
@@ -251,7 +238,7 @@ test "whatever a button on the card does or asks, more clicks on that spot add n
     (stack, "Keep", "", 0), (calf, "Keep", "Leave it", 0), (calf, "Keep", "Replace it", 0),
     (holm, "Break", "Leave it", 0), (holm, "Break", "Break anyway", 1),
   ] {
-    pages.touch(tab, islands[island].shore.center, by_finger: by_finger)
+    pointers.touch(tab, islands[island].shore.center, by_finger: by_finger)
     drum_on(tab, css("#island-card [aria-label^='{button}']"), by_finger)
     expect tab.count(role(:alert)) == (if answer == "" { 0 } else { 1 })
     if answer != "" { drum_on(tab, answer, by_finger) }
@@ -281,7 +268,7 @@ test "turntables can be put anywhere in quick succession" {
   for _ in 0..2 {
     tab.press("a")
     box = tab.bounding_box("Put it anywhere")
-    click_at(tab, box.x + 6.0, box.y + 6.0, false)
+    click_at(tab, box.x + 6.0, box.y + 6.0)
   }
 
   expect tab.count(css(".turntable")) == 5
