@@ -87,9 +87,11 @@ pub fn toasts_in(tab: BrowserTab) -> Text { tab.texts(css(".toast")).join(" ").r
 // Whether the sample's stroke is on the canvas.
 pub fn shows_ink(tab: BrowserTab) -> Bool {
   look(tab)
-  color = color_at(tab, -410.0, 20.0)
-  color.r > 180 and color.g < 90
+  is_ink(color_at(tab, -410.0, 20.0))
 }
+
+// Whether a color on the screen is that of the first stroke of ink on Archipelago's paint.
+pub fn is_ink(color: TestColor) -> Bool { color.r > 180 and color.g < 90 }
 
 // All that the page says of the marbling that's on the tray.
 pub fn marbling_shown(tab: BrowserTab) -> List<Text> {

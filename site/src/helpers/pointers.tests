@@ -44,8 +44,8 @@ pub fn slide(tab: BrowserTab, slider: Str, x: F64, offsets: [(F64, F64)], by_fin
 // ## On the tray
 // A point here is so many cells right of the tray's middle, and so many below it.
 
-// Presses at one point, lifts at another, and gives the world a frame. The usual hold lets the world
-// hear of the press before the rest, as it would of a person's.
+// Presses at one point, lifts at another, and gives the world a frame. The usual hold lets the
+// world hear of the press before the rest, as it would of a person's.
 pub fn stroke(
   tab: BrowserTab,
   from: (F64, F64),

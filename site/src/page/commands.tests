@@ -1,4 +1,4 @@
-import test_tabs { BrowserTab, css, wait }
+import test_tabs { BrowserTab, css, role, wait }
 import ../helpers/pages { marbling_shown, open_plain, pause_at_end_of, tally }
 
 with test_tabs
@@ -6,6 +6,64 @@ with test_tabs
 fn press_key(tab: BrowserTab, key: Str) {
   tab.press(key)
   wait(250ms)
+}
+
+test "the keys pause, cancel and open the help" {
+  set_time_limit(10m)
+  tab = open_plain()
+  press_key(tab, "s")
+  expect tally(tab) == "0 repeats, Paused"
+
+  tab.press("a")
+  expect tab.is_visible("Put it anywhere")
+  tab.press("escape")
+  expect not tab.is_visible("Put it anywhere")
+
+  tab.press("?")
+  for words in [
+    "Pour afresh",
+    "removing a turntable carries on",
+    "whole marblings",
+    "Add to album",
+    "A reload brings back",
+  ] {
+    expect tab.has_text(role(:dialog), words)
+  }
+}
+
+test "holding the key that invents a routine invents just one" {
+  set_time_limit(10m)
+  tab = open_plain()
+  tab.key_down("i")
+  for _ in 0..3 { tab.key_repeat("i") }
+  tab.key_up("i")
+  pages.press(tab, "Undo")
+  expect tab.value("Gallery") == "0"
+}
+
+test "a held shortcut acts once" {
+  set_time_limit(10m)
+  key = each("s", "u", "a", "i", "t")
+  tab = open_plain()
+  tab.click("Slow")
+  wait(1.5s)
+  untouched = tab.screen()
+  tab.key_down(key)
+  wait(250ms)
+  pressed = tab.screen()
+  tab.key_repeat(key)
+  wait(250ms)
+  expect pressed != untouched and tab.screen() == pressed
+}
+
+test "a held undo goes on undoing" {
+  set_time_limit(10m)
+  tab = open_plain()
+  for letter in ["A", "B"] { tab.click("Reverse {letter}") }
+  tab.key_down("control")
+  tab.key_down("z")
+  tab.key_repeat("z")
+  expect tab.value("Gallery") == "0"
 }
 
 test "after a choice from the gallery the keys do what the help says, and the arrows still choose" {

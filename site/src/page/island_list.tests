@@ -1,10 +1,119 @@
 import test_tabs { BrowserTab, becomes_true, css, wait }
 import ../helpers/pieces { archipelago, holm }
 import ../helpers/stirring { world_at }
-import ../helpers/pages { open_plain, pause_after, pause_at_end_of, press, tally }
+import ../islands { Island }
+import ../grid
+import ../helpers/pages {
+  color_at, is_white, look, open_plain, open_with_gpu, pause_after, pause_at_end_of, press, tally,
+}
 import ../helpers/pointers
 
 with test_tabs
+
+test "the islands are listed with their sizes" {
+  set_time_limit(10m)
+  tab = open_plain()
+  expect tab.is_visible("No islands")
+  pause_after(tab, 3)
+  world = world_at(archipelago, :stirs(10))
+  expect tab.is_visible("{world.run.islands.size} islands")
+  expect tab.texts(css(".islands strong"))[..3] == ["Skerry", "Holm", "Eyot"]
+
+  shore = world.run.islands[holm].shore
+  inside = grid.disc(shore.center, 100).count(place => shore.encloses(place))
+  listed =
+    tab.texts(css(".islands small"))[1].replace(",", "").replace(" cells", "").to_int() else 0
+  expect (listed - inside).abs() < 100
+}
+
+// How many of 24 points just inside an island's shore are on its white line.
+fn weight_of_outline(tab: BrowserTab, island: Island) -> Int {
+  look(tab)
+  heart = pages.offset_of(island.shore.center)
+  List.filled_by(12, k => F64(k) * 0.75).sum(inset => {
+    (right, down) = (island.shore.squared_radii[32], island.shore.squared_radii[48])
+    [(F64(right).sqrt() - inset, 0.0), (0.0, F64(down).sqrt() - inset)].count(
+      arm => is_white(color_at(tab, heart.0 + arm.0, heart.1 + arm.1))
+    )
+  })
+}
+
+test "the keyboard picks out a listed island on the tray, as the pointer does" {
+  set_time_limit(10m)
+  tab = open_with_gpu()
+  pause_after(tab, 3)
+  island = world_at(archipelago, :stirs(10)).run.islands[holm]
+  plain = weight_of_outline(tab, island)
+  tab.hover("Keep Holm")
+  pointed = weight_of_outline(tab, island)
+  expect pointed > plain
+
+  tab.hover("Brisk")
+  tab.focus("Keep Holm")
+  expect weight_of_outline(tab, island) == pointed
+
+  tab.focus("Brisk")
+  expect weight_of_outline(tab, island) == plain
+}
+
+// Archipelago's large turntable, alone.
+fn open_with_one_turntable(degrees: Str) -> BrowserTab {
+  tab = open_plain()
+  press(tab, "Remove B")
+  press(tab, "Remove C")
+  tab.type("Twist of A", degrees)
+  pause_after(tab, 4)
+  tab
+}
+
+test "a routine that hardly stirs the paint gets no islands, and the page says why" {
+  set_time_limit(10m)
+  tab = open_with_one_turntable("30")
+  advice = "These twists hardly stir the paint. Islands need more than 30° in one place."
+  expect tab.is_visible("No islands") and tab.is_visible(advice)
+
+  tab.type("Twist of A", "35")
+  tab.click("Stir")
+  expect not tab.is_visible(advice) and becomes_true(20s, () => tab.is_visible("1 island"))
+}
+
+fn has_given_up(tab: BrowserTab) -> Bool {
+  tab.has_text(css(".watching .advice"), "Gentler twists")
+}
+
+test "the page doesn't give up on islands before it has looked at an added turntable's" {
+  set_time_limit(10m)
+  tab = open_with_one_turntable("30")
+  expect tally(tab) == "5 repeats, Paused"
+
+  tab.click("Add a turntable")
+  press(tab, "Put it anywhere")
+  expect tab.is_visible("No islands") and not has_given_up(tab)
+  expect tab.is_visible("Islands will be looked for at the end of repeat 8.")
+  expect becomes_true(10s, () => tab.is_visible("2 islands"))
+}
+
+test "a routine that leaves no islands is given up on, once they've been looked for" {
+  set_time_limit(10m)
+  tab = open_plain()
+  tab.type("Gallery", "Two spoons")
+  for letter in ["A", "B"] { tab.type("Twist of {letter}", "360") }
+  press(tab, "Reverse B")
+  expect tab.is_visible("Islands will be looked for at the end of repeat 3.")
+
+  pause_after(tab, 3)
+  expect tab.is_visible("No islands") and has_given_up(tab)
+}
+
+test "two Breaks in a row both go into the paint as it is" {
+  set_time_limit(10m)
+  tab = open_plain()
+  pause_after(tab, 3)
+  tab.click("Break Holm")
+  tab.click("Break Skerry")
+  wait(250ms)
+  expect tab.count(css(".turntable")) == 5 and tally(tab) == "3 repeats, Stirring"
+}
 
 // What an island's row says of its disabled buttons.
 fn reasons_for(tab: BrowserTab, name: Str) -> List<Text> {

@@ -1,9 +1,61 @@
 import test_tabs { BrowserTab, becomes_true, css, wait }
+import ../grid { Place }
 import ../helpers/pages {
   make_sample, marbling_shown, open_plain, pause_at_end_of, press, size_of, tally,
 }
+import ../helpers/worlds { remove, sample_world }
+import ../world { World }
 
 with test_tabs
+
+test "turntables are adjusted, reordered and removed, and each change can be undone" {
+  set_time_limit(10m)
+  tab = open_plain()
+  expect tab.texts(css(".sliders .number")) == ["75°", "100%", "105°", "43%", "105°", "43%"]
+  tab.type("Twist of B", "200")
+  tab.press("enter")
+  tab.type("Size of C", "223")
+  press(tab, "Remove A")
+  expect tab.texts(css(".sliders .number")) == ["200°", "43%", "105°", "50%"]
+  expect tally(tab) == "1 repeat, Stirring" and tab.value("Gallery") == ""
+
+  tab.press_in("Move Turntable B", "space")
+  tab.press("down")
+  tab.press("space")
+  expect tab.texts(css(".turntables .letter")) == ["C", "B"]
+
+  for _ in 0..4 { tab.click("Undo") }
+  expect tab.is_disabled("Undo") and tab.value("Gallery") == "0"
+  tab.click("Redo")
+  expect tab.texts(css(".sliders .number"))[2] == "200°"
+
+  tab.click("Reverse B")
+  expect tab.attribute("Reverse B", "data-tip") == "Counterclockwise"
+}
+
+// How many of 40 points along the bottom of B's ring have its pale blue.
+fn darts_on_ring_b(tab: BrowserTab) -> Int {
+  List.filled_by(40, k => F64(k - 20) * 0.01).count(angle => {
+    pages.difference(
+      pages.color_at(tab, angle.sin() * 190.0, angle.cos() * 190.0 - 250.0),
+      0xffe39f,
+    ) < 400
+  })
+}
+
+test "a turntable's ring lights up under the pointer, and the rings can be hidden" {
+  set_time_limit(10m)
+  tab = pages.open_with_gpu()
+  tab.click("Ember")
+  tab.click("Pause")
+  tab.hover("Twist of B")
+  pages.look(tab)
+  expect darts_on_ring_b(tab) >= 10
+
+  tab.click("Show the turntables")
+  pages.look(tab)
+  expect darts_on_ring_b(tab) == 0
+}
 
 fn letters(tab: BrowserTab) -> Text { tab.texts(css(".turntable .letter")).join("") }
 
@@ -15,7 +67,7 @@ fn stir_until(tab: BrowserTab, letter: Str) {
   expect becomes_true(10s, () => tab.texts(css(".hub.twisting")).has(letter))
 }
 
-test "removing a Break's turntable keeps the ink and the islands, and reversing one doesn't" {
+test "removing a Break's turntable keeps the ink and the islands, and reversing one only the ink" {
   set_time_limit(10m)
   tab = pages.open_with_gpu()
   make_sample(tab)
@@ -29,6 +81,24 @@ test "removing a Break's turntable keeps the ink and the islands, and reversing 
 
   press(tab, "Reverse B")
   expect tally(tab) == "1 repeat, Paused" and tab.is_visible("No islands")
+
+  // The inked cells have gone back to the pour, and been stirred for one repeat from there.
+  var world = sample_world()
+  remove(edit world, :d)
+  var reversed = copy world.run.routine
+  reversed[1].stir = reversed[1].stir.opposite()
+  world.compose(reversed)
+  expect not pages.shows_ink(tab)
+  (right, down) = pages.offset_of(middle_of_ink(world))
+  expect pages.is_ink(pages.color_at(tab, right, down))
+}
+
+fn middle_of_ink(world: World) -> Place {
+  homes = Set.of(world.marbling().ink.homes)
+  inked =
+    grid.disc(grid.middle, grid.tray_radius).filter(place => homes.has(world.run.tray.cells[place]))
+  inked.min_by(place => inked.sum(other => grid.squared_distance(place, other)))
+    else panic("there's no ink")
 }
 
 test "a removal outlasts a reload and the album, and the paint can still be unstirred" {

@@ -154,3 +154,20 @@ test "a slider that's moved while some other key is held still begins a step" {
   pointers.press_along(tab, "Twist of B", (80.0, 10.0), [])
   expect tab.value("Twist of B") != "105" and tab.is_enabled("Undo")
 }
+
+test "a double click on Redo brings back the marbling from two steps on" {
+  set_time_limit(10m)
+  tab = open_plain()
+  for _ in 0..2 {
+    tab.click("Add a turntable")
+    tab.click("Put it anywhere")
+  }
+
+  pages.pause_after(tab, 2)
+  for _ in 0..2 { tab.click("Undo") }
+  tab.click("Stir")
+  pages.pause_after(tab, 3)
+  tab.double_click("Redo")
+  wait(250ms)
+  expect tab.count(css(".turntable")) == 5 and tally(tab) == "2 repeats, Paused"
+}

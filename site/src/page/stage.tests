@@ -1,4 +1,4 @@
-import test_tabs { BoundingBox, BrowserTab, css, role, wait }
+import test_tabs { BoundingBox, BrowserTab, becomes_true, css, open_tab, role, wait }
 import ../grid
 import ../helpers/pieces { archipelago, calf, holm, motu, stack, two_spoons }
 import ../helpers/stirring { run_at, world_at }
@@ -9,6 +9,77 @@ import ../helpers/pages {
 import ../helpers/pointers { click_at }
 
 with test_tabs
+
+test "a browser with no GPU is told so" {
+  tab = open_tab("/")
+  expect tab.is_visible("This page needs WebGPU.")
+}
+
+test "an island that's touched holds the stirring still, and can be broken up" {
+  set_time_limit(10m)
+  tab = pages.open_with_gpu()
+  pause_after(tab, 3)
+  pointers.touch(tab, world_at(archipelago, :stirs(10)).run.islands[holm].shore.center)
+  expect tally(tab) == "3 repeats, Holding still"
+    and tab.texts(css("#island-card strong")) == ["Holm"]
+
+  tab.click(css("#island-card [aria-label='Break Holm']"))
+  wait(250ms)
+  expect tab.texts(css(".turntables .letter")) == ["A", "B", "C", "D"]
+  expect tally(tab) == "3 repeats, Stirring" and tab.count(css("#island-card")) == 0
+
+  tab.click("Pause")
+  wait(1s)
+  pages.look(tab)
+  expect pages.shows_outline(tab, world_at(archipelago, :stirs(11)).run.islands[holm], pages.is_red)
+
+  tab.click("Stir")
+  expect becomes_true(10s, () => not tab.is_visible("Holm"))
+}
+
+test "an island that's tapped with a finger can be kept" {
+  set_time_limit(10m)
+  tab = open_plain(has_touch_screen: true)
+  pause_after(tab, 3)
+  pointers.touch(
+    tab,
+    world_at(archipelago, :stirs(10)).run.islands[holm].shore.center,
+    by_finger: true,
+  )
+  expect tab.texts(css("#island-card strong")) == ["Holm"]
+
+  tab.tap(css("#island-card [aria-label='Keep Holm']"))
+  wait(250ms)
+  expect tab.is_visible(role(:img, "Holm, kept after 3 repeats"))
+}
+
+test "the keyboard can read an ornament's caption" {
+  set_time_limit(10m)
+  tab = open_plain()
+  pause_after(tab, 3)
+  press(tab, "Keep Holm")
+  tab.press_in(css(".hub", text: "C"), "tab")
+  wait(1s)
+  expect tab.texts(role(:tooltip)) == ["Holm, kept after 3 repeats"]
+}
+
+test "a Break that would cost a kept island asks first" {
+  set_time_limit(10m)
+  tab = open_plain()
+  tab.type("Gallery", "Two spoons")
+  pause_after(tab, 4)
+  press(tab, "Keep Holm")
+  press(tab, "Break Skerry")
+  expect tab.is_visible("Breaking Skerry would also cost you Holm. Your ornaments would stay.")
+  press(tab, "Leave it")
+  expect tab.count(css("#island-card")) == 0 and tab.count(css(".turntable")) == 2
+
+  press(tab, "Break Skerry")
+  press(tab, "Break anyway")
+  expect tab.count(css("#island-card")) == 0 and tab.count(css(".turntable")) == 3
+  expect becomes_true(20s, () => not tab.is_visible("Skerry"))
+  expect tab.is_visible(role(:img, "Holm, kept after 4 repeats"))
+}
 
 fn is_gilded(tab: BrowserTab, name: Str) -> Bool { tab.texts(css(".fate-kept strong")).has(name) }
 
