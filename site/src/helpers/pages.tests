@@ -40,6 +40,17 @@ pub fn press(tab: BrowserTab, target: Str) {
   wait(250ms)
 }
 
+// Undoes every step, and says how many there were.
+pub fn steps_undone(tab: BrowserTab) -> Int {
+  var steps = 0
+  while tab.is_enabled("Undo") {
+    press(tab, "Undo")
+    steps += 1
+  }
+
+  steps
+}
+
 pub fn tally(tab: BrowserTab) -> Text { tab.texts(css(".tally > *")).join(", ") }
 
 // Pauses one stir after this many repeats.
@@ -63,6 +74,23 @@ pub fn pause_at_end_of(tab: BrowserTab, repeat: Int) {
   wait(2s)
   expect tally(tab) == "{repeat} repeats, Paused"
 }
+
+// A first visit, with Archipelago paused at the very end of repeat 4.
+pub fn open_at_repeat_4() -> BrowserTab {
+  tab = open_plain()
+  pause_at_end_of(tab, 4)
+  tab
+}
+
+// Expects that the tray is as `open_at_repeat_4` left it, with nothing to undo.
+pub fn expect_at_repeat_4(tab: BrowserTab) {
+  expect tally(tab) == "4 repeats, Paused" and tab.value("Gallery") == "0"
+  expect tab.is_visible("11 islands") and size_of(tab, "Holm") == "8,200 cells"
+  expect letters(tab) == "ABC" and tab.is_disabled("Undo")
+}
+
+// The routine's turntables, in order.
+pub fn letters(tab: BrowserTab) -> Text { tab.texts(css(".turntable .letter")).join("") }
 
 // Makes `worlds.sample_world` by the page's controls: Skerry kept and Holm broken at repeat 4, and
 // a stroke of ink at repeat 6.

@@ -179,6 +179,23 @@ test "wherever the focus is, each key in the help does what that says, and other
   }
 }
 
+test "the keys do nothing behind the help or the album" {
+  set_time_limit(10m)
+  tab = pages.open_at_repeat_4()
+  press_key(tab, "?")
+  for key in ["enter", "p", "s", "i"] { press_key(tab, key) }
+  expect tab.texts(css("dialog h2")) == ["How it works"] and tally(tab) == "4 repeats, Paused"
+  press_key(tab, "escape")
+  expect tab.count(css("dialog")) == 0
+  pages.expect_at_repeat_4(tab)
+
+  pages.press(tab, "Album")
+  for key in ["p", "s", "i"] { press_key(tab, key) }
+  expect tab.texts(css("dialog h2")) == ["Your album"]
+  press_key(tab, "escape")
+  pages.expect_at_repeat_4(tab)
+}
+
 // Whether an element's top is in the part of the front dialog that shows.
 fn is_in_sight(tab: BrowserTab, target: Str) -> Bool {
   dialog = tab.bounding_boxes(css("dialog")).last() else panic("no dialog is open")

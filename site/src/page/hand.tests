@@ -54,6 +54,40 @@ test "a turntable that's drawn on the tray joins the routine, until it has eight
   expect tab.count(css(".hub")) == 8 and tab.is_disabled("Add a turntable")
 }
 
+test "a turntable that shrinks at the rim grows back, and the whole drag is one step" {
+  set_time_limit(10m)
+  tab = pages.open_at_repeat_4()
+  pointers.point_to(tab, hub.0, hub.1)
+  tab.pointer_down()
+  for (down, size) in [(-446.0, "13%"), (-150.0, "43%")] {
+    pointers.point_to(tab, 0.0, down)
+    wait(250ms)
+    expect tab.texts(css(".sliders .number"))[3] == size
+  }
+
+  tab.pointer_up()
+  wait(250ms)
+  expect tab.texts(css("option:checked")) == ["Your own routine"]
+  expect tally(tab) == "1 repeat, Paused" and tab.is_visible("No islands")
+  pages.press(tab, "Undo")
+  pages.expect_at_repeat_4(tab)
+}
+
+test "Escape gives up a turntable that's half drawn" {
+  set_time_limit(10m)
+  tab = pages.open_at_repeat_4()
+  tab.press("a")
+  pointers.point_to(tab, -210.0, 0.0)
+  tab.pointer_down()
+  pointers.point_to(tab, -210.0, 150.0)
+  expect tab.is_visible("Put it anywhere")
+  tab.press("escape")
+  tab.pointer_up()
+  wait(250ms)
+  expect not tab.is_visible("Put it anywhere")
+  pages.expect_at_repeat_4(tab)
+}
+
 test "ink is drawn where the pointer drags it" {
   set_time_limit(10m)
   tab = open_with_gpu()

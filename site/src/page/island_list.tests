@@ -1,4 +1,4 @@
-import test_tabs { BrowserTab, becomes_true, css, wait }
+import test_tabs { BrowserTab, becomes_true, css, role, wait }
 import ../helpers/pieces { archipelago, holm }
 import ../helpers/stirring { world_at }
 import ../islands { Island }
@@ -225,8 +225,7 @@ test "whenever a row has a button that's disabled, it says why, and otherwise it
 
 // Archipelago with Holm broken at the end of repeat 4, and paused during A's next twist.
 fn open_with_holm_broken() -> BrowserTab {
-  tab = open_plain()
-  pause_at_end_of(tab, 4)
+  tab = pages.open_at_repeat_4()
   press(tab, "Break Holm")
   expect tab.texts(css(".hub.twisting")) == ["A"]
   tab.click("Pause")
@@ -279,4 +278,47 @@ test "a red island whose wait was ended takes a new Break, which starts a new wa
   pause_at_end_of(tab, 13)
   expect not tab.texts(css(".islands strong")).has("Holm")
     or reasons_for(tab, "Holm") == ["It's too small to keep or break."]
+}
+
+test "Keep gilds a red island and ends its wait, but the Break's turntable goes on" {
+  set_time_limit(10m)
+  tab = open_with_holm_broken()
+  press(tab, "Keep Holm")
+  expect_gilded_holm(tab)
+  press(tab, "Undo")
+  pages.expect_at_repeat_4(tab)
+  expect tab.count(css(".fate-wild")) == 11 and has_holms_ornament(tab)
+  press(tab, "Redo")
+  expect_gilded_holm(tab)
+
+  press(tab, "Stir")
+  pause_at_end_of(tab, 7)
+  expect not tab.texts(css(".islands strong")).has("Holm") and has_holms_ornament(tab)
+}
+
+fn expect_gilded_holm(tab: BrowserTab) {
+  expect tab.texts(css(".fate-kept strong")) == ["Holm"] and has_holms_ornament(tab)
+  expect pages.size_of(tab, "Holm") == "7,400 cells" and tab.is_enabled("Break Holm")
+  expect pages.letters(tab) == "ABCD"
+}
+
+fn has_holms_ornament(tab: BrowserTab) -> Bool {
+  tab.is_visible(role(:img, "Holm, kept after 4 repeats"))
+}
+
+test "adding a turntable neither ends a red island's wait nor starts it again" {
+  set_time_limit(10m)
+  tab = open_with_holm_broken()
+  add_turntable(tab)
+  wait(250ms)
+  press(tab, "Pause")
+  expect pages.letters(tab) == "ABCDE" and tab.is_disabled("Break Holm")
+  expect reasons_for(tab, "Holm") == ["It's already being broken."]
+  press(tab, "Remove B")
+  expect tab.is_enabled("Break Holm")
+
+  add_turntable(tab)
+  wait(250ms)
+  expect pages.letters(tab) == "ACDEB" and tally(tab) == "4 repeats, Stirring"
+  expect tab.texts(css(".fate-doomed strong")) == ["Holm"] and tab.is_enabled("Break Holm")
 }

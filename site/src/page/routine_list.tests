@@ -1,7 +1,7 @@
 import test_tabs { BrowserTab, becomes_true, css, wait }
 import ../grid { Place }
 import ../helpers/pages {
-  make_sample, marbling_shown, open_plain, pause_at_end_of, press, size_of, tally,
+  letters, make_sample, marbling_shown, open_plain, pause_at_end_of, press, size_of, tally,
 }
 import ../helpers/worlds { remove, sample_world }
 import ../world { World }
@@ -56,8 +56,6 @@ test "a turntable's ring lights up under the pointer, and the rings can be hidde
   pages.look(tab)
   expect darts_on_ring_b(tab) == 0
 }
-
-fn letters(tab: BrowserTab) -> Text { tab.texts(css(".turntable .letter")).join("") }
 
 fn islands_listed(tab: BrowserTab) -> List<Text> { tab.texts(css(".island strong, .island small")) }
 
@@ -125,8 +123,7 @@ test "a removal outlasts a reload and the album, and the paint can still be unst
 
 test "a turntable that's removed as it twists finishes, and the stirring goes on" {
   set_time_limit(10m)
-  tab = open_plain()
-  pause_at_end_of(tab, 4)
+  tab = pages.open_at_repeat_4()
   tab.click("Slow")
   stir_until(tab, "A")
   press(tab, "Remove A")
@@ -150,8 +147,7 @@ test "removing the only turntable that hasn't had its turn ends the repeat" {
 
 test "with every turntable removed, Stir moves nothing, and each removal is one step to undo" {
   set_time_limit(10m)
-  tab = open_plain()
-  pause_at_end_of(tab, 4)
+  tab = pages.open_at_repeat_4()
   (whole, listed) = (marbling_shown(tab), islands_listed(tab))
   for letter in ["C", "B", "A"] { tab.click("Remove {letter}") }
   press(tab, "Stir")

@@ -1,4 +1,4 @@
-import test_tabs { BrowserTab, becomes_true, css, wait }
+import test_tabs { becomes_true, css, wait }
 import ../helpers/pieces { archipelago, holm }
 import ../helpers/stirring { world_at }
 import ../helpers/pages {
@@ -103,6 +103,15 @@ test "fifty steps can be undone and redone" {
   expect tally(tab) == "0 repeats, Paused" and tab.is_disabled("Undo")
   for _ in 0..50 { press(tab, "Redo") }
   expect tab.value("Twist of B") == "355" and tally(tab) == "1 repeat, Paused"
+}
+
+test "a fifty-first step makes Undo forget the first" {
+  set_time_limit(10m)
+  tab = pages.open_at_repeat_4()
+  for _ in 0..51 { tab.press_in("Twist of B", "right") }
+  wait(250ms)
+  expect tab.value("Twist of B") == "360" and pages.steps_undone(tab) == 50
+  expect tab.value("Twist of B") == "110" and tally(tab) == "1 repeat, Paused"
 }
 
 test "an arrow key that's held on a hub or a slider is one step" {

@@ -66,8 +66,7 @@ test "a swipe up or down over a slider only scrolls, and a tap on its track is o
 
 test "a slip of the mouse on a thumb changes nothing, and a drag of twenty pixels is one step" {
   set_time_limit(10m)
-  tab = open_plain()
-  pause_at_end_of(tab, 4)
+  tab = pages.open_at_repeat_4()
   marbling = marbling_shown(tab)
   x = thumb_of(tab, "Size of B") + 5.0
   for slip in [(0.0, 1.0), (4.0, 0.0)] {
@@ -179,4 +178,18 @@ test "a scroll over a slider doesn't end the tour" {
   slide(tab, "Twist of B", 120.0, [(0.0, -120.0)], by_finger: true)
   wait(5s)
   expect tab.stored_file("tray") is none
+}
+
+test "End and Home on a size are a step each, and the turntable moves inward only to fit" {
+  set_time_limit(10m)
+  tab = pages.open_at_repeat_4()
+  for (key, size) in [("end", "100%"), ("home", "13%")] {
+    tab.press_in("Size of B", key)
+    wait(250ms)
+    expect tab.texts(css(".sliders .number"))[3] == size
+    expect tab.bounding_box(css(".hub", text: "B")) == tab.bounding_box(css(".hub", text: "A"))
+  }
+
+  expect pages.steps_undone(tab) == 2
+  pages.expect_at_repeat_4(tab)
 }

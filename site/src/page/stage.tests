@@ -4,7 +4,7 @@ import ../helpers/pieces { archipelago, calf, holm, motu, stack, two_spoons }
 import ../helpers/stirring { run_at, world_at }
 import ../helpers/pages {
   first_eight, marbling_shown, names_on_stands, open_plain, open_with_stands_taken, pause_after,
-  pause_at_end_of, press, tally,
+  pause_at_end_of, press, steps_undone, tally,
 }
 import ../helpers/pointers { click_at }
 
@@ -111,6 +111,26 @@ test "'Replace it' replaces just the ornament that was named, even by a double c
   expect tab.texts(role(:alert))
     == ["Every stand is taken. Tombolo would replace Holm, kept after 4 repeats."]
   expect tab.name_of(css(".ornament.at-risk")) == "Holm, kept after 4 repeats"
+}
+
+test "a double click on Keep or Break in the list leaves its question unanswered" {
+  set_time_limit(10m)
+  tab = pages.open_at_repeat_4()
+  for name in first_eight { press(tab, "Keep {name}") }
+  tab.double_click("Keep Motu")
+  wait(250ms)
+  expect names_on_stands(tab) == first_eight
+  expect tab.texts(role(:alert))
+    == ["Every stand is taken. Motu would replace Skerry, kept after 4 repeats."]
+
+  tab.press("escape")
+  wait(1s)
+  tab.double_click("Break Holm")
+  wait(250ms)
+  expect tab.texts(role(:alert)) == [
+    "Breaking Holm would also cost you Eyot, Cay, Atoll, Inch and Stack. Your ornaments would stay.",
+  ]
+  expect pages.letters(tab) == "ABC" and tab.is_disabled("Undo")
 }
 
 test listed {
@@ -285,17 +305,6 @@ fn drum_on(tab: BrowserTab, button: Str, by_finger: Bool) {
 
   tab.set_frame_rate(4)
   wait(250ms)
-}
-
-// Undoes every step, and says how many there were.
-fn steps_undone(tab: BrowserTab) -> Int {
-  var steps = 0
-  while tab.is_enabled("Undo") {
-    press(tab, "Undo")
-    steps += 1
-  }
-
-  steps
 }
 
 test "whatever a button on the card does or asks, more clicks on that spot add nothing to it" {
