@@ -7,24 +7,21 @@ import ./routines { Label, Routine, Turntable }
 import ./scout
 import ./stirs { Stir, is_well_stirred }
 import ./tray { Tray }
+import ./turns { Turns }
 
 // Any paint stays together for a little while, so islands aren't looked for before this.
 pub const repeats_before_survey = 3
 
 const most_islands = 12
 
-// `repeat_ends` has the size of the tray's history at the end of each repeat. The repeats needn't
-// be equally long, since turntables can be added and removed along the way. `orphans` has the
-// positions in the history of the stirs whose turntables have been removed. Without those, each
-// repeat has the routine's first so many stirs. Islands are next looked for once `survey_after`
-// repeats are over, and the next gets the first free id from `found` on.
-// `repeats_stirred` counts every repeat that has ended, even one that has since been unstirred.
+// Islands are next looked for once `survey_after` repeats are over, and the next gets the first
+// free id from `found` on. `repeats_stirred` counts every repeat that has ended, even one that has
+// since been unstirred.
 pub type Run {
   pub readonly tray: Tray,
   pub readonly routine: Routine,
   pub readonly islands: List<Island> = [],
-  repeat_ends: List<Size> = [],
-  orphans: Set<Size> = Set(),
+  turns: Turns = Turns(),
   survey_after: Size = repeats_before_survey,
   found: Size = 0,
   pub readonly repeats_stirred: Size = 0,
@@ -35,14 +32,7 @@ pub type Run {
   claim are_distinct(@islands)
   claim @islands.size <= 12
   claim @survey_after >= repeats_before_survey
-  claim are_ends_of(@repeat_ends, @tray.history.size)
-  claim every at in @orphans { at < @tray.history.size }
-
-spec fn are_ends_of(ends: [Size], stirs: Size) -> Bool {
-  every k, end in ends {
-    end <= stirs and every j in 0..k { ends[j] < end }
-  }
-}
+  claim @turns.stirs == @tray.history.size
 
 spec fn are_distinct(all: [Island]) -> Bool {
   every i, a in all {
@@ -57,8 +47,8 @@ spec fn are_apart(a: Island, b: Island) -> Bool {
 // An island is only found at the end of the third repeat or a later one, if it's large enough and
 // its heart is in well-stirred paint.
 spec fn Run.could_find(self, island: Island) -> Bool {
-  @repeat_ends.size >= 3
-    and @repeat_ends.last() == @tray.history.size
+  @turns.repeat_ends.size >= 3
+    and @turns.repeat_ends.last() == @tray.history.size
     and island.shore.area() >= 1500
     and is_well_stirred(routines.stirs_of(@routine), island.cluster.heart)
 }
@@ -67,56 +57,17 @@ pub fn Run.new(take rings: Rings, take routine: Routine) -> Run {
   Run { tray: Tray(rings), routine }
 }
 
-pub fn Run.repeats(self) -> Size { @repeat_ends.size }
+pub fn Run.repeats(self) -> Size { @turns.repeats() }
 
 // The repeat after which islands will next be looked for, if the stirring just goes on.
 pub fn Run.next_survey(self) -> Size? {
   if @repeats() < @survey_after { @survey_after } else { none }
 }
 
-// The positions in a stretch of the history of the stirs whose turntables are still there.
-fn turns_between(orphans: Set<Size>, start: Size, end: Size) -> List<Size> {
-  claim result.size == count_turns(orphans, start, end)
-  claim every at in result { start <= at < end and not orphans.has(at) }
-
-  var turns = List<Size>()
-  for at in start..end {
-    if not orphans.has(at) { turns.push(at) }
-  }
-
-  turns
-}
-
-spec fn count_turns(orphans: Set<Size>, start: Size, end: Size) -> Int {
-  claim result >= 0
-
-  if end <= start { return 0 }
-  count_turns(orphans, start, end - 1) + (if orphans.has(end - 1) { 0 } else { 1 })
-}
-
-// A new orphan in a stretch takes one turn off it, and those outside it make no difference.
-proof fn recount(before: Set<Size>, after: Set<Size>, start: Size, end: Size, new: Size?) {
-  require every at in start..end { after.has(at) == (before.has(at) or at == new) }
-  claim count_turns(before, start, end) - count_turns(after, start, end)
-    == (if new is some(at) and start <= at < end and not before.has(at) { 1 } else { 0 })
-
-  if end > start { recount(before, after, start, end - 1, new) }
-}
-
-fn Run.repeat_start(self) -> Size { @repeat_ends.last() else 0 }
-
-// How many of the routine's turntables have had their turn in the current repeat.
-fn Run.turn(self) -> Size {
-  turns_between(@orphans, @repeat_start(), @tray.history.size).size
-}
-
-pub fn Run.is_between_repeats(self) -> Bool { @repeat_start() == @tray.history.size }
-
-// Whether the current repeat has had a stir, and has no turntable left to twist.
-fn Run.is_repeat_over(self) -> Bool { not @is_between_repeats() and @turn() >= @routine.size }
+pub fn Run.is_between_repeats(self) -> Bool { @turns.is_between_repeats() }
 
 // The turntables that are still to twist in the current repeat, in order.
-spec fn Run.waiting(self) -> [Turntable] { @routine[min(@turn(), @routine.size)..] }
+spec fn Run.waiting(self) -> [Turntable] { @routine[min(@turns.taken(), @routine.size)..] }
 
 // Whether the repeat that was under way goes on with just these turntables. If there are none, it
 // has ended and been counted, and the whole routine waits for the next.
@@ -128,7 +79,7 @@ spec fn Run.goes_on_with(self, earlier: Run, left: [Turntable]) -> Bool {
 }
 
 // The stirs that are left in the current repeat.
-pub fn Run.rest_of_repeat(self) -> List<Stir> { routines.stirs_of(@routine)[@turn()..] }
+pub fn Run.rest_of_repeat(self) -> List<Stir> { routines.stirs_of(@routine)[@turns.taken()..] }
 
 pub fn Run.island(self, id: Size) -> read Island? {
   @islands.first_where(island => island.id == id)
@@ -144,13 +95,13 @@ pub fn Run.set_fate(edit self, id: Size, fate: Fate) {
 // Starts again with every cell at its home.
 pub fn Run.restart(edit self, take routine: Routine) {
   @tray.reset()
-  (@routine, @islands, @repeat_ends, @orphans) = (routine, [], [], Set())
+  (@routine, @islands, @turns) = (routine, [], Turns())
   (@survey_after, @found) = (repeats_before_survey, 0)
 }
 
 // Adds a stir to the end of the routine, and carries on with the paint and the islands as they are.
 pub fn Run.extend(edit self, turntable: Turntable) {
-  claim @routine == old @routine + [turntable] and @turn() == old @turn()
+  claim @routine == old @routine + [turntable] and @turns.taken() == old @turns.taken()
 
   @routine.push(turntable)
   @survey_after = @repeats() + repeats_before_survey
@@ -166,7 +117,7 @@ pub fn Run.remove(edit self, index: Size) {
   claim @next_survey() == old @repeats() + 3
 
   // The others keep their turns, whether or not this one has had its own.
-  spec place = index - old @turn()
+  spec place = index - old @turns.taken()
   spec waiting = (old self).waiting()
   claim if old @is_between_repeats() {
     @waiting() == @routine and @repeats() == old @repeats()
@@ -177,26 +128,14 @@ pub fn Run.remove(edit self, index: Size) {
     )
   }
 
-  var start: Size = 0
-  for k, end in @repeat_ends {
-    invariant start == (@repeat_ends[..k].last() else 0)
-
-    if turns_between(@orphans, start, end).get(index) is some(at) { @orphans.add(at) }
-    start = end
-  }
-
-  latest = turns_between(@orphans, start, @tray.history.size).get(index)
-  proof recount(old @orphans, @orphans, start, @tray.history.size, none)
-  if latest is some(at) { @orphans.add(at) }
-  proof recount(old @orphans, @orphans, start, @tray.history.size, latest)
-
+  @turns.remove(index)
   for edit island in @islands {
     if island.fate == :doomed { island.fated_at = none }
   }
 
   @routine.remove(index)
   @survey_after = @repeats() + repeats_before_survey
-  if @is_repeat_over() { @finish_repeat() }
+  if @turns.is_repeat_over(@routine.size) { @finish_repeat() }
 }
 
 // An island that was worn away in the last repeat has been seen to go.
@@ -208,7 +147,7 @@ pub fn Run.has_worn_away(self, island: Island) -> Bool {
 // apart from those that the person has kept or doomed.
 fn Run.is_about_to_forget(self, island: Island) -> Bool {
   claim if result and not (@tray.history.is_empty() and island.fate == :wild) {
-    island.shore.area() < 600 and (@repeat_ends.last() else 0) == @tray.history.size
+    island.shore.area() < 600 and (@turns.repeat_ends.last() else 0) == @tray.history.size
   }
 
   @has_worn_away(island) or (@tray.history.is_empty() and island.fate == :wild)
@@ -220,13 +159,17 @@ fn Run.remembered_islands(self) -> List<Island> {
   @islands.filter(island => not @is_about_to_forget(island))
 }
 
+// A stir as it's made. It has no label if its turntable has been removed.
+pub data Move { label: Label?, stir: Stir }
+
 // Makes the routine's next stir, unless the routine is empty.
-pub fn Run.advance(edit self) -> Turntable? {
+pub fn Run.advance(edit self) -> Move? {
   // Each turntable twists once in a repeat, in its order.
-  claim result == (old self).waiting().first() and @routine == old @routine
+  spec due = (old self).waiting().first()
+  claim result?.label == due?.label and result?.stir == due?.stir and @routine == old @routine
   claim if old @is_between_repeats() { (old self).waiting() == @routine }
-  claim if result is some(turntable) {
-    @tray.history == old @tray.history + [turntable.stir]
+  claim if result is some(move) {
+    @tray.history == old @tray.history + [move.stir]
       and @goes_on_with(old self, (old self).waiting()[1..])
   } else {
     identical(self, old self)
@@ -248,7 +191,7 @@ pub fn Run.advance(edit self) -> Turntable? {
       or any island in @islands { island.id == was.id and island.fate == was.fate }
   }
 
-  next: Turntable = try @routine.get(@turn())
+  next: Turntable = try @routine.get(@turns.taken())
 
   @islands = @remembered_islands()
 
@@ -264,12 +207,10 @@ pub fn Run.advance(edit self) -> Turntable? {
 
   @islands = all_carried(@islands, @tray.rings, next.stir)
   @tray.stir(next.stir)
-  if @is_repeat_over() { @finish_repeat() }
-  next
+  @turns.take_next()
+  if @turns.is_repeat_over(@routine.size) { @finish_repeat() }
+  Move { label: next.label, stir: next.stir }
 }
-
-// A stir as it's made. It has no label if its turntable has been removed.
-pub data Move { label: Label?, stir: Stir }
 
 // Takes back the latest stir, unless the paint is fresh. The result has the opposite stir.
 pub fn Run.retreat(edit self) -> Move? {
@@ -285,13 +226,8 @@ pub fn Run.retreat(edit self) -> Move? {
   }
 
   @islands = all_carried(@islands, @tray.rings, opposite)
-  if (@repeat_ends.last() else 0) > @tray.history.size { _ = @repeat_ends.pop() }
-  is_orphan = @orphans.swap_remove(@tray.history.size)
-  label: Label? = if is_orphan { none } else { @routine[@turn()].label }
-
-  // Taking back a removed turntable's stir may leave none to twist, and then the repeat stays
-  // ended.
-  if @is_repeat_over() { @repeat_ends.push(@tray.history.size) }
+  position = @turns.take_back(@routine.size)
+  label = position.map(index => @routine[index].label)
 
   // An island that was worn away may be whole again now.
   @survey_after = max(@repeats() + 1, repeats_before_survey)
@@ -315,7 +251,7 @@ fn Run.finish_repeat(edit self) {
   claim every island in old @islands { @islands.has(island) }
   claim every island in @islands { (old @islands).has(island) or island.fate == :wild }
 
-  @repeat_ends.push(@tray.history.size)
+  @turns.end_repeat()
   @repeats_stirred += 1
   if @repeats() != @survey_after { return }
 
@@ -375,8 +311,8 @@ pub fn Run.record(self) -> RunRecord {
     routine: @routine,
     history: @tray.history,
     islands: @islands.map(island => island.record()),
-    repeat_ends: @repeat_ends,
-    orphans: @orphans,
+    repeat_ends: @turns.repeat_ends,
+    orphans: @turns.orphans,
     survey_after: @survey_after,
     found: @found,
     repeats_stirred: @repeats_stirred,
@@ -388,45 +324,28 @@ pub fn Run.record(self) -> RunRecord {
 pub fn Run.rebuilt(take rings: Rings, record: RunRecord) -> Run? {
   claim if result is some(run) { run.record() == record and run.tray.rings == rings }
 
-  if not (record.follows_its_routine() and record.has_sound_counts()) { return none }
+  turns = try Turns.rebuilt(record.history.size, record.repeat_ends, record.orphans)
+  if not (record.follows_its_routine(turns) and record.has_sound_counts()) { return none }
   Run {
     islands: try rebuilt_islands(rings, record.history, record.islands),
     tray: Tray.after(rings, record.history),
     routine: record.routine,
-    repeat_ends: record.repeat_ends,
-    orphans: record.orphans,
+    turns,
     survey_after: record.survey_after,
     found: record.found,
     repeats_stirred: record.repeats_stirred,
   }
 }
 
-// Orphans aside, a repeat has the routine's first so many stirs, since the rest may have been added
-// after it.
-fn RunRecord.follows_its_routine(self) -> Bool {
-  claim if result {
-    are_ends_of(@repeat_ends, @history.size) and every at in @orphans { at < @history.size }
-  }
-
+// A repeat's turns are the routine's first so many stirs, since the rest may have been added after
+// it. The one that's under way has a turntable left to end it.
+fn RunRecord.follows_its_routine(self, turns: Turns) -> Bool {
   stirs = routines.stirs_of(@routine)
-  var start: Size = 0
-  for end in @repeat_ends {
-    if not (start < end <= @history.size and stirs.starts_with(@routine_stirs(start, end))) {
-      return false
-    }
-
-    start = end
+  for repeat in 0..=turns.repeats() {
+    if not stirs.starts_with(turns.in_repeat(repeat).map(at => @history[at])) { return false }
   }
 
-  unfinished = @routine_stirs(start, @history.size)
-  routines.has_distinct_labels(@routine)
-    and stirs.starts_with(unfinished)
-    and (start == @history.size or unfinished.size < stirs.size)
-    and @orphans.all(at => at < @history.size)
-}
-
-fn RunRecord.routine_stirs(self, start: Size, end: Size) -> List<Stir> {
-  turns_between(@orphans, start, end).map(at => @history[at])
+  routines.has_distinct_labels(@routine) and not turns.is_repeat_over(@routine.size)
 }
 
 fn RunRecord.has_sound_counts(self) -> Bool {

@@ -7,7 +7,7 @@ import ./ring_layout
 
 test "the turntables twist in order, and untwist in the opposite order" {
   var run = run_of(archipelago), letters = ""
-  for _ in 0..7 { letters.add(run.advance()?.label.letter else "-") }
+  for _ in 0..7 { letters.add(run.advance()?.label?.letter else "-") }
   expect letters == "ABCABCA" and run.repeats() == 2
 
   letters.clear()
@@ -163,7 +163,7 @@ fn play(script: Str) -> Text {
   for step in script.chars {
     repeats = run.repeats()
     match step {
-      '>' => log.add(run.advance()?.label.letter else "-")
+      '>' => log.add(run.advance()?.label?.letter else "-")
       '<' => log.add(run.retreat().map(move => move.label?.letter else "?") else "-")
       '+' => add_turntable(edit run, archipelago.routine[1].stir)
       else => run.remove(
@@ -245,7 +245,7 @@ test "however turntables come and go, each that's there twists once in each repe
         rota.end_repeat_if_due()
       }
       else => {
-        next = rota.stir().map(k => run.routine[k])
+        next = rota.stir().map(k => Move { label: run.routine[k].label, stir: run.routine[k].stir })
         expect run.advance() == next
       }
     }
@@ -254,6 +254,9 @@ test "however turntables come and go, each that's there twists once in each repe
     expect run.repeats() == rota.repeats.size - 1
     expect run.is_between_repeats() == (rota.repeats.last() == [])
     expect run.rest_of_repeat().size == rota.waiting().size
-    expect run.record().follows_its_routine() and run.record().has_sound_counts()
+
+    record = run.record()
+    expect Turns.rebuilt(record.history.size, record.repeat_ends, record.orphans) == run.turns
+    expect record.follows_its_routine(run.turns) and record.has_sound_counts()
   }
 }

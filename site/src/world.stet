@@ -451,9 +451,9 @@ fn World.go_forward(edit self) {
 
   if @loops and @is_spent() and @run.is_between_repeats() {
     (@flow, @rest_seconds) = (:ebbing, seconds_before_ebb)
-  } else if @run.advance() is some(turntable) {
-    @degrees_untouched += turntable.stir.degrees
-    @show(Move { label: turntable.label, stir: turntable.stir }, 1.0)
+  } else if @run.advance() is some(move) {
+    @degrees_untouched += move.stir.degrees
+    @show(move, 1.0)
   }
 }
 
