@@ -54,6 +54,17 @@ pub fn share_a_name(id: Size, other_id: Size) -> Bool { name_for(id) == name_for
 
 fn name_for(id: Size) -> Str { names[id % names.size] }
 
+// An id or a name means just one island, and no cell belongs to two.
+pub spec fn are_distinct(all: [Island]) -> Bool {
+  every i, a in all {
+    every j, b in all { i == j or are_apart(a, b) }
+  }
+}
+
+pub spec fn are_apart(a: Island, b: Island) -> Bool {
+  a.id != b.id and a.name() != b.name() and a.cluster.is_apart_from(b.cluster)
+}
+
 pub fn Island.carried(self, rings: Rings, stir: Stir) -> Island {
   claim result.id == @id and result.fate == @fate and result.last_shore == @shore
   claim result.cluster == @cluster.carried(rings, stir)

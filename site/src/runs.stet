@@ -1,18 +1,18 @@
 // One run of a routine, from the pouring of the paint onward, and the islands that it has left.
-import ./clusters { Cluster, stays_intact, stays_intact_backward }
+import ./clusters { stays_intact, stays_intact_backward }
 import ./grid { Place }
-import ./islands { Fate, Island, IslandRecord, share_a_name }
+import ./islands { Fate, Island, IslandRecord, are_distinct, share_a_name }
 import ./rings { Rings }
 import ./routines { Label, Routine, Turntable }
-import ./scout
 import ./stirs { Stir, is_well_stirred }
+import ./surveys
 import ./tray { Tray }
 import ./turns { Turns }
 
+part run_records
+
 // Any paint stays together for a little while, so islands aren't looked for before this.
 pub const repeats_before_survey = 3
-
-const most_islands = 12
 
 // Islands are next looked for once `survey_after` repeats are over, and the next gets the first
 // free id from `found` on. `repeats_stirred` counts every repeat that has ended, even one that has
@@ -28,21 +28,10 @@ pub type Run {
 }
   // Every cell of an island has been close to its heart from the pour until now.
   claim every island in @islands { island.cluster.is_intact(@tray.rings, @tray.history) }
-  // An id or a name means just one island, and no cell belongs to two.
   claim are_distinct(@islands)
   claim @islands.size <= 12
   claim @survey_after >= repeats_before_survey
   claim @turns.stirs == @tray.history.size
-
-spec fn are_distinct(all: [Island]) -> Bool {
-  every i, a in all {
-    every j, b in all { i == j or are_apart(a, b) }
-  }
-}
-
-spec fn are_apart(a: Island, b: Island) -> Bool {
-  a.id != b.id and a.name() != b.name() and a.cluster.is_apart_from(b.cluster)
-}
 
 // An island is only found at the end of the third repeat or a later one, if it's large enough and
 // its heart is in well-stirred paint.
@@ -253,127 +242,9 @@ fn Run.finish_repeat(edit self) {
 
   @turns.end_repeat()
   @repeats_stirred += 1
-  if @repeats() != @survey_after { return }
-
-  guesses = scout.hearts(@tray.rings, routines.stirs_of(@routine))
-    .filter(heart => not @islands.any(island => island.cluster.members.has(heart)))
-  hearts = guesses + @islands.map(island => island.cluster.heart)
-  for heart in guesses {
-    if @islands.size >= most_islands { break }
-    island = @look_for_island(heart, hearts) else continue
-    @found = island.id + 1
-    @islands.push(island)
+  if @repeats() == @survey_after {
+    surveys.add_islands(edit @islands, edit @found, @tray, routines.stirs_of(@routine))
   }
-}
-
-fn Run.look_for_island(self, heart: Place, all_hearts: [Place]) -> Island? {
-  claim if result is some(island) {
-    island.cluster.heart == heart
-      and island.fate == :wild
-      and island.shore.area() >= islands.area_to_be_found
-      and island.cluster.is_intact(@tray.rings, @tray.history)
-      and every other in @islands { are_apart(island, other) and are_apart(other, island) }
-  }
-
-  taken = @islands.flat_map(other => other.cluster.members)
-  if taken.has(heart) { return none }
-
-  var cluster = Cluster.around(@tray, heart)
-  cluster.cede(all_hearts, taken)
-
-  // There are more names than islands, so one is always free.
-  var id = @found
-  while @islands.any(other => share_a_name(other.id, id)) { id += 1 }
-
-  island = Island(id, cluster)
-  if island.shore.area() < islands.area_to_be_found { none } else { island }
-}
-
-// ## Storing a run
-
-// What's stored of a run. Where the cells are follows from the history.
-pub data RunRecord {
-  routine: Routine,
-  history: List<Stir>,
-  islands: List<IslandRecord>,
-  repeat_ends: List<Size>,
-  orphans: Set<Size> = Set(),
-  survey_after: Size,
-  found: Size,
-  repeats_stirred: Size,
-}
-
-// No real count comes near this, and counting on from it can't overflow.
-pub const largest_count = 1 << 48
-
-pub fn Run.record(self) -> RunRecord {
-  RunRecord {
-    routine: @routine,
-    history: @tray.history,
-    islands: @islands.map(island => island.record()),
-    repeat_ends: @turns.repeat_ends,
-    orphans: @turns.orphans,
-    survey_after: @survey_after,
-    found: @found,
-    repeats_stirred: @repeats_stirred,
-  }
-}
-
-// Stirs a fresh tray as the record says. A record may hold anything, so this is none if it would
-// break a rule.
-pub fn Run.rebuilt(take rings: Rings, record: RunRecord) -> Run? {
-  claim if result is some(run) { run.record() == record and run.tray.rings == rings }
-
-  turns = try Turns.rebuilt(record.history.size, record.repeat_ends, record.orphans)
-  if not (record.follows_its_routine(turns) and record.has_sound_counts()) { return none }
-  Run {
-    islands: try rebuilt_islands(rings, record.history, record.islands),
-    tray: Tray.after(rings, record.history),
-    routine: record.routine,
-    turns,
-    survey_after: record.survey_after,
-    found: record.found,
-    repeats_stirred: record.repeats_stirred,
-  }
-}
-
-// A repeat's turns are the routine's first so many stirs, since the rest may have been added after
-// it. The one that's under way has a turntable left to end it.
-fn RunRecord.follows_its_routine(self, turns: Turns) -> Bool {
-  stirs = routines.stirs_of(@routine)
-  for repeat in 0..=turns.repeats() {
-    if not stirs.starts_with(turns.in_repeat(repeat).map(at => @history[at])) { return false }
-  }
-
-  routines.has_distinct_labels(@routine) and not turns.is_repeat_over(@routine.size)
-}
-
-fn RunRecord.has_sound_counts(self) -> Bool {
-  @islands.size <= most_islands
-    and repeats_before_survey <= @survey_after <= @repeat_ends.size + repeats_before_survey
-    and max(@found, @repeats_stirred) <= largest_count
-    and @islands.all(
-      island => island.id <= largest_count and (island.fated_at else 0) <= @repeats_stirred
-    )
-}
-
-fn rebuilt_islands(rings: Rings, history: [Stir], records: [IslandRecord]) -> List<Island>? {
-  claim if result is some(all) {
-    are_distinct(all)
-      and all.map(island => island.record()) == records
-      and every island in all { island.cluster.is_intact(rings, history) }
-  }
-
-  var all = List<Island>()
-  for record in records {
-    is_taken = grid.marks_for(all.flat_map(other => other.cluster.members))
-    if record.cluster.members.any(member => is_taken[member] == 1) { return none }
-    if all.any(other => share_a_name(other.id, record.id)) { return none }
-    if not record.cluster.has_stayed_together(rings, history) { return none }
-    all.push(try Island.rebuilt(record))
-  }
-
-  all
 }
 
 pub fn Run.share_rings(edit self, other: Run) { @tray.share_rings(other.tray) }

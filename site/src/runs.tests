@@ -4,6 +4,7 @@ import ./gallery
 import ./helpers/pieces { archipelago, cay, pentagram }
 import ./helpers/stirring { advance_to, run_at, run_of }
 import ./ring_layout
+import ./scout
 
 test "the turntables twist in order, and untwist in the opposite order" {
   var run = run_of(archipelago), letters = ""
