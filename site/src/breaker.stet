@@ -3,7 +3,7 @@ import shading
 import ./clusters
 import ./forecasts { Forecast }
 import ./grid { Place }
-import ./islands { Island }
+import ./islands { Island, repeats_to_break }
 import ./placing
 import ./rings { Rings }
 import ./routines
@@ -24,8 +24,7 @@ const bystander_weight = 0.03
 // Samples can mislead, so this many of the best candidates may be tried on whole islands.
 const most_rehearsals = 8
 
-// The target has to go within this many repeats, and a kept island is watched for this many.
-const repeats_to_break = 5
+// A kept island is watched for this many repeats.
 const repeats_to_spare = 10
 
 // Why an island can't be broken just now.
@@ -34,12 +33,7 @@ pub type Obstacle = too_small | already_breaking | routine_full
 pub fn obstacle(run: Run, target: Island) -> Obstacle? {
   if target.is_speck() { return :too_small }
   if run.routine.size >= routines.most_turntables { return :routine_full }
-  if target.fate == :doomed
-      and target.fated_at is some(broken_at)
-      and run.repeats_stirred - broken_at < repeats_to_break {
-    return :already_breaking
-  }
-
+  if target.is_waiting(run.repeats_stirred) { return :already_breaking }
   none
 }
 

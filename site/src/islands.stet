@@ -5,6 +5,8 @@ import ./rings { Rings }
 import ./shores { Shore }
 import ./stirs { Stir }
 
+part waits
+
 // It takes more cells to become an island than to stay one, so that none flickers in and out.
 pub const area_to_be_found = 1500
 pub const area_to_last = 600
@@ -14,21 +16,27 @@ const names: [Str; _] = [
   "Key", "Bank", "Shoal", "Crannog", "Hallig", "Ait", "Ness", "Spit", "Tor",
 ]
 
-// What the person wants for an island. It doesn't change how the island's cells move.
+// What the person wants for an island. It's wild and white until Keep gilds it, or Break dooms it
+// and turns it red. That doesn't change how the island's cells move.
 pub type Fate = wild | kept | doomed
 
 // `last_shore` is from before the latest stir, so that a picture can go smoothly from one to the
-// other. `fated_at` is how many repeats had ever been stirred when its fate was last set. For a
-// doomed island that starts the wait for another Break, and it's none if the wait has been called
-// off.
+// other.
 pub type Island {
   pub readonly id: Size,
   pub readonly cluster: Cluster,
   pub readonly shore: Shore,
   pub readonly last_shore: Shore? = none,
-  pub fate: Fate = :wild,
-  pub fated_at: Size? = 0,
+  pub readonly fate: Fate = :wild,
+
+  // When its wait for another Break began, if it has one. waits.stet has the rule.
+  pub readonly waiting_since: Size? = none,
+
+  // When it was gilded. Nothing goes by this, but it's part of what's stored.
+  kept_at: Size? = 0,
 }
+  // Only a red island waits.
+  claim @waiting_since is none or @fate == :doomed
   // The outline has nothing in it but the island's own cells.
   claim every place: grid.Place { not @shore.may_show(place) or @cluster.members.has(place) }
   claim @shore.center == @cluster.heart
@@ -73,26 +81,25 @@ pub fn Island.carried(self, rings: Rings, stir: Stir) -> Island {
   Island { ..self, shore: Shore.of(cluster), last_shore: @shore, cluster }
 }
 
-// Whether these are the same islands with the same outlines and fates, whatever they're waiting
-// for.
-pub spec fn are_alike(all: [Island], others: [Island]) -> Bool {
-  all.size == others.size and every k, island in all {
-    other = others[k]
-    (island.id, island.cluster, island.shore, island.last_shore, island.fate)
-      == (other.id, other.cluster, other.shore, other.last_shore, other.fate)
-  }
-}
-
-// What's stored of an island. Its outline follows from its cluster.
+// What's stored of an island. Its outline follows from its cluster. `fated_at` is a red island's
+// `waiting_since`, and any other's `kept_at`.
 pub data IslandRecord { id: Size, cluster: Cluster, fate: Fate, fated_at: Size? }
 
 pub fn Island.record(self) -> IslandRecord {
-  IslandRecord { id: @id, cluster: @cluster, fate: @fate, fated_at: @fated_at }
+  fated_at = if @fate == :doomed { @waiting_since } else { @kept_at }
+  IslandRecord { id: @id, cluster: @cluster, fate: @fate, fated_at }
 }
 
 pub fn Island.rebuilt(record: IslandRecord) -> Island? {
   claim if result is some(island) { island.record() == record }
 
   if not record.cluster.members.has(record.cluster.heart) { return none }
-  Island { ..Island(record.id, record.cluster), fate: record.fate, fated_at: record.fated_at }
+  var island = Island { ..Island(record.id, record.cluster), fate: record.fate }
+  if record.fate == :doomed {
+    island.waiting_since = record.fated_at
+  } else {
+    island.kept_at = record.fated_at
+  }
+
+  island
 }

@@ -137,7 +137,7 @@ test "a red island that an older version stored is still waiting" {
   sealed = codec.from_hex(record_with_a_wait.join("")) else panic("that isn't hex")
   record = sealing.unseal<MarblingRecord>(sealed) else panic("it's damaged")
   back = Marbling.rebuilt(ring_layout.even_rings(), record) else panic("it was refused")
-  expect back.run.island(holm)?.fate == :doomed and back.run.island(holm)?.fated_at == 4
+  expect back.run.island(holm)?.fate == :doomed and back.run.island(holm)?.waiting_since == 4
 }
 
 const forgeries = 20

@@ -76,8 +76,7 @@ pub fn Run.island(self, id: Size) -> read Island? {
 
 pub fn Run.set_fate(edit self, id: Size, fate: Fate) {
   if @islands.find_where(island => island.id == id) is some(index) {
-    @islands[index].fate = fate
-    @islands[index].fated_at = @repeats_stirred
+    @islands[index].set_fate(fate, @repeats_stirred)
   }
 }
 
@@ -97,11 +96,11 @@ pub fn Run.extend(edit self, turntable: Turntable) {
 }
 
 // Takes a turntable out of the routine, and carries on with the paint and the islands as they are.
-// A Break is meant for the routine that it joined, so this ends every doomed island's wait.
+// It ends every red island's wait.
 pub fn Run.remove(edit self, index: Size) {
   require index < @routine.size
   claim @tray == old @tray and islands.are_alike(@islands, old @islands)
-  claim every island in @islands { island.fate != :doomed or island.fated_at is none }
+  claim every island in @islands { island.waiting_since is none }
   claim @routine == (old @routine)[..index] + (old @routine)[index + 1..]
   claim @next_survey() == old @repeats() + 3
 
@@ -118,10 +117,7 @@ pub fn Run.remove(edit self, index: Size) {
   }
 
   @turns.remove(index)
-  for edit island in @islands {
-    if island.fate == :doomed { island.fated_at = none }
-  }
-
+  for edit island in @islands { island.end_wait() }
   @routine.remove(index)
   @survey_after = @repeats() + repeats_before_survey
   if @turns.is_repeat_over(@routine.size) { @finish_repeat() }

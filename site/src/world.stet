@@ -255,7 +255,7 @@ pub fn World.doom(edit self, id: Size) -> Stir? {
     if island.shore.area() < 600
         or old @run.routine.size >= 8
         or (island.fate == :doomed
-          and island.fated_at is some(broken_at)
+          and island.waiting_since is some(broken_at)
           and old @run.repeats_stirred < broken_at + 5) {
       result is none and identical(self, old self)
     } else {

@@ -2,6 +2,7 @@
 import random
 import shading { vec2 }
 import ../grid { Place }
+import ../islands { without_wait }
 import ../placing
 import ../routines { Label }
 import ../stirs { Stir }
@@ -48,21 +49,15 @@ pub fn remove(edit world: World, label: Label) {
   world.compose(world.run.routine.filter(turntable => turntable.label != label))
   expect world.run.routine.size == before.run.routine.size - 1
   expect world.run.tray == before.run.tray and world.paint == before.paint
-  expect world.run.islands.size == before.run.islands.size
-  for k, was in before.run.islands {
-    var expected = copy was
-    if was.fate == :doomed { expected.fated_at = none }
-    expect world.run.islands[k] == expected
-  }
-
+  expect world.run.islands == before.run.islands.map(without_wait)
   expect world.flow == before.flow and world.twist() == before.twist() and world.chosen is none
 }
 
 // This person deals only in islands that are there, and seldom starts again, so that the paint has
 // a long history of Breaks, added and removed turntables, and unstirs.
 pub fn meddle(edit world: World, edit rng: random.Rng) {
-  islands = world.run.islands.map(island => island.id)
-  id = islands.get(rng.below(max(islands.size, 1))) else 0
+  ids = world.run.islands.map(island => island.id)
+  id = ids.get(rng.below(max(ids.size, 1))) else 0
   at = vec2(F32(rng.below(900)), F32(rng.below(900)))
   var added: Stir? = none
   match rng.below(24) {
