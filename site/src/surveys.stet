@@ -34,7 +34,13 @@ pub fn add_islands(edit known: List<Island>, edit found: Size, tray: Tray, routi
   }
 }
 
-fn island_around(heart: Place, all_hearts: [Place], tray: Tray, known: [Island], least_id: Size) -> Island? {
+fn island_around(
+  heart: Place,
+  all_hearts: [Place],
+  tray: Tray,
+  known: [Island],
+  least_id: Size,
+) -> Island? {
   claim if result is some(island) {
     island.cluster.heart == heart
       and island.fate == :wild

@@ -1,8 +1,8 @@
 // Whose turn it is, as a routine repeats and its turntables come and go.
 //
 // A stir is known here by its position in the tray's history. It's an orphan if its turntable has
-// been removed, and otherwise it's a turn. A repeat's turns are those of the routine's first so many
-// turntables, in order, so the number of turns that it has had says who's next.
+// been removed, and otherwise it's a turn. A repeat's turns are those of the routine's first so
+// many turntables, in order, so the number of turns that it has had says who's next.
 
 // `stirs` is the size of the history, and `repeat_ends` has its size at the end of each repeat. The
 // repeats needn't be equally long, since turntables can be added and removed along the way.
@@ -51,7 +51,9 @@ fn Turns.end_of(self, repeat: Size) -> Size {
 pub fn Turns.in_repeat(self, repeat: Size) -> List<Size> {
   require repeat <= @repeats()
   claim result.size == count_turns(@orphans, @start_of(repeat), @end_of(repeat))
-  claim every at in result { @start_of(repeat) <= at < @end_of(repeat) and not @orphans.has(at) }
+  claim every at in result {
+    @start_of(repeat) <= at < @end_of(repeat) and not @orphans.has(at)
+  }
 
   var turns = List<Size>()
   for at in @start_of(repeat)..@end_of(repeat) {

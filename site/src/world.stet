@@ -8,7 +8,7 @@ import ./marblings { Ink, Marbling, MarblingRecord }
 import ./palettes
 import ./pours { Pour }
 import ./ring_layout
-import ./routines { Routine }
+import ./routines { Routine, Turntable }
 import ./runs { Move, Run }
 import ./sealing
 import ./shelf { Cast, Shelf, Stand }
@@ -74,7 +74,7 @@ pub type World {
   // How far the turntables have twisted since the person last did anything.
   pub readonly degrees_untouched: Size = 0,
   dropper: Dropper? = none,
-  drops: Size = 0,
+  strokes: Size = 0,
 }
   claim @poured == @pour.paint()
   // An ornament stays as it was cast, and nothing takes it off its stand unasked.
@@ -100,7 +100,7 @@ pub fn World.new(take routine: Routine, pour: Pour) -> World {
 
 // If a stir is under way, this is as that stir will leave it.
 pub fn World.marbling(self) -> Marbling {
-  Marbling { run: @run, pour: @pour, ink: Ink.between(@poured, @paint), strokes: @drops }
+  Marbling { run: @run, pour: @pour, ink: Ink.between(@poured, @paint), strokes: @strokes }
 }
 
 // The same marbling, as it's stored.
@@ -109,7 +109,7 @@ pub fn World.record(self) -> MarblingRecord {
     run: @run.record(),
     pour: @pour,
     ink: Ink.between(@poured, @paint),
-    strokes: @drops,
+    strokes: @strokes,
   }
 }
 
@@ -161,15 +161,14 @@ pub fn World.bring_back(edit self, take marbling: Marbling) {
   Marbling { run, pour, ink, strokes } = take marbling
   @set_flow(:paused)
   if pour != @pour { (@pour, @poured) = (pour, pour.paint()) }
-  (@run, @paint, @drops) = (run, ink.over(@poured), strokes)
+  (@run, @paint, @strokes) = (run, ink.over(@poured), strokes)
   (@motion, @repeats, @dropper) = (none, @run.repeats(), none)
   @arrangement += 1
   @painting += 1
 }
 
-// Adding or removing turntables carries on with the paint as it is. Any other change starts again
-// from the pour, and skips to the end of the first repeat, so that the paint follows a turntable
-// while it's being dragged.
+// Changes the routine. Adding or removing turntables carries on with the paint as it is, and any
+// other change starts again from the pour.
 pub fn World.compose(edit self, routine: Routine) {
   claim @run.routine == routine
   claim if routine.starts_with(old @run.routine) {
@@ -188,23 +187,49 @@ pub fn World.compose(edit self, routine: Routine) {
   if routine == @run.routine { return }
   @composition += 1
   if routine.starts_with(@run.routine) {
-    @set_flow(:stirring)
-    for added in routine[@run.routine.size..] { @run.extend(added) }
-    return
+    @add_turntables(routine[@run.routine.size..])
+  } else if routine == @run.routine.filter(turntable => routine.has(turntable)) {
+    @remove_all_but(routine)
+  } else {
+    @start_again_with(routine)
   }
+}
 
-  if routine == @run.routine.filter(turntable => routine.has(turntable)) {
-    while @run.routine.find_where(turntable => not routine.has(turntable)) is some(index) {
-      invariant routine == @run.routine.filter(turntable => routine.has(turntable))
-      invariant @has_carried_on(old self)
-        and (@run.routine == old @run.routine or (@chosen is none and @awaits_no_break()))
+fn World.add_turntables(edit self, added: [Turntable]) {
+  @set_flow(:stirring)
+  for turntable in added { @run.extend(turntable) }
+}
 
-      @remove_turntable(Size(index))
-    }
+fn World.remove_all_but(edit self, left: Routine) {
+  proved require left == @run.routine.filter(turntable => left.has(turntable))
 
-    return
+  while @run.routine.find_where(turntable => not left.has(turntable)) is some(index) {
+    invariant left == @run.routine.filter(turntable => left.has(turntable))
+    invariant @has_carried_on(old self)
+      and (@run.routine == old @run.routine or (@chosen is none and @awaits_no_break()))
+
+    @remove_turntable(Size(index))
   }
+}
 
+fn World.remove_turntable(edit self, index: Size) {
+  claim @has_carried_on(old self) and @chosen is none and @awaits_no_break()
+  claim @run.routine == (old @run.routine)[..index] + (old @run.routine)[index + 1..]
+
+  (@chosen, @degrees_untouched) = (none, 0)
+  label = @run.routine[index].label
+  @run.remove(index)
+  if edit @motion is some(motion) {
+    // Its stir is still shown to the end, but not as that of a new turntable with the same letter.
+    if motion.move.label == label { motion.move.label = none }
+  } else {
+    @repeats = @run.repeats()
+  }
+}
+
+// This skips to the end of the first repeat, so that the paint follows a turntable while it's being
+// dragged.
+fn World.start_again_with(edit self, routine: Routine) {
   @restart(routine)
   for _ in routine { _ = @run.advance() }
   @repeats = @run.repeats()
@@ -224,21 +249,6 @@ spec fn World.awaits_no_break(self) -> Bool {
   every island in @run.islands { breaker.obstacle(@run, island) != :already_breaking }
 }
 
-fn World.remove_turntable(edit self, index: Size) {
-  claim @has_carried_on(old self) and @chosen is none and @awaits_no_break()
-  claim @run.routine == (old @run.routine)[..index] + (old @run.routine)[index + 1..]
-
-  (@chosen, @degrees_untouched) = (none, 0)
-  label = @run.routine[index].label
-  @run.remove(index)
-  if edit @motion is some(motion) {
-    // Its stir is still shown to the end, but not as that of a new turntable with the same letter.
-    if motion.move.label == label { motion.move.label = none }
-  } else {
-    @repeats = @run.repeats()
-  }
-}
-
 fn World.restart(edit self, take routine: Routine) {
   @run.restart(routine)
   @arrangement += 1
@@ -249,7 +259,7 @@ fn World.restart(edit self, take routine: Routine) {
 
 // Finds the stir that will break an island up, for the caller to add to the routine. If that would
 // shorten a kept island's life, or there's no such stir, it holds still with a notice instead.
-pub fn World.doom(edit self, id: Size) -> Stir? {
+pub fn World.break(edit self, id: Size) -> Stir? {
   // A Break that's disabled does nothing, and any other goes ahead or says why not.
   claim if (old @run).island(id) is some(island) {
     if island.shore.area() < 600
@@ -288,7 +298,7 @@ pub fn World.doom(edit self, id: Size) -> Stir? {
 }
 
 // Goes ahead with the Break that was warned of.
-pub fn World.insist(edit self) -> Stir? {
+pub fn World.break_anyway(edit self) -> Stir? {
   claim if result is some(stir) {
     old @chosen is some(asked) and breaker.destroys(old @run, asked.island, stir)
   }
@@ -387,8 +397,8 @@ pub fn World.touch(edit self, at: Vec2) -> ignorable Bool {
   if @chosen is not none { return false }
 
   inks = palettes.inks(@pour.palette)
-  @dropper = Dropper(inks[@drops % inks.size], at)
-  @drops += 1
+  @dropper = Dropper(inks[@strokes % inks.size], at)
+  @strokes += 1
   true
 }
 
@@ -490,7 +500,7 @@ spec fn World.has_marbling_of(self, other: World) -> Bool {
   @run.record() == other.run.record()
     and @run.tray.cells == other.run.tray.cells
     and (every k, island in @run.islands { island.shore == other.run.islands[k].shore })
-    and (@pour, @paint, @drops) == (other.pour, other.paint, other.drops)
+    and (@pour, @paint, @strokes) == (other.pour, other.paint, other.strokes)
 }
 
 // Undo and Redo do this, whatever has become of the world in between.

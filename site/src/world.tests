@@ -9,7 +9,7 @@ import ./page/reports { Report }
 import ./picture/outlines { Curve }
 import ./placing
 import ./rings { Rings }
-import ./routines { Label, Turntable }
+import ./routines { Label }
 import ./stirs { Stir }
 
 fn run_for(edit world: World, seconds: u8) {
@@ -243,19 +243,19 @@ fn casualties_in(world: World) -> List<Size> {
   if world.chosen?.notice is some(:would_cost(plan)) { plan.casualties } else { [] }
 }
 
-test "a Break that would cost a kept island holds still, and goes ahead only if it's insisted on" {
+test "a Break that would cost a kept island holds still, and goes ahead only by 'Break anyway'" {
   var world = spoons_with_holm_kept()
-  expect world.doom(skerry) is none and casualties_in(world) == [holm]
+  expect world.break(skerry) is none and casualties_in(world) == [holm]
   run_for(edit world, 10)
   expect world.run.repeats() == 4 and world.run.islands[skerry].fate == :wild
 
-  expect world.insist() == breaker.plan_for(world.run, world.run.islands[skerry]).stir
-  expect world.run.islands[skerry].fate == :doomed and world.insist() is none
+  expect world.break_anyway() == breaker.plan_for(world.run, world.run.islands[skerry]).stir
+  expect world.run.islands[skerry].fate == :doomed and world.break_anyway() is none
 }
 
-test "a warning can't be insisted on once the world has moved on" {
+test "'Break anyway' does nothing once the world has moved on" {
   var world = spoons_with_holm_kept()
-  expect world.doom(skerry) is none
+  expect world.break(skerry) is none
   each(
     world.release_island(),
     world.set_flow(:stirring),
@@ -263,7 +263,7 @@ test "a warning can't be insisted on once the world has moved on" {
     world.compose(world.run.routine.reversed()),
     remove(edit world, :b),
   )
-  expect world.insist() is none
+  expect world.break_anyway() is none
 }
 
 // Archipelago with eight islands kept, asking whether Motu should replace the first.
@@ -313,7 +313,7 @@ test "a yes doesn't answer any question but its own" {
   world.keep(tombolo)
   world.replace_ornament(0)
   expect world.shelf.next_serial() == 9 and world.chosen?.notice == :would_replace(1)
-  expect world.insist() is none
+  expect world.break_anyway() is none
     and world.shelf.next_serial() == 9
     and world.run.islands[tombolo].fate == :wild
 }
@@ -322,7 +322,7 @@ test "a Break still asks about a kept island once the paint has ebbed and been s
   var world = spoons_with_holm_kept()
   while not world.step(2.0) {}
   play_to(edit world, :repeats(4))
-  expect world.doom(skerry) is none and casualties_in(world) == [holm]
+  expect world.break(skerry) is none and casualties_in(world) == [holm]
 }
 
 test "on paint that's been unstirred all the way, a Break spares a kept island without asking" {
@@ -332,7 +332,7 @@ test "on paint that's been unstirred all the way, a Break spares a kept island w
   world.set_flow(:unstirring)
   while world.flow != :paused { world.step(2.0) }
 
-  stir = world.doom(skerry)
+  stir = world.break(skerry)
   expect stir is not none
   add(edit world, stir else panic("no stir"))
   play_to(edit world, :stirs(1))
@@ -344,17 +344,17 @@ test "on paint that's been unstirred all the way, a Break spares a kept island w
 
 // A page test gets a frame after each step, so it can't ask for both in one. That the world hears
 // of the turntable first is proved instead, of `add_stir` in page/session.stet.
-test "a Break that's overtaken by an eighth turntable adds no ninth, and dooms nothing" {
+test "a Break that's overtaken by an eighth turntable adds no ninth, and turns no island red" {
   var world = world_of(archipelago)
   play_to(edit world, :stirs(13))
   mine = Stir { center: grid.middle, radius: 100, degrees: 45 }
   eight = routines.routine_of(routines.stirs_of(world.run.routine) + List.filled(5, mine))
   world.compose(eight[..7].list())
   var not_overtaken = copy world
-  expect not_overtaken.doom(holm) is not none
+  expect not_overtaken.break(holm) is not none
 
   world.compose(eight)
-  expect world.doom(holm) is none
+  expect world.break(holm) is none
     and world.run.routine == eight
     and world.run.islands[holm].fate == :wild
 }
@@ -364,7 +364,7 @@ test "however it's stirred and unstirred, a red island takes a Break after each 
   set_time_limit(5m)
   var world = world_of(two_spoons), rng = random.new(each(1, 2))
   play_to(edit world, :islands)
-  expect world.doom(skerry) is not none
+  expect world.break(skerry) is not none
 
   var stirred = 0, breaks = 0
   for round in 0..60 {
@@ -375,7 +375,7 @@ test "however it's stirred and unstirred, a red island takes a Break after each 
       world.step(5.0)
       if world.run.repeats() > before { stirred += 1 }
       expect world.run.island(skerry)?.fate == :doomed
-      expect (world.doom(skerry) is not none) == (stirred == 5)
+      expect (world.break(skerry) is not none) == (stirred == 5)
       if stirred == 5 { (stirred, breaks) = (0, breaks + 1) }
     }
   }
@@ -450,7 +450,7 @@ test "a Break that finds no stir adds none, leaves the island as it was, and say
   var world = world_that_cannot_be_broken()
   if each(false, true) { world.keep(skerry) }
   fate = world.run.islands[skerry].fate
-  expect world.doom(skerry) is none and world.run.islands[skerry].fate == fate
+  expect world.break(skerry) is none and world.run.islands[skerry].fate == fate
 
   report = Report.of(world)
   expect report.chosen?.name == "Skerry" and report.notice == :found_no_stir
@@ -467,7 +467,7 @@ fn do_anything(edit world: World, edit rng: random.Rng) {
     6 => world.drag(at)
     7 => world.let_go()
     8 => world.keep(island)
-    9 => routine = routines.with_stir(routine, world.doom(island) else return) else return
+    9 => routine = routines.with_stir(routine, world.break(island) else return) else return
     10 => if rng.below(4) == 0 { routine.truncate(rng.below(3)) }
     11 => routine =
       routines.with_stir(routine, placing.moved(archipelago.routine[0].stir, at)) else return

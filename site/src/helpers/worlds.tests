@@ -16,7 +16,7 @@ import ./stirring { pause_at, world_at }
 pub fn sample_world() -> World {
   var world = world_at(archipelago, :repeats(4))
   world.keep(skerry)
-  add(edit world, world.doom(holm) else panic("Holm wasn't broken"))
+  add(edit world, world.break(holm) else panic("Holm wasn't broken"))
   pause_at(edit world, :repeats(6))
   world.touch(vec2(28.5, 448.5))
   world.drag(vec2(48.5, 488.5))
@@ -65,7 +65,7 @@ pub fn meddle(edit world: World, edit rng: random.Rng) {
       world.keep(id)
       if world.shelf.next_to_go() is some(stand) { world.replace_ornament(stand) }
     }
-    2 => added = world.doom(id) else world.insist()
+    2 => added = world.break(id) else world.break_anyway()
     3 => added = placing.moved(Stir { center: grid.middle, radius: 150, degrees: 45 }, at)
     4 => {
       world.touch(at)

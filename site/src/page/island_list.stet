@@ -64,7 +64,7 @@ pub view IslandControls(sighting: Sighting) {
       class="ghost small"
       aria-label="Break {sighting.name}"
       disabled={sighting.obstacle is not none}
-      on.click={session.send(:break_up(sighting.id))}
+      on.click={session.send(:break(sighting.id))}
     >
       <Icon name={icons.tornado}/>
       "Break"

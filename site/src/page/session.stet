@@ -28,7 +28,7 @@ pub type Request =
   | let_go
   | keep(Size)
   | replace_ornament(Stand)
-  | break_up(Size)
+  | break(Size)
   | break_anyway
   | release_island
   | invent
@@ -180,7 +180,7 @@ fn follow(edit world: World, routine: Routine, pour: Pour) {
 // A Break has to be rehearsed with the routine that it will join, which may have just changed. Such
 // a change also withdraws a question before it can be answered, and is part of the marbling.
 fn Request.needs_latest_routine(self) -> Bool {
-  self is :break_up(_)
+  self is :break(_)
     | :break_anyway
     | :replace_ornament(_)
     | :undo
@@ -205,13 +205,13 @@ fn obey(edit world: World, edit steps: History<Marbling>, request: Request) {
     :let_go => world.let_go()
     :keep(id) => world.keep(id)
     :replace_ornament(stand) => world.replace_ornament(stand)
-    :break_up(id) => {
+    :break(id) => {
       before = world.marbling()
-      if world.doom(id) is some(stir) { add_stir(edit world, edit steps, before, stir) }
+      if world.break(id) is some(stir) { add_stir(edit world, edit steps, before, stir) }
     }
     :break_anyway => {
       before = world.marbling()
-      if world.insist() is some(stir) { add_stir(edit world, edit steps, before, stir) }
+      if world.break_anyway() is some(stir) { add_stir(edit world, edit steps, before, stir) }
     }
     :invent => studio.start_with(inventions.invent(world.run.tray.rings, Random.below(1_000_000)))
     :release_island => world.release_island()
