@@ -5,16 +5,15 @@ import widgets/toasts
 import widgets/tooltips
 import ./page/album { Album, AlbumButtons }
 import ./page/commands
+import ./page/display
 import ./page/gallery_picker { GalleryPicker }
 import ./page/island_list { IslandList }
 import ./page/paint_box { PaintBox }
 import ./page/routine_list { RoutineList }
-import ./page/session
 import ./page/stage { Stage }
 import ./page/stored_album
 import ./page/stored_stands
 import ./page/stored_tray
-import ./page/studio
 import ./page/transport { Transport }
 import ./page/vault
 
@@ -66,7 +65,7 @@ view Footer() {
       "Drag a letter on the tray to move its turntable, or a dot to resize it. Touch the paint to drip ink."
     </p>
     <div class="row fill">
-      <button class="small" disabled={session.has_gpu != true} on.click={session.ask_for_picture()}>
+      <button class="small" disabled={display.has_gpu != true} on.click={display.ask_for_picture()}>
         <Icon name={icons.download}/>"Save a picture"
       </button>
       <button class="small" on.click={commands.open_help()}>

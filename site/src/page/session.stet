@@ -1,8 +1,6 @@
 // Runs the world a frame at a time. The world is too large to be a var, so the views send it
 // requests, and read a small report of it.
 import browser
-import gpu
-import graphics
 import shading { Vec2 }
 import extra/undo { History }
 import ../inventions
@@ -14,6 +12,7 @@ import ../routines { Routine }
 import ../shelf { Stand }
 import ../stirs { Stir }
 import ../world { Flow, World }
+import ./display
 import ./hand
 import ./reports { Report }
 import ./stored_album
@@ -43,18 +42,11 @@ const most_steps = 50
 pub var report = Report {}
 pub var can_undo = false
 pub var can_redo = false
-pub var has_gpu: Bool? = none
-var screen: HTMLCanvasElement? = none
 var pointed_island: Size? = none
-var wants_picture = false
 var requests = List<Request>()
 var laid_rings: Frozen<Rings>? = none
 
-pub fn show_on(canvas: HTMLCanvasElement) { @screen = canvas }
-
 pub fn point_to(island: Size?) { @pointed_island = island }
-
-pub fn ask_for_picture() { @wants_picture = true }
 
 pub fn send(request: Request) { @requests.push(request) }
 
@@ -66,20 +58,6 @@ pub fn rings() -> Frozen<Rings> {
   @laid_rings else panic("the rings have gone")
 }
 
-// A browser may take its GPU away, as after a long sleep, and then have none for a while.
-task find_gpu {
-  loop {
-    @has_gpu = await gpu.start()
-    if @has_gpu == true {
-      await gpu.lost()
-      @has_gpu = none
-    }
-
-    await sleep(2s)
-  }
-}
-
-// The world outlasts the GPU, and only its scene has to be made again.
 task play {
   var last_frame = await Window.next_frame()
   var world = World(studio.routine, studio.pour), scene: Scene? = none
@@ -99,14 +77,7 @@ task play {
     // A hidden tab gets no frames, so the gap is limited.
     await update(edit world, edit steps, min((now - last_frame) / 1000.0, 0.25))
     last_frame = now
-    if @has_gpu == true and @screen is some(canvas) {
-      graphics.resize_to_display(canvas)
-      if scene is none { scene = Scene(world) }
-      if edit scene is some(shown) { shown.draw(world, attention(), canvas) }
-      if replace(edit @wants_picture, false) { save_picture(canvas) }
-    } else {
-      scene = none
-    }
+    display.draw(edit scene, world, attention())
   }
 }
 
@@ -119,16 +90,6 @@ fn next_frame() -> F64? {
       none
     },
   )
-}
-
-action save_picture(canvas: HTMLCanvasElement) {
-  skip if running
-
-  // The frame's drawing isn't sent to the GPU until the page waits, and the canvas is blank till
-  // then.
-  await sleep(0s)
-  picture = await canvas.blob("image/png") else return
-  Files.download(File([picture], "marbling.png", type: "image/png"))
 }
 
 fn attention() -> Attention {

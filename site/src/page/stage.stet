@@ -6,6 +6,7 @@ import ../framing
 import ../routines { Turntable }
 import ../shelf { Stand }
 import ../twists
+import ./display
 import ./hand
 import ./island_list { IslandControls }
 import ./reports { Sighting }
@@ -29,7 +30,7 @@ pub view Stage() {
       <canvas
         role="img"
         aria-label="A round tray of marbled paint"
-        on.mount={session.show_on(element)}
+        on.mount={display.show_on(element)}
       ></canvas>
       if studio.shows_turntables and not hand.is_placing {
         <div class="square">
@@ -49,7 +50,7 @@ pub view Stage() {
         <button class="small" on.click={place_anywhere(event)}>"Put it anywhere"</button>
       </p>
     }
-    if session.has_gpu == false { <p class="alert notice">"This page needs WebGPU."</p> }
+    if display.has_gpu == false { <p class="alert notice">"This page needs WebGPU."</p> }
   </div>
 
   // Someone who has asked for another turntable may well press the same spot again at once.
