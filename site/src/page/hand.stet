@@ -7,6 +7,7 @@ import ../routines { Turntable }
 import ../stirs { Stir }
 import ../twists
 import ./session
+import ./steps
 import ./studio
 
 // A turntable is held as it was when it was picked up, so one that shrinks at the rim grows back.
@@ -89,7 +90,7 @@ pub fn lift(event: PointerEvent) {
 
   @held = none
   match grip {
-    :moving(_) | :stretching(_) => studio.settle()
+    :moving(_) | :stretching(_) => steps.end_drag_and_tour()
     :dripping => session.send(:let_go)
     :sketching(stir) => {
       studio.add(stir)
@@ -119,7 +120,7 @@ pub fn nudge(event: KeyEvent, turntable: Turntable) {
     placing.moved(turntable.stir, twists.point_of(turntable.stir.center) + step),
     is_key_repeat: event.repeat,
   )
-  studio.settle()
+  steps.end_drag_and_tour()
 }
 
 fn pixel_of(event: PointerEvent) -> Vec2 { vec2(F32(event.client_x), F32(event.client_y)) }

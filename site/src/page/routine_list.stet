@@ -8,6 +8,7 @@ import ../stirs { Degrees, Radius, Stir }
 import ./hand
 import ./session
 import ./slider { Scale, Slider }
+import ./steps
 import ./studio
 
 pub view RoutineList() {
@@ -61,7 +62,7 @@ pub view RoutineList() {
 view Row(label: Label, stir: Stir) {
   fn reverse() {
     studio.adjust(label, stir.opposite())
-    studio.settle()
+    steps.end_drag_and_tour()
   }
 
   <div
@@ -112,7 +113,7 @@ view Sliders(label: Label, stir: Stir) {
       scale={Scale { low: 15, high: stirs.most_degrees, step: 5 }}
       setting={stir.degrees}
       on.slide={slide_to(Stir { ..stir, degrees: Degrees(value) })}
-      on.finish={studio.end_drag()}
+      on.finish={steps.end_drag()}
     />
     <span class="number">"{stir.degrees}°"</span>
     <span>"Size"</span>
@@ -121,7 +122,7 @@ view Sliders(label: Label, stir: Stir) {
       scale={Scale { low: stirs.least_radius, high: grid.tray_radius }}
       setting={stir.radius}
       on.slide={slide_to(placing.resized(stir, Radius(value)))}
-      on.finish={studio.end_drag()}
+      on.finish={steps.end_drag()}
     />
     <span class="number">"{stir.radius * 100 / grid.tray_radius}%"</span>
   </div>

@@ -2,19 +2,16 @@
 // requests, and read a small report of it.
 import browser
 import shading { Vec2 }
-import extra/undo { History }
 import ../inventions
 import ../marblings { Marbling }
 import ../picture/scene { Attention, Scene }
-import ../pours { Pour }
 import ../rings { Rings }
-import ../routines { Routine }
 import ../shelf { Stand }
-import ../stirs { Stir }
 import ../world { Flow, World }
 import ./display
 import ./hand
 import ./reports { Report }
+import ./steps { History }
 import ./stored_album
 import ./stored_stands
 import ./stored_tray
@@ -35,9 +32,6 @@ pub type Request =
   | redo
   | add_to_album
   | open(Marbling)
-
-// Each step holds a whole tray's cells, which come to about 3 MB.
-const most_steps = 50
 
 pub var report = Report {}
 pub var can_undo = false
@@ -61,12 +55,12 @@ pub fn rings() -> Frozen<Rings> {
 task play {
   var last_frame = await Window.next_frame()
   var world = World(studio.routine, studio.pour), scene: Scene? = none
-  var steps = History<Marbling>.new(max_steps: most_steps)
+  var history = History()
   @laid_rings = world.run.tray.rings
   if await stored_tray.open_on(edit world) {
     // Whatever was asked for before it came back wasn't meant for this marbling.
     @requests = []
-    _ = studio.take_step_starts()
+    steps.forget_unfollowed()
     studio.adopt(world.run.routine, world.pour)
   }
 
@@ -75,7 +69,7 @@ task play {
     now = await next_frame() else continue
 
     // A hidden tab gets no frames, so the gap is limited.
-    await update(edit world, edit steps, min((now - last_frame) / 1000.0, 0.25))
+    await update(edit world, edit history, min((now - last_frame) / 1000.0, 0.25))
     last_frame = now
     display.draw(edit scene, world, attention())
   }
@@ -101,115 +95,56 @@ fn attention() -> Attention {
   }
 }
 
-fn update(edit world: World, edit steps: History<Marbling>, seconds: F64) {
+fn update(edit world: World, edit history: History, seconds: F64) {
   if stored_stands.has_news { await stored_stands.catch_up(edit world) }
   for request in replace(edit @requests, []) {
     if request is :keep(_) | :replace_ornament(_) {
       keeping = await stored_stands.begin_keeping(edit world)
-      obey(edit world, edit steps, request)
+      obey(edit world, edit history, request)
       await stored_stands.finish_keeping(edit world, keeping)
     } else {
-      obey(edit world, edit steps, request)
+      obey(edit world, edit history, request)
     }
   }
 
-  follow_studio(edit world, edit steps)
+  history.follow_studio(edit world)
+  (world.pace, world.loops) = (studio.pace, studio.loops)
   if world.step(seconds) { studio.continue_tour() }
 
   latest = Report.of(world)
   if not latest.islands.any(island => island.id == @pointed_island) { @pointed_island = none }
   if latest != @report { @report = latest }
-  (@can_undo, @can_redo) = (steps.can_undo(), steps.can_redo())
+  (@can_undo, @can_redo) = (history.can_undo(), history.can_redo())
 }
 
-// A slow frame may have several steps in it, and each gets its own marbling to go back to.
-fn follow_studio(edit world: World, edit steps: History<Marbling>) {
-  (world.pace, world.loops) = (studio.pace, studio.loops)
-  for (routine, pour) in studio.take_step_starts() {
-    follow(edit world, routine, pour)
-    steps.record(world.marbling())
-  }
-
-  follow(edit world, studio.routine, studio.pour)
-}
-
-fn follow(edit world: World, routine: Routine, pour: Pour) {
-  if pour != world.pour { world.pour_afresh(routine, pour) }
-  world.compose(routine)
-}
-
-// A Break has to be rehearsed with the routine that it will join, which may have just changed. Such
-// a change also withdraws a question before it can be answered, and is part of the marbling.
-fn Request.needs_latest_routine(self) -> Bool {
-  self is :break(_)
-    | :break_anyway
-    | :replace_ornament(_)
-    | :undo
-    | :redo
-    | :add_to_album
-    | :open(_)
-}
-
-fn obey(edit world: World, edit steps: History<Marbling>, request: Request) {
+fn obey(edit world: World, edit history: History, request: Request) {
   // Whatever the person asks for, the world hasn't been left alone.
   claim world.degrees_untouched == 0
 
-  if request.needs_latest_routine() { follow_studio(edit world, edit steps) }
-
   match request {
+    :touch(at) => history.touch(edit world, at)
+    :break(id) => history.break(edit world, id)
+    :break_anyway => history.break_anyway(edit world)
+    :open(marbling) => history.open(edit world, marbling)
+    :undo => history.go(edit world, :undo)
+    :redo => history.go(edit world, :redo)
+    :invent => studio.start_with(inventions.invent(world.run.tray.rings, Random.below(1_000_000)))
     :flow(flow) => world.set_flow(flow)
-    :touch(at) => {
-      before = world.marbling()
-      if world.touch(at) { steps.record(before) }
-    }
     :drag(to) => world.drag(to)
     :let_go => world.let_go()
     :keep(id) => world.keep(id)
-    :replace_ornament(stand) => world.replace_ornament(stand)
-    :break(id) => {
-      before = world.marbling()
-      if world.break(id) is some(stir) { add_stir(edit world, edit steps, before, stir) }
-    }
-    :break_anyway => {
-      before = world.marbling()
-      if world.break_anyway() is some(stir) { add_stir(edit world, edit steps, before, stir) }
-    }
-    :invent => studio.start_with(inventions.invent(world.run.tray.rings, Random.below(1_000_000)))
     :release_island => world.release_island()
-    :add_to_album => stored_album.add(world)
-    :open(marbling) => {
-      steps.record(world.marbling())
-      bring_back(edit world, marbling)
+    :replace_ornament(stand) => {
+      // A change in the same frame withdraws the question before it can be answered.
+      history.follow_studio(edit world)
+      world.replace_ornament(stand)
     }
-    :undo | :redo => {
-      var marbling = world.marbling()
-      has_moved = if request == :undo {
-        steps.undo(edit marbling)
-      } else {
-        steps.redo(edit marbling)
-      }
-
-      if has_moved { bring_back(edit world, marbling) } else { studio.settle() }
+    :add_to_album => {
+      // Such a change is also part of the marbling that's added.
+      history.follow_studio(edit world)
+      stored_album.add(world)
     }
   }
 
   world.notice_person()
-}
-
-// Adding a stir sets the world stirring, and that mustn't undo a pause that's asked for after it.
-fn add_stir(edit world: World, edit steps: History<Marbling>, take before: Marbling, stir: Stir) {
-  // The stir was rehearsed with the world's routine, and it joins the studio's.
-  proved require world.run.routine == studio.routine
-
-  steps.record(before)
-  studio.add_for_break(stir)
-  world.compose(studio.routine)
-}
-
-fn bring_back(edit world: World, take marbling: Marbling) {
-  // Otherwise the world would follow the studio away from it again.
-  claim studio.routine == world.run.routine and studio.pour == world.pour
-
-  world.bring_back(marbling)
-  studio.adopt(world.run.routine, world.pour)
 }

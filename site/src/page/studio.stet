@@ -7,6 +7,7 @@ import ../routines { Label, Routine }
 import ../scout
 import ../stirs { Stir }
 import ../world { Pace }
+import ./steps
 
 pub var routine: Routine = gallery.pieces[0].routine
 pub var pour: Pour = gallery.pieces[0].pour
@@ -24,7 +25,7 @@ pub live piece = gallery.pieces.find_where(candidate => candidate.routine == @ro
 pub var is_touring = true
 
 pub fn open_piece(index: Size) {
-  begin_step()
+  steps.begin()
   set_out(gallery.pieces[index])
 }
 
@@ -47,7 +48,7 @@ pub fn continue_tour() {
 pub fn end_tour() { @is_touring = false }
 
 pub fn pour_fresh(pattern: Pattern, palette: Palette) {
-  begin_step()
+  steps.begin()
   pour_next(pattern, palette)
 }
 
@@ -56,10 +57,10 @@ fn pour_next(pattern: Pattern, palette: Palette) {
   @pour = Pour { pattern, palette, seed: @pour.seed +% 1 }
 }
 
-// Takes up the routine and the pour of a marbling that has come back to the tray.
+// Takes up the routine and the pour of the world, after a Break or once a marbling has come back.
 pub fn adopt(take its_routine: Routine, its_pour: Pour) {
   (@routine, @pour) = (its_routine, its_pour)
-  settle()
+  steps.end_drag_and_tour()
 }
 
 pub fn set_pace(chosen: Pace) { @pace = chosen }
@@ -70,55 +71,29 @@ pub fn set_shows_turntables(chosen: Bool) { @shows_turntables = chosen }
 
 pub fn point_to(label: Label?) { @pointed = label }
 
-// ## Steps
-
-// The routine and the pour from just before each step that the world has yet to follow.
-var step_starts = List<(Routine, Pour)>()
-
-// Whether the latest step is a drag that's still under way.
-var is_adjusting = false
-
-pub fn take_step_starts() -> List<(Routine, Pour)> { replace(edit @step_starts, []) }
-
-fn begin_step() {
-  @step_starts.push((@routine, @pour))
-  settle()
-}
-
-pub fn end_drag() { @is_adjusting = false }
-
-pub fn settle() { (@is_adjusting, @is_touring) = (false, false) }
-
 // ## Changing the routine
 
 pub live is_full = @routine.size >= routines.most_turntables
 
 pub live is_too_gentle = scout.is_too_gentle(routines.stirs_of(@routine))
 
-// Changes a turntable for now. All the changes up to the next `settle` are one step to undo, and so
-// are those of a key that's held down.
+// Changes a turntable as part of a drag, which the caller has to end by `steps.end_drag` or
+// `steps.end_drag_and_tour`.
 pub fn adjust(label: Label, stir: Stir, is_key_repeat: Bool = false) {
   index = @routine.find_where(turntable => turntable.label == label) else return
   if @routine[index].stir == stir { return }
-  if not (@is_adjusting or is_key_repeat) { begin_step() }
+  steps.begin_or_go_on(is_key_repeat)
   @routine[index].stir = stir
-  @is_adjusting = true
 }
 
 fn change_routine(take changed: Routine) {
-  if changed != @routine { begin_step() }
+  if changed != @routine { steps.begin() }
   @routine = changed
-  settle()
+  steps.end_drag_and_tour()
 }
 
 pub fn add(stir: Stir) {
   change_routine(routines.with_stir(@routine, stir) else return)
-}
-
-// A Break's step began before its island turned red, so this doesn't begin another.
-pub fn add_for_break(stir: Stir) {
-  @routine = routines.with_stir(@routine, stir) else return
-  settle()
 }
 
 pub fn remove(label: Label) {

@@ -65,7 +65,7 @@ test "on paint that's been unstirred all the way, a Break spares a kept island w
 }
 
 // A page test gets a frame after each step, so it can't ask for both in one. That the world hears
-// of the turntable first is proved instead, of `add_stir` in page/session.stet.
+// of the turntable first is proved instead, of `add_stir` in page/steps.stet.
 test "a Break that's overtaken by an eighth turntable adds no ninth, and turns no island red" {
   var world = world_of(archipelago)
   play_to(edit world, :stirs(13))
