@@ -3,26 +3,27 @@ import browser
 import icons { Icon }
 import widgets/dialog
 import widgets/list_keys
-import ../entries { Card, Picture, most_entries, picture_side }
+import ../entries { Picture, most_entries, picture_side }
+import ./clicks { GuardedButton }
 import ./session
-import ./shield
 import ./stored_album { Listing }
 
-// The second half of a double click isn't a request for a second entry.
 pub view AlbumButtons() {
   <div class="row fill">
-    <button class="small" on.click={if event.click_count <= 1 { session.send(:add_to_album) }}>
+    <GuardedButton class="small" once on.press={session.send(:add_to_album)}>
       <Icon name={icons.bookmark_plus}/>"Add to album"
-    </button>
-    <button
+    </GuardedButton>
+    <GuardedButton
       class="small"
       aria-label="Album"
       aria-haspopup="dialog"
-      on.click={if shield.is_first_click(event) { stored_album.show() }}
+      once
+      shielded
+      on.press={stored_album.show()}
     >
       <Icon name={icons.book_image}/>"Album"
       if stored_album.size > 0 { <span class="badge">{stored_album.size}</span> }
-    </button>
+    </GuardedButton>
   </div>
 }
 
@@ -33,13 +34,15 @@ pub view Album() {
     <header>
       <h2>"Your album"</h2>
       <span class="muted">"{stored_album.size} of {most_entries}"</span>
-      <button
+      <GuardedButton
         class="ghost icon"
         aria-label="Close the album"
-        on.click={if shield.is_first_click(event) { stored_album.hide() }}
+        once
+        shielded
+        on.press={stored_album.hide()}
       >
         <Icon name={icons.x}/>
-      </button>
+      </GuardedButton>
     </header>
     match stored_album.listings {
       none => <p class="empty" role="status"><span class="spinner"></span>"Opening the album…"</p>
@@ -51,7 +54,7 @@ pub view Album() {
       </p>
       some(listings) => <Entries listings={listings}/>
     }
-    <shield.Shield/>
+    <clicks.Shield/>
   </dialog.Dialog>
   if stored_album.to_remove is some(listing) { <RemovalQuestion listing={listing}/> }
 }
@@ -66,17 +69,19 @@ view RemovalQuestion(listing: Listing) {
     <div class="face"><Face listing={listing}/></div>
     <p class="muted">"Undo can't bring it back."</p>
     <div class="row fill">
-      <button autofocus on.click={if shield.is_first_click(event) { stored_album.leave_it() }}>
+      <GuardedButton autofocus once shielded on.press={stored_album.leave_it()}>
         "Leave it"
-      </button>
-      <button
+      </GuardedButton>
+      <GuardedButton
         class="danger"
-        on.click={if shield.is_first_click(event) { stored_album.agree_to_remove(listing.name) }}
+        once
+        shielded
+        on.press={stored_album.agree_to_remove(listing.name)}
       >
         "Remove it"
-      </button>
+      </GuardedButton>
     </div>
-    <shield.Shield/>
+    <clicks.Shield/>
   </dialog.AlertDialog>
 }
 
@@ -85,21 +90,25 @@ view Entries(listings: [Listing]) {
     for position, listing in listings {
       is_opening = stored_album.opening == listing.name
       <li on.keydown={move_focus(event, position, listings.size)}>
-        <button
+        <GuardedButton
           id="entry-{position}"
           class="plain face"
           autofocus={position == 0}
-          on.click={if shield.is_first_click(event) { stored_album.open(listing.name) }}
+          once
+          shielded
+          on.press={stored_album.open(listing.name)}
         >
           <Face listing={listing}/>
-        </button>
-        <button
+        </GuardedButton>
+        <GuardedButton
           class="ghost small icon remove"
           aria-label="Remove entry {position + 1}"
-          on.click={if shield.is_first_click(event) { stored_album.ask_to_remove(listing.name) }}
+          once
+          shielded
+          on.press={stored_album.ask_to_remove(listing.name)}
         >
           <Icon name={icons.trash_2}/>
-        </button>
+        </GuardedButton>
         if is_opening {
           <p class="hint" role="status"><span class="spinner"></span>"Opening…"</p>
         }

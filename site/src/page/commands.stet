@@ -1,10 +1,10 @@
 // The keyboard shortcuts, and the help that lists them.
 import widgets/dialog
 import widgets/shortcuts { Command }
+import ./clicks { GuardedButton }
 import ./hand
 import ./paint_box
 import ./session
-import ./shield
 import ./studio
 import ./transport
 
@@ -88,8 +88,8 @@ pub view Help() {
       "changed or touched the tray, or added to the album, it brings back your marbling too."
     </p>
     <shortcuts.Sheet commands={commands}/>
-    <button class="primary" on.click={if shield.is_first_click(event) { @shows_help = false }}>
+    <GuardedButton class="primary" once shielded on.press={@shows_help = false}>
       "Close"
-    </button>
+    </GuardedButton>
   </dialog.Dialog>
 }

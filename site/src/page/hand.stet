@@ -6,6 +6,7 @@ import ../placing
 import ../routines { Turntable }
 import ../stirs { Stir }
 import ../twists
+import ./clicks
 import ./session
 import ./steps
 import ./studio
@@ -16,11 +17,8 @@ type Grip = moving(Turntable) | stretching(Turntable) | sketching(Stir) | drippi
 // The id is that of the pointer which is down. Any other finger is ignored.
 var held: (Int, Grip)? = none
 
-// Changing a turntable starts the paint again, so a slip of this many CSS pixels mustn't do that.
-pub const slip_pixels = 5.0
-
-// Where in the window a hub or a knob was pressed, until the pointer has gone further than a slip.
-var pressed_at: Vec2? = none
+// The press on a hub or a knob, until the pointer has gone further than a slip.
+var pressed: PointerEvent? = none
 
 // Whether the next press on the tray adds a turntable.
 pub var is_placing = false
@@ -54,7 +52,7 @@ pub fn grab_edge(event: PointerEvent, turntable: Turntable) { grab(event, :stret
 fn grab(event: PointerEvent, grip: Grip) {
   if @held is not none or event.button != 0 { return }
   @held = (event.id, grip)
-  @pressed_at = if grip is :moving(_) | :stretching(_) { pixel_of(event) } else { none }
+  @pressed = if grip is :moving(_) | :stretching(_) { event } else { none }
 }
 
 // The rest of these are for events on the stage. A hub or a knob hears a press before it does.
@@ -72,9 +70,9 @@ pub fn press(event: PointerEvent) {
 pub fn drag(event: PointerEvent) {
   (id, grip) = @held else return
   if id != event.id { return }
-  if @pressed_at is some(start) and (pixel_of(event) - start).length() <= slip_pixels { return }
+  if @pressed is some(down) and clicks.is_slip(down, event) { return }
 
-  @pressed_at = none
+  @pressed = none
   at = point_of(event)
   match grip {
     :moving(turntable) => studio.adjust(turntable.label, placing.moved(turntable.stir, at))
@@ -122,8 +120,6 @@ pub fn nudge(event: KeyEvent, turntable: Turntable) {
   )
   steps.end_drag_and_tour()
 }
-
-fn pixel_of(event: PointerEvent) -> Vec2 { vec2(F32(event.client_x), F32(event.client_y)) }
 
 fn point_of(event: PointerEvent) -> Vec2 {
   framing.point_under(vec2(F32(event.x), F32(event.y)), F32(event.width), F32(event.height))

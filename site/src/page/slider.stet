@@ -1,7 +1,7 @@
 // A slider that isn't changed by a scroll, or by a slip on its thumb. The browser's own jumps to
 // wherever a pointer lands, so here that has only the look and the keys, and this follows the
 // pointer.
-import ./hand { slip_pixels }
+import ./clicks { is_slip }
 
 // The look's thumb is this many CSS pixels wide.
 const thumb_pixels = 16.0
@@ -32,21 +32,16 @@ fn Press.travel(self, event: PointerEvent) -> (F64, F64) {
   ((event.client_x - @down.client_x).abs(), (event.client_y - @down.client_y).abs())
 }
 
-fn Press.is_slip(self, event: PointerEvent) -> Bool {
-  (across, down) = @travel(event)
-  across.hypot(down) <= slip_pixels
-}
-
 fn Press.starts_sliding(self, event: PointerEvent) -> Bool {
   (across, down) = @travel(event)
   if @could_scroll() { return across > max(down, scroll_pixels) }
-  @on_thumb is none or not @is_slip(event)
+  @on_thumb is none or not is_slip(@down, event)
 }
 
 // A finger that's lifted wasn't taken for a scroll, so a shorter drag counts then.
 fn Press.ends_sliding(self, event: PointerEvent) -> Bool {
   (across, down) = @travel(event)
-  @is_sliding or (across > down and not @is_slip(event))
+  @is_sliding or (across > down and not is_slip(@down, event))
 }
 
 // A drag, a tap or a key sends `on.slide` with each value, and then `on.finish`.
@@ -85,7 +80,7 @@ pub view Slider(label: Str, scale: Scale, setting: Int, on.slide: Int, on.finish
     @press = none
     if pressed.ends_sliding(event) {
       set(value_under(pressed, event))
-    } else if pressed.on_thumb is none and pressed.is_slip(event) {
+    } else if pressed.on_thumb is none and is_slip(pressed.down, event) {
       @tapped = value_under(pressed, event)
     }
   }

@@ -6,12 +6,12 @@ import ../framing
 import ../routines { Turntable }
 import ../shelf { Stand }
 import ../twists
+import ./clicks { GuardedButton }
 import ./display
 import ./hand
 import ./island_list { IslandControls }
 import ./reports { Sighting }
 import ./session
-import ./shield
 import ./studio
 
 // A browser follows a tap with a click on whatever is under the finger by then, which would dismiss
@@ -47,19 +47,16 @@ pub view Stage() {
     if hand.is_placing {
       <p class="hint" role="status">
         "Press where its center goes, and drag outward."
-        <button class="small" on.click={place_anywhere(event)}>"Put it anywhere"</button>
+        <GuardedButton class="small" shielded on.press={hand.place_anywhere()}>
+          "Put it anywhere"
+        </GuardedButton>
       </p>
     }
     if display.has_gpu == false { <p class="alert notice">"This page needs WebGPU."</p> }
   </div>
 
   // Someone who has asked for another turntable may well press the same spot again at once.
-  if not hand.is_placing { <shield.Shield/> }
-}
-
-fn place_anywhere(event: PointerEvent) {
-  shield.raise(event)
-  hand.place_anywhere()
+  if not hand.is_placing { <clicks.Shield/> }
 }
 
 // This lies unseen over an ornament, to name it.
@@ -101,7 +98,7 @@ view IslandCard(sighting: Sighting) {
     blocks_page
     on.dismiss={session.send(:release_island)}
   >
-    <div role="presentation" on.click={shield.raise(event)}>
+    <div role="presentation" on.click={clicks.raise_shield(event)}>
       match session.report.notice {
         none => <IslandControls sighting={sighting}/>
         some(:would_cost(_)) => <BreakWarning
@@ -112,7 +109,7 @@ view IslandCard(sighting: Sighting) {
         some(:found_no_stir) => <BreakFailure name={sighting.name}/>
       }
     </div>
-    <shield.Shield/>
+    <clicks.Shield/>
   </floating.Panel>
 }
 
@@ -120,21 +117,17 @@ view KeepWarning(name: Str, stand: Stand) {
   caption = session.report.captions[stand] else return
 
   <Question message="Every stand is taken. {name} would replace {caption}.">
-    // The second half of a double click on Keep may land here, and that isn't a yes.
-    <button
-      class="small"
-      on.click={if event.click_count <= 1 { session.send(:replace_ornament(stand)) }}
-    >
+    <GuardedButton class="small" once on.press={session.send(:replace_ornament(stand))}>
       "Replace it"
-    </button>
+    </GuardedButton>
   </Question>
 }
 
 view BreakWarning(name: Str, at_risk: [Text]) {
   <Question message="Breaking {name} would also cost you {listed(at_risk)}. Your ornaments would stay.">
-    <button class="small" on.click={if event.click_count <= 1 { session.send(:break_anyway) }}>
+    <GuardedButton class="small" once on.press={session.send(:break_anyway)}>
       "Break anyway"
-    </button>
+    </GuardedButton>
   </Question>
 }
 
@@ -147,7 +140,8 @@ view BreakFailure(name: Str) {
   <Question message="No stir was found that breaks {name}, so no turntable was added."/>
 }
 
-// The children are any answers besides "Leave it".
+// The children are any answers besides "Leave it". A yes is `once`, since the second half of a
+// double click on Keep or Break may land on it. None is `shielded`, since the whole card is.
 view Question(message: Str, children: view()) {
   <div class="question">
     <p role="alert">{message}</p>
