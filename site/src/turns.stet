@@ -105,16 +105,20 @@ pub fn Turns.take_back(edit self, turntables: Size) -> Size? {
 
 // Makes orphans of the turns of the turntable at this position, which is leaving the routine.
 pub fn Turns.remove(edit self, position: Size) {
-  spec lost = if position < old @taken() { 1 } else { 0 }
-  claim @taken() == old @taken() - lost
+  // The current repeat only loses a turn if that turntable has had its own.
+  spec start = old @start_of(@repeats())
+  spec taken = count_turns(old @orphans, start, old @stirs)
+  spec lost = if position < taken { 1 } else { 0 }
+  claim count_turns(@orphans, start, @stirs) == taken - lost
 
   for repeat in 0..=@repeats() {
-    invariant @taken() == old @taken() - (if repeat > @repeats() { lost } else { 0 })
+    invariant count_turns(@orphans, start, @stirs)
+      == taken - (if repeat > @repeats() { lost } else { 0 })
 
     spec before = @orphans
     turn = @in_repeat(repeat).get(position)
     if turn is some(at) { @orphans.add(at) }
-    proof recount(before, @orphans, @start_of(@repeats()), @stirs, turn)
+    proof recount(before, @orphans, start, @stirs, turn)
   }
 }
 

@@ -65,6 +65,17 @@ pub fn comes_back_from_storage(left: World, edit later: World) -> Bool {
   claim if result { later.has_marbling_of(left) }
 
   record = sealing.unseal<MarblingRecord>(sealing.seal(left.record())) else return false
-  later.bring_back(Marbling.rebuilt(left.run.tray.rings, record) else return false)
+  prove record == left.record()
+  prove record.run == left.run.record()
+  marbling = Marbling.rebuilt(left.run.tray.rings, record) else return false
+  prove marbling.run.record() == left.run.record()
+  prove marbling.run.tray.history == left.run.tray.history
+  prove marbling.run.tray.cells == left.run.tray.cells
+  prove marbling.ink.makes(left.poured, left.paint)
+  spec was = marbling
+  later.bring_back(marbling)
+  prove later.run == was.run
+  prove later.run.record() == was.run.record()
+  prove later.paint == left.paint
   true
 }
