@@ -17,6 +17,34 @@ import ./world { World }
 
 with test_tabs
 
+// It's tried by someone who pauses at once, and by someone who's slow to.
+test "README.md's walk through a first visit goes as it says" {
+  set_time_limit(10m)
+  tab = open_plain()
+  tab.set_frame_rate(30)
+  wait(9s)
+  expect tab.texts(css("option:checked")) == ["Archipelago"] and pages.letters(tab) == "ABC"
+  expect tab.is_visible("No islands") and becomes_true(3s, () => tab.is_visible("11 islands"))
+  tab.set_frame_rate(4)
+  wait(each(0s, 20s))
+  press(tab, "Pause")
+
+  press(tab, "Keep Skerry")
+  expect tab.texts(css(".fate-kept strong")) == ["Skerry"]
+  expect pages.names_on_stands(tab) == ["Skerry"]
+
+  press(tab, "Break Holm")
+  expect tab.texts(css(".fate-doomed strong")) == ["Holm"] and pages.letters(tab) == "ABCD"
+  expect pages.tally(tab).ends_with("Stirring")
+  broken_at = pages.repeats_in(tab)
+  expect becomes_true(30s, () => not tab.is_visible("Holm"))
+  expect pages.repeats_in(tab) <= broken_at + 3
+
+  press(tab, "Unstir")
+  expect becomes_true(1m, () => pages.tally(tab) == "0 repeats, Paused")
+  expect pages.names_on_stands(tab) == ["Skerry"] and tab.is_disabled("Unstir")
+}
+
 test "the tray shows the poured paint, in a brass rim on a dark bench" {
   set_time_limit(10m)
   tab = open_with_gpu()

@@ -53,6 +53,8 @@ pub fn steps_undone(tab: BrowserTab) -> Int {
 
 pub fn tally(tab: BrowserTab) -> Text { tab.texts(css(".tally > *")).join(", ") }
 
+pub fn repeats_in(tab: BrowserTab) -> Int { tally(tab).cut(' ').0.to_int() else panic("no tally") }
+
 // Pauses one stir after this many repeats.
 pub fn pause_after(tab: BrowserTab, repeats: Int) {
   tab.click("Brisk")

@@ -1,4 +1,4 @@
-import test_tabs { BrowserTab, css, role, wait }
+import test_tabs { BrowserTab, css, wait }
 import ../helpers/pages {
   first_eight, names_on_stands, open_plain, open_with_stands_taken, pause_after, press, reload,
   tally, toasts_in,

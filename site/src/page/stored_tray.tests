@@ -1,8 +1,8 @@
-import test_tabs { BrowserTab, becomes_true, css, role, wait }
+import test_tabs { css, wait }
 import ../grid
 import ../helpers/worlds { sample_world }
 import ../helpers/pages {
-  marbling_shown, open_plain, pause_after, press, reload, size_of, tally, toasts_in,
+  marbling_shown, open_plain, pause_after, press, reload, repeats_in, size_of, tally, toasts_in,
 }
 import ../sealing
 
@@ -35,8 +35,6 @@ test "until the tour has been ended, every visit tours" {
   reload(tab)
   expect tally(tab) == "0 repeats, Stirring" and tab.stored_file("tray") is none
 }
-
-fn repeats_in(tab: BrowserTab) -> Int { tally(tab).cut(' ').0.to_int() else panic("no tally") }
 
 test "a tray that's being stirred comes back paused, and no more than five seconds behind" {
   set_time_limit(10m)
